@@ -1,0 +1,31 @@
+// The legs of a commute, and the routes that string them together.
+import json { Json }
+import ./clock { Minute }
+import ./timetable { Run }
+
+pub table Mode | label: Str | has_timetable: Bool {
+  walk         | "Walk"     | false
+  bike         | "Bike"     | false
+  car          | "Drive"    | false
+  bus          | "Bus"      | true
+  train        | "Train"    | true
+  ferry        | "Ferry"    | true
+}
+
+// Routes share legs, so what's logged about a train on one route holds for the others too.
+pub data Leg {
+  key id: Int,
+  mode: Mode,
+  from: Text,
+  to: Text,
+  // How long it's meant to take. Replays go by the log instead.
+  minutes: Minute,
+  runs: List<Run> = [],
+}
+
+pub data Route { key id: Int, name: Text, legs: List<Int> }
+
+pub Leg is Json
+pub Route is Json
+
+pub fn Leg.title(self) -> Text { "{@mode.label} from {@from} to {@to}" }
