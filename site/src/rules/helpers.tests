@@ -1,6 +1,71 @@
+// A small commute that the tests can work out by hand. The bus meets an hourly train, with four
+// minutes to spare, and a bike can take the place of the bus.
+import time { Date }
 import ./clock { Minute }
+import ./days { Day, Ride, Step, Weather }
+import ./legs { Leg }
 import ./timetable { Run }
 
-pub fn at(time: Str) -> Minute { clock.parse(time) else panic("that isn't a time") }
+pub fn at(typed: Str) -> Minute { clock.parse(typed) else panic("that isn't a time") }
 
 pub fn run(departs: Str, arrives: Str) -> Run { Run { departs: at(departs), arrives: at(arrives) } }
+
+pub fn march(day: Int) -> Date { Date.of(2025, 3, day) else panic("that isn't in March") }
+
+pub const to_stop = Leg { id: 1, mode: :walk, from: "Home", to: "Stop", minutes: 5 }
+
+pub const bus = Leg {
+  id: 2,
+  mode: :bus,
+  from: "Stop",
+  to: "Station",
+  minutes: 23,
+  runs: [run("6:45", "7:08"), run("7:15", "7:38"), run("7:45", "8:08")],
+}
+
+pub const train = Leg {
+  id: 3,
+  mode: :train,
+  from: "Station",
+  to: "City",
+  minutes: 30,
+  runs: [run("6:42", "7:12"), run("7:42", "8:12"), run("8:42", "9:12")],
+}
+
+pub const to_work = Leg { id: 4, mode: :walk, from: "City", to: "Work", minutes: 10 }
+pub const bike = Leg { id: 5, mode: :bike, from: "Home", to: "Station", minutes: 25 }
+
+pub const by_bus: List<Leg> = [to_stop, bus, train, to_work]
+pub const by_bike: List<Leg> = [bike, train, to_work]
+
+// She leaves at 7:05 for the 7:15 bus, which loses `bus_delay` minutes on its way.
+pub fn bus_day(day: Int, bus_delay: Int = 0, train_delay: Int = 0, weather: Weather = :dry) -> Day {
+  ride = Ride { run: bus.runs[1], left: at("7:15") }
+  to_station: List<Step> = [
+    Step { leg: to_stop.id, began: at("7:05"), ended: at("7:10") },
+    Step { leg: bus.id, began: at("7:10"), ended: at("7:38") + bus_delay, ride },
+  ]
+
+  Day { date: march(day), weather, steps: to_station + onward(at("7:38") + bus_delay, train_delay) }
+}
+
+// She leaves at 7:00, and cycles for this many minutes.
+pub fn bike_day(day: Int, minutes: Int = 25, train_delay: Int = 0, weather: Weather = :dry) -> Day {
+  ride: List<Step> = [Step { leg: bike.id, began: at("7:00"), ended: at("7:00") + minutes }]
+  Day { date: march(day), weather, steps: ride + onward(at("7:00") + minutes, train_delay) }
+}
+
+fn onward(reached: Minute, delay: Int) -> List<Step> {
+  is_caught = reached <= at("7:42") + delay
+  taken = train.runs[if is_caught { 1 } else { 2 }]
+  ride = Ride {
+    run: taken,
+    left: taken.departs + delay,
+    missed: if is_caught { none } else { at("7:42") },
+  }
+
+  [
+    Step { leg: train.id, began: reached, ended: taken.arrives + delay, ride },
+    Step { leg: to_work.id, began: taken.arrives + delay, ended: taken.arrives + delay + 10 },
+  ]
+}

@@ -1,0 +1,39 @@
+import ./helpers { at, bike, bike_day, bus_day, by_bike, by_bus, to_work }
+import ./replay
+
+type Delay = Int where 0 <= it <= 40
+
+test "a day replayed from its own leaving time ends as it really did" (bus: Delay, train: Delay) {
+  day = bus_day(1, bus_delay: bus, train_delay: train)
+  stages = for_route(by_bus, [day], true)[0].stages
+  expect replay.arrival(stages, day.left_home()) == day.arrived()
+}
+
+test "a late bus meets the late train of its own day, and not another's" {
+  log = [bus_day(1, bus_delay: 8, train_delay: 5), bus_day(2, bus_delay: 8), bus_day(3)]
+  arrivals = for_route(by_bus, log, true).map(trial => replay.arrival(trial.stages, at("7:05")))
+  expect arrivals == [some(at("8:27")), some(at("9:22")), some(at("8:22"))]
+}
+
+test "a bus day is replayed by bike with its own train, and the nearest ride in like weather" {
+  log = [
+    bike_day(1, minutes: 20),
+    bike_day(8, minutes: 30),
+    bike_day(9, minutes: 40, weather: :rain),
+    bus_day(10, train_delay: 6),
+  ]
+
+  borrowed = for_route(by_bike, log, true)[3]
+  expect not borrowed.is_own_trip and borrowed.stages[0] == :paced(30)
+  expect replay.arrival(borrowed.stages, at("7:00")) == at("8:28")
+  expect for_route(by_bike, log, false).size == 3
+}
+
+test "a day is left out if nothing is known of a leg" {
+  expect for_route(by_bus, [bus_day(1), bike_day(2)], true).size == 1
+  expect for_route(by_bike, [bus_day(1, weather: :snow), bike_day(2)], true).size == 1
+}
+
+test "a route with no vehicles counts only its own trips" {
+  expect for_route([bike, to_work], [bus_day(1), bike_day(2)], true).size == 1
+}
