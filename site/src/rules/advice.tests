@@ -1,0 +1,39 @@
+import ./days { Day }
+import ./helpers { at, bike_day, bus_day, by_bike, by_bus }
+import ./trials
+
+// Ten trips, on which the bus misses the train this many times.
+fn ten_trips(misses: Int) -> List<Trial> {
+  log = List.filled_by(10, n => bus_day(n + 1, bus_delay: if n < misses { 9 } else { 0 }))
+  trials.for_route(by_bus, log, true)
+}
+
+test "one miss in ten is still nine days in ten" {
+  expect advise(ten_trips(1), at("8:30"), :careful)
+    == :leave_by(at("7:10"), Tally { on_time: 9, late: 1 })
+}
+
+test "two misses in ten call for the earlier bus" {
+  expect advise(ten_trips(2), at("8:30"), :careful)
+    == :leave_by(at("6:40"), Tally { on_time: 10, late: 0 })
+  expect advise(ten_trips(2), at("8:30"), :usual) is :leave_by(430, _)
+}
+
+test "too few trips get no recommendation, however well they went" {
+  expect advise([], at("8:30"), :relaxed) == :too_few(0)
+  expect advise(ten_trips(0)[..9], at("8:30"), :relaxed) == :too_few(9)
+  expect advise(ten_trips(0), at("8:30"), :strict) == :too_few(10)
+}
+
+test "days that are borrowed from another route aren't trips on this one" {
+  log: List<Day> = List.filled_by(20, n => if n < 2 { bike_day(n + 1) } else { bus_day(n + 1) })
+  found = trials.for_route(by_bike, log, true)
+  expect found.size == 20 and advise(found, at("8:30"), :relaxed) == :too_few(2)
+}
+
+test "a deadline before the first train can't be met" {
+  expect advise(ten_trips(0), at(each("0:00", "8:21")), :relaxed)
+    == :out_of_reach(Tally { on_time: 0, late: 10 })
+}
+
+expect Tally { on_time: 199, late: 1 }.text() == "99% (199 on time, 1 late)"
