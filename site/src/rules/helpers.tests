@@ -2,8 +2,9 @@
 // minutes to spare, and a bike can take the place of the bus.
 import time { Date }
 import ./clock { Minute }
+import ./commute { Commute }
 import ./days { Day, Ride, Step, Weather }
-import ./legs { Leg }
+import ./legs { Leg, Route }
 import ./timetable { Run }
 
 pub fn at(typed: Str) -> Minute { clock.parse(typed) else panic("that isn't a time") }
@@ -68,4 +69,13 @@ fn onward(reached: Minute, delay: Int) -> List<Step> {
     Step { leg: train.id, began: reached, ended: taken.arrives + delay, ride },
     Step { leg: to_work.id, began: taken.arrives + delay, ended: taken.arrives + delay + 10 },
   ]
+}
+
+pub fn commute_with(log: [Day]) -> Commute {
+  var commute = Commute()
+  for leg in by_bus + [bike] { commute.save_leg(leg) }
+  commute.save_route(Route { id: 1, name: "By bus", legs: by_bus.map(leg => leg.id) })
+  commute.save_route(Route { id: 2, name: "By bike", legs: by_bike.map(leg => leg.id) })
+  for day in log { commute.save_day(day) }
+  commute
 }

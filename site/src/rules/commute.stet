@@ -1,0 +1,111 @@
+// All that a commuter has entered. The claims below are also checked when it's read back from
+// storage or a backup.
+import json { Json }
+import time { Date }
+import ./advice { Reliability }
+import ./clock { Minute }
+import ./days { Day, Step }
+import ./legs { Leg, Route }
+
+pub data Goal {
+  deadline: Minute = 8 * 60 + 30,
+  reliability: Reliability = :careful,
+  may_borrow: Bool = true,
+}
+
+pub type Commute {
+  pub goal: Goal,
+  pub readonly legs: List<Leg>,
+  pub readonly routes: List<Route>,
+  pub readonly log: List<Day>,
+}
+  // No day is logged twice, so none is counted twice.
+  // allow(slow-guard): A log grows by one day a day.
+  claim every later in 0..@log.size {
+    every earlier in 0..later { @log[earlier].date != @log[later].date }
+  }
+  // No route or logged trip is left with a leg that has gone.
+  // allow(slow-guard): A commute has a handful of routes and legs.
+  claim every route in @routes {
+    every id in route.legs { @legs.any(leg => leg.id == id) }
+  }
+  // allow(slow-guard): A trip has a handful of steps.
+  claim every day in @log {
+    every step in day.steps { @legs.any(leg => fits(step, leg)) }
+  }
+
+pub Commute is Json
+
+pub table Refusal | message: Str {
+  already_logged  | "That day is in the log already. Edit it there, or pick another date."
+  leg_gone        | "One of these legs has been deleted."
+  leg_in_use      | "A route or a logged trip still uses this leg."
+  kind_changed    | "A leg can't gain or lose its timetable. Add a new leg instead."
+}
+
+fn fits(step: Step, leg: Leg) -> Bool {
+  leg.id == step.leg and leg.mode.has_timetable == (step.ride is not none)
+}
+
+pub fn Commute.new() -> Commute { Commute { goal: Goal {}, legs: [], routes: [], log: [] } }
+
+pub fn Commute.leg(self, id: Int) -> Leg? { @legs.first_where(leg => leg.id == id) }
+
+pub fn Commute.legs_of(self, ids: [Int]) -> List<Leg> { ids.filter_map(id => @leg(id)) }
+
+// The route that a logged day followed, unless that has been changed or deleted since.
+pub fn Commute.route_of(self, day: Day) -> Route? {
+  @routes.first_where(route => route.legs == day.steps.map(step => step.leg))
+}
+
+pub fn Commute.uses_leg(self, id: Int) -> Bool {
+  @routes.any(route => route.legs.has(id)) or @log.any(day => day.steps.any(step => step.leg == id))
+}
+
+// Replaces the leg that has this id, or adds it if there's none.
+pub fn Commute.save_leg(edit self, leg: Leg) {
+  at = @legs.find_where(other => other.id == leg.id) else return @legs.push(leg)
+  if @legs[at].mode.has_timetable != leg.mode.has_timetable { fail Refusal.kind_changed }
+  @legs[at] = leg
+}
+
+pub fn Commute.remove_leg(edit self, id: Int) {
+  if @uses_leg(id) { fail Refusal.leg_in_use }
+  @legs.retain(leg => leg.id != id)
+}
+
+// Replaces the route that has this id, or adds it if there's none.
+pub fn Commute.save_route(edit self, route: Route) {
+  if not route.legs.all(id => @legs.any(leg => leg.id == id)) { fail Refusal.leg_gone }
+  at = @routes.find_where(other => other.id == route.id) else return @routes.push(route)
+  @routes[at] = route
+}
+
+// Its trips stay in the log, since they still tell of its legs.
+pub fn Commute.remove_route(edit self, id: Int) {
+  claim @log == old @log
+
+  @routes.retain(route => route.id != id)
+}
+
+// Logs a day. If it's a correction, `replaces` is the date that it had before.
+pub fn Commute.save_day(edit self, day: Day, replaces: Date? = none) {
+  claim if fails { identical(self, old self) } else { @log.has(day) }
+
+  // Logging one day never loses another.
+  claim every other in old @log { other.date == replaces or @log.has(other) }
+
+  if day.date != replaces and @log.any(other => other.date == day.date) {
+    fail Refusal.already_logged
+  }
+
+  if not day.steps.all(step => @legs.any(leg => fits(step, leg))) { fail Refusal.leg_gone }
+  @log.retain(other => other.date != replaces)
+  @log.push(day)
+}
+
+pub fn Commute.remove_day(edit self, date: Date) {
+  claim every day in old @log { @log.has(day) == (day.date != date) }
+
+  @log.retain(day => day.date != date)
+}

@@ -1,0 +1,39 @@
+import ./helpers { bike, bike_day, bus, bus_day, commute_with, march }
+
+test "a date can be logged only once" {
+  var commute = commute_with([bus_day(1), bus_day(2)])
+  expect commute.save_day(bike_day(1)) fails Refusal.already_logged
+  expect commute.save_day(bike_day(1), replaces: march(2)) fails Refusal.already_logged
+  commute.save_day(bike_day(1), replaces: march(1))
+  commute.save_day(bus_day(3), replaces: march(2))
+  expect commute.log == [bike_day(1), bus_day(3)]
+}
+
+test "a leg stays for as long as a route or a trip needs it" {
+  var commute = commute_with([bike_day(1)])
+  commute.remove_route(2)
+  expect commute.route_of(bike_day(1)) is none
+  expect commute.remove_leg(bike.id) fails Refusal.leg_in_use
+  commute.remove_day(march(1))
+  commute.remove_leg(bike.id)
+  expect commute.save_day(bike_day(1)) fails Refusal.leg_gone
+  expect commute.save_route(Route {
+    id: 2,
+    name: "By bike",
+    legs: [bike.id],
+  }) fails Refusal.leg_gone
+}
+
+test "a bus can't become a walk" {
+  var commute = commute_with([])
+  expect commute.save_leg(Leg { ..bus, mode: :walk }) fails Refusal.kind_changed
+}
+
+test "a commute reads back, unless it has been made to break a rule" {
+  commute = commute_with([bus_day(1), bike_day(2)])
+  text = json.encode(commute)
+  expect json.try_decode<Commute>(text) == commute
+  expect json.try_decode<Commute>(text.replace("2025-03-02", "2025-03-01")) is none
+  expect json.try_decode<Commute>(text.replace(`"leg":5`, `"leg":6`)) is none
+  expect json.try_decode<Commute>(text.replace(`"left":435`, `"left":429`)) is none
+}
