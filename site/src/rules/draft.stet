@@ -1,0 +1,111 @@
+// A trip that's being typed in. She gives just the times that she noticed, and the blanks follow
+// from those, by the timetable and her usual pace.
+import json { Json }
+import time { Date }
+import ./clock { Minute }
+import ./days { Day, Ride, Step, Weather }
+import ./legs { Leg }
+import ./timetable { Run }
+
+pub data Entry { key leg: Int, run: Run? = none, left: Text = "", ended: Text = "" }
+
+pub data Draft {
+  date: Date?,
+  weather: Weather = :dry,
+  left_home: Text = "",
+  entries: List<Entry> = [],
+  // If this corrects a logged day, the date that it was logged under.
+  replaces: Date? = none,
+}
+
+pub Draft is Json
+
+// One of the form's times. The number is the leg's position in the route.
+pub type Field = left_home | left(Size) | ended(Size)
+pub type Mistake = blank | unreadable | before(Minute) | no_more_runs | past_midnight
+pub data Problem { field: Field, mistake: Mistake }
+
+// The trip as far as it makes sense, and what stopped it there.
+pub data Filled { steps: List<Step>, problem: Problem? }
+
+pub fn of_day(day: Day) -> Draft {
+  entries = day.steps.map(step => Entry {
+    leg: step.leg,
+    run: step.ride?.run,
+    left: step.ride.map(ride => clock.show(ride.left)) else "",
+    ended: clock.show(step.ended),
+  })
+
+  left_home = clock.show(day.left_home())
+  Draft { date: day.date, weather: day.weather, left_home, entries, replaces: day.date }
+}
+
+pub fn Draft.legs(self) -> List<Int> { @entries.map(entry => entry.leg) }
+
+// Changes the route, and keeps what's been typed for any leg that the two share.
+pub fn Draft.follow(edit self, route: [Int]) {
+  @entries = route.map(leg => @entries.first_where(entry => entry.leg == leg) else Entry { leg })
+}
+
+// `route` has the leg for each entry.
+pub fn Draft.fill(self, route: [Leg]) -> Filled {
+  require route.size == @entries.size
+
+  var steps = List<Step>()
+  _ = fill_steps(self, route, edit steps) catch problem { return Filled { steps, problem } }
+  Filled { steps, problem: none }
+}
+
+fn fill_steps(draft: Draft, route: [Leg], edit steps: List<Step>) {
+  if draft.left_home.is_blank() { fail Problem { field: :left_home, mistake: :blank } }
+  var now = read_time(draft.left_home, :left_home, 0, 0)
+
+  // When she'd have got here if the last vehicle had kept time, and she'd kept her usual pace.
+  var planned: Int = now
+  for at, leg in route {
+    entry = draft.entries[at]
+    ride: Ride? = if leg.mode.has_timetable {
+      read_ride(entry, at, leg, now, planned)
+    } else {
+      none
+    }
+
+    start = ride?.left else now
+    minutes = ride.map(taken => taken.run.arrives - taken.run.departs) else leg.minutes
+    ended = read_time(entry.ended, :ended(at), start, start + minutes)
+    steps.push(Step { leg: leg.id, began: now, ended, ride })
+    now = ended
+    planned = ride?.run.arrives else (planned + minutes)
+  }
+}
+
+fn read_ride(entry: Entry, at: Size, leg: Leg, reached: Minute, planned: Int) -> Ride {
+  run = entry.run
+    else likely_run(leg.runs, reached, clock.parse(entry.left))
+    else fail Problem { field: :left(at), mistake: :no_more_runs }
+  left = read_time(entry.left, :left(at), reached, max(reached, run.departs))
+  Ride { run, left, missed: missed_connection(leg.runs, run, min(planned, reached)) }
+}
+
+// Vehicles are seldom more than a minute or two early, so one that left at 7:47 was the 7:42.
+fn likely_run(runs: [Run], reached: Minute, left: Minute?) -> Run? {
+  seen = left else return runs.first_where(run => run.departs >= reached)
+  runs.last_where(run => run.departs <= seen + 2) else runs.first()
+}
+
+// The departure that she was on course for, if it would have got her in sooner than the one she
+// took.
+fn missed_connection(runs: [Run], taken: Run, expected: Int) -> Minute? {
+  best = try runs.filter(run => run.departs >= expected).min_by(run => run.arrives)
+  if best.departs < taken.departs and best.arrives < taken.arrives { best.departs } else { none }
+}
+
+fn read_time(typed: Str, field: Field, earliest: Minute, if_blank: Int) -> Minute {
+  if typed.is_blank() {
+    return Minute.of(if_blank) else fail Problem { field, mistake: :past_midnight }
+  }
+
+  minute = clock.parse(typed) else fail Problem { field, mistake: :unreadable }
+  if minute < earliest { fail Problem { field, mistake: :before(earliest) } }
+  minute
+}

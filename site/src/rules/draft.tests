@@ -1,0 +1,78 @@
+import ./helpers { at, bike_day, bus_day, by_bike, by_bus, march, train }
+
+fn bus_draft(left_home: Str) -> Draft {
+  var draft = Draft { date: march(1), left_home }
+  draft.follow(by_bus.map(leg => leg.id))
+  draft
+}
+
+test "blanks follow the timetable" {
+  expect bus_draft("7:05").fill(by_bus) == Filled { steps: bus_day(1).steps, problem: none }
+}
+
+test "one late arrival is enough to log a missed connection" {
+  var draft = bus_draft("7:05")
+  draft.entries[1].ended = "7:44"
+  steps = draft.fill(by_bus).steps
+  expect steps[2].ride == Ride { run: train.runs[2], left: at("8:42"), missed: at("7:42") }
+  expect steps[3].ended == at("9:22")
+}
+
+test "a train that left late is taken for the one that was due" {
+  var draft = bus_draft("7:05")
+  draft.entries[1].ended = "7:44"
+  draft.entries[2].left = "7:47"
+  expect draft.fill(by_bus).steps == bus_day(1, bus_delay: 6, train_delay: 5).steps
+}
+
+test "a missed bus is one missed connection, and not two" {
+  var draft = bus_draft("7:08")
+  draft.entries[0].ended = "7:16"
+  expect draft.fill(by_bus).steps.filter_map(step => step.ride?.missed) == [at("7:15")]
+}
+
+test "she can't log boarding a vehicle before she reached it" {
+  var draft = bus_draft("7:05")
+  draft.entries[2].left = "7:37"
+  filled = draft.fill(by_bus)
+  expect filled.steps.size == 2
+  expect filled.problem == Problem { field: :left(2), mistake: :before(at("7:38")) }
+}
+
+test "other mistakes name their field" {
+  expect bus_draft(" ").fill(by_bus).problem == Problem { field: :left_home, mistake: :blank }
+  expect bus_draft("7").fill(by_bus).problem == Problem { field: :left_home, mistake: :unreadable }
+  expect bus_draft("7:41").fill(by_bus).problem
+    == Problem { field: :left(1), mistake: :no_more_runs }
+  expect bus_draft("23:58").fill(by_bus).problem
+    == Problem { field: :ended(0), mistake: :past_midnight }
+}
+
+test "changing route keeps the times of the legs that they share" {
+  var draft = of_day(bike_day(1, train_delay: 3))
+  draft.follow(by_bus.map(leg => leg.id))
+  expect draft.entries.map(entry => entry.ended) == ["", "", "8:15", "8:25"]
+}
+
+type Delay = Int where 0 <= it <= 40
+
+test "a logged day comes back unchanged from its own draft" (minutes: Delay, delay: Delay) {
+  by_road = bus_day(1, bus_delay: minutes, train_delay: delay)
+  expect of_day(by_road).fill(by_bus).steps == by_road.steps
+  cycled = bike_day(1, minutes: 20 + minutes, train_delay: delay)
+  expect of_day(cycled).fill(by_bike).steps == cycled.steps
+}
+
+test "whatever times are typed, it's a problem or a whole trip" (
+  times: [Minute?; 8],
+  runs: [Run?; 4],
+) {
+  typed = times.map(minute => minute.map(it => clock.show(it)) else "")
+  var draft = bus_draft("7:05")
+  for n, edit entry in draft.entries {
+    (entry.run, entry.left, entry.ended) = (runs[n], typed[2 * n], typed[2 * n + 1])
+  }
+
+  filled = draft.fill(by_bus)
+  expect (filled.problem is none) == (filled.steps.size == 4)
+}
