@@ -1,0 +1,50 @@
+import test_tabs { css, open_tab }
+import ../pages { fortnight, open_with }
+
+with test_tabs
+
+test "a first visit shows the example's answer" {
+  tab = open_tab("/")
+  expect tab.texts(css("h1")) == ["Leave home by 7:06"]
+}
+
+test "the leaving time follows the reliability, and comes with its counts" {
+  tab = open_with(fortnight())
+  tab.type("On at least", "4 days in 5")
+  expect tab.texts(css("h1")) == ["Leave home by 7:10"]
+  expect tab.texts(css(".evidence")) == ["Replayed over 12 logged days: 83% (10 on time, 2 late)"]
+
+  tab.type("On at least", "9 days in 10")
+  expect tab.texts(css("h1")) == ["Leave home by 6:40"]
+  expect tab.texts(css(".evidence")) == ["Replayed over 12 logged days: 91% (11 on time, 1 late)"]
+}
+
+test "the deadline is saved, and one that isn't a time is turned down" {
+  tab = open_with(fortnight())
+  tab.type("Arrive by", "835")
+  tab.press("enter")
+  tab.type("Arrive by", "soon")
+  tab.press("enter")
+  expect tab.value("Arrive by") == "8:35"
+  tab.reload()
+  expect tab.texts(css("h1")) == ["Leave home by 7:10"]
+}
+
+test "a route with too few trips gets no time" {
+  tab = open_with(fortnight())
+  expect tab.texts(css(".verdict")) == ["Leave by 6:40", "Too few trips"]
+  expect tab.texts(css(".detail")) == ["91% (11 on time, 1 late)", "2 of the 10 needed"]
+
+  tab.click("Snow")
+  expect tab.has_text(css("h1"), "No recommendation")
+  expect tab.is_visible("A route needs 10 logged snowy trips before it can promise 9 days in 10.")
+  expect tab.texts(css(".detail")) == ["2 of the 10 needed", "0 of the 10 needed"]
+}
+
+test "a deadline that can't be met says how close it comes" {
+  tab = open_with(fortnight())
+  tab.type("Arrive by", "8:22")
+  tab.press("enter")
+  expect tab.has_text(css(".evidence"), "However early you leave")
+  expect tab.texts(css(".detail"))[0] == "At best 83% (10 on time, 2 late)"
+}

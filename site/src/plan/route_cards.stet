@@ -1,0 +1,57 @@
+// Each route's own answer. Pressing a card shows that route's replay.
+import ../rules/clock
+import ../rules/outlook { Outlook }
+import ../store
+import ../symbols { LegChain }
+
+pub view RouteCards(outlooks: List<Outlook>, shown: Int, is_any_weather: Bool, on.choose: Int) {
+  best = outlook.best(outlooks)?.id
+
+  <div class="routes" role="group" aria-label="Routes">
+    for route in outlooks {
+      <button class="plain route" aria-pressed={route.id == shown} on.click={on.choose(route.id)}>
+        <span class="name">
+          <b>{route.name}</b>
+          if route.id == best { <span class="badge success">"Latest start"</span> }
+        </span>
+        <LegChain legs={route.legs}/>
+        <Verdict route={route}/>
+        <Caveats route={route} is_any_weather={is_any_weather}/>
+      </button>
+    }
+  </div>
+}
+
+view Verdict(route: Outlook) {
+  needed = store.current.goal.reliability.trips_needed
+
+  match route.advice {
+    :leave_by(leave, counts) => {
+      <span class="verdict">"Leave by {clock.show(leave)}"</span>
+      <span class="detail">{counts.text()}</span>
+    }
+    :out_of_reach(best) => {
+      <span class="verdict muted">"Not reliable enough"</span>
+      <span class="detail">"At best {best.text()}"</span>
+    }
+    :too_few(trips) => {
+      <span class="verdict muted">"Too few trips"</span>
+      <span class="detail">"{trips} of the {needed} needed"</span>
+      <progress max={needed} value={trips} aria-hidden="true"></progress>
+    }
+  }
+}
+
+view Caveats(route: Outlook, is_any_weather: Bool) {
+  if route.advice is :too_few(_) { return }
+
+  borrowed = route.trials.count(trial => not trial.is_own_trip)
+  untried = route.untried_weather(store.current.log).map(weather => weather.adjective)
+
+  if borrowed > 0 {
+    <small class="caveat">"Includes {borrowed.with_noun("day", "days")} on other routes."</small>
+  }
+  if is_any_weather and not untried.is_empty() {
+    <small class="caveat">"Never tried on a {untried.join(" or ")} day."</small>
+  }
+}
