@@ -20,3 +20,20 @@
 }
 
 .leg-chain { display: inline-flex; align-items: center; gap: 0.4rem; opacity: 0.75; }
+
+.panel {
+  display: grid;
+  grid-template-columns: minmax(0, 1fr);
+  align-content: start;
+  gap: 0.75rem;
+  margin: 0;
+  padding: clamp(0.9rem, 3vw, 1.25rem);
+  border: 1px solid var(--border);
+  border-radius: 0.75rem;
+  background: var(--card);
+}
+
+.panel > header { display: flex; justify-content: space-between; align-items: start; gap: 1rem; }
+.panel > header > :last-child:not(:first-child) { flex: none; }
+.panel h2 { margin: 0; font-size: 1.15rem; }
+.panel p { margin: 0; }

@@ -4,8 +4,10 @@ import ../rules/advice { Reliability }
 import ../rules/clock
 import ../rules/days { Weather }
 import ../rules/outlook { Outlook }
+import ../rules/risk
 import ../store
 import ../symbols { LegChain, WeatherIcon }
+import ./risk_list
 
 pub view Board(outlooks: List<Outlook>, edit weather: Weather?) {
   <section class="board dark" aria-label="Recommendation">
@@ -16,12 +18,27 @@ pub view Board(outlooks: List<Outlook>, edit weather: Weather?) {
         <p class="evidence">
           "Replayed over {counts.days()} logged days: " <b>{counts.text()}</b>
         </p>
+        <MainRisk route={best} leave={leave}/>
       } else {
         <NoAnswer outlooks={outlooks} weather={@weather}/>
       }
     </div>
     <Question weather={edit @weather}/>
   </section>
+}
+
+view MainRisk(route: Outlook, leave: Int) {
+  live journeys = risk.journeys(route.legs, route.trials, leave, store.current.goal.deadline)
+
+  ranked = risk.ranked(route.legs, @journeys)
+  worst = ranked.filter(it => it.days > 0 and it.days == ranked[0].days)
+
+  if worst.is_empty() { return }
+
+  <p class="main-risk">
+    if worst.size == 1 { "Biggest risk: " } else { "Biggest risks: " }
+    <b>{worst.map(it => risk_list.describe(route.legs, it.cause)).join("; ")}</b>
+  </p>
 }
 
 view NoAnswer(outlooks: List<Outlook>, weather: Weather?) {
@@ -53,7 +70,7 @@ view Question(edit weather: Weather?) {
       </select>
     </label>
     <div class="weather">
-      <span id="weather-label">"In weather that's"</span>
+      <span id="weather-label">"Weather"</span>
       <div class="segmented" role="group" aria-labelledby="weather-label">
         <button aria-pressed={@weather is none} on.click={@weather = none}>"Any"</button>
         for choice in Weather.all {

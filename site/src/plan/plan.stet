@@ -3,6 +3,7 @@ import ../rules/days { Weather }
 import ../rules/outlook
 import ../store
 import ./board { Board }
+import ./explorer { Explorer }
 import ./route_cards { RouteCards }
 
 pub view PlanScreen() {
@@ -23,4 +24,10 @@ pub view PlanScreen() {
     is_any_weather={@weather is none}
     on.choose={@chosen = value}
   />
+  if route.trials.is_empty() {
+    <p class="panel muted">"No logged day can be replayed on this route yet."</p>
+  } else {
+    start = route.starting_time(store.current.log)
+    <Explorer key={(route.id, start)} route={route} goal={store.current.goal} start={start}/>
+  }
 }

@@ -3,6 +3,7 @@ import ./advice { Advice }
 import ./commute { Commute }
 import ./days { Day, Weather }
 import ./legs { Leg }
+import ./spread
 import ./trials { Trial }
 
 // What the log has to say about one route.
@@ -50,4 +51,11 @@ pub fn Outlook.untried_weather(self, log: [Day]) -> List<Weather> {
     weather => log.any(day => day.weather == weather)
       and not @trials.any(trial => trial.weather == weather)
   )
+}
+
+// Where to start exploring this route. With nothing to recommend, that's when she usually leaves.
+pub fn Outlook.starting_time(self, log: [Day]) -> Int {
+  if @advice is :leave_by(leave, _) { return leave }
+  own_trips = log.filter(day => @legs.all(leg => day.step_on(leg.id) is not none))
+  spread.of(own_trips.map(day => Int(day.left_home())))?.usual else 0
 }

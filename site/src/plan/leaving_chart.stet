@@ -1,0 +1,45 @@
+// A bar for each minute that she might leave, as tall as the number of days that it's on time. A
+// slider lies over the bars, so they can be picked by a mouse, a finger or the arrow keys.
+import ../rules/advice
+import ../rules/clock
+import ../rules/commute { Goal }
+import ../rules/trials { Trial }
+import ./axis { Span, TimeAxis }
+
+pub view LeavingChart(trials: List<Trial>, goal: Goal, span: Span, edit leave: Int) {
+  live tallies = List.filled_by(
+    span.last - span.first + 1,
+    n => advice.tally(trials, span.first + n, goal.deadline),
+  )
+
+  needed = goal.reliability.days_needed(trials.size)
+  chosen = @tallies.get(@leave - span.first) else return
+
+  <div class="chart" style.--bars={@tallies.size}>
+    <div class="plot">
+      for n, counts in @tallies key n {
+        <div
+          class="minute"
+          class.enough={counts.on_time >= needed}
+          class.chosen={span.first + n == @leave}
+        >
+          <div class="bar" style.height="{share(counts.on_time, trials.size)}%"></div>
+        </div>
+      }
+      <div class="target" style.bottom="{share(needed, trials.size)}%">
+        <span>"{needed} of {trials.size} days needed"</span>
+      </div>
+      <input
+        type="range"
+        aria-label="Leaving time"
+        aria-valuetext="{clock.show(@leave)}, {chosen.text()}"
+        min={span.first}
+        max={span.last}
+        value={edit @leave}
+      />
+    </div>
+    <div class="under"><TimeAxis span={span}/></div>
+  </div>
+}
+
+fn share(part: Int, whole: Int) -> F64 { 100.0 * F64(part) / F64(max(whole, 1)) }
