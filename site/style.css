@@ -4,6 +4,7 @@
 
 :root {
   --radius: 0.5rem;
+  --amber: #ffc64a;
   --on-time: light-dark(#1d8a6e, #4cc4a3);
   --late: light-dark(#d2452c, #ff8a70);
 }

@@ -1,20 +1,43 @@
 // A commuter's log, which replays her real mornings to find the latest time that she can leave
 // home.
 import icons { Icon }
+import router
 import site
 import widgets/toasts
+import ./notices { Notices }
 import ./plan/plan { PlanScreen }
+import ./routes/routes { RoutesScreen }
+import ./store
 
+// The screen is named in the query string, so the page works from any folder of any host.
 const config = site.Config { base: "./" }
+
+type Screen = plan | routes
+
+live screen = Screen.from_name(router.query("screen") else "") else Screen.plan
 
 view Page() {
   <div class="shell">
     <header>
-      <a class="brand" href="?"><Icon name={icons.train_front}/>"When to Leave Home"</a>
+      <a class="brand" href="?screen=plan"><Icon name={icons.train_front}/>"When to Leave Home"</a>
+      <nav>
+        <ScreenLink to={:plan}><Icon name={icons.alarm_clock}/>"Plan"</ScreenLink>
+        <ScreenLink to={:routes}><Icon name={icons.route}/>"Routes"</ScreenLink>
+      </nav>
     </header>
-    <main class="screen">
-      <PlanScreen/>
+    <main class="screen" key={store.is_example}>
+      <Notices/>
+      match @screen {
+        :plan => <PlanScreen/>
+        :routes => <RoutesScreen/>
+      }
     </main>
     <toasts.ToastList/>
   </div>
+}
+
+view ScreenLink(to: Screen, children: view()) {
+  <a href="?screen={to.name}" aria-current={if @screen == to { "page" }}>
+    children()
+  </a>
 }

@@ -21,7 +21,7 @@ h1 strong {
   font-variant-numeric: tabular-nums;
   line-height: 1;
   letter-spacing: -0.03em;
-  color: #ffc64a;
+  color: var(--amber);
   text-shadow: 0 0 2.5rem #ffb3004d;
 }
 

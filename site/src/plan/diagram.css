@@ -17,7 +17,7 @@ line, polyline { fill: none; stroke-linejoin: round; stroke-linecap: round; vect
 .day { stroke: var(--on-time); stroke-width: 1.5; opacity: 0.35; }
 .day.late { stroke: var(--late); opacity: 0.7; }
 .halo { stroke: var(--foreground); stroke-width: 5; }
-.picked { stroke: #ffc64a; stroke-width: 3; }
+.picked { stroke: var(--amber); stroke-width: 3; }
 
 .deadline { position: absolute; inset-block: 0; border-left: 1.5px dashed var(--foreground); }
 .deadline span { position: absolute; bottom: 100%; translate: -50% -0.15rem; font-size: 0.8rem; white-space: nowrap; }

@@ -14,7 +14,7 @@
 .bar { width: 100%; border-radius: 2px; background: color-mix(in srgb, var(--on-time) 35%, var(--card)); }
 .enough .bar { background: color-mix(in srgb, var(--on-time) 85%, var(--card)); }
 .chosen { z-index: 1; background: var(--late); outline: 2px solid var(--foreground); }
-.chosen .bar { background: #ffc64a; }
+.chosen .bar { background: var(--amber); }
 
 .target { position: absolute; inset-inline: 0; border-top: 1.5px dashed var(--foreground); }
 

@@ -5,6 +5,7 @@ import ../store
 import ./board { Board }
 import ./explorer { Explorer }
 import ./route_cards { RouteCards }
+import ./welcome { Welcome }
 
 pub view PlanScreen() {
   var weather: Weather? = none
@@ -14,6 +15,8 @@ pub view PlanScreen() {
   live shown = @outlooks.first_where(route => route.id == @chosen)
     else outlook.best(@outlooks)
     else @outlooks.max_by(route => route.trials.count(trial => trial.is_own_trip))
+
+  if @outlooks.is_empty() { <Welcome/> }
 
   route = @shown else return
 

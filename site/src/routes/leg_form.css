@@ -1,0 +1,6 @@
+.pair { display: grid; grid-template-columns: 1fr 1fr; gap: 1rem; }
+.pair input, .pair select { width: 100%; min-width: 0; }
+textarea { min-height: 6rem; max-height: 11rem; font-variant-numeric: tabular-nums; }
+code { white-space: nowrap; }
+.runs { display: flex; flex-wrap: wrap; gap: 0.3rem; max-height: 5.5rem; overflow-y: auto; }
+.runs:empty { display: none; }

@@ -1,0 +1,124 @@
+// Adds or edits a leg, with its timetable.
+import unicode
+import widgets/dialog
+import ../rules/clock { Minute }
+import ../rules/legs { Leg, Mode }
+import ../rules/timetable { BadLine, Run }
+import ../store
+
+type Reading = runs(List<Run>) | problem(Text)
+
+pub fn blank_leg(from: Str) -> Leg {
+  Leg { id: store.new_id(), mode: :walk, from, to: "", minutes: 5 }
+}
+
+pub view LegForm(leg: Leg, on.save: Int, on.close) {
+  var is_new = store.current.leg(leg.id) is none
+  var mode = leg.mode
+  var from = leg.from
+  var to = leg.to
+  var minutes: Int? = leg.minutes
+  var times = timetable.write(leg.runs, leg.minutes)
+  var problem: Text? = none
+
+  live usual_minutes = Minute.of(@minutes else -1)
+  live reading = read(@times, @usual_minutes else 0)
+
+  fn checked() -> Leg {
+    (start, end) = (unicode.trim(@from), unicode.trim(@to))
+    if start.is_empty() or end.is_empty() {
+      fail Incomplete { message: "Say where this leg starts and ends." }
+    }
+
+    usual = @usual_minutes
+      else fail Incomplete { message: "Say how many minutes this leg usually takes." }
+    if not @mode.has_timetable {
+      return Leg { id: leg.id, mode: @mode, from: start, to: end, minutes: usual }
+    }
+
+    match @reading {
+      :problem(_) => fail Incomplete { message: "Mend the timetable first." }
+      :runs([]) => fail Incomplete { message: "Enter at least one departure." }
+      :runs(runs) => Leg { id: leg.id, mode: @mode, from: start, to: end, minutes: usual, runs }
+    }
+  }
+
+  fn save() {
+    edited = checked() catch incomplete {
+      @problem = incomplete.message
+      return
+    }
+
+    store.change(it => it.save_leg(edited)) catch refusal {
+      @problem = refusal.message
+      return
+    }
+
+    on.save(edited.id)
+  }
+
+  <dialog.AlertDialog aria-label="Leg" on.close={on.close()}>
+    <form on.submit={save()} on.input={@problem = none}>
+      <h2>
+        if @is_new { "New leg" } else { "Edit leg" }
+      </h2>
+      <div class="pair">
+        <label>
+          "How"
+          <select value={edit @mode}>
+            for choice in Mode.all if @is_new or choice.has_timetable == leg.mode.has_timetable {
+              <option value={choice.name}>{choice.label}</option>
+            }
+          </select>
+        </label>
+        <label>"Usual minutes" <input inputmode="numeric" value={edit @minutes}/></label>
+        <label>"From" <input maxlength="40" value={edit @from}/></label>
+        <label>"To" <input maxlength="40" value={edit @to}/></label>
+      </div>
+      if @mode.has_timetable { <TimetableField times={edit @times} reading={@reading}/> }
+      if @problem is some(message) { <p class="alert danger" role="alert">{message}</p> }
+      <footer>
+        <button type="button" on.click={on.close()}>"Cancel"</button>
+        <button class="primary">"Save leg"</button>
+      </footer>
+    </form>
+  </dialog.AlertDialog>
+}
+
+data Incomplete { message: Text }
+
+view TimetableField(edit times: Text, reading: Reading) {
+  <label>
+    "Timetable"
+    <textarea aria-label="Timetable" rows="4" placeholder="7:42" value={edit @times}></textarea>
+    <small>
+      "One departure on each line. Add its arrival if that's unusual, as in "
+      <code>"7:42 8:05"</code>
+      ", or repeat it, as in " <code>"6:42 every 60 until 9:42"</code>
+      ". Include the later ones, which you'd take after a miss."
+    </small>
+  </label>
+  match reading {
+    :problem(message) => <p class="danger" role="status">{message}</p>
+    :runs(runs) => <div class="runs">
+      for run in runs key run.departs {
+        <span class="badge">"{clock.show(run.departs)} → {clock.show(run.arrives)}"</span>
+      }
+    </div>
+  }
+}
+
+fn read(times: Str, usual_minutes: Minute) -> Reading {
+  :runs(timetable.parse(times, usual_minutes) catch bad { return :problem(explain(bad)) })
+}
+
+fn explain(bad: BadLine) -> Text {
+  reason = match bad.mistake {
+    :unreadable => "should be a departure such as 7:42, with at most an arrival after it"
+    :backwards => "ends before it starts"
+    :past_midnight => "runs past midnight, and a trip has to fit in one day"
+    :two_arrivals => "repeats a departure with a different arrival"
+  }
+
+  "Line {bad.number} {reason}."
+}

@@ -1,0 +1,7 @@
+// The screen where she enters her routes and timetables.
+import ./leg_list { LegList }
+
+pub view RoutesScreen() {
+  <h1 class="sr-only">"Routes and timetables"</h1>
+  <LegList/>
+}
