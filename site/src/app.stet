@@ -4,6 +4,8 @@ import icons { Icon }
 import router
 import site
 import widgets/toasts
+import ./log/trip
+import ./log/trip_form { TripForm }
 import ./notices { Notices }
 import ./plan/plan { PlanScreen }
 import ./routes/routes { RoutesScreen }
@@ -24,6 +26,12 @@ view Page() {
         <ScreenLink to={:plan}><Icon name={icons.alarm_clock}/>"Plan"</ScreenLink>
         <ScreenLink to={:routes}><Icon name={icons.route}/>"Routes"</ScreenLink>
       </nav>
+      <div class="row">
+        <button class="primary" disabled={store.current.routes.is_empty()} on.click={trip.begin()}>
+          <Icon name={icons.plus}/>
+          if trip.unfinished is none { "Log a trip" } else { "Finish trip" }
+        </button>
+      </div>
     </header>
     <main class="screen" key={store.is_example}>
       <Notices/>
@@ -32,6 +40,7 @@ view Page() {
         :routes => <RoutesScreen/>
       }
     </main>
+    if trip.opened is some(start) { <TripForm key={start.replaces} start={start}/> }
     <toasts.ToastList/>
   </div>
 }

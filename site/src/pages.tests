@@ -1,13 +1,15 @@
 // What the page tests share.
 import json
 import test_tabs { BrowserTab, open_blank_tab }
+import ./rules/commute { Commute }
 import ./rules/days { Day }
 import ./rules/helpers { bike_day, bus_day, commute_with }
 
 // Opens the page on the small commute of rules/helpers.tests, with this log.
-pub fn open_with(log: [Day], address: Str = "/") -> BrowserTab {
+pub fn open_with(log: [Day], address: Str = "/", zone: Str = "UTC") -> BrowserTab {
   tab = open_blank_tab()
   tab.store(:local, "commute", json.encode(commute_with(log)))
+  tab.set_time_zone(zone)
   tab.visit(address)
   tab
 }
@@ -23,4 +25,8 @@ pub fn fortnight() -> List<Day> {
     13 | 14 => bike_day(n + 1)
     else => bus_day(n + 1)
   })
+}
+
+pub fn saved_log(tab: BrowserTab) -> List<Day> {
+  json.decode<Commute>(tab.stored(:local, "commute") else panic("nothing is saved")).log
 }

@@ -42,6 +42,10 @@ pub fn of_day(day: Day) -> Draft {
 
 pub fn Draft.legs(self) -> List<Int> { @entries.map(entry => entry.leg) }
 
+pub fn Draft.has_times(self) -> Bool {
+  not @left_home.is_blank() or @entries.any(entry => not (entry.left + entry.ended).is_blank())
+}
+
 // Changes the route, and keeps what's been typed for any leg that the two share.
 pub fn Draft.follow(edit self, route: [Int]) {
   @entries = route.map(leg => @entries.first_where(entry => entry.leg == leg) else Entry { leg })

@@ -1,0 +1,146 @@
+// The times of a trip, a row for each. A blank one shows the time that it will be given.
+import icons { Icon }
+import ../rules/clock
+import ../rules/days { Step }
+import ../rules/draft { Draft, Field, Filled, Mistake, Problem }
+import ../rules/legs { Leg }
+import ../rules/timetable { Run }
+import ../symbols { ModeIcon }
+import ./trip
+
+pub view Times(edit draft: Draft, route: List<Leg>, filled: Filled, is_today: Bool) {
+  start = route.first()?.from else return
+
+  <div class="times">
+    <Row
+      field={:left_home}
+      label="Left {start}"
+      typed={edit @draft.left_home}
+      guess={none}
+      problem={filled.problem}
+      is_today={is_today}
+    >
+      <Icon name={icons.house}/>
+    </Row>
+    for at, leg in route key at {
+      step = filled.steps.get(at)
+      if leg.mode.has_timetable {
+        <Row
+          field={:left(at)}
+          label="{leg.mode.label} left {leg.from}"
+          typed={edit @draft.entries[at].left}
+          guess={step?.ride?.left}
+          problem={filled.problem}
+          is_today={is_today}
+        >
+          <ModeIcon mode={leg.mode}/>
+        </Row>
+        <RunPicker leg={leg} picked={edit @draft.entries[at].run} step={step}/>
+      }
+      <Row
+        field={:ended(at)}
+        label="Reached {leg.to}"
+        typed={edit @draft.entries[at].ended}
+        guess={step?.ended}
+        problem={filled.problem}
+        is_today={is_today}
+      >
+        if leg.mode.has_timetable {
+          <Icon name={icons.map_pin}/>
+        } else {
+          <ModeIcon mode={leg.mode}/>
+        }
+      </Row>
+    }
+  </div>
+}
+
+view Row(
+  field: Field,
+  label: Str,
+  edit typed: Text,
+  guess: Int?,
+  problem: Problem?,
+  is_today: Bool,
+  children: view(),
+) {
+  // Half of a time isn't a mistake yet, so the message waits for a pause.
+  action note_typing() {
+    restart if running
+
+    await sleep(1s)
+  }
+
+  mistake = if problem?.field == field and problem?.mistake != :blank {
+    problem?.mistake
+  } else {
+    none
+  }
+
+  <div class="time">
+    children()
+    <label>
+      <span>{label}</span>
+      <input
+        inputmode="numeric"
+        autocomplete="off"
+        autofocus={field == :left_home}
+        aria-invalid={mistake is not none and not note_typing.running}
+        placeholder={guess.map(minute => clock.show(minute)) else ""}
+        value={edit @typed}
+        on.input={note_typing()}
+      />
+    </label>
+    if is_today {
+      <button
+        type="button"
+        class="small"
+        aria-label="{label} now"
+        on.click={@typed = trip.time_now()}
+      >
+        "Now"
+      </button>
+    }
+  </div>
+  if mistake is some(found) and not note_typing.running {
+    <p class="note danger">{explain(found)}</p>
+  }
+}
+
+// The run is guessed from the times until she picks one.
+view RunPicker(leg: Leg, edit picked: Run?, step: Step?) {
+  shown = step?.ride?.run else @picked
+
+  // An old trip may have been on a run that's no longer in the timetable.
+  choices = if shown is some(run) and not leg.runs.has(run) { leg.runs + [run] } else { leg.runs }
+  position: Int? = choices.find_where(run => run == shown)
+
+  <div class="note">
+    <select
+      aria-label="Which {leg.title()}"
+      value={position}
+      on.change={@picked = choices.get(value else -1)}
+    >
+      if position is none { <option value="">"Which one?"</option> }
+      for at, run in choices key at {
+        <option value={at}>"The {clock.show(run.departs)}"</option>
+      }
+    </select>
+    if step?.ride is some(ride) {
+      <span class="delay">"left {clock.show_delay(ride.left - ride.run.departs)}"</span>
+      if ride.missed is some(missed) {
+        <span class="badge danger">"Missed the {clock.show(missed)}"</span>
+      }
+    }
+  </div>
+}
+
+pub fn explain(mistake: Mistake) -> Text {
+  match mistake {
+    :blank => "Say when you left."
+    :unreadable => "Write a time such as 7:42, or just 742."
+    :before(earliest) => "This can't be before {clock.show(earliest)}, the time above it."
+    :no_more_runs => "The timetable has nothing this late. Pick the one you took, or add it."
+    :past_midnight => "A trip has to end by midnight."
+  }
+}

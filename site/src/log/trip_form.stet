@@ -1,0 +1,115 @@
+// Logs a trip, or corrects one.
+import time { Date }
+import widgets/dialog
+import widgets/toasts
+import ../rules/commute { Refusal }
+import ../rules/days { Day, Weather }
+import ../rules/draft { Draft }
+import ../store
+import ../symbols { WeatherIcon }
+import ./times { Times }
+import ./trip
+
+pub view TripForm(start: Draft) {
+  var draft = start
+  var today = trip.today()
+  var has_tried = false
+
+  live is_new = @draft.replaces is none
+  live route = store.current.legs_of(@draft.legs())
+
+  // Another tab can delete a leg while the form is open.
+  live filled = if @route.size == @draft.entries.size { some(@draft.fill(@route)) } else { none }
+  live problem = date_problem(@draft, @today) else match @filled {
+    some(found) => found.problem.map(it => times.explain(it.mistake))
+    none => Refusal.leg_gone.message
+  }
+
+  task keep_as_she_types {
+    run while @is_new
+    restart on @draft
+
+    trip.keep(if @draft.has_times() { some(@draft) } else { none })
+  }
+
+  fn save() {
+    @has_tried = true
+    (none, some(date), some(found)) = (@problem, @draft.date, @filled) else return
+    (day, replaces) = (Day { date, weather: @draft.weather, steps: found.steps }, @draft.replaces)
+    store.change(it => it.save_day(day, replaces: replaces)) catch refusal {
+      return toasts.show(refusal.message, kind: :error)
+    }
+
+    if not store.has_save_failed { toasts.show("Saved the trip.", kind: :success) }
+    finish()
+  }
+
+  fn finish() {
+    if @is_new { trip.keep(none) }
+    trip.close()
+  }
+
+  <dialog.AlertDialog aria-label="Trip" on.close={trip.close()}>
+    <form on.submit={save()}>
+      <h2>
+        if @is_new { "Log a trip" } else { "Correct a trip" }
+      </h2>
+      <Heading draft={edit @draft}/>
+      <small class="muted">
+        "Type when you left, and any time that differed from the gray one."
+      </small>
+      if @filled is some(found) {
+        <Times draft={edit @draft} route={@route} filled={found} is_today={@draft.date == @today}/>
+      }
+      if (if @has_tried { @problem } else { date_problem(@draft, @today) }) is some(message) {
+        <p class="alert danger" role="alert">{message}</p>
+      }
+      <footer>
+        if @is_new and @draft.has_times() {
+          <button type="button" class="ghost" on.click={finish()}>"Discard"</button>
+          <button type="button" on.click={trip.close()}>"Finish later"</button>
+        } else {
+          <button type="button" on.click={finish()}>"Cancel"</button>
+        }
+        <button class="primary">"Save trip"</button>
+      </footer>
+    </form>
+  </dialog.AlertDialog>
+}
+
+view Heading(edit draft: Draft) {
+  routes = store.current.routes
+  following: Int? = routes.find_where(route => route.legs == @draft.legs())
+
+  <div class="heading">
+    <label>"Date" <input type="date" value={edit @draft.date}/></label>
+    <label>
+      "Route"
+      <select
+        value={following}
+        on.change={if routes.get(value else -1) is some(route) { @draft.follow(route.legs) }}
+      >
+        if following is none { <option value="">"An earlier route"</option> }
+        for at, route in routes { <option value={at}>{route.name}</option> }
+      </select>
+    </label>
+    <div class="segmented" role="group" aria-label="That day's weather">
+      for weather in Weather.all {
+        <button
+          type="button"
+          aria-pressed={@draft.weather == weather}
+          on.click={@draft.weather = weather}
+        >
+          <WeatherIcon weather={weather}/>{weather.label}
+        </button>
+      }
+    </div>
+  </div>
+}
+
+fn date_problem(draft: Draft, today: Date?) -> Text? {
+  date = draft.date else return "Give the trip a date."
+  if today is some(latest) and date > latest { return "That day hasn't come yet." }
+  is_taken = date != draft.replaces and store.current.log.any(day => day.date == date)
+  if is_taken { Refusal.already_logged.message } else { none }
+}

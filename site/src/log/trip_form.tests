@@ -1,0 +1,95 @@
+import test_tabs { css, open_tab, role, wait }
+import ../pages { fortnight, open_with, saved_log }
+import ../rules/helpers { bike_day, bus_day }
+
+with test_tabs
+
+test "two times log a missed connection" {
+  tab = open_with([])
+  tab.click("Log a trip")
+  tab.type("Date", "2025-03-03")
+  tab.click(css("dialog button", text: "Snow"))
+  tab.type("Left Home", "705")
+  expect tab.attribute("Reached Work", "placeholder") == "8:22"
+  tab.type("Reached Station", "744")
+  expect tab.is_visible("Missed the 7:42")
+  expect tab.attribute("Reached Work", "placeholder") == "9:22"
+  tab.double_click("Save trip")
+  expect saved_log(tab) == [bus_day(3, bus_delay: 6, weather: :snow)]
+  expect tab.is_visible("Log a trip")
+}
+
+test "she can say which train it was" {
+  tab = open_with([])
+  tab.click("Log a trip")
+  tab.type("Left Home", "705")
+  tab.type("Train left Station", "8:42")
+  expect tab.texts(css(".delay")) == ["left on time", "left on time"]
+  tab.type("Which Train from Station to City", "The 7:42")
+  expect tab.texts(css(".delay")) == ["left on time", "left 60 min late"]
+}
+
+test "the tenth trip brings a recommendation" {
+  tab = open_with(List.filled_by(9, n => bike_day(n + 1)))
+  expect tab.has_text(css("h1"), "No recommendation")
+  tab.click("Log a trip")
+  tab.type("Left Home", "7:00")
+  tab.click("Save trip")
+  expect tab.texts(css("h1")) == ["Leave home by 7:17"]
+}
+
+test "a trip that can't have happened isn't saved" {
+  tab = open_with(fortnight())
+  tab.click("Log a trip")
+  tab.type("Route", "By bus")
+  tab.click("Save trip")
+  expect tab.texts(role(:alert)) == ["Say when you left."]
+  tab.type("Left Home", "705")
+  tab.type("Bus left Stop", "709")
+  tab.click("Save trip")
+  expect tab.texts(role(:alert)) == ["This can't be before 7:10, the time above it."]
+  wait(1s)
+  expect tab.attribute("Bus left Stop", "aria-invalid") == "true"
+
+  tab.type("Bus left Stop", "")
+  for (date, message) in [
+    ("2025-03-02", "in the log already"), ("2999-01-01", "hasn't come yet"), ("", "a date"),
+  ] {
+    tab.type("Date", date)
+    tab.click("Save trip")
+    expect tab.has_text(role(:alert), message)
+  }
+
+  expect saved_log(tab) == fortnight()
+}
+
+test "times noted on the way are local, and outlast a reload" {
+  tab = open_with([bike_day(1)], zone: "Atlantic/South_Georgia")
+  tab.click("Log a trip")
+  tab.click("Left Home now")
+  tab.click("Finish later")
+  wait(31m)
+  tab.reload()
+  tab.click("Finish trip")
+  tab.click("Reached Station now")
+  expect (tab.value("Left Home"), tab.value("Reached Station")) == ("7:00", "7:31")
+
+  tab.click("Discard")
+  tab.reload()
+  tab.click("Log a trip")
+  expect tab.value("Left Home") == ""
+}
+
+test "two tabs can each log a day, but not the same one" {
+  first = open_with([])
+  (second, third) = (open_tab("/"), open_tab("/"))
+  for (tab, date) in [(first, "2025-03-01"), (second, "2025-03-02"), (third, "2025-03-01")] {
+    tab.click(css("header .primary"))
+    tab.type("Date", date)
+    tab.type("Left Home", "705")
+  }
+
+  for tab in [first, second, third] { tab.click("Save trip") }
+  expect saved_log(first) == [bus_day(1), bus_day(2)]
+  expect third.has_text(role(:alert), "in the log already")
+}
