@@ -4,6 +4,7 @@ import icons { Icon }
 import router
 import site
 import widgets/toasts
+import ./log/log { LogScreen }
 import ./log/trip
 import ./log/trip_form { TripForm }
 import ./notices { Notices }
@@ -14,7 +15,7 @@ import ./store
 // The screen is named in the query string, so the page works from any folder of any host.
 const config = site.Config { base: "./" }
 
-type Screen = plan | routes
+type Screen = plan | log | routes
 
 live screen = Screen.from_name(router.query("screen") else "") else Screen.plan
 
@@ -24,6 +25,7 @@ view Page() {
       <a class="brand" href="?screen=plan"><Icon name={icons.train_front}/>"When to Leave Home"</a>
       <nav>
         <ScreenLink to={:plan}><Icon name={icons.alarm_clock}/>"Plan"</ScreenLink>
+        <ScreenLink to={:log}><Icon name={icons.notebook_pen}/>"Log"</ScreenLink>
         <ScreenLink to={:routes}><Icon name={icons.route}/>"Routes"</ScreenLink>
       </nav>
       <div class="row">
@@ -37,6 +39,7 @@ view Page() {
       <Notices/>
       match @screen {
         :plan => <PlanScreen/>
+        :log => <LogScreen/>
         :routes => <RoutesScreen/>
       }
     </main>

@@ -1,0 +1,3 @@
+h1 { margin: 0; font-size: 1.15rem; }
+.weather { display: inline-flex; align-items: center; gap: 0.4rem; }
+.missed { color: var(--late); font-weight: 600; }

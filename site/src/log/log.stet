@@ -1,0 +1,113 @@
+// The screen that lists every logged trip.
+import fields
+import icons { Icon }
+import locale
+import time { Date }
+import unicode
+import extra/data_table
+import ../rules/clock
+import ../rules/commute { Commute }
+import ../rules/days { Day, Weather }
+import ../store
+import ../symbols { WeatherIcon }
+import ./trip
+
+data Row { date: Date, weather: Weather, route: Text, left: Int, arrived: Int, missed: Text }
+Row is fields.Fields
+
+pub view LogScreen() {
+  <section class="panel">
+    <hgroup>
+      <h1>"Your trips"</h1>
+      <p class="total">
+        "{store.current.log.size.with_noun("day", "days")} logged, as they really went."
+      </p>
+    </hgroup>
+    if store.current.log.is_empty() {
+      <p class="muted">
+        if store.current.routes.is_empty() {
+          "Enter a route first, and then you can log trips on it."
+        } else {
+          "Press “Log a trip” after each journey, or as you set off."
+        }
+      </p>
+    } else {
+      <Trips/>
+    }
+  </section>
+}
+
+view Trips() {
+  live columns = [
+    data_table.column("date", "Date"),
+    data_table.column("weather", "Weather"),
+    data_table.column("route", "Route"),
+    data_table.column("left", "Left home", numeric: true),
+    data_table.column("arrived", "Arrived", numeric: true),
+    data_table.column("missed", "Missed"),
+    data_table.actions_column("Edit or delete", width: 104),
+  ]
+  live rows = store.current.log.map(day => row_for(day, store.current))
+  live table = data_table.table(@rows, row => "{row.date}", @columns, default_sort: "-date")
+
+  <data_table.Table table={@table} label="Trips">
+    view cell(row, field) {
+      match field {
+        "date" => "{locale.date(row.date, :short_weekday)}, {locale.date(row.date)}"
+        "weather" => <span class="weather">
+          <WeatherIcon weather={row.weather}/>{row.weather.label}
+        </span>
+        "route" => "{row.route}"
+        "left" => "{clock.show(row.left)}"
+        "arrived" => <Arrival arrived={row.arrived}/>
+        "missed" => <span class="missed">{row.missed}</span>
+        else => <Buttons date={row.date}/>
+      }
+    }
+  </data_table.Table>
+  <data_table.Footer table={@table}/>
+}
+
+view Arrival(arrived: Int) {
+  <span class="arrived">
+    if arrived > store.current.goal.deadline { <span class="badge danger">"Late"</span> " " }
+    {clock.show(arrived)}
+  </span>
+}
+
+view Buttons(date: Date) {
+  day = store.current.log.first_where(it => it.date == date) else return
+
+  <button class="ghost icon" aria-label="Edit {locale.date(date)}" on.click={trip.correct(day)}>
+    <Icon name={icons.pencil}/>
+  </button>
+  <button class="ghost icon" aria-label="Delete {locale.date(date)}" on.click={remove(day)}>
+    <Icon name={icons.trash_2}/>
+  </button>
+}
+
+action remove(day: Day) {
+  overlap if running
+
+  await store.remove(
+    "Deleted {locale.date(day.date)}.",
+    it => it.remove_day(day.date),
+    it => it.save_day(day),
+  )
+}
+
+fn row_for(day: Day, commute: Commute) -> Row {
+  missed = day.steps.filter_map(step => {
+    (departs, leg) = (try step.ride?.missed, try commute.leg(step.leg))
+    some("{clock.show(departs)} {unicode.lower(leg.mode.label)}")
+  })
+
+  Row {
+    date: day.date,
+    weather: day.weather,
+    route: commute.route_of(day)?.name else "An earlier route",
+    left: day.left_home(),
+    arrived: day.arrived(),
+    missed: missed.join(", "),
+  }
+}

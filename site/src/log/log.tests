@@ -1,0 +1,57 @@
+import test_tabs { css, role }
+import ../pages { open_with, saved_log }
+import ../rules/helpers { bike_day, bus_day }
+
+with test_tabs
+
+const address = "/?screen=log"
+
+test "trips are listed newest first, with what was missed" {
+  log = [bus_day(4, train_delay: 8), bike_day(5), bus_day(3, bus_delay: 6, weather: :snow)]
+  tab = open_with(log, address: address)
+  expect tab.texts(css(".total")) == ["3 days logged, as they really went."]
+  expect tab.texts(css(".arrived")) == ["8:22", "8:30", "Late 9:22"]
+  expect tab.texts(css("tbody tr:last-child td"))[..6]
+    == ["Mon, Mar 3, 2025", "Snow", "By bus", "7:05", "Late 9:22", "7:42 train"]
+}
+
+test "an empty log says what to do" {
+  expect open_with([], address: address).has_text(css("main"), "Press “Log a trip”")
+}
+
+test "a correction replaces its day, and leaves an unfinished trip alone" {
+  tab = open_with([bus_day(3), bus_day(4)], address: address)
+  tab.click("Log a trip")
+  tab.type("Left Home", "659")
+  tab.press("escape")
+
+  tab.click("Edit Mar 3, 2025")
+  expect tab.value("Reached Station") == "7:38"
+  tab.type("Date", "2025-03-02")
+  tab.type("Reached Station", "7:41")
+  tab.click("Save trip")
+  expect saved_log(tab) == [bus_day(4), bus_day(2, bus_delay: 3)]
+  tab.click("Finish trip")
+  expect tab.value("Left Home") == "659"
+}
+
+test "a trip can still be corrected after its route and its train have gone" {
+  tab = open_with([bus_day(3)], address: "/?screen=routes")
+  tab.click("Delete By bus")
+  tab.click("Edit Train from Station to City")
+  tab.type("Timetable", "7:50")
+  tab.click("Save leg")
+  tab.click("Log")
+  tab.click("Edit Mar 3, 2025")
+  tab.click(role(:button, "Rain"))
+  tab.click("Save trip")
+  expect saved_log(tab) == [bus_day(3, weather: :rain)]
+}
+
+test "a deleted trip can be brought back" {
+  tab = open_with([bus_day(3), bike_day(4)], address: address)
+  tab.click("Delete Mar 4, 2025")
+  expect saved_log(tab) == [bus_day(3)]
+  tab.click("Undo")
+  expect saved_log(tab) == [bus_day(3), bike_day(4)]
+}
