@@ -5,7 +5,7 @@ import ../rules/clock
 import ../rules/legs { Leg }
 import ../rules/replay
 import ../rules/risk { Journey }
-import ./axis { Span, TimeAxis }
+import ../axis { Span, TimeAxis }
 
 // A day that's later than this runs off the edge, so that it doesn't squash the others.
 const most_minutes_late = 90

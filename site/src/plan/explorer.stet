@@ -6,7 +6,7 @@ import ../rules/clock
 import ../rules/commute { Goal }
 import ../rules/outlook { Outlook }
 import ../rules/risk
-import ./axis { Span }
+import ../axis { Span }
 import ./day_story { DayStory, DayTiles }
 import ./diagram { Diagram }
 import ./leaving_chart { LeavingChart }

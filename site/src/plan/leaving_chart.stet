@@ -4,7 +4,7 @@ import ../rules/advice
 import ../rules/clock
 import ../rules/commute { Goal }
 import ../rules/trials { Trial }
-import ./axis { Span, TimeAxis }
+import ../axis { Span, TimeAxis }
 
 pub view LeavingChart(trials: List<Trial>, goal: Goal, span: Span, edit leave: Int) {
   live tallies = List.filled_by(

@@ -5,6 +5,7 @@ import ../rules/legs { Leg }
 import ../store
 import ../symbols { ModeIcon }
 import ./leg_form { LegForm }
+import ./leg_lessons { LegLessons }
 
 pub view LegList() {
   var editing: Leg? = none
@@ -13,7 +14,7 @@ pub view LegList() {
     <header>
       <hgroup>
         <h2>"Legs and timetables"</h2>
-        <p>"Routes that share a leg share what's been learned about it."</p>
+        <p>"What your log has taught about each. A bar runs from its best day to its worst."</p>
       </hgroup>
       <button on.click={@editing = leg_form.blank_leg("")}>
         <Icon name={icons.plus}/>"Add a leg"
@@ -46,6 +47,7 @@ view LegCard(leg: Leg, on.edit) {
         <Icon name={icons.trash_2}/>
       </button>
     </div>
+    <LegLessons leg={leg}/>
   </li>
 }
 

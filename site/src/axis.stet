@@ -1,5 +1,5 @@
-// A span of the morning that runs across a chart.
-import ../rules/clock
+// A span of minutes that runs across a chart.
+import ./rules/clock
 
 pub data Span { first: Int, last: Int }
 
