@@ -3,6 +3,7 @@
 import icons { Icon }
 import router
 import site
+import widgets/dialog
 import widgets/toasts
 import ./log/log { LogScreen }
 import ./log/trip
@@ -44,6 +45,7 @@ view Page() {
       }
     </main>
     if trip.opened is some(start) { <TripForm key={start.replaces} start={start}/> }
+    <dialog.ConfirmDialog/>
     <toasts.ToastList/>
   </div>
 }

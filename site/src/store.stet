@@ -33,6 +33,11 @@ pub fn show_own() {
   @wants_example = false
 }
 
+pub fn replace_own(commute: Commute) {
+  @saved.set(commute)
+  @wants_example = false
+}
+
 // Ids are random, so that two tabs don't pick the same one and a deleted one isn't used again.
 pub fn new_id() -> Int { Random.below(1_000_000_000_000) }
 

@@ -10,6 +10,7 @@ import ../rules/commute { Commute }
 import ../rules/days { Day, Weather }
 import ../store
 import ../symbols { WeatherIcon }
+import ./backup { Backup }
 import ./trip
 
 data Row { date: Date, weather: Weather, route: Text, left: Int, arrived: Int, missed: Text }
@@ -35,6 +36,7 @@ pub view LogScreen() {
       <Trips/>
     }
   </section>
+  <Backup/>
 }
 
 view Trips() {

@@ -18,7 +18,7 @@ pub view Diagram(
   picked: Date?,
 ) {
   span = span_of(journeys, leave, deadline)
-  places = route.first().map(leg => [leg.from] + route.map(it => it.to)) else return
+  places = route[..1].map(leg => leg.from) + route.map(leg => leg.to)
 
   <div class="diagram" style.--legs={route.size}>
     <div class="places">

@@ -8,9 +8,12 @@ import ../store
 import ../symbols { ModeIcon }
 import ./leg_form { LegForm }
 
-pub view RouteForm(route: Route, on.close) {
-  var name = route.name
-  var ids = route.legs
+// If no route has `route_id` yet, this adds one.
+pub view RouteForm(route_id: Int, on.close) {
+  live saved = store.current.routes.first_where(route => route.id == route_id)
+
+  var name = @saved?.name else ""
+  var ids = @saved?.legs else []
   var new_leg: Leg? = none
   var problem: Text? = none
 
@@ -22,9 +25,10 @@ pub view RouteForm(route: Route, on.close) {
   }
 
   fn save() {
-    edited = Route { id: route.id, name: unicode.trim(@name), legs: @chosen.map(leg => leg.id) }
-    @problem = what_is_missing(edited)
+    (title, legs) = (unicode.trim(@name), @chosen.map(leg => leg.id))
+    @problem = what_is_wrong(route_id, title, legs)
     if @problem is not none { return }
+    edited = Route { id: route_id, name: title, legs }
     store.change(it => it.save_route(edited)) catch refusal {
       @problem = refusal.message
       return
@@ -36,7 +40,7 @@ pub view RouteForm(route: Route, on.close) {
   <dialog.AlertDialog aria-label="Route" on.close={on.close()}>
     <form on.submit={save()}>
       <h2>
-        if route.legs.is_empty() { "New route" } else { "Edit route" }
+        if @saved is none { "New route" } else { "Edit route" }
       </h2>
       <label>"Name" <input maxlength="40" placeholder="Bus and train" value={edit @name}/></label>
       <ChosenLegs legs={@chosen} ids={edit @ids}/>
@@ -103,10 +107,9 @@ view ChosenLegs(legs: List<Leg>, edit ids: List<Int>) {
   }
 }
 
-fn what_is_missing(route: Route) -> Text? {
-  if route.name.is_empty() { return "Give the route a name." }
-  if route.legs.is_empty() { return "Add at least one leg." }
-  twin =
-    try store.current.routes.first_where(other => other.id != route.id and other.legs == route.legs)
+fn what_is_wrong(id: Int, name: Str, legs: [Int]) -> Text? {
+  if name.is_empty() { return "Give the route a name." }
+  if legs.is_empty() { return "Add at least one leg." }
+  twin = try store.current.routes.first_where(other => other.id != id and other.legs == legs)
   "“{twin.name}” already has just these legs."
 }

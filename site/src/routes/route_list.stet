@@ -6,7 +6,7 @@ import ../symbols { ModeIcon }
 import ./route_form { RouteForm }
 
 pub view RouteList() {
-  var editing: Route? = none
+  var editing: Int? = none
 
   <section class="panel">
     <header>
@@ -14,10 +14,7 @@ pub view RouteList() {
         <h2>"Routes"</h2>
         <p>"Each is one way from your door to where you're due."</p>
       </hgroup>
-      <button
-        class.primary={store.current.routes.is_empty()}
-        on.click={@editing = Route { id: store.new_id(), name: "", legs: [] }}
-      >
+      <button class.primary={store.current.routes.is_empty()} on.click={@editing = store.new_id()}>
         <Icon name={icons.plus}/>"Add a route"
       </button>
     </header>
@@ -26,10 +23,10 @@ pub view RouteList() {
         "Begin with the one that you take most days. You can enter its timetables as you go."
       </p>
     }
-    for route in store.current.routes { <RouteRow route={route} on.edit={@editing = route}/> }
+    for route in store.current.routes { <RouteRow route={route} on.edit={@editing = route.id}/> }
   </section>
-  if @editing is some(route) {
-    <RouteForm key={route.id} route={route} on.close={@editing = none}/>
+  if @editing is some(id) {
+    <RouteForm key={id} route_id={id} on.close={@editing = none}/>
   }
 }
 

@@ -24,6 +24,14 @@ pub type Commute {
   claim every later in 0..@log.size {
     every earlier in 0..later { @log[earlier].date != @log[later].date }
   }
+  // allow(slow-guard): A commute has a handful of legs.
+  claim every later in 0..@legs.size {
+    every earlier in 0..later { @legs[earlier].id != @legs[later].id }
+  }
+  // allow(slow-guard): A commute has a handful of routes.
+  claim every later in 0..@routes.size {
+    every earlier in 0..later { @routes[earlier].id != @routes[later].id }
+  }
   // No route or logged trip is left with a leg that has gone.
   // allow(slow-guard): A commute has a handful of routes and legs.
   claim every route in @routes {

@@ -23,7 +23,7 @@ pub data Leg {
   runs: List<Run> = [],
 }
 
-pub data Route { key id: Int, name: Text, legs: List<Int> }
+pub data Route { key id: Int, name: Text, legs: List<Int> } where legs.size > 0
 
 pub Leg is Json
 pub Route is Json
