@@ -49,7 +49,7 @@ pub view DayStory(route: List<Leg>, journey: Journey, deadline: Int, is_typical:
   if not journey.is_own_trip {
     <small class="muted">
       "You went another way that day. The vehicles ran as you logged them, and the other legs that "
-      "you didn't take are from the nearest {journey.weather.adjective} day."
+      "you didn't take are from another {journey.weather.adjective} day."
     </small>
   }
 }

@@ -49,7 +49,7 @@ fn trial(route: [Leg], day: Day, log: [Day], may_borrow: Bool) -> Trial? {
 
   var stages = List<Stage>()
   for leg in route {
-    step = day.step_on(leg.id) else try nearest_step(leg, day, log)
+    step = day.step_on(leg.id) else try borrowed_step(leg, day, log)
     stages.push(stage(leg, step))
   }
 
@@ -61,11 +61,18 @@ fn shares_vehicles(route: [Leg], day: Day) -> Bool {
     and route.all(leg => not leg.mode.has_timetable or day.step_on(leg.id) is not none)
 }
 
-// How this leg went on the nearest day that had the same weather.
-fn nearest_step(leg: Leg, day: Day, log: [Day]) -> Step? {
-  alike = log.filter(other => other.weather == day.weather and other.step_on(leg.id) is not none)
-  nearest = try alike.min_by(other => time.days_between(day.date, other.date).abs())
-  nearest.step_on(leg.id)
+// How this leg went on another day with the same weather. Those days lend in turn, so that one
+// lucky ride can't stand in for a whole season.
+fn borrowed_step(leg: Leg, day: Day, log: [Day]) -> Step? {
+  lenders =
+    log.filter_map(other => if other.weather == day.weather { other.step_on(leg.id) } else { none })
+  if lenders.is_empty() { return none }
+  turn = log.count(
+    other => other.weather == day.weather
+      and other.date < day.date
+      and other.step_on(leg.id) is none
+  )
+  lenders[turn % lenders.size]
 }
 
 fn stage(leg: Leg, step: Step) -> Stage {

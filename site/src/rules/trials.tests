@@ -15,7 +15,7 @@ test "a late bus meets the late train of its own day, and not another's" {
   expect arrivals == [some(at("8:27")), some(at("9:22")), some(at("8:22"))]
 }
 
-test "a bus day is replayed by bike with its own train, and the nearest ride in like weather" {
+test "a bus day is replayed by bike with its own train, and a ride in like weather" {
   log = [
     bike_day(1, minutes: 20),
     bike_day(8, minutes: 30),
@@ -24,9 +24,15 @@ test "a bus day is replayed by bike with its own train, and the nearest ride in 
   ]
 
   borrowed = for_route(by_bike, log, true)[3]
-  expect not borrowed.is_own_trip and borrowed.stages[0] == :paced(30)
+  expect not borrowed.is_own_trip and borrowed.stages[0] == :paced(20)
   expect replay.arrival(borrowed.stages, at("7:00")) == at("8:28")
   expect for_route(by_bike, log, false).size == 3
+}
+
+test "every ride is borrowed as often as the others" {
+  rides: List<Day> = [bike_day(1, minutes: 40), bike_day(2, minutes: 20)]
+  log = rides + List.filled_by(6, n => bus_day(n + 3))
+  expect for_route(by_bike, log, true).count(trial => trial.stages[0] == :paced(40)) == 4
 }
 
 test "a day is left out if nothing is known of a leg" {
