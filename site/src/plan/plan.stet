@@ -4,6 +4,7 @@ import ../rules/outlook
 import ../store
 import ./board { Board }
 import ./explorer { Explorer }
+import ./method { Method }
 import ./route_cards { RouteCards }
 import ./welcome { Welcome }
 
@@ -33,4 +34,5 @@ pub view PlanScreen() {
     start = route.starting_time(store.current.log)
     <Explorer key={(route.id, start)} route={route} goal={store.current.goal} start={start}/>
   }
+  <Method/>
 }
