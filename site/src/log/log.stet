@@ -52,7 +52,7 @@ view Trips() {
   live rows = store.current.log.map(day => row_for(day, store.current))
   live table = data_table.table(@rows, row => "{row.date}", @columns, default_sort: "-date")
 
-  <data_table.Table table={@table} label="Trips">
+  <data_table.Table table={@table} label="Trips" class="trips">
     view cell(row, field) {
       match field {
         "date" => "{locale.date(row.date, :short_weekday)}, {locale.date(row.date)}"
@@ -62,6 +62,7 @@ view Trips() {
         "route" => "{row.route}"
         "left" => "{clock.show(row.left)}"
         "arrived" => <Arrival arrived={row.arrived}/>
+        "missed" if row.missed.is_empty() => <span class="muted">"None"</span>
         "missed" => <span class="missed">{row.missed}</span>
         else => <Buttons date={row.date}/>
       }

@@ -1,4 +1,4 @@
-.tiles { display: flex; flex-wrap: wrap; gap: 4px; max-height: 10.5rem; margin: -4px; padding: 4px; overflow-y: auto; }
+.tiles { display: flex; flex-wrap: wrap; gap: 4px; max-height: 15rem; margin: -4px; padding: 4px; overflow-y: auto; }
 
 .tile {
   display: grid;

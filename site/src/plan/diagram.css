@@ -16,7 +16,7 @@ line, polyline { fill: none; stroke-linejoin: round; stroke-linecap: round; vect
 .run { stroke: var(--muted-foreground); stroke-dasharray: 2 4; opacity: 0.7; }
 .day { stroke: var(--on-time); stroke-width: 1.5; opacity: 0.35; }
 .day.late { stroke: var(--late); opacity: 0.7; }
-.halo { stroke: var(--foreground); stroke-width: 5; }
+.halo { stroke: #1c1917; stroke-width: 5; }
 .picked { stroke: var(--amber); stroke-width: 3; }
 
 .deadline { position: absolute; inset-block: 0; border-left: 1.5px dashed var(--foreground); }

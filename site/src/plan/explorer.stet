@@ -30,7 +30,7 @@ pub view Explorer(route: Outlook, goal: Goal, start: Int) {
     <section class="panel">
       <hgroup>
         <h2>"Every day, replayed from {clock.show(@leave)}"</h2>
-        <p>"Each line is a day, and a flat stretch is a wait. Pick a day below to follow it."</p>
+        <p>"Each line is a day, a flat stretch is a wait, and the dots are the timetable."</p>
       </hgroup>
       <Diagram
         route={route.legs}
@@ -39,6 +39,7 @@ pub view Explorer(route: Outlook, goal: Goal, start: Int) {
         deadline={goal.deadline}
         picked={@shown?.date}
       />
+      <small class="muted">"Pick a day to follow it."</small>
       <DayTiles journeys={@journeys} picked={@shown?.date} on.pick={@picked = value}/>
     </section>
     if @shown is some(journey) {
@@ -93,9 +94,5 @@ view WhatIf(route: Outlook, goal: Goal, start: Int, edit leave: Int) {
       </p>
     }
     <LeavingChart trials={route.trials} goal={goal} span={span} leave={edit @leave}/>
-    <small class="muted">
-      "Each bar is a leaving time, as tall as the days that it gets you there by "
-      "{clock.show(goal.deadline)}. Drag across to try them."
-    </small>
   </section>
 }

@@ -18,16 +18,6 @@
 
 .target { position: absolute; inset-inline: 0; border-top: 1.5px dashed var(--foreground); }
 
-.target span {
-  position: absolute;
-  top: 0.25rem;
-  right: 0.25rem;
-  padding-inline: 0.3rem;
-  border-radius: 0.25rem;
-  background: var(--card);
-  font-size: 0.9.5rem;
-}
-
 input {
   position: absolute;
   top: 0;

@@ -26,9 +26,7 @@ pub view LeavingChart(trials: List<Trial>, goal: Goal, span: Span, edit leave: I
           <div class="bar" style.height="{share(counts.on_time, trials.size)}%"></div>
         </div>
       }
-      <div class="target" style.bottom="{share(needed, trials.size)}%">
-        <span>"{needed} of {trials.size} days needed"</span>
-      </div>
+      <div class="target" style.bottom="{share(needed, trials.size)}%"></div>
       <input
         type="range"
         aria-label="Leaving time"
@@ -40,6 +38,12 @@ pub view LeavingChart(trials: List<Trial>, goal: Goal, span: Span, edit leave: I
     </div>
     <div class="under"><TimeAxis span={span}/></div>
   </div>
+  <small class="muted">
+    "Each bar is a leaving time, as tall as the days that it gets you there by "
+    "{clock.show(goal.deadline)}. The dashed line is the "
+    <span>"{needed} of {trials.size} days needed"</span>
+    ". Drag across to try them."
+  </small>
 }
 
 fn share(part: Int, whole: Int) -> F64 { 100.0 * F64(part) / F64(max(whole, 1)) }

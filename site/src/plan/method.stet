@@ -12,8 +12,8 @@ pub view Method() {
       </p>
       <p>
         <b>"What's gone is gone. "</b>
-        "You board only what hasn't left. A train that you really missed is missed in the replay "
-        "too, however late the next one was."
+        "You board only what hasn't left. A train that you really missed doesn't wait for you in "
+        "the replay, however late the next one was."
       </p>
       <p>
         <b>"It only knows your log. "</b>

@@ -9,7 +9,7 @@ import ../store
 type Reading = runs(List<Run>) | problem(Text)
 
 pub fn blank_leg(from: Str) -> Leg {
-  Leg { id: store.new_id(), mode: :walk, from, to: "", minutes: 5 }
+  Leg { id: store.new_id(), mode: :walk, from, to: "", minutes: 0 }
 }
 
 pub view LegForm(leg: Leg, on.save: Int, on.close) {
@@ -17,7 +17,7 @@ pub view LegForm(leg: Leg, on.save: Int, on.close) {
   var mode = leg.mode
   var from = leg.from
   var to = leg.to
-  var minutes: Int? = leg.minutes
+  var minutes: Int? = if @is_new { none } else { leg.minutes }
   var times = timetable.write(leg.runs, leg.minutes)
   var problem: Text? = none
 

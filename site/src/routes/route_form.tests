@@ -11,6 +11,7 @@ test "a route is built leg by leg, each starting where the last one ended" {
   for place in ["Bridge", "School"] {
     tab.click("New leg")
     tab.type("To", place)
+    tab.type("Usual minutes", "10")
     tab.click("Save leg")
   }
 
