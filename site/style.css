@@ -38,3 +38,4 @@
 .panel > header > :last-child:not(:first-child) { flex: none; }
 .panel h2 { margin: 0; font-size: 1.15rem; }
 .panel p { margin: 0; }
+.panel tr { --row-background: var(--card); }

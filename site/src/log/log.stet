@@ -52,7 +52,7 @@ view Trips() {
   live rows = store.current.log.map(day => row_for(day, store.current))
   live table = data_table.table(@rows, row => "{row.date}", @columns, default_sort: "-date")
 
-  <data_table.Table table={@table} label="Trips" class="trips">
+  <data_table.Table table={@table} label="Trips">
     view cell(row, field) {
       match field {
         "date" => "{locale.date(row.date, :short_weekday)}, {locale.date(row.date)}"
@@ -81,12 +81,14 @@ view Arrival(arrived: Int) {
 view Buttons(date: Date) {
   day = store.current.log.first_where(it => it.date == date) else return
 
-  <button class="ghost icon" aria-label="Edit {locale.date(date)}" on.click={trip.correct(day)}>
-    <Icon name={icons.pencil}/>
-  </button>
-  <button class="ghost icon" aria-label="Delete {locale.date(date)}" on.click={remove(day)}>
-    <Icon name={icons.trash_2}/>
-  </button>
+  <span class="buttons">
+    <button class="ghost icon" aria-label="Edit {locale.date(date)}" on.click={trip.correct(day)}>
+      <Icon name={icons.pencil}/>
+    </button>
+    <button class="ghost icon" aria-label="Delete {locale.date(date)}" on.click={remove(day)}>
+      <Icon name={icons.trash_2}/>
+    </button>
+  </span>
 }
 
 action remove(day: Day) {

@@ -36,7 +36,8 @@ test "a correction replaces its day, and leaves an unfinished trip alone" {
 }
 
 test "a trip can still be corrected after its route and its train have gone" {
-  tab = open_with([bus_day(3)], address: "/?screen=routes")
+  delay = each(0, 6)
+  tab = open_with([bus_day(3, bus_delay: delay)], address: "/?screen=routes")
   tab.click("Delete By bus")
   tab.click("Edit Train from Station to City")
   tab.type("Timetable", "7:50")
@@ -45,7 +46,7 @@ test "a trip can still be corrected after its route and its train have gone" {
   tab.click("Edit Mar 3, 2025")
   tab.click(role(:button, "Rain"))
   tab.click("Save trip")
-  expect saved_log(tab) == [bus_day(3, weather: :rain)]
+  expect saved_log(tab) == [bus_day(3, bus_delay: delay, weather: :rain)]
 }
 
 test "a deleted trip can be brought back" {

@@ -3,7 +3,7 @@ import time { Date }
 import widgets/dialog
 import widgets/toasts
 import ../rules/commute { Refusal }
-import ../rules/days { Day, Weather }
+import ../rules/days { Day, Step, Weather }
 import ../rules/draft { Draft }
 import ../store
 import ../symbols { WeatherIcon }
@@ -35,7 +35,8 @@ pub view TripForm(start: Draft) {
   fn save() {
     @has_tried = true
     (none, some(date), some(found)) = (@problem, @draft.date, @filled) else return
-    (day, replaces) = (Day { date, weather: @draft.weather, steps: found.steps }, @draft.replaces)
+    day = Day { date, weather: @draft.weather, steps: untouched_steps(@draft) else found.steps }
+    replaces = @draft.replaces
     store.change(it => it.save_day(day, replaces: replaces)) catch refusal {
       return toasts.show(refusal.message, kind: :error)
     }
@@ -105,6 +106,14 @@ view Heading(edit draft: Draft) {
       }
     </div>
   </div>
+}
+
+// A correction that leaves the times alone keeps the steps as they were logged, since today's
+// timetable may no longer have the connection that she missed.
+fn untouched_steps(draft: Draft) -> List<Step>? {
+  store.current.log.first_where(
+    day => day.date == draft.replaces and draft.has_times_of(day)
+  )?.steps
 }
 
 fn date_problem(draft: Draft, today: Date?) -> Text? {

@@ -46,6 +46,11 @@ pub fn Draft.has_times(self) -> Bool {
   not @left_home.is_blank() or @entries.any(entry => not (entry.left + entry.ended).is_blank())
 }
 
+pub fn Draft.has_times_of(self, day: Day) -> Bool {
+  logged = of_day(day)
+  @left_home == logged.left_home and @entries == logged.entries
+}
+
 // Changes the route, and keeps what's been typed for any leg that the two share.
 pub fn Draft.follow(edit self, route: [Int]) {
   @entries = route.map(leg => @entries.first_where(entry => entry.leg == leg) else Entry { leg })
