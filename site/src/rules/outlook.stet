@@ -57,5 +57,7 @@ pub fn Outlook.untried_weather(self, log: [Day]) -> List<Weather> {
 pub fn Outlook.starting_time(self, log: [Day]) -> Int {
   if @advice is :leave_by(leave, _) { return leave }
   own_trips = log.filter(day => @legs.all(leg => day.step_on(leg.id) is not none))
-  spread.of(own_trips.map(day => Int(day.left_home())))?.usual else 0
+  usual_leaving(own_trips) else usual_leaving(log) else 0
 }
+
+fn usual_leaving(log: [Day]) -> Int? { spread.of(log.map(day => Int(day.left_home())))?.usual }

@@ -36,6 +36,15 @@ test "choosing the weather leaves out the other days" {
     == [[], [:snow]]
 }
 
+test "with no recommendation, exploring starts when she usually leaves" {
+  log = [bus_day(1), bus_day(2), bike_day(3)]
+  outlooks = of_routes(commute_with(log), none)
+  expect outlooks.map(outlook => outlook.starting_time(log)) == [at("7:05"), at("7:00")]
+
+  // On a route that she has never taken, it's when she leaves for the others.
+  expect outlooks[1].starting_time(log[..2]) == at("7:05")
+}
+
 test "the example has a route to recommend, and one with too few trips" {
   outlooks = of_routes(example.winter, none)
   expect best(outlooks)?.name == "Bus and train"
