@@ -1,3 +1,4 @@
+import ./advice { Reliability, Tally }
 import ./example
 import ./helpers { at, bike_day, bus_day, commute_with }
 
@@ -49,4 +50,46 @@ test "the example has a route to recommend, and one with too few trips" {
   outlooks = of_routes(example.winter, none)
   expect best(outlooks)?.name == "Bus and train"
   expect outlooks[2].advice is :too_few(_)
+}
+
+type Delay = Int where 0 <= it <= 10
+data Morning { bus: Delay, train: Delay, is_snowy: Bool }
+
+// The advice for the bus route, worked out by hand and with no replay. The 7:15 bus has 4 minutes
+// to spare at the station, the 6:45 has plenty, and the train has 8 to spare at the end.
+fn advice_by_hand(mornings: [Morning], wanted: Reliability) -> Advice {
+  days = mornings.size
+  if days < wanted.trips_needed { return :too_few(days) }
+
+  by_later_bus = mornings.count(it => it.train <= 8 and it.bus <= 4 + it.train)
+  by_earlier_bus = mornings.count(it => it.train <= 8)
+  for (leave, on_time) in [(at("7:10"), by_later_bus), (at("6:40"), by_earlier_bus)] {
+    if 100 * on_time >= wanted.percent * days {
+      return :leave_by(leave, Tally { on_time, late: days - on_time })
+    }
+  }
+
+  :out_of_reach(Tally { on_time: by_earlier_bus, late: days - by_earlier_bus })
+}
+
+test "the advice for any month is what she'd work out by hand" (
+  month: [Morning; 22],
+  wanted: Reliability,
+) {
+  var commute = commute_with(
+    List.filled_by(
+      month.size,
+      n => bus_day(
+        n + 1,
+        bus_delay: month[n].bus,
+        train_delay: month[n].train,
+        weather: if month[n].is_snowy { :snow } else { :dry },
+      ),
+    )
+  )
+
+  commute.goal.reliability = wanted
+  expect of_routes(commute, none)[0].advice == advice_by_hand(month, wanted)
+  expect of_routes(commute, :snow)[0].advice
+    == advice_by_hand(month.filter(it => it.is_snowy), wanted)
 }
