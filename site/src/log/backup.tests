@@ -42,8 +42,11 @@ test "a file that isn't a sound backup changes nothing" {
   expect saved_log(tab) == fortnight()
 }
 
-test "erasing asks first" {
+test "erasing asks first, and takes an unfinished trip too" {
   tab = open_with(fortnight(), address: address)
+  tab.click("Log a trip")
+  tab.type("Left Home", "705")
+  tab.click("Finish later")
   tab.click("Erase everything")
   tab.press("escape")
   expect saved_log(tab) == fortnight()

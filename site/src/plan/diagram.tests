@@ -39,3 +39,28 @@ test "a stranded day ends at the stop" {
   expect tab.is_visible("Stranded at Stop, with nothing left to catch")
   expect tab.attribute(css(".picked"), "points") == "461,0 466,1 600,1"
 }
+
+test "a wait lasts until the train really leaves, and the last minute is in time" {
+  tab = open_with(fortnight())
+  tab.type("Arrive by", "8:32")
+  tab.press("enter")
+  tab.click("Mar 4, 2025, snowy, on time")
+  expect tab.is_visible("The 7:42, after a 14 min wait. In at 8:22, 10 min late.")
+  expect tab.is_visible("Arrive with 0 min to spare")
+}
+
+test "the timetable and the deadline are drawn at their times" {
+  tab = open_with(fortnight())
+  tab.type("On at least", "4 days in 5")
+
+  // The graph runs from 7:00 to 9:30, so the 7:15 bus goes from 10% to 25% of the way across.
+  graph = tab.bounding_box(css(".graph"))
+  lines = tab.bounding_boxes(css(".run, .deadline")).map(
+    box => (
+      (100.0 * (box.x - graph.x) / graph.width).round().to_int_clamped(-100, 100),
+      (100.0 * (box.x + box.width - graph.x) / graph.width).round().to_int_clamped(-100, 100),
+    )
+  )
+
+  expect lines == [(-10, 5), (10, 25), (30, 45), (-12, 8), (28, 48), (68, 88), (60, 60)]
+}

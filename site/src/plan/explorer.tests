@@ -29,6 +29,7 @@ test "the bars are as tall as their on-time days" {
   // The chart starts at 6:25. Up to 6:40 she gets the 6:45 bus, and up to 7:10 the 7:15.
   expect days == List.filled(16, 11) + List.filled(30, 10) + List.filled(30, 0)
   expect tab.count(css(".enough")) == 46 and tab.is_visible("10 of 12 days needed")
+  expect (tab.bounding_box(css(".target")).y - tab.bounding_boxes(css(".bar"))[16].y).abs() < 3.0
 }
 
 test "pressing a bar tries its minute" {
@@ -49,6 +50,9 @@ test "the risk moves to the transfer that fails" {
     "Catching the bus at Stop",
   ]
   expect tab.texts(css(".risks b")) == ["1 of 2 late days", "1 of 2 late days", "0 of 2 late days"]
+  track = tab.bounding_boxes(css(".track"))[0].width
+  expect tab.bounding_boxes(css(".track div")).map(bar => (100.0 * bar.width / track).round())[..2]
+    == [50.0, 50.0]
   expect tab.texts(css(".main-risk")) == [
     "Biggest risks: Changing from bus to train at Station; Running late with no connection to blame",
   ]

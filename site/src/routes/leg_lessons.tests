@@ -30,6 +30,14 @@ test "each leg learns from every route that uses it, by weather" {
     == ["Usually 22 min, at worst 31 min", "3 dry trips"]
 }
 
+test "the dot for a usual day lies between the best and the worst" {
+  log = [bike_day(1, minutes: 20), bike_day(2, minutes: 23), bike_day(3, minutes: 30)]
+  tab = open_with(log, address: "/?screen=routes")
+  bar = tab.bounding_box(css(".leg:nth-child(5) .reach"))
+  dot = tab.bounding_box(css(".leg:nth-child(5) .usual"))
+  expect (10.0 * (dot.x + dot.width / 2.0 - bar.x) / bar.width).round() == 3.0
+}
+
 test "a leg with no trips says so" {
   expect open_with([], address: "/?screen=routes").count(css("small", text: "No trips on it yet."))
     == 5
