@@ -5,6 +5,7 @@ import router
 import site
 import widgets/dialog
 import widgets/toasts
+import widgets/tooltips
 import ./log/log { LogScreen }
 import ./log/trip
 import ./log/trip_form { TripForm }
@@ -47,6 +48,7 @@ view Page() {
     if trip.opened is some(start) { <TripForm key={start.replaces} start={start}/> }
     <dialog.ConfirmDialog/>
     <toasts.ToastList/>
+    <tooltips.Tooltips/>
   </div>
 }
 

@@ -16,7 +16,7 @@ pub view DayTiles(journeys: List<Journey>, picked: Date?, on.pick: Date) {
         class="plain tile"
         class.late={is_late}
         aria-label={name}
-        title={name}
+        data-tip={name}
         aria-pressed={journey.date == picked}
         on.click={on.pick(journey.date)}
       >

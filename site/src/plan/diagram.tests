@@ -1,4 +1,4 @@
-import test_tabs { css }
+import test_tabs { css, role, wait }
 import ../pages { fortnight, open_with }
 
 with test_tabs
@@ -29,6 +29,13 @@ test "a picked day stays picked as the leaving time moves" {
   tab.click("Mar 3, 2025, snowy, on time")
   tab.click("A minute later")
   expect tab.attribute("Mar 3, 2025, snowy, late", "aria-pressed") == "true"
+}
+
+test "resting on a day's tile names it" {
+  tab = open_with(fortnight())
+  tab.hover("Mar 4, 2025, snowy, late")
+  wait(1s)
+  expect tab.texts(role(:tooltip)) == ["Mar 4, 2025, snowy, late"]
 }
 
 test "a stranded day ends at the stop" {

@@ -1,5 +1,6 @@
 // Adds or edits a leg, with its timetable.
 import unicode
+import widgets/combobox
 import widgets/dialog
 import ../rules/clock { Minute }
 import ../rules/legs { Leg, Mode }
@@ -72,8 +73,8 @@ pub view LegForm(leg: Leg, on.save: Int, on.close) {
           </select>
         </label>
         <label>"Usual minutes" <input inputmode="numeric" value={edit @minutes}/></label>
-        <label>"From" <input maxlength="40" value={edit @from}/></label>
-        <label>"To" <input maxlength="40" value={edit @to}/></label>
+        <PlaceField label="From" place={edit @from}/>
+        <PlaceField label="To" place={edit @to}/>
       </div>
       if @mode.has_timetable { <TimetableField times={edit @times} reading={@reading}/> }
       if @problem is some(message) { <p class="alert danger" role="alert">{message}</p> }
@@ -86,6 +87,27 @@ pub view LegForm(leg: Leg, on.save: Int, on.close) {
 }
 
 data Incomplete { message: Text }
+
+// It suggests the places that other legs name, so that two legs that meet are spelled alike.
+view PlaceField(label: Str, edit place: Text) {
+  typed = unicode.name_key(@place)
+  known = Set.of(store.current.legs.flat_map(leg => [leg.from, leg.to]))
+  matches = known.keys().filter(name => name != @place and unicode.name_key(name).contains(typed))
+
+  <label>
+    {label}
+    <combobox.Combobox
+      aria-label={label}
+      maxlength="40"
+      text={@place}
+      options={matches}
+      on.input={@place = value}
+      on.pick={@place = value}
+    >
+      view row(name) { {name} }
+    </combobox.Combobox>
+  </label>
+}
 
 view TimetableField(edit times: Text, reading: Reading) {
   <label>

@@ -64,3 +64,12 @@ test "a leg can be deleted and brought back, unless it's in use" {
   tab.click("Undo")
   expect tab.count(css(".leg")) == 6
 }
+
+test "a place that another leg names is suggested" {
+  tab = open_with([], address: "/?screen=routes")
+  tab.click("Add a leg")
+  tab.type("To", "st")
+  expect tab.texts(css("[role=listbox] [role=option]")) == ["Stop", "Station"]
+  tab.click(role(:option, "Station"))
+  expect tab.value("To") == "Station" and tab.count(css("[role=listbox] [role=option]")) == 0
+}
