@@ -24,7 +24,9 @@ pub data Risk { key cause: Outcome, days: Size }
 pub fn journeys(route: [Leg], trials: [Trial], leave: Int, deadline: Int) -> List<Journey> {
   claim result.size == trials.size
   claim every at, journey in result {
-    (journey.outcome == :on_time) == replay.is_on_time(trials[at].stages, leave, deadline)
+    journey.arrived == replay.soonest(trials[at].stages, leave)
+      and (journey.outcome == :on_time)
+        == (journey.arrived is some(arrived) and arrived <= deadline)
   }
 
   limits = last_chances(route, trials, deadline)
