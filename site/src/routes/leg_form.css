@@ -4,3 +4,5 @@ textarea { min-height: 6rem; max-height: 11rem; font-variant-numeric: tabular-nu
 code { white-space: nowrap; }
 .runs { display: flex; flex-wrap: wrap; gap: 0.3rem; max-height: 5.5rem; overflow-y: auto; }
 .runs:empty { display: none; }
+.modes { display: flex; width: 100%; }
+.modes button { flex: 1; flex-direction: column; gap: 0.15rem; min-width: 0; height: auto; padding: 0.4rem 0; }

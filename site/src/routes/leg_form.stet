@@ -6,6 +6,7 @@ import ../rules/clock { Minute }
 import ../rules/legs { Leg, Mode }
 import ../rules/timetable { BadLine, Run }
 import ../store
+import ../symbols { ModeIcon }
 
 type Reading = runs(List<Run>) | problem(Text)
 
@@ -63,18 +64,15 @@ pub view LegForm(leg: Leg, on.save: Int, on.close) {
       <h2>
         if @is_new { "New leg" } else { "Edit leg" }
       </h2>
+      <ModePicker
+        choices={Mode.all.filter(it => @is_new or it.has_timetable == leg.mode.has_timetable)}
+        mode={@mode}
+        on.pick={(@mode, @problem) = (value, none)}
+      />
       <div class="pair">
-        <label>
-          "How"
-          <select value={edit @mode}>
-            for choice in Mode.all if @is_new or choice.has_timetable == leg.mode.has_timetable {
-              <option value={choice.name}>{choice.label}</option>
-            }
-          </select>
-        </label>
-        <label>"Usual minutes" <input inputmode="numeric" value={edit @minutes}/></label>
         <PlaceField label="From" place={edit @from}/>
         <PlaceField label="To" place={edit @to}/>
+        <label>"Usual minutes" <input inputmode="numeric" value={edit @minutes}/></label>
       </div>
       if @mode.has_timetable { <TimetableField times={edit @times} reading={@reading}/> }
       if @problem is some(message) { <p class="alert danger" role="alert">{message}</p> }
@@ -87,6 +85,16 @@ pub view LegForm(leg: Leg, on.save: Int, on.close) {
 }
 
 data Incomplete { message: Text }
+
+view ModePicker(choices: List<Mode>, mode: Mode, on.pick: Mode) {
+  <div class="segmented modes" role="group" aria-label="How">
+    for choice in choices {
+      <button type="button" aria-pressed={mode == choice} on.click={on.pick(choice)}>
+        <ModeIcon mode={choice}/>{choice.label}
+      </button>
+    }
+  </div>
+}
 
 // It suggests the places that other legs name, so that two legs that meet are spelled alike.
 view PlaceField(label: Str, edit place: Text) {
@@ -101,6 +109,7 @@ view PlaceField(label: Str, edit place: Text) {
       maxlength="40"
       text={@place}
       options={matches}
+      no_options=""
       on.input={@place = value}
       on.pick={@place = value}
     >

@@ -5,7 +5,7 @@ with test_tabs
 
 fn begin_ferry(tab: BrowserTab) {
   tab.click("Add a leg")
-  tab.type("How", "Ferry")
+  tab.click("Ferry")
   tab.type("Usual minutes", "25")
   tab.type("From", "Pier")
   tab.type("To", "Island")
@@ -72,4 +72,20 @@ test "a place that another leg names is suggested" {
   expect tab.texts(css("[role=listbox] [role=option]")) == ["Stop", "Station"]
   tab.click(role(:option, "Station"))
   expect tab.value("To") == "Station" and tab.count(css("[role=listbox] [role=option]")) == 0
+}
+
+test "a new place isn't met with a complaint, which would cover the buttons" {
+  tab = open_with([], address: "/?screen=routes")
+  begin_ferry(tab)
+  expect not tab.is_visible("No matches")
+}
+
+// With a drop-down list, these keys left Ferry to be chosen by the press on the button. The
+// timetable then appeared, and moved the button away before the release.
+test "Save stays put when the way to travel was being picked by the keys" {
+  tab = open_with([], address: "/?screen=routes")
+  tab.click("Add a leg")
+  for key in ["space", "end"] { tab.press(key) }
+  tab.click("Save leg")
+  expect tab.texts(role(:alert)) == ["Say where this leg starts and ends."]
 }
