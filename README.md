@@ -61,7 +61,8 @@ The figures count days that have happened. They aren't a forecast.
 
 ## What's proved, and what's only tested
 
-`stet prove` proves these for every input.
+`stet prove` proves these for every input. The claims share a few one-line helpers with the code, such
+as `Day.step_on`, which finds a leg in a day's trip, so read those as part of them.
 
 - **Boarding.** A replayed traveler boards only one of that day's vehicles that hasn't left, and
   arrives as soon as anyone could have. Leaving earlier never gets her in later.
@@ -69,16 +70,16 @@ The figures count days that have happened. They aren't a forecast.
   keeps the times that you logged, and no earlier one is still there when you reach the stop. Handing
   the logged ride to that calculation is only tested.
 - **Whole days.** When a day is laid along a route, each leg that you took that day comes from that
-  day, and no vehicle is borrowed. A trip on the route is never turned down. Choosing the days by
-  weather, and choosing which walk to borrow, are only tested.
+  day, and no vehicle is borrowed. No trip on the route is left out. Choosing the days by weather,
+  and choosing which walk to borrow, are only tested.
 - **Counts.** The on-time count is exactly the replayed days that arrive in time, and the rest are
   late. The percentage is never rounded up, so 100% means that no day was late.
 - **The recommendation.** A route is refused for too few trips exactly when it has fewer of its own
   than the reliability needs. The time that's given is reliable enough, as is every earlier minute,
   and no later minute up to the deadline is. If a route is called not reliable enough, no minute
   would do. No route with a recommendation leaves later than the one that's picked.
-- **Risk.** Each cause's count is exactly the days that are blamed on it, and the commonest comes
-  first. Choosing the transfer to blame is only tested.
+- **Risk.** Every transfer is listed, with exactly the days that are blamed on it, and the commonest
+  cause comes first. Choosing the transfer to blame is only tested.
 - **The log.** No date is logged twice, no route or trip names a leg that has gone, and saving a trip
   loses no day but the one that it corrects.
 

@@ -92,6 +92,7 @@ pub fn Commute.save_route(edit self, route: Route) {
 // Its trips stay in the log, since they still tell of its legs.
 pub fn Commute.remove_route(edit self, id: Int) {
   claim @log == old @log
+  claim every route in old @routes { @routes.has(route) == (route.id != id) }
 
   @routes.retain(route => route.id != id)
 }

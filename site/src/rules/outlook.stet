@@ -11,6 +11,7 @@ pub data Outlook { key id: Int, name: Text, legs: List<Leg>, trials: List<Trial>
 
 // With no `weather`, every logged day is replayed.
 pub fn of_routes(commute: Commute, weather: Weather?) -> List<Outlook> {
+  claim result.size == commute.routes.size
   claim every outlook in result {
     if outlook.advice is :leave_by(_, _) {
       outlook.trials.count(trial => trial.is_own_trip) >= commute.goal.reliability.trips_needed

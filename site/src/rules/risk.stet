@@ -92,6 +92,10 @@ pub fn ranked(route: [Leg], replayed: [Journey]) -> List<Risk> {
   }
 
   claim every at in 1..result.size { result[at - 1].days >= result[at].days }
+  claim result.any(risk => risk.cause == :ran_late)
+  claim every at, leg in route {
+    if leg.mode.has_timetable { result.any(risk => risk.cause == :missed(at)) }
+  }
 
   var causes = List<Outcome>()
   for at, leg in route {

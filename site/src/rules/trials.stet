@@ -13,6 +13,11 @@ pub data Trial { key date: Date, weather: Weather, stages: List<Stage>, is_own_t
 pub fn for_route(route: [Leg], log: [Day], may_borrow: Bool) -> List<Trial> {
   claim result.size <= log.size
   claim every found in result { log.any(day => day.date == found.date) }
+  claim every day in log {
+    if route.all(leg => day.step_on(leg.id) is not none) {
+      result.any(found => found.date == day.date and found.is_own_trip)
+    }
+  }
 
   log.filter_map(day => trial(route, day, log, may_borrow))
 }
