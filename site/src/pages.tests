@@ -1,6 +1,6 @@
 // What the page tests share.
 import json
-import test_tabs { BrowserTab, open_blank_tab }
+import test_tabs { BrowserTab, css, open_blank_tab }
 import ./rules/commute { Commute }
 import ./rules/days { Day }
 import ./rules/helpers { bike_day, bus_day, commute_with }
@@ -29,4 +29,10 @@ pub fn fortnight() -> List<Day> {
 
 pub fn saved_log(tab: BrowserTab) -> List<Day> {
   json.decode<Commute>(tab.stored(:local, "commute") else panic("nothing is saved")).log
+}
+
+pub fn choose_file(tab: BrowserTab, text: Str) {
+  tab.add_file("backup.json", "application/json", text.bytes)
+  tab.click("Restore a backup")
+  tab.type(css("input[type=file]"), "backup.json")
 }

@@ -1,17 +1,11 @@
 import json
-import test_tabs { BrowserTab, css, open_tab }
-import ../pages { fortnight, open_with, saved_log }
+import test_tabs { open_tab }
+import ../pages { choose_file, fortnight, open_with, saved_log }
 import ../rules/helpers { bus_day, commute_with }
 
 with test_tabs
 
 const address = "/?screen=log"
-
-fn choose_file(tab: BrowserTab, text: Str) {
-  tab.add_file("backup.json", "application/json", text.bytes)
-  tab.click("Restore a backup")
-  tab.type(css("input[type=file]"), "backup.json")
-}
 
 test "a backup carries the log to another browser" {
   tab = open_with(fortnight(), address: address)

@@ -1,0 +1,171 @@
+// The log outlasts a change of timetable.
+import json
+import test_tabs { BrowserTab, css, open_blank_tab, open_tab, role }
+import ./pages { choose_file }
+import ./rules/commute { Commute }
+import ./rules/days { Day }
+import ./rules/draft { Draft }
+import ./rules/helpers { march }
+
+with test_tabs
+
+// A walk, a bus at 6:15 and every 30 minutes, a train at 5:42 and every hour, and another walk.
+// This is how the page wrote them before it kept earlier timetables, so don't bring it up to date.
+const first_format_route = `"goal":{"deadline":510,"reliability":"careful","may_borrow":true},`
+  + `"legs":[{"id":1,"mode":"walk","from":"Home","to":"Stop","minutes":5,"runs":[]},`
+  + `{"id":2,"mode":"bus","from":"Stop","to":"Station","minutes":20,"runs":[`
+  + `{"departs":375,"arrives":395},{"departs":405,"arrives":425},{"departs":435,"arrives":455},`
+  + `{"departs":465,"arrives":485},{"departs":495,"arrives":515}]},`
+  + `{"id":3,"mode":"train","from":"Station","to":"City","minutes":30,"runs":[`
+  + `{"departs":342,"arrives":372},{"departs":402,"arrives":432},{"departs":462,"arrives":492},`
+  + `{"departs":522,"arrives":552},{"departs":582,"arrives":612}]},`
+  + `{"id":4,"mode":"walk","from":"City","to":"Work","minutes":10,"runs":[]}],`
+  + `"routes":[{"id":1,"name":"By bus","legs":[1,2,3,4]}]`
+
+const first_format_caught = `[{"leg":1,"began":425,"ended":430},`
+  + `{"leg":2,"began":430,"ended":455,"ride":{"run":{"departs":435,"arrives":455},"left":435}},`
+  + `{"leg":3,"began":455,"ended":492,"ride":{"run":{"departs":462,"arrives":492},"left":462}},`
+  + `{"leg":4,"began":492,"ended":502}]`
+
+const first_format_missed = `[{"leg":1,"began":425,"ended":430},`
+  + `{"leg":2,"began":430,"ended":464,"ride":{"run":{"departs":435,"arrives":455},"left":435}},`
+  + `{"leg":3,"began":464,"ended":552,`
+  + `"ride":{"run":{"departs":522,"arrives":552},"left":522,"missed":462}},`
+  + `{"leg":4,"began":552,"ended":562}]`
+
+// The first days of the log that's called `missed` below.
+fn first_format(days: Size) -> Text {
+  log = List.filled_by(days, n => {
+    steps = if n < 3 { first_format_missed } else { first_format_caught }
+    "\{\"date\":\"{march(n + 1)}\",\"weather\":\"dry\",\"steps\":{steps}}"
+  })
+
+  "\{{first_format_route},\"log\":[{log.join(",")}]}"
+}
+
+// Each log has 20 trips. The last two columns are for the first three, and the rest go to plan.
+table Trips | left_home: Str | reached_station: Str | train_left: Str {
+  missed    | "7:05"         | "7:44"               | "8:42"
+  early     | "6:35"         | ""                   | ""
+  canceled  | "7:05"         | "7:35"               | "8:42"
+}
+
+fn saved(trips: Trips) -> Text {
+  var commute = json.decode<Commute>(first_format(0))
+  for day in 1..=20 {
+    var draft = Draft { date: march(day), left_home: trips.left_home }
+    draft.follow(commute.routes[0].legs)
+    if day <= 3 {
+      draft.entries[1].ended = trips.reached_station
+      draft.entries[2].left = trips.train_left
+    }
+
+    commute.save_day(Day { date: march(day), weather: :dry, steps: draft.fill(commute.legs).steps })
+  }
+
+  json.encode(commute)
+}
+
+fn open_saved(text: Str) -> BrowserTab {
+  tab = open_blank_tab()
+  tab.store(:local, "commute", text)
+  tab.visit("/")
+  tab
+}
+
+fn hourly(minute: Int) -> Text { "5:{minute} every 60 until 9:{minute}" }
+
+fn change_trains(tab: BrowserTab, times: Str) {
+  tab.click("Routes")
+  tab.click("Edit Train from Station to City")
+  tab.type("Timetable", times)
+  tab.click("Save leg")
+}
+
+fn card(tab: BrowserTab) -> Text {
+  tab.click("Plan")
+  tab.texts(css(".route .verdict, .route .detail")).join(", ")
+}
+
+const by_7_10 = "Leave by 7:10, 100% (20 on time, 0 late)"
+const by_6_40 = "Leave by 6:40, 100% (20 on time, 0 late)"
+const by_6_10 = "Leave by 6:10, 100% (20 on time, 0 late)"
+
+test "each log's advice under the timetable that it was logged under" {
+  (trips, advice) = each((Trips.missed, by_6_40), (Trips.early, by_7_10), (Trips.canceled, by_6_10))
+  expect card(open_saved(saved(trips))) == advice
+}
+
+test "a missed train that moves late enough is caught, even after a reload" {
+  tab = open_saved(each(saved(:missed), first_format(20)))
+  change_trains(tab, hourly(45))
+  expect card(tab) == by_7_10
+  tab.reload()
+  expect card(tab) == by_7_10
+}
+
+test "a missed train that moves too little is still missed" {
+  tab = open_saved(saved(:missed))
+  change_trains(tab, hourly(43))
+  expect card(tab) == by_6_40
+}
+
+test "a train that moves far into her wait wasn't canceled" {
+  tab = open_saved(saved(:early))
+  change_trains(tab, hourly(30))
+  expect card(tab) == by_6_40
+}
+
+test "a train that's added during her wait runs" {
+  tab = open_saved(saved(:early))
+  tab.type("Arrive by", "8:00")
+  tab.press("enter")
+  change_trains(tab, "{hourly(42)}\n7:12")
+  expect card(tab) == by_6_40
+}
+
+test "a canceled train stays canceled when it moves" {
+  tab = open_saved(saved(:canceled))
+  change_trains(tab, hourly(33))
+  expect card(tab) == "Not reliable enough, At best 85% (17 on time, 3 late)"
+}
+
+test "a cancellation comes back with its timetable" {
+  tab = open_saved(saved(:canceled))
+  for minute in [30, 42] { change_trains(tab, hourly(minute)) }
+  expect card(tab) == by_6_10
+}
+
+test "the timetables in between don't matter" {
+  tab = open_saved(saved(:missed))
+  for minute in [30, 45] { change_trains(tab, hourly(minute)) }
+  expect card(tab) == by_7_10
+}
+
+test "an old backup's trips keep their timetable through corrections and another backup" {
+  tab = open_tab("/?screen=log")
+  choose_file(tab, first_format(20))
+  change_trains(tab, hourly(45))
+  tab.click("Log")
+  for day in 1..=3 {
+    tab.click("Edit Mar {day}, 2025")
+    tab.click(role(:button, "Rain"))
+    tab.click("Save trip")
+  }
+
+  tab.click("Download a backup")
+  phone = open_tab("/?screen=log", browser: "phone")
+  choose_file(phone, tab.downloads()[0].text())
+  expect card(phone) == by_7_10
+}
+
+test "a trip keeps its timetable when its date is corrected" {
+  tab = open_saved(saved(:missed))
+  change_trains(tab, hourly(45))
+  tab.click("Log")
+  tab.click("Edit Mar 3, 2025")
+  tab.type("Date", "2025-03-21")
+  tab.click("Save trip")
+  expect tab.is_visible("Edit Mar 21, 2025")
+  expect card(tab) == by_7_10
+}
