@@ -1,0 +1,106 @@
+// Takes one line through any history of trips and timetables, and compares each day's vehicles with
+// a slow model of the rules in README.md. The model writes down the fate of every departure as the
+// trip is logged, so no later edit can reach it.
+import json
+import ./clock
+import ./commute { Commute }
+import ./days { Day }
+import ./draft { Draft, Entry }
+import ./helpers { march }
+import ./legs { Leg, Mode, Route }
+import ./outlook
+import ./replay { Stage }
+import ./timetable { Run }
+import ./vehicles { Vehicle }
+
+// Departures fall within 40 minutes, so that ties, and moves of 10 and 11 minutes, are common.
+type Offset = Int where 0 <= it <= 40
+type Delay = Int where -3 <= it <= 15
+
+data Service { offset: Offset, minutes: Offset }
+data Edition { first: Service, others: [Service?; 5] }
+data Trip { choice: u8, wait: Offset, delay: Delay, minutes: Offset }
+
+// A stretch of time that begins with an edit of the timetable.
+data Season { edition: Edition, trips: [Trip?; 2] }
+
+// A departure with no delay was canceled.
+data Fate { departs: Int, delay: Int? }
+data Morning { fates: List<Fate>, delay: Int, arrival_delay: Int }
+
+fn Edition.runs(self) -> List<Run> {
+  var runs = List<Run>()
+  for service in @others.filter_map(it => it) + [@first] {
+    departs = 7 * 60 + service.offset
+    if runs.any(run => run.departs == departs) { continue }
+    runs.push(Run { departs, arrives: departs + service.minutes })
+  }
+
+  runs.sorted_by(run => run.departs)
+}
+
+fn Trip.run(self, runs: [Run]) -> Run { runs[Int(@choice) % runs.size] }
+
+fn Trip.typed(self, runs: [Run]) -> Draft {
+  run = @run(runs)
+  left = run.departs + @delay
+  entry = Entry { leg: 1, run, left: clock.show(left), ended: clock.show(left + @minutes) }
+  Draft { date: none, left_home: clock.show(left - @wait), entries: [entry] }
+}
+
+fn Trip.morning(self, runs: [Run]) -> Morning {
+  taken = @run(runs)
+  reached = taken.departs + @delay - @wait
+  var fates = List<Fate>()
+  for run in runs {
+    var delay: Int? = @delay
+    if run.departs < taken.departs {
+      if run.departs + @delay >= reached { delay = reached - 1 - run.departs }
+      if run.departs > reached { delay = none }
+    }
+
+    fates.push(Fate { departs: run.departs, delay })
+  }
+
+  Morning { fates, delay: @delay, arrival_delay: taken.departs + @delay + @minutes - taken.arrives }
+}
+
+fn Morning.delay_of(self, departs: Int, today: [Run]) -> Int? {
+  for distance in 0..=10 {
+    for minute in [departs - distance, departs + distance] {
+      fate = @fates.first_where(it => it.departs == minute) else continue
+      if distance == 0 or today.all(run => run.departs != minute) { return fate.delay }
+    }
+  }
+
+  @delay
+}
+
+fn Morning.vehicles(self, today: [Run]) -> List<Vehicle> {
+  today.filter_map(run => {
+    left = run.departs + (try @delay_of(run.departs, today))
+    some(Vehicle { run, left, arrived: max(left, run.arrives + @arrival_delay) })
+  })
+}
+
+test "each day's vehicles follow from its own timetable and today's, whatever came between" (
+  seasons: [Season; 5],
+  mode: u8,
+) {
+  var commute = Commute(), mornings = List<Morning>()
+  for season in seasons {
+    runs = season.edition.runs()
+    line = [Mode.bus, :train, :ferry][mode % 3]
+    commute.save_leg(Leg { id: 1, mode: line, from: "Home", to: "Work", minutes: 20, runs })
+    commute.save_route(Route { id: 1, name: "Direct", legs: [1] })
+    for trip in season.trips.filter_map(it => it) {
+      mornings.push(trip.morning(runs))
+      steps = trip.typed(runs).fill(commute.legs).steps
+      commute.save_day(Day { date: march(mornings.size), weather: :dry, steps })
+    }
+
+    commute = json.decode<Commute>(json.encode(commute))
+    expect outlook.of_routes(commute, none)[0].trials.map(trial => trial.stages[0])
+      == mornings.map(morning => Stage.timetabled(morning.vehicles(runs)))
+  }
+}
