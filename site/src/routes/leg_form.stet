@@ -35,13 +35,13 @@ pub view LegForm(leg: Leg, on.save: Int, on.close) {
     usual = @usual_minutes
       else fail Incomplete { message: "Say how many minutes this leg usually takes." }
     if not @mode.has_timetable {
-      return Leg { id: leg.id, mode: @mode, from: start, to: end, minutes: usual }
+      return Leg { ..leg, mode: @mode, from: start, to: end, minutes: usual }
     }
 
     match @reading {
       :problem(_) => fail Incomplete { message: "Mend the timetable first." }
       :runs([]) => fail Incomplete { message: "Enter at least one departure." }
-      :runs(runs) => Leg { id: leg.id, mode: @mode, from: start, to: end, minutes: usual, runs }
+      :runs(runs) => Leg { ..leg, mode: @mode, from: start, to: end, minutes: usual, runs }
     }
   }
 

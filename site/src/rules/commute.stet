@@ -32,7 +32,7 @@ pub type Commute {
   claim every later in 0..@routes.size {
     every earlier in 0..later { @routes[earlier].id != @routes[later].id }
   }
-  // No route or logged trip is left with a leg that has gone.
+  // No route or logged trip is left with a leg or a timetable that has gone.
   // allow(slow-guard): A commute has a handful of routes and legs.
   claim every route in @routes {
     every id in route.legs { @legs.any(leg => leg.id == id) }
@@ -52,7 +52,9 @@ pub table Refusal | message: Str {
 }
 
 fn fits(step: Step, leg: Leg) -> Bool {
-  leg.id == step.leg and leg.mode.has_timetable == (step.ride is not none)
+  leg.id == step.leg
+    and leg.mode.has_timetable == (step.ride is not none)
+    and (step.ride?.edition else 0) <= leg.edition()
 }
 
 pub fn Commute.new() -> Commute { Commute { goal: Goal {}, legs: [], routes: [], log: [] } }
@@ -70,11 +72,27 @@ pub fn Commute.uses_leg(self, id: Int) -> Bool {
   @routes.any(route => route.legs.has(id)) or @log.any(day => day.steps.any(step => step.leg == id))
 }
 
-// Replaces the leg that has this id, or adds it if there's none.
+// Replaces the leg that has this id, or adds it if there's none. A timetable that's replaced is
+// kept even if no trip in the log needs it, since Undo may bring back one that does.
 pub fn Commute.save_leg(edit self, leg: Leg) {
+  claim if succeeds {
+    @legs.any(saved => saved.id == leg.id and saved.runs == leg.runs)
+  }
+
+  // No edit changes a logged trip, or the timetable that it was logged under.
+  claim @log == old @log
+  claim every at, before in old @legs {
+    @legs[at].id == before.id and every edition in 0..=before.edition() {
+      @legs[at].runs_in(edition) == before.runs_in(edition)
+    }
+  }
+
   at = @legs.find_where(other => other.id == leg.id) else return @legs.push(leg)
   if @legs[at].mode.has_timetable != leg.mode.has_timetable { fail Refusal.kind_changed }
-  @legs[at] = leg
+
+  var past_editions = @legs[at].past_editions
+  if leg.runs != @legs[at].runs { past_editions.push(@legs[at].runs) }
+  @legs[at] = Leg { ..leg, past_editions }
 }
 
 pub fn Commute.remove_leg(edit self, id: Int) {

@@ -29,6 +29,14 @@ test "a bus can't become a walk" {
   expect commute.save_leg(Leg { ..bus, mode: :walk }) fails Refusal.kind_changed
 }
 
+test "a leg keeps each timetable that it has had, and other edits add none" {
+  var commute = commute_with([bus_day(1)])
+  commute.save_leg(Leg { ..bus, from: "Shrine" })
+  for count in [2, 2, 1] { commute.save_leg(Leg { ..bus, runs: bus.runs[..count] }) }
+  expect commute.leg(bus.id)
+    == Leg { ..bus, runs: bus.runs[..1], past_editions: [bus.runs, bus.runs[..2]] }
+}
+
 test "a commute reads back, unless it has been made to break a rule" {
   commute = commute_with([bus_day(1), bike_day(2)])
   text = json.encode(commute)
@@ -36,4 +44,5 @@ test "a commute reads back, unless it has been made to break a rule" {
   expect json.try_decode<Commute>(text.replace("2025-03-02", "2025-03-01")) is none
   expect json.try_decode<Commute>(text.replace(`"leg":5`, `"leg":6`)) is none
   expect json.try_decode<Commute>(text.replace(`"left":435`, `"left":429`)) is none
+  expect json.try_decode<Commute>(text.replace(`"edition":0`, `"edition":1`)) is none
 }

@@ -11,7 +11,14 @@ pub table Weather | label: Str | adjective: Str {
 }
 
 // The vehicle that she took. `missed` is the earlier departure that she'd been on course for.
-pub data Ride { run: Run, left: Minute, missed: Minute? = none }
+pub data Ride {
+  run: Run,
+  left: Minute,
+  missed: Minute? = none,
+  // Which of the leg's timetables it was logged under. A log that was saved without editions has no
+  // past timetables either, so there 0 is the one that was saved with it.
+  edition: Size = 0,
+}
 
 // One leg, as it went that day. For a ride, `began` is when she reached the stop.
 pub data Step { leg: Int, began: Minute, ended: Minute, ride: Ride? = none }

@@ -93,7 +93,8 @@ fn read_ride(entry: Entry, at: Size, leg: Leg, reached: Minute, planned: Int) ->
     else likely_run(leg.runs, reached, clock.parse(entry.left))
     else fail Problem { field: :left(at), mistake: :no_more_runs }
   left = read_time(entry.left, :left(at), reached, max(reached, run.departs))
-  Ride { run, left, missed: missed_connection(leg.runs, run, min(planned, reached)) }
+  missed = missed_connection(leg.runs, run, min(planned, reached))
+  Ride { run, left, missed, edition: leg.edition() }
 }
 
 // Vehicles are seldom more than a minute or two early, so one that left at 7:47 was the 7:42.

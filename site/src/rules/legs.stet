@@ -21,6 +21,8 @@ pub data Leg {
   // How long it's meant to take. Replays go by the log instead.
   minutes: Minute,
   runs: List<Run> = [],
+  // The timetables that it had before, oldest first. `Commute.save_leg` keeps these.
+  past_editions: List<List<Run>> = [],
 }
 
 pub data Route { key id: Int, name: Text, legs: List<Int> } where legs.size > 0
@@ -29,3 +31,12 @@ pub Leg is Json
 pub Route is Json
 
 pub fn Leg.title(self) -> Text { "{@mode.label} from {@from} to {@to}" }
+
+// A leg's timetables are numbered from 0, and this is the number of today's.
+pub fn Leg.edition(self) -> Size { @past_editions.size }
+
+pub fn Leg.runs_in(self, edition: Size) -> [Run] {
+  require edition <= @edition()
+
+  if edition == @edition() { @runs } else { @past_editions[edition] }
+}
