@@ -33,6 +33,30 @@ The rules are in site/src/rules, which has no views. Each screen has a folder be
 - Each day's delays stay together, so a slow bus meets the train as it ran that same morning.
 - Every reliability figure comes with the exact number of logged days that were on time and late.
 - A route with too few trips gets no recommendation.
+- Editing a timetable never invents a cancellation, or forgets one for a departure that's still the
+  same one.
+- A vehicle that you really missed, and that hasn't moved, is still gone when you reach the stop.
+
+## When a timetable changes
+
+Old days are replayed on today's timetable. What happened on a day is settled by the timetable that the
+leg had when you saved that trip, and today's is compared with that one, however many edits came between.
+
+- A departure at the same minute in both is the same one.
+- Any other of today's is the same as the nearest old departure within 10 minutes that's no longer
+  listed. Of two equally near, it's the earlier. So two of today's can be the same as one old one.
+- The same departure keeps the delays that it had that day, counted from its new times, or stays
+  canceled.
+- Any other departure is new, and runs with the delays of the vehicle that you took. It may still be
+  there when you reach the stop, as may one that moved later.
+
+A trip keeps its timetable through a reload, a backup, and a correction of its date or weather.
+
+**Older logs and backups** don't say which timetable each trip was logged under, so their trips count as
+logged under the timetables that were saved with them. If you had already changed one by then, an earlier
+day may have gained or lost a cancellation, and changing it back doesn't undo that, though the vehicle
+that you took always runs. To mend such a day, put the old timetable back, delete the trip and log it
+again, and then enter the new timetable.
 
 ## What the brief left open
 
@@ -49,8 +73,6 @@ These are my answers, and the owner may want others.
   and a switch turns them off.
 - **Which transfer is to blame?** It's the first at which you missed the last vehicle that was due to
   get you there in time, and never made up for it. A late day that has none just ran late.
-- **What if a timetable changes?** Old days are replayed on the new one, with their old delays. A
-  departure that moved by up to 10 minutes counts as the same one.
 - **Close calls.** You can board in the minute that a vehicle leaves, and you take whichever gets in
   first. Arriving in the minute that you're due is on time, and being stranded is late. Percentages
   are rounded down. Of two routes with the same leaving time, the more reliable is recommended.
@@ -67,8 +89,10 @@ as `Day.step_on`, which finds a leg in a day's trip, so read those as part of th
 - **Boarding.** A replayed traveler boards only one of that day's vehicles that hasn't left, and
   arrives as soon as anyone could have. Leaving earlier never gets her in later.
 - **A day's vehicles.** None is invented. While the one that you took is still in the timetable, it
-  keeps the times that you logged, and no earlier one is still there when you reach the stop. Handing
-  the logged ride to that calculation is only tested.
+  keeps the times that you logged. Provided that it's in the timetable that the trip was logged under,
+  one of today's departures is canceled exactly when it's the same as one that fell due while you waited
+  for a later one. And an earlier one that hasn't moved later is gone when you reach the stop. The other
+  vehicles' exact delays, and handing that calculation the right ride and timetable, are only tested.
 - **Whole days.** When a day is laid along a route, each leg that you took that day comes from that
   day, and no vehicle is borrowed. No trip on the route is left out. Choosing the days by weather,
   and choosing which walk to borrow, are only tested.
@@ -81,7 +105,8 @@ as `Day.step_on`, which finds a leg in a day's trip, so read those as part of th
 - **Risk.** Every transfer is listed, with exactly the days that are blamed on it, and the commonest
   cause comes first. Choosing the transfer to blame is only tested.
 - **The log.** No date is logged twice, no route or trip names a leg that has gone, and saving a trip
-  loses no day but the one that it corrects.
+  loses no day but the one that it corrects. Editing a leg changes no trip, and keeps every timetable
+  that the leg has had.
 
 The rest is only tested. That's reading times and timetables, filling in a trip's blanks, spotting a
 missed connection, what each leg has taught, saving and backups, and all that's drawn, including

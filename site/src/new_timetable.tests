@@ -5,7 +5,7 @@ import ./pages { choose_file }
 import ./rules/commute { Commute }
 import ./rules/days { Day }
 import ./rules/draft { Draft }
-import ./rules/helpers { march }
+import ./rules/helpers { at, march }
 
 with test_tabs
 
@@ -168,4 +168,28 @@ test "a trip keeps its timetable when its date is corrected" {
   tab.click("Save trip")
   expect tab.is_visible("Edit Mar 21, 2025")
   expect card(tab) == by_7_10
+}
+
+test "a deleted trip comes back with its timetable" {
+  tab = open_saved(saved(:missed))
+  tab.click("Log")
+  tab.click("Delete Mar 3, 2025")
+  change_trains(tab, hourly(45))
+  tab.click("Undo")
+  expect card(tab) == by_7_10
+}
+
+test "a trip that's logged after the change goes by the new timetable" {
+  tab = open_saved(saved(:missed))
+  change_trains(tab, hourly(45))
+  tab.click("Log a trip")
+  tab.type("Left Home", "7:05")
+  tab.type("Reached Station", "7:44")
+  tab.type("Train left Station", "8:45")
+  tab.click("Save trip")
+  expect card(tab) == "Leave by 7:10, 95% (20 on time, 1 late)"
+
+  // That day's 7:45 was canceled, so an earlier start doesn't help.
+  tab.type("Leaving time", "{at("6:40")}")
+  expect tab.texts(css("h2")).has("What if you left at 6:40?") and tab.count(css(".tile.late")) == 1
 }

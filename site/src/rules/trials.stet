@@ -82,5 +82,7 @@ fn borrowed_step(leg: Leg, day: Day, log: [Day]) -> Step? {
 
 fn stage(leg: Leg, step: Step) -> Stage {
   ride = step.ride else return :paced(step.ended - step.began)
-  :timetabled(vehicles.on_the_day(leg.runs, ride, step.began, step.ended))
+  :timetabled(
+    vehicles.on_the_day(leg.runs, leg.runs_in(ride.edition), ride, step.began, step.ended)
+  )
 }

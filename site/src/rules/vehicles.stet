@@ -1,5 +1,5 @@
 // Works out how a whole line ran on a logged day, from the one vehicle that she took.
-import ./clock { Minute }
+import ./clock { Minute, minutes_in_day }
 import ./days { Ride }
 import ./timetable { Run }
 
@@ -12,7 +12,16 @@ const retiming_allowance = 10
 // Gives each run the delays of the one that she took, with one exception. She didn't get any
 // earlier run, so however late hers was, those were gone by the time that she `reached` the stop.
 // Any that fell due while she stood there is taken to have been canceled.
-pub fn on_the_day(runs: [Run], ride: Ride, reached: Minute, arrived: Minute) -> List<Vehicle> {
+//
+// All that is settled by the timetable that the ride was `logged` under. Each of today's `runs`
+// fares as the same departure did there, and a new one is never the exception.
+pub fn on_the_day(
+  runs: [Run],
+  logged: [Run],
+  ride: Ride,
+  reached: Minute,
+  arrived: Minute,
+) -> List<Vehicle> {
   require ride.left <= arrived
 
   // Nothing is invented, and nothing makes better time than her own ride did.
@@ -29,22 +38,100 @@ pub fn on_the_day(runs: [Run], ride: Ride, reached: Minute, arrived: Minute) -> 
     }
   }
 
-  // A connection that she really missed is never still there when she reaches the stop.
-  claim if runs.has(ride.run) {
+  // A connection that she really missed is never still there when she reaches the stop, unless it
+  // has moved later.
+  claim if lists(logged, ride.run.departs) {
     every vehicle in result {
-      vehicle.run.departs >= ride.run.departs or vehicle.left < reached
+      every was in logged {
+        if was.departs < ride.run.departs
+            and vehicle.run.departs <= was.departs
+            and is_same(vehicle.run.departs, was.departs, runs, logged) {
+          vehicle.left < reached
+        }
+      }
     }
   }
 
-  taken = retimed(runs, ride.run.departs)
-  runs.filter(run => run.departs >= taken or run.departs <= reached).map(run => {
-    delayed = run.departs + ride.left - ride.run.departs
-    left = if run.departs < taken { min(delayed, reached - 1) } else { delayed }
-    Vehicle { run, left, arrived: max(left, run.arrives + arrived - ride.run.arrives) }
+  // No edit invents a cancellation, or forgets one.
+  claim if lists(logged, ride.run.departs) {
+    every run in runs {
+      result.all(vehicle => vehicle.run != run) == any was in logged {
+        reached < was.departs < ride.run.departs and is_same(run.departs, was.departs, runs, logged)
+      }
+    }
+  }
+
+  taken = retimed(logged, ride.run.departs)
+  (listed_now, listed_then) = (by_minute(runs), by_minute(logged))
+  runs.filter_map(run => {
+    var delay = ride.left - ride.run.departs
+    is_hers = run.departs == ride.run.departs
+    if not is_hers and former(run.departs, listed_now, listed_then) is some(was) and was < taken {
+      if was > reached { return none }
+      delay = min(delay, reached - 1 - was)
+    }
+
+    left = run.departs + delay
+    some(Vehicle { run, left, arrived: max(left, run.arrives + arrived - ride.run.arrives) })
   })
 }
 
-// Finds a logged departure in today's timetable, which may have changed since.
+// Whether each minute of the day has a departure.
+type Listed = [Bool; minutes_in_day]
+
+fn by_minute(runs: [Run]) -> Listed {
+  claim every minute: Minute { result[minute] == lists(runs, minute) }
+
+  var listed = [false; minutes_in_day]
+  for run in runs { listed[run.departs] = true }
+  listed
+}
+
+// When one of today's departures was due in the logged timetable, or none if it's new.
+fn former(departs: Minute, listed_now: Listed, listed_then: Listed) -> Minute? {
+  claim if listed_then[departs] { result == departs }
+  claim if not listed_then[departs] and result is some(was) {
+    listed_then[was] and not listed_now[was] and (was - departs).abs() <= retiming_allowance
+  }
+
+  claim every other: Minute {
+    if listed_then[other]
+        and not listed_now[other]
+        and (other - departs).abs() <= retiming_allowance {
+      result is some(was) and not is_nearer(other, was, departs)
+    }
+  }
+
+  if listed_then[departs] { return departs }
+  for moved in 1..=retiming_allowance {
+    for minute in [departs - moved, departs + moved] {
+      was = Minute.of(minute) else continue
+      if listed_then[was] and not listed_now[was] { return was }
+    }
+  }
+
+  none
+}
+
+// A departure at the same minute in both timetables is the same one. Any other of today's is the
+// nearest within 10 minutes that's no longer listed.
+spec fn is_same(now: Minute, was: Minute, runs: [Run], logged: [Run]) -> Bool {
+  if lists(logged, now) { return was == now }
+  (now - was).abs() <= 10 and not lists(runs, was) and every other in logged {
+    lists(runs, other.departs) or not is_nearer(other.departs, was, now)
+  }
+}
+
+// Of two that are equally near, the earlier wins.
+spec fn is_nearer(one: Minute, other: Minute, to: Minute) -> Bool {
+  (gap, other_gap) = ((one - to).abs(), (other - to).abs())
+  gap < other_gap or (gap == other_gap and one < other)
+}
+
+spec fn lists(runs: [Run], departs: Minute) -> Bool { runs.any(run => run.departs == departs) }
+
+// Finds the departure that she took in the timetable that it was logged under. It may have moved
+// already, if the log is from before editions were kept, or she picked it in an unfinished trip.
 fn retimed(runs: [Run], departs: Minute) -> Minute {
   claim if runs.any(run => run.departs == departs) { result == departs }
 

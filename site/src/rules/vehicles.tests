@@ -3,8 +3,15 @@ import ./helpers { at, run }
 
 const hourly: List<Run> = [run("6:42", "7:12"), run("7:42", "8:12"), run("8:42", "9:12")]
 
-fn times(runs: [Run], taken: Run, reached: Str, left: Str, arrived: Str) -> List<Text> {
-  found = on_the_day(runs, Ride { run: taken, left: at(left) }, at(reached), at(arrived))
+fn times(
+  runs: [Run],
+  taken: Run,
+  reached: Str,
+  left: Str,
+  arrived: Str,
+  logged: [Run] = hourly,
+) -> List<Text> {
+  found = on_the_day(runs, logged, Ride { run: taken, left: at(left) }, at(reached), at(arrived))
   found.map(vehicle => "{clock.show(vehicle.left)}-{clock.show(vehicle.arrived)}")
 }
 
@@ -26,4 +33,44 @@ test "a train that never came while she waited doesn't run" {
 
 test "a run that a new timetable moves a little keeps its delays" {
   expect times([run("7:40", "8:10")], hourly[1], "7:38", "7:45", "8:20") == ["7:43-8:18"]
+}
+
+fn trains(departures: [Str]) -> List<Run> {
+  departures.map(departs => Run { departs: at(departs), arrives: at(departs) + 30 })
+}
+
+test "a missed train that moves keeps its own delay, and a new one gets hers" {
+  expect times(trains(["7:45", "7:53"]), hourly[2], "7:44", "8:52", "9:22")
+    == ["7:46-8:25", "8:03-8:33"]
+}
+
+test "a cancellation follows a move of 10 minutes, but not of 11" {
+  expect times(trains(["7:31", "7:32", "7:52", "7:53"]), hourly[2], "7:30", "8:42", "9:12")
+    == ["7:31-8:01", "7:53-8:23"]
+}
+
+test "a train that's added beside a canceled one is new" {
+  expect times(trains(["7:42", "7:43"]), hourly[2], "7:30", "8:42", "9:12") == ["7:43-8:13"]
+}
+
+test "a train between two that have gone is the nearer, or else the earlier" {
+  logged = trains(each(["7:34", "7:42"], ["7:42", "7:34"]))
+  expect times(trains(["7:38", "7:39"]), hourly[1], "7:30", "7:42", "8:12", logged: logged)
+    == ["7:39-8:09"]
+}
+
+test "an old log whose train had already moved is read by the timetable that was saved with it" {
+  saved = trains(["7:30", "7:40"])
+  expect times(saved, hourly[1], "7:20", "7:45", "8:20", logged: saved) == ["7:43-8:18"]
+}
+
+test "the train that she took runs, even if an old log's timetable lacks it" {
+  saved = trains(["7:35", "7:45"])
+  expect times(trains(["7:42", "7:45"]), hourly[1], "7:30", "7:42", "8:12", logged: saved)
+    == ["7:42-8:12", "7:45-8:15"]
+}
+
+test "a new departure can be at either end of the day" {
+  expect times([run("0:00", "0:30"), run("23:59", "23:59")], hourly[1], "7:38", "7:42", "8:12")
+    == ["0:00-0:30", "23:59-23:59"]
 }
