@@ -193,3 +193,18 @@ test "a trip that's logged after the change goes by the new timetable" {
   tab.type("Leaving time", "{at("6:40")}")
   expect tab.texts(css("h2")).has("What if you left at 6:40?") and tab.count(css(".tile.late")) == 1
 }
+
+test "correcting a time doesn't move an old trip onto the new timetable" {
+  tab = open_saved(saved(:missed))
+  change_trains(tab, hourly(45))
+  tab.click("Log")
+  for day in 1..=3 {
+    tab.click("Edit Mar {day}, 2025")
+    tab.type("Reached Work", "9:23")
+    expect tab.texts(css("dialog .badge")) == ["Missed the 7:42"]
+    tab.click("Save trip")
+  }
+
+  expect tab.texts(css(".missed")) == ["7:42 train", "7:42 train", "7:42 train"]
+  expect card(tab) == by_7_10
+}
