@@ -1,7 +1,8 @@
 // The log outlasts a change of timetable.
 import json
 import test_tabs { BrowserTab, css, open_blank_tab, open_tab, role }
-import ./pages { choose_file }
+import ./pages { choose_file, saved_log }
+import ./rules/clock
 import ./rules/commute { Commute }
 import ./rules/days { Day }
 import ./rules/draft { Draft }
@@ -207,4 +208,27 @@ test "correcting a time doesn't move an old trip onto the new timetable" {
 
   expect tab.texts(css(".missed")) == ["7:42 train", "7:42 train", "7:42 train"]
   expect card(tab) == by_7_10
+}
+
+fn correct(tab: BrowserTab, field: Str, minutes: Int) {
+  tab.click("Log")
+  tab.click("Edit Mar 3, 2025")
+  tab.type(field, clock.show(at(tab.value(field)) + minutes))
+  tab.click("Save trip")
+}
+
+test "a correction logs the same trip, whether it's made before a change of timetable or after" {
+  set_time_limit(3m)
+  text = saved(each(Trips.missed, Trips.early, Trips.canceled))
+  (field, minutes) = each(("Left Home", -1), ("Reached Station", 1), ("Train left Station", 2))
+  before = open_saved(text)
+  correct(before, field, minutes)
+  expected = saved_log(before)
+  expect expected != json.decode<Commute>(text).log
+  before.close()
+
+  after = open_saved(text)
+  change_trains(after, each(hourly(30), hourly(45), "{hourly(42)}\n7:12\n8:12"))
+  correct(after, field, minutes)
+  expect saved_log(after) == expected
 }
