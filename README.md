@@ -39,8 +39,9 @@ The rules are in site/src/rules, which has no views. Each screen has a folder be
 
 ## When a timetable changes
 
-Old days are replayed on today's timetable. What happened on a day is settled by the timetable that the
-leg had when you saved that trip, and today's is compared with that one, however many edits came between.
+Old days are replayed on today's timetable. What happened on a day is settled by the timetable that
+the leg had when you logged that trip, and today's is compared with that one, however many edits came
+between.
 
 - A departure at the same minute in both is the same one.
 - Any other of today's is the same as the nearest old departure within 10 minutes that's no longer
@@ -50,13 +51,14 @@ leg had when you saved that trip, and today's is compared with that one, however
 - Any other departure is new, and runs with the delays of the vehicle that you took. It may still be
   there when you reach the stop, as may one that moved later.
 
-A trip keeps its timetable through a reload, a backup, and a correction of its date or weather.
+A trip keeps its timetable through a reload, a backup, an undone deletion, and a correction of its date
+or weather.
 
-**Older logs and backups** don't say which timetable each trip was logged under, so their trips count as
-logged under the timetables that were saved with them. If you had already changed one by then, an earlier
-day may have gained or lost a cancellation, and changing it back doesn't undo that, though the vehicle
-that you took always runs. To mend such a day, put the old timetable back, delete the trip and log it
-again, and then enter the new timetable.
+**Older logs and backups** don't say which timetable each trip was logged under, so their trips count
+as logged under the timetables that were saved with them. If you had already changed one by then, an
+earlier day may have gained or lost a cancellation, and changing it back doesn't undo that, though the
+vehicle that you took always runs. To mend such a day, put the old timetable back, delete the trip and
+log it again, and then enter the new timetable.
 
 ## What the brief left open
 
@@ -73,6 +75,9 @@ These are my answers, and the owner may want others.
   and a switch turns them off.
 - **Which transfer is to blame?** It's the first at which you missed the last vehicle that was due to
   get you there in time, and never made up for it. A late day that has none just ran late.
+- **What if you correct a trip's times after its timetable has changed?** It still goes by the old
+  one. You can pick your vehicle from either, and picking a departure that only today's has moves that
+  ride onto today's timetable.
 - **Close calls.** You can board in the minute that a vehicle leaves, and you take whichever gets in
   first. Arriving in the minute that you're due is on time, and being stranded is late. Percentages
   are rounded down. Of two routes with the same leaving time, the more reliable is recommended.
@@ -109,10 +114,11 @@ as `Day.step_on`, which finds a leg in a day's trip, so read those as part of th
   that the leg has had.
 
 The rest is only tested. That's reading times and timetables, filling in a trip's blanks, spotting a
-missed connection, what each leg has taught, saving and backups, and all that's drawn, including
-that each percentage is shown with its counts. The page tests read figures and drawings back, and
-compare them with answers worked out by hand. One test does the same for generated months of trips,
-and another presses and types at random.
+missed connection, which timetable a trip is logged under, what each leg has taught, saving and
+backups, and all that's drawn, including that each percentage is shown with its counts. The page tests
+read figures and drawings back, and compare them with answers worked out by hand. One test does the
+same for generated months of trips, and another presses and types at random. A third compares
+generated histories of trips and timetables with a slow model.
 
 ## Stet's parts
 

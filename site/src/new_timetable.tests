@@ -232,3 +232,42 @@ test "a correction logs the same trip, whether it's made before a change of time
   correct(after, field, minutes)
   expect saved_log(after) == expected
 }
+
+test "a correction can pick a train from that day's timetable, or move the ride onto today's" {
+  (departs, missed) = each(("8:42", "7:42 train"), ("8:45", "7:45 train"))
+  tab = open_saved(saved(:early))
+  change_trains(tab, hourly(45))
+  tab.click("Log")
+  tab.click("Edit Mar 3, 2025")
+  for field in ["Train left Station", "Reached City", "Reached Work"] { tab.type(field, "") }
+  tab.type("Which Train from Station to City", "The {departs}")
+  tab.click("Save trip")
+  expect tab.texts(css(".missed")) == [missed]
+}
+
+test "forms that are open while another tab changes the timetable lose none of its past" {
+  first = open_saved(saved(:missed))
+  (second, third) = (open_tab("/?screen=routes"), open_tab("/?screen=log"))
+  second.click("Edit Train from Station to City")
+  second.type("Timetable", hourly(45))
+  third.click("Edit Mar 3, 2025")
+  third.type("Reached Work", "9:23")
+  change_trains(first, hourly(30))
+  second.click("Save leg")
+  third.click("Save trip")
+  expect saved_log(first).last()?.arrived() == at("9:23")
+  expect card(first) == by_7_10
+}
+
+test "an older log goes by the timetable that was saved with it, and keeps what it says was missed" {
+  (was, now) = (`{"departs":462,"arrives":492},{`, `{"departs":465,"arrives":495},{`)
+  tab = open_saved(first_format(20).replace(was, now))
+
+  // On the missed days the 7:45 counts as canceled, and the slow bus misses the 6:42.
+  expect card(tab) == "Not reliable enough, At best 85% (17 on time, 3 late)"
+  tab.click("Log")
+  tab.click("Edit Mar 3, 2025")
+  tab.click(role(:button, "Rain"))
+  tab.click("Save trip")
+  expect tab.texts(css(".missed")) == ["7:42 train", "7:42 train", "7:42 train"]
+}

@@ -1,14 +1,20 @@
 // The times of a trip, a row for each. A blank one shows the time that it will be given.
 import icons { Icon }
 import ../rules/clock
-import ../rules/days { Step }
-import ../rules/draft { Draft, Field, Filled, Mistake, Problem }
+import ../rules/days { Day, Step }
+import ../rules/draft { Draft, Field, Filled, Mistake, Problem, edition_for }
 import ../rules/legs { Leg }
 import ../rules/timetable { Run }
 import ../symbols { ModeIcon }
 import ./trip
 
-pub view Times(edit draft: Draft, route: List<Leg>, filled: Filled, is_today: Bool) {
+pub view Times(
+  edit draft: Draft,
+  route: List<Leg>,
+  original: Day?,
+  filled: Filled,
+  is_today: Bool,
+) {
   start = route.first()?.from else return
 
   <div class="times">
@@ -35,7 +41,12 @@ pub view Times(edit draft: Draft, route: List<Leg>, filled: Filled, is_today: Bo
         >
           <ModeIcon mode={leg.mode}/>
         </Row>
-        <RunPicker leg={leg} picked={edit @draft.entries[at].run} step={step}/>
+        <RunPicker
+          leg={leg}
+          edition={edition_for(leg, original)}
+          picked={edit @draft.entries[at].run}
+          step={step}
+        />
       }
       <Row
         field={:ended(at)}
@@ -108,11 +119,13 @@ view Row(
 }
 
 // The run is guessed from the times until she picks one.
-view RunPicker(leg: Leg, edit picked: Run?, step: Step?) {
+view RunPicker(leg: Leg, edition: Size, edit picked: Run?, step: Step?) {
   shown = step?.ride?.run else @picked
 
   // An old trip may have been on a run that's no longer in the timetable.
-  choices = if shown is some(run) and not leg.runs.has(run) { leg.runs + [run] } else { leg.runs }
+  dropped = leg.runs_in(edition).filter(run => not timetable.lists(leg.runs, run.departs))
+  runs = (leg.runs + dropped).sorted_by(run => run.departs)
+  choices = if shown is some(run) and not runs.has(run) { runs + [run] } else { runs }
   position: Int? = choices.find_where(run => run == shown)
 
   <div class="note">

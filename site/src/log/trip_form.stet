@@ -17,9 +17,15 @@ pub view TripForm(start: Draft) {
 
   live is_new = @draft.replaces is none
   live route = store.current.legs_of(@draft.legs())
+  live original = store.current.log.first_where(day => day.date == @draft.replaces)
 
   // Another tab can delete a leg while the form is open.
-  live filled = if @route.size == @draft.entries.size { some(@draft.fill(@route)) } else { none }
+  live filled = if @route.size == @draft.entries.size {
+    some(@draft.fill(@route, original: @original))
+  } else {
+    none
+  }
+
   live problem = date_problem(@draft, @today) else match @filled {
     some(found) => found.problem.map(it => times.explain(it.mistake))
     none => Refusal.leg_gone.message
@@ -35,7 +41,12 @@ pub view TripForm(start: Draft) {
   fn save() {
     @has_tried = true
     (none, some(date), some(found)) = (@problem, @draft.date, @filled) else return
-    day = Day { date, weather: @draft.weather, steps: untouched_steps(@draft) else found.steps }
+    day = Day {
+      date,
+      weather: @draft.weather,
+      steps: untouched_steps(@draft, @original) else found.steps,
+    }
+
     replaces = @draft.replaces
     store.change(it => it.save_day(day, replaces: replaces)) catch refusal {
       return toasts.show(refusal.message, kind: :error)
@@ -60,7 +71,13 @@ pub view TripForm(start: Draft) {
         "Type when you left, and any time that differed from the gray one."
       </small>
       if @filled is some(found) {
-        <Times draft={edit @draft} route={@route} filled={found} is_today={@draft.date == @today}/>
+        <Times
+          draft={edit @draft}
+          route={@route}
+          original={@original}
+          filled={found}
+          is_today={@draft.date == @today}
+        />
       }
       if (if @has_tried { @problem } else { date_problem(@draft, @today) }) is some(message) {
         <p class="alert danger" role="alert">{message}</p>
@@ -108,12 +125,11 @@ view Heading(edit draft: Draft) {
   </div>
 }
 
-// A correction that leaves the times alone keeps the steps as they were logged, since today's
-// timetable may no longer have the connection that she missed.
-fn untouched_steps(draft: Draft) -> List<Step>? {
-  store.current.log.first_where(
-    day => day.date == draft.replaces and draft.has_times_of(day)
-  )?.steps
+// A correction that leaves the times alone keeps the steps as they were logged, since the timetable
+// that was saved with an older log may not have the connection that she missed.
+fn untouched_steps(draft: Draft, original: Day?) -> List<Step>? {
+  day = try original
+  if draft.has_times_of(day) { day.steps } else { none }
 }
 
 fn date_problem(draft: Draft, today: Date?) -> Text? {

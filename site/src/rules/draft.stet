@@ -56,16 +56,20 @@ pub fn Draft.follow(edit self, route: [Int]) {
   @entries = route.map(leg => @entries.first_where(entry => entry.leg == leg) else Entry { leg })
 }
 
-// `route` has the leg for each entry.
-pub fn Draft.fill(self, route: [Leg]) -> Filled {
+// `route` has the leg for each entry. If this is a correction, `original` is the day as it was
+// logged.
+pub fn Draft.fill(self, route: [Leg], original: Day? = none) -> Filled {
   require route.size == @entries.size
 
   var steps = List<Step>()
-  _ = fill_steps(self, route, edit steps) catch problem { return Filled { steps, problem } }
+  _ = fill_steps(self, route, original, edit steps) catch problem {
+    return Filled { steps, problem }
+  }
+
   Filled { steps, problem: none }
 }
 
-fn fill_steps(draft: Draft, route: [Leg], edit steps: List<Step>) {
+fn fill_steps(draft: Draft, route: [Leg], original: Day?, edit steps: List<Step>) {
   if draft.left_home.is_blank() { fail Problem { field: :left_home, mistake: :blank } }
   var now = read_time(draft.left_home, :left_home, 0, 0)
 
@@ -74,7 +78,7 @@ fn fill_steps(draft: Draft, route: [Leg], edit steps: List<Step>) {
   for at, leg in route {
     entry = draft.entries[at]
     ride: Ride? = if leg.mode.has_timetable {
-      read_ride(entry, at, leg, now, planned)
+      read_ride(entry, at, leg, edition_for(leg, original), now, planned)
     } else {
       none
     }
@@ -88,13 +92,30 @@ fn fill_steps(draft: Draft, route: [Leg], edit steps: List<Step>) {
   }
 }
 
-fn read_ride(entry: Entry, at: Size, leg: Leg, reached: Minute, planned: Int) -> Ride {
+// The timetable that a trip goes by on this leg. That's today's, unless the ride is logged already.
+pub fn edition_for(leg: Leg, original: Day?) -> Size {
+  original?.step_on(leg.id)?.ride?.edition else leg.edition()
+}
+
+fn read_ride(
+  entry: Entry,
+  at: Size,
+  leg: Leg,
+  logged: Size,
+  reached: Minute,
+  planned: Int,
+) -> Ride {
   run = entry.run
-    else likely_run(leg.runs, reached, clock.parse(entry.left))
+    else likely_run(leg.runs_in(logged), reached, clock.parse(entry.left))
     else fail Problem { field: :left(at), mistake: :no_more_runs }
   left = read_time(entry.left, :left(at), reached, max(reached, run.departs))
-  missed = missed_connection(leg.runs, run, min(planned, reached))
-  Ride { run, left, missed, edition: leg.edition() }
+
+  // By picking a departure that only today's timetable has, she says that it was in force that day.
+  is_new =
+    timetable.lists(leg.runs, run.departs) and not timetable.lists(leg.runs_in(logged), run.departs)
+  edition = if is_new { leg.edition() } else { logged }
+  missed = missed_connection(leg.runs_in(edition), run, min(planned, reached))
+  Ride { run, left, missed, edition }
 }
 
 // Vehicles are seldom more than a minute or two early, so one that left at 7:47 was the 7:42.

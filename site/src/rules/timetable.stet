@@ -7,6 +7,8 @@ import ./clock { Minute }
 pub data Run { departs: Minute, arrives: Minute } where departs <= arrives
 pub Run is Json
 
+pub fn lists(runs: [Run], departs: Minute) -> Bool { runs.any(run => run.departs == departs) }
+
 pub type Mistake = unreadable | backwards | past_midnight | two_arrivals
 pub data BadLine { number: Int, mistake: Mistake }
 

@@ -1,7 +1,7 @@
 // Works out how a whole line ran on a logged day, from the one vehicle that she took.
 import ./clock { Minute, minutes_in_day }
 import ./days { Ride }
-import ./timetable { Run }
+import ./timetable { Run, lists }
 
 // A run, with the times that it kept on one day.
 pub data Vehicle { run: Run, left: Int, arrived: Int } where left <= arrived
@@ -127,8 +127,6 @@ spec fn is_nearer(one: Minute, other: Minute, to: Minute) -> Bool {
   (gap, other_gap) = ((one - to).abs(), (other - to).abs())
   gap < other_gap or (gap == other_gap and one < other)
 }
-
-spec fn lists(runs: [Run], departs: Minute) -> Bool { runs.any(run => run.departs == departs) }
 
 // Finds the departure that she took in the timetable that it was logged under. It may have moved
 // already, if the log is from before editions were kept, or she picked it in an unfinished trip.
