@@ -13,7 +13,7 @@ pub view Method() {
       <p>
         <b>"What's gone is gone. "</b>
         "You board only what hasn't left. A train that you really missed doesn't wait for you in "
-        "the replay, however late the next one was."
+        "the replay, however late the next one was. Only a new timetable can move it."
       </p>
       <p>
         <b>"It only knows your log. "</b>
