@@ -65,7 +65,9 @@ log it again, and then enter the new timetable.
 These are my answers, and the owner may want others.
 
 - **How few is too few?** A route needs 10 trips of its own, or 20 to promise 19 days in 20, or 50 to
-  promise 49 in 50. If you pick a weather, only the trips in that weather count.
+  promise 49 in 50. If you pick a weather, only the trips in that weather count. A trip is a route's
+  own if it took just that route's legs, in order, which is when the Log names the route. So if you
+  change a route's legs, its count starts again.
 - **How did the vehicles that you didn't take run?** They get the delays of the one that you took on
   that line. But an earlier one had gone by the time that you reached the stop, and one that fell due
   while you waited there counts as canceled. This is an estimate, since nobody logged them.

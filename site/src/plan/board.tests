@@ -48,3 +48,14 @@ test "a deadline that can't be met says how close it comes" {
   expect tab.has_text(css(".evidence"), "However early you leave")
   expect tab.texts(css(".detail"))[0] == "At best 83% (10 on time, 2 late)"
 }
+
+test "a route that's only part of her usual one has no trips of its own" {
+  tab = open_with(fortnight(), address: "/?screen=routes")
+  tab.click("Add a route")
+  tab.type("Name", "From the station")
+  for leg in ["Train from Station to City", "Walk from City to Work"] { tab.click("Add {leg}") }
+  tab.click("Save route")
+  tab.click("Plan")
+  expect tab.texts(css("h1")) == ["Leave home by 6:40"]
+  expect tab.texts(css(".detail"))[2] == "0 of the 10 needed"
+}

@@ -2,6 +2,7 @@
 import json { Json }
 import time { Date }
 import ./clock { Minute }
+import ./legs { Leg }
 import ./timetable { Run }
 
 pub table Weather | label: Str | adjective: Str {
@@ -41,4 +42,22 @@ pub fn Day.left_home(self) -> Minute { @steps[0].began }
 
 pub fn Day.arrived(self) -> Minute { @steps[@steps.size - 1].ended }
 
-pub fn Day.step_on(self, leg: Int) -> Step? { @steps.first_where(step => step.leg == leg) }
+pub fn Day.step_on(self, leg: Int) -> Step? {
+  claim (result is none) == @steps.all(step => step.leg != leg)
+  claim if result is some(step) { @steps.has(step) and step.leg == leg }
+
+  @steps.first_where(step => step.leg == leg)
+}
+
+// Whether she took just these legs, in this order. A longer trip that has them all isn't on the
+// route.
+pub fn Day.is_on(self, route: [Leg]) -> Bool {
+  claim result == (@steps.map(step => step.leg) == route.map(leg => leg.id))
+
+  if @steps.size != route.size { return false }
+  for at, leg in route {
+    if @steps[at].leg != leg.id { return false }
+  }
+
+  true
+}

@@ -57,7 +57,7 @@ pub fn Outlook.untried_weather(self, log: [Day]) -> List<Weather> {
 // Where to start exploring this route. With nothing to recommend, that's when she usually leaves.
 pub fn Outlook.starting_time(self, log: [Day]) -> Int {
   if @advice is :leave_by(leave, _) { return leave }
-  own_trips = log.filter(day => @legs.all(leg => day.step_on(leg.id) is not none))
+  own_trips = log.filter(day => day.is_on(@legs))
   usual_leaving(own_trips) else usual_leaving(log) else 0
 }
 

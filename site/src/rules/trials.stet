@@ -6,7 +6,7 @@ import ./replay { Stage }
 import ./vehicles
 
 // One logged day on one route, with a stage for each leg. If she took another route that day, then
-// some of the walking, cycling or driving is borrowed, and `is_own_trip` is false.
+// `is_own_trip` is false, and any walking, cycling or driving that she skipped is borrowed.
 pub data Trial { key date: Date, weather: Weather, stages: List<Stage>, is_own_trip: Bool }
 
 // Returns a trial for each day that has enough to say about these legs.
@@ -14,10 +14,12 @@ pub fn for_route(route: [Leg], log: [Day], may_borrow: Bool) -> List<Trial> {
   claim result.size <= log.size
   claim every found in result { log.any(day => day.date == found.date) }
   claim every day in log {
-    if route.all(leg => day.step_on(leg.id) is not none) {
+    if day.is_on(route) {
       result.any(found => found.date == day.date and found.is_own_trip)
     }
   }
+
+  claim result.count(found => found.is_own_trip) == log.count(day => day.is_on(route))
 
   log.filter_map(day => trial(route, day, log, may_borrow))
 }
@@ -29,7 +31,7 @@ fn trial(route: [Leg], day: Day, log: [Day], may_borrow: Bool) -> Trial? {
     found.date == day.date
       and found.weather == day.weather
       and found.stages.size == route.size
-      and found.is_own_trip == route.all(leg => day.steps.any(step => step.leg == leg.id))
+      and found.is_own_trip == day.is_on(route)
   }
 
   // A day's delays stay together. Whatever she logged that day is used as it was.
@@ -47,9 +49,9 @@ fn trial(route: [Leg], day: Day, log: [Day], may_borrow: Bool) -> Trial? {
   }
 
   // A trip that she made on this route is never left out.
-  claim if route.all(leg => day.step_on(leg.id) is not none) { result is not none }
+  claim if day.is_on(route) { result is not none }
 
-  is_own_trip = route.all(leg => day.step_on(leg.id) is not none)
+  is_own_trip = day.is_on(route)
   if not is_own_trip and not (may_borrow and shares_vehicles(route, day)) { return none }
 
   var stages = List<Stage>()

@@ -41,5 +41,14 @@ test "a day is left out if nothing is known of a leg" {
 }
 
 test "a route with no vehicles counts only its own trips" {
-  expect for_route([bike, to_work], [bus_day(1), bike_day(2)], true).size == 1
+  cycled = Day { ..bike_day(2), steps: bike_day(2).steps[..1] }
+  expect for_route([bike], [bus_day(1), cycled, bike_day(3)], true).map(trial => trial.date)
+    == [cycled.date]
+  expect for_route([bike, to_work], [bus_day(1), bike_day(2)], true).is_empty()
+}
+
+test "a trip that has all of a route's legs, but others too or in another order, isn't its own" {
+  route: List<Leg> = each(by_bike[1..], by_bike.reversed())
+  expect for_route(route, [bike_day(1)], true).map(trial => trial.is_own_trip) == [false]
+  expect for_route(route, [bike_day(1)], false).is_empty()
 }
