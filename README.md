@@ -108,7 +108,8 @@ as `Day.step_on`, which finds a leg in a day's trip, so read those as part of th
 - **The recommendation.** A route is refused for too few trips exactly when it has fewer of its own
   than the reliability needs. The time that's given is reliable enough, as is every earlier minute,
   and no later minute up to the deadline is. If a route is called not reliable enough, no minute
-  would do. No route with a recommendation leaves later than the one that's picked.
+  would do. No route with a recommendation leaves later than the one that's picked, and none that
+  leaves at the same time was on time on a larger share of its days.
 - **Risk.** Every transfer is listed, with exactly the days that are blamed on it, and the commonest
   cause comes first. Choosing the transfer to blame is only tested.
 - **The log.** No date is logged twice, no route or trip names a leg that has gone, and saving a trip

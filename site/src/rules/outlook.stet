@@ -39,11 +39,32 @@ pub fn best(outlooks: [Outlook]) -> Outlook? {
     }
   }
 
-  outlooks.filter(outlook => outlook.advice is :leave_by(_, _)).max_by(merit)
+  // No route with the same leaving time was on time on a larger share of its days.
+  claim if result?.advice is :leave_by(latest, chosen) {
+    every other in outlooks {
+      if other.advice is :leave_by(leave, counts) and leave == latest {
+        counts.on_time * chosen.days() <= chosen.on_time * counts.days()
+      }
+    }
+  }
+
+  var top = try outlooks.find_where(outlook => outlook.advice is :leave_by(_, _))
+  for at, outlook in outlooks {
+    invariant 0 <= top < outlooks.size and outlooks[top].advice is :leave_by(_, _)
+    invariant every other in outlooks[..at] { not other.beats(outlooks[top]) }
+
+    if outlook.beats(outlooks[top]) { top = at }
+  }
+
+  outlooks[top]
 }
 
-fn merit(outlook: Outlook) -> (Int, Int) {
-  if outlook.advice is :leave_by(leave, counts) { (leave, counts.percent()) } else { (-1, 0) }
+// The shares are compared exactly, since 9 days in 10 and 10 in 11 are both shown as 90%.
+fn Outlook.beats(self, other: Outlook) -> Bool {
+  (:leave_by(leave, counts), :leave_by(other_leave, others)) =
+    (@advice, other.advice) else return false
+  if leave != other_leave { return leave > other_leave }
+  counts.on_time * others.days() > others.on_time * counts.days()
 }
 
 // The kinds of weather that the log has seen and this route hasn't, on which its figure is silent.

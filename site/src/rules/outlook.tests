@@ -29,6 +29,20 @@ test "of two that leave together, the more reliable wins" {
   expect best(outlooks)?.name == "By bike"
 }
 
+test "the more reliable wins a tie even if both round down to the same percentage" {
+  by_bus = List.filled_by(10, n => bus_day(n + 1, bus_delay: if n == 0 { 9 } else { 0 }))
+  by_bike = List.filled_by(11, n => bike_day(n + 11, minutes: if n == 0 { 40 } else { 32 }))
+  var commute = commute_with(by_bus + by_bike)
+  commute.goal.may_borrow = false
+  outlooks = of_routes(commute, none)
+  expect outlooks.map(outlook => outlook.advice) == [
+    :leave_by(at("7:10"), Tally { on_time: 9, late: 1 }),
+    :leave_by(at("7:10"), Tally { on_time: 10, late: 1 }),
+  ]
+
+  expect best(outlooks)?.name == "By bike" and best(outlooks.reversed())?.name == "By bike"
+}
+
 test "choosing the weather leaves out the other days" {
   var commute = both_routes(25)
   commute.save_day(bus_day(21, weather: :snow))
