@@ -98,8 +98,10 @@ as `Day.step_on`, which finds a leg in a day's trip, so read those as part of th
 - **A day's vehicles.** None is invented. While the one that you took is still in the timetable, it
   keeps the times that you logged. Provided that it's in the timetable that the trip was logged under,
   one of today's departures is canceled exactly when it's the same as one that fell due while you waited
-  for a later one. And an earlier one that hasn't moved later is gone when you reach the stop. The other
-  vehicles' exact delays, and handing that calculation the right ride and timetable, are only tested.
+  for a later one. And an earlier one that hasn't moved later is gone when you reach the stop. A later or
+  new departure has exactly the delays of the one that you took, and one that moved keeps its own,
+  except that none gets in before it has left. Handing that calculation the right ride and timetable
+  is only tested.
 - **Whole days.** When a day is laid along a route, each leg that you took that day comes from that
   day, and no vehicle is borrowed. No trip on the route is left out. Choosing the days by weather,
   and choosing which walk to borrow, are only tested.

@@ -61,6 +61,32 @@ pub fn on_the_day(
     }
   }
 
+  // A new departure leaves exactly as late as hers did.
+  spec her_delay = ride.left - ride.run.departs
+  claim every vehicle in result {
+    if logged.all(was => not is_same(vehicle.run.departs, was.departs, runs, logged)) {
+      vehicle.left == vehicle.run.departs + her_delay
+    }
+  }
+
+  // So does any other, but an earlier one had left by the minute before she reached the stop.
+  claim if lists(logged, ride.run.departs) {
+    every vehicle in result {
+      every was in logged {
+        if is_same(vehicle.run.departs, was.departs, runs, logged) {
+          is_too_late = was.departs < ride.run.departs and was.departs + her_delay >= reached
+          vehicle.left - vehicle.run.departs
+            == if is_too_late { reached - 1 - was.departs } else { her_delay }
+        }
+      }
+    }
+  }
+
+  // Each gets in exactly as late as hers did, though never before it has left.
+  claim every vehicle in result {
+    vehicle.arrived == max(vehicle.left, vehicle.run.arrives + arrived - ride.run.arrives)
+  }
+
   taken = retimed(logged, ride.run.departs)
   (listed_now, listed_then) = (by_minute(runs), by_minute(logged))
   runs.filter_map(run => {
@@ -74,6 +100,27 @@ pub fn on_the_day(
     left = run.departs + delay
     some(Vehicle { run, left, arrived: max(left, run.arrives + arrived - ride.run.arrives) })
   })
+}
+
+// A departure that has moved leaves as late as it did before the timetable changed. If it takes as
+// long as it did, it gets in as late too.
+pub proof fn moved_keeps_its_delays(
+  runs: [Run],
+  logged: [Run],
+  ride: Ride,
+  reached: Minute,
+  arrived: Minute,
+) {
+  require ride.left <= arrived and lists(logged, ride.run.departs)
+  claim every now in on_the_day(runs, logged, ride, reached, arrived) {
+    every was in on_the_day(logged, logged, ride, reached, arrived) {
+      if is_same(now.run.departs, was.run.departs, runs, logged) {
+        moved = now.run.departs - was.run.departs
+        now.left == was.left + moved
+          and if now.run.arrives == was.run.arrives + moved { now.arrived == was.arrived + moved }
+      }
+    }
+  }
 }
 
 // Whether each minute of the day has a departure.
