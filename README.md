@@ -100,11 +100,11 @@ as `Day.step_on`, which finds a leg in a day's trip, so read those as part of th
   one of today's departures is canceled exactly when it's the same as one that fell due while you waited
   for a later one. And an earlier one that hasn't moved later is gone when you reach the stop. A later or
   new departure has exactly the delays of the one that you took, and one that moved keeps its own,
-  except that none gets in before it has left. Handing that calculation the right ride and timetable
-  is only tested.
+  except that none gets in before it has left. That calculation is handed that day's ride, today's
+  timetable and the one that the ride was logged under.
 - **Whole days.** When a day is laid along a route, each leg that you took that day comes from that
-  day, and no vehicle is borrowed. No trip on the route is left out. Choosing the days by weather,
-  and choosing which walk to borrow, are only tested.
+  day, and no vehicle is borrowed. Exactly the days that the rules above allow are replayed. Choosing
+  the days by weather, and whose turn it is to lend a walk, are only tested.
 - **Counts.** The on-time count is exactly the replayed days that arrive in time, and the rest are
   late. The percentage is never rounded up, so 100% means that no day was late.
 - **The recommendation.** A route is refused for too few trips exactly when it has fewer of its own

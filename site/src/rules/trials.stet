@@ -11,8 +11,13 @@ pub data Trial { key date: Date, weather: Weather, stages: List<Stage>, is_own_t
 
 // Returns a trial for each day that has enough to say about these legs.
 pub fn for_route(route: [Leg], log: [Day], may_borrow: Bool) -> List<Trial> {
-  claim result.size <= log.size
-  claim every found in result { log.any(day => day.date == found.date) }
+  proved require log.all(day => was_logged_on(day, route))
+
+  claim result.map(found => found.date)
+    == log.filter(day => can_replay(day, route, log, may_borrow)).map(day => day.date)
+  claim every found in result { log.any(day => replays(found, day, route, log)) }
+
+  // A trip that she made on this route is never left out, and no other passes for one.
   claim every day in log {
     if day.is_on(route) {
       result.any(found => found.date == day.date and found.is_own_trip)
@@ -27,35 +32,19 @@ pub fn for_route(route: [Leg], log: [Day], may_borrow: Bool) -> List<Trial> {
 // A day on another route will do if it shares all of this one's vehicles. A route with no vehicles
 // would be borrowed whole, so only its own trips count.
 fn trial(route: [Leg], day: Day, log: [Day], may_borrow: Bool) -> Trial? {
-  claim if result is some(found) {
-    found.date == day.date
-      and found.weather == day.weather
-      and found.stages.size == route.size
-      and found.is_own_trip == day.is_on(route)
-  }
+  proved require was_logged_on(day, route) and log.all(other => was_logged_on(other, route))
 
-  // A day's delays stay together. Whatever she logged that day is used as it was.
-  claim if result is some(found) {
-    every at, leg in route {
-      if day.step_on(leg.id) is some(step) { found.stages[at] == stage(leg, step) }
-    }
-  }
-
-  // A vehicle's delays never come from another day, and nothing does unless she allows it.
-  claim if result is not none {
-    every leg in route {
-      day.step_on(leg.id) is not none or (may_borrow and not leg.mode.has_timetable)
-    }
-  }
-
-  // A trip that she made on this route is never left out.
-  claim if day.is_on(route) { result is not none }
+  claim (result is not none) == can_replay(day, route, log, may_borrow)
+  claim if result is some(found) { replays(found, day, route, log) }
 
   is_own_trip = day.is_on(route)
   if not is_own_trip and not (may_borrow and shares_vehicles(route, day)) { return none }
 
   var stages = List<Stage>()
-  for leg in route {
+  for at, leg in route {
+    invariant stages.size == at
+    invariant every done in 0..at { is_of_day(stages[done], route[done], day, log) }
+
     step = day.step_on(leg.id) else try borrowed_step(leg, day, log)
     stages.push(stage(leg, step))
   }
@@ -71,6 +60,11 @@ fn shares_vehicles(route: [Leg], day: Day) -> Bool {
 // How this leg went on another day with the same weather. Those days lend in turn, so that one
 // lucky ride can't stand in for a whole season.
 fn borrowed_step(leg: Leg, day: Day, log: [Day]) -> Step? {
+  claim (result is not none) == can_borrow(leg, day, log)
+  claim if result is some(step) {
+    log.any(other => other.weather == day.weather and other.step_on(leg.id) == step)
+  }
+
   lenders =
     log.filter_map(other => if other.weather == day.weather { other.step_on(leg.id) } else { none })
   if lenders.is_empty() { return none }
@@ -83,8 +77,90 @@ fn borrowed_step(leg: Leg, day: Day, log: [Day]) -> Step? {
 }
 
 fn stage(leg: Leg, step: Step) -> Stage {
+  proved require goes_with(step, leg)
+  claim is_as_logged(result, leg, step)
+
   ride = step.ride else return :paced(step.ended - step.began)
   :timetabled(
     vehicles.on_the_day(leg.runs, leg.runs_in(ride.edition), ride, step.began, step.ended)
   )
+}
+
+// Commute's claims ensure this of its own legs and days.
+pub spec fn was_logged_on(day: Day, route: [Leg]) -> Bool {
+  every leg in route {
+    every step in day.steps { step.leg != leg.id or goes_with(step, leg) }
+  }
+}
+
+spec fn goes_with(step: Step, leg: Leg) -> Bool {
+  ride = step.ride else return not leg.mode.has_timetable
+  leg.mode.has_timetable and ride.edition <= leg.past_editions.size
+}
+
+// Her own trips always count. Another day does only if she allows it, the route has a vehicle, she
+// rode all of them that day, and whatever else she skipped can be borrowed.
+pub spec fn can_replay(day: Day, route: [Leg], log: [Day], may_borrow: Bool) -> Bool {
+  if day.is_on(route) { return true }
+  may_borrow and route.any(leg => leg.mode.has_timetable) and every leg in route {
+    day.step_on(leg.id) is not none or (not leg.mode.has_timetable and can_borrow(leg, day, log))
+  }
+}
+
+spec fn can_borrow(leg: Leg, day: Day, log: [Day]) -> Bool {
+  log.any(other => other.weather == day.weather and other.step_on(leg.id) is not none)
+}
+
+// A day's delays stay together. Whatever she logged that day is used as it was. No vehicle comes
+// from another day, and anything that does is from one with the same weather.
+pub spec fn replays(found: Trial, day: Day, route: [Leg], log: [Day]) -> Bool {
+  found.date == day.date
+    and found.weather == day.weather
+    and found.is_own_trip == day.is_on(route)
+    and found.stages.size == route.size
+    and every at, leg in route { is_of_day(found.stages[at], leg, day, log) }
+}
+
+spec fn is_of_day(found: Stage, leg: Leg, day: Day, log: [Day]) -> Bool {
+  if day.step_on(leg.id) is some(step) { return is_as_logged(found, leg, step) }
+  not leg.mode.has_timetable and any other in log {
+    other.weather == day.weather
+      and other.step_on(leg.id) is some(step)
+      and is_as_logged(found, leg, step)
+  }
+}
+
+// A line's vehicles follow from this step's ride, today's timetable and the one that the ride was
+// logged under. So all that `on_the_day` claims is true of them.
+spec fn is_as_logged(found: Stage, leg: Leg, step: Step) -> Bool {
+  match found {
+    :paced(minutes) => not leg.mode.has_timetable and step.began + minutes == step.ended
+    :timetabled(line) => {
+      ride = step.ride else return false
+      logged = if ride.edition < leg.past_editions.size {
+        leg.past_editions[ride.edition]
+      } else {
+        leg.runs
+      }
+
+      leg.mode.has_timetable
+        and line == vehicles.on_the_day(leg.runs, logged, ride, step.began, step.ended)
+    }
+  }
+}
+
+// The replay never tells her that a trip that she really made couldn't have been made. From when
+// she left, it gets her in no later than she got in, as long as her vehicles are still in the
+// timetable.
+pub proof fn no_worse_than_it_was(found: Trial, day: Day, route: [Leg], log: [Day], count: Size) {
+  require replays(found, day, route, log) and day.is_on(route) and 1 <= count <= route.size
+  require every at, leg in route {
+    day.step_on(leg.id) == day.steps[at]
+      and if day.steps[at].ride is some(ride) { leg.runs.has(ride.run) }
+  }
+
+  claim replay.soonest(found.stages[..count], day.left_home()) is some(arrived)
+    and arrived <= day.steps[count - 1].ended
+
+  if count > 1 { no_worse_than_it_was(found, day, route, log, count - 1) }
 }
