@@ -80,6 +80,9 @@ These are my answers, and the owner may want others.
 - **What if you correct a trip's times after its timetable has changed?** It still goes by the old
   one. You can pick your vehicle from either, and picking a departure that only today's has moves that
   ride onto today's timetable.
+- **What if a timetable changes while a trip is unfinished?** A departure that you had picked, and
+  that has since been dropped, goes by the newest timetable that had it. If none did, as can happen
+  after you restore a backup, you're asked to pick again.
 - **Close calls.** You can board in the minute that a vehicle leaves, and you take whichever gets in
   first. Arriving in the minute that you're due is on time, and being stranded is late. Percentages
   are rounded down. Of two routes with the same leaving time, the more reliable is recommended.
@@ -102,6 +105,9 @@ as `Day.step_on`, which finds a leg in a day's trip, so read those as part of th
   new departure has exactly the delays of the one that you took, and one that moved keeps its own,
   except that none gets in before it has left. That calculation is handed that day's ride, today's
   timetable and the one that the ride was logged under.
+- **Which timetable.** A newly logged ride is in the timetable that it's logged under, which is the
+  newest that has it. A corrected one keeps its timetable if that has its departure, and correcting
+  only the date or the weather changes nothing else.
 - **Whole days.** When a day is laid along a route, each leg that you took that day comes from that
   day, and no vehicle is borrowed. Exactly the days that the rules above allow are replayed. Choosing
   the days by weather, and whose turn it is to lend a walk, are only tested.
@@ -119,7 +125,7 @@ as `Day.step_on`, which finds a leg in a day's trip, so read those as part of th
   that the leg has had.
 
 The rest is only tested. That's reading times and timetables, filling in a trip's blanks, spotting a
-missed connection, which timetable a trip is logged under, what each leg has taught, saving and
+missed connection, what each leg has taught, saving and
 backups, and all that's drawn, including that each percentage is shown with its counts. The page tests
 read figures and drawings back, and compare them with answers worked out by hand. One test does the
 same for generated months of trips, and another presses and types at random. A third compares

@@ -195,6 +195,53 @@ test "a trip that's logged after the change goes by the new timetable" {
   expect tab.texts(css("h2")).has("What if you left at 6:40?") and tab.count(css(".tile.late")) == 1
 }
 
+fn pick_the_7_42_and_finish_later(tab: BrowserTab) {
+  tab.click("Log a trip")
+  tab.type("Which Train from Station to City", "The 7:42")
+  tab.type("Left Home", "6:35")
+  tab.click("Finish later")
+}
+
+test "a train that's picked before the timetable changes is logged under the one that has it" {
+  tab = open_saved(saved(:early))
+  pick_the_7_42_and_finish_later(tab)
+  for minute in [35, 30] { change_trains(tab, hourly(minute)) }
+  tab.click("Finish trip")
+  tab.click("Save trip")
+
+  // She reached the station at 7:05, but the 7:30 didn't exist, so it wasn't canceled.
+  expect card(tab) == "Leave by 6:40, 100% (21 on time, 0 late)"
+}
+
+test "a train that's in none of its leg's timetables has to be picked again" {
+  tab = open_saved(saved(:early))
+  pick_the_7_42_and_finish_later(tab)
+  tab.click("Log")
+  choose_file(
+    tab,
+    first_format(0).replace(`"departs":462,"arrives":492`, `"departs":450,"arrives":480`),
+  )
+  tab.click("Replace")
+  tab.click("Finish trip")
+  tab.click("Save trip")
+  expect tab.texts(css("dialog .alert")) == ["The timetable has no 7:42. Pick another, or add it."]
+  expect saved_log(tab) == []
+
+  tab.type("Which Train from Station to City", "The 7:30")
+  tab.click("Save trip")
+  expect saved_log(tab).map(day => day.arrived()) == [at("8:10")]
+}
+
+test "an older log's trip can be corrected, though its train is in none of the timetables" {
+  (was, now) = (`{"departs":462,"arrives":492},{`, `{"departs":465,"arrives":495},{`)
+  tab = open_saved(first_format(4).replace(was, now))
+  tab.click("Log")
+  tab.click("Edit Mar 4, 2025")
+  tab.type("Reached Work", "8:23")
+  tab.click("Save trip")
+  expect saved_log(tab).last()?.arrived() == at("8:23")
+}
+
 test "correcting a time doesn't move an old trip onto the new timetable" {
   tab = open_saved(saved(:missed))
   change_trains(tab, hourly(45))

@@ -3,7 +3,7 @@ import time { Date }
 import widgets/dialog
 import widgets/toasts
 import ../rules/commute { Refusal }
-import ../rules/days { Day, Step, Weather }
+import ../rules/days { Weather }
 import ../rules/draft { Draft }
 import ../store
 import ../symbols { WeatherIcon }
@@ -17,7 +17,7 @@ pub view TripForm(start: Draft) {
 
   live is_new = @draft.replaces is none
   live route = store.current.legs_of(@draft.legs())
-  live original = store.current.log.first_where(day => day.date == @draft.replaces)
+  live original = store.current.day_on(@draft.replaces)
 
   // Another tab can delete a leg while the form is open.
   live filled = if @route.size == @draft.entries.size {
@@ -40,13 +40,8 @@ pub view TripForm(start: Draft) {
 
   fn save() {
     @has_tried = true
-    (none, some(date), some(found)) = (@problem, @draft.date, @filled) else return
-    day = Day {
-      date,
-      weather: @draft.weather,
-      steps: untouched_steps(@draft, @original) else found.steps,
-    }
-
+    if @problem is not none { return }
+    day = @draft.day(store.current) else return
     replaces = @draft.replaces
     store.change(it => it.save_day(day, replaces: replaces)) catch refusal {
       return toasts.show(refusal.message, kind: :error)
@@ -123,13 +118,6 @@ view Heading(edit draft: Draft) {
       }
     </div>
   </div>
-}
-
-// A correction that leaves the times alone keeps the steps as they were logged, since the timetable
-// that was saved with an older log may not have the connection that she missed.
-fn untouched_steps(draft: Draft, original: Day?) -> List<Step>? {
-  day = try original
-  if draft.has_times_of(day) { day.steps } else { none }
 }
 
 fn date_problem(draft: Draft, today: Date?) -> Text? {

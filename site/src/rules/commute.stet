@@ -63,6 +63,8 @@ pub fn Commute.leg(self, id: Int) -> Leg? { @legs.first_where(leg => leg.id == i
 
 pub fn Commute.legs_of(self, ids: [Int]) -> List<Leg> { ids.filter_map(id => @leg(id)) }
 
+pub fn Commute.day_on(self, date: Date?) -> Day? { @log.first_where(day => day.date == date) }
+
 // The route that a logged day followed, unless that has been changed or deleted since.
 pub fn Commute.route_of(self, day: Day) -> Route? {
   @routes.first_where(route => route.legs == day.steps.map(step => step.leg))

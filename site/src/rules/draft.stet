@@ -3,6 +3,7 @@
 import json { Json }
 import time { Date }
 import ./clock { Minute }
+import ./commute { Commute }
 import ./days { Day, Ride, Step, Weather }
 import ./legs { Leg }
 import ./timetable { Run }
@@ -22,7 +23,15 @@ pub Draft is Json
 
 // One of the form's times. The number is the leg's position in the route.
 pub type Field = left_home | left(Size) | ended(Size)
-pub type Mistake = blank | unreadable | before(Minute) | no_more_runs | past_midnight
+
+pub type Mistake =
+  | blank
+  | unreadable
+  | before(Minute)
+  | no_more_runs
+  | not_listed(Minute)
+  | past_midnight
+
 pub data Problem { field: Field, mistake: Mistake }
 
 // The trip as far as it makes sense, and what stopped it there.
@@ -46,7 +55,7 @@ pub fn Draft.has_times(self) -> Bool {
   not @left_home.is_blank() or @entries.any(entry => not (entry.left + entry.ended).is_blank())
 }
 
-pub fn Draft.has_times_of(self, day: Day) -> Bool {
+fn Draft.has_times_of(self, day: Day) -> Bool {
   logged = of_day(day)
   @left_home == logged.left_home and @entries == logged.entries
 }
@@ -56,10 +65,50 @@ pub fn Draft.follow(edit self, route: [Int]) {
   @entries = route.map(leg => @entries.first_where(entry => entry.leg == leg) else Entry { leg })
 }
 
+// The day to save, or none if something is still wrong with it.
+pub fn Draft.day(self, commute: Commute) -> Day? {
+  claim if result is some(day) { day.date == @date and day.weather == @weather }
+
+  // A newly logged ride is in the timetable that it's logged under.
+  claim if result is some(day) and @replaces is none {
+    every step in day.steps {
+      if step.ride is some(ride) {
+        commute.legs.any(leg => leg.id == step.leg and is_in(ride.run, leg, ride.edition))
+      }
+    }
+  }
+
+  // A correction of the date or the weather changes nothing else. In any other trip, each ride goes
+  // by the timetable that `is_its_edition` gives it.
+  claim if result is some(day) {
+    spec original = commute.log.first_where(it => it.date == @replaces)
+    if original is some(was) and @has_times_of(was) {
+      day.steps == was.steps
+    } else {
+      every step in day.steps { commute.legs.any(leg => is_filed(step, leg, original)) }
+    }
+  }
+
+  (date, route) = (try @date, commute.legs_of(@legs()))
+  if route.size != @entries.size { return none }
+  original = commute.day_on(@replaces)
+  filled = @fill(route, original: original)
+  if filled.problem is not none { return none }
+
+  // The timetable that was saved with an older log may not have the connection that she missed, so
+  // steps that she hasn't touched aren't worked out again.
+  steps = if original is some(day) and @has_times_of(day) { day.steps } else { filled.steps }
+  Day { date, weather: @weather, steps }
+}
+
 // `route` has the leg for each entry. If this is a correction, `original` is the day as it was
 // logged.
 pub fn Draft.fill(self, route: [Leg], original: Day? = none) -> Filled {
   require route.size == @entries.size
+
+  claim result.steps.size <= route.size
+  claim if result.problem is none { result.steps.size == route.size }
+  claim every at, step in result.steps { is_filed(step, route[at], original) }
 
   var steps = List<Step>()
   _ = fill_steps(self, route, original, edit steps) catch problem {
@@ -78,7 +127,7 @@ fn fill_steps(draft: Draft, route: [Leg], original: Day?, edit steps: List<Step>
   for at, leg in route {
     entry = draft.entries[at]
     ride: Ride? = if leg.mode.has_timetable {
-      read_ride(entry, at, leg, edition_for(leg, original), now, planned)
+      read_ride(entry, at, leg, original, now, planned)
     } else {
       none
     }
@@ -101,21 +150,44 @@ fn read_ride(
   entry: Entry,
   at: Size,
   leg: Leg,
-  logged: Size,
+  original: Day?,
   reached: Minute,
   planned: Int,
 ) -> Ride {
+  claim if succeeds { is_its_edition(result.edition, result.run, leg, original) }
+
+  logged = edition_for(leg, original)
   run = entry.run
     else likely_run(leg.runs_in(logged), reached, clock.parse(entry.left))
     else fail Problem { field: :left(at), mistake: :no_more_runs }
   left = read_time(entry.left, :left(at), reached, max(reached, run.departs))
 
-  // By picking a departure that only today's timetable has, she says that it was in force that day.
-  is_new =
-    timetable.lists(leg.runs, run.departs) and not timetable.lists(leg.runs_in(logged), run.departs)
-  edition = if is_new { leg.edition() } else { logged }
+  edition = edition_with(run, leg, original)
+    else fail Problem { field: :left(at), mistake: :not_listed(run.departs) }
   missed = missed_connection(leg.runs_in(edition), run, min(planned, reached))
   Ride { run, left, missed, edition }
+}
+
+// By picking a departure that only another timetable has, she says that one was in force that day.
+// It may be an old one, if she picked it in an unfinished trip.
+fn edition_with(run: Run, leg: Leg, original: Day?) -> Size? {
+  claim if result is some(edition) {
+    is_its_edition(edition, run, leg, original)
+  } else {
+    is_in_none(run, leg)
+  }
+
+  logged = edition_for(leg, original)
+  if timetable.lists(leg.runs_in(logged), run.departs) { return logged }
+  for edition in reverse 0..leg.edition() + 1 {
+    invariant every newer in edition..=leg.edition() { not is_in(run, leg, newer) }
+
+    prove is_in(run, leg, edition) == timetable.lists(leg.runs_in(edition), run.departs)
+    if timetable.lists(leg.runs_in(edition), run.departs) { return edition }
+  }
+
+  // The timetable that was saved with an older log may never have had her vehicle.
+  if original?.step_on(leg.id)?.ride?.run == run { logged } else { none }
 }
 
 // Vehicles are seldom more than a minute or two early, so one that left at 7:47 was the 7:42.
@@ -139,4 +211,34 @@ fn read_time(typed: Str, field: Field, earliest: Minute, if_blank: Int) -> Minut
   minute = clock.parse(typed) else fail Problem { field, mistake: :unreadable }
   if minute < earliest { fail Problem { field, mistake: :before(earliest) } }
   minute
+}
+
+// The step is on this leg, and has a ride just if the leg has a timetable.
+spec fn is_filed(step: Step, leg: Leg, original: Day?) -> Bool {
+  step.leg == leg.id and match step.ride {
+    some(ride) => leg.mode.has_timetable and is_its_edition(ride.edition, ride.run, leg, original)
+    none => not leg.mode.has_timetable
+  }
+}
+
+// A corrected ride keeps its timetable if that has its departure. Any other is logged under the
+// newest that has it, which for a new ride is today's unless it has changed since she picked. Only
+// a ride that's logged already can be in none of them.
+spec fn is_its_edition(edition: Int, run: Run, leg: Leg, original: Day?) -> Bool {
+  before = original?.step_on(leg.id)?.ride
+  if before is some(was) and is_in(run, leg, was.edition) { return edition == was.edition }
+  if is_in_none(run, leg) {
+    return before is some(was) and run == was.run and edition == was.edition
+  }
+
+  is_in(run, leg, edition)
+    and every newer in edition + 1..=leg.edition() { not is_in(run, leg, newer) }
+}
+
+spec fn is_in_none(run: Run, leg: Leg) -> Bool {
+  every edition in 0..=leg.edition() { not is_in(run, leg, edition) }
+}
+
+spec fn is_in(run: Run, leg: Leg, edition: Int) -> Bool {
+  0 <= edition <= leg.edition() and timetable.lists(leg.runs_in(edition), run.departs)
 }

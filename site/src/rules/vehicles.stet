@@ -176,7 +176,7 @@ spec fn is_nearer(one: Minute, other: Minute, to: Minute) -> Bool {
 }
 
 // Finds the departure that she took in the timetable that it was logged under. It may have moved
-// already, if the log is from before editions were kept, or she picked it in an unfinished trip.
+// already, if the log is from before editions were kept.
 fn retimed(runs: [Run], departs: Minute) -> Minute {
   claim if runs.any(run => run.departs == departs) { result == departs }
 
