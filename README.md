@@ -109,11 +109,12 @@ as `Day.step_on`, which finds a leg in a day's trip, so read those as part of th
   newest that has it. A corrected one keeps its timetable if that has its departure, and correcting
   only the date or the weather changes nothing else.
 - **Whole days.** When a day is laid along a route, each leg that you took that day comes from that
-  day, and no vehicle is borrowed. Exactly the days that the rules above allow are replayed. Choosing
-  the days by weather, and whose turn it is to lend a walk, are only tested.
+  day, and no vehicle is borrowed. Exactly the days that the rules above allow are replayed. Whose turn
+  it is to lend a walk is only tested.
 - **Counts.** The on-time count is exactly the replayed days that arrive in time, and the rest are
   late. The percentage is never rounded up, so 100% means that no day was late.
-- **The recommendation.** A route is refused for too few trips exactly when it has fewer of its own
+- **The recommendation.** Each route's advice comes from its own legs, just the days in the chosen
+  weather, your deadline and your reliability. A route is refused for too few trips exactly when it has fewer of its own
   than the reliability needs. The time that's given is reliable enough, as is every earlier minute,
   and no later minute up to the deadline is. If a route is called not reliable enough, no minute
   would do. No route with a recommendation leaves later than the one that's picked, and none that

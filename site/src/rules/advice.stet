@@ -13,6 +13,8 @@ pub table Reliability | label: Str      | percent: Int | trips_needed: Int {
   critical            | "49 days in 50" | 98           | 50
 }
 
+claim every wanted: Reliability { wanted.trips_needed * (100 - wanted.percent) >= 100 }
+
 // The page has no reliability figure but this, so each one comes with its exact counts.
 pub data Tally { on_time: Size, late: Size }
 
@@ -47,26 +49,19 @@ pub fn Reliability.days_needed(self, days: Size) -> Int {
 pub type Advice = too_few(trips: Size) | out_of_reach(best: Tally) | leave_by(Minute, Tally)
 
 pub fn advise(trials: [Trial], deadline: Minute, wanted: Reliability) -> Advice {
-  // Days that were borrowed from another route don't make up for trips on this one.
-  claim (result is :too_few(_)) == (trials.count(trial => trial.is_own_trip) < wanted.trips_needed)
-  claim if result is :leave_by(_, _) { trials.size >= 10 }
-  claim if result is :leave_by(leave, counts) {
-    counts.on_time == successes(trials, leave, deadline) and counts.days() == trials.size
-  }
+  claim is_right(result, trials, deadline, wanted)
 
-  // The time that it gives is good enough, and so is every earlier one, but no later one is.
-  claim if result is :leave_by(leave, _) {
-    every other in 0..=deadline {
-      is_enough(trials, other, deadline, wanted) == (other <= leave)
-    }
-  }
-
-  claim if result is :out_of_reach(_) {
-    every other in 0..=deadline { not is_enough(trials, other, deadline, wanted) }
-  }
+  // Whatever the table above says, no time rests on fewer than 10 trips.
+  claim if result is :leave_by(_, _) { trials.count(trial => trial.is_own_trip) >= 10 }
 
   trips = trials.count(trial => trial.is_own_trip)
   if trips < wanted.trips_needed { return :too_few(trips) }
+
+  prove every other in 0..=deadline {
+    successes(trials, other, deadline) <= successes(trials, 0, deadline)
+  } by {
+    later_is_no_better(trials, 0, other, deadline)
+  }
 
   match latest_leaving(trials, deadline, wanted) {
     some(leave) => :leave_by(leave, tally(trials, leave, deadline))
@@ -105,6 +100,39 @@ fn latest_leaving(trials: [Trial], deadline: Minute, wanted: Reliability) -> Min
   }
 
   Minute.of(good)
+}
+
+// Days that were borrowed from another route don't make up for trips on this one.
+pub spec fn is_right(
+  advice: Advice,
+  trials: [Trial],
+  deadline: Minute,
+  wanted: Reliability,
+) -> Bool {
+  trips = trials.count(trial => trial.is_own_trip)
+  if trips < wanted.trips_needed { return advice is :too_few(counted) and counted == trips }
+
+  match advice {
+    :too_few(_) => false
+
+    // The time that it gives is good enough, and so is every earlier one, but no later one is.
+    :leave_by(leave, counts) => leave <= deadline
+      and is_exact(counts, trials, leave, deadline)
+      and every other in 0..=deadline {
+        is_enough(trials, other, deadline, wanted) == (other <= leave)
+      }
+
+    // No time is good enough, and the counts are for the best of them.
+    :out_of_reach(best) => is_exact(best, trials, 0, deadline) and every other in 0..=deadline {
+      not is_enough(trials, other, deadline, wanted)
+        and successes(trials, other, deadline) <= best.on_time
+    }
+  }
+}
+
+spec fn is_exact(counts: Tally, trials: [Trial], leave: Int, deadline: Int) -> Bool {
+  counts.on_time == successes(trials, leave, deadline)
+    and counts.on_time + counts.late == trials.size
 }
 
 spec fn successes(trials: [Trial], leave: Int, deadline: Int) -> Int {

@@ -36,4 +36,14 @@ test "a deadline before the first train can't be met" {
     == :out_of_reach(Tally { on_time: 0, late: 10 })
 }
 
+test "each reliability asks for what its label says, and for as many trips as README.md gives" {
+  for wanted in Reliability.all {
+    [on_time, days] = wanted.label.words().list().filter_map(word => word.to_int())
+      else panic("a label has two numbers")
+    expect wanted.percent * days == 100 * on_time
+  }
+
+  expect Reliability.all.map(it => it.trips_needed) == [10, 10, 10, 20, 50]
+}
+
 expect Tally { on_time: 199, late: 1 }.text() == "99% (199 on time, 1 late)"

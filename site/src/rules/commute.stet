@@ -61,7 +61,12 @@ pub fn Commute.new() -> Commute { Commute { goal: Goal {}, legs: [], routes: [],
 
 pub fn Commute.leg(self, id: Int) -> Leg? { @legs.first_where(leg => leg.id == id) }
 
-pub fn Commute.legs_of(self, ids: [Int]) -> List<Leg> { ids.filter_map(id => @leg(id)) }
+pub fn Commute.legs_of(self, ids: [Int]) -> List<Leg> {
+  claim result.all(leg => @legs.has(leg))
+  claim if ids.all(id => @legs.any(leg => leg.id == id)) { result.map(leg => leg.id) == ids }
+
+  ids.filter_map(id => @leg(id))
+}
 
 pub fn Commute.day_on(self, date: Date?) -> Day? { @log.first_where(day => day.date == date) }
 

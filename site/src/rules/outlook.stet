@@ -2,7 +2,7 @@
 import ./advice { Advice }
 import ./commute { Commute }
 import ./days { Day, Weather }
-import ./legs { Leg }
+import ./legs { Leg, Route }
 import ./spread
 import ./trials { Trial }
 
@@ -18,16 +18,54 @@ pub fn of_routes(commute: Commute, weather: Weather?) -> List<Outlook> {
     }
   }
 
+  // Each card is about its own route, on just the days that have the chosen weather.
+  claim if days_with(weather, commute) returns days {
+    every at, outlook in result { is_right(outlook, commute.routes[at], commute, days) }
+  }
+
+  // No day in another weather is counted, and none is counted twice.
+  claim every outlook in result {
+    outlook.trials.all(found => weather is none or found.weather == weather)
+      and outlook.trials.all_distinct(found => found.date)
+  }
+
+  log = days_with(weather, commute)
+  commute.routes.map(route => of_route(route, commute, log))
+}
+
+fn days_with(weather: Weather?, commute: Commute) -> List<Day> {
+  claim is_permutation(result, commute.log.filter(day => weather is none or day.weather == weather))
+  claim result.all_distinct(day => day.date)
+  claim every at in 1..result.size { result[at - 1].date <= result[at].date }
+
+  prove commute.log.all_distinct(day => day.date)
+  commute.log.filter(day => weather is none or day.weather == weather).sorted_by(day => day.date)
+}
+
+fn of_route(route: Route, commute: Commute, log: [Day]) -> Outlook {
+  proved require commute.routes.has(route) and log.all(day => commute.log.has(day))
+  claim is_right(result, route, commute, log)
+  claim if log.all_distinct(day => day.date) { result.trials.all_distinct(found => found.date) }
+
+  (legs, goal) = (commute.legs_of(route.legs), commute.goal)
+  found = trials.for_route(legs, log, goal.may_borrow)
+  given = advice.advise(found, goal.deadline, goal.reliability)
+  Outlook { id: route.id, name: route.name, legs, trials: found, advice: given }
+}
+
+// The outlook has the route's legs, and each of these days that can be replayed on them. Its own
+// trips are those on that very route. Its advice follows from those, her deadline and her
+// reliability.
+spec fn is_right(outlook: Outlook, route: Route, commute: Commute, log: [Day]) -> Bool {
   goal = commute.goal
-  log = commute.log
-    .filter(day => weather is none or day.weather == weather)
-    .sorted_by(day => day.date)
-  commute.routes.map(route => {
-    legs = commute.legs_of(route.legs)
-    found = trials.for_route(legs, log, goal.may_borrow)
-    given = advice.advise(found, goal.deadline, goal.reliability)
-    Outlook { id: route.id, name: route.name, legs, trials: found, advice: given }
-  })
+  outlook.id == route.id
+    and outlook.name == route.name
+    and outlook.legs.map(leg => leg.id) == route.legs
+    and outlook.legs.all(leg => commute.legs.has(leg))
+    and trials.are_all_days(outlook.trials, outlook.legs, log, goal.may_borrow)
+    and outlook.trials.count(found => found.is_own_trip)
+      == log.count(day => day.steps.map(step => step.leg) == route.legs)
+    and advice.is_right(outlook.advice, outlook.trials, goal.deadline, goal.reliability)
 }
 
 // The route that lets her leave latest. Of two that tie, it's the more reliable.

@@ -13,9 +13,8 @@ pub data Trial { key date: Date, weather: Weather, stages: List<Stage>, is_own_t
 pub fn for_route(route: [Leg], log: [Day], may_borrow: Bool) -> List<Trial> {
   proved require log.all(day => was_logged_on(day, route))
 
-  claim result.map(found => found.date)
-    == log.filter(day => can_replay(day, route, log, may_borrow)).map(day => day.date)
-  claim every found in result { log.any(day => replays(found, day, route, log)) }
+  claim are_all_days(result, route, log, may_borrow)
+  claim if log.all_distinct(day => day.date) { result.all_distinct(found => found.date) }
 
   // A trip that she made on this route is never left out, and no other passes for one.
   claim every day in log {
@@ -96,6 +95,13 @@ pub spec fn was_logged_on(day: Day, route: [Leg]) -> Bool {
 spec fn goes_with(step: Step, leg: Leg) -> Bool {
   ride = step.ride else return not leg.mode.has_timetable
   leg.mode.has_timetable and ride.edition <= leg.past_editions.size
+}
+
+// There's one trial for each day that can be replayed, in the same order.
+pub spec fn are_all_days(found: [Trial], route: [Leg], log: [Day], may_borrow: Bool) -> Bool {
+  found.map(it => it.date)
+      == log.filter(day => can_replay(day, route, log, may_borrow)).map(day => day.date)
+    and every each in found { log.any(day => replays(each, day, route, log)) }
 }
 
 // Her own trips always count. Another day does only if she allows it, the route has a vehicle, she
