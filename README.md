@@ -76,7 +76,10 @@ These are my answers, and the owner may want others.
   the other days with the same weather, in turn. The route's card says how many such days it counts,
   and a switch turns them off.
 - **Which transfer is to blame?** It's the first at which you missed the last vehicle that was due to
-  get you there in time, and never made up for it. A late day that has none just ran late.
+  get you there in time, and never made up for it by catching such a vehicle further on. "Due" goes by
+  the timetables and your usual pace. A canceled vehicle counts as missed, even if you took a slower
+  one that left before it. A late day that has no such transfer just ran late, unless you were
+  stranded, which is blamed on that stop.
 - **What if you correct a trip's times after its timetable has changed?** It still goes by the old
   one. You can pick your vehicle from either, and picking a departure that only today's has moves that
   ride onto today's timetable.
@@ -120,7 +123,7 @@ as `Day.step_on`, which finds a leg in a day's trip, so read those as part of th
   would do. No route with a recommendation leaves later than the one that's picked, and none that
   leaves at the same time was on time on a larger share of its days.
 - **Risk.** Every transfer is listed, with exactly the days that are blamed on it, and the commonest
-  cause comes first. Choosing the transfer to blame is only tested.
+  cause comes first. Each late day is blamed by the rule above.
 - **The log.** No date is logged twice, no route or trip names a leg that has gone, and saving a trip
   loses no day but the one that it corrects. Editing a leg changes no trip, and keeps every timetable
   that the leg has had.

@@ -28,7 +28,7 @@ pub view Board(outlooks: List<Outlook>, edit weather: Weather?) {
 }
 
 view MainRisk(route: Outlook, leave: Int) {
-  live journeys = risk.journeys(route.legs, route.trials, leave, store.current.goal.deadline)
+  live journeys = route.journeys(leave, store.current.goal.deadline)
 
   ranked = risk.ranked(route.legs, @journeys)
   worst = ranked.filter(it => it.days > 0 and it.days == ranked[0].days)

@@ -19,7 +19,7 @@ pub view Explorer(route: Outlook, goal: Goal, start: Int) {
   var leave = start
   var picked: Date? = none
 
-  live journeys = risk.journeys(route.legs, route.trials, @leave, goal.deadline)
+  live journeys = route.journeys(@leave, goal.deadline)
   live typical = risk.typical(@journeys)
   live shown =
     @journeys.first_where(journey => journey.date == @picked) else @typical else @journeys.first()

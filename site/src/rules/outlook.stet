@@ -3,11 +3,19 @@ import ./advice { Advice }
 import ./commute { Commute }
 import ./days { Day, Weather }
 import ./legs { Leg, Route }
+import ./risk { Journey }
 import ./spread
 import ./trials { Trial }
 
 // What the log has to say about one route.
-pub data Outlook { key id: Int, name: Text, legs: List<Leg>, trials: List<Trial>, advice: Advice }
+pub type Outlook {
+  pub readonly key id: Int,
+  pub readonly name: Text,
+  pub readonly legs: List<Leg>,
+  pub readonly trials: List<Trial>,
+  pub readonly advice: Advice,
+}
+  claim every found in @trials { trials.lies_along(found, @legs) }
 
 // With no `weather`, every logged day is replayed.
 pub fn of_routes(commute: Commute, weather: Weather?) -> List<Outlook> {
@@ -103,6 +111,10 @@ fn Outlook.beats(self, other: Outlook) -> Bool {
     (@advice, other.advice) else return false
   if leave != other_leave { return leave > other_leave }
   counts.on_time * others.days() > others.on_time * counts.days()
+}
+
+pub fn Outlook.journeys(self, leave: Int, deadline: Int) -> List<Journey> {
+  risk.journeys(@legs, @trials, leave, deadline)
 }
 
 // The kinds of weather that the log has seen and this route hasn't, on which its figure is silent.

@@ -51,12 +51,10 @@ pub fn is_on_time(stages: [Stage], leave: Int, deadline: Int) -> Bool {
 
 // The same journey, with a hop for each stage. It stops short if she's stranded.
 pub fn travel(stages: [Stage], leave: Int) -> List<Hop> {
-  claim result.size <= stages.size
+  claim is_journey(result, stages, leave)
 
-  // Each hop begins where the one before it ended, and goes as it could have that day.
-  claim every at, hop in result {
-    hop.began == end_of(result[..at], leave) and could_happen(hop, stages[at])
-  }
+  // Only a vehicle can leave her stranded.
+  claim if result.size < stages.size { stages[result.size] is :timetabled(_) }
 
   // It's the journey that the figures count.
   claim if result.size == stages.size { soonest(stages, leave) == end_of(result, leave) }
@@ -79,12 +77,22 @@ pub fn travel(stages: [Stage], leave: Int) -> List<Hop> {
 
 pub fn end_of(hops: [Hop], leave: Int) -> Int { hops.last()?.ended else leave }
 
+// Each hop begins where the one before it ended, and goes as it could have that day.
+pub spec fn is_journey(hops: [Hop], stages: [Stage], leave: Int) -> Bool {
+  hops.size <= stages.size and every at, hop in hops {
+    hop.began == end_of(hops[..at], leave) and could_happen(hop, stages[at])
+  }
+}
+
 // A replayed traveler never boards a vehicle that has already left.
 spec fn could_happen(hop: Hop, stage: Stage) -> Bool {
   match stage {
-    :paced(minutes) => hop.ended == hop.began + minutes
+    :paced(minutes) => hop.ended == hop.began + minutes and hop.run is none
     :timetabled(vehicles) => any vehicle in vehicles {
-      vehicle.left >= hop.began and vehicle.left == hop.left and vehicle.arrived == hop.ended
+      vehicle.left >= hop.began
+        and vehicle.left == hop.left
+        and vehicle.arrived == hop.ended
+        and vehicle.run == hop.run
     }
   }
 }

@@ -4,7 +4,7 @@ import ./days { Weather }
 import ./legs { Leg }
 import ./replay { Hop }
 import ./spread
-import ./trials { Trial }
+import ./trials { Trial, lies_along }
 
 // `missed` has the position in the route of the leg whose vehicle went without her. A day that
 // `ran_late` made its connections, and was late anyway.
@@ -21,15 +21,40 @@ pub data Journey {
 
 pub data Risk { key cause: Outcome, days: Size }
 
+// What she can count on: the route's timetables, and her usual minutes for each of its other legs.
+data Plan { route: [Leg], usual: List<Int>, deadline: Int } where usual.size == route.size
+
 pub fn journeys(route: [Leg], trials: [Trial], leave: Int, deadline: Int) -> List<Journey> {
+  proved require every trial in trials { lies_along(trial, route) }
+
   claim result.size == trials.size
   claim every at, journey in result {
-    journey.arrived == replay.soonest(trials[at].stages, leave)
+    journey.date == trials[at].date
+      and journey.weather == trials[at].weather
+      and journey.is_own_trip == trials[at].is_own_trip
+      and replay.is_journey(journey.hops, trials[at].stages, leave)
+      and journey.arrived == replay.soonest(trials[at].stages, leave)
       and (journey.outcome == :on_time)
         == (journey.arrived is some(arrived) and arrived <= deadline)
   }
 
-  limits = last_chances(route, trials, deadline)
+  claim if plan_for(route, trials, deadline) returns plan {
+    every journey in result {
+      journey.outcome == :on_time or plan.blames(journey.outcome, journey.hops)
+    }
+  }
+
+  // The blame never falls on a walk, or on a stop that she didn't reach. A day on which she was
+  // stranded never just ran late.
+  claim every journey in result {
+    match journey.outcome {
+      :missed(at) => at <= journey.hops.size and at < route.size and route[at].mode.has_timetable
+      else => journey.arrived is not none
+    }
+  }
+
+  plan = plan_for(route, trials, deadline)
+  limits = plan.limits()
   trials.map(trial => {
     hops = replay.travel(trial.stages, leave)
     is_on_time = replay.is_on_time(trial.stages, leave, deadline)
@@ -39,25 +64,15 @@ pub fn journeys(route: [Leg], trials: [Trial], leave: Int, deadline: Int) -> Lis
       is_own_trip: trial.is_own_trip,
       hops,
       arrived: replay.arrival(trial.stages, leave),
-      outcome: if is_on_time { :on_time } else { blame(hops, limits) },
+      outcome: if is_on_time { :on_time } else { plan.blame(hops, limits) },
     }
   })
 }
 
-// For each vehicle on the route, the last departure that gets her there in time if everything keeps
-// to its timetable and she goes at her usual pace. Other legs have none.
-fn last_chances(route: [Leg], trials: [Trial], deadline: Int) -> List<Int?> {
-  var limits = List<Int?>.filled(route.size, none), due = deadline
-  for at, leg in reverse route {
-    if leg.mode.has_timetable {
-      due = leg.runs.filter(run => run.arrives <= due).map(run => run.departs).max() else break
-      limits[at] = due
-    } else {
-      due -= usual_minutes(trials, at)
-    }
-  }
+fn plan_for(route: [Leg], trials: [Trial], deadline: Int) -> Plan {
+  claim result.route == route and result.deadline == deadline
 
-  limits
+  Plan { route, usual: List.filled_by(route.size, at => usual_minutes(trials, at)), deadline }
 }
 
 fn usual_minutes(trials: [Trial], at: Size) -> Int {
@@ -70,18 +85,140 @@ fn usual_minutes(trials: [Trial], at: Size) -> Int {
   spread.of(taken)?.usual else 0
 }
 
+// For each line on the route, the latest that its vehicle can be due in, if the rest is to go to
+// plan. Other legs have none, and nor does a line on which nothing is due in by then.
+fn Plan.limits(self) -> List<Int?> {
+  claim result.size == @route.size
+  claim every at, limit in result { @is_limit(limit, at) }
+
+  var limits = List<Int?>.filled(@route.size, none), due = @deadline
+  for at, leg in reverse @route {
+    invariant limits.size == @route.size and @is_latest(due, at)
+    invariant every done, limit in limits {
+      if done < at { limit is none } else { @is_limit(limit, done) }
+    }
+
+    prove every run in leg.runs { @is_in_time(at + 1, run.arrives) == (run.arrives <= due) } by {
+      @is_cutoff(at + 1, due, run.arrives)
+    }
+
+    if leg.mode.has_timetable {
+      last_chance = leg.runs.filter(run => run.arrives <= due).map(run => run.departs).max() else {
+        prove every earlier in 0..=at { not @has_a_chance(earlier) } by {
+          if earlier < at {
+            prove every run in @route[earlier].runs {
+              not @is_in_time(earlier + 1, run.arrives)
+            } by {
+              @is_hopeless(earlier + 1, run.arrives, at)
+            }
+          }
+        }
+
+        break
+      }
+
+      limits[at] = due
+      due = last_chance
+    } else {
+      due -= @usual[at]
+    }
+  }
+
+  limits
+}
+
 // One miss often leads to the next, so the blame goes to the first that she never made up for.
-fn blame(hops: [Hop], limits: [Int?]) -> Outcome {
-  claim result != :on_time
+fn Plan.blame(self, hops: [Hop], limits: [Int?]) -> Outcome {
+  proved require hops.size <= limits.size and limits.size == @route.size
+  proved require every at, limit in limits { @is_limit(limit, at) }
+  claim @blames(result, hops)
 
   var first_miss: Size? = none
   for at, hop in hops {
+    invariant first_miss is none or first_miss is some(first) and first < at
+    invariant every earlier in 0..at {
+      if earlier <= (first_miss else at) {
+        @is_lost_at(earlier, hops, at) == (earlier == first_miss)
+      }
+    }
+
     (some(run), some(limit)) = (hop.run, limits[at]) else continue
-    first_miss = if run.departs > limit { first_miss else at } else { none }
+    proof @is_cutoff(at + 1, limit, run.arrives)
+    first_miss = if run.arrives > limit { first_miss else at } else { none }
   }
 
   if first_miss is some(at) { return :missed(at) }
   if hops.size < limits.size { :missed(hops.size) } else { :ran_late }
+}
+
+// A late day was lost at the first miss that she never made up for. With none, it was lost where
+// she was stranded, or else it just ran late.
+spec fn Plan.blames(self, outcome: Outcome, hops: [Hop]) -> Bool {
+  match outcome {
+    :on_time => false
+    :missed(at) => (@is_lost_at(at, hops, hops.size) or (at == hops.size and at < @route.size))
+      and every earlier in 0..at { not @is_lost_at(earlier, hops, hops.size) }
+    :ran_late => hops.size == @route.size
+      and every at in 0..hops.size { not @is_lost_at(at, hops, hops.size) }
+  }
+}
+
+// She missed her connection there, and caught none in the rest of the first `count` hops.
+spec fn Plan.is_lost_at(self, at: Int, hops: [Hop], count: Int) -> Bool {
+  0 <= at < count <= hops.size
+    and @did_connect(at, hops[at]) == false
+    and every later in at + 1..count { @did_connect(later, hops[later]) != true }
+}
+
+// Whether she boarded a vehicle that was due to get her there in time, or none if no vehicle was.
+spec fn Plan.did_connect(self, at: Int, hop: Hop) -> Bool? {
+  run = try hop.run
+  if @has_a_chance(at) { @is_in_time(at + 1, run.arrives) } else { none }
+}
+
+spec fn Plan.has_a_chance(self, at: Int) -> Bool {
+  0 <= at < @route.size
+    and @route[at].mode.has_timetable
+    and @route[at].runs.any(run => @is_in_time(at + 1, run.arrives))
+}
+
+// Whether she'd be in time from the start of this leg, if all went to plan from `now` on.
+spec fn Plan.is_in_time(self, at: Int, now: Int) -> Bool {
+  if not (0 <= at < @route.size) { return now <= @deadline }
+  if not @route[at].mode.has_timetable { return @is_in_time(at + 1, now + @usual[at]) }
+  any run in @route[at].runs { run.departs >= now and @is_in_time(at + 1, run.arrives) }
+}
+
+spec fn Plan.is_limit(self, limit: Int?, at: Int) -> Bool {
+  (limit is not none) == @has_a_chance(at) and if limit is some(due) { @is_latest(due, at + 1) }
+}
+
+spec fn Plan.is_latest(self, due: Int, at: Int) -> Bool {
+  @is_in_time(at, due) and not @is_in_time(at, due + 1)
+}
+
+proof fn Plan.is_cutoff(self, at: Int, due: Int, now: Int) {
+  require @is_latest(due, at)
+  claim @is_in_time(at, now) == (now <= due)
+
+  if 0 <= at < @route.size and not @route[at].mode.has_timetable {
+    @is_cutoff(at + 1, due + @usual[at], now + @usual[at])
+  }
+}
+
+// If nothing on one line is due in time, no start before it is.
+proof fn Plan.is_hopeless(self, at: Int, now: Int, line: Int) {
+  require 0 <= at <= line < @route.size
+    and @route[line].mode.has_timetable
+    and not @has_a_chance(line)
+  claim not @is_in_time(at, now)
+
+  if at < line {
+    @is_hopeless(at + 1, now + @usual[at], line)
+    prove every run in @route[at].runs { not @is_in_time(at + 1, run.arrives) } by {
+      @is_hopeless(at + 1, run.arrives, line)
+    }
+  }
 }
 
 // Counts the late days by their cause, with the commonest first. Each transfer is listed, even if

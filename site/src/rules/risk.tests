@@ -1,6 +1,6 @@
 import ./advice
-import ./days { Day }
-import ./helpers { at, bus_day, by_bus }
+import ./days { Day, Ride, Step }
+import ./helpers { at, bus_day, by_bus, run }
 import ./trials
 
 fn replayed(log: [Day], leave: Int, deadline: Int = at("8:30")) -> List<Journey> {
@@ -23,6 +23,27 @@ test "a miss that she makes up for isn't blamed" {
 
 test "a slow train is no transfer's fault" {
   expect outcome(bus_day(1, train_delay: 9), "7:10") == :ran_late
+}
+
+// An express overtakes a local that's too slow for her. She reached the station between the two,
+// and the express never came.
+fn express_canceled(leave: Str) -> Outcome {
+  line = Leg { ..by_bus[2], runs: [run("7:30", "8:25"), run("7:42", "8:05"), run("8:42", "9:12")] }
+  ride = Ride { run: line.runs[2], left: at("8:42") }
+  step = Step { leg: line.id, began: at("7:35"), ended: at("9:12"), ride }
+  found = trials.for_route([line], [Day { ..bus_day(1), steps: [step] }], true)
+  journeys([line], found, at(leave), at("8:15"))[0].outcome
+}
+
+test "a lost express is blamed, whether she takes the local before it or the one after" {
+  expect express_canceled(each("7:25", "7:35")) == :missed(0)
+}
+
+test "if nothing was due to get her there in time, only being stranded is a transfer's fault" {
+  outcomes = ["7:10", "7:41"].map(
+    leave => replayed([bus_day(1)], at(leave), deadline: at("7:21"))[0].outcome
+  )
+  expect outcomes == [:ran_late, :missed(1)]
 }
 
 test "being stranded is blamed on the vehicle that had gone" {

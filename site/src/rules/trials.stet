@@ -14,6 +14,7 @@ pub fn for_route(route: [Leg], log: [Day], may_borrow: Bool) -> List<Trial> {
   proved require log.all(day => was_logged_on(day, route))
 
   claim are_all_days(result, route, log, may_borrow)
+  claim every found in result { lies_along(found, route) }
   claim if log.all_distinct(day => day.date) { result.all_distinct(found => found.date) }
 
   // A trip that she made on this route is never left out, and no other passes for one.
@@ -102,6 +103,13 @@ pub spec fn are_all_days(found: [Trial], route: [Leg], log: [Day], may_borrow: B
   found.map(it => it.date)
       == log.filter(day => can_replay(day, route, log, may_borrow)).map(day => day.date)
     and every each in found { log.any(day => replays(each, day, route, log)) }
+}
+
+// There's a stage for each leg, with vehicles just where the leg has a timetable.
+pub spec fn lies_along(found: Trial, route: [Leg]) -> Bool {
+  found.stages.size == route.size and every at, leg in route {
+    (found.stages[at] is :timetabled(_)) == leg.mode.has_timetable
+  }
 }
 
 // Her own trips always count. Another day does only if she allows it, the route has a vehicle, she
