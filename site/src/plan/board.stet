@@ -30,14 +30,13 @@ pub view Board(outlooks: List<Outlook>, edit weather: Weather?) {
 view MainRisk(route: Outlook, leave: Int) {
   live journeys = route.journeys(leave, store.current.goal.deadline)
 
-  ranked = risk.ranked(route.legs, @journeys)
-  worst = ranked.filter(it => it.days > 0 and it.days == ranked[0].days)
+  worst = risk.biggest(route.legs, @journeys)
 
   if worst.is_empty() { return }
 
   <p class="main-risk">
     if worst.size == 1 { "Biggest risk: " } else { "Biggest risks: " }
-    <b>{worst.map(it => risk_list.describe(route.legs, it.cause)).join("; ")}</b>
+    <b>{worst.map(cause => risk_list.describe(route.legs, cause)).join("; ")}</b>
   </p>
 }
 

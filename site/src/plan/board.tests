@@ -1,5 +1,6 @@
 import test_tabs { css, open_tab }
 import ../pages { fortnight, open_with }
+import ../rules/helpers { bus_day }
 
 with test_tabs
 
@@ -17,6 +18,26 @@ test "the leaving time follows the reliability, and comes with its counts" {
   tab.type("On at least", "9 days in 10")
   expect tab.texts(css("h1")) == ["Leave home by 6:40"]
   expect tab.texts(css(".evidence")) == ["Replayed over 12 logged days: 91% (11 on time, 1 late)"]
+}
+
+test "the biggest risk is the one that loses the most days from the recommended time" {
+  tab = open_with(List.filled_by(15, n => match n + 1 {
+    1 => bus_day(1, train_delay: 9)
+    2 | 3 => bus_day(n + 1, bus_delay: 6)
+    else => bus_day(n + 1)
+  }))
+
+  tab.type("On at least", "4 days in 5")
+  expect tab.texts(css(".main-risk")) == ["Biggest risk: Changing from bus to train at Station"]
+
+  // The earlier bus makes every change, which leaves only the slow train.
+  tab.type("On at least", "9 days in 10")
+  expect tab.texts(css(".main-risk")) == ["Biggest risk: Running late with no connection to blame"]
+
+  tab.type("Arrive by", "8:31")
+  tab.press("enter")
+  expect tab.texts(css(".evidence b")) == ["100% (15 on time, 0 late)"]
+  expect tab.count(css(".main-risk")) == 0
 }
 
 test "the deadline is saved, and one that isn't a time is turned down" {

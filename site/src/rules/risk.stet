@@ -47,8 +47,8 @@ pub fn journeys(route: [Leg], trials: [Trial], leave: Int, deadline: Int) -> Lis
   // The blame never falls on a walk, or on a stop that she didn't reach. A day on which she was
   // stranded never just ran late.
   claim every journey in result {
-    match journey.outcome {
-      :missed(at) => at <= journey.hops.size and at < route.size and route[at].mode.has_timetable
+    is_possible(journey.outcome, route) and match journey.outcome {
+      :missed(at) => at <= journey.hops.size
       else => journey.arrived is not none
     }
   }
@@ -71,18 +71,36 @@ pub fn journeys(route: [Leg], trials: [Trial], leave: Int, deadline: Int) -> Lis
 
 fn plan_for(route: [Leg], trials: [Trial], deadline: Int) -> Plan {
   claim result.route == route and result.deadline == deadline
+  claim every at, minutes in result.usual { is_usual(minutes, trials, at) }
 
   Plan { route, usual: List.filled_by(route.size, at => usual_minutes(trials, at)), deadline }
 }
 
 fn usual_minutes(trials: [Trial], at: Size) -> Int {
-  taken = trials.filter_map(trial => if trial.stages[at] is :paced(minutes) {
-    some(Int(minutes))
-  } else {
-    none
-  })
+  claim is_usual(result, trials, at)
+
+  var taken = List<Int>()
+  for done, trial in trials {
+    invariant taken.size == trials[..done].count(it => it.stages[at] is :paced(_))
+    invariant every usual: Int {
+      taken.count(each => each < usual)
+          == trials[..done].count(it => it.stages[at] is :paced(minutes) and minutes < usual)
+        and taken.count(each => each > usual)
+          == trials[..done].count(it => it.stages[at] is :paced(minutes) and minutes > usual)
+    }
+
+    if trial.stages[at] is :paced(minutes) { taken.push(minutes) }
+  }
 
   spread.of(taken)?.usual else 0
+}
+
+// She was quicker on at most half of the days, and slower on fewer than half.
+spec fn is_usual(usual: Int, trials: [Trial], at: Int) -> Bool {
+  days = trials.count(trial => trial.stages[at] is :paced(_))
+  quicker = trials.count(trial => trial.stages[at] is :paced(minutes) and minutes < usual)
+  slower = trials.count(trial => trial.stages[at] is :paced(minutes) and minutes > usual)
+  days == 0 or (2 * quicker <= days and 2 * slower < days)
 }
 
 // For each line on the route, the latest that its vehicle can be due in, if the rest is to go to
@@ -234,15 +252,101 @@ pub fn ranked(route: [Leg], replayed: [Journey]) -> List<Risk> {
     if leg.mode.has_timetable { result.any(risk => risk.cause == :missed(at)) }
   }
 
+  // No late day is dropped, or counted under two causes.
+  claim if replayed.all(journey => is_possible(journey.outcome, route)) {
+    result.sum(risk => risk.days) == replayed.count(journey => journey.outcome != :on_time)
+  }
+
+  claim every risk in result { risk.cause != :on_time and is_possible(risk.cause, route) }
+
   var causes = List<Outcome>()
   for at, leg in route {
+    invariant causes.all_distinct(cause => cause)
+    invariant every line in 0..at {
+      if route[line].mode.has_timetable { causes.has(:missed(line)) }
+    }
+
+    invariant every cause in causes {
+      cause is :missed(line) and line < at and route[line].mode.has_timetable
+    }
+
     if leg.mode.has_timetable { causes.push(:missed(at)) }
   }
 
   causes.push(:ran_late)
   risks =
     causes.map(cause => Risk { cause, days: replayed.count(journey => journey.outcome == cause) })
+  proof causes_add_up(causes, replayed)
+  prove risks.sum(risk => risk.days)
+    == causes.sum(cause => replayed.count(journey => journey.outcome == cause))
+  prove if replayed.all(journey => is_possible(journey.outcome, route)) {
+    every journey in replayed { causes.has(journey.outcome) == (journey.outcome != :on_time) }
+  }
+
   risks.sorted_by(risk => -risk.days)
+}
+
+proof fn causes_add_up(causes: [Outcome], replayed: [Journey]) {
+  require causes.all_distinct(cause => cause)
+  claim causes.sum(cause => replayed.count(journey => journey.outcome == cause))
+    == replayed.count(journey => causes.has(journey.outcome))
+
+  if causes.last() is some(last) {
+    rest = causes[..causes.size - 1]
+    causes_add_up(rest, replayed)
+    prove replayed.count(journey => causes.has(journey.outcome))
+      == replayed.count(journey => rest.has(journey.outcome))
+        + replayed.count(journey => journey.outcome == last)
+  }
+}
+
+// The cause that lost the most days, or several if they tie. There's none if no day was late.
+pub fn biggest(route: [Leg], replayed: [Journey]) -> List<Outcome> {
+  spec are_possible = replayed.all(journey => is_possible(journey.outcome, route))
+  claim if are_possible {
+    every cause in result {
+      days_lost(cause, replayed) > 0
+        and replayed.all(other => days_lost(other.outcome, replayed) <= days_lost(cause, replayed))
+    }
+  }
+
+  claim if are_possible and result.first() is some(first) {
+    every journey in replayed {
+      days_lost(journey.outcome, replayed) < days_lost(first, replayed)
+        or result.has(journey.outcome)
+    }
+  }
+
+  claim if are_possible {
+    result.is_empty() == replayed.all(journey => journey.outcome == :on_time)
+  }
+
+  risks = ranked(route, replayed)
+  prove every risk in risks {
+    risk.days == days_lost(risk.cause, replayed) and risk.days <= risks[0].days
+  }
+
+  prove if are_possible {
+    every journey in replayed {
+      journey.outcome == :on_time or risks.any(risk => risk.cause == journey.outcome)
+    }
+  }
+
+  prove if are_possible {
+    every journey in replayed { days_lost(journey.outcome, replayed) <= risks[0].days }
+  }
+
+  prove risks[0].days == 0 or replayed.any(journey => journey.outcome == risks[0].cause)
+  risks.filter(risk => risk.days > 0 and risk.days == risks[0].days).map(risk => risk.cause)
+}
+
+spec fn days_lost(cause: Outcome, replayed: [Journey]) -> Int {
+  if cause == :on_time { 0 } else { replayed.count(journey => journey.outcome == cause) }
+}
+
+// Only a bus, train or ferry on the route can be missed.
+spec fn is_possible(outcome: Outcome, route: [Leg]) -> Bool {
+  if outcome is :missed(at) { at < route.size and route[at].mode.has_timetable }
 }
 
 // The journey in the middle, by when it arrived. It's none if she's stranded on most days.

@@ -7,6 +7,13 @@ pub fn of(minutes: [Int]) -> Spread? {
     every each in minutes { found.best <= each <= found.worst }
   }
 
+  // At most half are below the usual one, and fewer than half are above it.
+  claim if result is some(found) {
+    minutes.has(found.usual)
+      and 2 * minutes.count(each => each < found.usual) <= minutes.size
+      and 2 * minutes.count(each => each > found.usual) < minutes.size
+  }
+
   in_order = minutes.sorted()
   Spread { best: try minutes.min(), usual: in_order[in_order.size / 2], worst: try minutes.max() }
 }
