@@ -82,6 +82,9 @@ pub fn Commute.uses_leg(self, id: Int) -> Bool {
 // Replaces the leg that has this id, or adds it if there's none. A timetable that's replaced is
 // kept even if no trip in the log needs it, since Undo may bring back one that does.
 pub fn Commute.save_leg(edit self, leg: Leg) {
+  claim fails == old @legs.any(
+    other => other.id == leg.id and other.mode.has_timetable != leg.mode.has_timetable
+  )
   claim if succeeds {
     @legs.any(saved => saved.id == leg.id and saved.runs == leg.runs)
   }
@@ -103,12 +106,21 @@ pub fn Commute.save_leg(edit self, leg: Leg) {
 }
 
 pub fn Commute.remove_leg(edit self, id: Int) {
+  claim fails == old @uses_leg(id)
+  claim @log == old @log and @routes == old @routes
+  claim every leg in old @legs { @legs.has(leg) == (fails or leg.id != id) }
+
   if @uses_leg(id) { fail Refusal.leg_in_use }
   @legs.retain(leg => leg.id != id)
 }
 
 // Replaces the route that has this id, or adds it if there's none.
 pub fn Commute.save_route(edit self, route: Route) {
+  claim succeeds == route.legs.all(id => @legs.any(leg => leg.id == id))
+  claim if fails { identical(self, old self) } else { @routes.has(route) }
+  claim @log == old @log and @legs == old @legs
+  claim every other in old @routes { other.id == route.id or @routes.has(other) }
+
   if not route.legs.all(id => @legs.any(leg => leg.id == id)) { fail Refusal.leg_gone }
   at = @routes.find_where(other => other.id == route.id) else return @routes.push(route)
   @routes[at] = route
@@ -116,7 +128,7 @@ pub fn Commute.save_route(edit self, route: Route) {
 
 // Its trips stay in the log, since they still tell of its legs.
 pub fn Commute.remove_route(edit self, id: Int) {
-  claim @log == old @log
+  claim @log == old @log and @legs == old @legs
   claim every route in old @routes { @routes.has(route) == (route.id != id) }
 
   @routes.retain(route => route.id != id)
@@ -126,8 +138,19 @@ pub fn Commute.remove_route(edit self, id: Int) {
 pub fn Commute.save_day(edit self, day: Day, replaces: Date? = none) {
   claim if fails { identical(self, old self) } else { @log.has(day) }
 
-  // Logging one day never loses another.
+  // A trip is refused only if another has its date, or one of its legs or timetables has gone.
+  spec is_free = every other in old @log { other.date != day.date or other.date == replaces }
+  claim succeeds == (is_free and day.steps.all(step => @legs.any(leg => fits(step, leg))))
+
+  // Logging one day never loses another, and a corrected one isn't left behind to count twice.
   claim every other in old @log { other.date == replaces or @log.has(other) }
+  claim if succeeds {
+    every other in @log {
+      other == day or (other.date != replaces and old @log.has(other))
+    }
+  }
+
+  claim @legs == old @legs and @routes == old @routes
 
   if day.date != replaces and @log.any(other => other.date == day.date) {
     fail Refusal.already_logged
@@ -140,6 +163,7 @@ pub fn Commute.save_day(edit self, day: Day, replaces: Date? = none) {
 
 pub fn Commute.remove_day(edit self, date: Date) {
   claim every day in old @log { @log.has(day) == (day.date != date) }
+  claim @legs == old @legs and @routes == old @routes
 
   @log.retain(day => day.date != date)
 }
