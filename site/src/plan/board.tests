@@ -1,6 +1,6 @@
 import test_tabs { css, open_tab }
 import ../pages { fortnight, open_with }
-import ../rules/helpers { bus_day }
+import ../rules/helpers { bike_day, bus_day }
 
 with test_tabs
 
@@ -49,6 +49,35 @@ test "the deadline is saved, and one that isn't a time is turned down" {
   expect tab.value("Arrive by") == "8:35"
   tab.reload()
   expect tab.texts(css("h1")) == ["Leave home by 7:10"]
+}
+
+test "all that's shown is about the recommended route and her own deadline" {
+  by_bike = List.filled_by(10, n => bike_day(n + 12, minutes: if n == 0 { 40 } else { 25 }))
+  tab = open_with(List.filled_by(11, n => bus_day(n + 1)) + by_bike)
+  tab.click("Also replay days when I went another way")
+  tab.type("Arrive by", "9:30")
+  tab.press("enter")
+
+  // The 8:42 train will do now, and only her one slow ride misses it.
+  counts = "90% (9 on time, 1 late)"
+  expect tab.texts(css("h1")) == ["Leave home by 8:17"]
+  expect tab.has_text(css(".board .way"), "By bike") and tab.texts(css(".evidence b")) == [counts]
+  expect tab.texts(css(".main-risk")) == ["Biggest risk: Catching the train at Station"]
+  expect tab.texts(css(".verdict")) == ["Leave by 7:40", "Leave by 8:17"]
+  expect tab.texts(css(".tried")) == ["By bike: {counts}"]
+  expect tab.attribute("Leaving time", "aria-valuetext") == "8:17, {counts}"
+
+  // Looking at another route doesn't make it the recommended one.
+  tab.click(css("button b", text: "By bus"))
+  expect tab.texts(css(".tried")) == ["By bus: 100% (11 on time, 0 late)"]
+  expect tab.texts(css(".route .name > *")) == ["By bus", "By bike", "Latest start"]
+}
+
+test "a stricter reliability needs more trips" {
+  tab = open_with(fortnight())
+  tab.type("On at least", "49 days in 50")
+  expect tab.is_visible("A route needs 50 logged trips before it can promise 49 days in 50.")
+  expect tab.texts(css(".detail")) == ["12 of the 50 needed", "2 of the 50 needed"]
 }
 
 test "a route with too few trips gets no time" {

@@ -1,4 +1,4 @@
-import ./helpers { at, bike_day, bus_day, by_bike, by_bus, march, train }
+import ./helpers { at, bike_day, bus_day, by_bike, by_bus, commute_with, march, train }
 
 fn bus_draft(left_home: Str) -> Draft {
   var draft = Draft { date: march(1), left_home }
@@ -52,6 +52,20 @@ test "changing route keeps the times of the legs that they share" {
   var draft = of_day(bike_day(1, train_delay: 3))
   draft.follow(by_bus.map(leg => leg.id))
   expect draft.entries.map(entry => entry.ended) == ["", "", "8:15", "8:25"]
+}
+
+test "a correction saves whichever time was changed, and nothing while one is wrong" {
+  commute = commute_with([bus_day(1)])
+  var draft = of_day(bus_day(1))
+  expect draft.day(commute) == bus_day(1)
+  draft.left_home = "7:04"
+  expect draft.day(commute)?.left_home() == at("7:04")
+  draft.left_home = "7:11"
+  expect draft.day(commute) is none
+
+  draft = of_day(bus_day(1))
+  draft.entries[1].ended = "7:41"
+  expect draft.day(commute) == bus_day(1, bus_delay: 3)
 }
 
 type Delay = Int where 0 <= it <= 40

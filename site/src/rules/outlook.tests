@@ -1,6 +1,7 @@
 import ./advice { Reliability, Tally }
+import ./days { Step }
 import ./example
-import ./helpers { at, bike_day, bus_day, commute_with }
+import ./helpers { at, bike, bike_day, bus_day, commute_with }
 
 fn both_routes(bike_minutes: Int) -> Commute {
   commute_with(List.filled_by(20, n => if n < 10 {
@@ -58,6 +59,17 @@ test "with no recommendation, exploring starts when she usually leaves" {
 
   // On a route that she has never taken, it's when she leaves for the others.
   expect outlooks[1].starting_time(log[..2]) == at("7:05")
+}
+
+test "a longer trip doesn't say when she usually leaves for a route that's part of it" {
+  cycled = Day {
+    ..bike_day(1),
+    steps: [Step { leg: bike.id, began: at("7:20"), ended: at("7:45") }],
+  }
+
+  var commute = commute_with([cycled, bike_day(2), bike_day(3)])
+  commute.save_route(Route { id: 3, name: "To the station", legs: [bike.id] })
+  expect of_routes(commute, none)[2].starting_time(commute.log) == at("7:20")
 }
 
 test "the example has a route to recommend, and one with too few trips" {
