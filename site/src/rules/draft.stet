@@ -182,7 +182,6 @@ fn edition_with(run: Run, leg: Leg, original: Day?) -> Size? {
   for edition in reverse 0..leg.edition() + 1 {
     invariant every newer in edition..=leg.edition() { not is_in(run, leg, newer) }
 
-    prove is_in(run, leg, edition) == timetable.lists(leg.runs_in(edition), run.departs)
     if timetable.lists(leg.runs_in(edition), run.departs) { return edition }
   }
 

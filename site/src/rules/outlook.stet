@@ -46,7 +46,6 @@ fn days_with(weather: Weather?, commute: Commute) -> List<Day> {
   claim result.all_distinct(day => day.date)
   claim every at in 1..result.size { result[at - 1].date <= result[at].date }
 
-  prove commute.log.all_distinct(day => day.date)
   commute.log.filter(day => weather is none or day.weather == weather).sorted_by(day => day.date)
 }
 
@@ -96,9 +95,6 @@ pub fn best(outlooks: [Outlook]) -> Outlook? {
 
   var top = try outlooks.find_where(outlook => outlook.advice is :leave_by(_, _))
   for at, outlook in outlooks {
-    invariant 0 <= top < outlooks.size and outlooks[top].advice is :leave_by(_, _)
-    invariant every other in outlooks[..at] { not other.beats(outlooks[top]) }
-
     if outlook.beats(outlooks[top]) { top = at }
   }
 

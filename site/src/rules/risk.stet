@@ -111,10 +111,8 @@ fn Plan.limits(self) -> List<Int?> {
 
   var limits = List<Int?>.filled(@route.size, none), due = @deadline
   for at, leg in reverse @route {
+    // `due` is the last minute at which she can set out on the legs that are done.
     invariant limits.size == @route.size and @is_latest(due, at)
-    invariant every done, limit in limits {
-      if done < at { limit is none } else { @is_limit(limit, done) }
-    }
 
     prove every run in leg.runs { @is_in_time(at + 1, run.arrives) == (run.arrives <= due) } by {
       @is_cutoff(at + 1, due, run.arrives)
@@ -261,7 +259,6 @@ pub fn ranked(route: [Leg], replayed: [Journey]) -> List<Risk> {
 
   var causes = List<Outcome>()
   for at, leg in route {
-    invariant causes.all_distinct(cause => cause)
     invariant every line in 0..at {
       if route[line].mode.has_timetable { causes.has(:missed(line)) }
     }
@@ -277,8 +274,6 @@ pub fn ranked(route: [Leg], replayed: [Journey]) -> List<Risk> {
   risks =
     causes.map(cause => Risk { cause, days: replayed.count(journey => journey.outcome == cause) })
   proof causes_add_up(causes, replayed)
-  prove risks.sum(risk => risk.days)
-    == causes.sum(cause => replayed.count(journey => journey.outcome == cause))
   prove if replayed.all(journey => is_possible(journey.outcome, route)) {
     every journey in replayed { causes.has(journey.outcome) == (journey.outcome != :on_time) }
   }
@@ -294,9 +289,6 @@ proof fn causes_add_up(causes: [Outcome], replayed: [Journey]) {
   if causes.last() is some(last) {
     rest = causes[..causes.size - 1]
     causes_add_up(rest, replayed)
-    prove replayed.count(journey => causes.has(journey.outcome))
-      == replayed.count(journey => rest.has(journey.outcome))
-        + replayed.count(journey => journey.outcome == last)
   }
 }
 

@@ -42,7 +42,6 @@ fn trial(route: [Leg], day: Day, log: [Day], may_borrow: Bool) -> Trial? {
 
   var stages = List<Stage>()
   for at, leg in route {
-    invariant stages.size == at
     invariant every done in 0..at { is_of_day(stages[done], route[done], day, log) }
 
     step = day.step_on(leg.id) else try borrowed_step(leg, day, log)
