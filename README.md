@@ -96,44 +96,55 @@ The figures count days that have happened. They aren't a forecast.
 
 ## What's proved, and what's only tested
 
-`stet prove` proves these for every input. The claims share a few one-line helpers with the code, such
-as `Day.step_on`, which finds a leg in a day's trip, so read those as part of them.
+`stet prove` proves these for every input. The claims share a few short helpers with the code, such as
+`timetable.lists` and `Leg.runs_in`, so read those as part of them. `stet prove -v` names them.
 
 - **Boarding.** A replayed traveler boards only one of that day's vehicles that hasn't left, and
-  arrives as soon as anyone could have. Leaving earlier never gets her in later.
-- **A day's vehicles.** None is invented. While the one that you took is still in the timetable, it
-  keeps the times that you logged. Provided that it's in the timetable that the trip was logged under,
-  one of today's departures is canceled exactly when it's the same as one that fell due while you waited
-  for a later one. And an earlier one that hasn't moved later is gone when you reach the stop. A later or
-  new departure has exactly the delays of the one that you took, and one that moved keeps its own,
-  except that none gets in before it has left. That calculation is handed that day's ride, today's
-  timetable and the one that the ride was logged under.
+  arrives as soon as anyone could have. Leaving earlier never gets her in later. A trip that you
+  really made, replayed from when you left, gets in no later than you did, as long as its vehicles
+  are still in the timetable and it took no leg twice.
+- **A day's vehicles.** They're worked out from that day's ride, today's timetable and the one that the
+  ride was logged under. None is invented. While the one that you took is still in the timetable, it
+  keeps the times that you logged. A departure is canceled exactly when it's the same as one that fell
+  due while you waited for a later one. An earlier one that hasn't moved later is gone when you reach
+  the stop. A later or new one has exactly the delays of the one that you took, and one that moved
+  keeps its own, except that none gets in before it has left. The last three sentences need the ride
+  to be in the timetable that it was logged under. Only an older log's can be missing from it, and
+  what happens then is only tested.
 - **Which timetable.** A newly logged ride is in the timetable that it's logged under, which is the
-  newest that has it. A corrected one keeps its timetable if that has its departure, and correcting
-  only the date or the weather changes nothing else.
-- **Whole days.** When a day is laid along a route, each leg that you took that day comes from that
-  day, and no vehicle is borrowed. Exactly the days that the rules above allow are replayed. Whose turn
-  it is to lend a walk is only tested.
+  newest that has it. A corrected one keeps its timetable if that has its departure. A correction that
+  leaves the times alone keeps every leg as it was logged. Telling that they were left alone is only
+  tested.
+- **Whole days.** Exactly the days that the rules above allow are replayed on a route, once each. Each
+  leg that you took that day comes from that day, no vehicle is borrowed, and anything else is borrowed
+  from a day with the same weather. Whose turn it is to lend is only tested.
 - **Counts.** The on-time count is exactly the replayed days that arrive in time, and the rest are
   late. The percentage is never rounded up, so 100% means that no day was late.
 - **The recommendation.** Each route's advice comes from its own legs, just the days in the chosen
-  weather, your deadline and your reliability. A route is refused for too few trips exactly when it has fewer of its own
-  than the reliability needs. The time that's given is reliable enough, as is every earlier minute,
-  and no later minute up to the deadline is. If a route is called not reliable enough, no minute
-  would do. No route with a recommendation leaves later than the one that's picked, and none that
-  leaves at the same time was on time on a larger share of its days.
-- **Risk.** Every transfer is listed, with exactly the days that are blamed on it, and the commonest
-  cause comes first. Each late day is blamed by the rule above.
-- **The log.** No date is logged twice, no route or trip names a leg that has gone, and saving a trip
-  loses no day but the one that it corrects. Editing a leg changes no trip, and keeps every timetable
-  that the leg has had.
+  weather, your deadline and your reliability. It's refused for too few trips exactly when fewer of
+  those days than the reliability needs took just its legs, in order. The time that's given is reliable
+  enough, as is every earlier minute, and no later minute up to the deadline is. If a route is called
+  not reliable enough, no minute would do, and none beats the counts that it shows. No route with a
+  recommendation leaves later than the one that's picked, and none that leaves at the same time was on
+  time on a larger share of its days.
+- **Risk.** Each late day is blamed by the rule above, with the median of the replayed days as your
+  usual pace. It's never blamed on a walk, or on a stop that you didn't reach. Every transfer is
+  listed with exactly its days, the commonest cause comes first, and the causes add up to the late
+  days. The biggest risk is the cause that lost the most, with any that tie.
+- **The log.** No date is logged twice, and no route or trip names a leg or a timetable that has gone.
+  The log takes any trip that keeps to that, and loses no day but the one that it corrects. Editing a
+  leg changes no trip, and keeps every timetable that the leg has had.
 
-The rest is only tested. That's reading times and timetables, filling in a trip's blanks, spotting a
-missed connection, what each leg has taught, saving and
-backups, and all that's drawn, including that each percentage is shown with its counts. The page tests
-read figures and drawings back, and compare them with answers worked out by hand. One test does the
-same for generated months of trips, and another presses and types at random. A third compares
-generated histories of trips and timetables with a slow model.
+**Checked as the page runs.** A saved log or a backup is refused unless it keeps the first sentence
+of "The log". That a trip's times run in order is checked whenever one is made or read.
+
+**The rest is only tested.** That's reading times and timetables, filling in a trip's blanks, that the
+form accepts a sound trip and refuses a future one, spotting a missed connection, what each leg has
+taught, each reliability's numbers, and saving and backups. So is all that's drawn, including that
+each screen passes the rules your own route, deadline and weather, and that each percentage is shown
+with its counts. The page tests read figures and drawings back, and compare them with answers worked
+out by hand. One test does the same for generated months of trips, and another presses and types at
+random. A third compares generated histories of trips and timetables with a slow model.
 
 ## Stet's parts
 
