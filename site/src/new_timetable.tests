@@ -180,6 +180,20 @@ test "a deleted trip comes back with its timetable" {
   expect card(tab) == by_7_10
 }
 
+test "a deleted trip doesn't come back under the timetable of a backup that's restored meanwhile" {
+  tab = open_saved(saved(:early))
+  tab.click("Log")
+  tab.click("Delete Mar 3, 2025")
+
+  // This has a 7:12, which would count as canceled since she waited from 7:05.
+  the_7_42 = `{"departs":462,"arrives":492}`
+  choose_file(tab, first_format(0).replace(the_7_42, `{"departs":432,"arrives":462},` + the_7_42))
+  tab.click("Replace")
+  tab.click("Undo")
+  expect saved_log(tab) == []
+  expect tab.is_visible("The timetable that this trip was logged under has gone.")
+}
+
 test "a trip that's logged after the change goes by the new timetable" {
   tab = open_saved(saved(:missed))
   change_trains(tab, hourly(45))

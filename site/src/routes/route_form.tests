@@ -68,3 +68,14 @@ test "a deleted route comes back with its trips" {
   tab.click("Plan")
   expect tab.texts(css("h1")) == ["Leave home by 6:40"]
 }
+
+test "Undo doesn't overwrite a route that another tab has saved since" {
+  first = open_with([], address: "/?screen=routes")
+  second = open_tab("/?screen=routes")
+  second.click("Edit By bike")
+  second.type("Name", "By e-bike")
+  first.click("Delete By bike")
+  second.click("Save route")
+  first.click("Undo")
+  expect first.texts(css("h3")) == ["By bus", "By e-bike"]
+}
