@@ -4,6 +4,7 @@ import storage
 import widgets/toasts
 import ./rules/commute { Commute, Goal, Refusal }
 import ./rules/example
+import ./rules/undo { Piece }
 
 live saved = storage.slot("commute", Commute(), shows_notice: false)
 
@@ -42,17 +43,18 @@ pub fn replace_own(commute: Commute) {
 pub fn new_id() -> Int { Random.below(1_000_000_000_000) }
 
 // Deletes something at once, and offers to put it back.
-pub fn remove(
-  message: Str,
-  delete: pure fn(edit Commute) fails Refusal,
-  undo: pure fn(edit Commute) fails Refusal,
-) {
-  was_example = @is_example
-  change(delete) catch refusal { return toasts.show(refusal.message, kind: :warning) }
+pub fn remove(message: Str, piece: Piece) {
+  (was_example, before) = (@is_example, @current)
+  change(it => undo.delete(edit it, piece)) catch refusal {
+    return toasts.show(refusal.message, kind: :warning)
+  }
+
   if not await toasts.show_with_button(message, "Undo") { return }
 
   // She may have switched since, and a piece of the example mustn't end up in her own log.
-  _ = change_in(was_example, undo) catch refusal { toasts.show(refusal.message, kind: :warning) }
+  _ = change_in(was_example, it => undo.put_back(edit it, piece, before)) catch refusal {
+    toasts.show(refusal.message, kind: :warning)
+  }
 }
 
 fn change_in(in_example: Bool, make_change: pure fn(edit Commute) fails Refusal) {

@@ -94,11 +94,7 @@ view Buttons(date: Date) {
 action remove(day: Day) {
   overlap if running
 
-  await store.remove(
-    "Deleted {locale.date(day.date)}.",
-    it => it.remove_day(day.date),
-    it => it.save_day(day),
-  )
+  await store.remove("Deleted {locale.date(day.date)}.", :day(day))
 }
 
 fn row_for(day: Day, commute: Commute) -> Row {

@@ -54,7 +54,7 @@ view LegCard(leg: Leg, on.edit) {
 action remove(leg: Leg) {
   overlap if running
 
-  await store.remove("Deleted the leg.", it => it.remove_leg(leg.id), it => it.save_leg(leg))
+  await store.remove("Deleted the leg.", :leg(leg))
 }
 
 fn summary(leg: Leg) -> Text {

@@ -56,9 +56,5 @@ view RouteRow(route: Route, on.edit) {
 action remove(route: Route) {
   overlap if running
 
-  await store.remove(
-    "Deleted “{route.name}”. Its trips stay in the log.",
-    it => it.remove_route(route.id),
-    it => it.save_route(route),
-  )
+  await store.remove("Deleted “{route.name}”. Its trips stay in the log.", :route(route))
 }
