@@ -52,7 +52,8 @@ between.
   there when you reach the stop, as may one that moved later.
 
 A trip keeps its timetable through a reload, a backup, an undone deletion, and a correction of its date
-or weather.
+or weather. If you restore a backup after deleting a trip, and it has another timetable in that one's
+place, the deletion can't be undone.
 
 **Older logs and backups** don't say which timetable each trip was logged under, so their trips count
 as logged under the timetables that were saved with them. If you had already changed one by then, an
@@ -133,7 +134,9 @@ The figures count days that have happened. They aren't a forecast.
   days. The biggest risk is the cause that lost the most, with any that tie.
 - **The log.** No date is logged twice, and no route or trip names a leg or a timetable that has gone.
   The log takes any trip that keeps to that, and loses no day but the one that it corrects. Editing a
-  leg changes no trip, and keeps every timetable that the leg has had.
+  leg changes no trip, and keeps every timetable that the leg has had. Undo replaces no trip, route or
+  leg, and never brings a trip back under another timetable. That it works when nothing is in the way
+  is only tested.
 
 **Checked as the page runs.** A saved log or a backup is refused unless it keeps the first sentence
 of "The log". That a trip's times run in order is checked whenever one is made or read.

@@ -49,6 +49,8 @@ pub table Refusal | message: Str {
   leg_gone        | "One of these legs has been deleted."
   leg_in_use      | "A route or a logged trip still uses this leg."
   kind_changed    | "A leg can't gain or lose its timetable. Add a new leg instead."
+  timetable_gone  | "The timetable that this trip was logged under has gone."
+  already_back    | "A backup or another tab has put that back already."
 }
 
 fn fits(step: Step, leg: Leg) -> Bool {

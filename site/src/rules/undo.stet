@@ -1,6 +1,6 @@
 // Deletes a piece of the commute, and puts it back. In between she may have restored a backup, or
 // worked in another tab.
-import ./commute { Commute }
+import ./commute { Commute, Refusal }
 import ./days { Day, Step }
 import ./legs { Leg, Route }
 import ./timetable { Run }
@@ -38,9 +38,21 @@ pub fn put_back(edit commute: Commute, piece: Piece, before: Commute) {
   }
 
   match piece {
-    :day(day) => commute.save_day(day)
-    :leg(leg) => commute.save_leg(leg)
-    :route(route) => commute.save_route(route)
+    :day(day) => {
+      if day.steps.any(step => timetable_of(step, commute) != timetable_of(step, before)) {
+        fail Refusal.timetable_gone
+      }
+
+      commute.save_day(day)
+    }
+    :leg(leg) => {
+      if commute.legs.any(other => other.id == leg.id) { fail Refusal.already_back }
+      commute.save_leg(leg)
+    }
+    :route(route) => {
+      if commute.routes.any(other => other.id == route.id) { fail Refusal.already_back }
+      commute.save_route(route)
+    }
   }
 }
 
