@@ -70,6 +70,21 @@ test "the train that she took runs, even if an old log's timetable lacks it" {
     == ["7:42-8:12", "7:45-8:15"]
 }
 
+// She reached the station at 7:44, missed the 7:42, and took a train that left 10 minutes late.
+fn first_leaves_at(today: [Str], saved: [Str], taken: Str) -> Text {
+  ride = Ride { run: trains([taken])[0], left: at(taken) + 10, missed: at("7:42") }
+  clock.show(on_the_day(trains(today), trains(saved), ride, at("7:44"), at(taken) + 40)[0].left)
+}
+
+test "a train that she missed isn't taken for her own, if an old log's timetable lacks hers" {
+  expect first_leaves_at(["7:42", "8:42"], ["7:42", "8:42"], "7:50") == "7:43"
+  expect first_leaves_at(["7:40", "8:42"], ["7:42", "8:42"], "7:50") == "7:41"
+}
+
+test "a train that she missed is still gone, if an old log's timetable lacks it" {
+  expect first_leaves_at(["7:42", "8:42"], [each("7:00", "7:35"), "8:42"], "8:42") == "7:43"
+}
+
 test "a new departure can be at either end of the day" {
   expect times([run("0:00", "0:30"), run("23:59", "23:59")], hourly[1], "7:38", "7:42", "8:12")
     == ["0:00-0:30", "23:59-23:59"]
