@@ -52,6 +52,13 @@ pub fn on_the_day(
     }
   }
 
+  // Whatever any timetable says, nor is the one that her log names as missed.
+  claim every vehicle in result {
+    if vehicle.run.departs == ride.missed and vehicle.run.departs < ride.run.departs {
+      vehicle.left < reached
+    }
+  }
+
   // No edit invents a cancellation, or forgets one.
   claim if lists(logged, ride.run.departs) {
     every run in runs {
