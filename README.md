@@ -58,8 +58,8 @@ place, the deletion can't be undone.
 **Older logs and backups** don't say which timetable each trip was logged under, so their trips count
 as logged under the timetables that were saved with them. If you had already changed one by then, an
 earlier day may have gained or lost a cancellation, and changing it back doesn't undo that, though the
-vehicle that you took always runs. To mend such a day, put the old timetable back, delete the trip and
-log it again, and then enter the new timetable.
+vehicle that you took always runs, and one that the Log names as missed is always gone. To mend such a
+day, put the old timetable back, delete the trip and log it again, and then enter the new timetable.
 
 ## What the brief left open
 
@@ -105,13 +105,14 @@ The figures count days that have happened. They aren't a forecast.
   really made, replayed from when you left, gets in no later than you did, as long as its vehicles
   are still in the timetable and it took no leg twice.
 - **A day's vehicles.** They're worked out from that day's ride, today's timetable and the one that the
-  ride was logged under. None is invented. While the one that you took is still in the timetable, it
-  keeps the times that you logged. A departure is canceled exactly when it's the same as one that fell
+  ride was logged under. None is invented. While the one that you took is still in the timetable, with
+  the same departure and arrival, it keeps the times that you logged. One that the Log names as missed
+  is gone when you reach the stop. A departure is canceled exactly when it's the same as one that fell
   due while you waited for a later one. An earlier one that hasn't moved later is gone when you reach
   the stop. A later or new one has exactly the delays of the one that you took, and one that moved
-  keeps its own, except that none gets in before it has left. The last three sentences need the ride
-  to be in the timetable that it was logged under. Only an older log's can be missing from it, and
-  what happens then is only tested.
+  keeps its own, except that none gets in before it has left. The last three sentences need the ride,
+  and any that you missed, to be in the timetable that it was logged under. Only an older log's can be
+  missing from it, and what happens then is only tested.
 - **Which timetable.** A newly logged ride is in the timetable that it's logged under, which is the
   newest that has it. A corrected one keeps its timetable if that has its departure. A correction that
   leaves the times alone keeps every leg as it was logged. Telling that they were left alone is only

@@ -69,11 +69,15 @@ pub fn Draft.follow(edit self, route: [Int]) {
 pub fn Draft.day(self, commute: Commute) -> Day? {
   claim if result is some(day) { day.date == @date and day.weather == @weather }
 
-  // A newly logged ride is in the timetable that it's logged under.
+  // A newly logged ride is in the timetable that it's logged under, as is any that she missed.
   claim if result is some(day) and @replaces is none {
     every step in day.steps {
       if step.ride is some(ride) {
-        commute.legs.any(leg => leg.id == step.leg and is_in(ride.run, leg, ride.edition))
+        commute.legs.any(
+          leg => leg.id == step.leg
+            and is_in(ride.run, leg, ride.edition)
+            and lists_missed(leg, ride)
+        )
       }
     }
   }
@@ -154,7 +158,9 @@ fn read_ride(
   reached: Minute,
   planned: Int,
 ) -> Ride {
-  claim if succeeds { is_its_edition(result.edition, result.run, leg, original) }
+  claim if succeeds {
+    is_its_edition(result.edition, result.run, leg, original) and lists_missed(leg, result)
+  }
 
   logged = edition_for(leg, original)
   run = entry.run
@@ -215,7 +221,9 @@ fn read_time(typed: Str, field: Field, earliest: Minute, if_blank: Int) -> Minut
 // The step is on this leg, and has a ride just if the leg has a timetable.
 spec fn is_filed(step: Step, leg: Leg, original: Day?) -> Bool {
   step.leg == leg.id and match step.ride {
-    some(ride) => leg.mode.has_timetable and is_its_edition(ride.edition, ride.run, leg, original)
+    some(ride) => leg.mode.has_timetable
+      and is_its_edition(ride.edition, ride.run, leg, original)
+      and lists_missed(leg, ride)
     none => not leg.mode.has_timetable
   }
 }
@@ -240,4 +248,10 @@ spec fn is_in_none(run: Run, leg: Leg) -> Bool {
 
 spec fn is_in(run: Run, leg: Leg, edition: Int) -> Bool {
   0 <= edition <= leg.edition() and timetable.lists(leg.runs_in(edition), run.departs)
+}
+
+spec fn lists_missed(leg: Leg, ride: Ride) -> Bool {
+  if ride.missed is some(missed) {
+    ride.edition <= leg.edition() and timetable.lists(leg.runs_in(ride.edition), missed)
+  }
 }

@@ -62,9 +62,11 @@ pub fn on_the_day(
   // No edit invents a cancellation, or forgets one.
   claim if lists(logged, ride.run.departs) {
     every run in runs {
-      result.all(vehicle => vehicle.run != run) == any was in logged {
-        reached < was.departs < ride.run.departs and is_same(run.departs, was.departs, runs, logged)
-      }
+      result.all(vehicle => vehicle.run != run)
+        == ((is_unlisted_miss(run, ride, logged) and run.departs > reached) or any was in logged {
+          reached < was.departs < ride.run.departs
+            and is_same(run.departs, was.departs, runs, logged)
+        })
     }
   }
 
@@ -72,7 +74,7 @@ pub fn on_the_day(
   spec her_delay = ride.left - ride.run.departs
   claim every vehicle in result {
     if logged.all(was => not is_same(vehicle.run.departs, was.departs, runs, logged)) {
-      vehicle.left == vehicle.run.departs + her_delay
+      vehicle.left == vehicle.run.departs + her_delay or is_unlisted_miss(vehicle.run, ride, logged)
     }
   }
 
@@ -80,7 +82,8 @@ pub fn on_the_day(
   claim if lists(logged, ride.run.departs) {
     every vehicle in result {
       every was in logged {
-        if is_same(vehicle.run.departs, was.departs, runs, logged) {
+        if is_same(vehicle.run.departs, was.departs, runs, logged)
+            and not is_unlisted_miss(vehicle.run, ride, logged) {
           is_too_late = was.departs < ride.run.departs and was.departs + her_delay >= reached
           vehicle.left - vehicle.run.departs
             == if is_too_late { reached - 1 - was.departs } else { her_delay }
@@ -94,14 +97,25 @@ pub fn on_the_day(
     vehicle.arrived == max(vehicle.left, vehicle.run.arrives + arrived - ride.run.arrives)
   }
 
-  taken = retimed(logged, ride.run.departs)
+  taken = retimed(logged, ride)
   (listed_now, listed_then) = (by_minute(runs), by_minute(logged))
   runs.filter_map(run => {
+    prove every was in logged {
+      is_same(run.departs, was.departs, runs, logged)
+        == (former(run.departs, listed_now, listed_then) == was.departs)
+    }
+
     var delay = ride.left - ride.run.departs
     is_hers = run.departs == ride.run.departs
     if not is_hers and former(run.departs, listed_now, listed_then) is some(was) and was < taken {
       if was > reached { return none }
       delay = min(delay, reached - 1 - was)
+    }
+
+    // The timetable that was saved with an older log may not have the one that she missed.
+    if run.departs == missed_before(ride) {
+      if run.departs > reached { return none }
+      delay = min(delay, reached - 1 - run.departs)
     }
 
     left = run.departs + delay
@@ -121,7 +135,8 @@ pub proof fn moved_keeps_its_delays(
   require ride.left <= arrived and lists(logged, ride.run.departs)
   claim every now in on_the_day(runs, logged, ride, reached, arrived) {
     every was in on_the_day(logged, logged, ride, reached, arrived) {
-      if is_same(now.run.departs, was.run.departs, runs, logged) {
+      if is_same(now.run.departs, was.run.departs, runs, logged)
+          and not is_unlisted_miss(now.run, ride, logged) {
         moved = now.run.departs - was.run.departs
         now.left == was.left + moved
           and if now.run.arrives == was.run.arrives + moved { now.arrived == was.arrived + moved }
@@ -176,6 +191,11 @@ spec fn is_same(now: Minute, was: Minute, runs: [Run], logged: [Run]) -> Bool {
   }
 }
 
+// Her log names this departure as missed, though the timetable that it goes by doesn't have it.
+spec fn is_unlisted_miss(run: Run, ride: Ride, logged: [Run]) -> Bool {
+  run.departs == ride.missed and run.departs < ride.run.departs and not lists(logged, run.departs)
+}
+
 // Of two that are equally near, the earlier wins.
 spec fn is_nearer(one: Minute, other: Minute, to: Minute) -> Bool {
   (gap, other_gap) = ((one - to).abs(), (other - to).abs())
@@ -183,10 +203,18 @@ spec fn is_nearer(one: Minute, other: Minute, to: Minute) -> Bool {
 }
 
 // Finds the departure that she took in the timetable that it was logged under. It may have moved
-// already, if the log is from before editions were kept.
-fn retimed(runs: [Run], departs: Minute) -> Minute {
-  claim if runs.any(run => run.departs == departs) { result == departs }
+// already, if the log is from before editions were kept, but it's after any that she missed.
+fn retimed(runs: [Run], ride: Ride) -> Minute {
+  claim if lists(runs, ride.run.departs) { result == ride.run.departs }
 
-  nearest = runs.min_by(run => (run.departs - departs).abs()) else return departs
+  (departs, missed) = (ride.run.departs, missed_before(ride) else -1)
+  candidates = runs.filter(run => run.departs > missed)
+  nearest = candidates.min_by(run => (run.departs - departs).abs()) else return departs
   if (nearest.departs - departs).abs() <= retiming_allowance { nearest.departs } else { departs }
+}
+
+// The form only ever names an earlier departure as missed, but a backup could name any.
+fn missed_before(ride: Ride) -> Minute? {
+  missed = try ride.missed
+  if missed < ride.run.departs { missed } else { none }
 }
