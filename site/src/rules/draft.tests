@@ -1,4 +1,4 @@
-import ./helpers { at, bike_day, bus_day, by_bike, by_bus, commute_with, march, train }
+import ./helpers { at, bike_day, bus_day, by_bike, by_bus, commute_with, march, run, train }
 
 fn bus_draft(left_home: Str) -> Draft {
   var draft = Draft { date: march(1), left_home }
@@ -23,6 +23,19 @@ test "a train that left late is taken for the one that was due" {
   draft.entries[1].ended = "7:44"
   draft.entries[2].left = "7:47"
   expect draft.fill(by_bus).steps == bus_day(1, bus_delay: 6, train_delay: 5).steps
+}
+
+test "a train that left on time isn't taken for the express just behind it" {
+  line = Leg { ..train, runs: [run("7:42", "8:12"), run("7:44", "8:00")] }
+  entry = Entry { leg: train.id, left: "7:42" }
+  expect Draft { date: march(1), left_home: "7:38", entries: [entry] }.fill([line]).steps == [
+    Step {
+      leg: train.id,
+      began: at("7:38"),
+      ended: at("8:12"),
+      ride: Ride { run: line.runs[0], left: at("7:42") },
+    },
+  ]
 }
 
 test "a missed bus is one missed connection, and not two" {
