@@ -197,6 +197,19 @@ fn edition_with(run: Run, leg: Leg, original: Day?) -> Size? {
 
 // Vehicles are seldom more than a minute or two early, so one that left at 7:47 was the 7:42.
 fn likely_run(runs: [Run], reached: Minute, left: Minute?) -> Run? {
+  claim if result is some(run) { runs.has(run) }
+
+  // It's the nearest of those that could have left by then, so a punctual one is never mistaken.
+  claim if left is some(seen) {
+    every other in runs {
+      if other.departs <= seen + 2 {
+        result is some(run)
+          and run.departs <= seen + 2
+          and (run.departs - seen).abs() <= (other.departs - seen).abs()
+      }
+    }
+  }
+
   seen = left else return runs.first_where(run => run.departs >= reached)
   runs.last_where(run => run.departs <= seen + 2) else runs.first()
 }
