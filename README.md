@@ -81,6 +81,9 @@ These are my answers, and the owner may want others.
   the timetables and your usual pace. A canceled vehicle counts as missed, even if you took a slower
   one that left before it. A late day that has no such transfer just ran late, unless you were
   stranded, which is blamed on that stop.
+- **Which vehicle did you take?** Until you pick one, it's the one that was due nearest to the time
+  that you say it left, and at most 2 minutes after. Of two equally near, it's the earlier. If you
+  leave that time blank, it's the first that was due once you had reached the stop.
 - **What if you correct a trip's times after its timetable has changed?** It still goes by the old
   one. You can pick your vehicle from either, and picking a departure that only today's has moves that
   ride onto today's timetable.

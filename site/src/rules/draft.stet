@@ -211,7 +211,8 @@ fn likely_run(runs: [Run], reached: Minute, left: Minute?) -> Run? {
   }
 
   seen = left else return runs.first_where(run => run.departs >= reached)
-  runs.last_where(run => run.departs <= seen + 2) else runs.first()
+  possible = runs.filter(run => run.departs <= seen + 2)
+  possible.min_by(run => (run.departs - seen).abs()) else runs.first()
 }
 
 // The departure that she was on course for, if it would have got her in sooner than the one she

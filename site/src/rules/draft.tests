@@ -38,6 +38,12 @@ test "a train that left on time isn't taken for the express just behind it" {
   ]
 }
 
+test "a train is taken to have left early only if that's nearer than its being late" {
+  runs = [run("7:42", "8:12"), run("7:46", "8:16")]
+  guesses = ["7:44", "7:45"].map(left => likely_run(runs, at("7:30"), at(left)))
+  expect guesses == [some(runs[0]), some(runs[1])]
+}
+
 test "a missed bus is one missed connection, and not two" {
   var draft = bus_draft("7:08")
   draft.entries[0].ended = "7:16"
