@@ -306,6 +306,17 @@ test "a correction can pick a train from that day's timetable, or move the ride 
   expect tab.texts(css(".missed")) == [missed]
 }
 
+test "a train that's picked in a correction gets in when that day's timetable said" {
+  tab = open_saved(saved(:early))
+  change_trains(tab, "5:42 6:22 every 60 until 9:42")
+  tab.click("Log")
+  tab.click("Edit Mar 3, 2025")
+  for field in ["Train left Station", "Reached City", "Reached Work"] { tab.type(field, "") }
+  tab.type("Which Train from Station to City", "The 8:42")
+  expect tab.attribute("Reached City", "placeholder") == "9:12"
+  expect tab.texts(css("dialog option")).count(option => option == "The 7:42") == 1
+}
+
 test "forms that are open while another tab changes the timetable lose none of its past" {
   first = open_saved(saved(:missed))
   (second, third) = (open_tab("/?screen=routes"), open_tab("/?screen=log"))
