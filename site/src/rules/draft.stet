@@ -73,11 +73,7 @@ pub fn Draft.day(self, commute: Commute) -> Day? {
   claim if result is some(day) and @replaces is none {
     every step in day.steps {
       if step.ride is some(ride) {
-        commute.legs.any(
-          leg => leg.id == step.leg
-            and is_in(ride.run, leg, ride.edition)
-            and lists_missed(leg, ride)
-        )
+        commute.legs.any(leg => leg.id == step.leg and goes_by_its_edition(ride, leg, none))
       }
     }
   }
@@ -159,7 +155,8 @@ fn read_ride(
   planned: Int,
 ) -> Ride {
   claim if succeeds {
-    is_its_edition(result.edition, result.run, leg, original) and lists_missed(leg, result)
+    is_its_edition(result.edition, result.run, leg, original)
+      and goes_by_its_edition(result, leg, original)
   }
 
   logged = edition_for(leg, original)
@@ -237,7 +234,7 @@ spec fn is_filed(step: Step, leg: Leg, original: Day?) -> Bool {
   step.leg == leg.id and match step.ride {
     some(ride) => leg.mode.has_timetable
       and is_its_edition(ride.edition, ride.run, leg, original)
-      and lists_missed(leg, ride)
+      and goes_by_its_edition(ride, leg, original)
     none => not leg.mode.has_timetable
   }
 }
@@ -264,8 +261,11 @@ spec fn is_in(run: Run, leg: Leg, edition: Int) -> Bool {
   0 <= edition <= leg.edition() and timetable.lists(leg.runs_in(edition), run.departs)
 }
 
-spec fn lists_missed(leg: Leg, ride: Ride) -> Bool {
-  if ride.missed is some(missed) {
-    ride.edition <= leg.edition() and timetable.lists(leg.runs_in(ride.edition), missed)
-  }
+// Her vehicle and any that she missed are that timetable's, arrival and all, since delays are
+// counted from it. Only a vehicle that's logged already can be excused.
+spec fn goes_by_its_edition(ride: Ride, leg: Leg, original: Day?) -> Bool {
+  if ride.edition > leg.edition() { return false }
+  runs = leg.runs_in(ride.edition)
+  (runs.has(ride.run) or ride.run == original?.step_on(leg.id)?.ride?.run)
+    and if ride.missed is some(missed) { timetable.lists(runs, missed) }
 }
