@@ -116,10 +116,11 @@ The figures count days that have happened. They aren't a forecast.
   keeps its own, except that none gets in before it has left. The last three sentences need the ride,
   and any that you missed, to be in the timetable that it was logged under. Only an older log's can be
   missing from it, and what happens then is only tested.
-- **Which timetable.** A newly logged ride is in the timetable that it's logged under, which is the
-  newest that has it. A corrected one keeps its timetable if that has its departure. A correction that
-  leaves the times alone keeps every leg as it was logged. Telling that they were left alone is only
-  tested.
+- **Which timetable.** A newly logged ride, with its arrival and any departure that you missed, is in
+  the timetable that it's logged under, which is the newest that has its departure. A corrected one
+  keeps its timetable if that has its departure, and is due in as that says or as it was logged. A
+  correction that leaves the times alone keeps every leg as it was logged. Telling that they were left
+  alone is only tested.
 - **Whole days.** Exactly the days that the rules above allow are replayed on a route, once each. Each
   leg that you took that day comes from that day, no vehicle is borrowed, and anything else is borrowed
   from a day with the same weather. Whose turn it is to lend is only tested.

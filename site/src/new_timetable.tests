@@ -227,6 +227,14 @@ test "a train that's picked before the timetable changes is logged under the one
   expect card(tab) == "Leave by 6:40, 100% (21 on time, 0 late)"
 }
 
+test "a train that's picked before its arrival changes goes by today's, as a guessed one does" {
+  tab = open_saved(saved(:early))
+  pick_the_7_42_and_finish_later(tab)
+  change_trains(tab, "5:42 6:22 every 60 until 9:42")
+  tab.click("Finish trip")
+  expect tab.attribute("Reached City", "placeholder") == "8:22"
+}
+
 test "a train that's in none of its leg's timetables has to be picked again" {
   tab = open_saved(saved(:early))
   pick_the_7_42_and_finish_later(tab)

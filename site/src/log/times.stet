@@ -125,8 +125,13 @@ view RunPicker(leg: Leg, edition: Size, edit picked: Run?, step: Step?) {
   // An old trip may have been on a run that's no longer in the timetable.
   dropped = leg.runs_in(edition).filter(run => not timetable.lists(leg.runs, run.departs))
   runs = (leg.runs + dropped).sorted_by(run => run.departs)
-  choices = if shown is some(run) and not runs.has(run) { runs + [run] } else { runs }
-  position: Int? = choices.find_where(run => run == shown)
+  choices = if shown is some(run) and not timetable.lists(runs, run.departs) {
+    runs + [run]
+  } else {
+    runs
+  }
+
+  position: Int? = choices.find_where(run => run.departs == shown?.departs)
 
   <div class="note">
     <select

@@ -160,13 +160,14 @@ fn read_ride(
   }
 
   logged = edition_for(leg, original)
-  run = entry.run
+  picked = entry.run
     else likely_run(leg.runs_in(logged), reached, clock.parse(entry.left))
     else fail Problem { field: :left(at), mistake: :no_more_runs }
-  left = read_time(entry.left, :left(at), reached, max(reached, run.departs))
+  left = read_time(entry.left, :left(at), reached, max(reached, picked.departs))
 
-  edition = edition_with(run, leg, original)
-    else fail Problem { field: :left(at), mistake: :not_listed(run.departs) }
+  edition = edition_with(picked, leg, original)
+    else fail Problem { field: :left(at), mistake: :not_listed(picked.departs) }
+  run = as_listed(picked.departs, leg.runs_in(edition), original?.step_on(leg.id)?.ride?.run)
   missed = missed_connection(leg.runs_in(edition), run, min(planned, reached))
   Ride { run, left, missed, edition }
 }
@@ -190,6 +191,14 @@ fn edition_with(run: Run, leg: Leg, original: Day?) -> Size? {
 
   // The timetable that was saved with an older log may never have had her vehicle.
   if original?.step_on(leg.id)?.ride?.run == run { logged } else { none }
+}
+
+// She picks just a departure, which another timetable may have given another arrival.
+fn as_listed(departs: Minute, runs: [Run], logged: Run?) -> Run {
+  proved require timetable.lists(runs, departs) or logged?.departs == departs
+
+  if logged is some(run) and run.departs == departs { return run }
+  runs.first_where(run => run.departs == departs) else panic("the timetable has this departure")
 }
 
 // Vehicles are seldom more than a minute or two early, so one that left at 7:47 was the 7:42.
