@@ -35,6 +35,16 @@ test "a correction replaces its day, and leaves an unfinished trip alone" {
   expect tab.value("Left Home") == "659"
 }
 
+test "a correction can say that she missed her train after all" {
+  tab = open_with([bus_day(3)], address: address)
+  tab.click("Edit Mar 3, 2025")
+  tab.type("Reached Station", "7:44")
+  for field in ["Train left Station", "Reached City", "Reached Work"] { tab.type(field, "") }
+  tab.click("Save trip")
+  expect tab.texts(css(".arrived")) == ["Late 9:22"]
+  expect saved_log(tab) == [bus_day(3, bus_delay: 6)]
+}
+
 test "a trip can still be corrected after its route and its train have gone" {
   delay = each(0, 6)
   tab = open_with([bus_day(3, bus_delay: delay)], address: "/?screen=routes")
