@@ -96,14 +96,39 @@ test "a logged day comes back unchanged from its own draft" (minutes: Delay, del
   expect of_day(cycled).fill(by_bike).steps == cycled.steps
 }
 
+// The minutes after 7:05 at which each vehicle left and got in, if she noted them.
+type Later = Int where 0 <= it <= 150
+data Noted { bus_left: Later?, bus_in: Later?, train_left: Later?, train_in: Later? }
+
+fn Draft.type_over(edit self, noted: Noted) {
+  for edit entry in @entries { entry.ended = "" }
+  (@entries[1].left, @entries[1].ended) = (typed(noted.bus_left), typed(noted.bus_in))
+  (@entries[2].left, @entries[2].ended) = (typed(noted.train_left), typed(noted.train_in))
+}
+
+fn typed(later: Later?) -> Text { later.map(it => clock.show(at("7:05") + it)) else "" }
+
+test "a correction logs what a new trip with the same times would" (
+  bus_delay: Delay,
+  train_delay: Delay,
+  noted: Noted,
+) {
+  logged = bus_day(1, bus_delay: bus_delay, train_delay: train_delay)
+  commute = commute_with([logged])
+  var corrected = of_day(logged), afresh = bus_draft("7:05")
+  corrected.type_over(noted)
+  afresh.type_over(noted)
+  expect corrected.day(commute) == afresh.day(commute)
+}
+
 test "whatever times are typed, it's a problem or a whole trip" (
   times: [Minute?; 8],
   runs: [Run?; 4],
 ) {
-  typed = times.map(minute => minute.map(it => clock.show(it)) else "")
+  texts = times.map(minute => minute.map(it => clock.show(it)) else "")
   var draft = bus_draft("7:05")
   for n, edit entry in draft.entries {
-    (entry.run, entry.left, entry.ended) = (runs[n], typed[2 * n], typed[2 * n + 1])
+    (entry.run, entry.left, entry.ended) = (runs[n], texts[2 * n], texts[2 * n + 1])
   }
 
   filled = draft.fill(by_bus)
