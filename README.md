@@ -83,7 +83,8 @@ These are my answers, and the owner may want others.
   stranded, which is blamed on that stop.
 - **Which vehicle did you take?** Until you pick one, it's the one that was due nearest to the time
   that you say it left, and at most 2 minutes after. Of two equally near, it's the earlier. If you
-  leave that time blank, it's the first that was due once you had reached the stop.
+  leave that time blank, it's the first that was due once you had reached the stop. A correction goes
+  on guessing in this way, unless the trip's own times don't give its vehicle.
 - **What if you correct a trip's times after its timetable has changed?** It still goes by the old
   one. You can pick your vehicle from either, and picking a departure that only today's has moves that
   ride onto today's timetable.

@@ -82,7 +82,7 @@ view Buttons(date: Date) {
   day = store.current.log.first_where(it => it.date == date) else return
 
   <span class="buttons">
-    <button class="ghost icon" aria-label="Edit {locale.date(date)}" on.click={trip.correct(day)}>
+    <button class="ghost icon" aria-label="Edit {locale.date(date)}" on.click={trip.correct(date)}>
       <Icon name={icons.pencil}/>
     </button>
     <button class="ghost icon" aria-label="Delete {locale.date(date)}" on.click={remove(day)}>

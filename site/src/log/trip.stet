@@ -5,7 +5,6 @@ import locale
 import storage
 import time { Date }
 import ../rules/clock
-import ../rules/days { Day }
 import ../rules/draft { Draft }
 import ../store
 
@@ -29,7 +28,7 @@ pub fn begin() {
   @opened = trip
 }
 
-pub fn correct(day: Day) { @opened = draft.of_day(day) }
+pub fn correct(date: Date) { @opened = draft.correcting(date, store.current) }
 
 pub fn close() { @opened = none }
 

@@ -37,10 +37,17 @@ pub data Problem { field: Field, mistake: Mistake }
 // The trip as far as it makes sense, and what stopped it there.
 pub data Filled { steps: List<Step>, problem: Problem? }
 
-pub fn of_day(day: Day) -> Draft {
+// Begins a correction of the trip that has this date.
+pub fn correcting(date: Date, commute: Commute) -> Draft? {
+  of_day(try commute.day_on(date), commute)
+}
+
+fn of_day(day: Day, commute: Commute) -> Draft {
+  proved require commute.log.has(day)
+
   entries = day.steps.map(step => Entry {
     leg: step.leg,
-    run: step.ride?.run,
+    run: picked_run(step, commute),
     left: step.ride.map(ride => clock.show(ride.left)) else "",
     ended: clock.show(step.ended),
   })
@@ -49,14 +56,25 @@ pub fn of_day(day: Day) -> Draft {
   Draft { date: day.date, weather: day.weather, left_home, entries, replaces: day.date }
 }
 
+// Her vehicle, if the times alone wouldn't give it. One that they would is left to follow them.
+fn picked_run(step: Step, commute: Commute) -> Run? {
+  proved require commute.log.any(day => day.steps.has(step))
+
+  (ride, leg) = (try step.ride, try commute.leg(step.leg))
+  guess = likely_run(leg.runs_in(ride.edition), step.began, ride.left)
+  if guess == ride.run { none } else { ride.run }
+}
+
 pub fn Draft.legs(self) -> List<Int> { @entries.map(entry => entry.leg) }
 
 pub fn Draft.has_times(self) -> Bool {
   not @left_home.is_blank() or @entries.any(entry => not (entry.left + entry.ended).is_blank())
 }
 
-fn Draft.has_times_of(self, day: Day) -> Bool {
-  logged = of_day(day)
+fn Draft.has_times_of(self, day: Day, commute: Commute) -> Bool {
+  proved require commute.log.has(day)
+
+  logged = of_day(day, commute)
   @left_home == logged.left_home and @entries == logged.entries
 }
 
@@ -82,7 +100,7 @@ pub fn Draft.day(self, commute: Commute) -> Day? {
   // by the timetable that `is_its_edition` gives it.
   claim if result is some(day) {
     spec original = commute.log.first_where(it => it.date == @replaces)
-    if original is some(was) and @has_times_of(was) {
+    if original is some(was) and @has_times_of(was, commute) {
       day.steps == was.steps
     } else {
       every step in day.steps { commute.legs.any(leg => is_filed(step, leg, original)) }
@@ -97,7 +115,12 @@ pub fn Draft.day(self, commute: Commute) -> Day? {
 
   // The timetable that was saved with an older log may not have the connection that she missed, so
   // steps that she hasn't touched aren't worked out again.
-  steps = if original is some(day) and @has_times_of(day) { day.steps } else { filled.steps }
+  steps = if original is some(day) and @has_times_of(day, commute) {
+    day.steps
+  } else {
+    filled.steps
+  }
+
   Day { date, weather: @weather, steps }
 }
 

@@ -6,6 +6,10 @@ fn bus_draft(left_home: Str) -> Draft {
   draft
 }
 
+fn correction(day: Day) -> Draft {
+  correcting(day.date, commute_with([day])) else panic("it's logged")
+}
+
 test "blanks follow the timetable" {
   expect bus_draft("7:05").fill(by_bus) == Filled { steps: bus_day(1).steps, problem: none }
 }
@@ -68,32 +72,40 @@ test "other mistakes name their field" {
 }
 
 test "changing route keeps the times of the legs that they share" {
-  var draft = of_day(bike_day(1, train_delay: 3))
+  var draft = correction(bike_day(1, train_delay: 3))
   draft.follow(by_bus.map(leg => leg.id))
   expect draft.entries.map(entry => entry.ended) == ["", "", "8:15", "8:25"]
 }
 
 test "a correction saves whichever time was changed, and nothing while one is wrong" {
   commute = commute_with([bus_day(1)])
-  var draft = of_day(bus_day(1))
+  var draft = correction(bus_day(1))
   expect draft.day(commute) == bus_day(1)
   draft.left_home = "7:04"
   expect draft.day(commute)?.left_home() == at("7:04")
   draft.left_home = "7:11"
   expect draft.day(commute) is none
 
-  draft = of_day(bus_day(1))
+  draft = correction(bus_day(1))
   draft.entries[1].ended = "7:41"
   expect draft.day(commute) == bus_day(1, bus_delay: 3)
+}
+
+test "a correction keeps a vehicle that she had to pick" {
+  logged = bus_day(1, train_delay: 60)
+  var draft = correction(logged)
+  draft.entries[2].left = "8:43"
+  expect draft.day(commute_with([logged]))?.step_on(train.id)?.ride
+    == Ride { run: train.runs[1], left: at("8:43") }
 }
 
 type Delay = Int where 0 <= it <= 40
 
 test "a logged day comes back unchanged from its own draft" (minutes: Delay, delay: Delay) {
   by_road = bus_day(1, bus_delay: minutes, train_delay: delay)
-  expect of_day(by_road).fill(by_bus).steps == by_road.steps
+  expect correction(by_road).fill(by_bus).steps == by_road.steps
   cycled = bike_day(1, minutes: 20 + minutes, train_delay: delay)
-  expect of_day(cycled).fill(by_bike).steps == cycled.steps
+  expect correction(cycled).fill(by_bike).steps == cycled.steps
 }
 
 // The minutes after 7:05 at which each vehicle left and got in, if she noted them.
@@ -115,7 +127,7 @@ test "a correction logs what a new trip with the same times would" (
 ) {
   logged = bus_day(1, bus_delay: bus_delay, train_delay: train_delay)
   commute = commute_with([logged])
-  var corrected = of_day(logged), afresh = bus_draft("7:05")
+  var corrected = correction(logged), afresh = bus_draft("7:05")
   corrected.type_over(noted)
   afresh.type_over(noted)
   expect corrected.day(commute) == afresh.day(commute)
