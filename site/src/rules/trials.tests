@@ -1,4 +1,4 @@
-import ./helpers { at, bike, bike_day, bus_day, by_bike, by_bus, to_work }
+import ./helpers { at, bike, bike_day, bus_day, by_bike, by_bus, march, to_work }
 import ./replay
 
 type Delay = Int where 0 <= it <= 40
@@ -33,6 +33,17 @@ test "every ride is borrowed as often as the others" {
   rides: List<Day> = [bike_day(1, minutes: 40), bike_day(2, minutes: 20)]
   log = rides + List.filled_by(6, n => bus_day(n + 3))
   expect for_route(by_bike, log, true).count(trial => trial.stages[0] == :paced(40)) == 4
+}
+
+// She took the bus, and went no further than the station.
+fn trainless_day(day: Int, weather: Weather = :dry) -> Day {
+  Day { date: march(day), weather, steps: bus_day(day).steps[..2] }
+}
+
+test "a day that can't be replayed doesn't use up a ride's turn" {
+  rides: List<Day> = [bike_day(1, minutes: 20), bike_day(2, minutes: 50)]
+  others = List.filled_by(12, n => if n % 2 == 0 { bus_day(n + 3) } else { trainless_day(n + 3) })
+  expect for_route(by_bike, rides + others, true).count(trial => trial.stages[0] == :paced(50)) == 4
 }
 
 test "a day is left out if nothing is known of a leg" {
