@@ -46,6 +46,29 @@ test "a day that can't be replayed doesn't use up a ride's turn" {
   expect for_route(by_bike, rides + others, true).count(trial => trial.stages[0] == :paced(50)) == 4
 }
 
+type Way = cycled | bussed | trainless
+
+test "in any log, no ride stands in for two days more than another in its weather" (
+  days: [(Way, Bool); 24],
+) {
+  // Each ride takes its own number of minutes, which tells them apart.
+  log = List.filled_by(days.size, n => {
+    weather: Weather = if days[n].1 { :rain } else { :dry }
+    match days[n].0 {
+      :cycled => bike_day(n + 1, minutes: 10 + n, weather: weather)
+      :bussed => bus_day(n + 1, weather: weather)
+      :trainless => trainless_day(n + 1, weather: weather)
+    }
+  })
+
+  found = for_route(by_bike, log, true)
+  for weather in [Weather.dry, :rain] {
+    rides = found.filter(trial => trial.is_own_trip and trial.weather == weather)
+    uses = rides.map(ride => found.count(trial => trial.stages[0] == ride.stages[0]))
+    expect (uses.max() else 0) - (uses.min() else 0) <= 1
+  }
+}
+
 test "a day is left out if nothing is known of a leg" {
   expect for_route(by_bus, [bus_day(1), bike_day(2)], true).size == 1
   expect for_route(by_bike, [bus_day(1, weather: :snow), bike_day(2)], true).size == 1
