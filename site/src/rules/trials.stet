@@ -44,7 +44,7 @@ fn trial(route: [Leg], day: Day, log: [Day], may_borrow: Bool) -> Trial? {
   for at, leg in route {
     invariant every done in 0..at { is_of_day(stages[done], route[done], day, log) }
 
-    step = day.step_on(leg.id) else try borrowed_step(leg, day, log)
+    step = day.step_on(leg.id) else try borrowed_step(leg, route, day, log)
     stages.push(stage(leg, step))
   }
 
@@ -58,7 +58,7 @@ fn shares_vehicles(route: [Leg], day: Day) -> Bool {
 
 // How this leg went on another day with the same weather. Those days lend in turn, so that one
 // lucky ride can't stand in for a whole season.
-fn borrowed_step(leg: Leg, day: Day, log: [Day]) -> Step? {
+fn borrowed_step(leg: Leg, route: [Leg], day: Day, log: [Day]) -> Step? {
   claim (result is not none) == can_borrow(leg, day, log)
   claim if result is some(step) {
     log.any(other => other.weather == day.weather and other.step_on(leg.id) == step)
@@ -67,10 +67,13 @@ fn borrowed_step(leg: Leg, day: Day, log: [Day]) -> Step? {
   lenders =
     log.filter_map(other => if other.weather == day.weather { other.step_on(leg.id) } else { none })
   if lenders.is_empty() { return none }
+
+  // Only a day that's replayed on this route uses up a turn.
   turn = log.count(
     other => other.weather == day.weather
       and other.date < day.date
       and other.step_on(leg.id) is none
+      and shares_vehicles(route, other)
   )
   lenders[turn % lenders.size]
 }
