@@ -80,6 +80,18 @@ test "times noted on the way are local, and outlast a reload" {
   expect tab.value("Left Home") == ""
 }
 
+test "picking the wrong route for a moment loses none of her times" {
+  tab = open_with([bus_day(1)])
+  tab.click("Log a trip")
+  tab.type("Reached Station", "744")
+  tab.type("Route", "By bike")
+  tab.press("escape")
+  tab.reload()
+  tab.click(css("header .primary"))
+  tab.type("Route", "By bus")
+  expect tab.value("Reached Station") == "744"
+}
+
 test "two tabs can each log a day, but not the same one" {
   first = open_with([])
   (second, third) = (open_tab("/"), open_tab("/"))
