@@ -77,6 +77,24 @@ test "changing route keeps the times of the legs that they share" {
   expect draft.entries.map(entry => entry.ended) == ["", "", "8:15", "8:25"]
 }
 
+type LegId = Int where 1 <= it <= 5
+
+test "through any changes of route, each leg keeps what was last typed for it" (
+  visits: [(List<LegId>, Minute); 5],
+) {
+  var draft = Draft { date: march(1) }, last_typed = Map<Int, Text>()
+  for (route, minute) in visits {
+    ids = Set.of(route.map(id => Int(id))).keys()
+    draft.follow(ids)
+    expect draft.legs() == ids and draft.has_times() == (last_typed.size > 0)
+    for edit entry in draft.entries {
+      expect entry.ended == (last_typed.get(entry.leg) else "")
+      entry.ended = clock.show(minute)
+      last_typed[entry.leg] = entry.ended
+    }
+  }
+}
+
 test "a correction saves whichever time was changed, and nothing while one is wrong" {
   commute = commute_with([bus_day(1)])
   var draft = correction(bus_day(1))
