@@ -15,6 +15,8 @@ pub data Draft {
   weather: Weather = :dry,
   left_home: Text = "",
   entries: List<Entry> = [],
+  // The legs of routes that she picked before this one, in case she goes back.
+  set_aside: List<Entry> = [],
   // If this corrects a logged day, the date that it was logged under.
   replaces: Date? = none,
 }
@@ -68,7 +70,8 @@ fn picked_run(step: Step, commute: Commute) -> Run? {
 pub fn Draft.legs(self) -> List<Int> { @entries.map(entry => entry.leg) }
 
 pub fn Draft.has_times(self) -> Bool {
-  not @left_home.is_blank() or @entries.any(entry => not (entry.left + entry.ended).is_blank())
+  not @left_home.is_blank()
+    or (@entries + @set_aside).any(entry => not (entry.left + entry.ended).is_blank())
 }
 
 fn Draft.has_times_of(self, day: Day, commute: Commute) -> Bool {
@@ -78,9 +81,11 @@ fn Draft.has_times_of(self, day: Day, commute: Commute) -> Bool {
   @left_home == logged.left_home and @entries == logged.entries
 }
 
-// Changes the route, and keeps what's been typed for any leg that the two share.
+// Changes the route. Each leg keeps what's been typed for it.
 pub fn Draft.follow(edit self, route: [Int]) {
-  @entries = route.map(leg => @entries.first_where(entry => entry.leg == leg) else Entry { leg })
+  known = @entries + @set_aside
+  @entries = route.map(leg => known.first_where(entry => entry.leg == leg) else Entry { leg })
+  @set_aside = known.filter(entry => not route.has(entry.leg))
 }
 
 // The day to save, or none if something is still wrong with it.
