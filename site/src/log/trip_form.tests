@@ -105,3 +105,45 @@ test "two tabs can each log a day, but not the same one" {
   expect saved_log(first) == [bus_day(1), bus_day(2)]
   expect third.has_text(role(:alert), "in the log already")
 }
+
+test "canceling a blank form doesn't erase the trip that another tab has begun" {
+  first = open_with([])
+  first.click("Log a trip")
+  second = open_tab("/")
+  second.click("Log a trip")
+  second.type("Left Home", "705")
+  second.click("Finish later")
+  first.click(css("dialog footer button:not(.ghost):not(.primary)"))
+  second.click(css("header .primary"))
+  expect second.value("Left Home") == "705"
+}
+
+test "a form that's left open on yesterday's trip doesn't erase today's" {
+  first = open_with([])
+  first.click("Log a trip")
+  first.type("Date", "2025-03-01")
+  first.type("Left Home", "705")
+  second = open_tab("/")
+  second.click("Finish trip")
+  second.click("Save trip")
+  second.click("Log a trip")
+  second.type("Left Home", "659")
+  second.click("Finish later")
+  first.click(css("dialog button", text: "Rain"))
+  second.click("Finish trip")
+  expect second.value("Left Home") == "659"
+}
+
+test "discarding one day's trip doesn't erase another's" {
+  first = open_with([])
+  first.click("Log a trip")
+  first.type("Left Home", "705")
+  second = open_tab("/")
+  second.click("Finish trip")
+  second.type("Date", "2025-03-01")
+  second.type("Left Home", "659")
+  second.click("Finish later")
+  first.click("Discard")
+  second.click(css("header .primary"))
+  expect second.value("Left Home") == "659"
+}
