@@ -147,3 +147,35 @@ test "discarding one day's trip doesn't erase another's" {
   second.click(css("header .primary"))
   expect second.value("Left Home") == "659"
 }
+
+type Press = note_a_time | change_the_weather | leave
+
+const stops: List<Text> = [
+  "Left Home", "Reached Stop", "Bus left Stop", "Reached Station", "Train left Station",
+]
+
+test "however two tabs take turns with one trip, it keeps each time that's noted" (
+  presses: [(Bool, Press); 5],
+) {
+  set_time_limit(3m)
+  tabs = [open_with([]), open_tab("/")]
+  for tab in tabs { tab.click("Log a trip") }
+  var noted = 0
+  for (is_second, press) in presses {
+    tab = tabs[if is_second { 1 } else { 0 }]
+    if tab.count(css("dialog")) == 0 { tab.click(css("header .primary")) }
+    match press {
+      :note_a_time => {
+        tab.type(stops[noted], "7:1{noted}")
+        noted += 1
+      }
+      :change_the_weather => tab.click(css("dialog [aria-pressed=false]:nth-child(-n+2)"))
+      :leave => tab.click(css("dialog footer button:not(.ghost):not(.primary)"))
+    }
+  }
+
+  later = open_tab("/")
+  later.click(css("header .primary"))
+  expect stops.map(field => later.value(field))
+    == List.filled_by(stops.size, n => if n < noted { "7:1{n}" } else { "" })
+}
