@@ -91,6 +91,8 @@ These are my answers, and the owner may want others.
 - **What if a timetable changes while a trip is unfinished?** A departure that you had picked, and
   that has since been dropped, goes by the newest timetable that had it. If none did, as can happen
   after you restore a backup, you're asked to pick again.
+- **What if the page is open in two tabs?** They share one unfinished trip, and an open form shows the
+  times that are noted in the other.
 - **Close calls.** You can board in the minute that a vehicle leaves, and you take whichever gets in
   first. Arriving in the minute that you're due is on time, and being stranded is late. Percentages
   are rounded down. Of two routes with the same leaving time, the more reliable is recommended.

@@ -15,6 +15,9 @@ pub view TripForm(start: Draft) {
   var today = trip.today()
   var has_tried = false
 
+  // The unfinished trip as this form last knew it. Any other is another tab's work.
+  var seen = trip.unfinished
+
   live is_new = @draft.replaces is none
   live route = store.current.legs_of(@draft.legs())
   live original = store.current.day_on(@draft.replaces)
@@ -35,7 +38,23 @@ pub view TripForm(start: Draft) {
     run while @is_new
     restart on @draft
 
-    trip.keep(if @draft.has_times() { some(@draft) } else { none })
+    keep(if @draft.has_times() { some(@draft) } else { none })
+  }
+
+  task follow_other_tabs {
+    run while @is_new
+    restart on trip.unfinished
+
+    theirs = trip.unfinished else return
+    if theirs != @seen and not is_another_trip(@draft, theirs) {
+      (@draft, @seen) = (theirs, theirs)
+    }
+  }
+
+  fn keep(typed: Draft?) {
+    if typed == @seen { return }
+    if typed is not none or trip.unfinished == @seen { trip.keep(typed) }
+    @seen = typed
   }
 
   fn save() {
@@ -52,7 +71,7 @@ pub view TripForm(start: Draft) {
   }
 
   fn finish() {
-    if @is_new { trip.keep(none) }
+    if @is_new { keep(none) }
     trip.close()
   }
 
@@ -125,4 +144,9 @@ fn date_problem(draft: Draft, today: Date?) -> Text? {
   if today is some(latest) and date > latest { return "That day hasn't come yet." }
   is_taken = date != draft.replaces and store.current.log.any(day => day.date == date)
   if is_taken { Refusal.already_logged.message } else { none }
+}
+
+// Whether she's partway through a different day from the one that another tab has kept.
+fn is_another_trip(draft: Draft, theirs: Draft) -> Bool {
+  draft.has_times() and draft.date != theirs.date and store.current.day_on(draft.date) is none
 }
