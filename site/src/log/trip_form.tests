@@ -80,6 +80,16 @@ test "times noted on the way are local, and outlast a reload" {
   expect tab.value("Left Home") == ""
 }
 
+test "a form that's left open overnight takes the new day's trip" {
+  tab = open_with([])
+  tab.click("Log a trip")
+  wait(24h)
+  tab.type("Date", "2027-03-02")
+  tab.type("Left Home", "705")
+  tab.click("Save trip")
+  expect saved_log(tab).map(day => "{day.date}") == ["2027-03-02"]
+}
+
 test "picking the wrong route for a moment loses none of her times" {
   tab = open_with([bus_day(1)])
   tab.click("Log a trip")
