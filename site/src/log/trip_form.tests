@@ -90,6 +90,23 @@ test "a form that's left open overnight takes the new day's trip" {
   expect saved_log(tab).map(day => "{day.date}") == ["2027-03-02"]
 }
 
+test "however long the form has been open, it goes by her own date today" {
+  // Tests begin at 9:00 UTC on March 1. This gives the hours that her clock is past that midnight.
+  (zone, start) = each(("UTC", 9), ("Asia/Tokyo", 18), ("Pacific/Pago_Pago", -2))
+  hours = each(1, 7, 16, 50)
+  tab = open_with([], zone: zone)
+  tab.click("Log a trip")
+  wait(1h * hours)
+
+  march_1 = Date.of(2027, 3, 1) else panic("that's a real date")
+  today = march_1.plus_days((start + hours).floor_div(24)) else panic("so is that")
+  for offset in -1..=1 {
+    tab.type("Date", "{today.plus_days(offset) else today}")
+    expect tab.is_visible("Left Home now") == (offset == 0)
+    expect tab.is_visible("That day hasn't come yet.") == (offset > 0)
+  }
+}
+
 test "picking the wrong route for a moment loses none of her times" {
   tab = open_with([bus_day(1)])
   tab.click("Log a trip")
