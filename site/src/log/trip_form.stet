@@ -34,6 +34,14 @@ pub view TripForm(start: Draft) {
     none => Refusal.leg_gone.message
   }
 
+  // The form may be left open overnight.
+  task follow_the_date {
+    loop {
+      await sleep(1m)
+      @today = trip.today()
+    }
+  }
+
   task keep_as_she_types {
     run while @is_new
     restart on @draft
