@@ -4,6 +4,28 @@ A commuter's log that replays your real mornings, and tells you the latest that 
 and still usually arrive on time. It's a web page with no server, so your log stays in your browser.
 It's written in Stet, whose pages are experimental.
 
+## Open questions for the owner
+
+The brief doesn't settle these, and no claim rules them out. The first four can change the advice.
+
+1. **Should borrowed days be able to lift a route over the bar?** The oldest rides are lent first. With
+   14 quick bike rides, then 3 slow ones, and 14 days by bus, the page says to cycle at 7:17, on 28 days
+   in 31. Her own rides make that only 14 in 17, and would say 6:52. The alternative is that a time has
+   to be reliable enough on the route's own trips too.
+2. **Is changing a vehicle's "Usual minutes" a new timetable?** It is now, so old delays are added to
+   the new arrivals. If her 23-minute bus always takes 26 and she enters that, it's replayed as taking
+   29. The alternative is to ask whether the timetable changed or she's correcting it.
+3. **Can today's trip be saved before it's over?** It can, even by pressing Enter as she leaves home,
+   and its blanks then count as a day that went to plan. The alternative is to refuse a trip that ends
+   after now, which would stop her logging it on the last stretch.
+4. **What if a vehicle left long before any in the timetable?** It's taken for the first, such as the
+   6:45 leaving 45 minutes early, and that day's whole line runs as early. The form shows this. The
+   alternative is to make her pick one, or add hers.
+5. **Should two tabs' edits be merged?** If both edit one leg, route or logged trip, the later save wins.
+   So does the later typing, if they have unfinished trips with different dates.
+6. **Should a half-typed leg or route be kept?** Escape, Back or a reload drops it without asking. Only a
+   new trip is kept as she types.
+
 ## Using it
 
 It opens on a made-up winter of a bus that meets an hourly train. Look around, then press **Start my
@@ -96,7 +118,7 @@ These are my answers, and the owner may want others.
 - **Close calls.** You can board in the minute that a vehicle leaves, and you take whichever gets in
   first. Arriving in the minute that you're due is on time, and being stranded is late. Percentages
   are rounded down. Of two routes with the same leaving time, the more reliable is recommended.
-- **Limits.** There's one trip for each date, and none in the future. A trip can't run past midnight.
+- **Limits.** There's one trip for each date, and none for a future date. A trip can't run past midnight.
   A leg has one timetable, with no other for weekends.
 
 The figures count days that have happened. They aren't a forecast.
@@ -109,7 +131,8 @@ The figures count days that have happened. They aren't a forecast.
 - **Boarding.** A replayed traveler boards only one of that day's vehicles that hasn't left, and
   arrives as soon as anyone could have. Leaving earlier never gets her in later. A trip that you
   really made, replayed from when you left, gets in no later than you did, as long as its vehicles
-  are still in the timetable and it took no leg twice.
+  are still in the timetable at the same times, and it took no leg twice. Only a backup that was
+  edited by hand can have a leg twice.
 - **A day's vehicles.** They're worked out from that day's ride, today's timetable and the one that the
   ride was logged under. None is invented. While the one that you took is still in the timetable, with
   the same departure and arrival, it keeps the times that you logged. One that the Log names as missed
@@ -124,6 +147,8 @@ The figures count days that have happened. They aren't a forecast.
   keeps its timetable if that has its departure, and is due in as that says or as it was logged. A
   correction that leaves the times alone keeps every leg as it was logged. Telling that they were left
   alone is only tested.
+- **Which vehicle.** If any was due by 2 minutes after the time that you say yours left, the guess is
+  the nearest of those. Breaking a tie, and when the guess is used, are only tested.
 - **Whole days.** Exactly the days that the rules above allow are replayed on a route, once each. Each
   leg that you took that day comes from that day, no vehicle is borrowed, and anything else is borrowed
   from a day with the same weather. Whose turn it is to lend is only tested.
@@ -144,18 +169,19 @@ The figures count days that have happened. They aren't a forecast.
   The log takes any trip that keeps to that, and loses no day but the one that it corrects. Editing a
   leg changes no trip, and keeps every timetable that the leg has had. Undo replaces no trip, route or
   leg, and never brings a trip back under another timetable. That it works when nothing is in the way
-  is only tested.
+  is only tested, as is that it's handed the commute as it was before the deletion.
 
 **Checked as the page runs.** A saved log or a backup is refused unless it keeps the first sentence
 of "The log". That a trip's times run in order is checked whenever one is made or read.
 
 **The rest is only tested.** That's reading times and timetables, filling in a trip's blanks, that the
-form accepts a sound trip and refuses a future one, spotting a missed connection, what each leg has
-taught, each reliability's numbers, and saving and backups. So is all that's drawn, including that
-each screen passes the rules your own route, deadline and weather, and that each percentage is shown
-with its counts. The page tests read figures and drawings back, and compare them with answers worked
-out by hand. One test does the same for generated months of trips, and another presses and types at
-random. A third compares generated histories of trips and timetables with a slow model.
+form accepts a sound trip and refuses a future date, that an unfinished trip outlasts a change of route
+and a second tab, spotting a missed connection, what each leg has taught, each reliability's numbers,
+and saving and backups. So is all that's drawn, including that each screen passes the rules your own
+route, deadline and weather, and that each percentage is shown with its counts. The page tests read
+figures and drawings back, and compare them with answers worked out by hand. One test does the same for
+generated months of trips, and another presses and types at random. A third compares generated
+histories of trips and timetables with a slow model.
 
 ## Stet's parts
 
