@@ -7,8 +7,12 @@ import ./rules/helpers { bike_day, bus_day, commute_with }
 
 // Opens the page on the small commute of rules/helpers.tests, with this log.
 pub fn open_with(log: [Day], address: Str = "/", zone: Str = "UTC") -> BrowserTab {
+  open_commute(commute_with(log), address: address, zone: zone)
+}
+
+pub fn open_commute(commute: Commute, address: Str = "/", zone: Str = "UTC") -> BrowserTab {
   tab = open_blank_tab()
-  tab.store(:local, "commute", json.encode(commute_with(log)))
+  tab.store(:local, "commute", json.encode(commute))
   tab.set_time_zone(zone)
   tab.visit(address)
   tab

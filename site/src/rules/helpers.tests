@@ -56,7 +56,8 @@ pub fn bike_day(day: Int, minutes: Int = 25, train_delay: Int = 0, weather: Weat
   Day { date: march(day), weather, steps: ride + onward(at("7:00") + minutes, train_delay) }
 }
 
-fn onward(reached: Minute, delay: Int) -> List<Step> {
+// The train leaves `delay` minutes late, and `loses` more on its way.
+fn onward(reached: Minute, delay: Int, loses: Int = 0) -> List<Step> {
   is_caught = reached <= at("7:42") + delay
   taken = train.runs[if is_caught { 1 } else { 2 }]
   ride = Ride {
@@ -65,17 +66,53 @@ fn onward(reached: Minute, delay: Int) -> List<Step> {
     missed: if is_caught { none } else { at("7:42") },
   }
 
+  arrived = taken.arrives + delay + loses
   [
-    Step { leg: train.id, began: reached, ended: taken.arrives + delay, ride },
-    Step { leg: to_work.id, began: taken.arrives + delay, ended: taken.arrives + delay + 10 },
+    Step { leg: train.id, began: reached, ended: arrived, ride },
+    Step { leg: to_work.id, began: arrived, ended: arrived + 10 },
   ]
 }
 
-pub fn commute_with(log: [Day]) -> Commute {
+pub fn commute_with(log: [Day], lines: [Leg] = [bus, train]) -> Commute {
   var commute = Commute()
-  for leg in by_bus + [bike] { commute.save_leg(leg) }
+  for leg in [to_stop] + lines + [to_work, bike] { commute.save_leg(leg) }
   commute.save_route(Route { id: 1, name: "By bus", legs: by_bus.map(leg => leg.id) })
   commute.save_route(Route { id: 2, name: "By bike", legs: by_bike.map(leg => leg.id) })
   for day in log { commute.save_day(day) }
   commute
+}
+
+// The same commute with fuller timetables, and a 20-minute bus that has seven minutes to spare.
+pub const quick_bus = Leg {
+  ..bus,
+  minutes: 20,
+  runs: timetable.parse("6:15 every 30 until 8:15", 20),
+}
+
+pub const early_train = Leg { ..train, runs: timetable.parse("5:42 every 60 until 9:42", 30) }
+
+// She leaves at 7:05 for the quick bus's 7:15. It and the train leave on time, and lose these
+// minutes on the way.
+pub fn quick_bus_day(day: Int, bus_loses: Int = 0, train_loses: Int = 0) -> Day {
+  (ride, reached) = (Ride { run: quick_bus.runs[2], left: at("7:15") }, at("7:35") + bus_loses)
+  to_station: List<Step> = [
+    Step { leg: to_stop.id, began: at("7:05"), ended: at("7:10") },
+    Step { leg: bus.id, began: at("7:10"), ended: reached, ride },
+  ]
+
+  Day {
+    date: march(day),
+    weather: :dry,
+    steps: to_station + onward(reached, 0, loses: train_loses),
+  }
+}
+
+// She cycles for this many minutes, and reaches the station at 7:40.
+pub fn timed_bike_day(day: Int, minutes: Int = 25, train_loses: Int = 0) -> Day {
+  ride: List<Step> = [Step { leg: bike.id, began: at("7:40") - minutes, ended: at("7:40") }]
+  Day { date: march(day), weather: :dry, steps: ride + onward(at("7:40"), 0, loses: train_loses) }
+}
+
+pub fn quick_commute_with(log: [Day]) -> Commute {
+  commute_with(log, lines: [quick_bus, early_train])
 }
