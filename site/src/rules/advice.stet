@@ -54,6 +54,11 @@ pub fn advise(trials: [Trial], deadline: Minute, wanted: Reliability) -> Advice 
   // Whatever the table above says, no time rests on fewer than 10 trips.
   claim if result is :leave_by(_, _) { trials.count(trial => trial.is_own_trip) >= 10 }
 
+  // Borrowed days never lift a route over the bar.
+  claim if result is :leave_by(leave, _) {
+    is_enough(trials.filter(trial => trial.is_own_trip), leave, deadline, wanted)
+  }
+
   trips = trials.count(trial => trial.is_own_trip)
   if trips < wanted.trips_needed { return :too_few(trips) }
 

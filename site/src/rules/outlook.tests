@@ -1,7 +1,9 @@
 import ./advice { Reliability, Tally }
 import ./days { Step }
 import ./example
-import ./helpers { at, bike, bike_day, bus_day, commute_with }
+import ./helpers {
+  at, bike, bike_day, bus_day, commute_with, quick_bus_day, quick_commute_with, timed_bike_day,
+}
 
 fn both_routes(bike_minutes: Int) -> Commute {
   commute_with(List.filled_by(20, n => if n < 10 {
@@ -118,4 +120,33 @@ test "the advice for any month is what she'd work out by hand" (
   expect of_routes(commute, none)[0].advice == advice_by_hand(month, wanted)
   expect of_routes(commute, :snow)[0].advice
     == advice_by_hand(month.filter(it => it.is_snowy), wanted)
+}
+
+// On a day by bus, the bike's route has to borrow a ride.
+data Outing { is_by_bus: Bool, ride: Delay, is_train_slow: Bool }
+
+fn bike_leaves_by(commute: Commute) -> Int? {
+  if of_routes(commute, none)[1].advice is :leave_by(leave, _) { leave } else { none }
+}
+
+test "borrowing days never gives a later time, or one where there was none" (
+  month: [Outing; 31],
+  is_due_early: Bool,
+) {
+  var commute = quick_commute_with(List.filled_by(month.size, n => {
+    train_loses = if month[n].is_train_slow and n % 4 == 0 { 10 } else { 0 }
+    if month[n].is_by_bus and n >= 10 {
+      quick_bus_day(n + 1, train_loses: train_loses)
+    } else {
+      timed_bike_day(n + 1, minutes: 25 + month[n].ride, train_loses: train_loses)
+    }
+  }))
+
+  commute.goal.deadline = at(if is_due_early { "6:30" } else { "8:30" })
+  for wanted in Reliability.all {
+    (commute.goal.reliability, commute.goal.may_borrow) = (wanted, true)
+    borrowing = bike_leaves_by(commute) else continue
+    commute.goal.may_borrow = false
+    expect bike_leaves_by(commute) is some(alone) and borrowing <= alone
+  }
 }
