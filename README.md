@@ -8,10 +8,6 @@ It's written in Stet, whose pages are experimental.
 
 The brief doesn't settle these, and no claim rules them out. The first four can change the advice.
 
-1. **Should borrowed days be able to lift a route over the bar?** The oldest rides are lent first. With
-   14 quick bike rides, then 3 slow ones, and 14 days by bus, the page says to cycle at 7:17, on 28 days
-   in 31. Her own rides make that only 14 in 17, and would say 6:52. The alternative is that a time has
-   to be reliable enough on the route's own trips too.
 2. **Is changing a vehicle's "Usual minutes" a new timetable?** It is now, so old delays are added to
    the new arrivals. If her 23-minute bus always takes 26 and she enters that, it's replayed as taking
    29. The alternative is to ask whether the timetable changed or she's correcting it.
@@ -55,6 +51,8 @@ The rules are in site/src/rules, which has no views. Each screen has a folder be
 - Each day's delays stay together, so a slow bus meets the train as it ran that same morning.
 - Every reliability figure comes with the exact number of logged days that were on time and late.
 - A route with too few trips gets no recommendation.
+- Borrowed days never give a route a later leaving time than its own trips would, or a time where
+  they'd give none.
 - Editing a timetable never invents a cancellation, or forgets one for a departure that's still the
   same one.
 - A vehicle that you really missed, and that hasn't moved, is still gone when you reach the stop.
@@ -98,6 +96,10 @@ These are my answers, and the owner may want others.
   ferry, and you rode all of them that day. A walk, cycle or drive that you skipped is borrowed from
   the other days with the same weather, in turn. The route's card says how many such days it counts,
   and a switch turns them off.
+- **Can borrowed days lift a route over the bar?** No. A leaving time has to be reliable enough both on
+  all of the route's replayed days and on its own trips alone, and if no minute is, the route is "Not
+  reliable enough". The main counts, the risks and a tie between routes go by all replayed days. Where a
+  card or "What if" counts borrowed days, it also gives the figure for the route's own trips.
 - **Which transfer is to blame?** It's the first at which you missed the last vehicle that was due to
   get you there in time, and never made up for it by catching such a vehicle further on. "Due" goes by
   the timetables and your usual pace. A canceled vehicle counts as missed, even if you took a slower
@@ -153,14 +155,17 @@ The figures count days that have happened. They aren't a forecast.
   leg that you took that day comes from that day, no vehicle is borrowed, and anything else is borrowed
   from a day with the same weather. Whose turn it is to lend is only tested.
 - **Counts.** The on-time count is exactly the replayed days that arrive in time, and the rest are
-  late. The percentage is never rounded up, so 100% means that no day was late.
+  late. So it is for a route's own trips. The percentage is never rounded up, so 100% means that no day
+  was late.
 - **The recommendation.** Each route's advice comes from its own legs, just the days in the chosen
   weather, your deadline and your reliability. It's refused for too few trips exactly when fewer of
   those days than the reliability needs took just its legs, in order. The time that's given is reliable
-  enough, as is every earlier minute, and no later minute up to the deadline is. If a route is called
-  not reliable enough, no minute would do, and none beats the counts that it shows. No route with a
-  recommendation leaves later than the one that's picked, and none that leaves at the same time was on
-  time on a larger share of its days.
+  enough, both on all replayed days and on the route's own trips. So is every earlier minute, and no
+  later minute up to the deadline is. It's never later than those own trips would give alone, and there's
+  none if they'd give none. That the switch for borrowed days leaves just those trips, unchanged, is only
+  tested. If a route is called not reliable enough, no minute would do, and none beats the counts that
+  it shows. No route with a recommendation leaves later than the one that's picked, and none that leaves
+  at the same time was on time on a larger share of its days.
 - **Risk.** Each late day is blamed by the rule above, with the median of the replayed days as your
   usual pace. It's never blamed on a walk, or on a stop that you didn't reach. Every transfer is
   listed with exactly its days, the commonest cause comes first, and the causes add up to the late

@@ -16,7 +16,7 @@ pub view Board(outlooks: List<Outlook>, edit weather: Weather?) {
         <h1><span>"Leave home by "</span><strong>{clock.show(leave)}</strong></h1>
         <p class="way"><LegChain legs={best.legs}/>{best.name}</p>
         <p class="evidence">
-          "Replayed over {counts.days()} logged days: " <b>{counts.text()}</b>
+          "Replayed over {counts.all.days()} logged days: " <b>{counts.all.text()}</b>
         </p>
         <MainRisk route={best} leave={leave}/>
       } else {

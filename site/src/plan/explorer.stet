@@ -61,13 +61,16 @@ view WhatIf(route: Outlook, goal: Goal, start: Int, edit leave: Int) {
     last: min(start + minutes_after, clock.minutes_in_day - 1),
   }
 
+  counts = advice.count(route.trials, @leave, goal.deadline)
+
   <section class="panel">
     <header>
       <hgroup>
         <h2>"What if you left at {clock.show(@leave)}?"</h2>
         <p class="tried">
-          "{route.name}: " <b>{advice.tally(route.trials, @leave, goal.deadline).text()}</b>
+          "{route.name}: " <b>{counts.all.text()}</b>
         </p>
+        if counts.has_borrowed() { <p class="own">{counts.own_text()}</p> }
       </hgroup>
       <div class="row">
         <button

@@ -68,6 +68,7 @@ test "a route with too few trips can be explored, but says that it isn't advice"
   expect tab.is_visible("What if you left at 7:00?")
   expect tab.texts(css(".tried")) == ["By bike: 100% (11 on time, 0 late)"]
   expect tab.has_text(css(".alert"), "isn't a recommendation")
+  expect tab.texts(css(".explorer .own")) == ["Its own trips: 100% (2 on time, 0 late)"]
 
   tab.click("Rain")
   expect tab.is_visible("No logged day can be replayed on this route yet.")

@@ -32,7 +32,8 @@ pub view Method() {
     </label>
     <small class="muted">
       "Such a day counts only if you rode every bus, train and ferry on the route. A walk, cycle or "
-      "drive that you skipped is borrowed from another day with the same weather."
+      "drive that you skipped is borrowed from another day with the same weather. A leaving "
+      "time still has to be reliable enough on the route's own trips."
     </small>
   </section>
 }

@@ -28,11 +28,13 @@ view Verdict(route: Outlook) {
   match route.advice {
     :leave_by(leave, counts) => {
       <span class="verdict">"Leave by {clock.show(leave)}"</span>
-      <span class="detail">{counts.text()}</span>
+      <span class="detail">{counts.all.text()}</span>
+      if counts.has_borrowed() { <span class="own">{counts.own_text()}</span> }
     }
     :out_of_reach(best) => {
       <span class="verdict muted">"Not reliable enough"</span>
-      <span class="detail">"At best {best.text()}"</span>
+      <span class="detail">"At best {best.all.text()}"</span>
+      if best.has_borrowed() { <span class="own">{best.own_text()}</span> }
     }
     :too_few(trips) => {
       <span class="verdict muted">"Too few trips"</span>

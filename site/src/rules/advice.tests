@@ -1,5 +1,5 @@
 import ./days { Day }
-import ./helpers { at, bike_day, bus_day, by_bike, by_bus }
+import ./helpers { at, bike_day, bus_day, by_bike, by_bus, own_counts }
 import ./trials
 
 // Ten trips, on which the bus misses the train this many times.
@@ -9,13 +9,11 @@ fn ten_trips(misses: Int) -> List<Trial> {
 }
 
 test "one miss in ten is still nine days in ten" {
-  expect advise(ten_trips(1), at("8:30"), :careful)
-    == :leave_by(at("7:10"), Tally { on_time: 9, late: 1 })
+  expect advise(ten_trips(1), at("8:30"), :careful) == :leave_by(at("7:10"), own_counts(9, 1))
 }
 
 test "two misses in ten call for the earlier bus" {
-  expect advise(ten_trips(2), at("8:30"), :careful)
-    == :leave_by(at("6:40"), Tally { on_time: 10, late: 0 })
+  expect advise(ten_trips(2), at("8:30"), :careful) == :leave_by(at("6:40"), own_counts(10, 0))
   expect advise(ten_trips(2), at("8:30"), :usual) is :leave_by(430, _)
 }
 
@@ -33,7 +31,7 @@ test "days that are borrowed from another route aren't trips on this one" {
 
 test "a deadline before the first train can't be met" {
   expect advise(ten_trips(0), at(each("0:00", "8:21")), :relaxed)
-    == :out_of_reach(Tally { on_time: 0, late: 10 })
+    == :out_of_reach(own_counts(0, 10))
 }
 
 test "each reliability asks for what its label says, and for as many trips as README.md gives" {
@@ -47,3 +45,9 @@ test "each reliability asks for what its label says, and for as many trips as RE
 }
 
 expect Tally { on_time: 199, late: 1 }.text() == "99% (199 on time, 1 late)"
+
+test "a route with no trips of its own isn't said to be on time on 0% of them" {
+  counts = Counts { ..own_counts(0, 0), all: Tally { on_time: 3, late: 0 } }
+  expect counts.has_borrowed()
+    and counts.own_text() == "Its own trips: none yet (0 on time, 0 late)"
+}

@@ -1,6 +1,7 @@
 // A small commute that the tests can work out by hand. The bus meets an hourly train, with four
 // minutes to spare, and a bike can take the place of the bus.
 import time { Date }
+import ./advice { Counts, Tally }
 import ./clock { Minute }
 import ./commute { Commute }
 import ./days { Day, Ride, Step, Weather }
@@ -12,6 +13,11 @@ pub fn at(typed: Str) -> Minute { clock.parse(typed) else panic("that isn't a ti
 pub fn run(departs: Str, arrives: Str) -> Run { Run { departs: at(departs), arrives: at(arrives) } }
 
 pub fn march(day: Int) -> Date { Date.of(2025, 3, day) else panic("that isn't in March") }
+
+// The counts of a route that borrows no days.
+pub fn own_counts(on_time: Size, late: Size) -> Counts {
+  Counts { all: Tally { on_time, late }, own: Tally { on_time, late } }
+}
 
 pub const to_stop = Leg { id: 1, mode: :walk, from: "Home", to: "Stop", minutes: 5 }
 

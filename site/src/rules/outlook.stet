@@ -88,7 +88,7 @@ pub fn best(outlooks: [Outlook]) -> Outlook? {
   claim if result?.advice is :leave_by(latest, chosen) {
     every other in outlooks {
       if other.advice is :leave_by(leave, counts) and leave == latest {
-        counts.on_time * chosen.days() <= chosen.on_time * counts.days()
+        counts.all.on_time * chosen.all.days() <= chosen.all.on_time * counts.all.days()
       }
     }
   }
@@ -106,7 +106,7 @@ fn Outlook.beats(self, other: Outlook) -> Bool {
   (:leave_by(leave, counts), :leave_by(other_leave, others)) =
     (@advice, other.advice) else return false
   if leave != other_leave { return leave > other_leave }
-  counts.on_time * others.days() > others.on_time * counts.days()
+  counts.all.on_time * others.all.days() > others.all.on_time * counts.all.days()
 }
 
 pub fn Outlook.journeys(self, leave: Int, deadline: Int) -> List<Journey> {

@@ -1,8 +1,9 @@
-import ./advice { Reliability, Tally }
+import ./advice { Reliability }
 import ./days { Step }
 import ./example
 import ./helpers {
-  at, bike, bike_day, bus_day, commute_with, quick_bus_day, quick_commute_with, timed_bike_day,
+  at, bike, bike_day, bus_day, commute_with, own_counts, quick_bus_day, quick_commute_with,
+  timed_bike_day,
 }
 
 fn both_routes(bike_minutes: Int) -> Commute {
@@ -39,8 +40,8 @@ test "the more reliable wins a tie even if both round down to the same percentag
   commute.goal.may_borrow = false
   outlooks = of_routes(commute, none)
   expect outlooks.map(outlook => outlook.advice) == [
-    :leave_by(at("7:10"), Tally { on_time: 9, late: 1 }),
-    :leave_by(at("7:10"), Tally { on_time: 10, late: 1 }),
+    :leave_by(at("7:10"), own_counts(9, 1)),
+    :leave_by(at("7:10"), own_counts(10, 1)),
   ]
 
   expect best(outlooks)?.name == "By bike" and best(outlooks.reversed())?.name == "By bike"
@@ -93,11 +94,11 @@ fn advice_by_hand(mornings: [Morning], wanted: Reliability) -> Advice {
   by_earlier_bus = mornings.count(it => it.train <= 8)
   for (leave, on_time) in [(at("7:10"), by_later_bus), (at("6:40"), by_earlier_bus)] {
     if 100 * on_time >= wanted.percent * days {
-      return :leave_by(leave, Tally { on_time, late: days - on_time })
+      return :leave_by(leave, own_counts(on_time, days - on_time))
     }
   }
 
-  :out_of_reach(Tally { on_time: by_earlier_bus, late: days - by_earlier_bus })
+  :out_of_reach(own_counts(by_earlier_bus, days - by_earlier_bus))
 }
 
 test "the advice for any month is what she'd work out by hand" (

@@ -69,6 +69,6 @@ test "every late day has one cause" (
   deadline: Morning,
 ) {
   log = delays.map(((bus, train)) => bus_day(1, bus_delay: bus, train_delay: train))
-  late = advice.tally(trials.for_route(by_bus, log, true), leave, deadline).late
+  late = advice.count(trials.for_route(by_bus, log, true), leave, deadline).all.late
   expect ranked(by_bus, replayed(log, leave, deadline: deadline)).sum(risk => risk.days) == late
 }
