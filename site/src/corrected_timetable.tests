@@ -1,0 +1,79 @@
+// Other arrivals for the same departures are either a new timetable or a correction.
+import test_tabs { BrowserTab, css, open_tab }
+import ./pages { choose_file, open_commute, saved_log }
+import ./rules/helpers { quick_bus_day, quick_commute_with }
+
+with test_tabs
+
+const correcting = "I'm correcting it"
+const changed = "The timetable changed"
+
+const by_7_10 = "Leave by 7:10, 100% (20 on time, 0 late)"
+const by_6_40 = "Leave by 6:40, 100% (20 on time, 0 late)"
+
+// Her 20-minute bus always takes 24.
+fn open_with_slow_bus() -> BrowserTab {
+  open_commute(quick_commute_with(List.filled_by(20, n => quick_bus_day(n + 1, bus_loses: 4))))
+}
+
+fn edit_bus(tab: BrowserTab, field: Str, typed: Str) {
+  tab.click("Routes")
+  tab.click("Edit Bus from Stop to Station")
+  tab.type(field, typed)
+  tab.click("Save leg")
+}
+
+fn card(tab: BrowserTab) -> Text {
+  tab.click("Plan")
+  tab.texts(css(".route:first-child :is(.verdict, .detail)")).join(", ")
+}
+
+test "a corrected arrival doesn't count a delay twice, even after a reload or a backup" {
+  (field, typed) = each(("Usual minutes", "24"), ("Timetable", "6:15 6:39 every 30 until 8:15"))
+  tab = open_with_slow_bus()
+  edit_bus(tab, field, typed)
+  tab.click(correcting)
+  expect card(tab) == by_7_10
+  tab.reload()
+  expect card(tab) == by_7_10
+  expect tab.is_visible("The 7:15, after a 0 min wait. In at 7:39, on time.")
+
+  tab.click("Log")
+  tab.click("Download a backup")
+  phone = open_tab("/?screen=log", browser: "phone")
+  choose_file(phone, tab.downloads()[0].text())
+  phone.click("Edit Mar 20, 2025")
+  expect phone.value("Reached Station") == "7:39"
+  phone.click("Cancel")
+  expect card(phone) == by_7_10
+}
+
+test "nothing is saved until she answers, and a changed timetable keeps the old delays" {
+  tab = open_with_slow_bus()
+  before = tab.stored(:local, "commute")
+  edit_bus(tab, "Usual minutes", "24")
+  expect tab.is_visible(correcting) and tab.stored(:local, "commute") == before
+  if each(true, false) { tab.press("escape") } else { tab.click("Back") }
+  expect not tab.is_visible(correcting) and tab.value("Usual minutes") == "24"
+  tab.click("Cancel")
+  expect tab.stored(:local, "commute") == before
+
+  edit_bus(tab, "Usual minutes", "24")
+  tab.click(changed)
+  expect card(tab) == by_6_40
+}
+
+test "an edit that leaves the arrivals alone, or changes the departures, asks nothing" {
+  (field, typed) = each(
+    ("From", "Shrine"),
+    ("Timetable", "6:15 every 30 until 8:45"),
+    ("Timetable", "6:15 6:39 every 30 until 8:45"),
+    ("Timetable", "6:15 6:39 every 30 until 7:45"),
+  )
+
+  tab = open_with_slow_bus()
+  (before, log) = (tab.stored(:local, "commute"), saved_log(tab))
+  edit_bus(tab, field, typed)
+  expect tab.count(css("dialog")) == 0
+  expect tab.stored(:local, "commute") != before and saved_log(tab) == log
+}
