@@ -1,7 +1,16 @@
 // Other arrivals for the same departures are either a new timetable or a correction.
 import test_tabs { BrowserTab, css, open_tab }
-import ./pages { choose_file, open_commute, saved_log }
-import ./rules/helpers { quick_bus_day, quick_commute_with }
+import ./pages { choose_file, open_commute, saved_commute, saved_log }
+import ./rules/commute { Commute }
+import ./rules/clock
+import ./rules/days { Day }
+import ./rules/draft { Draft }
+import ./rules/helpers {
+  at, commute_with, early_train, march, quick_bus, quick_bus_day, quick_commute_with,
+}
+import ./rules/legs { Leg }
+import ./rules/outlook
+import ./rules/timetable
 
 with test_tabs
 
@@ -76,4 +85,35 @@ test "an edit that leaves the arrivals alone, or changes the departures, asks no
   edit_bus(tab, field, typed)
   expect tab.count(css("dialog")) == 0
   expect tab.stored(:local, "commute") != before and saved_log(tab) == log
+}
+
+type BusMinutes = Int where 15 <= it <= 35
+
+// She logs a trip for each of `rides`, under a timetable whose buses take `listed` minutes.
+fn logged_under(listed: BusMinutes, rides: [BusMinutes]) -> Commute {
+  runs = timetable.parse("6:15 every 30 until 8:15", listed)
+  var commute = commute_with([], lines: [Leg { ..quick_bus, minutes: listed, runs }, early_train])
+  for n, minutes in rides {
+    var draft = Draft { date: march(n + 1), left_home: "7:05" }
+    draft.follow(commute.routes[0].legs)
+    draft.entries[1].ended = clock.show(at("7:15") + minutes)
+    steps = draft.fill(commute.legs_of(draft.legs())).steps
+    commute.save_day(Day { date: march(n + 1), weather: :dry, steps })
+  }
+
+  commute
+}
+
+test "after any corrections, her days replay as if the timetable had always been right" (
+  rides: [BusMinutes; 4],
+  corrections: [BusMinutes; 2],
+) {
+  set_time_limit(3m)
+  tab = open_commute(logged_under(20, rides))
+  for minutes in corrections {
+    edit_bus(tab, "Usual minutes", "{minutes}")
+    if tab.is_visible(correcting) { tab.click(correcting) }
+    expect outlook.of_routes(saved_commute(tab), none)[0].trials
+      == outlook.of_routes(logged_under(minutes, rides), none)[0].trials
+  }
 }

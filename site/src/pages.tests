@@ -31,9 +31,11 @@ pub fn fortnight() -> List<Day> {
   })
 }
 
-pub fn saved_log(tab: BrowserTab) -> List<Day> {
-  json.decode<Commute>(tab.stored(:local, "commute") else panic("nothing is saved")).log
+pub fn saved_commute(tab: BrowserTab) -> Commute {
+  json.decode<Commute>(tab.stored(:local, "commute") else panic("nothing is saved"))
 }
+
+pub fn saved_log(tab: BrowserTab) -> List<Day> { saved_commute(tab).log }
 
 pub fn choose_file(tab: BrowserTab, text: Str) {
   tab.add_file("backup.json", "application/json", text.bytes)
