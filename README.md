@@ -8,9 +8,6 @@ It's written in Stet, whose pages are experimental.
 
 The brief doesn't settle these, and no claim rules them out. The first four can change the advice.
 
-2. **Is changing a vehicle's "Usual minutes" a new timetable?** It is now, so old delays are added to
-   the new arrivals. If her 23-minute bus always takes 26 and she enters that, it's replayed as taking
-   29. The alternative is to ask whether the timetable changed or she's correcting it.
 3. **Can today's trip be saved before it's over?** It can, even by pressing Enter as she leaves home,
    and its blanks then count as a day that went to plan. The alternative is to refuse a trip that ends
    after now, which would stop her logging it on the last stretch.
@@ -53,6 +50,7 @@ The rules are in site/src/rules, which has no views. Each screen has a folder be
 - A route with too few trips gets no recommendation.
 - Borrowed days never give a route a later leaving time than its own trips would, or a time where
   they'd give none.
+- Correcting a timetable's arrivals changes no time that you logged.
 - Editing a timetable never invents a cancellation, or forgets one for a departure that's still the
   same one.
 - A vehicle that you really missed, and that hasn't moved, is still gone when you reach the stop.
@@ -80,6 +78,22 @@ as logged under the timetables that were saved with them. If you had already cha
 earlier day may have gained or lost a cancellation, and changing it back doesn't undo that, though the
 vehicle that you took always runs, and one that the Log names as missed is always gone. To mend such a
 day, put the old timetable back, delete the trip and log it again, and then enter the new timetable.
+
+## When you correct a timetable
+
+If you save a leg with the same departures but another arrival, by its usual minutes or in its
+timetable, and a trip is logged under its present timetable, the page asks why. It saves nothing until
+you answer.
+
+- **The timetable changed** makes it a new timetable, as above.
+- **I'm correcting it** means that the present timetable had these arrivals all along. Its trips keep
+  their vehicles, their missed connections and every time in the Log, including blanks that were filled
+  in. Their delays are counted from the corrected arrivals. If you later change one of a trip's times,
+  what it missed is worked out again, from those arrivals.
+
+There are two limits. Trips under earlier timetables keep their delays, as does an older log's ride
+whose departure isn't in the timetable. And any change to the departures is still a new timetable, so to
+change both, correct the arrivals first.
 
 ## What the brief left open
 
@@ -172,9 +186,13 @@ The figures count days that have happened. They aren't a forecast.
   days. The biggest risk is the cause that lost the most, with any that tie.
 - **The log.** No date is logged twice, and no route or trip names a leg or a timetable that has gone.
   The log takes any trip that keeps to that, and loses no day but the one that it corrects. Editing a
-  leg changes no trip, and keeps every timetable that the leg has had. Undo replaces no trip, route or
+  leg changes no trip, and keeps every timetable that the leg has had, unless you're correcting it. Undo replaces no trip, route or
   leg, and never brings a trip back under another timetable. That it works when nothing is in the way
   is only tested, as is that it's handed the commute as it was before the deletion.
+- **Correcting a timetable.** Every trip keeps its date, weather, times, vehicles and missed
+  connections. A ride under the present timetable is due in as the corrected one says, if that has its
+  departure, and no other ride or timetable changes. It's accepted whenever the departures are the same.
+  When you're asked, and that your answer is followed, are only tested.
 
 **Checked as the page runs.** A saved log or a backup is refused unless it keeps the first sentence
 of "The log". That a trip's times run in order is checked whenever one is made or read.
@@ -186,7 +204,7 @@ and saving and backups. So is all that's drawn, including that each screen passe
 route, deadline and weather, and that each percentage is shown with its counts. The page tests read
 figures and drawings back, and compare them with answers worked out by hand. One test does the same for
 generated months of trips, and another presses and types at random. A third compares generated
-histories of trips and timetables with a slow model.
+histories of trips, timetables and corrections with a slow model.
 
 ## Stet's parts
 

@@ -87,6 +87,37 @@ test "an edit that leaves the arrivals alone, or changes the departures, asks no
   expect tab.stored(:local, "commute") != before and saved_log(tab) == log
 }
 
+test "other arrivals ask nothing if no trip is logged under the present timetable" {
+  tab = open_with_slow_bus()
+  edit_bus(tab, "Usual minutes", "22")
+  tab.click(changed)
+  edit_bus(tab, "Usual minutes", "24")
+  expect tab.count(css("dialog")) == 0 and card(tab) == by_6_40
+}
+
+test "pressing Enter twice picks neither answer" {
+  tab = open_with_slow_bus()
+  before = tab.stored(:local, "commute")
+  tab.click("Routes")
+  tab.click("Edit Bus from Stop to Station")
+  tab.type("Usual minutes", "24")
+  tab.press("enter")
+  expect tab.is_visible(correcting)
+  tab.press("enter")
+  expect tab.stored(:local, "commute") == before
+}
+
+test "a correction is refused if another tab changes the departures while she's asked" {
+  first = open_with_slow_bus()
+  edit_bus(first, "Usual minutes", "24")
+  second = open_tab("/")
+  edit_bus(second, "Timetable", "6:15 every 30 until 8:45")
+  before = second.stored(:local, "commute")
+  first.click(correcting)
+  expect first.has_text(css("dialog .alert"), "departures have changed")
+  expect first.stored(:local, "commute") == before
+}
+
 type BusMinutes = Int where 15 <= it <= 35
 
 // She logs a trip for each of `rides`, under a timetable whose buses take `listed` minutes.
@@ -110,9 +141,11 @@ test "after any corrections, her days replay as if the timetable had always been
 ) {
   set_time_limit(3m)
   tab = open_commute(logged_under(20, rides))
+  var listed = 20
   for minutes in corrections {
     edit_bus(tab, "Usual minutes", "{minutes}")
-    if tab.is_visible(correcting) { tab.click(correcting) }
+    if minutes != listed { tab.click(correcting) }
+    listed = minutes
     expect outlook.of_routes(saved_commute(tab), none)[0].trials
       == outlook.of_routes(logged_under(minutes, rides), none)[0].trials
   }

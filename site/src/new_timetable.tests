@@ -231,6 +231,7 @@ test "a train that's picked before its arrival changes goes by today's, as a gue
   tab = open_saved(saved(:early))
   pick_the_7_42_and_finish_later(tab)
   change_trains(tab, "5:42 6:22 every 60 until 9:42")
+  tab.click("The timetable changed")
   tab.click("Finish trip")
   expect tab.attribute("Reached City", "placeholder") == "8:22"
 }
@@ -317,6 +318,7 @@ test "a correction can pick a train from that day's timetable, or move the ride 
 test "a train that's picked in a correction gets in when that day's timetable said" {
   tab = open_saved(saved(:early))
   change_trains(tab, "5:42 6:22 every 60 until 9:42")
+  tab.click("The timetable changed")
   tab.click("Log")
   tab.click("Edit Mar 3, 2025")
   for field in ["Train left Station", "Reached City", "Reached Work"] { tab.type(field, "") }

@@ -6,3 +6,5 @@ code { white-space: nowrap; }
 .runs:empty { display: none; }
 .modes { display: flex; width: 100%; }
 .modes button { flex: 1; flex-direction: column; gap: 0.15rem; min-width: 0; height: auto; padding: 0.4rem 0; }
+.answers { display: grid; gap: 0.35rem; }
+.answers small + button { margin-top: 0.65rem; }

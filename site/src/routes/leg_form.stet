@@ -23,6 +23,9 @@ pub view LegForm(leg: Leg, on.save: Int, on.close) {
   var times = timetable.write(leg.runs, leg.minutes)
   var problem: Text? = none
 
+  // An edit that isn't saved until she says whether it's a correction.
+  var in_question: Leg? = none
+
   live usual_minutes = Minute.of(@minutes else -1)
   live reading = read(@times, @usual_minutes else 0)
 
@@ -45,13 +48,22 @@ pub view LegForm(leg: Leg, on.save: Int, on.close) {
     }
   }
 
-  fn save() {
+  fn submit() {
     edited = checked() catch incomplete {
       @problem = incomplete.message
       return
     }
 
-    store.change(it => it.save_leg(edited)) catch refusal {
+    if store.current.may_be_correction(edited) { @in_question = edited } else { save(edited) }
+  }
+
+  fn save(edited: Leg, is_correction: Bool = false) {
+    @in_question = none
+    store.change(it => if is_correction {
+      it.correct_leg(edited)
+    } else {
+      it.save_leg(edited)
+    }) catch refusal {
       @problem = refusal.message
       return
     }
@@ -60,7 +72,7 @@ pub view LegForm(leg: Leg, on.save: Int, on.close) {
   }
 
   <dialog.AlertDialog aria-label="Leg" on.close={on.close()}>
-    <form on.submit={save()} on.input={@problem = none}>
+    <form on.submit={submit()} on.input={@problem = none}>
       <h2>
         if @is_new { "New leg" } else { "Edit leg" }
       </h2>
@@ -82,9 +94,39 @@ pub view LegForm(leg: Leg, on.save: Int, on.close) {
       </footer>
     </form>
   </dialog.AlertDialog>
+  if @in_question is some(edited) {
+    <ArrivalsQuestion
+      on.answer={save(edited, is_correction: value)}
+      on.close={@in_question = none}
+    />
+  }
 }
 
 data Incomplete { message: Text }
+
+// The answer is true for a correction. The focus starts on Back, so a second Enter picks neither.
+view ArrivalsQuestion(on.answer: Bool, on.close) {
+  <dialog.AlertDialog aria-label="Why the new arrivals?" on.close={on.close()}>
+    <h2>"Why the new arrivals?"</h2>
+    <p>"You've logged trips under this timetable, so it matters to their delays."</p>
+    <div class="answers">
+      <button aria-describedby="if-changed" on.click={on.answer(false)}>
+        "The timetable changed"
+      </button>
+      <small id="if-changed" class="muted">
+        "Those trips keep their delays, which are added to the new arrivals."
+      </small>
+      <button aria-describedby="if-corrected" on.click={on.answer(true)}>
+        "I'm correcting it"
+      </button>
+      <small id="if-corrected" class="muted">
+        "These were the arrivals all along. Those trips keep their times, and their delays are "
+        "counted from these."
+      </small>
+    </div>
+    <footer><button autofocus on.click={on.close()}>"Back"</button></footer>
+  </dialog.AlertDialog>
+}
 
 view ModePicker(choices: List<Mode>, mode: Mode, on.pick: Mode) {
   <div class="segmented modes" role="group" aria-label="How">

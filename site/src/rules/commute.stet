@@ -6,6 +6,7 @@ import ./advice { Reliability }
 import ./clock { Minute }
 import ./days { Day, Step }
 import ./legs { Leg, Route }
+import ./timetable
 
 pub data Goal {
   deadline: Minute = 8 * 60 + 30,
@@ -44,13 +45,14 @@ pub type Commute {
 
 pub Commute is Json
 
-pub table Refusal | message: Str {
-  already_logged  | "That day is in the log already. Edit it there, or pick another date."
-  leg_gone        | "One of these legs has been deleted."
-  leg_in_use      | "A route or a logged trip still uses this leg."
-  kind_changed    | "A leg can't gain or lose its timetable. Add a new leg instead."
-  timetable_gone  | "The timetable that this trip was logged under has gone."
-  already_back    | "A backup or another tab has put that back already."
+pub table Refusal  | message: Str {
+  already_logged   | "That day is in the log already. Edit it there, or pick another date."
+  leg_gone         | "One of these legs has been deleted."
+  leg_in_use       | "A route or a logged trip still uses this leg."
+  kind_changed     | "A leg can't gain or lose its timetable. Add a new leg instead."
+  timetable_gone   | "The timetable that this trip was logged under has gone."
+  already_back     | "A backup or another tab has put that back already."
+  other_departures | "This leg's departures have changed meanwhile, so this can't be a correction."
 }
 
 fn fits(step: Step, leg: Leg) -> Bool {
@@ -105,6 +107,60 @@ pub fn Commute.save_leg(edit self, leg: Leg) {
   var past_editions = @legs[at].past_editions
   if leg.runs != @legs[at].runs { past_editions.push(@legs[at].runs) }
   @legs[at] = Leg { ..leg, past_editions }
+}
+
+// Whether this edit of a leg could be a correction as well as a new timetable, and some trip's
+// delays depend on which.
+pub fn Commute.may_be_correction(self, leg: Leg) -> Bool {
+  present = @leg(leg.id) else return false
+  timetable.have_same_departures(leg.runs, present.runs)
+    and leg.runs.any(run => not present.runs.has(run))
+    and @log.any(day => day.steps.any(step => step.is_under(present)))
+}
+
+// Replaces the leg that has this id, whose present timetable had these arrivals all along.
+pub fn Commute.correct_leg(edit self, leg: Leg) {
+  claim succeeds == old @legs.any(
+    present => present.id == leg.id
+      and present.mode.has_timetable == leg.mode.has_timetable
+      and timetable.have_same_departures(leg.runs, present.runs)
+  )
+  claim if fails { identical(self, old self) }
+
+  // No time that she logged is changed.
+  claim @log.size == old @log.size and every at, was in old @log { @log[at].went_as(was) }
+
+  // Rides under the present timetable count their delays from these arrivals, and the rest keep
+  // theirs.
+  claim if succeeds and old @leg(leg.id) is some(present) {
+    every at, day in old @log {
+      every n, was in day.steps {
+        step = @log[at].steps[n]
+        if was.is_under(present) { step.is_due_by(leg.runs, was) } else { step == was }
+      }
+    }
+  }
+
+  // No timetable is added, and only that one changes.
+  claim @legs.size == old @legs.size and every at, before in old @legs {
+    if succeeds and before.id == leg.id {
+      @legs[at].runs == leg.runs and @legs[at].past_editions == before.past_editions
+    } else {
+      @legs[at] == before
+    }
+  }
+
+  at = @legs.find_where(other => other.id == leg.id) else fail Refusal.leg_gone
+  present = @legs[at]
+  if present.mode.has_timetable != leg.mode.has_timetable { fail Refusal.kind_changed }
+  if not timetable.have_same_departures(leg.runs, present.runs) { fail Refusal.other_departures }
+
+  @log = @log.map(day => Day {
+    ..day,
+    steps: day.steps.map(step => if step.is_under(present) { step.due_by(leg.runs) } else { step }),
+  })
+
+  @legs[at] = Leg { ..leg, past_editions: copy present.past_editions }
 }
 
 pub fn Commute.remove_leg(edit self, id: Int) {

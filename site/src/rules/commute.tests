@@ -1,4 +1,4 @@
-import ./helpers { bike, bike_day, bus, bus_day, commute_with, march }
+import ./helpers { at, bike, bike_day, bus, bus_day, commute_with, march, run }
 
 test "a date can be logged only once" {
   var commute = commute_with([bus_day(1), bus_day(2)])
@@ -35,6 +35,23 @@ test "a leg keeps each timetable that it has had, and other edits add none" {
   for count in [2, 2, 1] { commute.save_leg(Leg { ..bus, runs: bus.runs[..count] }) }
   expect commute.leg(bus.id)
     == Leg { ..bus, runs: bus.runs[..1], past_editions: [bus.runs, bus.runs[..2]] }
+}
+
+const slower_bus = Leg { ..bus, runs: timetable.parse("6:45 every 30 until 7:45", 29) }
+
+test "a correction keeps a missed train, though the bus is now due in too late for it" {
+  var commute = commute_with([bus_day(1, bus_delay: 6)])
+  commute.correct_leg(slower_bus)
+  steps = commute.log[0].steps
+  expect steps[1].ride?.run == run("7:15", "7:44") and steps[1].ended == at("7:44")
+  expect steps[2].ride?.missed == at("7:42")
+}
+
+test "a correction leaves alone an older log's bus that isn't in the timetable" {
+  moved = Leg { ..bus, runs: [run("7:17", "7:40")] }
+  var commute = commute_with([bus_day(1)], lines: [moved, helpers.train])
+  commute.correct_leg(Leg { ..bus, runs: [run("7:17", "7:44")] })
+  expect commute.log == [bus_day(1)]
 }
 
 test "a commute reads back, unless it has been made to break a rule" {

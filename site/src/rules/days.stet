@@ -38,6 +38,43 @@ fn is_unbroken(steps: [Step]) -> Bool {
   true
 }
 
+// Whether this is a ride that's logged under the leg's present timetable.
+pub fn Step.is_under(self, leg: Leg) -> Bool { @leg == leg.id and @ride?.edition == leg.edition() }
+
+// The same step, with its vehicle due in when these runs say. The timetable that was saved with an
+// older log may not have that vehicle, which then stays as it was.
+pub fn Step.due_by(self, runs: [Run]) -> Step {
+  ride = @ride else return self
+  run = runs.first_where(it => it.departs == ride.run.departs) else return self
+  Step { ..self, ride: Ride { ..ride, run } }
+}
+
+// The two have the same times, vehicles and missed connections, under the same timetables. Only
+// when a vehicle was due in can differ.
+pub spec fn Day.went_as(self, was: Day) -> Bool {
+  @date == was.date
+    and @weather == was.weather
+    and @steps.size == was.steps.size
+    and every at, step in @steps {
+      before = was.steps[at]
+      (step.leg, step.began, step.ended) == (before.leg, before.began, before.ended)
+        and step.ride?.run.departs == before.ride?.run.departs
+        and step.ride?.left == before.ride?.left
+        and step.ride?.missed == before.ride?.missed
+        and step.ride?.edition == before.ride?.edition
+    }
+}
+
+// If these runs have its vehicle's departure, then its delay is counted from their arrival.
+// Otherwise it's as it was.
+pub spec fn Step.is_due_by(self, runs: [Run], was: Step) -> Bool {
+  if was.ride is some(ride) and timetable.lists(runs, ride.run.departs) {
+    @ride is some(now) and runs.has(now.run)
+  } else {
+    self == was
+  }
+}
+
 pub fn Day.left_home(self) -> Minute { @steps[0].began }
 
 pub fn Day.arrived(self) -> Minute { @steps[@steps.size - 1].ended }

@@ -1,6 +1,6 @@
-// Takes one line through any history of trips and timetables, and compares each day's vehicles with
-// a slow model of the rules in README.md. The model writes down the fate of every departure as the
-// trip is logged, so no later edit can reach it.
+// Takes one line through any history of trips, timetables and corrections, and compares each day's
+// vehicles with a slow model of the rules in README.md. The model writes down the fate of every
+// departure as the trip is logged, so no later edit can reach it.
 import json
 import ./clock
 import ./commute { Commute }
@@ -21,12 +21,13 @@ data Service { offset: Offset, minutes: Offset }
 data Edition { first: Service, others: [Service?; 5] }
 data Trip { choice: u8, wait: Offset, delay: Delay, minutes: Offset }
 
-// A stretch of time that begins with an edit of the timetable.
-data Season { edition: Edition, trips: [Trip?; 2] }
+// A stretch of time that begins with an edit of the timetable. It may end with a correction, which
+// gives the minutes that each departure really takes.
+data Season { edition: Edition, trips: [Trip?; 2], correction: [Offset; 6]? }
 
 // A departure with no delay was canceled.
 data Fate { departs: Int, delay: Int? }
-data Morning { fates: List<Fate>, delay: Int, arrival_delay: Int }
+data Morning { fates: List<Fate>, delay: Int, taken: Int, arrived: Int, due: Int }
 
 fn Edition.runs(self) -> List<Run> {
   var runs = List<Run>()
@@ -62,7 +63,8 @@ fn Trip.morning(self, runs: [Run]) -> Morning {
     fates.push(Fate { departs: run.departs, delay })
   }
 
-  Morning { fates, delay: @delay, arrival_delay: taken.departs + @delay + @minutes - taken.arrives }
+  arrived = taken.departs + @delay + @minutes
+  Morning { fates, delay: @delay, taken: taken.departs, arrived, due: taken.arrives }
 }
 
 fn Morning.delay_of(self, departs: Int, today: [Run]) -> Int? {
@@ -79,7 +81,7 @@ fn Morning.delay_of(self, departs: Int, today: [Run]) -> Int? {
 fn Morning.vehicles(self, today: [Run]) -> List<Vehicle> {
   today.filter_map(run => {
     left = run.departs + (try @delay_of(run.departs, today))
-    some(Vehicle { run, left, arrived: max(left, run.arrives + @arrival_delay) })
+    some(Vehicle { run, left, arrived: max(left, run.arrives + @arrived - @due) })
   })
 }
 
@@ -88,8 +90,11 @@ test "each day's vehicles follow from its own timetable and today's, whatever ca
   mode: u8,
 ) {
   var commute = Commute(), mornings = List<Morning>()
+
+  // Today's timetable, and the first of the mornings that were logged under it.
+  var runs = List<Run>(), first = 0
   for season in seasons {
-    runs = season.edition.runs()
+    if season.edition.runs() != runs { (runs, first) = (season.edition.runs(), mornings.size) }
     line = [Mode.bus, :train, :ferry][mode % 3]
     commute.save_leg(Leg { id: 1, mode: line, from: "Home", to: "Work", minutes: 20, runs })
     commute.save_route(Route { id: 1, name: "Direct", legs: [1] })
@@ -97,6 +102,16 @@ test "each day's vehicles follow from its own timetable and today's, whatever ca
       mornings.push(trip.morning(runs))
       steps = trip.typed(runs).fill(commute.legs).steps
       commute.save_day(Day { date: march(mornings.size), weather: :dry, steps })
+    }
+
+    if season.correction is some(minutes) {
+      for at, edit run in runs { run = Run { ..run, arrives: run.departs + minutes[at] } }
+      commute.correct_leg(Leg { ..commute.legs[0], runs })
+      for edit morning in mornings[first..] {
+        for run in runs {
+          if run.departs == morning.taken { morning.due = run.arrives }
+        }
+      }
     }
 
     commute = json.decode<Commute>(json.encode(commute))

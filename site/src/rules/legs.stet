@@ -21,7 +21,7 @@ pub data Leg {
   // How long it's meant to take. Replays go by the log instead.
   minutes: Minute,
   runs: List<Run> = [],
-  // The timetables that it had before, oldest first. `Commute.save_leg` keeps these.
+  // The timetables that it had before, oldest first. `Commute` keeps these.
   past_editions: List<List<Run>> = [],
 }
 

@@ -9,6 +9,10 @@ pub Run is Json
 
 pub fn lists(runs: [Run], departs: Minute) -> Bool { runs.any(run => run.departs == departs) }
 
+pub fn have_same_departures(runs: [Run], others: [Run]) -> Bool {
+  runs.all(run => lists(others, run.departs)) and others.all(run => lists(runs, run.departs))
+}
+
 pub type Mistake = unreadable | backwards | past_midnight | two_arrivals
 pub data BadLine { number: Int, mistake: Mistake }
 
