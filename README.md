@@ -91,6 +91,8 @@ you answer.
   in. Their delays are counted from the corrected arrivals. If you later change one of a trip's times,
   what it missed is worked out again, from those arrivals.
 
+A correction outlasts a reload and a backup, and reaches a deleted trip that Undo brings back.
+
 There are two limits. Trips under earlier timetables keep their delays, as does an older log's ride
 whose departure isn't in the timetable. And any change to the departures is still a new timetable, so to
 change both, correct the arrivals first.
@@ -187,7 +189,8 @@ The figures count days that have happened. They aren't a forecast.
 - **The log.** No date is logged twice, and no route or trip names a leg or a timetable that has gone.
   The log takes any trip that keeps to that, and loses no day but the one that it corrects. Editing a
   leg changes no trip, and keeps every timetable that the leg has had, unless you're correcting it. Undo replaces no trip, route or
-  leg, and never brings a trip back under another timetable. That it works when nothing is in the way
+  leg, and never brings a trip back under another timetable, unless the leg records that as a correction
+  of the trip's own. The trip is as it was, but for the corrected arrivals. That it works when nothing is in the way
   is only tested, as is that it's handed the commute as it was before the deletion.
 - **Correcting a timetable.** Every trip keeps its date, weather, times, vehicles and missed
   connections. A ride under the present timetable is due in as the corrected one says, if that has its

@@ -1,4 +1,5 @@
 // Other arrivals for the same departures are either a new timetable or a correction.
+import json
 import test_tabs { BrowserTab, css, open_tab }
 import ./pages { choose_file, open_commute, saved_commute, saved_log }
 import ./rules/commute { Commute }
@@ -116,6 +117,33 @@ test "a correction is refused if another tab changes the departures while she's 
   first.click(correcting)
   expect first.has_text(css("dialog .alert"), "departures have changed")
   expect first.stored(:local, "commute") == before
+}
+
+test "a deleted trip comes back with the corrections that were made meanwhile" {
+  (tab, undeleted) = (open_with_slow_bus(), open_tab("/", browser: "phone"))
+  undeleted.store(:local, "commute", tab.stored(:local, "commute") else "")
+  tab.click("Log")
+  tab.click("Delete Mar 20, 2025")
+  for each_tab in [tab, undeleted] {
+    for (minutes, answer) in [("22", correcting), ("24", correcting), ("21", changed)] {
+      edit_bus(each_tab, "Usual minutes", minutes)
+      each_tab.click(answer)
+    }
+  }
+
+  tab.click("Undo")
+  expect saved_log(tab).size == 20 and saved_commute(tab) == saved_commute(undeleted)
+}
+
+test "a deleted trip doesn't come back under a backup's arrivals, which aren't a correction" {
+  tab = open_with_slow_bus()
+  tab.click("Log")
+  tab.click("Delete Mar 20, 2025")
+  choose_file(tab, json.encode(logged_under(24, [])))
+  tab.click("Replace")
+  tab.click("Undo")
+  expect saved_log(tab) == []
+  expect tab.is_visible("The timetable that this trip was logged under has gone.")
 }
 
 type BusMinutes = Int where 15 <= it <= 35

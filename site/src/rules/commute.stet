@@ -5,7 +5,7 @@ import time { Date }
 import ./advice { Reliability }
 import ./clock { Minute }
 import ./days { Day, Step }
-import ./legs { Leg, Route }
+import ./legs { Leg, Misprint, Route }
 import ./timetable
 
 pub data Goal {
@@ -106,7 +106,7 @@ pub fn Commute.save_leg(edit self, leg: Leg) {
 
   var past_editions = @legs[at].past_editions
   if leg.runs != @legs[at].runs { past_editions.push(@legs[at].runs) }
-  @legs[at] = Leg { ..leg, past_editions }
+  @legs[at] = Leg { ..leg, past_editions, misprints: copy @legs[at].misprints }
 }
 
 // Whether this edit of a leg could be a correction as well as a new timetable, and some trip's
@@ -160,7 +160,8 @@ pub fn Commute.correct_leg(edit self, leg: Leg) {
     steps: day.steps.map(step => if step.is_under(present) { step.due_by(leg.runs) } else { step }),
   })
 
-  @legs[at] = Leg { ..leg, past_editions: copy present.past_editions }
+  misprints = present.misprints + [Misprint { edition: present.edition(), runs: present.runs }]
+  @legs[at] = Leg { ..leg, past_editions: copy present.past_editions, misprints }
 }
 
 pub fn Commute.remove_leg(edit self, id: Int) {

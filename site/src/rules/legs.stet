@@ -23,7 +23,12 @@ pub data Leg {
   runs: List<Run> = [],
   // The timetables that it had before, oldest first. `Commute` keeps these.
   past_editions: List<List<Run>> = [],
+  // What its timetables said before she corrected them. Undo needs these to tell a corrected
+  // timetable from a backup's.
+  misprints: List<Misprint> = [],
 }
+
+pub data Misprint { edition: Size, runs: List<Run> }
 
 pub data Route { key id: Int, name: Text, legs: List<Int> } where legs.size > 0
 

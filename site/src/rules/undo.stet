@@ -2,7 +2,7 @@
 // worked in another tab.
 import ./commute { Commute, Refusal }
 import ./days { Day, Step }
-import ./legs { Leg, Route }
+import ./legs { Leg, Misprint, Route }
 import ./timetable { Run }
 
 pub type Piece = day(Day) | leg(Leg) | route(Route)
@@ -21,7 +21,7 @@ pub fn put_back(edit commute: Commute, piece: Piece, before: Commute) {
     identical(commute, old commute)
   } else {
     match piece {
-      :day(day) => commute.log.has(day)
+      :day(day) => commute.log.any(back => is_back(back, day, commute, before))
       :leg(leg) => commute.legs.has(leg)
       :route(route) => commute.routes.has(route)
     }
@@ -32,18 +32,18 @@ pub fn put_back(edit commute: Commute, piece: Piece, before: Commute) {
   claim every leg in old commute.legs { commute.legs.has(leg) }
   claim every route in old commute.routes { commute.routes.has(route) }
 
-  // A trip never comes back under another timetable.
+  // A trip never comes back under another timetable, though its own may have been corrected.
   claim if succeeds and piece is :day(day) {
-    every step in day.steps { timetable_of(step, commute) == timetable_of(step, before) }
+    every step in day.steps {
+      timetable_of(step, commute) == timetable_of(step, before)
+        or is_corrected(step, commute, before)
+    }
   }
 
   match piece {
     :day(day) => {
-      if day.steps.any(step => timetable_of(step, commute) != timetable_of(step, before)) {
-        fail Refusal.timetable_gone
-      }
-
-      commute.save_day(day)
+      steps = day.steps.map(step => step_now(step, commute, before))
+      commute.save_day(Day { ..day, steps })
     }
     :leg(leg) => {
       if commute.legs.any(other => other.id == leg.id) { fail Refusal.already_back }
@@ -52,6 +52,32 @@ pub fn put_back(edit commute: Commute, piece: Piece, before: Commute) {
     :route(route) => {
       if commute.routes.any(other => other.id == route.id) { fail Refusal.already_back }
       commute.save_route(route)
+    }
+  }
+}
+
+// The step as it would be by now, if it had stayed in the log.
+fn step_now(step: Step, commute: Commute, before: Commute) -> Step {
+  runs = timetable_of(step, commute)
+  if runs == timetable_of(step, before) { return step }
+  if not is_corrected(step, commute, before) { fail Refusal.timetable_gone }
+  step.due_by(runs else fail Refusal.timetable_gone)
+}
+
+// Whether she has corrected the timetable that this step's ride went by `before`.
+fn is_corrected(step: Step, commute: Commute, before: Commute) -> Bool {
+  (some(ride), some(leg), some(runs)) =
+    (step.ride, commute.leg(step.leg), timetable_of(step, before)) else return false
+  leg.misprints.has(Misprint { edition: ride.edition, runs })
+}
+
+// It's just as it was, except that its delays are counted from any corrected arrivals.
+spec fn is_back(back: Day, day: Day, commute: Commute, before: Commute) -> Bool {
+  back.went_as(day) and every at, step in day.steps {
+    if timetable_of(step, commute) == timetable_of(step, before) {
+      back.steps[at] == step
+    } else {
+      timetable_of(step, commute) is some(runs) and back.steps[at].is_due_by(runs, step)
     }
   }
 }
