@@ -1,0 +1,46 @@
+// Today's trip can't be saved until it's over.
+import test_tabs { BrowserTab, css, role, wait }
+import ../pages { open_commute, saved_log }
+import ../rules/days { Day }
+import ../rules/helpers { at, quick_bus_day, quick_commute_with }
+
+with test_tabs
+
+// Tests begin at 9:00 UTC on March 1, 2027, which is 7:00 in this zone.
+fn open_at_7(log: [Day]) -> BrowserTab {
+  open_commute(quick_commute_with(log), zone: "Atlantic/South_Georgia")
+}
+
+fn not_until(time: Str) -> Text {
+  "This trip wouldn't end until {time}, so it can't be saved yet."
+}
+
+test "pressing Enter as she leaves home keeps her time, and logs no trip until it's over" {
+  tab = open_at_7(List.filled_by(9, n => quick_bus_day(n + 1)))
+  tab.click("Log a trip")
+  tab.type("Left Home", "7:00")
+  tab.press("enter")
+  expect tab.texts(role(:alert)) == [not_until("8:22")] and tab.value("Left Home") == "7:00"
+  tab.click("Finish later")
+  expect tab.texts(css(".detail"))[0] == "9 of the 10 needed"
+
+  wait(81m)
+  tab.reload()
+  tab.click("Finish trip")
+  tab.click("Save trip")
+  expect tab.texts(role(:alert)) == [not_until("8:22")] and saved_log(tab).size == 9
+  wait(1m)
+  tab.click("Save trip")
+  expect saved_log(tab).last()?.left_home() == at("7:00")
+  expect tab.texts(css("h1")) == ["Leave home by 7:10"]
+}
+
+test "a correction can't move a trip to today before it would be over" {
+  tab = open_at_7([quick_bus_day(1)])
+  tab.click("Log")
+  tab.click("Edit Mar 1, 2025")
+  tab.type("Date", "2027-03-01")
+  tab.click("Save trip")
+  expect saved_log(tab) == [quick_bus_day(1)]
+  expect tab.texts(role(:alert)) == [not_until("8:22")] and tab.value("Left Home") == "7:05"
+}
