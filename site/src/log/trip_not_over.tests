@@ -1,6 +1,7 @@
 // Today's trip can't be saved until it's over.
 import test_tabs { BrowserTab, css, role, wait }
 import ../pages { open_commute, saved_log }
+import ../rules/clock
 import ../rules/days { Day }
 import ../rules/helpers { at, quick_bus_day, quick_commute_with }
 
@@ -43,4 +44,36 @@ test "a correction can't move a trip to today before it would be over" {
   tab.click("Save trip")
   expect saved_log(tab) == [quick_bus_day(1)]
   expect tab.texts(role(:alert)) == [not_until("8:22")] and tab.value("Left Home") == "7:05"
+}
+
+type Seconds = Int where 0 <= it < 180
+type Dated = yesterday | today | tomorrow
+type Ending = filled_in | typed | corrected
+
+test "however it's entered, a trip is saved just if its last time has come" (
+  date: Dated,
+  ending: Ending,
+  before_opening: Seconds,
+  while_open: Seconds,
+) {
+  set_time_limit(3m)
+  tab = open_at_7([quick_bus_day(1)])
+  wait(80m + 1s * before_opening)
+  if ending == :corrected {
+    tab.click("Log")
+    tab.click("Edit Mar 1, 2025")
+  } else {
+    tab.click("Log a trip")
+    tab.type("Left Home", "7:05")
+  }
+
+  ends = at(if ending == :filled_in { "8:22" } else { "8:23" })
+  if ending != :filled_in { tab.type("Reached Work", clock.show(ends)) }
+  tab.type("Date", ["2027-02-28", "2027-03-01", "2027-03-02"][Int(date)])
+  wait(1s * while_open)
+  tab.click("Save trip")
+
+  now = at("8:20") + (before_opening + while_open) / 60
+  has_come = date == :yesterday or (date == :today and ends <= now)
+  expect saved_log(tab).any(day => day.date.year == 2027) == has_come
 }
