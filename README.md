@@ -8,9 +8,6 @@ It's written in Stet, whose pages are experimental.
 
 The brief doesn't settle these, and no claim rules them out. The first four can change the advice.
 
-3. **Can today's trip be saved before it's over?** It can, even by pressing Enter as she leaves home,
-   and its blanks then count as a day that went to plan. The alternative is to refuse a trip that ends
-   after now, which would stop her logging it on the last stretch.
 4. **What if a vehicle left long before any in the timetable?** It's taken for the first, such as the
    6:45 leaving 45 minutes early, and that day's whole line runs as early. The form shows this. The
    alternative is to make her pick one, or add hers.
@@ -51,6 +48,7 @@ The rules are in site/src/rules, which has no views. Each screen has a folder be
 - Borrowed days never give a route a later leaving time than its own trips would, or a time where
   they'd give none.
 - Correcting a timetable's arrivals changes no time that you logged.
+- No trip is saved with a time that hasn't come yet.
 - Editing a timetable never invents a cancellation, or forgets one for a departure that's still the
   same one.
 - A vehicle that you really missed, and that hasn't moved, is still gone when you reach the stop.
@@ -125,6 +123,10 @@ These are my answers, and the owner may want others.
   that you say it left, and at most 2 minutes after. Of two equally near, it's the earlier. If you
   leave that time blank, it's the first that was due once you had reached the stop. A correction goes
   on guessing in this way, unless the trip's own times don't give its vehicle.
+- **Can today's trip be saved before it's over?** No. If it ends after the present minute, typed or
+  filled in, the form says when it would end, and keeps your times. So it does in a correction, though
+  that's kept only while its form is open. Trips that are already saved stay, and Undo and backups bring
+  them back as they were.
 - **What if you correct a trip's times after its timetable has changed?** It still goes by the old
   one. You can pick your vehicle from either, and picking a departure that only today's has moves that
   ride onto today's timetable.
@@ -167,6 +169,8 @@ The figures count days that have happened. They aren't a forecast.
   alone is only tested.
 - **Which vehicle.** If any was due by 2 minutes after the time that you say yours left, the guess is
   the nearest of those. Breaking a tie, and when the guess is used, are only tested.
+- **Times that have come.** A trip from the form, new or corrected, has no date or time after the present
+  minute. Reading that minute from your clock, and accepting the trip once it's over, are only tested.
 - **Whole days.** Exactly the days that the rules above allow are replayed on a route, once each. Each
   leg that you took that day comes from that day, no vehicle is borrowed, and anything else is borrowed
   from a day with the same weather. Whose turn it is to lend is only tested.
@@ -201,7 +205,7 @@ The figures count days that have happened. They aren't a forecast.
 of "The log". That a trip's times run in order is checked whenever one is made or read.
 
 **The rest is only tested.** That's reading times and timetables, filling in a trip's blanks, that the
-form accepts a sound trip and refuses a future date, that an unfinished trip outlasts a change of route
+form accepts a sound trip, that an unfinished trip outlasts a change of route
 and a second tab, spotting a missed connection, what each leg has taught, each reliability's numbers,
 and saving and backups. So is all that's drawn, including that each screen passes the rules your own
 route, deadline and weather, and that each percentage is shown with its counts. The page tests read

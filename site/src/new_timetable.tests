@@ -198,6 +198,7 @@ test "a trip that's logged after the change goes by the new timetable" {
   tab = open_saved(saved(:missed))
   change_trains(tab, hourly(45))
   tab.click("Log a trip")
+  tab.type("Date", "2025-03-21")
   tab.type("Left Home", "7:05")
   tab.type("Reached Station", "7:44")
   tab.type("Train left Station", "8:45")

@@ -107,7 +107,7 @@ view Row(
         type="button"
         class="small"
         aria-label="{label} now"
-        on.click={@typed = trip.time_now()}
+        on.click={@typed = clock.show(trip.now().minute)}
       >
         "Now"
       </button>

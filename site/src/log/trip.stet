@@ -4,7 +4,7 @@ import json { Json }
 import locale
 import storage
 import time { Date }
-import ../rules/clock
+import ../rules/clock { Now }
 import ../rules/draft { Draft }
 import ../store
 
@@ -20,7 +20,7 @@ pub var opened: Draft? = none
 pub live unfinished = if store.is_example { @kept_in_example } else { @kept.value.draft }
 
 pub fn begin() {
-  var trip = @unfinished else Draft { date: today() }
+  var trip = @unfinished else Draft { date: now().date }
   if trip.entries.is_empty() or trip.legs().any(id => store.current.leg(id) is none) {
     trip.follow(usual_route() else return)
   }
@@ -44,10 +44,9 @@ fn usual_route() -> List<Int>? {
   )?.legs
 }
 
-pub fn today() -> Date? { locale.local_date(Clock.now()) }
-
-pub fn time_now() -> Text {
-  now = Clock.now()
-  local = time.time_of_day(now + (locale.utc_offset(now) else 0s))
-  clock.show(Int(local.hour) * 60 + Int(local.minute))
+pub fn now() -> Now {
+  moment = Clock.now()
+  local = moment + (locale.utc_offset(moment) else 0s)
+  of_day = time.time_of_day(local)
+  Now { date: time.date(local), minute: Int(of_day.hour) * 60 + Int(of_day.minute) }
 }

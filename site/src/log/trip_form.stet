@@ -2,9 +2,10 @@
 import time { Date }
 import widgets/dialog
 import widgets/toasts
+import ../rules/clock { Now }
 import ../rules/commute { Refusal }
 import ../rules/days { Weather }
-import ../rules/draft { Draft }
+import ../rules/draft { Draft, Filled }
 import ../store
 import ../symbols { WeatherIcon }
 import ./times { Times }
@@ -12,7 +13,7 @@ import ./trip
 
 pub view TripForm(start: Draft) {
   var draft = start
-  var today = trip.today()
+  var now = trip.now()
   var has_tried = false
 
   // The unfinished trip as this form last knew it. Any other is another tab's work.
@@ -29,16 +30,16 @@ pub view TripForm(start: Draft) {
     none
   }
 
-  live problem = date_problem(@draft, @today) else match @filled {
-    some(found) => found.problem.map(it => times.explain(it.mistake))
+  live problem = date_problem(@draft, @now.date) else match @filled {
+    some(found) => time_problem(found, @draft.date, @now)
     none => Refusal.leg_gone.message
   }
 
   // The form may be left open overnight.
-  task follow_the_date {
+  task follow_the_clock {
     loop {
       await sleep(1m)
-      @today = trip.today()
+      @now = trip.now()
     }
   }
 
@@ -66,9 +67,9 @@ pub view TripForm(start: Draft) {
   }
 
   fn save() {
-    @has_tried = true
+    (@has_tried, @now) = (true, trip.now())
     if @problem is not none { return }
-    day = @draft.day(store.current) else return
+    day = @draft.day(store.current, @now) else return
     replaces = @draft.replaces
     store.change(it => it.save_day(day, replaces: replaces)) catch refusal {
       return toasts.show(refusal.message, kind: :error)
@@ -98,10 +99,10 @@ pub view TripForm(start: Draft) {
           route={@route}
           original={@original}
           filled={found}
-          is_today={@draft.date == @today}
+          is_today={@draft.date == @now.date}
         />
       }
-      if (if @has_tried { @problem } else { date_problem(@draft, @today) }) is some(message) {
+      if (if @has_tried { @problem } else { date_problem(@draft, @now.date) }) is some(message) {
         <p class="alert danger" role="alert">{message}</p>
       }
       <footer>
@@ -147,11 +148,18 @@ view Heading(edit draft: Draft) {
   </div>
 }
 
-fn date_problem(draft: Draft, today: Date?) -> Text? {
+fn date_problem(draft: Draft, today: Date) -> Text? {
   date = draft.date else return "Give the trip a date."
-  if today is some(latest) and date > latest { return "That day hasn't come yet." }
+  if date > today { return "That day hasn't come yet." }
   is_taken = date != draft.replaces and store.current.log.any(day => day.date == date)
   if is_taken { Refusal.already_logged.message } else { none }
+}
+
+fn time_problem(filled: Filled, date: Date?, now: Now) -> Text? {
+  if filled.problem is some(problem) { return times.explain(problem.mistake) }
+  ends = try filled.steps.last()?.ended
+  if now.has_reached(try date, ends) { return none }
+  "This trip wouldn't end until {clock.show(ends)}, so it can't be saved yet."
 }
 
 // Whether she's partway through a different day from the one that another tab has kept.

@@ -1,5 +1,6 @@
 // Today's trip can't be saved until it's over.
 import test_tabs { BrowserTab, css, role, wait }
+import time { Date }
 import ../pages { open_commute, saved_log }
 import ../rules/clock
 import ../rules/days { Day }
@@ -44,6 +45,15 @@ test "a correction can't move a trip to today before it would be over" {
   tab.click("Save trip")
   expect saved_log(tab) == [quick_bus_day(1)]
   expect tab.texts(role(:alert)) == [not_until("8:22")] and tab.value("Left Home") == "7:05"
+}
+
+test "a trip that was saved before it was over stays, and Undo brings it back" {
+  early = Day { ..quick_bus_day(1), date: Date.of(2027, 3, 1) else panic("that's a real date") }
+  tab = open_at_7([early])
+  tab.click("Log")
+  tab.click("Delete Mar 1, 2027")
+  tab.click("Undo")
+  expect saved_log(tab) == [early]
 }
 
 type Seconds = Int where 0 <= it < 180

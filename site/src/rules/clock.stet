@@ -1,9 +1,17 @@
 // Times of day, counted in whole minutes from midnight.
+import time { Date }
 import unicode
 
 pub const minutes_in_day = 24 * 60
 
 pub type Minute = Int where 0 <= it < minutes_in_day
+
+// The present minute, by her own clock.
+pub data Now { date: Date, minute: Minute }
+
+pub fn Now.has_reached(self, date: Date, minute: Minute) -> Bool {
+  date < @date or (date == @date and minute <= @minute)
+}
 
 // Writes a time on the 24-hour clock. One that runs past midnight goes on to 24:10, as it does in
 // a Japanese timetable.

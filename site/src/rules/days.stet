@@ -79,6 +79,13 @@ pub fn Day.left_home(self) -> Minute { @steps[0].began }
 
 pub fn Day.arrived(self) -> Minute { @steps[@steps.size - 1].ended }
 
+pub proof fn Day.ends_last(self, at: Size) {
+  require at < @steps.size
+  claim @steps[at].ended <= @arrived()
+
+  if at + 1 < @steps.size { @ends_last(at + 1) }
+}
+
 pub fn Day.step_on(self, leg: Int) -> Step? {
   claim (result is none) == @steps.all(step => step.leg != leg)
   claim if result is some(step) { @steps.has(step) and step.leg == leg }

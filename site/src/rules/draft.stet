@@ -2,7 +2,7 @@
 // from those, by the timetable and her usual pace.
 import json { Json }
 import time { Date }
-import ./clock { Minute }
+import ./clock { Minute, Now }
 import ./commute { Commute }
 import ./days { Day, Ride, Step, Weather }
 import ./legs { Leg }
@@ -89,8 +89,15 @@ pub fn Draft.follow(edit self, route: [Int]) {
 }
 
 // The day to save, or none if something is still wrong with it.
-pub fn Draft.day(self, commute: Commute) -> Day? {
+pub fn Draft.day(self, commute: Commute, now: Now) -> Day? {
   claim if result is some(day) { day.date == @date and day.weather == @weather }
+
+  // No trip is saved with a time that hasn't come yet.
+  claim if result is some(day) and day.date >= now.date {
+    day.date == now.date and every step in day.steps {
+      max(step.began, step.ended) <= now.minute and (step.ride?.left else 0) <= now.minute
+    }
+  }
 
   // A newly logged ride is in the timetable that it's logged under, as is any that she missed.
   claim if result is some(day) and @replaces is none {
@@ -126,7 +133,10 @@ pub fn Draft.day(self, commute: Commute) -> Day? {
     filled.steps
   }
 
-  Day { date, weather: @weather, steps }
+  trip = Day { date, weather: @weather, steps }
+  if not now.has_reached(date, trip.arrived()) { return none }
+  prove every at in 0..steps.size { steps[at].ended <= trip.arrived() } by { trip.ends_last(at) }
+  trip
 }
 
 // `route` has the leg for each entry. If this is a correction, `original` is the day as it was

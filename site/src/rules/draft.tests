@@ -1,5 +1,7 @@
 import ./helpers { at, bike_day, bus_day, by_bike, by_bus, commute_with, march, run, train }
 
+const next_day = Now { date: march(2), minute: 0 }
+
 fn bus_draft(left_home: Str) -> Draft {
   var draft = Draft { date: march(1), left_home }
   draft.follow(by_bus.map(leg => leg.id))
@@ -98,22 +100,22 @@ test "through any changes of route, each leg keeps what was last typed for it" (
 test "a correction saves whichever time was changed, and nothing while one is wrong" {
   commute = commute_with([bus_day(1)])
   var draft = correction(bus_day(1))
-  expect draft.day(commute) == bus_day(1)
+  expect draft.day(commute, next_day) == bus_day(1)
   draft.left_home = "7:04"
-  expect draft.day(commute)?.left_home() == at("7:04")
+  expect draft.day(commute, next_day)?.left_home() == at("7:04")
   draft.left_home = "7:11"
-  expect draft.day(commute) is none
+  expect draft.day(commute, next_day) is none
 
   draft = correction(bus_day(1))
   draft.entries[1].ended = "7:41"
-  expect draft.day(commute) == bus_day(1, bus_delay: 3)
+  expect draft.day(commute, next_day) == bus_day(1, bus_delay: 3)
 }
 
 test "a correction keeps a vehicle that she had to pick" {
   logged = bus_day(1, train_delay: 60)
   var draft = correction(logged)
   draft.entries[2].left = "8:43"
-  expect draft.day(commute_with([logged]))?.step_on(train.id)?.ride
+  expect draft.day(commute_with([logged]), next_day)?.step_on(train.id)?.ride
     == Ride { run: train.runs[1], left: at("8:43") }
 }
 
@@ -148,7 +150,7 @@ test "a correction logs what a new trip with the same times would" (
   var corrected = correction(logged), afresh = bus_draft("7:05")
   corrected.type_over(noted)
   afresh.type_over(noted)
-  expect corrected.day(commute) == afresh.day(commute)
+  expect corrected.day(commute, next_day) == afresh.day(commute, next_day)
 }
 
 test "whatever times are typed, it's a problem or a whole trip" (
