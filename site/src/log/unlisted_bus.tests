@@ -1,0 +1,75 @@
+// A vehicle that left before any in the timetable was due isn't guessed.
+import test_tabs { BrowserTab, css, role }
+import ../pages { open_commute, saved_log }
+import ../rules/days { Ride }
+import ../rules/helpers { at, bus, quick_commute_with, run }
+
+with test_tabs
+
+const which_bus = "Which Bus from Stop to Station"
+const nothing_this_early = "The timetable has nothing this early. Pick the one you took, or add it."
+
+fn type_trip(left_home: Str, bus_left: Str) -> BrowserTab {
+  tab = open_commute(quick_commute_with([]))
+  tab.click("Log a trip")
+  tab.type("Route", "By bus")
+  tab.type("Date", "2025-03-03")
+  tab.type("Left Home", left_home)
+  tab.type("Bus left Stop", bus_left)
+  tab
+}
+
+fn bus_rides(tab: BrowserTab) -> List<Ride> {
+  saved_log(tab).filter_map(day => day.step_on(bus.id)?.ride)
+}
+
+test "a 5:30 isn't taken for the 6:15, and is saved once the timetable has it" {
+  tab = type_trip("5:25", "5:30")
+  tab.click("Save trip")
+  expect bus_rides(tab) == []
+  expect tab.texts(role(:alert)) == [nothing_this_early]
+
+  tab.click("Finish later")
+  tab.click("Routes")
+  tab.click("Edit Bus from Stop to Station")
+  tab.type("Timetable", "5:30\n6:15 every 30 until 8:15")
+  tab.click("Save leg")
+  tab.click("Finish trip")
+  tab.click("Save trip")
+  expect bus_rides(tab) == [Ride { run: run("5:30", "5:50"), left: at("5:30"), edition: 1 }]
+}
+
+test "a bus is guessed if it left 2 minutes early, and has to be picked if it left 3" {
+  tab = type_trip("6:05", "6:13")
+  expect tab.texts(css(".delay"))[0] == "left 2 min early"
+  tab.type("Bus left Stop", "6:12")
+  tab.click("Save trip")
+  expect bus_rides(tab) == []
+  expect tab.texts(role(:alert)) == [nothing_this_early]
+
+  tab.type(which_bus, "The 6:15")
+  expect tab.texts(css(".delay"))[0] == "left 3 min early"
+  tab.click("Save trip")
+  expect bus_rides(tab) == [Ride { run: run("6:15", "6:35"), left: at("6:12") }]
+}
+
+test "a bus that's logged as 45 minutes early stays so, and its trip can be corrected" {
+  tab = type_trip("5:25", "5:30")
+  tab.type(which_bus, "The 6:15")
+  tab.click("Save trip")
+  tab.click("Log")
+  for (field, typed) in [("Date", "2025-03-04"), ("Reached Work", "7:23")] {
+    tab.click(css("td button[aria-label^=Edit]"))
+    tab.type(field, typed)
+    tab.click("Save trip")
+  }
+
+  expect saved_log(tab).map(day => "{day.date}, {day.arrived()}") == ["2025-03-04, {at("7:23")}"]
+  expect bus_rides(tab) == [Ride { run: run("6:15", "6:35"), left: at("5:30") }]
+}
+
+test "a bus that left before she reached the stop is still called that" {
+  tab = type_trip("7:05", "5:30")
+  tab.click("Save trip")
+  expect tab.texts(role(:alert)) == ["This can't be before 7:10, the time above it."]
+}
