@@ -148,6 +148,11 @@ pub fn Draft.fill(self, route: [Leg], original: Day? = none) -> Filled {
   claim if result.problem is none { result.steps.size == route.size }
   claim every at, step in result.steps { is_filed(step, route[at], original) }
 
+  // Only a vehicle that she picked can have left more than 2 minutes early.
+  claim every at, step in result.steps {
+    if step.ride is some(ride) and @entries[at].run is none { ride.run.departs <= ride.left + 2 }
+  }
+
   var steps = List<Step>()
   _ = fill_steps(self, route, original, edit steps) catch problem {
     return Filled { steps, problem }
@@ -196,6 +201,8 @@ fn read_ride(
     is_its_edition(result.edition, result.run, leg, original)
       and goes_by_its_edition(result, leg, original)
   }
+
+  claim if succeeds and entry.run is none { result.run.departs <= result.left + 2 }
 
   logged = edition_for(leg, original)
   picked = entry.run
