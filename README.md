@@ -8,9 +8,6 @@ It's written in Stet, whose pages are experimental.
 
 The brief doesn't settle these, and no claim rules them out. The first four can change the advice.
 
-4. **What if a vehicle left long before any in the timetable?** It's taken for the first, such as the
-   6:45 leaving 45 minutes early, and that day's whole line runs as early. The form shows this. The
-   alternative is to make her pick one, or add hers.
 5. **Should two tabs' edits be merged?** If both edit one leg, route or logged trip, the later save wins.
    So does the later typing, if they have unfinished trips with different dates.
 6. **Should a half-typed leg or route be kept?** Escape, Back or a reload drops it without asking. Only a
@@ -120,9 +117,11 @@ These are my answers, and the owner may want others.
   one that left before it. A late day that has no such transfer just ran late, unless you were
   stranded, which is blamed on that stop.
 - **Which vehicle did you take?** Until you pick one, it's the one that was due nearest to the time
-  that you say it left, and at most 2 minutes after. Of two equally near, it's the earlier. If you
-  leave that time blank, it's the first that was due once you had reached the stop. A correction goes
-  on guessing in this way, unless the trip's own times don't give its vehicle.
+  that you say it left, and at most 2 minutes after. Of two equally near, it's the earlier. If none
+  was due by then, you have to pick one or add yours before you can save, and one that you pick is
+  accepted however early it left. If you leave that time blank, it's the first that was due once you had
+  reached the stop. A correction goes on guessing in this way, unless the trip's own times don't give
+  its vehicle.
 - **Can today's trip be saved before it's over?** No. If it ends after the present minute, typed or
   filled in, the form says when it would end, and keeps your times. So it does in a correction, though
   that's kept only while its form is open. Trips that are already saved stay, and Undo and backups bring
@@ -168,7 +167,9 @@ The figures count days that have happened. They aren't a forecast.
   correction that leaves the times alone keeps every leg as it was logged. Telling that they were left
   alone is only tested.
 - **Which vehicle.** If any was due by 2 minutes after the time that you say yours left, the guess is
-  the nearest of those. Breaking a tie, and when the guess is used, are only tested.
+  the nearest of those. The form never fills in a vehicle that left more than 2 minutes early, unless
+  it's picked. Breaking a tie, accepting a pick, and when a correction counts its vehicle as picked, are
+  only tested.
 - **Times that have come.** A trip from the form, new or corrected, has no date or time after the present
   minute. Reading that minute from your clock, and accepting the trip once it's over, are only tested.
 - **Whole days.** Exactly the days that the rules above allow are replayed on a route, once each. Each

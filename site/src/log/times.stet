@@ -158,6 +158,7 @@ pub fn explain(mistake: Mistake) -> Text {
     :blank => "Say when you left."
     :unreadable => "Write a time such as 7:42, or just 742."
     :before(earliest) => "This can't be before {clock.show(earliest)}, the time above it."
+    :no_runs_yet => "The timetable has nothing this early. Pick the one you took, or add it."
     :no_more_runs => "The timetable has nothing this late. Pick the one you took, or add it."
     :not_listed(departs) => "The timetable has no {clock.show(departs)}. Pick another, or add it."
     :past_midnight => "A trip has to end by midnight."

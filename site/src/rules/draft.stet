@@ -30,6 +30,7 @@ pub type Mistake =
   | blank
   | unreadable
   | before(Minute)
+  | no_runs_yet
   | no_more_runs
   | not_listed(Minute)
   | past_midnight
@@ -204,10 +205,10 @@ fn read_ride(
 
   claim if succeeds and entry.run is none { result.run.departs <= result.left + 2 }
 
-  logged = edition_for(leg, original)
+  (logged, seen) = (edition_for(leg, original), clock.parse(entry.left))
   picked = entry.run
-    else likely_run(leg.runs_in(logged), reached, clock.parse(entry.left))
-    else fail Problem { field: :left(at), mistake: :no_more_runs }
+    else likely_run(leg.runs_in(logged), reached, seen)
+    else fail Problem { field: :left(at), mistake: why_no_guess(reached, seen) }
   left = read_time(entry.left, :left(at), reached, max(reached, picked.departs))
 
   edition = edition_with(picked, leg, original)
@@ -263,7 +264,12 @@ fn likely_run(runs: [Run], reached: Minute, left: Minute?) -> Run? {
 
   seen = left else return runs.first_where(run => run.departs >= reached)
   possible = runs.filter(run => run.departs <= seen + 2)
-  possible.min_by(run => (run.departs - seen).abs()) else runs.first()
+  possible.min_by(run => (run.departs - seen).abs())
+}
+
+fn why_no_guess(reached: Minute, left: Minute?) -> Mistake {
+  seen = left else return :no_more_runs
+  if seen < reached { :before(reached) } else { :no_runs_yet }
 }
 
 // The departure that she was on course for, if it would have got her in sooner than the one she
