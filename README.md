@@ -4,15 +4,6 @@ A commuter's log that replays your real mornings, and tells you the latest that 
 and still usually arrive on time. It's a web page with no server, so your log stays in your browser.
 It's written in Stet, whose pages are experimental.
 
-## Open questions for the owner
-
-The brief doesn't settle these, and no claim rules them out. The first four can change the advice.
-
-5. **Should two tabs' edits be merged?** If both edit one leg, route or logged trip, the later save wins.
-   So does the later typing, if they have unfinished trips with different dates.
-6. **Should a half-typed leg or route be kept?** Escape, Back or a reload drops it without asking. Only a
-   new trip is kept as she types.
-
 ## Using it
 
 It opens on a made-up winter of a bus that meets an hourly train. Look around, then press **Start my
@@ -94,7 +85,7 @@ change both, correct the arrivals first.
 
 ## What the brief left open
 
-These are my answers, and the owner may want others.
+The owner has settled these.
 
 - **How few is too few?** A route needs 10 trips of its own, or 20 to promise 19 days in 20, or 50 to
   promise 49 in 50. If you pick a weather, only the trips in that weather count. A trip is a route's
@@ -138,7 +129,10 @@ These are my answers, and the owner may want others.
   first. Arriving in the minute that you're due is on time, and being stranded is late. Percentages
   are rounded down. Of two routes with the same leaving time, the more reliable is recommended.
 - **Limits.** There's one trip for each date, and none for a future date. A trip can't run past midnight.
-  A leg has one timetable, with no other for weekends.
+  A leg has one timetable, with no other for weekends. Two tabs' edits aren't merged: if both edit one
+  leg, route or logged trip, the later save wins, as does the later typing if they have unfinished trips
+  with different dates. A half-typed leg or route isn't kept, so Escape, Back or a reload drops it
+  without asking. Only a new trip is kept as you type.
 
 The figures count days that have happened. They aren't a forecast.
 
