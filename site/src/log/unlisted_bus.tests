@@ -19,6 +19,13 @@ fn type_trip(left_home: Str, bus_left: Str) -> BrowserTab {
   tab
 }
 
+fn add_the_5_30(tab: BrowserTab) {
+  tab.click("Routes")
+  tab.click("Edit Bus from Stop to Station")
+  tab.type("Timetable", "5:30\n6:15 every 30 until 8:15")
+  tab.click("Save leg")
+}
+
 fn bus_rides(tab: BrowserTab) -> List<Ride> {
   saved_log(tab).filter_map(day => day.step_on(bus.id)?.ride)
 }
@@ -30,10 +37,7 @@ test "a 5:30 isn't taken for the 6:15, and is saved once the timetable has it" {
   expect tab.texts(role(:alert)) == [nothing_this_early]
 
   tab.click("Finish later")
-  tab.click("Routes")
-  tab.click("Edit Bus from Stop to Station")
-  tab.type("Timetable", "5:30\n6:15 every 30 until 8:15")
-  tab.click("Save leg")
+  add_the_5_30(tab)
   tab.click("Finish trip")
   tab.click("Save trip")
   expect bus_rides(tab) == [Ride { run: run("5:30", "5:50"), left: at("5:30"), edition: 1 }]
@@ -66,6 +70,18 @@ test "a bus that's logged as 45 minutes early stays so, and its trip can be corr
 
   expect saved_log(tab).map(day => "{day.date}, {day.arrived()}") == ["2025-03-04, {at("7:23")}"]
   expect bus_rides(tab) == [Ride { run: run("6:15", "6:35"), left: at("5:30") }]
+}
+
+test "such a trip can be moved onto her own bus, once she has added it" {
+  tab = type_trip("5:25", "5:30")
+  tab.type(which_bus, "The 6:15")
+  tab.click("Save trip")
+  add_the_5_30(tab)
+  tab.click("Log")
+  tab.click("Edit Mar 3, 2025")
+  tab.type(which_bus, "The 5:30")
+  tab.click("Save trip")
+  expect bus_rides(tab) == [Ride { run: run("5:30", "5:50"), left: at("5:30"), edition: 1 }]
 }
 
 test "a bus that left before she reached the stop is still called that" {
