@@ -139,7 +139,8 @@ The figures count days that have happened. They aren't a forecast.
 ## What's proved, and what's only tested
 
 `stet prove` proves these for every input. The claims share a few short helpers with the code, such as
-`timetable.lists` and `Leg.runs_in`, so read those as part of them. `stet prove -v` names them.
+`timetable.lists`, `Leg.runs_in` and `Step.is_under`, so read those as part of them. `stet prove -v`
+names them.
 
 - **Boarding.** A replayed traveler boards only one of that day's vehicles that hasn't left, and
   arrives as soon as anyone could have. Leaving earlier never gets her in later. A trip that you
@@ -186,11 +187,12 @@ The figures count days that have happened. They aren't a forecast.
   listed with exactly its days, the commonest cause comes first, and the causes add up to the late
   days. The biggest risk is the cause that lost the most, with any that tie.
 - **The log.** No date is logged twice, and no route or trip names a leg or a timetable that has gone.
-  The log takes any trip that keeps to that, and loses no day but the one that it corrects. Editing a
-  leg changes no trip, and keeps every timetable that the leg has had, unless you're correcting it. Undo replaces no trip, route or
-  leg, and never brings a trip back under another timetable, unless the leg records that as a correction
-  of the trip's own. The trip is as it was, but for the corrected arrivals. That it works when nothing is in the way
-  is only tested, as is that it's handed the commute as it was before the deletion.
+  The log takes any trip that keeps to that, and loses no day but the one that it corrects. Unless
+  you're correcting its arrivals, editing a leg changes no trip, and keeps every timetable that the leg
+  has had. Undo replaces no trip, route or leg. It brings a trip back only under its own timetable, or
+  one that the leg records as a correction of that, and changes nothing in it but those arrivals. That
+  it works when nothing is in the way is only tested, as are keeping that record and that it's handed
+  the commute as it was before the deletion.
 - **Correcting a timetable.** Every trip keeps its date, weather, times, vehicles and missed
   connections. A ride under the present timetable is due in as the corrected one says, if that has its
   departure, and no other ride or timetable changes. It's accepted whenever the departures are the same.
@@ -200,13 +202,13 @@ The figures count days that have happened. They aren't a forecast.
 of "The log". That a trip's times run in order is checked whenever one is made or read.
 
 **The rest is only tested.** That's reading times and timetables, filling in a trip's blanks, that the
-form accepts a sound trip, that an unfinished trip outlasts a change of route
-and a second tab, spotting a missed connection, what each leg has taught, each reliability's numbers,
-and saving and backups. So is all that's drawn, including that each screen passes the rules your own
-route, deadline and weather, and that each percentage is shown with its counts. The page tests read
-figures and drawings back, and compare them with answers worked out by hand. One test does the same for
-generated months of trips, and another presses and types at random. A third compares generated
-histories of trips, timetables and corrections with a slow model.
+form accepts a sound trip, that an unfinished trip outlasts a change of route and a second tab, spotting
+a missed connection, what each leg has taught, each reliability's numbers, and saving and backups. So is
+all that's drawn, including that each screen passes the rules your own route, deadline and weather, and
+that each percentage is shown with its counts. The page tests read figures and drawings back, and
+compare them with answers worked out by hand. One test does the same for generated months of trips, and
+another presses and types at random. A third compares generated histories of trips, timetables and
+corrections with a slow model.
 
 ## Stet's parts
 
