@@ -13,7 +13,7 @@ own**.
    can be `7:42`, `7:42 8:05` or `6:42 every 60 until 9:42`.
 2. **Log a trip.** Give the weather, when you left, and any time that didn't go to plan. A blank
    follows the timetable or the leg's usual minutes. You can also press **Now** at each stop on the
-   way.
+   way. On a bad morning, you can say what became of a departure, or that you gave up.
 3. **Plan.** Say when you're due and how often you must make it. You get a leaving time for each
    route, the transfer that loses the most days, and a graph of every day, replayed from any minute
    that you pick.
@@ -40,6 +40,57 @@ The rules are in site/src/rules, which has no views. Each screen has a folder be
 - Editing a timetable never invents a cancellation, or forgets one for a departure that's still the
   same one.
 - A vehicle that you really missed, and that hasn't moved, is still gone when you reach the stop.
+- No replay boards a vehicle that you said was canceled.
+- A day when you gave up always counts for its route. Nobody who reaches that stop when you did, or
+  later, gets past it, unless a departure has since moved later.
+- A log with no answers and no giving up gets exactly the advice that it did before you could give them.
+
+## What became of a departure
+
+Under a ride, the form lists the departure that it names as missed, and any other that fell due while
+you waited. That's after the minute when you reached the stop, and before yours was due or left,
+whichever was later. You can answer for each.
+
+- **Missed.** It ran with the delays of the one that you took, but had left by the minute before you
+  reached the stop.
+- **Canceled.** It didn't run, whenever it was due.
+- **Let it go.** It ran with the delays of the one that you took, but left no sooner than you reached
+  the stop.
+
+Until you do, the form shows what's assumed. One that was due by the time that you got there was
+missed, one that was due after that and before yours was canceled, and one that was due after yours ran
+behind it.
+
+If you change the trip so that a departure is no longer listed, its answer is dropped. A half-typed time
+drops nothing, and nor does picking another route and going back.
+
+The Log's Missed column has each departure that you said was missed, and the one that the form named,
+until you answer for it. It marks one that you said was canceled, and leaves out one that you let go.
+Neither of those counts as missed on a leg's card.
+
+## When you give up
+
+At any bus, train or ferry, you can say **I gave up here**. The trip ends when you reached that stop, and
+no later time is asked for or saved. Until you save, taking it back shows the times that you had typed.
+The Log says where you gave up, in place of the arrival. It's one of its route's own trips, and other
+routes borrow it as they would a finished one. It's replayed like this:
+
+- The legs before that stop go as you logged them.
+- At that stop, departures that were due by the time you got there ran to the timetable, but had left by
+  the minute before. No later one runs.
+- For the departure that you were on course for, you can answer **Missed** or **Canceled**, which
+  overrides that. A missed one has no delay, but has still gone. The Log's Missed column has it, as it
+  would under a ride.
+- You can say instead that **Nothing was running**. Then no departure on that line runs that day.
+- The legs after that stop go by today's timetables and usual minutes. **That's a limit:** nobody logged
+  those times, so a bad morning can look better than it was, on its own route or on one that borrows it.
+  The day's replay says which times are assumed.
+
+A leg that you didn't finish adds nothing to its card, and lends nothing to other days. Late days are
+blamed by the same rule as any other.
+
+Answers and giving up outlast an unfinished trip, a second tab, a reload, a backup and Undo. A correction
+can add, change or remove them.
 
 ## When a timetable changes
 
@@ -51,9 +102,10 @@ between.
 - Any other of today's is the same as the nearest old departure within 10 minutes that's no longer
   listed. Of two equally near, it's the earlier. So two of today's can be the same as one old one.
 - The same departure keeps the delays that it had that day, counted from its new times, or stays
-  canceled.
+  canceled. Your answer for it follows it, even in an unfinished trip.
 - Any other departure is new, and runs with the delays of the vehicle that you took. It may still be
-  there when you reach the stop, as may one that moved later.
+  there when you reach the stop, as may one that moved later. Where you gave up, a new one goes by the
+  rule for that stop.
 
 A trip keeps its timetable through a reload, a backup, an undone deletion, and a correction of its date
 or weather. If you restore a backup after deleting a trip, and it has another timetable in that one's
@@ -73,9 +125,9 @@ you answer.
 
 - **The timetable changed** makes it a new timetable, as above.
 - **I'm correcting it** means that the present timetable had these arrivals all along. Its trips keep
-  their vehicles, their missed connections and every time in the Log, including blanks that were filled
-  in. Their delays are counted from the corrected arrivals. If you later change one of a trip's times,
-  what it missed is worked out again, from those arrivals.
+  their vehicles, their missed connections, your answers and every time in the Log, including blanks
+  that were filled in. Their delays are counted from the corrected arrivals. If you later change one of a
+  trip's times, or where you gave up, what it missed is worked out again, from those arrivals.
 
 A correction outlasts a reload and a backup, and reaches a deleted trip that Undo brings back.
 
@@ -89,11 +141,11 @@ The owner has settled these.
 
 - **How few is too few?** A route needs 10 trips of its own, or 20 to promise 19 days in 20, or 50 to
   promise 49 in 50. If you pick a weather, only the trips in that weather count. A trip is a route's
-  own if it took just that route's legs, in order, which is when the Log names the route. So if you
-  change a route's legs, its count starts again.
+  own if it took just that route's legs, in order, or would have if you hadn't given up. That's when the
+  Log names the route. So if you change a route's legs, its count starts again.
 - **How did the vehicles that you didn't take run?** They get the delays of the one that you took on
   that line. But an earlier one had gone by the time that you reached the stop, and one that fell due
-  while you waited there counts as canceled. This is an estimate, since nobody logged them.
+  while you waited there counts as canceled. This is an estimate, which your answers override.
 - **Can a day be replayed on a route that you didn't take?** Only if the route has a bus, train or
   ferry, and you rode all of them that day. A walk, cycle or drive that you skipped is borrowed from
   the other days with the same weather, in turn. The route's card says how many such days it counts,
