@@ -54,6 +54,22 @@ test "a correction leaves alone an older log's bus that isn't in the timetable" 
   expect commute.log == [bus_day(1)]
 }
 
+test "a backup can't answer for the train that she took, or give one train two answers" {
+  text = json.encode(commute_with([bus_day(1, bus_delay: 6)]))
+  canceled = `{"departs":462,"fate":"canceled"}`
+  (other, is_sound) = each(
+    (`{"departs":402,"fate":"missed"}`, true),
+    (`{"departs":462,"fate":"missed"}`, false),
+    (`{"departs":522,"fate":"missed"}`, false),
+  )
+
+  edited = text.replace(
+    `"missed":462,"edition":0,"answers":[`,
+    `"missed":462,"edition":0,"answers":[` + "{canceled},{other}",
+  )
+  expect edited != text and (json.try_decode<Commute>(edited) is not none) == is_sound
+}
+
 test "a commute reads back, unless it has been made to break a rule" {
   commute = commute_with([bus_day(1), bike_day(2)])
   text = json.encode(commute)

@@ -11,6 +11,16 @@ pub table Weather | label: Str | adjective: Str {
   snow            | "Snow"     | "snowy"
 }
 
+// What became of a departure that she didn't take.
+pub table Fate | label: Str {
+  missed       | "Missed"
+  canceled     | "Canceled"
+  let_go       | "Let it go"
+}
+
+// What she said of one departure, which is named by when it was due that day.
+pub data Answer { departs: Minute, fate: Fate }
+
 // The vehicle that she took. `missed` is the earlier departure that she'd been on course for.
 pub data Ride {
   run: Run,
@@ -19,6 +29,17 @@ pub data Ride {
   // Which of the leg's timetables it was logged under. A log that was saved without editions has no
   // past timetables either, so there 0 is the one that was saved with it.
   edition: Size = 0,
+  answers: List<Answer> = [],
+} where are_of_others(answers, run)
+
+// No two answers disagree, and none is about the departure that she took.
+fn are_of_others(answers: [Answer], taken: Run) -> Bool {
+  answers.all(answer => answer.departs != taken.departs)
+    and answers.all(one => answers.all(other => one.departs != other.departs or one == other))
+}
+
+pub fn fate_of(departs: Minute, answers: [Answer]) -> Fate? {
+  answers.first_where(answer => answer.departs == departs)?.fate
 }
 
 // One leg, as it went that day. For a ride, `began` is when she reached the stop.
@@ -49,8 +70,8 @@ pub fn Step.due_by(self, runs: [Run]) -> Step {
   Step { ..self, ride: Ride { ..ride, run } }
 }
 
-// The two have the same times, vehicles and missed connections, under the same timetables. Only
-// when a vehicle was due in can differ.
+// The two have the same times, vehicles, missed connections and answers, under the same timetables.
+// Only when a vehicle was due in can differ.
 pub spec fn Day.went_as(self, was: Day) -> Bool {
   @date == was.date
     and @weather == was.weather
@@ -62,6 +83,7 @@ pub spec fn Day.went_as(self, was: Day) -> Bool {
         and step.ride?.left == before.ride?.left
         and step.ride?.missed == before.ride?.missed
         and step.ride?.edition == before.ride?.edition
+        and step.ride?.answers == before.ride?.answers
     }
 }
 

@@ -1,6 +1,6 @@
 // Works out how a whole line ran on a logged day, from the one vehicle that she took.
 import ./clock { Minute, minutes_in_day }
-import ./days { Ride }
+import ./days { Fate, Ride, fate_of }
 import ./timetable { Run, lists }
 
 // A run, with the times that it kept on one day.
@@ -11,7 +11,8 @@ const retiming_allowance = 10
 
 // Gives each run the delays of the one that she took, with one exception. She didn't get any
 // earlier run, so however late hers was, those were gone by the time that she `reached` the stop.
-// Any that fell due while she stood there is taken to have been canceled.
+// Any that fell due while she stood there is taken to have been canceled. Her answer for a
+// departure overrides that.
 //
 // All that is settled by the timetable that the ride was `logged` under. Each of today's `runs`
 // fares as the same departure did there, and a new one is never the exception.
@@ -24,10 +25,12 @@ pub fn on_the_day(
 ) -> List<Vehicle> {
   require ride.left <= arrived
 
-  // Nothing is invented, and nothing makes better time than her own ride did.
+  // Nothing is invented, and nothing makes better time than her own ride did. Only one that she let
+  // go can have waited longer.
   claim every vehicle in result {
     runs.has(vehicle.run)
-      and vehicle.left - vehicle.run.departs <= ride.left - ride.run.departs
+      and (vehicle.left - vehicle.run.departs <= ride.left - ride.run.departs
+        or is_let_go(vehicle.run, ride, runs, logged))
       and vehicle.arrived - vehicle.run.arrives >= arrived - ride.run.arrives
   }
 
@@ -46,7 +49,7 @@ pub fn on_the_day(
         if was.departs < ride.run.departs
             and vehicle.run.departs <= was.departs
             and is_same(vehicle.run.departs, was.departs, runs, logged) {
-          vehicle.left < reached
+          vehicle.left < reached or is_let_go(vehicle.run, ride, runs, logged)
         }
       }
     }
@@ -55,35 +58,77 @@ pub fn on_the_day(
   // Whatever any timetable says, nor is the one that her log names as missed.
   claim every vehicle in result {
     if vehicle.run.departs == ride.missed and vehicle.run.departs < ride.run.departs {
-      vehicle.left < reached
+      vehicle.left < reached or fate_of(vehicle.run.departs, ride.answers) == :let_go
     }
   }
 
-  // No edit invents a cancellation, or forgets one.
+  // Whatever any timetable says, one that she said was canceled doesn't run, and one that she said
+  // she missed has gone.
+  claim every answer in ride.answers {
+    every vehicle in result {
+      if vehicle.run.departs == answer.departs {
+        answer.fate != :canceled and (vehicle.left < reached) == (answer.fate == :missed)
+      }
+    }
+  }
+
+  // An answer follows its departure, wherever that has moved to.
+  spec her_delay = ride.left - ride.run.departs
+  claim if goes_by(ride, logged) {
+    every answer in ride.answers {
+      every run in runs {
+        if is_same(run.departs, answer.departs, runs, logged) {
+          result.all(vehicle => vehicle.run != run) == (answer.fate == :canceled)
+        }
+      }
+    }
+  }
+
+  claim if goes_by(ride, logged) {
+    every answer in ride.answers {
+      every vehicle in result {
+        if is_same(vehicle.run.departs, answer.departs, runs, logged) {
+          left_then = vehicle.left - (vehicle.run.departs - answer.departs)
+          left_then
+            == if answer.fate == :missed {
+              min(answer.departs + her_delay, reached - 1)
+            } else {
+              max(answer.departs + her_delay, reached)
+            }
+        }
+      }
+    }
+  }
+
+  // Where she gave no answer, no edit invents a cancellation, or forgets one.
   claim if lists(logged, ride.run.departs) {
     every run in runs {
-      result.all(vehicle => vehicle.run != run)
-        == ((is_unlisted_miss(run, ride, logged) and run.departs > reached) or any was in logged {
-          reached < was.departs < ride.run.departs
-            and is_same(run.departs, was.departs, runs, logged)
-        })
+      is_answered(run, ride, runs, logged)
+        or result.all(vehicle => vehicle.run != run)
+          == ((is_unlisted_miss(run, ride, logged) and run.departs > reached) or any was in logged {
+            reached < was.departs < ride.run.departs
+              and is_same(run.departs, was.departs, runs, logged)
+          })
     }
   }
 
   // A new departure leaves exactly as late as hers did.
-  spec her_delay = ride.left - ride.run.departs
   claim every vehicle in result {
     if logged.all(was => not is_same(vehicle.run.departs, was.departs, runs, logged)) {
-      vehicle.left == vehicle.run.departs + her_delay or is_unlisted_miss(vehicle.run, ride, logged)
+      vehicle.left == vehicle.run.departs + her_delay
+        or is_unlisted_miss(vehicle.run, ride, logged)
+        or fate_of(vehicle.run.departs, ride.answers) is not none
     }
   }
 
-  // So does any other, but an earlier one had left by the minute before she reached the stop.
+  // So does any other that has no answer, but an earlier one had left by the minute before she
+  // reached the stop.
   claim if lists(logged, ride.run.departs) {
     every vehicle in result {
       every was in logged {
         if is_same(vehicle.run.departs, was.departs, runs, logged)
-            and not is_unlisted_miss(vehicle.run, ride, logged) {
+            and not is_unlisted_miss(vehicle.run, ride, logged)
+            and not is_answered(vehicle.run, ride, runs, logged) {
           is_too_late = was.departs < ride.run.departs and was.departs + her_delay >= reached
           vehicle.left - vehicle.run.departs
             == if is_too_late { reached - 1 - was.departs } else { her_delay }
@@ -106,21 +151,41 @@ pub fn on_the_day(
     }
 
     var delay = ride.left - ride.run.departs
-    is_hers = run.departs == ride.run.departs
-    if not is_hers and former(run.departs, listed_now, listed_then) is some(was) and was < taken {
-      if was > reached { return none }
-      delay = min(delay, reached - 1 - was)
-    }
+    if fate_of(run.departs, ride.answers) is some(fate) {
+      delay = try delay_given(fate, run.departs, reached, delay)
+    } else if run.departs != ride.run.departs {
+      if former(run.departs, listed_now, listed_then) is some(was) {
+        if fate_of(was, ride.answers) is some(fate) {
+          delay = try delay_given(fate, was, reached, delay)
+        } else if was < taken {
+          delay = try delay_given(assumed(was, reached), was, reached, delay)
+        }
+      }
 
-    // The timetable that was saved with an older log may not have the one that she missed.
-    if run.departs == missed_before(ride) {
-      if run.departs > reached { return none }
-      delay = min(delay, reached - 1 - run.departs)
+      // The timetable that was saved with an older log may not have the one that she missed.
+      if run.departs == missed_before(ride) {
+        delay = try delay_given(assumed(run.departs, reached), run.departs, reached, delay)
+      }
     }
 
     left = run.departs + delay
     some(Vehicle { run, left, arrived: max(left, run.arrives + arrived - ride.run.arrives) })
   })
+}
+
+// What became of a departure that she didn't get, until she says.
+fn assumed(departs: Minute, reached: Minute) -> Fate {
+  if departs > reached { :canceled } else { :missed }
+}
+
+// How late a departure left, on a line that was otherwise running with this `delay`. It's none if
+// it didn't run.
+fn delay_given(fate: Fate, departs: Minute, reached: Minute, delay: Int) -> Int? {
+  match fate {
+    :missed => min(delay, reached - 1 - departs)
+    :canceled => none
+    :let_go => max(delay, reached - departs)
+  }
 }
 
 // A departure that has moved leaves as late as it did before the timetable changed. If it takes as
@@ -133,6 +198,7 @@ pub proof fn moved_keeps_its_delays(
   arrived: Minute,
 ) {
   require ride.left <= arrived and lists(logged, ride.run.departs)
+  require ride.answers.all(answer => lists(logged, answer.departs))
   claim every now in on_the_day(runs, logged, ride, reached, arrived) {
     every was in on_the_day(logged, logged, ride, reached, arrived) {
       if is_same(now.run.departs, was.run.departs, runs, logged)
@@ -194,6 +260,26 @@ spec fn is_same(now: Minute, was: Minute, runs: [Run], logged: [Run]) -> Bool {
 // Her log names this departure as missed, though the timetable that it goes by doesn't have it.
 spec fn is_unlisted_miss(run: Run, ride: Ride, logged: [Run]) -> Bool {
   run.departs == ride.missed and run.departs < ride.run.departs and not lists(logged, run.departs)
+}
+
+// The timetable has her vehicle, and each that she missed or answered for. Only an older log's may
+// not.
+spec fn goes_by(ride: Ride, logged: [Run]) -> Bool {
+  lists(logged, ride.run.departs)
+    and ride.answers.all(answer => lists(logged, answer.departs))
+    and if ride.missed is some(missed) { lists(logged, missed) }
+}
+
+spec fn is_answered(run: Run, ride: Ride, runs: [Run], logged: [Run]) -> Bool {
+  ride.answers.any(answer => is_about(answer.departs, run, runs, logged))
+}
+
+spec fn is_let_go(run: Run, ride: Ride, runs: [Run], logged: [Run]) -> Bool {
+  ride.answers.any(answer => answer.fate == :let_go and is_about(answer.departs, run, runs, logged))
+}
+
+spec fn is_about(was: Minute, run: Run, runs: [Run], logged: [Run]) -> Bool {
+  was == run.departs or (lists(logged, was) and is_same(run.departs, was, runs, logged))
 }
 
 // Of two that are equally near, the earlier wins.

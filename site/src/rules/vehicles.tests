@@ -1,4 +1,5 @@
 import ./clock
+import ./days { Answer }
 import ./helpers { at, run }
 
 const hourly: List<Run> = [run("6:42", "7:12"), run("7:42", "8:12"), run("8:42", "9:12")]
@@ -88,4 +89,41 @@ test "a train that she missed is still gone, if an old log's timetable lacks it"
 test "a new departure can be at either end of the day" {
   expect times([run("0:00", "0:30"), run("23:59", "23:59")], hourly[1], "7:38", "7:42", "8:12")
     == ["0:00-0:30", "23:59-23:59"]
+}
+
+// She answered for the 7:42, and took an 8:42 that ran `late`. This is when each train left.
+fn leaving(fate: Fate, reached: Str, late: Int = 0, today: [Run] = hourly) -> List<Text> {
+  answers: List<Answer> = [Answer { departs: at("7:42"), fate }]
+  ride = Ride { run: hourly[2], left: at("8:42") + late, missed: at("7:42"), answers }
+  on_the_day(today, hourly, ride, at(reached), at("9:12") + late).map(it => clock.show(it.left))
+}
+
+test "a train that she says she missed had left by the minute before, however late hers was" {
+  expect leaving(:missed, "7:41") == ["6:42", "7:40", "8:42"]
+  expect leaving(:missed, "7:44", late: 10) == ["6:52", "7:43", "8:52"]
+  expect leaving(:missed, "7:50", late: 3) == ["6:45", "7:45", "8:45"]
+}
+
+test "a train that she says was canceled doesn't run, whenever it was due" {
+  expect leaving(:canceled, each("7:35", "7:42", "7:44")) == ["6:42", "8:42"]
+}
+
+test "a train that she let go has her delay, but was there when she reached the stop" {
+  expect leaving(:let_go, "7:35", late: 3) == ["6:45", "7:45", "8:45"]
+  expect leaving(:let_go, "7:44") == ["6:42", "7:44", "8:42"]
+}
+
+test "an answer follows a move of 10 minutes, but not of 11" {
+  today = trains(["7:52", "7:53"])
+  expect leaving(:missed, "7:41", today: today) == ["7:50", "7:53"]
+  expect leaving(:canceled, "7:44", today: today) == ["7:53"]
+  expect leaving(:let_go, "7:44", today: today) == ["7:54", "7:53"]
+}
+
+test "she can answer for a missed train that an old log's timetable lacks" {
+  (fate, left) = each((Fate.missed, "7:40"), (Fate.let_go, "7:42"), (Fate.canceled, "8:42"))
+  answers: List<Answer> = [Answer { departs: at("7:42"), fate }]
+  ride = Ride { run: hourly[2], left: at("8:42"), missed: at("7:42"), answers }
+  found = on_the_day(hourly[1..], trains(["7:45", "8:42"]), ride, at("7:41"), at("9:12"))
+  expect found[0].left == at(left)
 }
