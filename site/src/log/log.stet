@@ -7,7 +7,8 @@ import unicode
 import extra/data_table
 import ../rules/clock
 import ../rules/commute { Commute }
-import ../rules/days { Day, Weather }
+import ../rules/days { Answer, Day, Weather }
+import ../rules/legs { Leg }
 import ../store
 import ../symbols { WeatherIcon }
 import ./backup { Backup }
@@ -99,8 +100,8 @@ action remove(day: Day) {
 
 fn row_for(day: Day, commute: Commute) -> Row {
   missed = day.steps.filter_map(step => {
-    (departs, leg) = (try step.ride?.missed, try commute.leg(step.leg))
-    some("{clock.show(departs)} {unicode.lower(leg.mode.label)}")
+    (ride, leg) = (try step.ride, try commute.leg(step.leg))
+    some(ride.losses().map(loss => describe(loss, leg)))
   })
 
   Row {
@@ -109,6 +110,11 @@ fn row_for(day: Day, commute: Commute) -> Row {
     route: commute.route_of(day)?.name else "An earlier route",
     left: day.left_home(),
     arrived: day.arrived(),
-    missed: missed.join(", "),
+    missed: missed.flat_map(it => it).join(", "),
   }
+}
+
+fn describe(loss: Answer, leg: Leg) -> Text {
+  vehicle = "{clock.show(loss.departs)} {unicode.lower(leg.mode.label)}"
+  if loss.fate == :canceled { "{vehicle} (canceled)" } else { vehicle }
 }

@@ -1,6 +1,7 @@
 import test_tabs { css, role }
-import ../pages { open_with, saved_log }
-import ../rules/helpers { bike_day, bus_day }
+import ../pages { open_commute, open_with, saved_log }
+import ../rules/days { Answer, Fate }
+import ../rules/helpers { at, bike_day, bus_day, quick_commute_with, second_train_day }
 
 with test_tabs
 
@@ -13,6 +14,29 @@ test "trips are listed newest first, with what was missed" {
   expect tab.texts(css(".arrived")) == ["8:22", "8:30", "Late 9:22"]
   expect tab.texts(css("tbody tr:last-child td"))[..6]
     == ["Mon, Mar 3, 2025", "Snow", "By bus", "7:05", "Late 9:22", "7:42 train"]
+}
+
+test "the Missed column and the train's card follow her answers" {
+  fates = [none, some(Fate.missed), some(Fate.canceled), some(Fate.let_go)]
+  log = List.filled_by(fates.size, n => second_train_day(9 - n, "7:41", fate: fates[n]))
+  tab = open_commute(quick_commute_with(log), address: address)
+  expect tab.texts(css("tbody td:nth-child(6)"))
+    == ["7:42 train", "7:42 train", "7:42 train (canceled)", "None"]
+  tab.click("Routes")
+  expect tab.texts(css(".leg:nth-child(3) .lesson small")) == ["4 dry trips, missed on 2"]
+}
+
+test "a departure that she wasn't on course for is listed, in order, once she answers for it" {
+  var day = second_train_day(1, "7:41")
+  if edit day.steps[2].ride is some(ride) {
+    ride.answers = [
+      Answer { departs: at("8:12"), fate: :missed },
+      Answer { departs: at("7:57"), fate: :canceled },
+    ]
+  }
+
+  tab = open_commute(quick_commute_with([day]), address: address)
+  expect tab.texts(css(".missed")) == ["7:42 train, 7:57 train (canceled), 8:12 train"]
 }
 
 test "an empty log says what to do" {

@@ -4,7 +4,7 @@ import time { Date }
 import ./advice { Counts, Tally }
 import ./clock { Minute }
 import ./commute { Commute }
-import ./days { Day, Ride, Step, Weather }
+import ./days { Answer, Day, Fate, Ride, Step, Weather }
 import ./legs { Leg, Route }
 import ./timetable { Run }
 
@@ -117,6 +117,20 @@ pub fn quick_bus_day(day: Int, bus_loses: Int = 0, train_loses: Int = 0) -> Day 
 pub fn timed_bike_day(day: Int, minutes: Int = 25, train_loses: Int = 0) -> Day {
   ride: List<Step> = [Step { leg: bike.id, began: at("7:40") - minutes, ended: at("7:40") }]
   Day { date: march(day), weather: :dry, steps: ride + onward(at("7:40"), 0, loses: train_loses) }
+}
+
+// She reaches the station at this time, and takes the 8:42. `fate` is her answer for the 7:42.
+pub fn second_train_day(day: Int, reached: Str, fate: Fate? = none) -> Day {
+  answers: List<Answer> =
+    if fate is some(said) { [Answer { departs: at("7:42"), fate: said }] } else { [] }
+  ride = Ride { run: train.runs[2], left: at("8:42"), missed: at("7:42"), answers }
+  to_the_end: List<Step> = [
+    Step { leg: train.id, began: at(reached), ended: at("9:12"), ride },
+    Step { leg: to_work.id, began: at("9:12"), ended: at("9:22") },
+  ]
+
+  to_station = quick_bus_day(day, bus_loses: at(reached) - at("7:35")).steps[..2]
+  Day { date: march(day), weather: :dry, steps: to_station + to_the_end }
 }
 
 pub fn quick_commute_with(log: [Day]) -> Commute {

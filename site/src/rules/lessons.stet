@@ -9,9 +9,13 @@ pub data Lesson { key weather: Weather, trips: Size, missed: Size, minutes: Spre
 pub fn for_leg(leg: Int, log: [Day]) -> List<Lesson> {
   Weather.all.filter_map(weather => {
     steps = log.filter(day => day.weather == weather).filter_map(day => day.step_on(leg))
-    missed = steps.count(step => step.ride?.missed is not none)
+    missed = steps.count(has_miss)
     some(Lesson { weather, trips: steps.size, missed, minutes: try spread.of(steps.map(measure)) })
   })
+}
+
+fn has_miss(step: Step) -> Bool {
+  step.ride is some(ride) and ride.losses().any(loss => loss.fate == :missed)
 }
 
 fn measure(step: Step) -> Int { step.ended - (step.ride?.run.arrives else step.began) }
