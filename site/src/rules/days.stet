@@ -48,7 +48,9 @@ pub fn Ride.losses(self) -> List<Answer> {
   claim every answer in @answers { result.has(answer) == (answer.fate != :let_go) }
   claim every loss in result {
     @answers.has(loss)
-      or (loss.departs == @missed and loss.fate == :missed and fate_of(loss.departs, @answers) is none)
+      or (loss.departs == @missed
+        and loss.fate == :missed
+        and fate_of(loss.departs, @answers) is none)
   }
 
   var losses = @answers.filter(answer => answer.fate != :let_go)

@@ -4,11 +4,18 @@ import json { Json }
 import time { Date }
 import ./clock { Minute, Now }
 import ./commute { Commute }
-import ./days { Day, Ride, Step, Weather }
+import ./days { Answer, Day, Ride, Step, Weather }
 import ./legs { Leg }
+import ./questions
 import ./timetable { Run }
 
-pub data Entry { key leg: Int, run: Run? = none, left: Text = "", ended: Text = "" }
+pub data Entry {
+  key leg: Int,
+  run: Run? = none,
+  left: Text = "",
+  ended: Text = "",
+  answers: List<Answer> = [],
+}
 
 pub data Draft {
   date: Date?,
@@ -53,6 +60,7 @@ fn of_day(day: Day, commute: Commute) -> Draft {
     run: picked_run(step, commute),
     left: step.ride.map(ride => clock.show(ride.left)) else "",
     ended: clock.show(step.ended),
+    answers: step.ride?.answers else [],
   })
 
   left_home = clock.show(day.left_home())
@@ -79,14 +87,24 @@ fn Draft.has_times_of(self, day: Day, commute: Commute) -> Bool {
   proved require commute.log.has(day)
 
   logged = of_day(day, commute)
-  @left_home == logged.left_home and @entries == logged.entries
+  @left_home == logged.left_home
+    and @entries.map(without_answers) == logged.entries.map(without_answers)
 }
+
+fn without_answers(entry: Entry) -> Entry { Entry { ..entry, answers: [] } }
 
 // Changes the route. Each leg keeps what's been typed for it.
 pub fn Draft.follow(edit self, route: [Int]) {
   known = @entries + @set_aside
   @entries = route.map(leg => known.first_where(entry => entry.leg == leg) else Entry { leg })
   @set_aside = known.filter(entry => not route.has(entry.leg))
+}
+
+// Drops each answer whose departure is no longer listed. While a time is wrong, there's no telling.
+pub fn Draft.drop_unlisted(edit self, commute: Commute) {
+  filled = @filled(commute) else return
+  if filled.problem is not none { return }
+  for at, edit entry in @entries { entry.answers = filled.steps[at].ride?.answers else [] }
 }
 
 // The day to save, or none if something is still wrong with it.
@@ -109,35 +127,41 @@ pub fn Draft.day(self, commute: Commute, now: Now) -> Day? {
     }
   }
 
-  // A correction of the date or the weather changes nothing else. In any other trip, each ride goes
-  // by the timetable that `is_its_edition` gives it.
+  // A correction of the date, the weather or an answer changes nothing else. In any other trip,
+  // each ride goes by the timetable that `is_its_edition` gives it.
   claim if result is some(day) {
     spec original = commute.log.first_where(it => it.date == @replaces)
     if original is some(was) and @has_times_of(was, commute) {
-      day.steps == was.steps
+      day.steps.size == was.steps.size
+        and every at, step in day.steps { is_reanswered(step, was.steps[at], @entries[at].answers) }
     } else {
       every step in day.steps { commute.legs.any(leg => is_filed(step, leg, original)) }
     }
   }
 
-  (date, route) = (try @date, commute.legs_of(@legs()))
-  if route.size != @entries.size { return none }
-  original = commute.day_on(@replaces)
-  filled = @fill(route, original: original)
+  (date, filled) = (try @date, try @filled(commute))
   if filled.problem is not none { return none }
 
-  // The timetable that was saved with an older log may not have the connection that she missed, so
-  // steps that she hasn't touched aren't worked out again.
-  steps = if original is some(day) and @has_times_of(day, commute) {
-    day.steps
-  } else {
-    filled.steps
-  }
-
+  steps = filled.steps
   trip = Day { date, weather: @weather, steps }
   if not now.has_reached(date, trip.arrived()) { return none }
   prove every at in 0..steps.size { steps[at].ended <= trip.arrived() } by { trip.ends_last(at) }
   trip
+}
+
+// The trip as the form shows it, or none if one of its legs has been deleted.
+pub fn Draft.filled(self, commute: Commute) -> Filled? {
+  route = commute.legs_of(@legs())
+  if route.size != @entries.size { return none }
+  original = commute.day_on(@replaces)
+  filled = @fill(route, original: original)
+  day = original else return filled
+  if filled.problem is not none or not @has_times_of(day, commute) { return filled }
+
+  // A timetable that has been corrected, or was saved with an older log, may not give the
+  // connection that she missed. So steps whose times she hasn't touched aren't worked out again.
+  steps = List.filled_by(day.steps.size, at => answered(day.steps[at], @entries[at], route[at]))
+  Filled { steps, problem: none }
 }
 
 // `route` has the leg for each entry. If this is a correction, `original` is the day as it was
@@ -179,10 +203,17 @@ fn fill_steps(draft: Draft, route: [Leg], original: Day?, edit steps: List<Step>
     start = ride?.left else now
     minutes = ride.map(taken => taken.run.arrives - taken.run.departs) else leg.minutes
     ended = read_time(entry.ended, :ended(at), start, start + minutes)
-    steps.push(Step { leg: leg.id, began: now, ended, ride })
+    steps.push(answered(Step { leg: leg.id, began: now, ended, ride }, entry, leg))
     now = ended
     planned = ride?.run.arrives else (planned + minutes)
   }
+}
+
+fn answered(step: Step, entry: Entry, leg: Leg) -> Step {
+  claim is_reanswered(result, step, entry.answers)
+
+  ride = step.ride else return step
+  Step { ..step, ride: questions.answered(ride, step.began, leg, entry.answers) }
 }
 
 // The timetable that a trip goes by on this leg. That's today's, unless the ride is logged already.
@@ -229,11 +260,7 @@ fn edition_with(run: Run, leg: Leg, original: Day?) -> Size? {
 
   logged = edition_for(leg, original)
   if timetable.lists(leg.runs_in(logged), run.departs) { return logged }
-  for edition in reverse 0..leg.edition() + 1 {
-    invariant every newer in edition..=leg.edition() { not is_in(run, leg, newer) }
-
-    if timetable.lists(leg.runs_in(edition), run.departs) { return edition }
-  }
+  if leg.newest_with(run.departs) is some(edition) { return edition }
 
   // The timetable that was saved with an older log may never have had her vehicle.
   if original?.step_on(leg.id)?.ride?.run == run { logged } else { none }
@@ -287,6 +314,15 @@ fn read_time(typed: Str, field: Field, earliest: Minute, if_blank: Int) -> Minut
   minute = clock.parse(typed) else fail Problem { field, mistake: :unreadable }
   if minute < earliest { fail Problem { field, mistake: :before(earliest) } }
   minute
+}
+
+// Only its answers can differ, and not even those if they're the ones `given`.
+spec fn is_reanswered(step: Step, was: Step, given: [Answer]) -> Bool {
+  (some(ride), some(before)) = (step.ride, was.ride) else return step == was
+  (step.leg, step.began, step.ended) == (was.leg, was.began, was.ended)
+    and (ride.run, ride.left, ride.missed, ride.edition)
+      == (before.run, before.left, before.missed, before.edition)
+    and if given == before.answers { ride.answers == given }
 }
 
 // The step is on this leg, and has a ride just if the leg has a timetable.

@@ -1,4 +1,7 @@
-import ./helpers { at, bike_day, bus_day, by_bike, by_bus, commute_with, march, run, train }
+import ./helpers {
+  at, bike_day, bus_day, by_bike, by_bus, commute_with, march, quick_bus, quick_commute_with, run,
+  second_train_day, train,
+}
 
 const next_day = Now { date: march(2), minute: 0 }
 
@@ -109,6 +112,28 @@ test "a correction saves whichever time was changed, and nothing while one is wr
   draft = correction(bus_day(1))
   draft.entries[1].ended = "7:41"
   expect draft.day(commute, next_day) == bus_day(1, bus_delay: 3)
+}
+
+test "an answer changes nothing else, though the bus has since been corrected to miss the train" {
+  var commute = quick_commute_with([second_train_day(1, "7:44", fate: :canceled)])
+  commute.correct_leg(Leg { ..quick_bus, runs: timetable.parse("6:15 every 30 until 8:15", 29) })
+  var draft = correcting(march(1), commute) else panic("it's logged")
+  draft.drop_unlisted(commute)
+  expect draft.day(commute, next_day) == commute.log[0]
+
+  draft.entries[2].answers = [Answer { departs: at("7:42"), fate: :let_go }]
+  expect draft.day(commute, next_day)?.step_on(train.id)
+    == second_train_day(1, "7:44", fate: :let_go).steps[2]
+}
+
+test "an answer is dropped with its departure, but not while a time is half typed" {
+  commute = quick_commute_with([second_train_day(1, "7:35", fate: :let_go)])
+  var draft = correcting(march(1), commute) else panic("it's logged")
+  for (left, answers) in [("8:4", 1), ("8:43", 1), ("7:42", 0), ("8:42", 0)] {
+    draft.entries[2].left = left
+    draft.drop_unlisted(commute)
+    expect draft.entries[2].answers.size == answers
+  }
 }
 
 test "a correction keeps a vehicle that she had to pick" {

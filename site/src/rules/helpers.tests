@@ -121,8 +121,12 @@ pub fn timed_bike_day(day: Int, minutes: Int = 25, train_loses: Int = 0) -> Day 
 
 // She reaches the station at this time, and takes the 8:42. `fate` is her answer for the 7:42.
 pub fn second_train_day(day: Int, reached: Str, fate: Fate? = none) -> Day {
-  answers: List<Answer> =
-    if fate is some(said) { [Answer { departs: at("7:42"), fate: said }] } else { [] }
+  answers: List<Answer> = if fate is some(said) {
+    [Answer { departs: at("7:42"), fate: said }]
+  } else {
+    []
+  }
+
   ride = Ride { run: train.runs[2], left: at("8:42"), missed: at("7:42"), answers }
   to_the_end: List<Step> = [
     Step { leg: train.id, began: at(reached), ended: at("9:12"), ride },

@@ -1,10 +1,10 @@
-// Takes one line through any history of trips, timetables and corrections, and compares each day's
-// vehicles with a slow model of the rules in README.md. The model writes down the fate of every
-// departure as the trip is logged, so no later edit can reach it.
+// Takes one line through any history of trips, answers, timetables and corrections, and compares
+// each day's vehicles with a slow model of the rules in README.md. The model writes down the fate
+// of every departure as the trip is logged, so no later edit can reach it.
 import json
 import ./clock
 import ./commute { Commute }
-import ./days { Day }
+import ./days { Answer, Day }
 import ./draft { Draft, Entry }
 import ./helpers { march }
 import ./legs { Leg, Mode, Route }
@@ -19,7 +19,9 @@ type Delay = Int where -3 <= it <= 15
 
 data Service { offset: Offset, minutes: Offset }
 data Edition { first: Service, others: [Service?; 5] }
-data Trip { choice: u8, wait: Offset, delay: Delay, minutes: Offset }
+
+// She may answer for each departure, whether or not the form lists it.
+data Trip { choice: u8, wait: Offset, delay: Delay, minutes: Offset, answers: [days.Fate?; 6] }
 
 // A stretch of time that begins with an edit of the timetable. It may end with a correction, which
 // gives the minutes that each departure really takes.
@@ -45,19 +47,35 @@ fn Trip.run(self, runs: [Run]) -> Run { runs[Int(@choice) % runs.size] }
 fn Trip.typed(self, runs: [Run]) -> Draft {
   run = @run(runs)
   left = run.departs + @delay
-  entry = Entry { leg: 1, run, left: clock.show(left), ended: clock.show(left + @minutes) }
+  var entry = Entry { leg: 1, run, left: clock.show(left), ended: clock.show(left + @minutes) }
+  for at, other in runs {
+    if @answers[at] is some(fate) { entry.answers.push(Answer { departs: other.departs, fate }) }
+  }
+
   Draft { date: none, left_home: clock.show(left - @wait), entries: [entry] }
 }
 
 fn Trip.morning(self, runs: [Run]) -> Morning {
   taken = @run(runs)
   reached = taken.departs + @delay - @wait
+  best = runs.filter(run => run.departs >= reached).min_by(run => run.arrives)
   var fates = List<Fate>()
-  for run in runs {
+  for at, run in runs {
     var delay: Int? = @delay
     if run.departs < taken.departs {
       if run.departs + @delay >= reached { delay = reached - 1 - run.departs }
       if run.departs > reached { delay = none }
+    }
+
+    is_named = run == best and run.departs < taken.departs and run.arrives < taken.arrives
+    fell_due = reached < run.departs < taken.departs + max(@delay, 0)
+    if run != taken and (is_named or fell_due) and @answers[at] is some(answer) {
+      leaves = run.departs + @delay
+      delay = match answer {
+        :missed => if leaves < reached { @delay } else { reached - 1 - run.departs }
+        :canceled => none
+        :let_go => if leaves >= reached { @delay } else { reached - run.departs }
+      }
     }
 
     fates.push(Fate { departs: run.departs, delay })

@@ -45,3 +45,22 @@ pub fn Leg.runs_in(self, edition: Size) -> [Run] {
 
   if edition == @edition() { @runs } else { @past_editions[edition] }
 }
+
+// The newest of its timetables that has this departure.
+pub fn Leg.newest_with(self, departs: Minute) -> Size? {
+  claim if result is some(edition) {
+    edition <= @edition() and timetable.lists(@runs_in(edition), departs)
+  }
+
+  claim every newer in (result else -1) + 1..=@edition() {
+    not timetable.lists(@runs_in(newer), departs)
+  }
+
+  for edition in reverse 0..@edition() + 1 {
+    invariant every newer in edition..=@edition() { not timetable.lists(@runs_in(newer), departs) }
+
+    if timetable.lists(@runs_in(edition), departs) { return edition }
+  }
+
+  none
+}

@@ -174,7 +174,7 @@ pub fn on_the_day(
 }
 
 // What became of a departure that she didn't get, until she says.
-fn assumed(departs: Minute, reached: Minute) -> Fate {
+pub fn assumed(departs: Minute, reached: Minute) -> Fate {
   if departs > reached { :canceled } else { :missed }
 }
 
@@ -209,6 +209,11 @@ pub proof fn moved_keeps_its_delays(
       }
     }
   }
+}
+
+// When this departure of `runs` was due in another timetable, or none if that didn't have it.
+pub fn when_due(departs: Minute, runs: [Run], other: [Run]) -> Minute? {
+  former(departs, by_minute(runs), by_minute(other))
 }
 
 // Whether each minute of the day has a departure.
@@ -290,7 +295,7 @@ spec fn is_nearer(one: Minute, other: Minute, to: Minute) -> Bool {
 
 // Finds the departure that she took in the timetable that it was logged under. It may have moved
 // already, if the log is from before editions were kept, but it's after any that she missed.
-fn retimed(runs: [Run], ride: Ride) -> Minute {
+pub fn retimed(runs: [Run], ride: Ride) -> Minute {
   claim if lists(runs, ride.run.departs) { result == ride.run.departs }
 
   (departs, missed) = (ride.run.departs, missed_before(ride) else -1)
@@ -300,7 +305,7 @@ fn retimed(runs: [Run], ride: Ride) -> Minute {
 }
 
 // The form only ever names an earlier departure as missed, but a backup could name any.
-fn missed_before(ride: Ride) -> Minute? {
+pub fn missed_before(ride: Ride) -> Minute? {
   missed = try ride.missed
   if missed < ride.run.departs { missed } else { none }
 }

@@ -1,0 +1,101 @@
+// The departures that the form asks about, and the answers that they keep as a trip is changed.
+import ./clock { Minute }
+import ./days { Answer, Fate, Ride, fate_of }
+import ./legs { Leg }
+import ./timetable { Run, lists }
+import ./vehicles
+
+// One that was due after hers has no `assumed` fate, since it just ran behind hers.
+pub data Question { departs: Minute, assumed: Fate?, answer: Fate? }
+
+// Lists the departure that she was on course for, and any other that fell due while she waited.
+pub fn under_ride(ride: Ride, reached: Minute, logged: [Run]) -> List<Question> {
+  claim if lists(logged, ride.run.departs) {
+    every departs: Minute {
+      result.any(question => question.departs == departs)
+        == is_listed(departs, ride, reached, logged)
+    }
+  }
+
+  claim result.all(question => question.departs != ride.run.departs)
+
+  (taken, missed) = (vehicles.retimed(logged, ride), vehicles.missed_before(ride))
+  var due = logged
+    .map(run => run.departs)
+    .filter(
+      departs => reached < departs < max(taken, ride.left)
+        and departs != taken
+        and departs != ride.run.departs
+        and departs != missed
+    )
+
+  if missed is some(departs) { due.push(departs) }
+  due.sorted().map(departs => Question {
+    departs,
+    assumed: if departs < taken or departs == missed {
+      vehicles.assumed(departs, reached)
+    } else {
+      none
+    },
+    answer: fate_of(departs, ride.answers),
+  })
+}
+
+spec fn is_listed(departs: Minute, ride: Ride, reached: Minute, logged: [Run]) -> Bool {
+  if departs == ride.missed and departs < ride.run.departs { return true }
+  lists(logged, departs)
+    and departs != ride.run.departs
+    and reached < departs
+    and (departs < ride.run.departs or departs < ride.left)
+}
+
+// Her answers, once she has given this one or taken it back.
+pub fn answering(asked: [Question], departs: Minute, fate: Fate?) -> List<Answer> {
+  asked.filter_map(question => {
+    said = if question.departs == departs { fate } else { question.answer }
+    some(Answer { departs: question.departs, fate: try said })
+  })
+}
+
+// The ride, with those of the `given` answers whose departures it lists.
+pub fn answered(ride: Ride, reached: Minute, leg: Leg, given: [Answer]) -> Ride {
+  require ride.edition <= leg.edition()
+  claim result == Ride { ..ride, answers: result.answers }
+  claim if given == ride.answers { result == ride }
+
+  // An answer is kept just while its departure is listed, and none is made up.
+  claim if given != ride.answers
+      and under_ride(ride, reached, leg.runs_in(ride.edition)) returns asked {
+    result.answers.all(answer => asked.any(question => question.departs == answer.departs))
+      and result.answers.all(answer => given.any(it => it.fate == answer.fate))
+      and every question in asked {
+        if fate_of(question.departs, given) is some(fate) {
+          fate_of(question.departs, result.answers) == fate
+        }
+      }
+  }
+
+  if given == ride.answers { return ride }
+  runs = leg.runs_in(ride.edition)
+  answers = under_ride(ride, reached, runs).filter_map(question => {
+    some(Answer {
+      departs: question.departs,
+      fate: try said_of(question.departs, given, runs, leg),
+    })
+  })
+
+  Ride { ..ride, answers }
+}
+
+// She may have answered before the trip came to go by these `runs`, for a departure that has moved.
+fn said_of(departs: Minute, given: [Answer], runs: [Run], leg: Leg) -> Fate? {
+  if fate_of(departs, given) is some(fate) { return fate }
+  for answer in given {
+    edition = leg.newest_with(answer.departs) else continue
+    if vehicles.when_due(departs, runs, leg.runs_in(edition)) == answer.departs {
+      return answer.fate
+    }
+  }
+
+  none
+}
