@@ -1,23 +1,26 @@
 // The times of a trip, a row for each. A blank one shows the time that it will be given.
 import icons { Icon }
 import ../rules/clock
-import ../rules/days { Day, Step }
+import ../rules/days { Answer, Day, Fate, Step, fate_of }
 import ../rules/draft { Draft, Field, Filled, Mistake, Problem, edition_for }
 import ../rules/legs { Leg }
+import ../rules/questions { Question }
 import ../rules/timetable { Run }
 import ../symbols { ModeIcon }
 import ./trip
 
+// `on.change` is called when she has finished a change, and not for each key that she types.
 pub view Times(
   edit draft: Draft,
   route: List<Leg>,
   original: Day?,
   filled: Filled,
   is_today: Bool,
+  on.change,
 ) {
   start = route.first()?.from else return
 
-  <div class="times">
+  <div class="times" on.change={on.change()}>
     <Row
       field={:left_home}
       label="Left {start}"
@@ -25,6 +28,7 @@ pub view Times(
       guess={none}
       problem={filled.problem}
       is_today={is_today}
+      on.now={on.change()}
     >
       <Icon name={icons.house}/>
     </Row>
@@ -38,6 +42,7 @@ pub view Times(
           guess={step?.ride?.left}
           problem={filled.problem}
           is_today={is_today}
+          on.now={on.change()}
         >
           <ModeIcon mode={leg.mode}/>
         </Row>
@@ -47,6 +52,13 @@ pub view Times(
           picked={edit @draft.entries[at].run}
           step={step}
         />
+        if step is some(taken) and taken.ride is some(ride) {
+          <Questions
+            leg={leg}
+            asked={questions.under_ride(ride, taken.began, leg.runs_in(ride.edition))}
+            answers={edit @draft.entries[at].answers}
+          />
+        }
       }
       <Row
         field={:ended(at)}
@@ -55,6 +67,7 @@ pub view Times(
         guess={step?.ended}
         problem={filled.problem}
         is_today={is_today}
+        on.now={on.change()}
       >
         if leg.mode.has_timetable {
           <Icon name={icons.map_pin}/>
@@ -73,6 +86,7 @@ view Row(
   guess: Int?,
   problem: Problem?,
   is_today: Bool,
+  on.now,
   children: view(),
 ) {
   // Half of a time isn't a mistake yet, so the message waits for a pause.
@@ -107,7 +121,10 @@ view Row(
         type="button"
         class="small"
         aria-label="{label} now"
-        on.click={@typed = clock.show(trip.now().minute)}
+        on.click={
+          @typed = clock.show(trip.now().minute)
+          on.now()
+        }
       >
         "Now"
       </button>
@@ -146,11 +163,34 @@ view RunPicker(leg: Leg, edition: Size, edit picked: Run?, step: Step?) {
     </select>
     if step?.ride is some(ride) {
       <span class="delay">"left {clock.show_delay(ride.left - ride.run.departs)}"</span>
-      if ride.missed is some(missed) {
+      if ride.missed is some(missed) and (fate_of(missed, ride.answers) else :missed) == :missed {
         <span class="badge danger">"Missed the {clock.show(missed)}"</span>
       }
     }
   </div>
+}
+
+view Questions(leg: Leg, asked: List<Question>, edit answers: List<Answer>) {
+  for at, question in asked key at {
+    departs = clock.show(question.departs)
+    <label class="note fate">
+      "The {departs}"
+      <select
+        aria-label="What became of the {departs} from {leg.from}"
+        value={question.answer}
+        on.change={@answers = questions.answering(asked, question.departs, value)}
+      >
+        <option value="">{assumption(question.assumed)}</option>
+        for fate in Fate.all { <option value={fate.name}>{fate.label}</option> }
+      </select>
+    </label>
+  }
+}
+
+table assumption(fate: Fate?) -> Str {
+  some(:missed)   => "Assumed missed"
+  some(:canceled) => "Assumed canceled"
+  else            => "Assumed to have run"
 }
 
 pub fn explain(mistake: Mistake) -> Text {

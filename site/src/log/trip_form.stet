@@ -24,11 +24,7 @@ pub view TripForm(start: Draft) {
   live original = store.current.day_on(@draft.replaces)
 
   // Another tab can delete a leg while the form is open.
-  live filled = if @route.size == @draft.entries.size {
-    some(@draft.fill(@route, original: @original))
-  } else {
-    none
-  }
+  live filled = @draft.filled(store.current)
 
   live problem = date_problem(@draft, @now.date) else match @filled {
     some(found) => time_problem(found, @draft.date, @now)
@@ -100,6 +96,7 @@ pub view TripForm(start: Draft) {
           original={@original}
           filled={found}
           is_today={@draft.date == @now.date}
+          on.change={@draft.drop_unlisted(store.current)}
         />
       }
       if (if @has_tried { @problem } else { date_problem(@draft, @now.date) }) is some(message) {
