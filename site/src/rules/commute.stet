@@ -4,7 +4,7 @@ import json { Json }
 import time { Date }
 import ./advice { Reliability }
 import ./clock { Minute }
-import ./days { Day, Step }
+import ./days { Day, Filing, Step }
 import ./legs { Leg, Misprint, Route }
 import ./timetable
 
@@ -42,6 +42,10 @@ pub type Commute {
   claim every day in @log {
     every step in day.steps { @legs.any(leg => fits(step, leg)) }
   }
+  // allow(slow-guard): A trip has a handful of legs.
+  claim every day in @log {
+    every untaken in day.untaken() { @legs.any(leg => is_filed_under(untaken, leg)) }
+  }
 
 pub Commute is Json
 
@@ -61,6 +65,17 @@ fn fits(step: Step, leg: Leg) -> Bool {
     and (step.ride?.edition else 0) <= leg.edition()
 }
 
+fn is_filed_under(untaken: Filing, leg: Leg) -> Bool {
+  leg.id == untaken.leg
+    and leg.mode.has_timetable == (untaken.edition is not none)
+    and (untaken.edition else 0) <= leg.edition()
+}
+
+fn has_its_legs(day: Day, legs: [Leg]) -> Bool {
+  day.steps.all(step => legs.any(leg => fits(step, leg)))
+    and day.untaken().all(untaken => legs.any(leg => is_filed_under(untaken, leg)))
+}
+
 pub fn Commute.new() -> Commute { Commute { goal: Goal {}, legs: [], routes: [], log: [] } }
 
 pub fn Commute.leg(self, id: Int) -> Leg? { @legs.first_where(leg => leg.id == id) }
@@ -76,11 +91,11 @@ pub fn Commute.day_on(self, date: Date?) -> Day? { @log.first_where(day => day.d
 
 // The route that a logged day followed, unless that has been changed or deleted since.
 pub fn Commute.route_of(self, day: Day) -> Route? {
-  @routes.first_where(route => route.legs == day.steps.map(step => step.leg))
+  @routes.first_where(route => route.legs == day.legs())
 }
 
 pub fn Commute.uses_leg(self, id: Int) -> Bool {
-  @routes.any(route => route.legs.has(id)) or @log.any(day => day.steps.any(step => step.leg == id))
+  @routes.any(route => route.legs.has(id)) or @log.any(day => day.has_leg(id))
 }
 
 // Replaces the leg that has this id, or adds it if there's none. A timetable that's replaced is
@@ -109,13 +124,14 @@ pub fn Commute.save_leg(edit self, leg: Leg) {
   @legs[at] = Leg { ..leg, past_editions, misprints: copy @legs[at].misprints }
 }
 
-// Whether this edit of a leg could be a correction as well as a new timetable, and some trip's
-// delays depend on which.
+// Whether this edit of a leg could be a correction as well as a new timetable, and some trip is
+// logged under the present one.
 pub fn Commute.may_be_correction(self, leg: Leg) -> Bool {
   present = @leg(leg.id) else return false
+  filing = Filing { leg: present.id, edition: present.edition() }
   timetable.have_same_departures(leg.runs, present.runs)
     and leg.runs.any(run => not present.runs.has(run))
-    and @log.any(day => day.steps.any(step => step.is_under(present)))
+    and @log.any(day => day.steps.any(step => step.is_under(present)) or day.untaken().has(filing))
 }
 
 // Replaces the leg that has this id, whose present timetable had these arrivals all along.
@@ -199,7 +215,7 @@ pub fn Commute.save_day(edit self, day: Day, replaces: Date? = none) {
 
   // A trip is refused only if another has its date, or one of its legs or timetables has gone.
   spec is_free = every other in old @log { other.date != day.date or other.date == replaces }
-  claim succeeds == (is_free and day.steps.all(step => @legs.any(leg => fits(step, leg))))
+  claim succeeds == (is_free and has_its_legs(day, @legs))
 
   // Logging one day never loses another, and a corrected one isn't left behind to count twice.
   claim every other in old @log { other.date == replaces or @log.has(other) }
@@ -215,7 +231,7 @@ pub fn Commute.save_day(edit self, day: Day, replaces: Date? = none) {
     fail Refusal.already_logged
   }
 
-  if not day.steps.all(step => @legs.any(leg => fits(step, leg))) { fail Refusal.leg_gone }
+  if not has_its_legs(day, @legs) { fail Refusal.leg_gone }
   @log.retain(other => other.date != replaces)
   @log.push(day)
 }

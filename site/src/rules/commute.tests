@@ -1,4 +1,7 @@
-import ./helpers { at, bike, bike_day, bus, bus_day, commute_with, march, run }
+import ./helpers {
+  at, bike, bike_day, bus, bus_day, busless_day, commute_with, gave_up_day, march, run, to_work,
+  train,
+}
 
 test "a date can be logged only once" {
   var commute = commute_with([bus_day(1), bus_day(2)])
@@ -22,6 +25,29 @@ test "a leg stays for as long as a route or a trip needs it" {
     name: "By bike",
     legs: [bike.id],
   }) fails Refusal.leg_gone
+}
+
+test "a trip that she gave up keeps its route, and the legs that she didn't finish" {
+  var commute = commute_with([busless_day(1)])
+  expect commute.route_of(busless_day(1))?.name == "By bus"
+  for route in [1, 2] { commute.remove_route(route) }
+  expect commute.remove_leg(each(bus.id, train.id, to_work.id)) fails Refusal.leg_in_use
+}
+
+test "a backup can't give up at a walk, under no timetable, or at another time than she got there" {
+  commute = commute_with([gave_up_day(1, "7:44", fate: :missed)])
+  text = json.encode(commute)
+  expect json.try_decode<Commute>(text) == commute
+  (was, now) = each(
+    (`{"leg":3,"edition":0},`, ""),
+    (`{"leg":3,"edition":0}`, `{"leg":3,"edition":1}`),
+    (`{"leg":4}`, `{"leg":6}`),
+    (`"reached":464`, `"reached":465`),
+    (`"answer":"missed"`, `"answer":"let_go"`),
+    (`"was_nothing_running":false`, `"was_nothing_running":true`),
+  )
+
+  expect json.try_decode<Commute>(text.replace(was, now)) is none
 }
 
 test "a bus can't become a walk" {

@@ -65,8 +65,26 @@ pub fn Ride.losses(self) -> List<Answer> {
 pub data Step { leg: Int, began: Minute, ended: Minute, ride: Ride? = none }
   where began <= (ride?.left else began) <= ended
 
-pub data Day { key date: Date, weather: Weather, steps: List<Step> }
-  where steps.size > 0 and is_unbroken(steps)
+// A leg of a trip, and which of its timetables it was logged under, if it has any.
+pub data Filing { leg: Int, edition: Size? }
+
+// How a trip ended, if she gave up at a stop.
+pub data GaveUp {
+  // The line that she gave up on, and then the rest of her route.
+  legs: List<Filing>,
+  reached: Minute,
+  // The departure that she'd been on course for, and what she said became of it.
+  missed: Minute? = none,
+  answer: Fate? = none,
+  was_nothing_running: Bool = false,
+}
+  where legs.size > 0
+    and legs[0].edition is not none
+    and (answer is none or (answer != :let_go and missed is not none and not was_nothing_running))
+
+// `steps` has just the legs that she finished.
+pub data Day { key date: Date, weather: Weather, steps: List<Step>, gave_up: GaveUp? = none }
+  where is_unbroken(steps) and has_an_end(steps, gave_up)
 
 pub Day is Json
 
@@ -77,6 +95,14 @@ fn is_unbroken(steps: [Step]) -> Bool {
 
   true
 }
+
+// A trip that she finished has a leg. One that she gave up ends where its last step does.
+fn has_an_end(steps: [Step], gave_up: GaveUp?) -> Bool {
+  stop = gave_up else return steps.size > 0
+  steps.size == 0 or steps[steps.size - 1].ended == stop.reached
+}
+
+pub fn Step.filing(self) -> Filing { Filing { leg: @leg, edition: @ride?.edition } }
 
 // Whether this is a ride that's logged under the leg's present timetable.
 pub fn Step.is_under(self, leg: Leg) -> Bool { @leg == leg.id and @ride?.edition == leg.edition() }
@@ -94,6 +120,7 @@ pub fn Step.due_by(self, runs: [Run]) -> Step {
 pub spec fn Day.went_as(self, was: Day) -> Bool {
   @date == was.date
     and @weather == was.weather
+    and @gave_up == was.gave_up
     and @steps.size == was.steps.size
     and every at, step in @steps {
       before = was.steps[at]
@@ -116,9 +143,26 @@ pub spec fn Step.is_due_by(self, runs: [Run], was: Step) -> Bool {
   }
 }
 
-pub fn Day.left_home(self) -> Minute { @steps[0].began }
+pub fn Day.left_home(self) -> Minute { @steps.first()?.began else @arrived() }
 
-pub fn Day.arrived(self) -> Minute { @steps[@steps.size - 1].ended }
+// When she got to the end of her route, or to the stop where she gave up.
+pub fn Day.arrived(self) -> Minute { @gave_up?.reached else @steps[@steps.size - 1].ended }
+
+// The legs of her route that she didn't finish.
+pub fn Day.untaken(self) -> [Filing] {
+  if @gave_up is some(stop) { stop.legs } else { [] }
+}
+
+// Her whole route, whether or not she finished it.
+pub fn Day.legs(self) -> List<Int> {
+  @steps.map(step => step.leg) + @untaken().map(untaken => untaken.leg)
+}
+
+pub fn Day.has_leg(self, leg: Int) -> Bool {
+  @steps.any(step => step.leg == leg) or @left_untaken(leg)
+}
+
+pub fn Day.left_untaken(self, leg: Int) -> Bool { @untaken().any(untaken => untaken.leg == leg) }
 
 pub proof fn Day.ends_last(self, at: Size) {
   require at < @steps.size
@@ -134,14 +178,16 @@ pub fn Day.step_on(self, leg: Int) -> Step? {
   @steps.first_where(step => step.leg == leg)
 }
 
-// Whether she took just these legs, in this order. A longer trip that has them all isn't on the
-// route.
+// Whether she set out on just these legs, in this order. A longer trip that has them all isn't on
+// the route.
 pub fn Day.is_on(self, route: [Leg]) -> Bool {
-  claim result == (@steps.map(step => step.leg) == route.map(leg => leg.id))
+  claim result == (@legs() == route.map(leg => leg.id))
 
-  if @steps.size != route.size { return false }
+  (finished, untaken) = (@steps.size, @untaken())
+  if finished + untaken.size != route.size { return false }
   for at, leg in route {
-    if @steps[at].leg != leg.id { return false }
+    id = if at < finished { @steps[at].leg } else { untaken[at - finished].leg }
+    if id != leg.id { return false }
   }
 
   true

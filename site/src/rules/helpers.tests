@@ -4,7 +4,7 @@ import time { Date }
 import ./advice { Counts, Tally }
 import ./clock { Minute }
 import ./commute { Commute }
-import ./days { Answer, Day, Fate, Ride, Step, Weather }
+import ./days { Answer, Day, Fate, Filing, GaveUp, Ride, Step, Weather }
 import ./legs { Leg, Route }
 import ./timetable { Run }
 
@@ -135,6 +135,30 @@ pub fn second_train_day(day: Int, reached: Str, fate: Fate? = none) -> Day {
 
   to_station = quick_bus_day(day, bus_loses: at(reached) - at("7:35")).steps[..2]
   Day { date: march(day), weather: :dry, steps: to_station + to_the_end }
+}
+
+// She reaches the station at this time, and gives up. `fate` is her answer for the 7:42.
+pub fn gave_up_day(day: Int, reached: Str, fate: Fate? = none, no_trains: Bool = false) -> Day {
+  gave_up = GaveUp {
+    legs: [Filing { leg: train.id, edition: 0 }, Filing { leg: to_work.id, edition: none }],
+    reached: at(reached),
+    missed: at("7:42"),
+    answer: fate,
+    was_nothing_running: no_trains,
+  }
+
+  Day { date: march(day), weather: :dry, steps: second_train_day(day, reached).steps[..2], gave_up }
+}
+
+// She reaches the bus stop at 7:10, and no bus comes.
+pub fn busless_day(day: Int) -> Day {
+  legs = by_bus[1..].map(leg => Filing {
+    leg: leg.id,
+    edition: if leg.mode.has_timetable { 0 } else { none },
+  })
+
+  gave_up = GaveUp { legs, reached: at("7:10"), missed: at("7:15") }
+  Day { date: march(day), weather: :dry, steps: quick_bus_day(day).steps[..1], gave_up }
 }
 
 pub fn quick_commute_with(log: [Day]) -> Commute {

@@ -1,13 +1,21 @@
 // Lays each logged day along a route, ready to be replayed.
 import time { Date }
-import ./days { Day, Step, Weather }
+import ./days { Day, GaveUp, Step, Weather }
 import ./legs { Leg }
 import ./replay { Stage }
-import ./vehicles
+import ./timetable { Run }
+import ./vehicles { Vehicle }
 
 // One logged day on one route, with a stage for each leg. If she took another route that day, then
 // `is_own_trip` is false, and any walking, cycling or driving that she skipped is borrowed.
-pub data Trial { key date: Date, weather: Weather, stages: List<Stage>, is_own_trip: Bool }
+pub data Trial {
+  key date: Date,
+  weather: Weather,
+  stages: List<Stage>,
+  is_own_trip: Bool,
+  // The ids of any legs that came after the stop where she gave up, whose times nobody logged.
+  assumed: List<Int> = [],
+}
 
 // Returns a trial for each day that has enough to say about these legs.
 pub fn for_route(route: [Leg], log: [Day], may_borrow: Bool) -> List<Trial> {
@@ -44,16 +52,21 @@ fn trial(route: [Leg], day: Day, log: [Day], may_borrow: Bool) -> Trial? {
   for at, leg in route {
     invariant every done in 0..at { is_of_day(stages[done], route[done], day, log) }
 
-    step = day.step_on(leg.id) else try borrowed_step(leg, route, day, log)
-    stages.push(stage(leg, step))
+    if day.gave_up is some(stop) and day.left_untaken(leg.id) {
+      stages.push(untaken_stage(leg, stop))
+    } else {
+      step = day.step_on(leg.id) else try borrowed_step(leg, route, day, log)
+      stages.push(stage(leg, step))
+    }
   }
 
-  Trial { date: day.date, weather: day.weather, stages, is_own_trip }
+  assumed: List<Int> = if day.gave_up is some(stop) { stop.legs[1..].map(it => it.leg) } else { [] }
+  Trial { date: day.date, weather: day.weather, stages, is_own_trip, assumed }
 }
 
 fn shares_vehicles(route: [Leg], day: Day) -> Bool {
   route.any(leg => leg.mode.has_timetable)
-    and route.all(leg => not leg.mode.has_timetable or day.step_on(leg.id) is not none)
+    and route.all(leg => not leg.mode.has_timetable or day.has_leg(leg.id))
 }
 
 // How this leg went on another day with the same weather. Those days lend in turn, so that one
@@ -72,7 +85,7 @@ fn borrowed_step(leg: Leg, route: [Leg], day: Day, log: [Day]) -> Step? {
   turn = log.count(
     other => other.weather == day.weather
       and other.date < day.date
-      and other.step_on(leg.id) is none
+      and not other.has_leg(leg.id)
       and shares_vehicles(route, other)
   )
   lenders[turn % lenders.size]
@@ -88,10 +101,30 @@ fn stage(leg: Leg, step: Step) -> Stage {
   )
 }
 
+// Past the stop where she gave up, a leg goes by today's timetable or its usual minutes.
+fn untaken_stage(leg: Leg, stop: GaveUp) -> Stage {
+  proved require agrees_with(stop, leg)
+  claim is_as_given_up(result, leg, stop)
+
+  if stop.legs[0].leg == leg.id and stop.legs[0].edition is some(edition) {
+    return :timetabled(vehicles.where_she_gave_up(leg.runs, leg.runs_in(edition), stop))
+  }
+
+  if not leg.mode.has_timetable { return :paced(leg.minutes) }
+  :timetabled(leg.runs.map(run => Vehicle { run, left: run.departs, arrived: run.arrives }))
+}
+
 // Commute's claims ensure this of its own legs and days.
 pub spec fn was_logged_on(day: Day, route: [Leg]) -> Bool {
   every leg in route {
-    every step in day.steps { step.leg != leg.id or goes_with(step, leg) }
+    day.steps.all(step => step.leg != leg.id or goes_with(step, leg))
+      and if day.gave_up is some(stop) { agrees_with(stop, leg) }
+  }
+}
+
+spec fn agrees_with(stop: GaveUp, leg: Leg) -> Bool {
+  if stop.legs[0].leg == leg.id and stop.legs[0].edition is some(edition) {
+    leg.mode.has_timetable and edition <= leg.past_editions.size
   }
 }
 
@@ -115,11 +148,11 @@ pub spec fn lies_along(found: Trial, route: [Leg]) -> Bool {
 }
 
 // Her own trips always count. Another day does only if she allows it, the route has a vehicle, she
-// rode all of them that day, and whatever else she skipped can be borrowed.
+// set out to ride all of them that day, and whatever else she skipped can be borrowed.
 pub spec fn can_replay(day: Day, route: [Leg], log: [Day], may_borrow: Bool) -> Bool {
   if day.is_on(route) { return true }
   may_borrow and route.any(leg => leg.mode.has_timetable) and every leg in route {
-    day.step_on(leg.id) is not none or (not leg.mode.has_timetable and can_borrow(leg, day, log))
+    day.has_leg(leg.id) or (not leg.mode.has_timetable and can_borrow(leg, day, log))
   }
 }
 
@@ -133,11 +166,16 @@ pub spec fn replays(found: Trial, day: Day, route: [Leg], log: [Day]) -> Bool {
   found.date == day.date
     and found.weather == day.weather
     and found.is_own_trip == day.is_on(route)
+    and found.assumed == day.untaken()[min(1, day.untaken().size)..].map(untaken => untaken.leg)
     and found.stages.size == route.size
     and every at, leg in route { is_of_day(found.stages[at], leg, day, log) }
 }
 
 spec fn is_of_day(found: Stage, leg: Leg, day: Day, log: [Day]) -> Bool {
+  if day.gave_up is some(stop) and day.left_untaken(leg.id) {
+    return is_as_given_up(found, leg, stop)
+  }
+
   if day.step_on(leg.id) is some(step) { return is_as_logged(found, leg, step) }
   not leg.mode.has_timetable and any other in log {
     other.weather == day.weather
@@ -165,13 +203,39 @@ spec fn is_as_logged(found: Stage, leg: Leg, step: Step) -> Bool {
   }
 }
 
+// The line that she gave up on goes by `where_she_gave_up`, and each later leg goes to plan.
+spec fn is_as_given_up(found: Stage, leg: Leg, stop: GaveUp) -> Bool {
+  is_the_line = stop.legs[0].leg == leg.id
+  match found {
+    :paced(minutes) => not leg.mode.has_timetable and not is_the_line and minutes == leg.minutes
+    :timetabled(line) => leg.mode.has_timetable
+      and if is_the_line {
+        line == vehicles.where_she_gave_up(leg.runs, logged_at(stop, leg), stop)
+      } else {
+        line.size == leg.runs.size and every at, vehicle in line {
+          run = leg.runs[at]
+          vehicle.run == run and vehicle.left == run.departs and vehicle.arrived == run.arrives
+        }
+      }
+  }
+}
+
+spec fn logged_at(stop: GaveUp, leg: Leg) -> [Run] {
+  if stop.legs[0].edition is some(edition) and edition < leg.past_editions.size {
+    leg.past_editions[edition]
+  } else {
+    leg.runs
+  }
+}
+
 // The replay never tells her that a trip that she really made couldn't have been made. From when
 // she left, it gets her in no later than she got in, as long as her vehicles are still in the
-// timetable.
+// timetable. If she gave up, that goes for the legs before.
 pub proof fn no_worse_than_it_was(found: Trial, day: Day, route: [Leg], log: [Day], count: Size) {
-  require replays(found, day, route, log) and day.is_on(route) and 1 <= count <= route.size
-  require every at, leg in route {
+  require replays(found, day, route, log) and day.is_on(route) and 1 <= count <= day.steps.size
+  require every at, leg in route[..day.steps.size] {
     day.step_on(leg.id) == day.steps[at]
+      and not day.left_untaken(leg.id)
       and if day.steps[at].ride is some(ride) { leg.runs.has(ride.run) }
   }
 

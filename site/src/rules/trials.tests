@@ -1,4 +1,6 @@
-import ./helpers { at, bike, bike_day, bus_day, by_bike, by_bus, march, to_work }
+import ./helpers {
+  at, bike, bike_day, bus_day, busless_day, by_bike, by_bus, gave_up_day, march, to_work,
+}
 import ./replay
 
 type Delay = Int where 0 <= it <= 40
@@ -46,7 +48,7 @@ test "a day that can't be replayed doesn't use up a ride's turn" {
   expect for_route(by_bike, rides + others, true).count(trial => trial.stages[0] == :paced(50)) == 4
 }
 
-type Way = cycled | bussed | trainless
+type Way = cycled | bussed | trainless | gave_up
 
 test "in any log, no ride stands in for two days more than another in its weather" (
   days: [(Way, Bool); 24],
@@ -58,6 +60,7 @@ test "in any log, no ride stands in for two days more than another in its weathe
       :cycled => bike_day(n + 1, minutes: 10 + n, weather: weather)
       :bussed => bus_day(n + 1, weather: weather)
       :trainless => trainless_day(n + 1, weather: weather)
+      :gave_up => Day { ..busless_day(n + 1), weather }
     }
   })
 
@@ -85,4 +88,29 @@ test "a trip that has all of a route's legs, but others too or in another order,
   route: List<Leg> = each(by_bike[1..], by_bike.reversed())
   expect for_route(route, [bike_day(1)], true).map(trial => trial.is_own_trip) == [false]
   expect for_route(route, [bike_day(1)], false).is_empty()
+}
+
+test "a day when she gave up is its route's own, and goes to plan after that stop" {
+  trial = for_route(by_bus, [busless_day(1)], false)[0]
+  expect trial.is_own_trip and trial.assumed == [helpers.train.id, to_work.id]
+  expect replay.arrival(trial.stages, at("6:40")) == at("8:22")
+  expect replay.arrival(trial.stages, at("6:41")) is none
+}
+
+test "another route borrows it, with the line that she gave up on and the legs after" {
+  log = [bike_day(1), gave_up_day(2, "7:44"), busless_day(3)]
+  found = for_route(by_bike, log, true)
+  expect found.map(trial => replay.arrival(trial.stages, at("7:18")))
+    == [some(at("9:22")), none, some(at("9:22"))]
+}
+
+test "a leg that she didn't finish lends nothing, and takes no turn at borrowing" {
+  train_only = Day { ..bike_day(4), steps: bike_day(4).steps[..2] }
+  expect for_route(by_bike, [gave_up_day(1, "7:44"), train_only], true).map(trial => trial.date)
+    == [march(1)]
+
+  var slow = bike_day(2)
+  slow.steps[2].ended += 5
+  found = for_route(by_bike, [bike_day(1), slow, gave_up_day(3, "7:44"), train_only], true)
+  expect found.map(trial => trial.stages[2]) == [:paced(10), :paced(15), :paced(10), :paced(10)]
 }

@@ -1,7 +1,7 @@
 // Deletes a piece of the commute, and puts it back. In between she may have restored a backup, or
 // worked in another tab.
 import ./commute { Commute, Refusal }
-import ./days { Day, Step }
+import ./days { Day, Filing, Step }
 import ./legs { Leg, Misprint, Route }
 import ./timetable { Run }
 
@@ -34,14 +34,16 @@ pub fn put_back(edit commute: Commute, piece: Piece, before: Commute) {
 
   // A trip never comes back under another timetable, though its own may have been corrected.
   claim if succeeds and piece is :day(day) {
-    every step in day.steps {
-      timetable_of(step, commute) == timetable_of(step, before)
-        or is_corrected(step, commute, before)
-    }
+    day.steps.all(step => is_kept(step.filing(), commute, before))
+      and day.untaken().all(untaken => is_kept(untaken, commute, before))
   }
 
   match piece {
     :day(day) => {
+      if not day.untaken().all(untaken => is_kept(untaken, commute, before)) {
+        fail Refusal.timetable_gone
+      }
+
       steps = day.steps.map(step => step_now(step, commute, before))
       commute.save_day(Day { ..day, steps })
     }
@@ -58,33 +60,38 @@ pub fn put_back(edit commute: Commute, piece: Piece, before: Commute) {
 
 // The step as it would be by now, if it had stayed in the log.
 fn step_now(step: Step, commute: Commute, before: Commute) -> Step {
-  runs = timetable_of(step, commute)
-  if runs == timetable_of(step, before) { return step }
-  if not is_corrected(step, commute, before) { fail Refusal.timetable_gone }
+  runs = timetable_of(step.filing(), commute)
+  if runs == timetable_of(step.filing(), before) { return step }
+  if not is_corrected(step.filing(), commute, before) { fail Refusal.timetable_gone }
   step.due_by(runs else fail Refusal.timetable_gone)
 }
 
-// Whether she has corrected the timetable that this step's ride went by `before`.
-fn is_corrected(step: Step, commute: Commute, before: Commute) -> Bool {
-  (some(ride), some(leg), some(runs)) =
-    (step.ride, commute.leg(step.leg), timetable_of(step, before)) else return false
-  leg.misprints.has(Misprint { edition: ride.edition, runs })
+fn is_kept(filing: Filing, commute: Commute, before: Commute) -> Bool {
+  timetable_of(filing, commute) == timetable_of(filing, before)
+    or is_corrected(filing, commute, before)
+}
+
+// Whether she has corrected the timetable that this leg of a trip went by `before`.
+fn is_corrected(filing: Filing, commute: Commute, before: Commute) -> Bool {
+  (some(edition), some(leg), some(runs)) =
+    (filing.edition, commute.leg(filing.leg), timetable_of(filing, before)) else return false
+  leg.misprints.has(Misprint { edition, runs })
 }
 
 // It's just as it was, except that its delays are counted from any corrected arrivals.
 spec fn is_back(back: Day, day: Day, commute: Commute, before: Commute) -> Bool {
   back.went_as(day) and every at, step in day.steps {
-    if timetable_of(step, commute) == timetable_of(step, before) {
+    if timetable_of(step.filing(), commute) == timetable_of(step.filing(), before) {
       back.steps[at] == step
     } else {
-      timetable_of(step, commute) is some(runs) and back.steps[at].is_due_by(runs, step)
+      timetable_of(step.filing(), commute) is some(runs) and back.steps[at].is_due_by(runs, step)
     }
   }
 }
 
-// The timetable that this step's ride would go by, if it were in this commute's log.
-fn timetable_of(step: Step, commute: Commute) -> List<Run>? {
-  (ride, leg) = (try step.ride, try commute.leg(step.leg))
-  if ride.edition > leg.edition() { return none }
-  some(copy leg.runs_in(ride.edition))
+// The timetable that this leg of a trip would go by, if it were in this commute's log.
+fn timetable_of(filing: Filing, commute: Commute) -> List<Run>? {
+  (edition, leg) = (try filing.edition, try commute.leg(filing.leg))
+  if edition > leg.edition() { return none }
+  some(copy leg.runs_in(edition))
 }

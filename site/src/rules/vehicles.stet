@@ -1,6 +1,7 @@
-// Works out how a whole line ran on a logged day, from the one vehicle that she took.
+// Works out how a whole line ran on a logged day, from the one vehicle that she took, or from her
+// giving up on it.
 import ./clock { Minute, minutes_in_day }
-import ./days { Fate, Ride, fate_of }
+import ./days { Fate, GaveUp, Ride, fate_of }
 import ./timetable { Run, lists }
 
 // A run, with the times that it kept on one day.
@@ -173,6 +174,51 @@ pub fn on_the_day(
   })
 }
 
+// The line that she gave up on. What was due by the time that she got there ran to the timetable
+// and had gone, and nothing later ran, unless she says otherwise. Each of today's `runs` fares as
+// the same departure did in the `logged` timetable, and a new one goes by its own time.
+pub fn where_she_gave_up(runs: [Run], logged: [Run], stop: GaveUp) -> List<Vehicle> {
+  claim every vehicle in result {
+    runs.has(vehicle.run) and vehicle.arrived == vehicle.run.arrives
+  }
+
+  claim if stop.was_nothing_running { result.is_empty() }
+
+  // Nothing is left for whoever gets there when she did, unless it has since moved later.
+  claim every vehicle in result {
+    vehicle.left < stop.reached or has_moved_later(vehicle.run, runs, logged)
+  }
+
+  // A departure runs just if she missed it, by her own answer or else by when it was due.
+  claim every run in runs {
+    every was: Minute {
+      if was_due(run, was, runs, logged) and not stop.was_nothing_running {
+        is_answered = was == stop.missed and stop.answer is not none
+        result.any(vehicle => vehicle.run == run)
+          == if is_answered { stop.answer == :missed } else { was <= stop.reached }
+      }
+    }
+  }
+
+  // It has no delay, but had left by the minute before she got there.
+  claim every vehicle in result {
+    every was: Minute {
+      if was_due(vehicle.run, was, runs, logged) {
+        vehicle.left - (vehicle.run.departs - was) == min(was, stop.reached - 1)
+      }
+    }
+  }
+
+  if stop.was_nothing_running { return [] }
+  (listed_now, listed_then) = (by_minute(runs), by_minute(logged))
+  runs.filter_map(run => {
+    was = former(run.departs, listed_now, listed_then) else run.departs
+    answer = if was == stop.missed { stop.answer } else { none }
+    delay = try delay_given(answer else assumed(was, stop.reached), was, stop.reached, 0)
+    some(Vehicle { run, left: run.departs + delay, arrived: run.arrives })
+  })
+}
+
 // What became of a departure that she didn't get, until she says.
 pub fn assumed(departs: Minute, reached: Minute) -> Fate {
   if departs > reached { :canceled } else { :missed }
@@ -260,6 +306,16 @@ spec fn is_same(now: Minute, was: Minute, runs: [Run], logged: [Run]) -> Bool {
   (now - was).abs() <= 10 and not lists(runs, was) and every other in logged {
     lists(runs, other.departs) or not is_nearer(other.departs, was, now)
   }
+}
+
+// `was` is the same departure as today's run, or is its own time if it's new.
+spec fn was_due(run: Run, was: Minute, runs: [Run], logged: [Run]) -> Bool {
+  if lists(logged, was) { return is_same(run.departs, was, runs, logged) }
+  was == run.departs and logged.all(other => not is_same(was, other.departs, runs, logged))
+}
+
+pub spec fn has_moved_later(run: Run, runs: [Run], logged: [Run]) -> Bool {
+  logged.any(was => was.departs < run.departs and is_same(run.departs, was.departs, runs, logged))
 }
 
 // Her log names this departure as missed, though the timetable that it goes by doesn't have it.

@@ -1,6 +1,6 @@
 import ./clock
-import ./days { Answer }
-import ./helpers { at, run }
+import ./days { Answer, Day }
+import ./helpers { at, gave_up_day, run }
 
 const hourly: List<Run> = [run("6:42", "7:12"), run("7:42", "8:12"), run("8:42", "9:12")]
 
@@ -126,4 +126,29 @@ test "she can answer for a missed train that an old log's timetable lacks" {
   ride = Ride { run: hourly[2], left: at("8:42"), missed: at("7:42"), answers }
   found = on_the_day(hourly[1..], trains(["7:45", "8:42"]), ride, at("7:41"), at("9:12"))
   expect found[0].left == at(left)
+}
+
+fn given_up(day: Day, today: [Run] = hourly) -> List<Text> {
+  found = where_she_gave_up(today, hourly, day.gave_up else panic("she gave up"))
+  found.map(vehicle => "{clock.show(vehicle.left)}-{clock.show(vehicle.arrived)}")
+}
+
+test "where she gave up, what was due had gone, and nothing later ran" {
+  expect given_up(gave_up_day(1, "7:44")) == ["6:42-7:12", "7:42-8:12"]
+  expect given_up(gave_up_day(1, "7:42")) == ["6:42-7:12", "7:41-8:12"]
+  expect given_up(gave_up_day(1, "7:41")) == ["6:42-7:12"]
+}
+
+test "her answer overrides that" {
+  expect given_up(gave_up_day(1, "7:41", fate: :missed)) == ["6:42-7:12", "7:40-8:12"]
+  expect given_up(gave_up_day(1, "7:44", fate: :canceled)) == ["6:42-7:12"]
+  expect given_up(gave_up_day(1, "7:44", no_trains: true), today: trains(["6:42", "7:00"])) == []
+}
+
+test "a train that moves keeps its fate there, and a new one goes by when she got there" {
+  today = trains(["7:20", "7:45", "8:00", "8:35"])
+  expect given_up(gave_up_day(1, "7:44"), today: today) == ["7:20-7:50", "7:45-8:15"]
+  expect given_up(gave_up_day(1, "7:44", fate: :canceled), today: today) == ["7:20-7:50"]
+  expect given_up(gave_up_day(1, "7:41"), today: trains(["7:35"])) == []
+  expect given_up(gave_up_day(1, "8:00"), today: trains(["8:00", "8:01"])) == ["7:59-8:30"]
 }
