@@ -7,14 +7,24 @@ import unicode
 import extra/data_table
 import ../rules/clock
 import ../rules/commute { Commute }
-import ../rules/days { Answer, Day, Weather }
+import ../rules/days { Answer, Day, GaveUp, Weather }
 import ../rules/legs { Leg }
 import ../store
 import ../symbols { WeatherIcon }
 import ./backup { Backup }
 import ./trip
 
-data Row { date: Date, weather: Weather, route: Text, left: Int, arrived: Int, missed: Text }
+data Row {
+  date: Date,
+  weather: Weather,
+  route: Text,
+  left: Int,
+  // For a trip that she gave up, this sorts after every arrival.
+  arrived: Int,
+  gave_up_at: Text?,
+  missed: Text,
+}
+
 Row is fields.Fields
 
 pub view LogScreen() {
@@ -62,6 +72,9 @@ view Trips() {
         </span>
         "route" => "{row.route}"
         "left" => "{clock.show(row.left)}"
+        "arrived" if row.gave_up_at is some(stop) => <span class="arrived gave-up">
+          "Gave up at {stop}"
+        </span>
         "arrived" => <Arrival arrived={row.arrived}/>
         "missed" if row.missed.is_empty() => <span class="muted">"None"</span>
         "missed" => <span class="missed">{row.missed}</span>
@@ -99,19 +112,32 @@ action remove(day: Day) {
 }
 
 fn row_for(day: Day, commute: Commute) -> Row {
-  missed = day.steps.filter_map(step => {
-    (ride, leg) = (try step.ride, try commute.leg(step.leg))
-    some(ride.losses().map(loss => describe(loss, leg)))
-  })
+  var missed = List<Text>()
+  for step in day.steps {
+    (some(ride), some(leg)) = (step.ride, commute.leg(step.leg)) else continue
+    missed.append(ride.losses().map(loss => describe(loss, leg)))
+  }
+
+  var gave_up_at: Text? = none
+  if day.gave_up is some(stop) and commute.leg(stop.legs[0].leg) is some(line) {
+    gave_up_at = line.from
+    if missed_at(stop, line) is some(text) { missed.push(text) }
+  }
 
   Row {
     date: day.date,
     weather: day.weather,
     route: commute.route_of(day)?.name else "An earlier route",
     left: day.left_home(),
-    arrived: day.arrived(),
-    missed: missed.flat_map(it => it).join(", "),
+    arrived: if day.gave_up is none { day.arrived() } else { clock.minutes_in_day },
+    gave_up_at,
+    missed: missed.join(", "),
   }
+}
+
+fn missed_at(stop: GaveUp, line: Leg) -> Text? {
+  if stop.was_nothing_running { return "No {unicode.lower(line.mode.label)} was running" }
+  describe(Answer { departs: try stop.missed, fate: stop.answer else :missed }, line)
 }
 
 fn describe(loss: Answer, leg: Leg) -> Text {

@@ -1,7 +1,9 @@
 import test_tabs { css, role }
 import ../pages { open_commute, open_with, saved_log }
 import ../rules/days { Answer, Fate }
-import ../rules/helpers { at, bike_day, bus_day, quick_commute_with, second_train_day }
+import ../rules/helpers {
+  at, bike_day, bus_day, busless_day, gave_up_day, quick_commute_with, second_train_day,
+}
 
 with test_tabs
 
@@ -37,6 +39,28 @@ test "a departure that she wasn't on course for is listed, in order, once she an
 
   tab = open_commute(quick_commute_with([day]), address: address)
   expect tab.texts(css(".missed")) == ["7:42 train, 7:57 train (canceled), 8:12 train"]
+}
+
+test "a trip that she gave up says where, in place of its arrival" {
+  log = [
+    busless_day(9),
+    gave_up_day(8, "7:41", fate: :canceled),
+    gave_up_day(7, "7:41", no_trains: true),
+    second_train_day(6, "7:44"),
+  ]
+
+  tab = open_commute(quick_commute_with(log), address: address)
+  expect tab.texts(css("tbody tr:first-child td"))[2..5] == ["By bus", "7:05", "Gave up at Stop"]
+  expect tab.texts(css(".missed"))
+    == ["7:15 bus", "7:42 train (canceled)", "No train was running", "7:42 train"]
+  expect tab.texts(css(".arrived"))[1..]
+    == ["Gave up at Station", "Gave up at Station", "Late 9:22"]
+  tab.click(css("th button", text: "Arrived"))
+  expect tab.texts(css(".arrived"))[0] == "Late 9:22"
+
+  tab.click("Routes")
+  expect tab.texts(css(".lesson small"))
+    == ["4 dry trips", "3 dry trips", "1 dry trip, missed on 1", "1 dry trip"]
 }
 
 test "an empty log says what to do" {

@@ -33,7 +33,7 @@ pub view Times(
       <Icon name={icons.house}/>
     </Row>
     for at, leg in route key at {
-      step = filled.steps.get(at)
+      step: read Step? = filled.steps.get(at)
       if leg.mode.has_timetable {
         <Row
           field={:left(at)}

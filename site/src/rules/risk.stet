@@ -14,6 +14,8 @@ pub data Journey {
   key date: Date,
   weather: Weather,
   is_own_trip: Bool,
+  // The ids of any legs whose times nobody logged, since she had given up.
+  assumed: List<Int>,
   hops: List<Hop>,
   arrived: Int?,
   outcome: Outcome,
@@ -29,6 +31,7 @@ pub fn journeys(route: [Leg], trials: [Trial], leave: Int, deadline: Int) -> Lis
     journey.date == trials[at].date
       and journey.weather == trials[at].weather
       and journey.is_own_trip == trials[at].is_own_trip
+      and journey.assumed == trials[at].assumed
       and replay.is_journey(journey.hops, trials[at].stages, leave)
       and journey.arrived == replay.soonest(trials[at].stages, leave)
       and (journey.outcome == :on_time)
@@ -59,6 +62,7 @@ pub fn journeys(route: [Leg], trials: [Trial], leave: Int, deadline: Int) -> Lis
       date: trial.date,
       weather: trial.weather,
       is_own_trip: trial.is_own_trip,
+      assumed: copy trial.assumed,
       hops,
       arrived: replay.arrival(trial.stages, leave),
       outcome: if is_on_time { :on_time } else { plan.blame(hops, limits) },
