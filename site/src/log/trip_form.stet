@@ -43,7 +43,7 @@ pub view TripForm(start: Draft) {
     run while @is_new
     restart on @draft
 
-    keep(if @draft.has_times() { some(@draft) } else { none })
+    keep(if @draft.is_begun() { some(@draft) } else { none })
   }
 
   task follow_other_tabs {
@@ -103,7 +103,7 @@ pub view TripForm(start: Draft) {
         <p class="alert danger" role="alert">{message}</p>
       }
       <footer>
-        if @is_new and @draft.has_times() {
+        if @is_new and @draft.is_begun() {
           <button type="button" class="ghost" on.click={finish()}>"Discard"</button>
           <button type="button" on.click={trip.close()}>"Finish later"</button>
         } else {
@@ -161,5 +161,5 @@ fn time_problem(filled: Filled, date: Date?, now: Now) -> Text? {
 
 // Whether she's partway through a different day from the one that another tab has kept.
 fn is_another_trip(draft: Draft, theirs: Draft) -> Bool {
-  draft.has_times() and draft.date != theirs.date and store.current.day_on(draft.date) is none
+  draft.is_begun() and draft.date != theirs.date and store.current.day_on(draft.date) is none
 }

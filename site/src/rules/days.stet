@@ -82,6 +82,14 @@ pub data GaveUp {
     and legs[0].edition is not none
     and (answer is none or (answer != :let_go and missed is not none and not was_nothing_running))
 
+// Which of that line's timetables it was logged under.
+pub fn GaveUp.edition(self) -> Size { @legs[0].edition else panic("its first leg has a timetable") }
+
+pub fn GaveUp.answers(self) -> List<Answer> {
+  (some(departs), some(fate)) = (@missed, @answer) else return []
+  [Answer { departs, fate }]
+}
+
 // `steps` has just the legs that she finished.
 pub data Day { key date: Date, weather: Weather, steps: List<Step>, gave_up: GaveUp? = none }
   where is_unbroken(steps) and has_an_end(steps, gave_up)
@@ -176,6 +184,11 @@ pub fn Day.step_on(self, leg: Int) -> Step? {
   claim if result is some(step) { @steps.has(step) and step.leg == leg }
 
   @steps.first_where(step => step.leg == leg)
+}
+
+// Which of this leg's timetables the trip was logged under, whether or not she got that far.
+pub fn Day.edition_of(self, leg: Int) -> Size? {
+  @step_on(leg)?.ride?.edition else @untaken().first_where(untaken => untaken.leg == leg)?.edition
 }
 
 // Whether she set out on just these legs, in this order. A longer trip that has them all isn't on

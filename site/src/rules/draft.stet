@@ -4,7 +4,7 @@ import json { Json }
 import time { Date }
 import ./clock { Minute, Now }
 import ./commute { Commute }
-import ./days { Answer, Day, Ride, Step, Weather }
+import ./days { Answer, Day, Filing, GaveUp, Ride, Step, Weather }
 import ./legs { Leg }
 import ./questions
 import ./timetable { Run }
@@ -15,6 +15,9 @@ pub data Entry {
   left: Text = "",
   ended: Text = "",
   answers: List<Answer> = [],
+  // What's typed from here on is ignored, but stays in case she takes this back.
+  gave_up: Bool = false,
+  was_nothing_running: Bool = false,
 }
 
 pub data Draft {
@@ -45,7 +48,7 @@ pub type Mistake =
 pub data Problem { field: Field, mistake: Mistake }
 
 // The trip as far as it makes sense, and what stopped it there.
-pub data Filled { steps: List<Step>, problem: Problem? }
+pub data Filled { steps: List<Step>, problem: Problem?, gave_up: GaveUp? = none }
 
 // Begins a correction of the trip that has this date.
 pub fn correcting(date: Date, commute: Commute) -> Draft? {
@@ -55,13 +58,19 @@ pub fn correcting(date: Date, commute: Commute) -> Draft? {
 fn of_day(day: Day, commute: Commute) -> Draft {
   proved require commute.log.has(day)
 
-  entries = day.steps.map(step => Entry {
+  var entries = day.steps.map(step => Entry {
     leg: step.leg,
     run: picked_run(step, commute),
     left: step.ride.map(ride => clock.show(ride.left)) else "",
     ended: clock.show(step.ended),
     answers: step.ride?.answers else [],
   })
+
+  if day.gave_up is some(stop) {
+    (leg, was_nothing_running) = (stop.legs[0].leg, stop.was_nothing_running)
+    entries.push(Entry { leg, answers: stop.answers(), gave_up: true, was_nothing_running })
+    entries.append(stop.legs[1..].map(untaken => Entry { leg: untaken.leg }))
+  }
 
   left_home = clock.show(day.left_home())
   Draft { date: day.date, weather: day.weather, left_home, entries, replaces: day.date }
@@ -78,9 +87,29 @@ fn picked_run(step: Step, commute: Commute) -> Run? {
 
 pub fn Draft.legs(self) -> List<Int> { @entries.map(entry => entry.leg) }
 
-pub fn Draft.has_times(self) -> Bool {
+pub fn Draft.is_begun(self) -> Bool {
   not @left_home.is_blank()
-    or (@entries + @set_aside).any(entry => not (entry.left + entry.ended).is_blank())
+    or (@entries + @set_aside).any(
+      entry => entry.gave_up or not (entry.left + entry.ended).is_blank()
+    )
+}
+
+// The position of the first bus, train or ferry at which she says that she gave up.
+pub fn Draft.gives_up_at(self, route: [Leg]) -> Size? {
+  require route.size == @entries.size
+  claim every at in 0..(result else route.size) {
+    not (@entries[at].gave_up and route[at].mode.has_timetable)
+  }
+
+  claim if result is some(at) {
+    at < route.size and @entries[at].gave_up and route[at].mode.has_timetable
+  }
+
+  for at, leg in route {
+    if @entries[at].gave_up and leg.mode.has_timetable { return at }
+  }
+
+  none
 }
 
 fn Draft.has_times_of(self, day: Day, commute: Commute) -> Bool {
@@ -91,7 +120,9 @@ fn Draft.has_times_of(self, day: Day, commute: Commute) -> Bool {
     and @entries.map(without_answers) == logged.entries.map(without_answers)
 }
 
-fn without_answers(entry: Entry) -> Entry { Entry { ..entry, answers: [] } }
+fn without_answers(entry: Entry) -> Entry {
+  Entry { ..entry, answers: [], was_nothing_running: false }
+}
 
 // Changes the route. Each leg keeps what's been typed for it.
 pub fn Draft.follow(edit self, route: [Int]) {
@@ -104,18 +135,30 @@ pub fn Draft.follow(edit self, route: [Int]) {
 pub fn Draft.drop_unlisted(edit self, commute: Commute) {
   filled = @filled(commute) else return
   if filled.problem is not none { return }
-  for at, edit entry in @entries { entry.answers = filled.steps[at].ride?.answers else [] }
+  for at, edit entry in @entries {
+    if at == filled.steps.size and filled.gave_up is some(stop) {
+      entry.answers = stop.answers()
+    } else {
+      entry.answers = filled.steps.get(at)?.ride?.answers else []
+      entry.was_nothing_running = false
+    }
+  }
 }
 
 // The day to save, or none if something is still wrong with it.
 pub fn Draft.day(self, commute: Commute, now: Now) -> Day? {
   claim if result is some(day) { day.date == @date and day.weather == @weather }
 
+  // It has the whole of her route, even if she gave up.
+  claim if result is some(day) { day.legs() == @legs() }
+
   // No trip is saved with a time that hasn't come yet.
   claim if result is some(day) and day.date >= now.date {
-    day.date == now.date and every step in day.steps {
-      max(step.began, step.ended) <= now.minute and (step.ride?.left else 0) <= now.minute
-    }
+    day.date == now.date
+      and (day.gave_up?.reached else 0) <= now.minute
+      and every step in day.steps {
+        max(step.began, step.ended) <= now.minute and (step.ride?.left else 0) <= now.minute
+      }
   }
 
   // A newly logged ride is in the timetable that it's logged under, as is any that she missed.
@@ -143,7 +186,7 @@ pub fn Draft.day(self, commute: Commute, now: Now) -> Day? {
   if filled.problem is not none { return none }
 
   steps = filled.steps
-  trip = Day { date, weather: @weather, steps }
+  trip = Day { date, weather: @weather, steps, gave_up: filled.gave_up }
   if not now.has_reached(date, trip.arrived()) { return none }
   prove every at in 0..steps.size { steps[at].ended <= trip.arrived() } by { trip.ends_last(at) }
   trip
@@ -161,7 +204,8 @@ pub fn Draft.filled(self, commute: Commute) -> Filled? {
   // A timetable that has been corrected, or was saved with an older log, may not give the
   // connection that she missed. So steps whose times she hasn't touched aren't worked out again.
   steps = List.filled_by(day.steps.size, at => answered(day.steps[at], @entries[at], route[at]))
-  Filled { steps, problem: none }
+  gave_up = day.gave_up.map(stop => answered_at(stop, @entries[steps.size], route[steps.size]))
+  Filled { steps, problem: none, gave_up }
 }
 
 // `route` has the leg for each entry. If this is a correction, `original` is the day as it was
@@ -170,7 +214,14 @@ pub fn Draft.fill(self, route: [Leg], original: Day? = none) -> Filled {
   require route.size == @entries.size
 
   claim result.steps.size <= route.size
-  claim if result.problem is none { result.steps.size == route.size }
+
+  // The trip ends at the first stop where she says that she gave up, and nowhere else.
+  claim if result.problem is none {
+    result.steps.size == (@gives_up_at(route) else route.size)
+      and (result.gave_up is none) == (result.steps.size == route.size)
+  }
+
+  claim if result.gave_up is some(stop) { is_given_up(stop, route[result.steps.size..], original) }
   claim every at, step in result.steps { is_filed(step, route[at], original) }
 
   // Only a vehicle that she picked can have left more than 2 minutes early.
@@ -179,21 +230,24 @@ pub fn Draft.fill(self, route: [Leg], original: Day? = none) -> Filled {
   }
 
   var steps = List<Step>()
-  _ = fill_steps(self, route, original, edit steps) catch problem {
+  gave_up = fill_steps(self, route, original, edit steps) catch problem {
     return Filled { steps, problem }
   }
 
-  Filled { steps, problem: none }
+  Filled { steps, problem: none, gave_up }
 }
 
-fn fill_steps(draft: Draft, route: [Leg], original: Day?, edit steps: List<Step>) {
+fn fill_steps(draft: Draft, route: [Leg], original: Day?, edit steps: List<Step>) -> GaveUp? {
   if draft.left_home.is_blank() { fail Problem { field: :left_home, mistake: :blank } }
   var now = read_time(draft.left_home, :left_home, 0, 0)
 
   // When she'd have got here if the last vehicle had kept time, and she'd kept her usual pace.
   var planned: Int = now
+  stop = draft.gives_up_at(route)
   for at, leg in route {
     entry = draft.entries[at]
+    if at == stop { return read_stop(entry, route[at..], original, now, planned) }
+
     ride: Ride? = if leg.mode.has_timetable {
       read_ride(entry, at, leg, original, now, planned)
     } else {
@@ -207,6 +261,27 @@ fn fill_steps(draft: Draft, route: [Leg], original: Day?, edit steps: List<Step>
     now = ended
     planned = ride?.run.arrives else (planned + minutes)
   }
+
+  none
+}
+
+// `rest` is the line that she gave up on, and the legs after it.
+fn read_stop(entry: Entry, rest: [Leg], original: Day?, reached: Minute, planned: Int) -> GaveUp {
+  require rest.size > 0 and rest[0].mode.has_timetable
+  claim result.reached == reached and is_given_up(result, rest, original)
+
+  legs = rest.map(leg => Filing {
+    leg: leg.id,
+    edition: if leg.mode.has_timetable { edition_for(leg, original) } else { none },
+  })
+
+  runs = rest[0].runs_in(edition_for(rest[0], original))
+  missed = on_course_for(runs, min(planned, reached))?.departs
+  answered_at(GaveUp { legs, reached, missed }, entry, rest[0])
+}
+
+fn answered_at(stop: GaveUp, entry: Entry, line: Leg) -> GaveUp {
+  questions.answered_at(stop, line, entry.answers, entry.was_nothing_running)
 }
 
 fn answered(step: Step, entry: Entry, leg: Leg) -> Step {
@@ -216,9 +291,9 @@ fn answered(step: Step, entry: Entry, leg: Leg) -> Step {
   Step { ..step, ride: questions.answered(ride, step.began, leg, entry.answers) }
 }
 
-// The timetable that a trip goes by on this leg. That's today's, unless the ride is logged already.
+// The timetable that a trip goes by on this leg. That's today's, unless the leg is logged already.
 pub fn edition_for(leg: Leg, original: Day?) -> Size {
-  original?.step_on(leg.id)?.ride?.edition else leg.edition()
+  original?.edition_of(leg.id) else leg.edition()
 }
 
 fn read_ride(
@@ -302,8 +377,12 @@ fn why_no_guess(reached: Minute, left: Minute?) -> Mistake {
 // The departure that she was on course for, if it would have got her in sooner than the one she
 // took.
 fn missed_connection(runs: [Run], taken: Run, expected: Int) -> Minute? {
-  best = try runs.filter(run => run.departs >= expected).min_by(run => run.arrives)
+  best = try on_course_for(runs, expected)
   if best.departs < taken.departs and best.arrives < taken.arrives { best.departs } else { none }
+}
+
+fn on_course_for(runs: [Run], expected: Int) -> Run? {
+  runs.filter(run => run.departs >= expected).min_by(run => run.arrives)
 }
 
 fn read_time(typed: Str, field: Field, earliest: Minute, if_blank: Int) -> Minute {
@@ -335,12 +414,26 @@ spec fn is_filed(step: Step, leg: Leg, original: Day?) -> Bool {
   }
 }
 
+// It has just these legs, each under today's timetable unless it's logged already. The departure
+// that she was on course for is in the first one's.
+spec fn is_given_up(stop: GaveUp, rest: [Leg], original: Day?) -> Bool {
+  stop.legs.size == rest.size
+    and (if stop.missed is some(missed) {
+      timetable.lists(rest[0].runs_in(stop.edition()), missed)
+    })
+    and every at, leg in rest {
+      edition = original?.edition_of(leg.id) else leg.edition()
+      stop.legs[at].leg == leg.id
+        and stop.legs[at].edition == if leg.mode.has_timetable { some(edition) } else { none }
+    }
+}
+
 // A corrected ride keeps its timetable if that has its departure. Any other is logged under the
 // newest that has it, which for a new ride is today's unless it has changed since she picked. Only
 // a ride that's logged already can be in none of them.
 spec fn is_its_edition(edition: Int, run: Run, leg: Leg, original: Day?) -> Bool {
   before = original?.step_on(leg.id)?.ride
-  if before is some(was) and is_in(run, leg, was.edition) { return edition == was.edition }
+  if original?.edition_of(leg.id) is some(was) and is_in(run, leg, was) { return edition == was }
   if is_in_none(run, leg) {
     return before is some(was) and run == was.run and edition == was.edition
   }

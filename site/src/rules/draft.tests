@@ -1,6 +1,6 @@
 import ./helpers {
-  at, bike_day, bus_day, by_bike, by_bus, commute_with, march, quick_bus, quick_commute_with, run,
-  second_train_day, train,
+  at, bike_day, bus_day, busless_day, by_bike, by_bus, gave_up_day, commute_with, march, quick_bus,
+  quick_commute_with, run, second_train_day, train,
 }
 
 const next_day = Now { date: march(2), minute: 0 }
@@ -91,7 +91,7 @@ test "through any changes of route, each leg keeps what was last typed for it" (
   for (route, minute) in visits {
     ids = Set.of(route.map(id => Int(id))).keys()
     draft.follow(ids)
-    expect draft.legs() == ids and draft.has_times() == (last_typed.size > 0)
+    expect draft.legs() == ids and draft.is_begun() == (last_typed.size > 0)
     for edit entry in draft.entries {
       expect entry.ended == (last_typed.get(entry.leg) else "")
       entry.ended = clock.show(minute)
@@ -134,6 +134,48 @@ test "an answer is dropped with its departure, but not while a time is half type
     draft.drop_unlisted(commute)
     expect draft.entries[2].answers.size == answers
   }
+}
+
+test "a trip ends at the first stop where she gave up, whatever is typed after it" {
+  commute = quick_commute_with([])
+  var draft = bus_draft("7:05")
+  draft.entries[1].ended = "7:44"
+  (draft.entries[2].gave_up, draft.entries[2].left, draft.entries[3].ended) = (true, "?", "6:00")
+  expect draft.day(commute, next_day) == gave_up_day(1, "7:44")
+  draft.entries[1].gave_up = true
+  expect draft.day(commute, next_day) == busless_day(1)
+}
+
+test "she can give up at the first stop, or after the last departure" {
+  entry = Entry { leg: train.id, gave_up: true }
+  draft = Draft { date: march(1), left_home: "23:00", entries: [entry] }
+  day = draft.day(quick_commute_with([]), next_day) else panic("it's sound")
+  expect day.steps.is_empty() and day.left_home() == at("23:00") and day.gave_up?.missed is none
+  expect correction(day).day(commute_with([day]), next_day) == day
+}
+
+test "where she gave up she can't have let a train go, and no answer stays if nothing was running" {
+  (fate, no_trains, kept) = each<(days.Fate, Bool, days.Fate?)>(
+    (:missed, false, :missed),
+    (:let_go, false, none),
+    (:missed, true, none),
+  )
+
+  commute = quick_commute_with([second_train_day(1, "7:41", fate: fate)])
+  var draft = correcting(march(1), commute) else panic("it's logged")
+  (draft.entries[2].gave_up, draft.entries[2].was_nothing_running) = (true, no_trains)
+  expect draft.day(commute, next_day) == gave_up_day(1, "7:41", fate: kept, no_trains: no_trains)
+}
+
+test "a trip that she gave up keeps its timetables when it's corrected, even past that stop" {
+  var commute = quick_commute_with([busless_day(1)])
+  commute.save_leg(Leg { ..quick_bus, runs: [run("7:17", "7:37")] })
+  commute.save_leg(Leg { ..train, runs: [run("7:45", "8:15")] })
+  var draft = correcting(march(1), commute) else panic("it's logged")
+  draft.left_home = "7:04"
+  expect draft.day(commute, next_day)?.gave_up == busless_day(1).gave_up
+  (draft.left_home, draft.entries[1].gave_up) = ("7:05", false)
+  expect draft.day(commute, next_day) == helpers.quick_bus_day(1)
 }
 
 test "a correction keeps a vehicle that she had to pick" {

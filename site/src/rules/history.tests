@@ -1,6 +1,6 @@
-// Takes one line through any history of trips, answers, timetables and corrections, and compares
-// each day's vehicles with a slow model of the rules in README.md. The model writes down the fate
-// of every departure as the trip is logged, so no later edit can reach it.
+// Takes one line through any history of trips, answers, giving up, timetables and corrections, and
+// compares each day's vehicles with a slow model of the rules in README.md. The model writes down
+// the fate of every departure as the trip is logged, so no later edit can reach it.
 import json
 import ./clock
 import ./commute { Commute }
@@ -21,7 +21,16 @@ data Service { offset: Offset, minutes: Offset }
 data Edition { first: Service, others: [Service?; 5] }
 
 // She may answer for each departure, whether or not the form lists it.
-data Trip { choice: u8, wait: Offset, delay: Delay, minutes: Offset, answers: [days.Fate?; 6] }
+data Trip {
+  choice: u8,
+  wait: Offset,
+  delay: Delay,
+  minutes: Offset,
+  answers: [days.Fate?; 6],
+  ending: Ending,
+}
+
+type Ending = rode | rode_unasked | gave_up | nothing_running
 
 // A stretch of time that begins with an edit of the timetable. It may end with a correction, which
 // gives the minutes that each departure really takes.
@@ -29,7 +38,17 @@ data Season { edition: Edition, trips: [Trip?; 2], correction: [Offset; 6]? }
 
 // A departure with no delay was canceled.
 data Fate { departs: Int, delay: Int? }
-data Morning { fates: List<Fate>, delay: Int, taken: Int, arrived: Int, due: Int }
+
+data Morning {
+  fates: List<Fate>,
+  // A new departure's delay, or none if she gave up.
+  delay: Int?,
+  // If she gave up, new departures ran until this minute.
+  last_new: Int = -1,
+  taken: Int = -1,
+  arrived: Int = 0,
+  due: Int = 0,
+}
 
 fn Edition.runs(self) -> List<Run> {
   var runs = List<Run>()
@@ -44,12 +63,18 @@ fn Edition.runs(self) -> List<Run> {
 
 fn Trip.run(self, runs: [Run]) -> Run { runs[Int(@choice) % runs.size] }
 
+fn Trip.answer(self, at: Size) -> days.Fate? {
+  if @ending == :rode_unasked { none } else { @answers[at] }
+}
+
 fn Trip.typed(self, runs: [Run]) -> Draft {
   run = @run(runs)
   left = run.departs + @delay
   var entry = Entry { leg: 1, run, left: clock.show(left), ended: clock.show(left + @minutes) }
+  entry.gave_up = @ending is :gave_up | :nothing_running
+  entry.was_nothing_running = @ending == :nothing_running
   for at, other in runs {
-    if @answers[at] is some(fate) { entry.answers.push(Answer { departs: other.departs, fate }) }
+    if @answer(at) is some(fate) { entry.answers.push(Answer { departs: other.departs, fate }) }
   }
 
   Draft { date: none, left_home: clock.show(left - @wait), entries: [entry] }
@@ -69,7 +94,7 @@ fn Trip.morning(self, runs: [Run]) -> Morning {
 
     is_named = run == best and run.departs < taken.departs and run.arrives < taken.arrives
     fell_due = reached < run.departs < taken.departs + max(@delay, 0)
-    if run != taken and (is_named or fell_due) and @answers[at] is some(answer) {
+    if run != taken and (is_named or fell_due) and @answer(at) is some(answer) {
       leaves = run.departs + @delay
       delay = match answer {
         :missed => if leaves < reached { @delay } else { reached - 1 - run.departs }
@@ -85,6 +110,28 @@ fn Trip.morning(self, runs: [Run]) -> Morning {
   Morning { fates, delay: @delay, taken: taken.departs, arrived, due: taken.arrives }
 }
 
+fn Trip.given_up(self, runs: [Run]) -> Morning {
+  if @ending == :nothing_running {
+    return Morning {
+      fates: runs.map(run => Fate { departs: run.departs, delay: none }),
+      delay: none,
+    }
+  }
+
+  reached = @run(runs).departs + @delay - @wait
+  best = runs.filter(run => run.departs >= reached).min_by(run => run.arrives)
+  var fates = List<Fate>()
+  for at, run in runs {
+    var did_run = run.departs <= reached
+    if run == best and @answer(at) == :missed { did_run = true }
+    if run == best and @answer(at) == :canceled { did_run = false }
+    delay = if run.departs < reached { 0 } else { reached - 1 - run.departs }
+    fates.push(Fate { departs: run.departs, delay: if did_run { delay } else { none } })
+  }
+
+  Morning { fates, delay: none, last_new: reached }
+}
+
 fn Morning.delay_of(self, departs: Int, today: [Run]) -> Int? {
   for distance in 0..=10 {
     for minute in [departs - distance, departs + distance] {
@@ -93,7 +140,8 @@ fn Morning.delay_of(self, departs: Int, today: [Run]) -> Int? {
     }
   }
 
-  @delay
+  if departs < @last_new { return 0 }
+  if departs == @last_new { -1 } else { @delay }
 }
 
 fn Morning.vehicles(self, today: [Run]) -> List<Vehicle> {
@@ -117,9 +165,11 @@ test "each day's vehicles follow from its own timetable and today's, whatever ca
     commute.save_leg(Leg { id: 1, mode: line, from: "Home", to: "Work", minutes: 20, runs })
     commute.save_route(Route { id: 1, name: "Direct", legs: [1] })
     for trip in season.trips.filter_map(it => it) {
-      mornings.push(trip.morning(runs))
-      steps = trip.typed(runs).fill(commute.legs).steps
-      commute.save_day(Day { date: march(mornings.size), weather: :dry, steps })
+      did_ride = trip.ending is :rode | :rode_unasked
+      mornings.push(if did_ride { trip.morning(runs) } else { trip.given_up(runs) })
+      filled = trip.typed(runs).fill(commute.legs)
+      (steps, gave_up) = (filled.steps, filled.gave_up)
+      commute.save_day(Day { date: march(mornings.size), weather: :dry, steps, gave_up })
     }
 
     if season.correction is some(minutes) {

@@ -1,6 +1,6 @@
 // The departures that the form asks about, and the answers that they keep as a trip is changed.
 import ./clock { Minute }
-import ./days { Answer, Fate, Ride, fate_of }
+import ./days { Answer, Fate, GaveUp, Ride, fate_of }
 import ./legs { Leg }
 import ./timetable { Run, lists }
 import ./vehicles
@@ -49,6 +49,13 @@ spec fn is_listed(departs: Minute, ride: Ride, reached: Minute, logged: [Run]) -
     and (departs < ride.run.departs or departs < ride.left)
 }
 
+// Where she gave up, only the departure that she was on course for is listed.
+pub fn at_stop(stop: GaveUp) -> List<Question> {
+  departs = stop.missed else return []
+  if stop.was_nothing_running { return [] }
+  [Question { departs, assumed: vehicles.assumed(departs, stop.reached), answer: stop.answer }]
+}
+
 // Her answers, once she has given this one or taken it back.
 pub fn answering(asked: [Question], departs: Minute, fate: Fate?) -> List<Answer> {
   asked.filter_map(question => {
@@ -85,6 +92,29 @@ pub fn answered(ride: Ride, reached: Minute, leg: Leg, given: [Answer]) -> Ride 
   })
 
   Ride { ..ride, answers }
+}
+
+// The same for the stop where she gave up, at which she can't have let a departure go.
+pub fn answered_at(stop: GaveUp, line: Leg, given: [Answer], was_nothing_running: Bool) -> GaveUp {
+  claim (result.legs, result.reached, result.missed) == (stop.legs, stop.reached, stop.missed)
+  claim result.was_nothing_running == was_nothing_running
+  claim if given == stop.answers() and was_nothing_running == stop.was_nothing_running {
+    result == stop
+  }
+
+  claim if result.answer is some(fate) { given.any(answer => answer.fate == fate) }
+  claim if stop.missed is some(departs) and fate_of(departs, given) is some(fate) {
+    result.answer == if was_nothing_running or fate == :let_go { none } else { some(fate) }
+  }
+
+  unanswered = GaveUp { ..stop, answer: none, was_nothing_running }
+  departs = stop.missed else return unanswered
+  answer = said_of(departs, given, line.runs_in(stop.edition()), line)
+  if was_nothing_running or answer == :let_go {
+    unanswered
+  } else {
+    GaveUp { ..unanswered, answer }
+  }
 }
 
 // She may have answered before the trip came to go by these `runs`, for a departure that has moved.
