@@ -19,6 +19,16 @@ test "every screen fits a small phone" {
   expect not tab.overflows_horizontally(css("dialog"))
 }
 
+test "so does the form for a bad morning" {
+  tab = open_tab("/")
+  tab.resize(340, 700)
+  tab.click("Log a trip")
+  tab.type("Left Home", "6:30")
+  tab.type("Bus left Shrine stop", "7:48")
+  tab.click("I gave up here, at Sawai Station")
+  expect tab.count(css(".fate")) == 3 and not tab.overflows_horizontally(css("dialog"))
+}
+
 test "nothing that's pressed or typed breaks the page" {
   set_time_limit(3m)
   simulate(only: [], () => open_with(fortnight()).run_random_steps(20))

@@ -1,12 +1,16 @@
-// She can say what became of a departure that she didn't take.
-import test_tabs { BrowserTab, css, open_tab }
+// She can say what became of a departure that she didn't take, or that she gave up.
+import test_tabs { BrowserTab, css, open_tab, role, wait }
 import ./pages { choose_file, open_commute, saved_log }
 import ./rules/days { Fate }
-import ./rules/helpers { at, quick_bus_day, quick_commute_with, second_train_day }
+import ./rules/helpers {
+  at, gave_up_day, quick_bus_day, quick_commute_with, second_train_day, timed_bike_day,
+}
 
 with test_tabs
 
 const the_7_42 = "What became of the 7:42 from Station"
+const gave_up = "I gave up here, at Station"
+const no_trains = "Nothing was running"
 
 const by_7_10 = "Leave by 7:10, 100% (20 on time, 0 late)"
 const by_6_40 = "Leave by 6:40, 100% (20 on time, 0 late)"
@@ -34,6 +38,23 @@ fn open_with_waits(reached: Str) -> BrowserTab {
   }
 
   tab
+}
+
+// There are 17 plain trips, and 3 on which she gave up at the station.
+fn open_with_giving_up(reached: Str) -> BrowserTab {
+  tab = open_with_plain_trips(17)
+  for day in 18..=20 {
+    begin(tab, day, reached)
+    tab.click(gave_up)
+    tab.click("Save trip")
+  }
+
+  tab
+}
+
+fn set_deadline(tab: BrowserTab, time: Str) {
+  tab.type("Arrive by", time)
+  tab.press("enter")
 }
 
 fn edit_trip(tab: BrowserTab, day: Int) {
@@ -198,4 +219,138 @@ test "correcting the bus's arrivals changes no answer, which she can still chang
   tab.type(the_7_42, "Missed")
   tab.click("Save trip")
   expect saved_log(tab)[0].steps[2] == second_train_day(20, "7:44", fate: :missed).steps[2]
+}
+
+test "days on which she gave up count against the leaving time that led to them" {
+  tab = open_with_giving_up("7:44")
+  expect column(tab, 5, 4) == List.filled(3, Text("Gave up at Station")) + ["8:22"]
+  expect card(tab) == by_6_40
+  tab.click("Mar 20, 2025, dry, on time")
+  expect tab.has_text(css(".assumed"), "the times for the walk to Work are assumed")
+  expect what_if(tab, "7:10") == "85% (17 on time, 3 late)"
+  set_deadline(tab, "9:30")
+  expect what_if(tab, "7:10") == "85% (17 on time, 3 late)"
+  set_deadline(tab, "8:30")
+  move_trains(tab)
+  expect card(tab) == by_7_10
+}
+
+test "what she says of that stop outlasts a reload, a backup and Undo" {
+  set_time_limit(3m)
+  (answer, advice) = each(("", by_6_10), ("Missed", by_6_40), (no_trains, out_of_reach))
+  tab = open_with_giving_up("7:41")
+  if answer == "Missed" { answer_all(tab, answer) }
+  if answer == no_trains {
+    for day in 18..=20 {
+      edit_trip(tab, day)
+      tab.click(no_trains)
+      tab.click("Save trip")
+    }
+  }
+
+  expect card(tab) == advice
+  tab.reload()
+  expect card(tab) == advice
+
+  tab.click("Log")
+  tab.click("Download a backup")
+  phone = open_tab("/?screen=log", browser: "phone")
+  choose_file(phone, tab.downloads()[0].text())
+  expect card(phone) == advice
+
+  tab.click("Delete Mar 19, 2025")
+  tab.click("Undo")
+  expect card(tab) == advice
+}
+
+test "today's trip is over once she has reached the stop where she gave up" {
+  // Tests begin at 9:00 UTC, which is 7:00 in this zone.
+  commute = quick_commute_with(List.filled_by(9, n => quick_bus_day(n + 1)))
+  tab = open_commute(commute, zone: "Atlantic/South_Georgia")
+  wait(30m)
+  tab.click("Log a trip")
+  tab.type("Left Home", "7:05")
+  tab.type("Reached Station", "7:35")
+  for choice in [gave_up, no_trains, "Save trip"] { tab.click(choice) }
+  expect tab.texts(role(:alert)) == ["This trip wouldn't end until 7:35, so it can't be saved yet."]
+  expect saved_log(tab).size == 9
+
+  wait(each(5m, 20m))
+  tab.click("Save trip")
+  expect card(tab) == "Leave by 7:10, 90% (9 on time, 1 late)"
+  expect biggest_risk(tab) == "Changing from bus to train at Station: 1 of 1 late day"
+}
+
+test "days with no trains count against the bike too, and teach nothing of the walk after" {
+  tab = open_commute(quick_commute_with(List.filled_by(23, n => match n {
+    0..=9 => timed_bike_day(n + 1)
+    10..=19 => quick_bus_day(n + 1)
+    else => gave_up_day(n + 1, "7:35", no_trains: true)
+  })))
+
+  expect card(tab) == "Not reliable enough, At best 76% (10 on time, 3 late)"
+  expect tab.texts(css(".route:last-child :is(.verdict, .detail, .own)")) == [
+    "Not reliable enough",
+    "At best 86% (20 on time, 3 late)",
+    "Its own trips: 100% (10 on time, 0 late)",
+  ]
+
+  // These are the walk to the stop, the bus, the train, the walk to work and the bike.
+  tab.click("Routes")
+  expect tab.texts(css(".lesson small")) == [13, 13, 20, 20, 10].map(trips => "{trips} dry trips")
+}
+
+test "giving up asks for no later time and saves none, but taking it back loses none" {
+  tab = open_with_plain_trips(0)
+  begin(tab, 20, "7:41")
+  tab.type("Reached Work", "9:25")
+  tab.click(gave_up)
+  expect tab.texts(css(".time label"))
+    == ["Left Home", "Reached Stop", "Bus left Stop", "Reached Station"]
+  expect tab.texts(css(".fate option")) == ["Assumed canceled", "Missed", "Canceled"]
+  expect tab.is_visible("The trip ends at Station, at 7:41.")
+  tab.click(gave_up)
+  expect tab.value("Reached Work") == "9:25"
+  tab.click(gave_up)
+  tab.click("Save trip")
+  expect saved_log(tab) == [gave_up_day(20, "7:41")]
+}
+
+test "a correction can give up, move where she did, and take that back" {
+  tab = open_commute(quick_commute_with([quick_bus_day(20)]))
+  at_stop = "I gave up here, at Stop"
+  for (press, expected) in [
+    (gave_up, gave_up_day(20, "7:35")),
+    (no_trains, gave_up_day(20, "7:35", no_trains: true)),
+    (at_stop, helpers.busless_day(20)),
+    (at_stop, quick_bus_day(20)),
+  ] {
+    edit_trip(tab, 20)
+    tab.click(press)
+    tab.click("Save trip")
+    expect saved_log(tab) == [expected]
+  }
+}
+
+test "giving up outlasts an unfinished trip and a second tab, even before she types a time" {
+  first = open_with_plain_trips(0)
+  first.click("Log a trip")
+  first.click(gave_up)
+  first.click("Finish later")
+  second = open_tab("/")
+  second.click("Finish trip")
+  first.reload()
+  first.click("Finish trip")
+  second.click(no_trains)
+  expect first.is_checked(gave_up) and first.is_checked(no_trains)
+}
+
+test "correcting the train's arrivals asks why, and changes nothing where she gave up" {
+  day = gave_up_day(20, "7:41", fate: :missed)
+  tab = open_commute(quick_commute_with([day]), address: "/?screen=routes")
+  tab.click("Edit Train from Station to City")
+  tab.type("Usual minutes", "33")
+  tab.click("Save leg")
+  tab.click("I'm correcting it")
+  expect saved_log(tab) == [day]
 }

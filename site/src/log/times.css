@@ -8,4 +8,5 @@
 .note { display: flex; flex-wrap: wrap; align-items: center; gap: 0.25rem 0.5rem; margin: -0.2rem 0 0.1rem 1.9rem; font-size: 0.85rem; }
 .note select { width: auto; min-height: 1.75rem; height: 1.75rem; padding-block: 0; }
 .delay { color: var(--muted-foreground); }
-.fate { font-weight: 400; }
+.fate, .choice { font-weight: 400; }
+.choice { width: fit-content; min-height: 1.5rem; }

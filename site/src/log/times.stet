@@ -1,8 +1,8 @@
 // The times of a trip, a row for each. A blank one shows the time that it will be given.
 import icons { Icon }
 import ../rules/clock
-import ../rules/days { Answer, Day, Fate, Step, fate_of }
-import ../rules/draft { Draft, Field, Filled, Mistake, Problem, edition_for }
+import ../rules/days { Answer, Day, Fate, GaveUp, Step, fate_of }
+import ../rules/draft { Draft, Entry, Field, Filled, Mistake, Problem, edition_for }
 import ../rules/legs { Leg }
 import ../rules/questions { Question }
 import ../rules/timetable { Run }
@@ -19,6 +19,7 @@ pub view Times(
   on.change,
 ) {
   start = route.first()?.from else return
+  stop = @draft.gives_up_at(route)
 
   <div class="times" on.change={on.change()}>
     <Row
@@ -32,9 +33,21 @@ pub view Times(
     >
       <Icon name={icons.house}/>
     </Row>
-    for at, leg in route key at {
+    for at, leg in route if at <= (stop else at) key at {
       step: read Step? = filled.steps.get(at)
       if leg.mode.has_timetable {
+        <label class="note choice">
+          <input
+            type="checkbox"
+            aria-label="I gave up here, at {leg.from}"
+            checked={edit @draft.entries[at].gave_up}
+          />
+          "I gave up here"
+        </label>
+        if at == stop {
+          <LastStop line={leg} entry={edit @draft.entries[at]} gave_up={filled.gave_up}/>
+          continue
+        }
         <Row
           field={:left(at)}
           label="{leg.mode.label} left {leg.from}"
@@ -56,6 +69,7 @@ pub view Times(
           <Questions
             leg={leg}
             asked={questions.under_ride(ride, taken.began, leg.runs_in(ride.edition))}
+            choices={Fate.all}
             answers={edit @draft.entries[at].answers}
           />
         }
@@ -170,7 +184,23 @@ view RunPicker(leg: Leg, edition: Size, edit picked: Run?, step: Step?) {
   </div>
 }
 
-view Questions(leg: Leg, asked: List<Question>, edit answers: List<Answer>) {
+view LastStop(line: Leg, edit entry: Entry, gave_up: GaveUp?) {
+  <label class="note choice">
+    <input type="checkbox" checked={edit @entry.was_nothing_running}/>
+    "Nothing was running"
+  </label>
+  if gave_up is some(stop) {
+    <Questions
+      leg={line}
+      asked={questions.at_stop(stop)}
+      choices={[:missed, :canceled]}
+      answers={edit @entry.answers}
+    />
+    <p class="note muted ending">"The trip ends at {line.from}, at {clock.show(stop.reached)}."</p>
+  }
+}
+
+view Questions(leg: Leg, asked: List<Question>, choices: List<Fate>, edit answers: List<Answer>) {
   for at, question in asked key at {
     departs = clock.show(question.departs)
     <label class="note fate">
@@ -181,7 +211,7 @@ view Questions(leg: Leg, asked: List<Question>, edit answers: List<Answer>) {
         on.change={@answers = questions.answering(asked, question.departs, value)}
       >
         <option value="">{assumption(question.assumed)}</option>
-        for fate in Fate.all { <option value={fate.name}>{fate.label}</option> }
+        for fate in choices { <option value={fate.name}>{fate.label}</option> }
       </select>
     </label>
   }

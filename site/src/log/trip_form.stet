@@ -154,7 +154,7 @@ fn date_problem(draft: Draft, today: Date) -> Text? {
 
 fn time_problem(filled: Filled, date: Date?, now: Now) -> Text? {
   if filled.problem is some(problem) { return times.explain(problem.mistake) }
-  ends = try filled.steps.last()?.ended
+  ends = filled.gave_up?.reached else try filled.steps.last()?.ended
   if now.has_reached(try date, ends) { return none }
   "This trip wouldn't end until {clock.show(ends)}, so it can't be saved yet."
 }
