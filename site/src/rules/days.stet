@@ -39,6 +39,11 @@ fn are_of_others(answers: [Answer], taken: Run) -> Bool {
 }
 
 pub fn fate_of(departs: Minute, answers: [Answer]) -> Fate? {
+  claim (result is none) == answers.all(answer => answer.departs != departs)
+  claim if result is some(fate) {
+    answers.any(answer => answer.departs == departs and answer.fate == fate)
+  }
+
   answers.first_where(answer => answer.departs == departs)?.fate
 }
 
@@ -163,6 +168,12 @@ pub fn Day.untaken(self) -> [Filing] {
 
 // Her whole route, whether or not she finished it.
 pub fn Day.legs(self) -> List<Int> {
+  claim result == @way()
+
+  @steps.map(step => step.leg) + @untaken().map(untaken => untaken.leg)
+}
+
+pub spec fn Day.way(self) -> [Int] {
   @steps.map(step => step.leg) + @untaken().map(untaken => untaken.leg)
 }
 
@@ -194,7 +205,7 @@ pub fn Day.edition_of(self, leg: Int) -> Size? {
 // Whether she set out on just these legs, in this order. A longer trip that has them all isn't on
 // the route.
 pub fn Day.is_on(self, route: [Leg]) -> Bool {
-  claim result == (@legs() == route.map(leg => leg.id))
+  claim result == (@way() == route.map(leg => leg.id))
 
   (finished, untaken) = (@steps.size, @untaken())
   if finished + untaken.size != route.size { return false }

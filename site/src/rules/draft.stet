@@ -149,9 +149,6 @@ pub fn Draft.drop_unlisted(edit self, commute: Commute) {
 pub fn Draft.day(self, commute: Commute, now: Now) -> Day? {
   claim if result is some(day) { day.date == @date and day.weather == @weather }
 
-  // It has the whole of her route, even if she gave up.
-  claim if result is some(day) { day.legs() == @legs() }
-
   // No trip is saved with a time that hasn't come yet.
   claim if result is some(day) and day.date >= now.date {
     day.date == now.date
@@ -159,6 +156,11 @@ pub fn Draft.day(self, commute: Commute, now: Now) -> Day? {
       and every step in day.steps {
         max(step.began, step.ended) <= now.minute and (step.ride?.left else 0) <= now.minute
       }
+  }
+
+  // A new trip has the whole of her route, even if she gave up.
+  claim if result is some(day) and @replaces is none and commute.legs_of(@legs()) returns route {
+    day.is_on(route)
   }
 
   // A newly logged ride is in the timetable that it's logged under, as is any that she missed.
@@ -177,6 +179,9 @@ pub fn Draft.day(self, commute: Commute, now: Now) -> Day? {
     if original is some(was) and @has_times_of(was, commute) {
       day.steps.size == was.steps.size
         and every at, step in day.steps { is_reanswered(step, was.steps[at], @entries[at].answers) }
+        and day.untaken() == was.untaken()
+        and (day.gave_up?.reached, day.gave_up?.missed)
+          == (was.gave_up?.reached, was.gave_up?.missed)
     } else {
       every step in day.steps { commute.legs.any(leg => is_filed(step, leg, original)) }
     }

@@ -71,7 +71,7 @@ spec fn is_right(outlook: Outlook, route: Route, commute: Commute, log: [Day]) -
     and outlook.legs.all(leg => commute.legs.has(leg))
     and trials.are_all_days(outlook.trials, outlook.legs, log, goal.may_borrow)
     and outlook.trials.count(found => found.is_own_trip)
-      == log.count(day => day.legs() == route.legs)
+      == log.count(day => day.way() == route.legs)
     and advice.is_right(outlook.advice, outlook.trials, goal.deadline, goal.reliability)
 }
 

@@ -79,7 +79,9 @@ pub fn on_the_day(
     every answer in ride.answers {
       every run in runs {
         if is_same(run.departs, answer.departs, runs, logged) {
-          result.all(vehicle => vehicle.run != run) == (answer.fate == :canceled)
+          is_canceled = result.all(vehicle => vehicle.run != run)
+          is_canceled == (answer.fate == :canceled)
+            or (is_canceled and is_unlisted_miss(run, ride, logged))
         }
       }
     }
@@ -88,7 +90,8 @@ pub fn on_the_day(
   claim if goes_by(ride, logged) {
     every answer in ride.answers {
       every vehicle in result {
-        if is_same(vehicle.run.departs, answer.departs, runs, logged) {
+        if is_same(vehicle.run.departs, answer.departs, runs, logged)
+            and not is_unlisted_miss(vehicle.run, ride, logged) {
           left_then = vehicle.left - (vehicle.run.departs - answer.departs)
           left_then
             == if answer.fate == :missed {
@@ -145,33 +148,53 @@ pub fn on_the_day(
 
   taken = retimed(logged, ride)
   (listed_now, listed_then) = (by_minute(runs), by_minute(logged))
-  runs.filter_map(run => {
-    prove every was in logged {
-      is_same(run.departs, was.departs, runs, logged)
-        == (former(run.departs, listed_now, listed_then) == was.departs)
-    }
-
-    var delay = ride.left - ride.run.departs
-    if fate_of(run.departs, ride.answers) is some(fate) {
-      delay = try delay_given(fate, run.departs, reached, delay)
-    } else if run.departs != ride.run.departs {
-      if former(run.departs, listed_now, listed_then) is some(was) {
-        if fate_of(was, ride.answers) is some(fate) {
-          delay = try delay_given(fate, was, reached, delay)
-        } else if was < taken {
-          delay = try delay_given(assumed(was, reached), was, reached, delay)
-        }
+  prove every run in runs {
+    then = former(run.departs, listed_now, listed_then)
+    (if then is some(was) { lists(logged, was) })
+      and (if lists(logged, run.departs) { then == run.departs })
+      and every was in logged {
+        is_same(run.departs, was.departs, runs, logged) == (then == was.departs)
       }
+  }
 
-      // The timetable that was saved with an older log may not have the one that she missed.
-      if run.departs == missed_before(ride) {
-        delay = try delay_given(assumed(run.departs, reached), run.departs, reached, delay)
-      }
-    }
+  prove every answer in ride.answers { fate_of(answer.departs, ride.answers) == answer.fate }
 
+  line = runs.filter_map(run => {
+    then = former(run.departs, listed_now, listed_then)
+    delay = try delay_of(run.departs, then, ride, taken, reached)
     left = run.departs + delay
     some(Vehicle { run, left, arrived: max(left, run.arrives + arrived - ride.run.arrives) })
   })
+
+  prove every run in runs {
+    then = former(run.departs, listed_now, listed_then)
+    line.all(vehicle => vehicle.run != run)
+      == (delay_of(run.departs, then, ride, taken, reached) is none)
+  }
+
+  line
+}
+
+// How late one of today's departures left, or none if it didn't run. `then` is when it was due in
+// the logged timetable, and `taken` is when hers was.
+fn delay_of(departs: Minute, then: Minute?, ride: Ride, taken: Minute, reached: Minute) -> Int? {
+  var delay = ride.left - ride.run.departs
+  if departs == ride.run.departs { return delay }
+  if fate_of(departs, ride.answers) is some(fate) {
+    return delay_given(fate, departs, reached, delay)
+  }
+
+  if then is some(was) {
+    if fate_of(was, ride.answers) is some(fate) {
+      delay = try delay_given(fate, was, reached, delay)
+    } else if was < taken {
+      delay = try delay_given(assumed(was, reached), was, reached, delay)
+    }
+  }
+
+  // The timetable that was saved with an older log may not have the one that she missed.
+  if departs != missed_before(ride) { return delay }
+  delay_given(assumed(departs, reached), departs, reached, delay)
 }
 
 // The line that she gave up on. What was due by the time that she got there ran to the timetable
@@ -243,8 +266,7 @@ pub proof fn moved_keeps_its_delays(
   reached: Minute,
   arrived: Minute,
 ) {
-  require ride.left <= arrived and lists(logged, ride.run.departs)
-  require ride.answers.all(answer => lists(logged, answer.departs))
+  require ride.left <= arrived and goes_by(ride, logged)
   claim every now in on_the_day(runs, logged, ride, reached, arrived) {
     every was in on_the_day(logged, logged, ride, reached, arrived) {
       if is_same(now.run.departs, was.run.departs, runs, logged)
@@ -253,6 +275,12 @@ pub proof fn moved_keeps_its_delays(
         now.left == was.left + moved
           and if now.run.arrives == was.run.arrives + moved { now.arrived == was.arrived + moved }
       }
+    }
+  }
+
+  prove every was in logged {
+    every other in logged {
+      is_same(was.departs, other.departs, logged, logged) == (was.departs == other.departs)
     }
   }
 }
@@ -323,12 +351,9 @@ spec fn is_unlisted_miss(run: Run, ride: Ride, logged: [Run]) -> Bool {
   run.departs == ride.missed and run.departs < ride.run.departs and not lists(logged, run.departs)
 }
 
-// The timetable has her vehicle, and each that she missed or answered for. Only an older log's may
-// not.
-spec fn goes_by(ride: Ride, logged: [Run]) -> Bool {
-  lists(logged, ride.run.departs)
-    and ride.answers.all(answer => lists(logged, answer.departs))
-    and if ride.missed is some(missed) { lists(logged, missed) }
+// The timetable has her vehicle, and each that she answered for. Only an older log's may not.
+pub spec fn goes_by(ride: Ride, logged: [Run]) -> Bool {
+  lists(logged, ride.run.departs) and ride.answers.all(answer => lists(logged, answer.departs))
 }
 
 spec fn is_answered(run: Run, ride: Ride, runs: [Run], logged: [Run]) -> Bool {
