@@ -2,7 +2,7 @@
 import time { Date }
 import ./days { Day, GaveUp, Step, Weather }
 import ./legs { Leg }
-import ./replay { Stage }
+import ./replay { Hop, Stage }
 import ./timetable { Run }
 import ./vehicles { Vehicle }
 
@@ -191,12 +191,7 @@ spec fn is_as_logged(found: Stage, leg: Leg, step: Step) -> Bool {
     :paced(minutes) => not leg.mode.has_timetable and step.began + minutes == step.ended
     :timetabled(line) => {
       ride = step.ride else return false
-      logged = if ride.edition < leg.past_editions.size {
-        leg.past_editions[ride.edition]
-      } else {
-        leg.runs
-      }
-
+      logged = logged_under(ride.edition, leg)
       leg.mode.has_timetable
         and line == vehicles.on_the_day(leg.runs, logged, ride, step.began, step.ended)
     }
@@ -210,7 +205,7 @@ spec fn is_as_given_up(found: Stage, leg: Leg, stop: GaveUp) -> Bool {
     :paced(minutes) => not leg.mode.has_timetable and not is_the_line and minutes == leg.minutes
     :timetabled(line) => leg.mode.has_timetable
       and if is_the_line {
-        line == vehicles.where_she_gave_up(leg.runs, logged_at(stop, leg), stop)
+        line == vehicles.where_she_gave_up(leg.runs, logged_under(stop.legs[0].edition, leg), stop)
       } else {
         line.size == leg.runs.size and every at, vehicle in line {
           run = leg.runs[at]
@@ -220,12 +215,8 @@ spec fn is_as_given_up(found: Stage, leg: Leg, stop: GaveUp) -> Bool {
   }
 }
 
-spec fn logged_at(stop: GaveUp, leg: Leg) -> [Run] {
-  if stop.legs[0].edition is some(edition) and edition < leg.past_editions.size {
-    leg.past_editions[edition]
-  } else {
-    leg.runs
-  }
+spec fn logged_under(edition: Size?, leg: Leg) -> [Run] {
+  if edition is some(at) and at < leg.past_editions.size { leg.past_editions[at] } else { leg.runs }
 }
 
 // The replay never tells her that a trip that she really made couldn't have been made. From when
@@ -243,4 +234,62 @@ pub proof fn no_worse_than_it_was(found: Trial, day: Day, route: [Leg], log: [Da
     and arrived <= day.steps[count - 1].ended
 
   if count > 1 { no_worse_than_it_was(found, day, route, log, count - 1) }
+}
+
+// No replay boards a vehicle that she said was canceled, on any route or from any leaving time.
+pub proof fn never_boards_canceled(
+  found: Trial,
+  day: Day,
+  route: [Leg],
+  log: [Day],
+  hops: [Hop],
+  leave: Int,
+) {
+  require replays(found, day, route, log) and replay.is_journey(hops, found.stages, leave)
+  claim every at, hop in hops {
+    if hop.run is some(run) { not was_canceled(run, route[at], day) }
+  }
+}
+
+// She said so of this departure, or of the one that it was before it moved, or of its whole line.
+spec fn was_canceled(run: Run, leg: Leg, day: Day) -> Bool {
+  if day.gave_up is some(stop) and day.left_untaken(leg.id) {
+    logged = logged_under(stop.legs[0].edition, leg)
+    is_the_one = stop.missed is some(was)
+      and timetable.lists(logged, was)
+      and vehicles.is_about(was, run, leg.runs, logged)
+    return stop.legs[0].leg == leg.id
+      and (stop.was_nothing_running or (is_the_one and stop.answer == :canceled))
+  }
+
+  ride = day.step_on(leg.id)?.ride else return false
+  logged = logged_under(ride.edition, leg)
+  any answer in ride.answers {
+    answer.fate == :canceled
+      and (answer.departs == run.departs
+        or (vehicles.goes_by(ride, logged)
+          and vehicles.is_about(answer.departs, run, leg.runs, logged)))
+  }
+}
+
+// Nobody who reaches the stop where she gave up when she did, or later, gets past it, except on a
+// departure that has since moved later.
+pub proof fn nobody_gets_past(
+  found: Trial,
+  day: Day,
+  route: [Leg],
+  log: [Day],
+  hops: [Hop],
+  leave: Int,
+) {
+  require replays(found, day, route, log) and replay.is_journey(hops, found.stages, leave)
+  claim if day.gave_up is some(stop) {
+    every at, hop in hops {
+      leg = route[at]
+      if leg.id == stop.legs[0].leg and hop.began >= stop.reached {
+        hop.run is some(run)
+          and vehicles.has_moved_later(run, leg.runs, logged_under(stop.legs[0].edition, leg))
+      }
+    }
+  }
 }

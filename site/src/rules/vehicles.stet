@@ -364,7 +364,8 @@ spec fn is_let_go(run: Run, ride: Ride, runs: [Run], logged: [Run]) -> Bool {
   ride.answers.any(answer => answer.fate == :let_go and is_about(answer.departs, run, runs, logged))
 }
 
-spec fn is_about(was: Minute, run: Run, runs: [Run], logged: [Run]) -> Bool {
+// Whether today's run is the departure that `was` due at this minute.
+pub spec fn is_about(was: Minute, run: Run, runs: [Run], logged: [Run]) -> Bool {
   was == run.departs or (lists(logged, was) and is_same(run.departs, was, runs, logged))
 }
 

@@ -152,3 +152,53 @@ test "a train that moves keeps its fate there, and a new one goes by when she go
   expect given_up(gave_up_day(1, "7:41"), today: trains(["7:35"])) == []
   expect given_up(gave_up_day(1, "8:00"), today: trains(["8:00", "8:01"])) == ["7:59-8:30"]
 }
+
+// How a line was worked out before she could answer. Don't bring this up to date.
+fn before_answers(
+  runs: [Run],
+  logged: [Run],
+  ride: Ride,
+  reached: Minute,
+  arrived: Minute,
+) -> List<Vehicle> {
+  runs.filter_map(run => {
+    var delay = ride.left - ride.run.departs
+    if run.departs != ride.run.departs
+        and when_due(run.departs, runs, logged) is some(was)
+        and was < retimed(logged, ride) {
+      if was > reached { return none }
+      delay = min(delay, reached - 1 - was)
+    }
+
+    if run.departs == ride.missed and run.departs < ride.run.departs {
+      if run.departs > reached { return none }
+      delay = min(delay, reached - 1 - run.departs)
+    }
+
+    left = run.departs + delay
+    some(Vehicle { run, left, arrived: max(left, run.arrives + arrived - ride.run.arrives) })
+  })
+}
+
+// Times fall within 20 minutes, so that they often coincide.
+type Close = Int where 420 <= it <= 440
+
+test "with no answers a line runs as it always did, even if an old log's timetable lacks her trains" (
+  today: [Close; 5],
+  saved: [Close; 4],
+  taken: Close,
+  missed: Close?,
+  left: Close,
+  reached: Close,
+) {
+  runs = today.map(departs => Run { departs, arrives: departs + 30 })
+  logged = saved.map(departs => Run { departs, arrives: departs + 30 })
+  ride = Ride {
+    run: Run { departs: taken, arrives: taken + 30 },
+    left,
+    missed: missed.map(it => Minute(it)),
+  }
+
+  expect on_the_day(runs, logged, ride, min(reached, left), left + 33)
+    == before_answers(runs, logged, ride, min(reached, left), left + 33)
+}
