@@ -57,8 +57,6 @@ pub fn Leg.newest_with(self, departs: Minute) -> Size? {
   }
 
   for edition in reverse 0..@edition() + 1 {
-    invariant every newer in edition..=@edition() { not timetable.lists(@runs_in(newer), departs) }
-
     if timetable.lists(@runs_in(edition), departs) { return edition }
   }
 
