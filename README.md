@@ -4,6 +4,13 @@ A commuter's log that replays your real mornings, and tells you the latest that 
 and still usually arrive on time. It's a web page with no server, so your log stays in your browser.
 It's written in Stet, whose pages are experimental.
 
+## Open questions
+
+- **Should a departure that you let go get in later, if it had to wait for you?** The rule only holds back
+  when it left, so it still gets in with the delay of the one that you took, though never before it has
+  left. Let the 7:42 go at 7:50, take an 8:42 that's on time, and it's replayed as leaving at 7:50 and
+  getting in at 8:12. That flatters a day on which it was really running late.
+
 ## Using it
 
 It opens on a made-up winter of a bus that meets an hourly train. Look around, then press **Start my
@@ -81,13 +88,15 @@ routes borrow it as they would a finished one. It's replayed like this:
 - For the departure that you were on course for, you can answer **Missed** or **Canceled**, which
   overrides that. A missed one has no delay, but has still gone. The Log's Missed column has it, as it
   would under a ride.
-- You can say instead that **Nothing was running**. Then no departure on that line runs that day.
+- You can say instead that **Nothing was running**. Then no departure on that line runs that day, and the
+  Missed column says so.
 - The legs after that stop go by today's timetables and usual minutes. **That's a limit:** nobody logged
   those times, so a bad morning can look better than it was, on its own route or on one that borrows it.
   The day's replay says which times are assumed.
 
 A leg that you didn't finish adds nothing to its card, and lends nothing to other days. Late days are
-blamed by the same rule as any other.
+blamed by the same rule as any other. Its usual pace goes by all the replayed days, so assumed minutes
+count toward that.
 
 Answers and giving up outlast an unfinished trip, a second tab, a reload, a backup and Undo. A correction
 can add, change or remove them.
@@ -147,9 +156,9 @@ The owner has settled these.
   that line. But an earlier one had gone by the time that you reached the stop, and one that fell due
   while you waited there counts as canceled. This is an estimate, which your answers override.
 - **Can a day be replayed on a route that you didn't take?** Only if the route has a bus, train or
-  ferry, and you rode all of them that day. A walk, cycle or drive that you skipped is borrowed from
-  the other days with the same weather, in turn. The route's card says how many such days it counts,
-  and a switch turns them off.
+  ferry, and you rode all of them that day, or would have if you hadn't given up. A walk, cycle or drive
+  that you skipped is borrowed from the other days with the same weather, in turn. The route's card says
+  how many such days it counts, and a switch turns them off.
 - **Can borrowed days lift a route over the bar?** No. A leaving time has to be reliable enough both on
   all of the route's replayed days and on its own trips alone, and if no minute is, the route is "Not
   reliable enough". The main counts, the risks and a tie between routes go by all replayed days. Where a
@@ -198,21 +207,36 @@ names them.
   arrives as soon as anyone could have. Leaving earlier never gets her in later. A trip that you
   really made, replayed from when you left, gets in no later than you did, as long as its vehicles
   are still in the timetable at the same times, and it took no leg twice. Only a backup that was
-  edited by hand can have a leg twice.
+  edited by hand can have a leg twice. If you gave up, that goes for the legs before.
 - **A day's vehicles.** They're worked out from that day's ride, today's timetable and the one that the
   ride was logged under. None is invented. While the one that you took is still in the timetable, with
   the same departure and arrival, it keeps the times that you logged. One that the Log names as missed
-  is gone when you reach the stop. A departure is canceled exactly when it's the same as one that fell
-  due while you waited for a later one. An earlier one that hasn't moved later is gone when you reach
-  the stop. A later or new one has exactly the delays of the one that you took, and one that moved
-  keeps its own, except that none gets in before it has left. The last three sentences need the ride,
-  and any that you missed, to be in the timetable that it was logged under. Only an older log's can be
-  missing from it, and what happens then is only tested.
+  is gone when you reach the stop. A departure that has no answer is canceled exactly when it's the same
+  as one that fell due while you waited for a later one. An earlier one that hasn't moved later is gone
+  when you reach the stop, unless you let it go. A new one, or a later one that has no answer, has
+  exactly the delays of the one that you took, and one that moved keeps its own, except that none gets in
+  before it has left. The last three sentences need the ride, and any that you missed or answered for,
+  to be in the timetable that it was logged under. Only an older log's can be missing from it, and what
+  happens then is only tested. So is that a whole log with no answers gets the advice that it did before.
+- **Answers.** On no route and from no leaving time does a replay board a vehicle that you said was
+  canceled, or a line on which nothing was running. One that you missed or let go runs, and leaves just
+  when the rules above say. That holds after it has moved too, with the same exception for an older log.
+  The departures that a ride lists are exactly those that the rules give. When a ride's answers are
+  worked out again, it keeps each for a listed departure, and has none for any other. That the form does
+  so when it should, and that an unfinished trip's answer follows a new timetable, are only tested. So
+  are what the form says is assumed, and what the Log and the cards make of your answers.
+- **Giving up.** The trip ends at the first stop where you say so, and a new one keeps its whole route.
+  It's always one of that route's own trips. At that stop, each departure runs and leaves just as the
+  rules above say, and nobody who gets there when you did, or later, boards one that hasn't moved later.
+  Each later leg goes exactly by today's timetable or its usual minutes, and is marked as assumed. No leg
+  that you didn't finish is lent. Which departure you were on course for, and that the replay shows the
+  mark, are only tested.
 - **Which timetable.** A newly logged ride, with its arrival and any departure that you missed, is in
   the timetable that it's logged under, which is the newest that has its departure. A corrected one
   keeps its timetable if that has its departure, and is due in as that says or as it was logged. A
-  correction that leaves the times alone keeps every leg as it was logged. Telling that they were left
-  alone is only tested.
+  correction that leaves the times alone keeps every leg as it was logged, but for any answers that you
+  change. Telling that they were left alone is only tested. A leg that you didn't finish is logged under
+  today's timetable, or in a correction under the one that it had.
 - **Which vehicle.** If any was due by 2 minutes after the time that you say yours left, the guess is
   the nearest of those. The form never fills in a vehicle that left more than 2 minutes early, unless
   it's picked. Breaking a tie, accepting a pick, and when a correction counts its vehicle as picked, are
@@ -227,7 +251,7 @@ names them.
   was late.
 - **The recommendation.** Each route's advice comes from its own legs, just the days in the chosen
   weather, your deadline and your reliability. It's refused for too few trips exactly when fewer of
-  those days than the reliability needs took just its legs, in order. The time that's given is reliable
+  those days than the reliability needs are its own trips. The time that's given is reliable
   enough, both on all replayed days and on the route's own trips. So is every earlier minute, and no
   later minute up to the deadline is. It's never later than those own trips would give alone, and there's
   none if they'd give none. That the switch for borrowed days leaves just those trips, unchanged, is only
@@ -245,13 +269,15 @@ names them.
   one that the leg records as a correction of that, and changes nothing in it but those arrivals. That
   it works when nothing is in the way is only tested, as are keeping that record and that it's handed
   the commute as it was before the deletion.
-- **Correcting a timetable.** Every trip keeps its date, weather, times, vehicles and missed
-  connections. A ride under the present timetable is due in as the corrected one says, if that has its
-  departure, and no other ride or timetable changes. It's accepted whenever the departures are the same.
-  When you're asked, and that your answer is followed, are only tested.
+- **Correcting a timetable.** Every trip keeps its date, weather, times, vehicles, missed connections
+  and answers, and where you gave up. A ride under the present timetable is due in as the corrected one
+  says, if that has its departure, and no other ride or timetable changes. It's accepted whenever the
+  departures are the same. When you're asked, and that your answer is followed, are only tested.
 
 **Checked as the page runs.** A saved log or a backup is refused unless it keeps the first sentence
-of "The log". That a trip's times run in order is checked whenever one is made or read.
+of "The log". Whenever a trip is made or read, it's checked that its times run in order, that one you
+gave up ends where its last leg does, that no two of its answers disagree, and that none is about the
+vehicle that you took.
 
 **The rest is only tested.** That's reading times and timetables, filling in a trip's blanks, that the
 form accepts a sound trip, that an unfinished trip outlasts a change of route and a second tab, spotting
@@ -259,8 +285,8 @@ a missed connection, what each leg has taught, each reliability's numbers, and s
 all that's drawn, including that each screen passes the rules your own route, deadline and weather, and
 that each percentage is shown with its counts. The page tests read figures and drawings back, and
 compare them with answers worked out by hand. One test does the same for generated months of trips, and
-another presses and types at random. A third compares generated histories of trips, timetables and
-corrections with a slow model.
+another presses and types at random. A third compares generated histories of trips, answers, giving up,
+timetables and corrections with a slow model.
 
 ## Stet's parts
 

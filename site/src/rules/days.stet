@@ -173,6 +173,7 @@ pub fn Day.legs(self) -> List<Int> {
   @steps.map(step => step.leg) + @untaken().map(untaken => untaken.leg)
 }
 
+// The same list for claims, which can't count on code that builds one.
 pub spec fn Day.way(self) -> [Int] {
   @steps.map(step => step.leg) + @untaken().map(untaken => untaken.leg)
 }
