@@ -6,10 +6,10 @@ It's written in Stet, whose pages are experimental.
 
 ## Open questions
 
-- **Should a departure that you let go get in later, if it had to wait for you?** The rule only holds back
-  when it left, so it still gets in with the delay of the one that you took, though never before it has
-  left. Let the 7:42 go at 7:50, take an 8:42 that's on time, and it's replayed as leaving at 7:50 and
-  getting in at 8:12. That flatters a day on which it was really running late.
+- **Should "Same all week" do anything about days that haven't come yet?** The ticket fills in Monday to
+  Friday, but no trip may be saved with a time that hasn't come, and that rule wins. So on a Wednesday it
+  leaves out Thursday and Friday, and Wednesday too if the trip wouldn't be over yet. The form says so.
+  They aren't filled in later, so tick the box again once they've come.
 
 ## Using it
 
@@ -20,7 +20,8 @@ own**.
    can be `7:42`, `7:42 8:05` or `6:42 every 60 until 9:42`.
 2. **Log a trip.** Give the weather, when you left, and any time that didn't go to plan. A blank
    follows the timetable or the leg's usual minutes. You can also press **Now** at each stop on the
-   way. On a bad morning, you can say what became of a departure, or that you gave up.
+   way. On a bad morning, you can say what became of a departure, or that you gave up. For a run of
+   identical ones, tick **Same all week**.
 3. **Plan.** Say when you're due and how often you must make it. You get a leaving time for each
    route, the transfer that loses the most days, and a graph of every day, replayed from any minute
    that you pick.
@@ -51,18 +52,34 @@ The rules are in site/src/rules, which has no views. Each screen has a folder be
 - A day when you gave up always counts for its route. Nobody who reaches that stop when you did, or
   later, gets past it, unless a departure has since moved later.
 - A log with no answers and no giving up gets exactly the advice that it did before you could give them.
+- Filling in a week changes no trip that's already logged.
+- A day that was filled in is an ordinary trip. It counts like any other, and is corrected or deleted by
+  itself.
+
+## Same all week
+
+Tick this on a new trip, and saving also fills in the other days of that date's week, Monday to Friday,
+with the same route, weather, times, vehicles and answers, and where you gave up. It leaves out a day
+that's already logged, and one on which the trip wouldn't be over yet.
+
+The form names the days that it will fill in, and no other is. The message counts the trips that were
+saved. If the trip that you typed is refused, nothing is saved.
+
+The box starts unticked for each new trip, and an unfinished trip remembers it. Like the date and the
+weather, it doesn't begin a trip by itself. It isn't offered in a correction, or for a Saturday or Sunday,
+and has no effect there.
 
 ## What became of a departure
 
-Under a ride, the form lists the departure that it names as missed, and any other that fell due while
-you waited. That's after the minute when you reached the stop, and before yours was due or left,
-whichever was later. You can answer for each.
+Under a ride, the form lists the departure that it names, as in "Didn't get the 7:42", and any other that
+fell due while you waited. That's after the minute when you reached the stop, and before yours was due or
+left, whichever was later. You can answer for each.
 
 - **Missed.** It ran with the delays of the one that you took, but had left by the minute before you
   reached the stop.
 - **Canceled.** It didn't run, whenever it was due.
 - **Let it go.** It ran with the delays of the one that you took, but left no sooner than you reached
-  the stop.
+  the stop. If it had to wait for you, it got in later by as many minutes as it waited.
 
 Until you do, the form shows what's assumed. One that was due by the time that you got there was
 missed, one that was due after that and before yours was canceled, and one that was due after yours ran
