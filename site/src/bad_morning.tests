@@ -143,9 +143,9 @@ test "the form shows what's assumed until she answers, and again if she takes th
   begin(tab, 20, reached)
   expect tab.count(css(".fate")) == 0
   tab.type("Train left Station", "8:42")
-  expect shown_answers(tab) == [assumed] and tab.is_visible("Missed the 7:42")
+  expect shown_answers(tab) == [assumed] and tab.is_visible("Didn't get the 7:42")
   tab.type(the_7_42, "Let it go")
-  expect shown_answers(tab) == ["Let it go"] and not tab.is_visible("Missed the 7:42")
+  expect shown_answers(tab) == ["Let it go"] and not tab.is_visible("Didn't get the 7:42")
   tab.type(the_7_42, assumed)
   tab.click("Save trip")
   expect saved_log(tab) == [second_train_day(20, reached)]

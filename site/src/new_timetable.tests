@@ -273,7 +273,7 @@ test "correcting a time doesn't move an old trip onto the new timetable" {
   for day in 1..=3 {
     tab.click("Edit Mar {day}, 2025")
     tab.type("Reached Work", "9:23")
-    expect tab.texts(css("dialog .badge")) == ["Missed the 7:42"]
+    expect tab.texts(css("dialog .badge")) == ["Didn't get the 7:42"]
     tab.click("Save trip")
   }
 

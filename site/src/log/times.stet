@@ -178,7 +178,7 @@ view RunPicker(leg: Leg, edition: Size, edit picked: Run?, step: Step?) {
     if step?.ride is some(ride) {
       <span class="delay">"left {clock.show_delay(ride.left - ride.run.departs)}"</span>
       if ride.missed is some(missed) and (fate_of(missed, ride.answers) else :missed) == :missed {
-        <span class="badge danger">"Missed the {clock.show(missed)}"</span>
+        <span class="badge danger">"Didn't get the {clock.show(missed)}"</span>
       }
     }
   </div>

@@ -12,7 +12,7 @@ test "two times log a missed connection" {
   tab.type("Left Home", "705")
   expect tab.attribute("Reached Work", "placeholder") == "8:22"
   tab.type("Reached Station", "744")
-  expect tab.is_visible("Missed the 7:42")
+  expect tab.is_visible("Didn't get the 7:42")
   expect tab.attribute("Reached Work", "placeholder") == "9:22"
   tab.double_click("Save trip")
   expect saved_log(tab) == [bus_day(3, bus_delay: 6, weather: :snow)]
