@@ -127,6 +127,23 @@ test "a train that she let go was there to catch, and its answer goes when she t
   }
 }
 
+test "a train that she let go, and that had to wait for her, gets in that much later" {
+  tab = open_with_waits("7:50")
+  answer_all(tab, "Let it go")
+  expect card(tab) == by_7_10
+  for day in 18..=20 {
+    tab.click("Mar {day}, 2025, dry, on time")
+    expect tab.texts(css(".story time")) == ["7:10", "7:15", "7:50", "8:20", "8:30"]
+    expect tab.is_visible("The 7:42, after a 0 min wait. In at 8:20, 8 min late.")
+  }
+}
+
+test "if it had to wait a minute longer, those days are late" {
+  tab = open_with_waits("7:51")
+  answer_all(tab, "Let it go")
+  expect card(tab) == out_of_reach
+}
+
 test "a train that was canceled before she got there stays canceled when it moves" {
   tab = open_with_waits("7:44")
   expect card(tab) == by_6_40

@@ -36,8 +36,8 @@ type Ending = rode | rode_unasked | gave_up | nothing_running
 // gives the minutes that each departure really takes.
 data Season { edition: Edition, trips: [Trip?; 2], correction: [Offset; 6]? }
 
-// A departure with no delay was canceled.
-data Fate { departs: Int, delay: Int? }
+// A departure with no delay was canceled. One that she let go may have `waited` for her.
+data Fate { departs: Int, delay: Int?, waited: Int = 0 }
 
 data Morning {
   fates: List<Fate>,
@@ -87,6 +87,7 @@ fn Trip.morning(self, runs: [Run]) -> Morning {
   var fates = List<Fate>()
   for at, run in runs {
     var delay: Int? = @delay
+    var waited = 0
     if run.departs < taken.departs {
       if run.departs + @delay >= reached { delay = reached - 1 - run.departs }
       if run.departs > reached { delay = none }
@@ -101,9 +102,11 @@ fn Trip.morning(self, runs: [Run]) -> Morning {
         :canceled => none
         :let_go => if leaves >= reached { @delay } else { reached - run.departs }
       }
+
+      if answer == :let_go and leaves < reached { waited = reached - leaves }
     }
 
-    fates.push(Fate { departs: run.departs, delay })
+    fates.push(Fate { departs: run.departs, delay, waited })
   }
 
   arrived = taken.departs + @delay + @minutes
@@ -132,22 +135,23 @@ fn Trip.given_up(self, runs: [Run]) -> Morning {
   Morning { fates, delay: none, last_new: reached }
 }
 
-fn Morning.delay_of(self, departs: Int, today: [Run]) -> Int? {
+fn Morning.fate_of(self, departs: Int, today: [Run]) -> Fate {
   for distance in 0..=10 {
     for minute in [departs - distance, departs + distance] {
       fate = @fates.first_where(it => it.departs == minute) else continue
-      if distance == 0 or today.all(run => run.departs != minute) { return fate.delay }
+      if distance == 0 or today.all(run => run.departs != minute) { return fate }
     }
   }
 
-  if departs < @last_new { return 0 }
-  if departs == @last_new { -1 } else { @delay }
+  if departs < @last_new { return Fate { departs, delay: 0 } }
+  Fate { departs, delay: if departs == @last_new { -1 } else { @delay } }
 }
 
 fn Morning.vehicles(self, today: [Run]) -> List<Vehicle> {
   today.filter_map(run => {
-    left = run.departs + (try @delay_of(run.departs, today))
-    some(Vehicle { run, left, arrived: max(left, run.arrives + @arrived - @due) })
+    fate = @fate_of(run.departs, today)
+    left = run.departs + (try fate.delay)
+    some(Vehicle { run, left, arrived: max(left, run.arrives + @arrived - @due + fate.waited) })
   })
 }
 

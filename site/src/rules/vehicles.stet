@@ -141,9 +141,22 @@ pub fn on_the_day(
     }
   }
 
-  // Each gets in exactly as late as hers did, though never before it has left.
+  // Each gets in exactly as late as hers did, though never before it has left. One that she let go
+  // is later by as long as it waited for her.
   claim every vehicle in result {
-    vehicle.arrived == max(vehicle.left, vehicle.run.arrives + arrived - ride.run.arrives)
+    waited = if is_let_go(vehicle.run, ride, runs, logged) {
+      max(0, vehicle.left - (vehicle.run.departs + her_delay))
+    } else {
+      0
+    }
+
+    vehicle.arrived == max(vehicle.left, vehicle.run.arrives + arrived - ride.run.arrives + waited)
+  }
+
+  // None makes up more time on the way than hers did.
+  claim every vehicle in result {
+    (vehicle.arrived - vehicle.left) - (vehicle.run.arrives - vehicle.run.departs)
+      >= (arrived - ride.left) - (ride.run.arrives - ride.run.departs)
   }
 
   taken = retimed(logged, ride)
@@ -163,7 +176,11 @@ pub fn on_the_day(
     then = former(run.departs, listed_now, listed_then)
     delay = try delay_of(run.departs, then, ride, taken, reached)
     left = run.departs + delay
-    some(Vehicle { run, left, arrived: max(left, run.arrives + arrived - ride.run.arrives) })
+
+    // Only one that waited for her can have left later than her own delay gives.
+    waited = max(0, delay - (ride.left - ride.run.departs))
+    gets_in = run.arrives + arrived - ride.run.arrives + waited
+    some(Vehicle { run, left, arrived: max(left, gets_in) })
   })
 
   prove every run in runs {

@@ -113,6 +113,31 @@ test "a train that she let go has her delay, but was there when she reached the 
   expect leaving(:let_go, "7:44") == ["6:42", "7:44", "8:42"]
 }
 
+// She let the 7:42 go, and took an 8:42 that left `late` and then `lost` more. This is how the
+// first of today's trains ran.
+fn let_go(reached: Str, late: Int = 0, lost: Int = 0, today: [Run] = hourly[1..]) -> Text {
+  answers: List<Answer> = [Answer { departs: at("7:42"), fate: :let_go }]
+  ride = Ride { run: hourly[2], left: at("8:42") + late, missed: at("7:42"), answers }
+  first = on_the_day(today, hourly, ride, at(reached), at("9:12") + late + lost)[0]
+  "{clock.show(first.left)}-{clock.show(first.arrived)}"
+}
+
+test "a train that she let go gets in later by as long as it waited for her" {
+  expect let_go(each("7:35", "7:42")) == "7:42-8:12"
+  expect let_go("8:05") == "8:05-8:35"
+  expect let_go("8:20") == "8:20-8:50"
+}
+
+test "its wait is counted from when her own train's delay has it leave" {
+  expect let_go("7:44", late: 3, lost: 4) == "7:45-8:19"
+  expect let_go("7:50", late: 3, lost: 4) == "7:50-8:24"
+  expect let_go("7:41", late: -2) == "7:41-8:11"
+}
+
+test "it keeps that wait when it moves" {
+  expect let_go("7:50", today: trains(["7:45"])) == "7:53-8:23"
+}
+
 test "an answer follows a move of 10 minutes, but not of 11" {
   today = trains(["7:52", "7:53"])
   expect leaving(:missed, "7:41", today: today) == ["7:50", "7:53"]
