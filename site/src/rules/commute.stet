@@ -212,10 +212,7 @@ pub fn Commute.remove_route(edit self, id: Int) {
 // Logs a day. If it's a correction, `replaces` is the date that it had before.
 pub fn Commute.save_day(edit self, day: Day, replaces: Date? = none) {
   claim if fails { identical(self, old self) } else { @log.has(day) }
-
-  // A trip is refused only if another has its date, or one of its legs or timetables has gone.
-  spec is_free = every other in old @log { other.date != day.date or other.date == replaces }
-  claim succeeds == (is_free and has_its_legs(day, @legs))
+  claim succeeds == old @accepts(day, replaces)
 
   // Logging one day never loses another, and a corrected one isn't left behind to count twice.
   claim every other in old @log { other.date == replaces or @log.has(other) }
@@ -234,6 +231,11 @@ pub fn Commute.save_day(edit self, day: Day, replaces: Date? = none) {
   if not has_its_legs(day, @legs) { fail Refusal.leg_gone }
   @log.retain(other => other.date != replaces)
   @log.push(day)
+}
+
+// A trip is refused only if another has its date, or one of its legs or timetables has gone.
+pub spec fn Commute.accepts(self, day: Day, replaces: Date?) -> Bool {
+  @log.all(other => other.date != day.date or other.date == replaces) and has_its_legs(day, @legs)
 }
 
 pub fn Commute.remove_day(edit self, date: Date) {
