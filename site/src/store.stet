@@ -18,7 +18,7 @@ pub live current = if @is_example { @example_commute } else { @saved.value }
 pub live has_save_failed = @saved.has_failed
 pub live is_unreadable = @saved.is_unreadable
 
-pub fn change(make_change: pure fn(edit Commute) fails Refusal) {
+pub fn change<R: Owned>(make_change: pure fn(edit Commute) -> R fails Refusal) -> R {
   change_in(@is_example, make_change)
 }
 
@@ -57,6 +57,9 @@ pub fn remove(message: Str, piece: Piece) {
   }
 }
 
-fn change_in(in_example: Bool, make_change: pure fn(edit Commute) fails Refusal) {
+fn change_in<R: Owned>(
+  in_example: Bool,
+  make_change: pure fn(edit Commute) -> R fails Refusal,
+) -> R {
   if in_example { make_change(edit @example_commute) } else { @saved.change(make_change) }
 }

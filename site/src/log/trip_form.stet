@@ -1,4 +1,5 @@
 // Logs a trip, or corrects one.
+import locale
 import time { Date }
 import widgets/dialog
 import widgets/toasts
@@ -6,6 +7,7 @@ import ../rules/clock { Now }
 import ../rules/commute { Refusal }
 import ../rules/days { Weather }
 import ../rules/draft { Draft, Filled }
+import ../rules/week
 import ../store
 import ../symbols { WeatherIcon }
 import ./times { Times }
@@ -30,6 +32,8 @@ pub view TripForm(start: Draft) {
     some(found) => time_problem(found, @draft.date, @now)
     none => Refusal.leg_gone.message
   }
+
+  live days_to_fill = @draft.days_to_fill(store.current, @now)
 
   // The form may be left open overnight.
   task follow_the_clock {
@@ -63,15 +67,18 @@ pub view TripForm(start: Draft) {
   }
 
   fn save() {
+    // These are read before the clock moves on, so that no day is filled in that she wasn't shown.
+    named = @days_to_fill
     (@has_tried, @now) = (true, trip.now())
     if @problem is not none { return }
     day = @draft.day(store.current, @now) else return
-    replaces = @draft.replaces
-    store.change(it => it.save_day(day, replaces: replaces)) catch refusal {
+    (replaces, saved_at) = (@draft.replaces, @now)
+    count = store.change(it => week.save(edit it, day, replaces, named, saved_at)) catch refusal {
       return toasts.show(refusal.message, kind: :error)
     }
 
-    if not store.has_save_failed { toasts.show("Saved the trip.", kind: :success) }
+    message = if count == 1 { "Saved the trip." } else { "Saved {count} trips." }
+    if not store.has_save_failed { toasts.show(message, kind: :success) }
     finish()
   }
 
@@ -98,6 +105,19 @@ pub view TripForm(start: Draft) {
           is_today={@draft.date == @now.date}
           on.change={@draft.drop_unlisted(store.current)}
         />
+      }
+      if @draft.offers_week() {
+        <div class="week">
+          <label>
+            <input type="checkbox" checked={edit @draft.is_same_all_week}/>
+            "Same all week"
+          </label>
+          <small class="muted" aria-live="polite">
+            if @draft.is_same_all_week and date_problem(@draft, @now.date) is none {
+              {name_days(@days_to_fill)}
+            }
+          </small>
+        </div>
       }
       if (if @has_tried { @problem } else { date_problem(@draft, @now.date) }) is some(message) {
         <p class="alert danger" role="alert">{message}</p>
@@ -145,6 +165,15 @@ view Heading(edit draft: Draft) {
   </div>
 }
 
+fn name_days(dates: [Date]) -> Text {
+  if dates.is_empty() {
+    return "The week's other days are logged already, or still to come."
+  }
+
+  named = "Also fills in {locale.list(dates.map(date => locale.date(date, :weekday)))}."
+  if dates.size == 4 { named } else { "{named} The rest are logged already, or still to come." }
+}
+
 fn date_problem(draft: Draft, today: Date) -> Text? {
   date = draft.date else return "Give the trip a date."
   if date > today { return "That day hasn't come yet." }
@@ -154,7 +183,7 @@ fn date_problem(draft: Draft, today: Date) -> Text? {
 
 fn time_problem(filled: Filled, date: Date?, now: Now) -> Text? {
   if filled.problem is some(problem) { return times.explain(problem.mistake) }
-  ends = filled.gave_up?.reached else try filled.steps.last()?.ended
+  ends = try filled.ends()
   if now.has_reached(try date, ends) { return none }
   "This trip wouldn't end until {clock.show(ends)}, so it can't be saved yet."
 }

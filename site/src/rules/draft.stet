@@ -8,6 +8,7 @@ import ./days { Answer, Day, Filing, GaveUp, Ride, Step, Weather }
 import ./legs { Leg }
 import ./questions
 import ./timetable { Run }
+import ./week
 
 pub data Entry {
   key leg: Int,
@@ -29,6 +30,7 @@ pub data Draft {
   set_aside: List<Entry> = [],
   // If this corrects a logged day, the date that it was logged under.
   replaces: Date? = none,
+  is_same_all_week: Bool = false,
 }
 
 pub Draft is Json
@@ -49,6 +51,9 @@ pub data Problem { field: Field, mistake: Mistake }
 
 // The trip as far as it makes sense, and what stopped it there.
 pub data Filled { steps: List<Step>, problem: Problem?, gave_up: GaveUp? = none }
+
+// The last of its times so far.
+pub fn Filled.ends(self) -> Minute? { @gave_up?.reached else @steps.last()?.ended }
 
 // Begins a correction of the trip that has this date.
 pub fn correcting(date: Date, commute: Commute) -> Draft? {
@@ -195,6 +200,20 @@ pub fn Draft.day(self, commute: Commute, now: Now) -> Day? {
   if not now.has_reached(date, trip.arrived()) { return none }
   prove every at in 0..steps.size { steps[at].ended <= trip.arrived() } by { trip.ends_last(at) }
   trip
+}
+
+// Whether the form has "Same all week". A half-typed date doesn't take it away.
+pub fn Draft.offers_week(self) -> Bool {
+  @replaces is none and (@date.map(date => week.is_weekday(date)) else true)
+}
+
+// The other days that saving would fill in.
+pub fn Draft.days_to_fill(self, commute: Commute, now: Now) -> List<Date> {
+  claim if not @is_same_all_week or @replaces is not none { result.is_empty() }
+
+  date = @date else return []
+  if not (@is_same_all_week and @offers_week()) { return [] }
+  week.free_days(date, @filled(commute)?.ends() else 0, commute.log, now)
 }
 
 // The trip as the form shows it, or none if one of its legs has been deleted.
