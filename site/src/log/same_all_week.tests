@@ -1,9 +1,10 @@
 // One trip can be logged for the whole of its week.
-import test_tabs { BrowserTab, css, role }
+import json
+import test_tabs { BrowserTab, css, open_tab, role, wait }
 import time { Date }
 import ../pages { open_commute, saved_log }
 import ../rules/days { Day }
-import ../rules/helpers { quick_bus_day, quick_commute_with }
+import ../rules/helpers { bike_day, quick_bus_day, quick_commute_with }
 
 with test_tabs
 
@@ -145,4 +146,88 @@ test "each day of the week has her answer" {
     expect tab.texts(css(".fate option:checked")) == ["Missed"]
     tab.click("Cancel")
   }
+}
+
+// Tests begin at 9:00 UTC on Monday, March 1, 2027. This is 8:21 on the Wednesday.
+fn open_midweek() -> BrowserTab {
+  tab = open_log()
+  wait(47h + 21m)
+  tab
+}
+
+fn march_2027(days: [Int]) -> List<Day> { days.map(day => plain_trip("2027-03-0{day}")) }
+
+test "days that haven't come aren't filled in, and nor is today until the trip would be over" {
+  (minutes, names, days) = each((0, "Tuesday", 2), (1, "Tuesday and Wednesday", 3))
+  tab = open_midweek()
+  begin_week(tab, "2027-03-01")
+  wait(1m * minutes + 1s)
+  expect named(tab) == "Also fills in {names}. {the_rest}"
+  tab.click("Save trip")
+  expect tab.is_visible("Saved {days} trips.") and saved_log(tab) == march_2027([1, 2, 3][..days])
+}
+
+test "a day that the form hasn't named yet isn't filled in" {
+  tab = open_midweek()
+  wait(40s)
+  begin_week(tab, "2027-03-01")
+  wait(30s)
+  expect named(tab) == "Also fills in Tuesday. {the_rest}"
+  tab.click("Save trip")
+  expect saved_log(tab) == march_2027([1, 2])
+}
+
+test "whyever her own trip is refused, no other day is saved" {
+  (date, left, message) = each(
+    ("2027-03-03", "7:05", "wouldn't end until 8:22"),
+    ("2027-03-04", "7:05", "hasn't come yet"),
+    ("2027-03-02", "7:5", "Write a time"),
+    ("", "7:05", "a date"),
+  )
+
+  tab = open_midweek()
+  begin_week(tab, date)
+  tab.type("Left Home", left)
+  tab.click("Save trip")
+  expect tab.has_text(role(:alert), message) and tab.is_checked(box) and saved_log(tab) == []
+}
+
+test "the box does nothing once it's unticked, and a trip that's dropped doesn't pass it on" {
+  tab = open_log()
+  tab.click("Log a trip")
+  for press in [box, "Cancel"] { tab.click(press) }
+  begin_week(tab, "2026-11-04")
+  tab.click("Discard")
+  begin_week(tab, "2026-11-04")
+  for press in [box, "Save trip"] { tab.click(press) }
+  expect saved_log(tab) == [plain_trip("2026-11-04")]
+}
+
+test "two tabs share the box, and can't both fill in the week" {
+  first = open_log()
+  begin(first, "2026-11-04")
+  second = open_tab("/")
+  second.click("Finish trip")
+  first.click(box)
+  expect second.is_checked(box)
+  for tab in [second, first] { tab.click("Save trip") }
+  expect saved_log(first) == [4, 2, 3, 5, 6].map(day => plain_trip("2026-11-0{day}"))
+  expect first.has_text(role(:alert), "in the log already")
+}
+
+test "a day that another tab has only just logged is left alone, and isn't counted" {
+  tab = open_log()
+  begin_week(tab, "2025-03-03")
+  tab.store(:local, "commute", json.encode(quick_commute_with([bike_day(5)])), is_heard: false)
+  tab.click("Save trip")
+  expect tab.is_visible("Saved 4 trips.")
+  expect saved_log(tab) == [bike_day(5)] + [3, 4, 6, 7].map(day => quick_bus_day(day))
+}
+
+test "a trip that was left unfinished before there was a box opens with it unticked" {
+  tab = open_log()
+  older = `{"draft":{"date":"2026-11-04","weather":"dry","left_home":"7:05","entries":[]}}`
+  tab.store(:local, "unfinished-trip", older)
+  tab.click("Finish trip")
+  expect tab.value("Left Home") == "7:05" and not tab.is_checked(box)
 }
