@@ -25,6 +25,7 @@ pub fn other_days(date: Date) -> List<Date> {
 // Those of them that aren't logged, and on which a trip that `ends` at this minute would be over.
 pub fn free_days(date: Date, ends: Minute, log: [Day], now: Now) -> List<Date> {
   claim every other: Date { result.has(other) == is_free(other, date, ends, log, now) }
+  claim result.all_distinct(other => other)
 
   other_days(date)
     .filter(other => now.has_reached(other, ends) and log.all(day => day.date != other))
@@ -74,7 +75,14 @@ pub fn save(edit commute: Commute, day: Day, replaces: Date?, named: [Date], now
   if replaces is not none { return 1 }
 
   dates = free_days(day.date, day.arrived(), commute.log, now).filter(date => named.has(date))
-  for date in dates { commute.save_day(Day { ..copy day, date }) }
+  spec before = commute
+  for done, date in dates {
+    invariant commute.legs == before.legs
+    invariant commute.log == before.log + dates[..done].map(it => Day { ..day, date: it })
+
+    commute.save_day(Day { ..copy day, date })
+  }
+
   1 + dates.size
 }
 
