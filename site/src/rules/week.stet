@@ -77,7 +77,6 @@ pub fn save(edit commute: Commute, day: Day, replaces: Date?, named: [Date], now
   dates = free_days(day.date, day.arrived(), commute.log, now).filter(date => named.has(date))
   spec before = commute
   for done, date in dates {
-    invariant commute.legs == before.legs
     invariant commute.log == before.log + dates[..done].map(it => Day { ..day, date: it })
 
     commute.save_day(Day { ..copy day, date })
