@@ -236,8 +236,9 @@ names them.
   to be in the timetable that it was logged under. Only an older log's can be missing from it, and what
   happens then is only tested. So is that a whole log with no answers gets the advice that it did before.
 - **Answers.** On no route and from no leaving time does a replay board a vehicle that you said was
-  canceled, or a line on which nothing was running. One that you missed or let go runs, and leaves just
-  when the rules above say. That holds after it has moved too, with the same exception for an older log.
+  canceled, or a line on which nothing was running. One that you missed or let go runs, and leaves and
+  gets in just when the rules above say. That holds after it has moved too, with the same exception for an
+  older log. However long a vehicle waited for you, it makes up no more time on the way than yours did.
   The departures that a ride lists are exactly those that the rules give. When a ride's answers are
   worked out again, it keeps each for a listed departure, and has none for any other. That the form does
   so when it should, and that an unfinished trip's answer follows a new timetable, are only tested. So
@@ -258,8 +259,15 @@ names them.
   the nearest of those. The form never fills in a vehicle that left more than 2 minutes early, unless
   it's picked. Breaking a tie, accepting a pick, and when a correction counts its vehicle as picked, are
   only tested.
-- **Times that have come.** A trip from the form, new or corrected, has no date or time after the present
-  minute. Reading that minute from your clock, and accepting the trip once it's over, are only tested.
+- **Times that have come.** A trip from the form, new, corrected or filled in, has no date or time after the
+  present minute. Reading that minute from your clock, and accepting the trip once it's over, are only
+  tested.
+- **Same all week.** Filling in a week changes no trip that's already logged, and if the log refuses your
+  own trip, nothing is saved. Of the days that the form names, it fills in exactly the other weekdays of that
+  week that aren't logged, and on which the trip would be over. Each is your trip with only its date
+  changed, and the count is exactly the trips that were added. A correction, a Saturday or Sunday, or an
+  unticked box fills in none. That the form names all of those days, saves nothing when it refuses a trip
+  itself, shows the count, and offers and remembers the box when it should, are only tested.
 - **Whole days.** Exactly the days that the rules above allow are replayed on a route, once each. Each
   leg that you took that day comes from that day, no vehicle is borrowed, and anything else is borrowed
   from a day with the same weather. Whose turn it is to lend is only tested.
