@@ -140,8 +140,9 @@ place, the deletion can't be undone.
 **Older logs and backups** don't say which timetable each trip was logged under, so their trips count
 as logged under the timetables that were saved with them. If you had already changed one by then, an
 earlier day may have gained or lost a cancellation, and changing it back doesn't undo that, though the
-vehicle that you took always runs, and one that the Log names as missed is always gone. To mend such a
-day, put the old timetable back, delete the trip and log it again, and then enter the new timetable.
+vehicle that you took always runs, and one that the Log names as missed is gone unless it has moved
+later. To mend such a day, put the old timetable back, delete the trip and log it again, and then enter
+the new timetable.
 
 ## When you correct a timetable
 
@@ -216,102 +217,117 @@ The figures count days that have happened. They aren't a forecast.
 
 ## What's proved, and what's only tested
 
-`stet prove` proves these for every input. The claims share a few short helpers with the code, such as
-`timetable.lists`, `Leg.runs_in` and `Step.is_under`, so read those as part of them. `stet prove -v`
-names them.
+`stet prove` proves the rules in this list for every input. Two gaps apply throughout.
 
-- **Boarding.** A replayed traveler boards only one of that day's vehicles that hasn't left, and
-  arrives as soon as anyone could have. Leaving earlier never gets her in later. A trip that you
-  really made, replayed from when you left, gets in no later than you did, as long as its vehicles
-  are still in the timetable at the same times, and it took no leg twice. Only a backup that was
-  edited by hand can have a leg twice. If you gave up, that goes for the legs before.
-- **A day's vehicles.** They're worked out from that day's ride, today's timetable and the one that the
-  ride was logged under. None is invented. While the one that you took is still in the timetable, with
-  the same departure and arrival, it keeps the times that you logged. One that the Log names as missed
-  is gone when you reach the stop. A departure that has no answer is canceled exactly when it's the same
-  as one that fell due while you waited for a later one. An earlier one that hasn't moved later is gone
-  when you reach the stop, unless you let it go. A new one, or a later one that has no answer, has
-  exactly the delays of the one that you took, and one that moved keeps its own, except that none gets in
-  before it has left. The last three sentences need the ride, and any that you missed or answered for,
-  to be in the timetable that it was logged under. Only an older log's can be missing from it, and what
-  happens then is only tested. So is that a whole log with no answers gets the advice that it did before.
-- **Answers.** On no route and from no leaving time does a replay board a vehicle that you said was
-  canceled, or a line on which nothing was running. One that you missed or let go runs, and leaves and
-  gets in just when the rules above say. That holds after it has moved too, with the same exception for an
-  older log. However long a vehicle waited for you, it makes up no more time on the way than yours did.
-  The departures that a ride lists are exactly those that the rules give. When a ride's answers are
-  worked out again, it keeps each for a listed departure, and has none for any other. That the form does
-  so when it should, and that an unfinished trip's answer follows a new timetable, are only tested. So
-  are what the form says is assumed, and what the Log and the cards make of your answers.
-- **Giving up.** The trip ends at the first stop where you say so, and a new one keeps its whole route.
-  It's always one of that route's own trips. At that stop, each departure runs and leaves just as the
-  rules above say, and nobody who gets there when you did, or later, boards one that hasn't moved later.
-  Each later leg goes exactly by today's timetable or its usual minutes, and is marked as assumed. No leg
-  that you didn't finish is lent. Which departure you were on course for, and that the replay shows the
-  mark, are only tested.
-- **Which timetable.** A newly logged ride, with its arrival and any departure that you missed, is in
-  the timetable that it's logged under, which is the newest that has its departure. A corrected one
-  keeps its timetable if that has its departure, and is due in as that says or as it was logged. A
-  correction that leaves the times alone keeps every leg as it was logged, but for any answers that you
-  change. Telling that they were left alone is only tested. A leg that you didn't finish is logged under
-  today's timetable, or in a correction under the one that it had.
-- **Which vehicle.** If any was due by 2 minutes after the time that you say yours left, the guess is
-  the nearest of those. The form never fills in a vehicle that left more than 2 minutes early, unless
-  it's picked. Breaking a tie, accepting a pick, and when a correction counts its vehicle as picked, are
-  only tested.
-- **Times that have come.** A trip from the form, new, corrected or filled in, has no date or time after the
-  present minute. Reading that minute from your clock, and accepting the trip once it's over, are only
-  tested.
-- **Same all week.** Filling in a week changes no trip that's already logged, and if the log refuses your
-  own trip, nothing is saved. Of the days that the form names, it fills in exactly the other weekdays of that
-  week that aren't logged, and on which the trip would be over. Each is your trip with only its date
-  changed, and the count is exactly the trips that were added. A correction, a Saturday or Sunday, or an
-  unticked box fills in none. That the form names all of those days, saves nothing when it refuses a trip
-  itself, shows the count, and offers and remembers the box when it should, are only tested.
-- **Whole days.** Exactly the days that the rules above allow are replayed on a route, once each. Each
-  leg that you took that day comes from that day, no vehicle is borrowed, and anything else is borrowed
-  from a day with the same weather. Whose turn it is to lend is only tested.
-- **Counts.** The on-time count is exactly the replayed days that arrive in time, and the rest are
-  late. So it is for a route's own trips. The percentage is never rounded up, so 100% means that no day
-  was late.
-- **The recommendation.** Each route's advice comes from its own legs, just the days in the chosen
-  weather, your deadline and your reliability. It's refused for too few trips exactly when fewer of
-  those days than the reliability needs are its own trips. The time that's given is reliable
-  enough, both on all replayed days and on the route's own trips. So is every earlier minute, and no
-  later minute up to the deadline is. It's never later than those own trips would give alone, and there's
-  none if they'd give none. That the switch for borrowed days leaves just those trips, unchanged, is only
-  tested. If a route is called not reliable enough, no minute would do, and none beats the counts that
-  it shows. No route with a recommendation leaves later than the one that's picked, and none that leaves
-  at the same time was on time on a larger share of its days.
-- **Risk.** Each late day is blamed by the rule above, with the median of the replayed days as your
-  usual pace. It's never blamed on a walk, or on a stop that you didn't reach. Every transfer is
-  listed with exactly its days, the commonest cause comes first, and the causes add up to the late
-  days. The biggest risk is the cause that lost the most, with any that tie.
-- **The log.** No date is logged twice, and no route or trip names a leg or a timetable that has gone.
-  The log takes any trip that keeps to that, and loses no day but the one that it corrects. Unless
-  you're correcting its arrivals, editing a leg changes no trip, and keeps every timetable that the leg
-  has had. Undo replaces no trip, route or leg. It brings a trip back only under its own timetable, or
-  one that the leg records as a correction of that, and changes nothing in it but those arrivals. That
-  it works when nothing is in the way is only tested, as are keeping that record and that it's handed
-  the commute as it was before the deletion.
-- **Correcting a timetable.** Every trip keeps its date, weather, times, vehicles, missed connections
-  and answers, and where you gave up. A ride under the present timetable is due in as the corrected one
-  says, if that has its departure, and no other ride or timetable changes. It's accepted whenever the
-  departures are the same. When you're asked, and that your answer is followed, are only tested.
+- The proofs of the replay and the advice start from your trips as they're saved. That the form saves the
+  times and answers that you gave it is only tested. So is which departure you were on course for, which
+  is the one in "Didn't get the 7:42".
+- An older log can name a departure that isn't in the timetable that was saved with it. How the rest of
+  that line ran on that day is then only tested.
 
-**Checked as the page runs.** A saved log or a backup is refused unless it keeps the first sentence
-of "The log". Whenever a trip is made or read, it's checked that its times run in order, that one you
-gave up ends where its last leg does, that no two of its answers disagree, and that none is about the
-vehicle that you took.
+**Replaying a day**
 
-**The rest is only tested.** That's reading times and timetables, filling in a trip's blanks, that the
-form accepts a sound trip, that an unfinished trip outlasts a change of route and a second tab, spotting
-a missed connection, what each leg has taught, each reliability's numbers, and saving and backups. So is
-all that's drawn, including that each screen passes the rules your own route, deadline and weather, and
-that each percentage is shown with its counts. The page tests read figures and drawings back, and
-compare them with answers worked out by hand. One test does the same for generated months of trips, and
-another presses and types at random. A third compares generated histories of trips, answers, giving up,
-timetables and corrections with a slow model.
+- **Boarding.** A replayed traveler boards only one of that day's vehicles that hasn't left, and arrives
+  as soon as anyone could have. Leaving earlier never gets her in later.
+- **Your real trips.** Replayed from when you left, a trip gets in no later than you did, as long as its
+  vehicles are still in the timetable at the same times. If you gave up, that goes for the legs before.
+  A trip that takes one leg twice, which only a hand-edited backup can have, isn't covered.
+- **Whole days.** A route replays exactly the days that the rules above allow, once each. Each leg that
+  you took that day comes from that day. No vehicle is borrowed, and any other leg is borrowed from a day
+  that had the same weather, and on which you finished it.
+- **The vehicle that you took** keeps the times that you logged, while the timetable gives it the same
+  departure and arrival.
+- **Vehicles that you gave no answer for.** None is invented. One is canceled exactly when it fell due
+  while you waited for a later one. Any other that was due before yours is gone when you reach the stop,
+  unless it has since moved later. One that was due after yours, or is new, has exactly your delays. One
+  that has moved keeps its delays, or stays canceled. None gets in before it has left.
+- **Answers.** No replay boards a vehicle that a saved trip says was canceled, or a line on which nothing
+  was running. One that you missed or let go leaves and gets in just when the rules above say, even after
+  it has moved. However long it waited for you, it makes up no more time on the way than yours did.
+- **Giving up.** Such a day is always one of its route's own trips. At that stop, each departure runs just
+  as the rules above say. Nobody who gets there when you did, or later, boards one, unless it has since
+  moved later. Each leg after that goes by today's timetable or its usual minutes.
+
+**The advice**
+
+- **Counts.** The on-time count is exactly the replayed days that arrive in time, and the rest are late.
+  The same goes for a route's own trips. A percentage is never rounded up, so 100% means that no replayed
+  day was late.
+- **Too few trips.** A route's advice comes from its own legs, the days in the chosen weather, your
+  deadline and your reliability. It's refused for too few trips exactly when fewer of those days are its
+  own than that reliability needs.
+- **The leaving time** is reliable enough both on all replayed days and on the route's own trips. So is
+  every earlier minute, and no later one up to the deadline is. Borrowed days never make it later, or give
+  a time where there would be none. If a route is "Not reliable enough", no minute would do, and none
+  beats the counts that it shows.
+- **The recommended route** is the one that lets you leave latest. Of two that tie, it's the one that was
+  on time on the larger share of its days.
+- **Risk.** Each late day is blamed by the rule above, with the median of the replayed days as your usual
+  pace. It's never blamed on a walk, or on a stop that you didn't reach. Every transfer is listed with
+  exactly its days, commonest first, and the causes add up to the late days. The biggest risk is the cause
+  that lost the most, with any that tie.
+
+**Logging and editing**
+
+- **Times that have come.** A trip from the form, whether new, corrected or filled in, has no date or time
+  after the present minute.
+- **Which vehicle.** If you say when yours left, the form guesses the nearest of those that were due by 2
+  minutes after that. It never fills in one that left more than 2 minutes early, unless you pick it.
+- **Which timetable.** A new ride is logged under the newest timetable that has its departure. A corrected
+  one keeps its timetable, if that has its departure. A leg that you didn't finish is logged under today's,
+  or in a correction under the one that it had.
+- **Which answers are kept.** A ride lists the departure that you were on course for, and exactly those
+  that fell due while you waited. When its answers are worked out again, it keeps each one whose departure
+  is listed, and drops the rest.
+- **Where a trip ends.** It ends at the first stop where you say that you gave up, and a new one keeps its
+  whole route.
+- **Correcting a trip.** If you leave its times alone, every leg stays as it was logged, but for any
+  answers that you change. It isn't proved that changing one time leaves the other legs alone, and today
+  that can erase an answer (see REVIEWS.md).
+- **Same all week.** It changes no trip that's already logged, and if the log refuses your own trip,
+  nothing is saved. Of the days that the form names, it fills in exactly the week's other weekdays that
+  aren't logged, and on which the trip would be over. Each is your trip with only its date changed, and the
+  count is exactly the trips that were added. A correction, a Saturday or Sunday, or an unticked box fills
+  in none.
+- **The log.** No date is logged twice, and no route or trip names a leg or a timetable that has gone. The
+  log takes any trip that keeps to that, and loses no day but the one that it corrects.
+- **Editing a leg** changes no saved trip, and keeps every timetable that the leg has had, unless you're
+  correcting its arrivals.
+- **Correcting a leg's arrivals** is accepted whenever the departures are the same. Every trip keeps its
+  date, weather, times, vehicles, missed connections and answers, and where you gave up. Rides under the
+  present timetable count their delays from the corrected arrivals, and no other ride or timetable changes.
+- **Undo** replaces no trip, route or leg. A trip comes back only under its own timetable, and just as it
+  was, but for any arrivals that you've corrected since.
+
+The claims share a few short helpers with the code, such as `timetable.lists`, `Leg.runs_in` and
+`Step.is_under`, so read those as part of them. `stet prove -v` names them.
+
+**Checked as the page runs.** A saved log or a backup is refused if it has a date twice, or names a leg or
+a timetable that has gone. Whenever a trip is made or read, it's checked that its times run in order, that
+one you gave up ends where its last leg does, that no two of its answers disagree, and that none is about
+the vehicle that you took.
+
+**The rest is only tested.** That includes:
+
+- **The form:** reading times, timetables and your clock, filling in blanks, and accepting a sound trip or
+  a vehicle that you pick. Also breaking a tie between vehicles, telling whether a correction changed a
+  time or picked a vehicle, and dropping an answer at the right moment.
+- **The "Same all week" box:** that it's offered and remembered, that the form names every free day, and
+  that nothing is saved when the form itself refuses your trip.
+- **Keeping your work:** saving, backups, and that an unfinished trip outlasts a change of route, a second
+  tab and a new timetable. Also that Undo works when nothing is in the way, and can tell a timetable that
+  you corrected from a backup's.
+- **New arrivals:** when you're asked why, and that your answer is followed.
+- **The advice:** each reliability's numbers, which day a leg is borrowed from, that switching off borrowed
+  days leaves a route's own trips unchanged, and that a log with no answers gets the advice that it did
+  before you could give them.
+- **All that's drawn:** the Log, each leg's card, what's marked as assumed, and that each percentage is
+  shown with its counts. Also that each screen passes the rules your own route, deadline, weather and
+  choices.
+
+The page tests read figures and drawings back, and compare them with answers worked out by hand. One test
+does the same for generated months of trips, and another presses and types at random. A third compares
+generated histories of trips, answers, giving up, timetables and corrections with a slow model.
 
 ## Stet's parts
 
