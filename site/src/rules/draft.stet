@@ -192,6 +192,13 @@ pub fn Draft.day(self, commute: Commute, now: Now) -> Day? {
     }
   }
 
+  // Correcting a time keeps the miss and the answers of every ride that had already left, and of
+  // the stop where she had already given up.
+  claim if result is some(day)
+      and commute.log.first_where(it => it.date == @replaces) is some(was) {
+    keeps_the_past(day.steps, day.gave_up, was, @entries)
+  }
+
   (date, filled) = (try @date, try @filled(commute))
   if filled.problem is not none { return none }
 
@@ -421,11 +428,45 @@ fn read_time(typed: Str, field: Field, earliest: Minute, if_blank: Int) -> Minut
 
 // Only its answers can differ, and not even those if they're the ones `given`.
 spec fn is_reanswered(step: Step, was: Step, given: [Answer]) -> Bool {
-  (some(ride), some(before)) = (step.ride, was.ride) else return step == was
-  (step.leg, step.began, step.ended) == (was.leg, was.began, was.ended)
-    and (ride.run, ride.left, ride.missed, ride.edition)
+  step.ended == was.ended and is_kept(step, was, given)
+}
+
+// The same, but it may have ended at another time.
+spec fn is_kept(step: Step, was: Step, given: [Answer]) -> Bool {
+  if (step.leg, step.began) != (was.leg, was.began) { return false }
+  (some(ride), some(before)) = (step.ride, was.ride) else return step.ride == was.ride
+  (ride.run, ride.left, ride.missed, ride.edition)
       == (before.run, before.left, before.missed, before.edition)
     and if given == before.answers { ride.answers == given }
+}
+
+// Up to the first leg, time or vehicle that differs from the trip that `was` logged, only she can
+// have changed what became of a departure.
+spec fn keeps_the_past(steps: [Step], gave_up: GaveUp?, was: Day, entries: [Entry]) -> Bool {
+  (every at, step in steps {
+    if is_unchanged_until(at + 1, steps, was) { is_kept(step, was.steps[at], entries[at].answers) }
+  })
+    and if gave_up is some(stop) and was.gave_up is some(before) {
+      if steps.size == was.steps.size
+          and is_unchanged_until(steps.size, steps, was)
+          and (stop.legs[0], stop.reached) == (before.legs[0], before.reached) {
+        entry = entries[steps.size]
+        stop.missed == before.missed
+          and if entry.answers == before.answers() and not entry.was_nothing_running {
+            stop.answer == before.answer
+          }
+      }
+    }
+}
+
+// The first `count` legs are the logged ones, and each began and set off just as it did. Only when
+// the last of them ended can differ.
+spec fn is_unchanged_until(count: Int, steps: [Step], was: Day) -> Bool {
+  count <= was.steps.size and every at in 0..count {
+    (step, before) = (steps[at], was.steps[at])
+    (step.leg, step.began) == (before.leg, before.began)
+      and (step.ride?.run.departs, step.ride?.left) == (before.ride?.run.departs, before.ride?.left)
+  }
 }
 
 // The step is on this leg, and has a ride just if the leg has a timetable.

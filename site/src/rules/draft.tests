@@ -1,6 +1,6 @@
 import ./helpers {
   at, bike_day, bus_day, busless_day, by_bike, by_bus, gave_up_day, commute_with, march, quick_bus,
-  quick_commute_with, run, second_train_day, train,
+  quick_commute_with, run, second_train_day, train, early_train,
 }
 
 const next_day = Now { date: march(2), minute: 0 }
@@ -218,6 +218,92 @@ test "a correction logs what a new trip with the same times would" (
   corrected.type_over(noted)
   afresh.type_over(noted)
   expect corrected.day(commute, next_day) == afresh.day(commute, next_day)
+}
+
+// Her walk to the stop and her bus take this long, and then she waits for the `later`th departure.
+type Pace = Int where 1 <= it <= 30
+type Skipped = Int where 0 <= it <= 1
+data Morning { walk: Pace, bus: Pace, later: [Skipped; 2], fate: days.Fate?, gave_up: Bool }
+
+fn Morning.log(self, edit commute: Commute) {
+  var draft = bus_draft("6:35")
+  reached = at("6:35") + @walk
+  bus = quick_bus.runs.filter(run => run.departs >= reached)[@later[0]]
+  trains = early_train.runs.filter(run => run.departs >= bus.departs + @bus)
+  (draft.entries[0].ended, draft.entries[1].ended) =
+    (clock.show(reached), clock.show(bus.departs + @bus))
+  (draft.entries[1].run, draft.entries[2].run) = (bus, trains[@later[1]])
+  draft.entries[2].gave_up = @gave_up
+  if @fate is some(fate) {
+    draft.entries[1].answers = quick_bus.runs.map(run => Answer { departs: run.departs, fate })
+    draft.entries[2].answers = early_train.runs.map(run => Answer { departs: run.departs, fate })
+  }
+
+  commute.save_day(draft.day(commute, next_day) else panic("it's sound"))
+}
+
+type RoutesEdit = walk(Pace) | corrected_bus(Pace) | changed_bus(Pace) | moved_trains(Pace)
+
+fn RoutesEdit.make(self, edit commute: Commute) {
+  buses = "6:15 every 30 until 8:15"
+  match self {
+    :walk(minutes) => commute.save_leg(Leg { ..by_bus[0], minutes })
+    :corrected_bus(it) => commute.correct_leg(Leg { ..quick_bus, runs: timetable.parse(buses, it) })
+    :changed_bus(it) => commute.save_leg(Leg { ..quick_bus, runs: timetable.parse(buses, it) })
+    :moved_trains(it) => commute.save_leg(Leg {
+      ..train,
+      runs: timetable.parse("5:{29 + it} every 60 until 9:59", 30),
+    })
+  }
+}
+
+// `rides` is how many had left by then.
+table Change        | rides: Size {
+  bus_in            | 1
+  gave_up_for_train | 1
+  train_left        | 1
+  train_in          | 2
+  at_work           | 2
+  no_last_walk      | 2
+  retyped           | 2
+}
+
+fn Draft.make(edit self, change: Change) {
+  match change {
+    :bus_in => @entries[1].ended = a_minute_before(@entries[1].ended)
+    :gave_up_for_train => @entries[2].gave_up = not @entries[2].gave_up
+    :train_left => @entries[2].left = "10:00"
+    :train_in => @entries[2].ended = "11:00"
+    :at_work => @entries[3].ended = "11:00"
+    :no_last_walk => @follow(@legs()[..3])
+    :retyped => @left_home = "0635"
+  }
+
+  if change == :train_left { @entries[2].ended = "" }
+  if change is :train_left | :train_in { @entries[3].ended = "" }
+}
+
+fn a_minute_before(typed: Str) -> Text { clock.show(at(typed) - 1) }
+
+test "whatever she has edited under Routes, a correction keeps what had happened by then" (
+  morning: Morning,
+  edits: [RoutesEdit; 2],
+  change: Change,
+) {
+  var commute = quick_commute_with([])
+  morning.log(edit commute)
+  for each_edit in edits { each_edit.make(edit commute) }
+  was = commute.log[0]
+  var draft = correcting(march(1), commute) else panic("it's logged")
+  draft.make(change)
+  draft.drop_unlisted(commute)
+
+  day = draft.day(commute, next_day) else panic("it's sound")
+  expect day.steps[1].ride == was.steps[1].ride
+  if change.rides == 2 {
+    expect day.step_on(train.id)?.ride == was.step_on(train.id)?.ride
+    expect (day.gave_up?.missed, day.gave_up?.answer) == (was.gave_up?.missed, was.gave_up?.answer)
+  }
 }
 
 test "whatever times are typed, it's a problem or a whole trip" (
