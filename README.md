@@ -44,6 +44,7 @@ The rules are in site/src/rules, which has no views. Each screen has a folder be
 - Borrowed days never give a route a later leaving time than its own trips would, or a time where
   they'd give none.
 - Correcting a timetable's arrivals changes no time that you logged.
+- Correcting a time keeps the miss and the answers of every ride that had already left.
 - No trip is saved with a time that hasn't come yet.
 - Editing a timetable never invents a cancellation, or forgets one for a departure that's still the
   same one.
@@ -118,6 +119,17 @@ count toward that.
 Answers and giving up outlast an unfinished trip, a second tab, a reload, a backup and Undo. A correction
 can add, change or remove them.
 
+## When you correct a trip
+
+A ride keeps its miss and its answers as they were saved, unless you change its vehicle, when it left, or
+a leg, vehicle or time before that. Changing when it got in, changing a later leg, or giving up at a later
+stop leaves them alone, whatever you've edited under Routes. The stop where you gave up keeps its own in
+the same way.
+
+**That has a limit.** An earlier change works the miss out again, by today's usual minutes and today's
+arrivals in the trip's timetables. If you've edited those since, the ride can gain a miss, or lose one and
+its answer. The form shows which before you save.
+
 ## When a timetable changes
 
 Old days are replayed on today's timetable. What happened on a day is settled by the timetable that
@@ -153,8 +165,8 @@ you answer.
 - **The timetable changed** makes it a new timetable, as above.
 - **I'm correcting it** means that the present timetable had these arrivals all along. Its trips keep
   their vehicles, their missed connections, your answers and every time in the Log, including blanks
-  that were filled in. Their delays are counted from the corrected arrivals. If you later change one of a
-  trip's times, or where you gave up, what it missed is worked out again, from those arrivals.
+  that were filled in. Their delays are counted from the corrected arrivals. If a later correction of a
+  trip works a miss out again, it goes by those arrivals.
 
 A correction outlasts a reload and a backup, and reaches a deleted trip that Undo brings back.
 
@@ -274,16 +286,17 @@ The figures count days that have happened. They aren't a forecast.
 - **Which vehicle.** If you say when yours left, the form guesses the nearest of those that were due by 2
   minutes after that. It never fills in one that left more than 2 minutes early, unless you pick it.
 - **Which timetable.** A new ride is logged under the newest timetable that has its departure. A corrected
-  one keeps its timetable, if that has its departure. A leg that you didn't finish is logged under today's,
-  or in a correction under the one that it had.
+  one keeps its timetable, if that has its departure or the ride had left before your change. A leg that
+  you didn't finish is logged under today's, or in a correction under the one that it had.
 - **Which answers are kept.** A ride lists the departure that you were on course for, and exactly those
   that fell due while you waited. When its answers are worked out again, it keeps each one whose departure
   is listed, and drops the rest.
 - **Where a trip ends.** It ends at the first stop where you say that you gave up, and a new one keeps its
   whole route.
 - **Correcting a trip.** If you leave its times alone, every leg stays as it was logged, but for any
-  answers that you change. It isn't proved that changing one time leaves the other legs alone, and today
-  that can erase an answer (see REVIEWS.md).
+  answers that you change. Otherwise that goes for each ride that had left before the first leg, vehicle or
+  time that differs, except for when it got in. If you had given up by then, that stop keeps its miss and
+  its answer.
 - **Same all week.** It changes no trip that's already logged, and if the log refuses your own trip,
   nothing is saved. Of the days that the form names, it fills in exactly the week's other weekdays that
   aren't logged, and on which the trip would be over. Each is your trip with only its date changed, and the

@@ -178,7 +178,7 @@ pub fn Draft.day(self, commute: Commute, now: Now) -> Day? {
   }
 
   // A correction of the date, the weather or an answer changes nothing else. In any other trip,
-  // each ride goes by the timetable that `is_its_edition` gives it.
+  // each ride that isn't kept goes by the timetable that `is_its_edition` gives it.
   claim if result is some(day) {
     spec original = commute.log.first_where(it => it.date == @replaces)
     if original is some(was) and @has_times_of(was, commute) {
@@ -188,7 +188,10 @@ pub fn Draft.day(self, commute: Commute, now: Now) -> Day? {
         and (day.gave_up?.reached, day.gave_up?.missed)
           == (was.gave_up?.reached, was.gave_up?.missed)
     } else {
-      every step in day.steps { commute.legs.any(leg => is_filed(step, leg, original)) }
+      every at, step in day.steps {
+        (original is some(was) and is_unchanged_until(at + 1, day.steps, was))
+          or commute.legs.any(leg => is_filed(step, leg, original))
+      }
     }
   }
 
@@ -230,13 +233,67 @@ pub fn Draft.filled(self, commute: Commute) -> Filled? {
   original = commute.day_on(@replaces)
   filled = @fill(route, original: original)
   day = original else return filled
-  if filled.problem is not none or not @has_times_of(day, commute) { return filled }
 
-  // A timetable that has been corrected, or was saved with an older log, may not give the
-  // connection that she missed. So steps whose times she hasn't touched aren't worked out again.
+  // Today's usual minutes and arrivals may not give the connections that she missed. So what had
+  // happened before her first change isn't worked out again.
+  if filled.problem is not none or not @has_times_of(day, commute) {
+    return @with_past(filled, day, route)
+  }
+
   steps = List.filled_by(day.steps.size, at => answered(day.steps[at], @entries[at], route[at]))
   gave_up = day.gave_up.map(stop => answered_at(stop, @entries[steps.size], route[steps.size]))
   Filled { steps, problem: none, gave_up }
+}
+
+// Each ride that had left before her first change is put back as it `was` logged. So is her miss at
+// the stop where she gave up, if she had got there.
+fn Draft.with_past(self, filled: Filled, was: Day, route: [Leg]) -> Filled {
+  proved require filled.steps.size <= route.size == @entries.size
+  proved require filled.gave_up is none or filled.steps.size < route.size
+  claim keeps_the_past(result.steps, result.gave_up, was, @entries)
+
+  // No change of hers is undone.
+  claim result.problem == filled.problem and result.steps.size == filled.steps.size
+  claim every at, step in result.steps {
+    step == filled.steps[at]
+      or (step.ended == filled.steps[at].ended
+        and is_unchanged_until(at + 1, filled.steps, was)
+        and is_unchanged_until(at + 1, result.steps, was))
+  }
+
+  unchanged = count_unchanged(filled.steps, was)
+  steps = List.filled_by(filled.steps.size, at => if at < unchanged {
+    answered(Step { ..was.steps[at], ended: filled.steps[at].ended }, @entries[at], route[at])
+  } else {
+    filled.steps[at]
+  })
+
+  var gave_up = filled.gave_up
+  if filled.gave_up is some(stop)
+      and was.gave_up is some(before)
+      and unchanged == steps.size == was.steps.size
+      and (stop.legs[0], stop.reached) == (before.legs[0], before.reached) {
+    gave_up =
+      answered_at(GaveUp { ..before, legs: stop.legs }, @entries[unchanged], route[unchanged])
+  }
+
+  Filled { steps, problem: filled.problem, gave_up }
+}
+
+// How many of the first steps began as they were logged, on the same leg and vehicle.
+fn count_unchanged(steps: [Step], day: Day) -> Size {
+  claim result <= steps.size and is_unchanged_until(result, steps, day)
+  claim result == steps.size or not is_unchanged_until(result + 1, steps, day)
+
+  for at, step in steps {
+    was = day.steps.get(at) else return at
+    if (step.leg, step.began, step.ride?.run.departs, step.ride?.left)
+        != (was.leg, was.began, was.ride?.run.departs, was.ride?.left) {
+      return at
+    }
+  }
+
+  steps.size
 }
 
 // `route` has the leg for each entry. If this is a correction, `original` is the day as it was
