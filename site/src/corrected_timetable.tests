@@ -146,6 +146,75 @@ test "a deleted trip doesn't come back under a backup's arrivals, which aren't a
   expect tab.is_visible("The timetable that this trip was logged under has gone.")
 }
 
+fn edit_train(tab: BrowserTab, field: Str, typed: Str) {
+  tab.click("Routes")
+  tab.click("Edit Train from Station to City")
+  tab.type(field, typed)
+  tab.click("Save leg")
+}
+
+// She has entered her 30-minute train as 40, and logs 10 trips.
+fn open_with_mistyped_train(reached_city: Str) -> BrowserTab {
+  runs = timetable.parse("5:42 every 60 until 9:42", 40)
+  tab = open_commute(commute_with([], lines: [quick_bus, Leg { ..early_train, minutes: 40, runs }]))
+  for monday in ["2025-03-03", "2025-03-10"] {
+    tab.click("Log a trip")
+    tab.type("Date", monday)
+    tab.type("Left Home", "7:05")
+    tab.type("Reached City", reached_city)
+    for press in ["Same all week", "Save trip"] { tab.click(press) }
+  }
+
+  tab
+}
+
+const with_10_42 = "5:42 every 60 until 10:42"
+const ten_on_time = "100% (10 on time, 0 late)"
+
+test "a correction reaches the trips from before she added a departure" {
+  (answer, leave) = each((correcting, "6:10"), (changed, "7:10"))
+  tab = open_with_mistyped_train("8:12")
+  tab.type("Arrive by", "8:15")
+  tab.press("enter")
+  expect card(tab) == "Leave by 6:10, {ten_on_time}"
+  edit_train(tab, "Timetable", with_10_42)
+  edit_train(tab, "Usual minutes", "30")
+  tab.click(answer)
+  expect card(tab) == "Leave by {leave}, {ten_on_time}"
+  tab.reload()
+  expect card(tab) == "Leave by {leave}, {ten_on_time}"
+  tab.click("Log")
+  expect tab.texts(css(".arrived")) == List.filled(10, Text("Late 8:22"))
+}
+
+test "it doesn't reach a timetable that had other arrivals, so nothing is asked" {
+  tab = open_with_mistyped_train("")
+  expect saved_log(tab).all(day => day.arrived() == at("8:32"))
+  expect card(tab) == "Leave by 6:10, {ten_on_time}"
+  edit_train(tab, "Usual minutes", "35")
+  tab.click(changed)
+  expect card(tab) == "Leave by 7:10, {ten_on_time}"
+  edit_train(tab, "Usual minutes", "30")
+  expect tab.count(css("dialog")) == 0 and card(tab) == "Leave by 7:10, {ten_on_time}"
+}
+
+test "nor is it asked if only a departure that she never took is corrected" {
+  tab = open_with_mistyped_train("8:12")
+  edit_train(tab, "Timetable", with_10_42)
+  edit_train(tab, "Timetable", "5:42 6:12\n6:42 every 60 until 10:42")
+  expect tab.count(css("dialog")) == 0
+}
+
+test "it reaches a deleted trip from before she added a departure" {
+  tab = open_with_mistyped_train("8:12")
+  tab.click("Log")
+  tab.click("Delete Mar 14, 2025")
+  edit_train(tab, "Timetable", with_10_42)
+  edit_train(tab, "Usual minutes", "30")
+  for press in [correcting, "Undo"] { tab.click(press) }
+  expect saved_log(tab).map(day => day.steps) == List.filled(10, quick_bus_day(1).steps)
+}
+
 type BusMinutes = Int where 15 <= it <= 35
 
 // She logs a trip for each of `rides`, under a timetable whose buses take `listed` minutes.
