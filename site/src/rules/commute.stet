@@ -6,7 +6,7 @@ import ./advice { Reliability }
 import ./clock { Minute }
 import ./days { Day, Filing, Step }
 import ./legs { Leg, Misprint, Route }
-import ./timetable
+import ./timetable { Run }
 
 pub data Goal {
   deadline: Minute = 8 * 60 + 30,
@@ -146,21 +146,20 @@ pub fn Commute.correct_leg(edit self, leg: Leg) {
   // No time that she logged is changed.
   claim @log.size == old @log.size and every at, was in old @log { @log[at].went_as(was) }
 
-  // Rides under the present timetable count their delays from these arrivals, and the rest keep
-  // theirs.
+  // The rides that it reaches count their delays from these arrivals, and the rest keep theirs.
   claim if succeeds and old @leg(leg.id) is some(present) {
     every at, day in old @log {
       every n, was in day.steps {
         step = @log[at].steps[n]
-        if was.is_under(present) { step.is_due_by(leg.runs, was) } else { step == was }
+        if is_reached(was, present, leg.runs) { step.is_due_by(leg.runs, was) } else { step == was }
       }
     }
   }
 
-  // No timetable is added, and only that one changes.
+  // No timetable is added, and only this leg's change.
   claim @legs.size == old @legs.size and every at, before in old @legs {
     if succeeds and before.id == leg.id {
-      @legs[at].runs == leg.runs and @legs[at].past_editions == before.past_editions
+      @legs[at].runs == leg.runs and has_corrected_past(@legs[at], before)
     } else {
       @legs[at] == before
     }
@@ -178,6 +177,27 @@ pub fn Commute.correct_leg(edit self, leg: Leg) {
 
   misprints = present.misprints + [Misprint { edition: present.edition(), runs: present.runs }]
   @legs[at] = Leg { ..leg, past_editions: copy present.past_editions, misprints }
+}
+
+// The ride is under the `present` timetable, or under an earlier one that gave its departure the
+// same arrival, and that these `runs` correct.
+spec fn is_reached(step: Step, present: Leg, runs: [Run]) -> Bool {
+  ride = step.ride else return false
+  if step.leg != present.id or ride.edition > present.edition() { return false }
+  earlier = present.runs_in(ride.edition)
+  ride.edition == present.edition()
+    or (earlier.any(run => run.departs == ride.run.departs and present.runs.has(run))
+      and earlier.any(run => present.runs.has(run) and not runs.has(run)))
+}
+
+// An earlier timetable's run is corrected just if the present one had it, arrival and all.
+spec fn has_corrected_past(leg: Leg, before: Leg) -> Bool {
+  leg.past_editions.size == before.past_editions.size and every edition, was in before.past_editions {
+    leg.past_editions[edition].size == was.size and every at, run in was {
+      now = leg.past_editions[edition][at]
+      if before.runs.has(run) { now.departs == run.departs and leg.runs.has(now) } else { now == run }
+    }
+  }
 }
 
 pub fn Commute.remove_leg(edit self, id: Int) {

@@ -11,6 +11,7 @@ import ./legs { Leg, Mode, Route }
 import ./outlook
 import ./replay { Stage }
 import ./timetable { Run }
+import ./undo
 import ./vehicles { Vehicle }
 
 // Departures fall within 40 minutes, so that ties, and moves of 10 and 11 minutes, are common.
@@ -32,9 +33,9 @@ data Trip {
 
 type Ending = rode | rode_unasked | gave_up | nothing_running
 
-// A stretch of time that begins with an edit of the timetable. It may end with a correction, which
-// gives the minutes that each departure really takes.
-data Season { edition: Edition, trips: [Trip?; 2], correction: [Offset; 6]? }
+// A stretch of time that begins with an edit of the timetable, which keeps some of the old runs. It
+// may end with a correction, which gives the minutes that each departure really takes.
+data Season { edition: Edition, keeps: [Bool; 6], trips: [Trip?; 2], correction: [Offset; 6]? }
 
 // A departure with no delay was canceled. One that she let go may have `waited` for her.
 data Fate { departs: Int, delay: Int?, waited: Int = 0 }
@@ -45,16 +46,19 @@ data Morning {
   delay: Int?,
   // If she gave up, new departures ran until this minute.
   last_new: Int = -1,
-  taken: Int = -1,
+  taken: Run? = none,
   arrived: Int = 0,
-  due: Int = 0,
 }
 
-fn Edition.runs(self) -> List<Run> {
+fn Season.runs(self, before: [Run]) -> List<Run> {
   var runs = List<Run>()
-  for service in @others.filter_map(it => it) + [@first] {
+  for at, run in before {
+    if @keeps[at] { runs.push(run) }
+  }
+
+  for service in @edition.others.filter_map(it => it) + [@edition.first] {
     departs = 7 * 60 + service.offset
-    if runs.any(run => run.departs == departs) { continue }
+    if runs.size == 6 or runs.any(run => run.departs == departs) { continue }
     runs.push(Run { departs, arrives: departs + service.minutes })
   }
 
@@ -110,7 +114,7 @@ fn Trip.morning(self, runs: [Run]) -> Morning {
   }
 
   arrived = taken.departs + @delay + @minutes
-  Morning { fates, delay: @delay, taken: taken.departs, arrived, due: taken.arrives }
+  Morning { fates, delay: @delay, taken, arrived }
 }
 
 fn Trip.given_up(self, runs: [Run]) -> Morning {
@@ -151,7 +155,8 @@ fn Morning.vehicles(self, today: [Run]) -> List<Vehicle> {
   today.filter_map(run => {
     fate = @fate_of(run.departs, today)
     left = run.departs + (try fate.delay)
-    some(Vehicle { run, left, arrived: max(left, run.arrives + @arrived - @due + fate.waited) })
+    late = @arrived - (@taken?.arrives else 0)
+    some(Vehicle { run, left, arrived: max(left, run.arrives + late + fate.waited) })
   })
 }
 
@@ -159,12 +164,9 @@ test "each day's vehicles follow from its own timetable and today's, whatever ca
   seasons: [Season; 5],
   mode: u8,
 ) {
-  var commute = Commute(), mornings = List<Morning>()
-
-  // Today's timetable, and the first of the mornings that were logged under it.
-  var runs = List<Run>(), first = 0
+  var commute = Commute(), mornings = List<Morning>(), runs = List<Run>()
   for season in seasons {
-    if season.edition.runs() != runs { (runs, first) = (season.edition.runs(), mornings.size) }
+    runs = season.runs(runs)
     line = [Mode.bus, :train, :ferry][mode % 3]
     commute.save_leg(Leg { id: 1, mode: line, from: "Home", to: "Work", minutes: 20, runs })
     commute.save_route(Route { id: 1, name: "Direct", legs: [1] })
@@ -177,17 +179,99 @@ test "each day's vehicles follow from its own timetable and today's, whatever ca
     }
 
     if season.correction is some(minutes) {
-      for at, edit run in runs { run = Run { ..run, arrives: run.departs + minutes[at] } }
-      commute.correct_leg(Leg { ..commute.legs[0], runs })
-      for edit morning in mornings[first..] {
-        for run in runs {
-          if run.departs == morning.taken { morning.due = run.arrives }
+      for at, edit run in runs {
+        right = Run { ..run, arrives: run.departs + minutes[at] }
+        for edit morning in mornings {
+          if morning.taken == run { morning.taken = right }
         }
+
+        run = right
       }
+
+      commute.correct_leg(Leg { ..commute.legs[0], runs })
     }
 
     commute = json.decode<Commute>(json.encode(commute))
     expect outlook.of_routes(commute, none)[0].trials.map(trial => trial.stages[0])
       == mornings.map(morning => Stage.timetabled(morning.vehicles(runs)))
+  }
+}
+
+// Saves these runs as the leg's form does, if she says that she's correcting it whenever she's
+// asked.
+fn enter(edit commute: Commute, runs: [Run]) {
+  leg = Leg { id: 1, mode: :train, from: "Home", to: "Work", minutes: 20, runs }
+  if commute.may_be_correction(leg) { commute.correct_leg(leg) } else { commute.save_leg(leg) }
+}
+
+// If `older` is given, the log began as an older one, whose timetable had been changed to that.
+fn logged_through(seasons: [Season], older: Season?) -> Commute {
+  var commute = Commute(), runs = List<Run>()
+  for number, season in seasons {
+    runs = season.runs(runs)
+    commute.save_leg(Leg { id: 1, mode: :train, from: "Home", to: "Work", minutes: 20, runs })
+    commute.save_route(Route { id: 1, name: "Direct", legs: [1] })
+    for trip in season.trips.filter_map(it => it) {
+      filled = trip.typed(runs).fill(commute.legs)
+      (steps, gave_up) = (filled.steps, filled.gave_up)
+      commute.save_day(Day { date: march(commute.log.size + 1), weather: :dry, steps, gave_up })
+    }
+
+    if number == 0 and older is some(changed) {
+      text = json.encode(commute)
+      (was, now) = (json.encode(runs), json.encode(changed.runs(runs)))
+      commute = json.decode<Commute>(text.replace(`"runs":` + was, `"runs":` + now))
+      runs = copy commute.legs[0].runs
+    }
+  }
+
+  commute
+}
+
+fn taking(minutes: [Offset?], runs: [Run]) -> List<Run> {
+  List.filled_by(runs.size, at => Run {
+    ..runs[at],
+    arrives: minutes[at].map(it => runs[at].departs + it) else runs[at].arrives,
+  })
+}
+
+test "adding a departure and correcting the arrivals replay alike in either order" (
+  seasons: [Season; 3],
+  older: Season?,
+  added: Service,
+  minutes: [Offset?; 7],
+) {
+  var one = logged_through(seasons, older)
+  var other = copy one
+
+  // README.md gives the limit for a departure that an earlier timetable had already.
+  (leg, departs) = (copy one.legs[0], 7 * 60 + added.offset)
+  extra = Run {
+    departs: if leg.newest_with(departs) is none { departs } else { 8 * 60 },
+    arrives: 500,
+  }
+
+  right = taking(minutes, leg.runs + [extra])
+  for runs in [right[..leg.runs.size], right] { enter(edit one, runs) }
+  for runs in [leg.runs + [extra], right] { enter(edit other, runs) }
+  expect outlook.of_routes(one, none)[0].trials == outlook.of_routes(other, none)[0].trials
+}
+
+test "a deleted trip comes back as it would be if it had stayed through the corrections" (
+  seasons: [Season; 3],
+  older: Season?,
+  minutes: [Offset?; 6],
+) {
+  before = logged_through(seasons, older)
+  runs = taking(minutes, before.legs[0].runs)
+  if runs == before.legs[0].runs { return }
+  var stayed = copy before
+  stayed.correct_leg(Leg { ..before.legs[0], runs })
+  for day in before.log {
+    var commute = copy before
+    undo.delete(edit commute, :day(day))
+    commute.correct_leg(Leg { ..before.legs[0], runs })
+    undo.put_back(edit commute, :day(day), before)
+    expect commute.day_on(day.date) == stayed.day_on(day.date)
   }
 }
