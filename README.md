@@ -6,10 +6,11 @@ It's written in Stet, whose pages are experimental.
 
 ## Open questions
 
-- **Should "Same all week" do anything about days that haven't come yet?** The ticket fills in Monday to
-  Friday, but no trip may be saved with a time that hasn't come, and that rule wins. So on a Wednesday it
-  leaves out Thursday and Friday, and Wednesday too if the trip wouldn't be over yet. The form says so.
-  They aren't filled in later, so tick the box again once they've come.
+- **Should putting back a dropped departure correct its old rides?** Say that you rode the 7:42 while it
+  had the wrong arrival, and later dropped it. If you put it back as it was and then correct the arrivals,
+  the correction reaches those rides. If you correct the rest first and then put it back with the right
+  arrival, they keep their delays, so here the order can change the advice. The rule for which departures a
+  correction reaches gives both results, and the page follows it. Putting it back first is the safe order.
 
 ## Using it
 
@@ -44,6 +45,8 @@ The rules are in site/src/rules, which has no views. Each screen has a folder be
 - Borrowed days never give a route a later leaving time than its own trips would, or a time where
   they'd give none.
 - Correcting a timetable's arrivals changes no time that you logged.
+- Adding a departure and correcting the arrivals give the same advice in either order, if the timetable
+  ends up the same. The open question gives the one exception.
 - Correcting a time keeps the miss and the answers of every ride that had already left.
 - No trip is saved with a time that hasn't come yet.
 - Editing a timetable never invents a cancellation, or forgets one for a departure that's still the
@@ -61,7 +64,8 @@ The rules are in site/src/rules, which has no views. Each screen has a folder be
 
 Tick this on a new trip, and saving also fills in the other days of that date's week, Monday to Friday,
 with the same route, weather, times, vehicles and answers, and where you gave up. It leaves out a day
-that's already logged, and one on which the trip wouldn't be over yet.
+that's already logged, and one on which the trip wouldn't be over yet. Days that haven't come aren't filled
+in later, so tick the box again once they have.
 
 The form names the days that it will fill in, and no other is. The message counts the trips that were
 saved. If the trip that you typed is refused, nothing is saved.
@@ -159,20 +163,22 @@ the new timetable.
 ## When you correct a timetable
 
 If you save a leg with the same departures but another arrival, by its usual minutes or in its
-timetable, and a trip is logged under its present timetable, the page asks why. It saves nothing until
-you answer.
+timetable, it may be a correction. The page asks why if a trip is logged under its present timetable, or
+if correcting it would change the delay of any logged ride. It saves nothing until you answer.
 
-- **The timetable changed** makes it a new timetable, as above.
-- **I'm correcting it** means that the present timetable had these arrivals all along. Its trips keep
-  their vehicles, their missed connections, your answers and every time in the Log, including blanks
-  that were filled in. Their delays are counted from the corrected arrivals. If a later correction of a
-  trip works a miss out again, it goes by those arrivals.
+- **The timetable changed** makes it a new timetable, as above. So does saving when nothing is asked.
+- **I'm correcting it** means that the present timetable had these arrivals all along. A departure is also
+  corrected in each earlier timetable that gave it the same minute and the same arrival as the present one
+  does. Trips keep their vehicles, their missed connections, your answers and every time in the Log,
+  including blanks that were filled in. A ride on a corrected departure has its delay counted from the
+  corrected arrival. If a later correction of a trip works a miss out again, it goes by those arrivals.
 
 A correction outlasts a reload and a backup, and reaches a deleted trip that Undo brings back.
 
-There are two limits. Trips under earlier timetables keep their delays, as does an older log's ride
-whose departure isn't in the timetable. And any change to the departures is still a new timetable, so to
-change both, correct the arrivals first.
+There are two limits. Other rides keep their delays, even if the same mistake is in them. Those are rides
+on a departure that has since been moved, dropped or given another arrival, and an older log's ride whose
+departure isn't in its timetable. And any change to the departures is still a new timetable, so change the
+departures and correct the arrivals in separate saves. If you move or drop one, correct the arrivals first.
 
 ## What the brief left open
 
@@ -307,8 +313,10 @@ The figures count days that have happened. They aren't a forecast.
 - **Editing a leg** changes no saved trip, and keeps every timetable that the leg has had, unless you're
   correcting its arrivals.
 - **Correcting a leg's arrivals** is accepted whenever the departures are the same. Every trip keeps its
-  date, weather, times, vehicles, missed connections and answers, and where you gave up. Rides under the
-  present timetable count their delays from the corrected arrivals, and no other ride or timetable changes.
+  date, weather, times, vehicles, missed connections and answers, and where you gave up. An earlier
+  timetable's departure is corrected exactly when the present one gave it the same minute and arrival.
+  Rides under the present timetable, or on such a departure in one that changed, count their delays from
+  the corrected arrivals. No other ride or timetable changes.
 - **Undo** replaces no trip, route or leg. A trip comes back only under its own timetable, and just as it
   was, but for any arrivals that you've corrected since.
 
@@ -330,7 +338,8 @@ the vehicle that you took.
 - **Keeping your work:** saving, backups, and that an unfinished trip outlasts a change of route, a second
   tab and a new timetable. Also that Undo works when nothing is in the way, and can tell a timetable that
   you corrected from a backup's.
-- **New arrivals:** when you're asked why, and that your answer is followed.
+- **New arrivals:** when you're asked why, that your answer is followed, and that adding a departure before
+  or after makes no difference. Also which rides of a deleted trip a correction has reached.
 - **The advice:** each reliability's numbers, which day a leg is borrowed from, that switching off borrowed
   days leaves a route's own trips unchanged, and that a log with no answers gets the advice that it did
   before you could give them.

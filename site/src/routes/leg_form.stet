@@ -108,7 +108,7 @@ data Incomplete { message: Text }
 view ArrivalsQuestion(on.answer: Bool, on.close) {
   <dialog.AlertDialog aria-label="Why the new arrivals?" on.close={on.close()}>
     <h2>"Why the new arrivals?"</h2>
-    <p>"You've logged trips under this timetable, so it matters to their delays."</p>
+    <p>"You've logged trips under the old arrivals, so it matters to their delays."</p>
     <div class="answers">
       <button aria-describedby="if-changed" on.click={on.answer(false)}>
         "The timetable changed"

@@ -5,7 +5,7 @@ import time { Date }
 import ./advice { Reliability }
 import ./clock { Minute }
 import ./days { Day, Filing, Step }
-import ./legs { Leg, Misprint, Route }
+import ./legs { Leg, Route }
 import ./timetable { Run }
 
 pub data Goal {
@@ -124,17 +124,30 @@ pub fn Commute.save_leg(edit self, leg: Leg) {
   @legs[at] = Leg { ..leg, past_editions, misprints: copy @legs[at].misprints }
 }
 
-// Whether this edit of a leg could be a correction as well as a new timetable, and some trip is
-// logged under the present one.
+// Whether this edit of a leg could be a correction as well as a new timetable, and either some
+// trip is logged under the present one or correcting it would change a ride's delay.
 pub fn Commute.may_be_correction(self, leg: Leg) -> Bool {
   present = @leg(leg.id) else return false
   filing = Filing { leg: present.id, edition: present.edition() }
   timetable.have_same_departures(leg.runs, present.runs)
     and leg.runs.any(run => not present.runs.has(run))
-    and @log.any(day => day.steps.any(step => step.is_under(present)) or day.untaken().has(filing))
+    and (@log.any(day => day.steps.any(step => step.is_under(present)) or day.untaken().has(filing))
+      or corrected_log(@log, present, leg.runs) != @log)
 }
 
-// Replaces the leg that has this id, whose present timetable had these arrivals all along.
+fn corrected_log(log: [Day], present: Leg, right: [Run]) -> List<Day> {
+  corrections = List.filled_by(present.edition() + 1, it => present.corrections_to(it, right))
+  log.map(day => Day {
+    ..day,
+    steps: day.steps.map(step => if step.leg == present.id and step.ride is some(ride) {
+      step.due_by(corrections[ride.edition])
+    } else {
+      step
+    }),
+  })
+}
+
+// Replaces the leg that has this id, whose present runs had these arrivals all along.
 pub fn Commute.correct_leg(edit self, leg: Leg) {
   claim succeeds == old @legs.any(
     present => present.id == leg.id
@@ -170,13 +183,8 @@ pub fn Commute.correct_leg(edit self, leg: Leg) {
   if present.mode.has_timetable != leg.mode.has_timetable { fail Refusal.kind_changed }
   if not timetable.have_same_departures(leg.runs, present.runs) { fail Refusal.other_departures }
 
-  @log = @log.map(day => Day {
-    ..day,
-    steps: day.steps.map(step => if step.is_under(present) { step.due_by(leg.runs) } else { step }),
-  })
-
-  misprints = present.misprints + [Misprint { edition: present.edition(), runs: present.runs }]
-  @legs[at] = Leg { ..leg, past_editions: copy present.past_editions, misprints }
+  @log = corrected_log(@log, present, leg.runs)
+  @legs[at] = present.corrected_to(leg)
 }
 
 // The ride is under the `present` timetable, or under an earlier one that gave its departure the
@@ -192,12 +200,17 @@ spec fn is_reached(step: Step, present: Leg, runs: [Run]) -> Bool {
 
 // An earlier timetable's run is corrected just if the present one had it, arrival and all.
 spec fn has_corrected_past(leg: Leg, before: Leg) -> Bool {
-  leg.past_editions.size == before.past_editions.size and every edition, was in before.past_editions {
-    leg.past_editions[edition].size == was.size and every at, run in was {
-      now = leg.past_editions[edition][at]
-      if before.runs.has(run) { now.departs == run.departs and leg.runs.has(now) } else { now == run }
+  leg.past_editions.size == before.past_editions.size
+    and every edition, was in before.past_editions {
+      leg.past_editions[edition].size == was.size and every at, run in was {
+        now = leg.past_editions[edition][at]
+        if before.runs.has(run) {
+          now.departs == run.departs and leg.runs.has(now)
+        } else {
+          now == run
+        }
+      }
     }
-  }
 }
 
 pub fn Commute.remove_leg(edit self, id: Int) {

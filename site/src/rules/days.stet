@@ -124,8 +124,7 @@ pub fn Step.is_under(self, leg: Leg) -> Bool { @leg == leg.id and @ride?.edition
 // older log may not have that vehicle, which then stays as it was.
 pub fn Step.due_by(self, runs: [Run]) -> Step {
   ride = @ride else return self
-  run = runs.first_where(it => it.departs == ride.run.departs) else return self
-  Step { ..self, ride: Ride { ..ride, run } }
+  Step { ..self, ride: Ride { ..ride, run: ride.run.due_by(runs) } }
 }
 
 // The two have the same times, vehicles, missed connections and answers, under the same timetables.

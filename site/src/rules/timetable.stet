@@ -9,6 +9,11 @@ pub Run is Json
 
 pub fn lists(runs: [Run], departs: Minute) -> Bool { runs.any(run => run.departs == departs) }
 
+// The same departure, due in when these runs say. If they don't have it, it stays as it was.
+pub fn Run.due_by(self, runs: [Run]) -> Run {
+  runs.first_where(run => run.departs == @departs) else self
+}
+
 pub fn have_same_departures(runs: [Run], others: [Run]) -> Bool {
   runs.all(run => lists(others, run.departs)) and others.all(run => lists(runs, run.departs))
 }

@@ -2,7 +2,7 @@
 // worked in another tab.
 import ./commute { Commute, Refusal }
 import ./days { Day, Filing, Step }
-import ./legs { Leg, Misprint, Route }
+import ./legs { Leg, Route }
 import ./timetable { Run }
 
 pub type Piece = day(Day) | leg(Leg) | route(Route)
@@ -63,6 +63,7 @@ fn step_now(step: Step, commute: Commute, before: Commute) -> Step {
   runs = timetable_of(step.filing(), commute)
   if runs == timetable_of(step.filing(), before) { return step }
   if not is_corrected(step.filing(), commute, before) { fail Refusal.timetable_gone }
+  if is_spared(step, commute) { return step }
   step.due_by(runs else fail Refusal.timetable_gone)
 }
 
@@ -75,13 +76,22 @@ fn is_kept(filing: Filing, commute: Commute, before: Commute) -> Bool {
 fn is_corrected(filing: Filing, commute: Commute, before: Commute) -> Bool {
   (some(edition), some(leg), some(runs)) =
     (filing.edition, commute.leg(filing.leg), timetable_of(filing, before)) else return false
-  leg.misprints.has(Misprint { edition, runs })
+  leg.misprints.any(misprint => misprint.edition == edition and misprint.runs == runs)
+}
+
+// Whether its timetable has been corrected, but never at this ride's departure. That matters in an
+// older log, whose ride may not have its timetable's arrival.
+fn is_spared(step: Step, commute: Commute) -> Bool {
+  (some(ride), some(leg)) = (step.ride, commute.leg(step.leg)) else return false
+  misprints = leg.misprints.filter(misprint => misprint.edition == ride.edition)
+  not misprints.is_empty() and misprints.all(misprint => misprint.spared.has(ride.run.departs))
 }
 
 // It's just as it was, except that its delays are counted from any corrected arrivals.
 spec fn is_back(back: Day, day: Day, commute: Commute, before: Commute) -> Bool {
   back.went_as(day) and every at, step in day.steps {
-    if timetable_of(step.filing(), commute) == timetable_of(step.filing(), before) {
+    if timetable_of(step.filing(), commute) == timetable_of(step.filing(), before)
+        or is_spared(step, commute) {
       back.steps[at] == step
     } else {
       timetable_of(step.filing(), commute) is some(runs) and back.steps[at].is_due_by(runs, step)
