@@ -1,7 +1,8 @@
 // She can say what became of a departure that she didn't take, or that she gave up.
 import test_tabs { BrowserTab, css, open_tab, role, wait }
+import time { Date }
 import ./pages { choose_file, open_commute, saved_log }
-import ./rules/days { Fate }
+import ./rules/days { Day, Fate }
 import ./rules/helpers {
   at, gave_up_day, quick_bus_day, quick_commute_with, second_train_day, timed_bike_day,
 }
@@ -10,6 +11,7 @@ with test_tabs
 
 const the_7_42 = "What became of the 7:42 from Station"
 const gave_up = "I gave up here, at Station"
+const gave_up_earlier = "I gave up here, at Stop"
 const no_trains = "Nothing was running"
 
 const by_7_10 = "Leave by 7:10, 100% (20 on time, 0 late)"
@@ -333,14 +335,80 @@ test "giving up asks for no later time and saves none, but taking it back loses 
   expect saved_log(tab) == [gave_up_day(20, "7:41")]
 }
 
+test "taking it back loses no answer, so a week of trains that she let go still counts" {
+  october = List.filled_by(15, n => Day {
+    ..quick_bus_day(1),
+    date: Date.of(2026, 10, n + 1) else panic("that's in October"),
+  })
+
+  tab = open_commute(quick_commute_with(october))
+  tab.click("Log a trip")
+  tab.type("Date", "2026-11-02")
+  tab.type("Left Home", "7:05")
+  tab.type("Train left Station", "8:42")
+  tab.type(the_7_42, "Let it go")
+  for press in [gave_up, gave_up] { tab.click(press) }
+  expect shown_answers(tab) == ["Let it go"]
+  for press in ["Same all week", "Save trip"] { tab.click(press) }
+  expect card(tab) == by_7_10
+}
+
+test "nor does a correction lose what she had said of a later stop" {
+  day = each(
+    second_train_day(20, "7:35", fate: :let_go),
+    gave_up_day(20, "7:41", fate: :missed),
+    gave_up_day(20, "7:35", no_trains: true),
+  )
+
+  tab = open_commute(quick_commute_with([day]))
+  edit_trip(tab, 20)
+  tab.click(gave_up_earlier)
+  if each(false, true) { tab.click(no_trains) }
+  for press in [gave_up_earlier, "Save trip"] { tab.click(press) }
+  expect saved_log(tab) == [day]
+  if day.gave_up is none { expect column(tab, 6, 1) == ["None"] }
+}
+
+test "an answer that she gives meanwhile stands, and her others come back even after a reload" {
+  (first, newer, shown) = each<(Str, [Str], Str)>(
+    ("Let it go", ["Canceled"], "Canceled"),
+    ("Missed", ["Assumed canceled"], "Assumed canceled"),
+    ("Missed", [], "Missed"),
+  )
+
+  tab = open_with_plain_trips(0)
+  begin(tab, 20, "7:41")
+  tab.type("Train left Station", "9:42")
+  tab.type(the_7_42, first)
+  tab.type("What became of the 8:42 from Station", "Let it go")
+  tab.click(gave_up)
+  for answer in newer { tab.type(the_7_42, answer) }
+  tab.click(no_trains)
+  tab.reload()
+  for press in ["Finish trip", gave_up] { tab.click(press) }
+  expect shown_answers(tab) == [shown, "Let it go"]
+}
+
+test "where she gave up, an answer is still dropped with its departure" {
+  tab = open_with_plain_trips(0)
+  begin(tab, 20, "7:41")
+  tab.click(gave_up)
+  tab.type(the_7_42, "Missed")
+  for left in ["6:05", "7:05"] {
+    tab.type("Left Home", left)
+    tab.press("tab")
+  }
+
+  expect shown_answers(tab) == ["Assumed canceled"]
+}
+
 test "a correction can give up, move where she did, and take that back" {
   tab = open_commute(quick_commute_with([quick_bus_day(20)]))
-  at_stop = "I gave up here, at Stop"
   for (press, expected) in [
     (gave_up, gave_up_day(20, "7:35")),
     (no_trains, gave_up_day(20, "7:35", no_trains: true)),
-    (at_stop, helpers.busless_day(20)),
-    (at_stop, quick_bus_day(20)),
+    (gave_up_earlier, helpers.busless_day(20)),
+    (gave_up_earlier, quick_bus_day(20)),
   ] {
     edit_trip(tab, 20)
     tab.click(press)
