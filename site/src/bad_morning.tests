@@ -389,6 +389,62 @@ test "an answer that she gives meanwhile stands, and her others come back even a
   expect shown_answers(tab) == [shown, "Let it go"]
 }
 
+// She takes the 7:45 bus and the 9:42 train, and can answer for the two that she passed over.
+const questions: List<Text> = [
+  "What became of the 7:15 from Stop",
+  "What became of the 8:42 from Station",
+]
+
+type Ending = rode | gave_up | nothing_running
+type Meanwhile = nothing | no_trains | other_leaving_time | gave_up_earlier | other_route
+
+fn form(tab: BrowserTab) -> List<Text> {
+  times = tab.texts(css(".time label")).map(label => tab.value(label))
+  ticks = "{tab.count(css(".times input:checked"))} ticked"
+  times + tab.texts(css(".times :is(option:checked, .ending)")) + [ticks]
+}
+
+test "whatever the form holds, giving up and taking that back leaves it as it was" (
+  fates: [Fate?; 2],
+  ending: Ending,
+  is_correction: Bool,
+  is_at_station: Bool,
+  meanwhile: Meanwhile,
+) {
+  set_time_limit(3m)
+  tab = open_commute(quick_commute_with([]), address: "/?screen=log")
+  begin(tab, 20, "8:05")
+  tab.type("Which Bus from Stop to Station", "The 7:45")
+  tab.type("Train left Station", "9:42")
+  for at, fate in fates {
+    if fate is some(said) { tab.type(questions[at], said.label) }
+  }
+
+  if ending != :rode { tab.click(gave_up) }
+  if ending == :nothing_running { tab.click(no_trains) }
+  if is_correction {
+    tab.click("Save trip")
+    edit_trip(tab, 20)
+  }
+
+  (before, box) =
+    (form(tab), if is_at_station and ending == :rode { gave_up } else { gave_up_earlier })
+  tab.click(box)
+  match meanwhile {
+    :nothing => {}
+    :no_trains => tab.click(no_trains)
+    :gave_up_earlier => for _ in 0..2 { tab.click(gave_up_earlier) }
+    :other_route => for route in ["By bike", "By bus"] { tab.type("Route", route) }
+    :other_leaving_time => for left in ["7:04", "7:05"] {
+      tab.type("Left Home", left)
+      tab.press("tab")
+    }
+  }
+
+  tab.click(box)
+  expect form(tab) == before
+}
+
 test "where she gave up, an answer is still dropped with its departure" {
   tab = open_with_plain_trips(0)
   begin(tab, 20, "7:41")

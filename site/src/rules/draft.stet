@@ -138,6 +138,14 @@ pub fn Draft.follow(edit self, route: [Int]) {
 
 // Drops each answer whose departure is no longer listed. While a time is wrong, there's no telling.
 pub fn Draft.drop_unlisted(edit self, commute: Commute) {
+  // Nothing changes past the stop where she says that she gave up.
+  claim @entries.size == old @entries.size
+  claim if commute.legs_of(old @legs()) returns route and route.size == @entries.size {
+    every at, was in old @entries {
+      if at > ((old self).gives_up_at(route) else at) { @entries[at] == was }
+    }
+  }
+
   filled = @filled(commute) else return
   if filled.problem is not none { return }
   for at, edit entry in @entries {
