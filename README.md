@@ -91,7 +91,7 @@ missed, one that was due after that and before yours was canceled, and one that 
 behind it.
 
 If you change the trip so that a departure is no longer listed, its answer is dropped. A half-typed time
-drops nothing, and nor does picking another route and going back.
+drops nothing, and nor does picking another route and going back, or pressing **I gave up here**.
 
 The Log's Missed column has each departure that you said was missed, and the one that the form named,
 until you answer for it. It marks one that you said was canceled, and leaves out one that you let go.
@@ -100,7 +100,10 @@ Neither of those counts as missed on a leg's card.
 ## When you give up
 
 At any bus, train or ferry, you can say **I gave up here**. The trip ends when you reached that stop, and
-no later time is asked for or saved. Until you save, taking it back shows the times that you had typed.
+no later time is asked for or saved. Until you save, taking it back brings back all that you had typed,
+picked, answered or ticked. If you answered again for a departure meanwhile, or took that answer back, the
+newer choice stands.
+
 The Log says where you gave up, in place of the arrival. It's one of its route's own trips, and other
 routes borrow it as they would a finished one. It's replayed like this:
 
@@ -298,7 +301,8 @@ The figures count days that have happened. They aren't a forecast.
   that fell due while you waited. When its answers are worked out again, it keeps each one whose departure
   is listed, and drops the rest.
 - **Where a trip ends.** It ends at the first stop where you say that you gave up, and a new one keeps its
-  whole route.
+  whole route. The form drops no answer or tick past that stop. Ticking the box puts that ride's answers
+  in reserve, and unticking it restores the reserve. What happens to that in between is only tested.
 - **Correcting a trip.** If you leave its times alone, every leg stays as it was logged, but for any
   answers that you change. Otherwise that goes for each ride that had left before the first leg, vehicle or
   time that differs, except for when it got in. If you had given up by then, that stop keeps its miss and

@@ -1,7 +1,7 @@
 // The times of a trip, a row for each. A blank one shows the time that it will be given.
 import icons { Icon }
 import ../rules/clock
-import ../rules/days { Answer, Day, Fate, GaveUp, Step, fate_of }
+import ../rules/days { Day, Fate, GaveUp, Step, fate_of }
 import ../rules/draft { Draft, Entry, Field, Filled, Mistake, Problem, edition_for }
 import ../rules/legs { Leg }
 import ../rules/questions { Question }
@@ -40,7 +40,12 @@ pub view Times(
           <input
             type="checkbox"
             aria-label="I gave up here, at {leg.from}"
-            checked={edit @draft.entries[at].gave_up}
+            checked={@draft.entries[at].gave_up}
+            on.change={
+              // It isn't passed on as a change, so that pressing this twice drops no answer.
+              event.stop_propagation()
+              @draft.entries[at].set_gave_up(checked)
+            }
           />
           "I gave up here"
         </label>
@@ -70,7 +75,7 @@ pub view Times(
             leg={leg}
             asked={questions.under_ride(ride, taken.began, leg.runs_in(ride.edition))}
             choices={Fate.all}
-            answers={edit @draft.entries[at].answers}
+            entry={edit @draft.entries[at]}
           />
         }
       }
@@ -194,13 +199,13 @@ view LastStop(line: Leg, edit entry: Entry, gave_up: GaveUp?) {
       leg={line}
       asked={questions.at_stop(stop)}
       choices={[:missed, :canceled]}
-      answers={edit @entry.answers}
+      entry={edit @entry}
     />
     <p class="note muted ending">"The trip ends at {line.from}, at {clock.show(stop.reached)}."</p>
   }
 }
 
-view Questions(leg: Leg, asked: List<Question>, choices: List<Fate>, edit answers: List<Answer>) {
+view Questions(leg: Leg, asked: List<Question>, choices: List<Fate>, edit entry: Entry) {
   for at, question in asked key at {
     departs = clock.show(question.departs)
     <label class="note fate">
@@ -208,7 +213,7 @@ view Questions(leg: Leg, asked: List<Question>, choices: List<Fate>, edit answer
       <select
         aria-label="What became of the {departs} from {leg.from}"
         value={question.answer}
-        on.change={@answers = questions.answering(asked, question.departs, value)}
+        on.change={@entry.answer(asked, question.departs, value)}
       >
         <option value="">{assumption(question.assumed)}</option>
         for fate in choices { <option value={fate.name}>{fate.label}</option> }

@@ -4,9 +4,9 @@ import json { Json }
 import time { Date }
 import ./clock { Minute, Now }
 import ./commute { Commute }
-import ./days { Answer, Day, Filing, GaveUp, Ride, Step, Weather }
+import ./days { Answer, Day, Fate, Filing, GaveUp, Ride, Step, Weather, fate_of }
 import ./legs { Leg }
-import ./questions
+import ./questions { Question }
 import ./timetable { Run }
 import ./week
 
@@ -19,6 +19,41 @@ pub data Entry {
   // What's typed from here on is ignored, but stays in case she takes this back.
   gave_up: Bool = false,
   was_nothing_running: Bool = false,
+  // While she says that she gave up here, the answers that taking it back would restore. The stop
+  // asks about just one departure, so `answers` may lose the rest.
+  answers_in_reserve: List<Answer> = [],
+}
+
+// Ticks or unticks "I gave up here".
+pub fn Entry.set_gave_up(edit self, gave_up: Bool) {
+  claim self
+    == Entry { ..old self, gave_up, answers: @answers, answers_in_reserve: @answers_in_reserve }
+  claim if gave_up and not old @gave_up { @answers_in_reserve == old @answers }
+
+  // Taking it back restores each answer in reserve, and loses no other.
+  claim if old @gave_up and not gave_up {
+    every departs: Minute {
+      fate_of(departs, @answers)
+        == (fate_of(departs, old @answers_in_reserve) else fate_of(departs, old @answers))
+    }
+  }
+
+  if gave_up == @gave_up { return }
+  @gave_up = gave_up
+  if gave_up {
+    @answers_in_reserve = @answers
+  } else {
+    reserve = replace(edit @answers_in_reserve, [])
+    @answers = reserve + @answers.filter(answer => fate_of(answer.departs, reserve) is none)
+  }
+}
+
+// Answers for one of the departures that are `asked` about, or takes that answer back.
+pub fn Entry.answer(edit self, asked: [Question], departs: Minute, fate: Fate?) {
+  @answers = questions.answering(asked, departs, fate)
+  if not @gave_up { return }
+  @answers_in_reserve.retain(answer => answer.departs != departs)
+  if fate is some(said) { @answers_in_reserve.push(Answer { departs, fate: said }) }
 }
 
 pub data Draft {
@@ -62,6 +97,7 @@ pub fn correcting(date: Date, commute: Commute) -> Draft? {
 
 fn of_day(day: Day, commute: Commute) -> Draft {
   proved require commute.log.has(day)
+  claim every at, entry in result.entries { not entry.gave_up or at == day.steps.size }
 
   var entries = day.steps.map(step => Entry {
     leg: step.leg,
@@ -126,7 +162,7 @@ fn Draft.has_times_of(self, day: Day, commute: Commute) -> Bool {
 }
 
 fn without_answers(entry: Entry) -> Entry {
-  Entry { ..entry, answers: [], was_nothing_running: false }
+  Entry { ..entry, answers: [], was_nothing_running: false, answers_in_reserve: [] }
 }
 
 // Changes the route. Each leg keeps what's been typed for it.
@@ -151,8 +187,8 @@ pub fn Draft.drop_unlisted(edit self, commute: Commute) {
   for at, edit entry in @entries {
     if at == filled.steps.size and filled.gave_up is some(stop) {
       entry.answers = stop.answers()
-    } else {
-      entry.answers = filled.steps.get(at)?.ride?.answers else []
+    } else if filled.steps.get(at) is some(step) {
+      entry.answers = step.ride?.answers else []
       entry.was_nothing_running = false
     }
   }
