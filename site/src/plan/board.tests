@@ -1,6 +1,9 @@
-import test_tabs { css, open_tab }
-import ../pages { fortnight, open_with }
-import ../rules/helpers { bike_day, bus_day }
+import test_tabs { BrowserTab, css, open_tab }
+import ../pages { fortnight, open_commute, open_with }
+import ../rules/days { Day }
+import ../rules/helpers {
+  bike_day, bus_day, gave_up_day, quick_bus_day, quick_commute_with, timed_bike_day,
+}
 
 with test_tabs
 
@@ -108,4 +111,24 @@ test "a route that's only part of her usual one has no trips of its own" {
   tab.click("Plan")
   expect tab.texts(css("h1")) == ["Leave home by 6:40"]
   expect tab.texts(css(".detail"))[2] == "0 of the 10 needed"
+}
+
+fn answer(tab: BrowserTab) -> List<Text> { tab.texts(css(".board :is(h1, .evidence b, .caveat)")) }
+
+test "the board says how many days it leaves out, and what the route was never tried in" {
+  tab = open_commute(quick_commute_with(List.filled_by(25, n => match n + 1 {
+    1..=10 => timed_bike_day(n + 1)
+    11..=20 => quick_bus_day(n + 1)
+    else => Day { ..gave_up_day(n + 1, "7:35", no_trains: true), weather: :snow }
+  })))
+
+  (leave, untried) = ("Leave home by 7:17", "Never tried on a snowy day.")
+  expect tab.has_text(css(".board .way"), "By bike")
+  expect answer(tab) == [leave, "100% (20 on time, 0 late)", "Leaves out 5 logged days.", untried]
+  tab.click("Dry")
+  expect answer(tab) == [leave, "100% (20 on time, 0 late)"]
+  tab.click("Also replay days when I went another way")
+  expect answer(tab) == [leave, "100% (10 on time, 0 late)", "Leaves out 10 logged days."]
+  tab.click("Any")
+  expect answer(tab) == [leave, "100% (10 on time, 0 late)", "Leaves out 15 logged days.", untried]
 }
