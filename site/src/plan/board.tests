@@ -1,6 +1,6 @@
 import test_tabs { BrowserTab, css, open_tab }
 import ../pages { fortnight, open_commute, open_with }
-import ../rules/days { Day }
+import ../rules/days { Day, Weather }
 import ../rules/helpers {
   bike_day, bus_day, gave_up_day, quick_bus_day, quick_commute_with, timed_bike_day,
 }
@@ -131,4 +131,40 @@ test "the board says how many days it leaves out, and what the route was never t
   expect answer(tab) == [leave, "100% (10 on time, 0 late)", "Leaves out 10 logged days."]
   tab.click("Any")
   expect answer(tab) == [leave, "100% (10 on time, 0 late)", "Leaves out 15 logged days.", untried]
+}
+
+type Way = by_bus | by_bike | gave_up
+
+// The number in this line of the board, or 0 if the line isn't there.
+fn days_in(tab: BrowserTab, start: Str) -> Int {
+  line = tab.texts(css(".board p")).first_where(it => it.starts_with(start)) else return 0
+  line.words().list()[2].to_int() else panic("its third word is a number")
+}
+
+test "the days that the board counts and leaves out add up to her days in that weather" (
+  others: [(Way, Weather)?; 4],
+  usual: Weather,
+  is_any_weather: Bool,
+  may_borrow: Bool,
+) {
+  set_time_limit(3m)
+  var log = List.filled_by(12, n => Day { ..timed_bike_day(n + 1), weather: usual })
+  for (way, weather) in others.filter_map(it => it) {
+    day = match way {
+      :by_bus => quick_bus_day(log.size + 1)
+      :by_bike => timed_bike_day(log.size + 1)
+      :gave_up => gave_up_day(log.size + 1, "7:35", no_trains: true)
+    }
+
+    log.push(Day { ..day, weather })
+  }
+
+  var commute = quick_commute_with(log)
+  (commute.goal.reliability, commute.goal.may_borrow) = (:relaxed, may_borrow)
+  tab = open_commute(commute)
+  if not is_any_weather { tab.click(usual.label) }
+  expect days_in(tab, "Replayed over") + days_in(tab, "Leaves out")
+    == log.count(day => is_any_weather or day.weather == usual)
+  expect tab.texts(css(".board .caveat")).filter(line => line.starts_with("Never"))
+    == tab.texts(css(".route:last-child .caveat")).filter(line => line.starts_with("Never"))
 }
