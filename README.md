@@ -25,7 +25,8 @@ own**.
    identical ones, tick **Same all week**.
 3. **Plan.** Say when you're due and how often you must make it. You get a leaving time for each
    route, the transfer that loses the most days, and a graph of every day, replayed from any minute
-   that you pick.
+   that you pick. The board says how many logged days its figure leaves out, and repeats any "Never tried
+   on a snowy day." from that route's card.
 
 The Log screen corrects and deletes trips, and downloads or restores a backup.
 
@@ -41,6 +42,8 @@ The rules are in site/src/rules, which has no views. Each screen has a folder be
 - A replayed traveler never boards a vehicle that has already left.
 - Each day's delays stay together, so a slow bus meets the train as it ran that same morning.
 - Every reliability figure comes with the exact number of logged days that were on time and late.
+- The days that the board counts, and those that it says it leaves out, add up to your logged days in that
+  weather.
 - A route with too few trips gets no recommendation.
 - Borrowed days never give a route a later leaving time than its own trips would, or a time where
   they'd give none.
@@ -273,7 +276,8 @@ The figures count days that have happened. They aren't a forecast.
 
 - **Counts.** The on-time count is exactly the replayed days that arrive in time, and the rest are late.
   The same goes for a route's own trips. A percentage is never rounded up, so 100% means that no replayed
-  day was late.
+  day was late. A leaving time's counts and the number that it leaves out add up to your days in the chosen
+  weather.
 - **Too few trips.** A route's advice comes from its own legs, the days in the chosen weather, your
   deadline and your reliability. It's refused for too few trips exactly when fewer of those days are its
   own than that reliability needs.
@@ -347,9 +351,9 @@ the vehicle that you took.
 - **The advice:** each reliability's numbers, which day a leg is borrowed from, that switching off borrowed
   days leaves a route's own trips unchanged, and that a log with no answers gets the advice that it did
   before you could give them.
-- **All that's drawn:** the Log, each leg's card, what's marked as assumed, and that each percentage is
-  shown with its counts. Also that each screen passes the rules your own route, deadline, weather and
-  choices.
+- **All that's drawn:** the Log, each leg's card, what's marked as assumed, the board's warnings, and that
+  each percentage is shown with its counts. Also that each screen passes the rules your own route,
+  deadline, weather and choices.
 
 The page tests read figures and drawings back, and compare them with answers worked out by hand. One test
 does the same for generated months of trips, and another presses and types at random. A third compares

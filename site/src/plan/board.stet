@@ -8,6 +8,7 @@ import ../rules/risk
 import ../store
 import ../symbols { LegChain, WeatherIcon }
 import ./risk_list
+import ./route_cards
 
 pub view Board(outlooks: List<Outlook>, edit weather: Weather?) {
   <section class="board dark" aria-label="Recommendation">
@@ -18,6 +19,12 @@ pub view Board(outlooks: List<Outlook>, edit weather: Weather?) {
         <p class="evidence">
           "Replayed over {counts.all.days()} logged days: " <b>{counts.all.text()}</b>
         </p>
+        if best.left_out > 0 {
+          <p class="caveat">"Leaves out {best.left_out.with_noun("logged day", "logged days")}."</p>
+        }
+        if route_cards.never_tried(best, store.current.log, @weather is none) is some(warning) {
+          <p class="caveat">{warning}</p>
+        }
         <MainRisk route={best} leave={leave}/>
       } else {
         <NoAnswer outlooks={outlooks} weather={@weather}/>

@@ -133,6 +133,13 @@ test "the board says how many days it leaves out, and what the route was never t
   expect answer(tab) == [leave, "100% (10 on time, 0 late)", "Leaves out 15 logged days.", untried]
 }
 
+test "one day that's left out is a day, and with no recommendation the board says nothing of it" {
+  tab = open_with(fortnight()[..13])
+  expect tab.texts(css(".board .caveat")) == ["Leaves out 1 logged day."]
+  tab.type("On at least", "19 days in 20")
+  expect tab.count(css(".board .caveat")) == 0
+}
+
 type Way = by_bus | by_bike | gave_up
 
 // The number in this line of the board, or 0 if the line isn't there.

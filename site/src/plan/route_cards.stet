@@ -1,5 +1,6 @@
 // Each route's own answer. Pressing a card shows that route's replay.
 import ../rules/clock
+import ../rules/days { Day }
 import ../rules/outlook { Outlook }
 import ../store
 import ../symbols { LegChain }
@@ -48,12 +49,17 @@ view Caveats(route: Outlook, is_any_weather: Bool) {
   if route.advice is :too_few(_) { return }
 
   borrowed = route.trials.count(trial => not trial.is_own_trip)
-  untried = route.untried_weather(store.current.log).map(weather => weather.adjective)
 
   if borrowed > 0 {
     <small class="caveat">"Includes {borrowed.with_noun("day", "days")} on other routes."</small>
   }
-  if is_any_weather and not untried.is_empty() {
-    <small class="caveat">"Never tried on a {untried.join(" or ")} day."</small>
+  if never_tried(route, store.current.log, is_any_weather) is some(warning) {
+    <small class="caveat">{warning}</small>
   }
+}
+
+pub fn never_tried(route: Outlook, log: [Day], is_any_weather: Bool) -> Text? {
+  untried = route.untried_weather(log).map(weather => weather.adjective)
+  if not is_any_weather or untried.is_empty() { return none }
+  "Never tried on a {untried.join(" or ")} day."
 }

@@ -13,6 +13,8 @@ pub type Outlook {
   pub readonly name: Text,
   pub readonly legs: List<Leg>,
   pub readonly trials: List<Trial>,
+  // How many of the days in the chosen weather have no trial.
+  pub readonly left_out: Size,
   pub readonly advice: Advice,
 }
   claim every found in @trials { trials.lies_along(found, @legs) }
@@ -37,6 +39,14 @@ pub fn of_routes(commute: Commute, weather: Weather?) -> List<Outlook> {
       and outlook.trials.all_distinct(found => found.date)
   }
 
+  // The days that a leaving time counts, and those that it leaves out, are all that she logged.
+  claim every outlook in result {
+    if outlook.advice is :leave_by(_, counts) {
+      counts.all.days() + outlook.left_out
+        == commute.log.count(day => weather is none or day.weather == weather)
+    }
+  }
+
   log = days_with(weather, commute)
   commute.routes.map(route => of_route(route, commute, log))
 }
@@ -57,7 +67,8 @@ fn of_route(route: Route, commute: Commute, log: [Day]) -> Outlook {
   (legs, goal) = (commute.legs_of(route.legs), commute.goal)
   found = trials.for_route(legs, log, goal.may_borrow)
   given = advice.advise(found, goal.deadline, goal.reliability)
-  Outlook { id: route.id, name: route.name, legs, trials: found, advice: given }
+  left_out = log.size - found.size
+  Outlook { id: route.id, name: route.name, legs, trials: found, left_out, advice: given }
 }
 
 // The outlook has the route's legs, and each of these days that can be replayed on them. Its own
@@ -70,6 +81,7 @@ spec fn is_right(outlook: Outlook, route: Route, commute: Commute, log: [Day]) -
     and outlook.legs.map(leg => leg.id) == route.legs
     and outlook.legs.all(leg => commute.legs.has(leg))
     and trials.are_all_days(outlook.trials, outlook.legs, log, goal.may_borrow)
+    and outlook.trials.size + outlook.left_out == log.size
     and outlook.trials.count(found => found.is_own_trip)
       == log.count(day => day.way() == route.legs)
     and advice.is_right(outlook.advice, outlook.trials, goal.deadline, goal.reliability)
