@@ -1,12 +1,13 @@
 // The log outlasts a change of timetable.
 import json
 import test_tabs { BrowserTab, css, open_blank_tab, open_tab, role }
-import ./pages { choose_file, saved_log }
+import ./pages { choose_file, saved_commute, saved_log }
 import ./rules/clock
 import ./rules/commute { Commute }
 import ./rules/days { Day }
 import ./rules/draft { Draft }
 import ./rules/helpers { at, march }
+import ./rules/timetable
 
 with test_tabs
 
@@ -353,4 +354,41 @@ test "an older log goes by the timetable that was saved with it, and keeps what 
   tab.click(role(:button, "Rain"))
   tab.click("Save trip")
   expect tab.texts(css(".missed")) == ["7:42 train", "7:42 train", "7:42 train"]
+}
+
+// Restores 10 plain trips on the 7:42, from a backup whose trains had since moved to :40.
+fn restore_moved_trains() -> BrowserTab {
+  (was, now) = (timetable.parse(hourly(42), 30), timetable.parse(hourly(40), 30))
+  plain = first_format(10).replace(first_format_missed, first_format_caught)
+  tab = open_tab("/?screen=log")
+  choose_file(tab, plain.replace(json.encode(was), json.encode(now)))
+  expect saved_commute(tab).legs[2].runs == now
+  tab
+}
+
+fn correct_without_a_miss(tab: BrowserTab, day: Int, field: Str, typed: Str) {
+  tab.click("Log")
+  tab.click("Edit Mar {day}, 2025")
+  tab.type(field, typed)
+  expect tab.count(css("dialog :is(.badge, .fate)")) == 0
+  tab.click("Save trip")
+  expect tab.texts(css("tbody td:nth-child(6)")) == List.filled(10, Text("None"))
+}
+
+const ten_by_7_10 = "Leave by 7:10, 100% (10 on time, 0 late)"
+
+test "in an older log, no correction cancels the train that she took" {
+  tab = restore_moved_trains()
+  expect card(tab) == ten_by_7_10
+  for day in [1, 2] { correct_without_a_miss(tab, day, "Reached Work", "8:23") }
+  for day in [3, 4] { correct_without_a_miss(tab, day, "Reached Station", "7:36") }
+  expect card(tab) == ten_by_7_10
+}
+
+test "nor does it if she has added that train's old time beside its new one" {
+  tab = restore_moved_trains()
+  change_trains(tab, "{hourly(40)}\n7:42")
+  for day in [3, 4] { correct_without_a_miss(tab, day, "Reached Station", "7:36") }
+  change_trains(tab, hourly(40))
+  expect card(tab) == ten_by_7_10
 }
