@@ -8,6 +8,7 @@ import ./days { Answer, Day, Fate, Filing, GaveUp, Ride, Step, Weather, fate_of 
 import ./legs { Leg }
 import ./questions { Question }
 import ./timetable { Run }
+import ./vehicles
 import ./week
 
 pub data Entry {
@@ -356,6 +357,12 @@ pub fn Draft.fill(self, route: [Leg], original: Day? = none) -> Filled {
   claim if result.gave_up is some(stop) { is_given_up(stop, route[result.steps.size..], original) }
   claim every at, step in result.steps { is_filed(step, route[at], original) }
 
+  // Her own vehicle is never the one that she missed, even if an older log's timetable has moved
+  // it.
+  claim every at, step in result.steps {
+    if step.ride is some(ride) { not misses_itself(ride, route[at], original) }
+  }
+
   // Only a vehicle that she picked can have left more than 2 minutes early.
   claim every at, step in result.steps {
     if step.ride is some(ride) and @entries[at].run is none { ride.run.departs <= ride.left + 2 }
@@ -568,6 +575,16 @@ spec fn is_unchanged_until(count: Int, steps: [Step], was: Day) -> Bool {
     (step.leg, step.began) == (before.leg, before.began)
       and (step.ride?.run.departs, step.ride?.left) == (before.ride?.run.departs, before.ride?.left)
   }
+}
+
+// She's still on the vehicle that was logged, and her miss is the departure that replays took for
+// it.
+spec fn misses_itself(ride: Ride, leg: Leg, original: Day?) -> Bool {
+  ride.missed == ride.run.departs
+    or (original?.step_on(leg.id)?.ride is some(was)
+      and was.run.departs == ride.run.departs
+      and was.edition <= leg.edition()
+      and ride.missed == vehicles.retimed(leg.runs_in(was.edition), was))
 }
 
 // The step is on this leg, and has a ride just if the leg has a timetable.

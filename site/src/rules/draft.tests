@@ -306,6 +306,51 @@ test "whatever she has edited under Routes, a correction keeps what had happened
   }
 }
 
+type Shift = Int where -10 <= it <= 10
+
+// The line with each of its runs moved, and perhaps with the old ones beside them.
+fn moved(line: Leg, minutes: Shift, has_both: Bool = false) -> Leg {
+  runs = line.runs.map(it => Run { departs: it.departs + minutes, arrives: it.arrives + minutes })
+  kept = line.runs.filter(it => has_both and not runs.has(it))
+  Leg { ..line, runs: (runs + kept).sorted_by(it => it.departs) }
+}
+
+test "whichever time she corrects in an older log, her own vehicles are never missed or canceled" (
+  bus_delay: Delay,
+  shifts: [Shift; 2],
+  has_both: Bool,
+  earlier_by: [Skipped; 6],
+) {
+  (was, lines) = (bus_day(1, bus_delay: bus_delay), by_bus[1..3])
+  saved = List.filled_by(2, n => moved(lines[n], shifts[n]))
+  var commute = commute_with([was], lines: saved)
+  for n, line in lines { commute.save_leg(moved(line, shifts[n], has_both: has_both)) }
+
+  var draft = correcting(march(1), commute) else panic("it's logged")
+  draft.left_home = clock.show(was.left_home() - earlier_by[0])
+  for n in 0..3 {
+    draft.entries[n].ended = clock.show(was.steps[n].ended - earlier_by[n + 1])
+  }
+
+  for n in 1..3 {
+    ride = was.steps[n].ride else panic("it's a ride")
+    if draft.entries[n].run is not none {
+      draft.entries[n].left = clock.show(ride.left - earlier_by[n + 3])
+    }
+  }
+
+  // A train that she only just caught can't have left sooner.
+  day = draft.day(commute, next_day) else return
+  for n, line in saved {
+    step = day.steps[n + 1]
+    ride = step.ride else panic("it's a ride")
+    (own, logged) = (ride.run.departs + shifts[n], commute.legs[n + 1].runs_in(ride.edition))
+    expect ride.losses().all(loss => loss.departs != own)
+    expect vehicles.on_the_day(line.runs, logged, ride, step.began, step.ended)
+      .any(vehicle => vehicle.run.departs == own and vehicle.left == ride.left + shifts[n])
+  }
+}
+
 test "whatever times are typed, it's a problem or a whole trip" (
   times: [Minute?; 8],
   runs: [Run?; 4],
