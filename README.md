@@ -166,6 +166,10 @@ vehicle that you took always runs, and one that the Log names as missed is gone 
 later. To mend such a day, put the old timetable back, delete the trip and log it again, and then enter
 the new timetable.
 
+If that timetable doesn't have your vehicle, the same one is its nearest departure within 10 minutes, after
+any that the Log names as missed. Whichever time you correct, that one is never missed or canceled. If a
+trip already has it as missed, pick it as your vehicle to mend that.
+
 ## When you correct a timetable
 
 If you save a leg with the same departures but another arrival, by its usual minutes or in its
@@ -299,8 +303,11 @@ The figures count days that have happened. They aren't a forecast.
 - **Which vehicle.** If you say when yours left, the form guesses the nearest of those that were due by 2
   minutes after that. It never fills in one that left more than 2 minutes early, unless you pick it.
 - **Which timetable.** A new ride is logged under the newest timetable that has its departure. A corrected
-  one keeps its timetable, if that has its departure or the ride had left before your change. A leg that
-  you didn't finish is logged under today's, or in a correction under the one that it had.
+  one keeps its timetable if that has its departure, if the ride had left before your change, or if the
+  newer one has an older log's vehicle at both of its minutes. A leg that you didn't finish is logged under
+  today's, or in a correction under the one that it had.
+- **Your own vehicle** is never the miss that the form works out, even if an older log's timetable has it at
+  another minute. Finding that minute, and that it then runs in the replay, are only tested.
 - **Which answers are kept.** A ride lists the departure that you were on course for, and exactly those
   that fell due while you waited. When its answers are worked out again, it keeps each one whose departure
   is listed, and drops the rest.

@@ -448,6 +448,7 @@ fn read_ride(
       and goes_by_its_edition(result, leg, original)
   }
 
+  claim if succeeds { not misses_itself(result, leg, original) }
   claim if succeeds and entry.run is none { result.run.departs <= result.left + 2 }
 
   (logged, seen) = (edition_for(leg, original), clock.parse(entry.left))
@@ -460,7 +461,17 @@ fn read_ride(
     else fail Problem { field: :left(at), mistake: :not_listed(picked.departs) }
   run = as_listed(picked.departs, leg.runs_in(edition), original?.step_on(leg.id)?.ride?.run)
   missed = missed_connection(leg.runs_in(edition), run, min(planned, reached))
-  Ride { run, left, missed, edition }
+  is_her_own = missed == moved_to(picked.departs, leg, original)
+  Ride { run, left, missed: if is_her_own { none } else { missed }, edition }
+}
+
+// If this is the departure that she logged, and the timetable that was saved with an older log has
+// it at another minute, then that minute.
+fn moved_to(departs: Minute, leg: Leg, original: Day?) -> Minute? {
+  was = try original?.step_on(leg.id)?.ride
+  if was.run.departs != departs { return none }
+  listed = vehicles.retimed(leg.runs_in(was.edition), was)
+  if listed == departs { none } else { listed }
 }
 
 // By picking a departure that only another timetable has, she says that one was in force that day.
@@ -474,7 +485,11 @@ fn edition_with(run: Run, leg: Leg, original: Day?) -> Size? {
 
   logged = edition_for(leg, original)
   if timetable.lists(leg.runs_in(logged), run.departs) { return logged }
-  if leg.newest_with(run.departs) is some(edition) { return edition }
+  if leg.newest_with(run.departs) is some(edition) {
+    // One that has her vehicle at both minutes would make it two departures.
+    moved = moved_to(run.departs, leg, original) else return edition
+    return if timetable.lists(leg.runs_in(edition), moved) { logged } else { edition }
+  }
 
   // The timetable that was saved with an older log may never have had her vehicle.
   if original?.step_on(leg.id)?.ride?.run == run { logged } else { none }
@@ -613,7 +628,7 @@ spec fn is_given_up(stop: GaveUp, rest: [Leg], original: Day?) -> Bool {
 
 // A corrected ride keeps its timetable if that has its departure. Any other is logged under the
 // newest that has it, which for a new ride is today's unless it has changed since she picked. Only
-// a ride that's logged already can be in none of them.
+// a ride that's logged already can be in none of them, or stay out of one that has it twice.
 spec fn is_its_edition(edition: Int, run: Run, leg: Leg, original: Day?) -> Bool {
   before = original?.step_on(leg.id)?.ride
   if original?.edition_of(leg.id) is some(was) and is_in(run, leg, was) { return edition == was }
@@ -621,8 +636,22 @@ spec fn is_its_edition(edition: Int, run: Run, leg: Leg, original: Day?) -> Bool
     return before is some(was) and run == was.run and edition == was.edition
   }
 
-  is_in(run, leg, edition)
-    and every newer in edition + 1..=leg.edition() { not is_in(run, leg, newer) }
+  any newest in 0..=leg.edition() {
+    is_in(run, leg, newest)
+      and (every newer in newest + 1..=leg.edition() { not is_in(run, leg, newer) })
+      and if before is some(was) and was.run.departs == run.departs and is_twice(was, leg, newest) {
+        edition == was.edition
+      } else {
+        edition == newest
+      }
+  }
+}
+
+// This timetable also has the other minute that an older log's own timetable gave her vehicle.
+spec fn is_twice(was: Ride, leg: Leg, edition: Size) -> Bool {
+  if was.edition > leg.edition() or edition > leg.edition() { return false }
+  moved = vehicles.retimed(leg.runs_in(was.edition), was)
+  moved != was.run.departs and timetable.lists(leg.runs_in(edition), moved)
 }
 
 spec fn is_in_none(run: Run, leg: Leg) -> Bool {

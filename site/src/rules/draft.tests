@@ -334,13 +334,10 @@ test "whichever time she corrects in an older log, her own vehicles are never mi
 
   for n in 1..3 {
     ride = was.steps[n].ride else panic("it's a ride")
-    if draft.entries[n].run is not none {
-      draft.entries[n].left = clock.show(ride.left - earlier_by[n + 3])
-    }
+    draft.entries[n].left = clock.show(max(ride.left - earlier_by[n + 3], was.steps[n].began))
   }
 
-  // A train that she only just caught can't have left sooner.
-  day = draft.day(commute, next_day) else return
+  day = draft.day(commute, next_day) else panic("it's sound")
   for n, line in saved {
     step = day.steps[n + 1]
     ride = step.ride else panic("it's a ride")
@@ -349,6 +346,15 @@ test "whichever time she corrects in an older log, her own vehicles are never mi
     expect vehicles.on_the_day(line.runs, logged, ride, step.began, step.ended)
       .any(vehicle => vehicle.run.departs == own and vehicle.left == ride.left + shifts[n])
   }
+}
+
+test "a train that an older log names as missed isn't taken for her own, however near it was" {
+  ride = Ride { run: run("7:50", "8:20"), left: at("7:55"), missed: at("7:42") }
+  steps: List<Step> = [Step { leg: train.id, began: at("7:44"), ended: at("8:25"), ride }]
+  was = Day { date: march(1), weather: :dry, steps: bus_day(1, bus_delay: 6).steps[..2] + steps }
+  var draft = correction(was)
+  draft.entries[1].ended = "7:45"
+  expect draft.day(commute_with([was]), next_day)?.step_on(train.id)?.ride == ride
 }
 
 test "whatever times are typed, it's a problem or a whole trip" (
