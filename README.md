@@ -241,7 +241,35 @@ The owner has settled these.
   with different dates. A half-typed leg or route isn't kept, so Escape, Back or a reload drops it
   without asking. Only a new trip is kept as you type.
 
-The figures count days that have happened. They aren't a forecast.
+## Limits that can hurt
+
+The figures count days that have happened. They aren't a forecast. Besides the limits above, these can give
+a time that **makes you late**, and still show 100%.
+
+- **Days when you gave up.** The legs after that stop are assumed to go to plan, so a route can be
+  recommended though its later vehicles were never logged. Only a single day's replay says so.
+- **Days that are left out.** The board says how many, but they don't count against the route, even if its
+  train didn't run on them.
+- **A mistyped departure.** Mending it is a new timetable, so trips that you logged against it keep a delay
+  that never happened. Delete those and log them again.
+- **Blanks.** A time that you left blank is saved as if you had timed it, so it outlasts a correction of
+  the timetable that it came from. The vehicle then seems to have got in early or late.
+- **Catching up.** A new trip goes by today's timetable, whatever its date. Log old trips before you enter
+  a new one, or they get a delay that never happened.
+- **Two times on a line** of a timetable, as in `7:15, 7:45`, are one departure and its arrival. Only the
+  badge under the timetable shows that.
+
+These can **lose a trip**.
+
+- **"Same all week"** fills in any day that isn't in the log. If that day's real trip is unfinished in
+  another tab, it's then refused, and "Finish later" drops it. If you had just deleted it, Undo is refused.
+- **Two tabs that correct one trip.** The later save undoes the other's changes, and doesn't say so.
+- **A browser that's killed** can lose about the last minute's saves, even after "Saved the trip."
+
+And one **leaves your data behind**.
+
+- **"Erase everything"** doesn't remove a saved log that can't be read. Its text stays in the browser's
+  storage, as "commute" or "commute.unread". Clear the site's data in your browser to remove it.
 
 ## What's proved, and what's only tested
 
