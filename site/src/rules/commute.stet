@@ -169,7 +169,7 @@ pub fn Commute.correct_leg(edit self, leg: Leg) {
     }
   }
 
-  // No timetable is added, and only this leg's change.
+  // No timetable is added, and no other leg changes.
   claim @legs.size == old @legs.size and every at, before in old @legs {
     if succeeds and before.id == leg.id {
       @legs[at].runs == leg.runs and has_corrected_past(@legs[at], before)

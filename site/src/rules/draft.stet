@@ -285,6 +285,7 @@ pub fn Draft.filled(self, commute: Commute) -> Filled? {
     return @with_past(filled, day, route)
   }
 
+  // She has changed no time, so that's the whole of the logged trip.
   steps = List.filled_by(day.steps.size, at => answered(day.steps[at], @entries[at], route[at]))
   gave_up = day.gave_up.map(stop => answered_at(stop, @entries[steps.size], route[steps.size]))
   Filled { steps, problem: none, gave_up }

@@ -222,8 +222,8 @@ test "a correction logs what a new trip with the same times would" (
 
 // Her walk to the stop and her bus take this long, and then she waits for the `later`th departure.
 type Pace = Int where 1 <= it <= 30
-type Skipped = Int where 0 <= it <= 1
-data Morning { walk: Pace, bus: Pace, later: [Skipped; 2], fate: days.Fate?, gave_up: Bool }
+type ZeroOrOne = Int where 0 <= it <= 1
+data Morning { walk: Pace, bus: Pace, later: [ZeroOrOne; 2], fate: days.Fate?, gave_up: Bool }
 
 fn Morning.log(self, edit commute: Commute) {
   var draft = bus_draft("6:35")
@@ -319,7 +319,7 @@ test "whichever time she corrects in an older log, her own vehicles are never mi
   bus_delay: Delay,
   shifts: [Shift; 2],
   has_both: Bool,
-  earlier_by: [Skipped; 6],
+  earlier_by: [ZeroOrOne; 6],
 ) {
   (was, lines) = (bus_day(1, bus_delay: bus_delay), by_bus[1..3])
   saved = List.filled_by(2, n => moved(lines[n], shifts[n]))
