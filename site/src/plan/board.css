@@ -30,7 +30,7 @@ h1 .unlit { color: #4d7468; text-shadow: none; }
 .way { display: flex; flex-wrap: wrap; gap: 0.25rem 0.75rem; font-size: 1.15rem; font-weight: 600; }
 .evidence, .main-risk { max-width: 34rem; color: #bcd3ca; }
 .evidence b { color: #eef5f1; white-space: nowrap; }
-.caveat { color: var(--amber); }
+.omission { color: var(--amber); }
 .main-risk b { color: #eef5f1; }
 
 .question { display: grid; grid-template-columns: 6rem 1fr; gap: 1rem; }

@@ -20,10 +20,12 @@ pub view Board(outlooks: List<Outlook>, edit weather: Weather?) {
           "Replayed over {counts.all.days()} logged days: " <b>{counts.all.text()}</b>
         </p>
         if best.left_out > 0 {
-          <p class="caveat">"Leaves out {best.left_out.with_noun("logged day", "logged days")}."</p>
+          <p class="omission">
+            "Leaves out {best.left_out.with_noun("logged day", "logged days")}."
+          </p>
         }
         if route_cards.never_tried(best, store.current.log, @weather is none) is some(warning) {
-          <p class="caveat">{warning}</p>
+          <p class="omission">{warning}</p>
         }
         <MainRisk route={best} leave={leave}/>
       } else {

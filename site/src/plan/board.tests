@@ -113,7 +113,9 @@ test "a route that's only part of her usual one has no trips of its own" {
   expect tab.texts(css(".detail"))[2] == "0 of the 10 needed"
 }
 
-fn answer(tab: BrowserTab) -> List<Text> { tab.texts(css(".board :is(h1, .evidence b, .caveat)")) }
+fn answer(tab: BrowserTab) -> List<Text> {
+  tab.texts(css(".board :is(h1, .evidence b, .omission)"))
+}
 
 test "the board says how many days it leaves out, and what the route was never tried in" {
   tab = open_commute(quick_commute_with(List.filled_by(25, n => match n + 1 {
@@ -135,9 +137,9 @@ test "the board says how many days it leaves out, and what the route was never t
 
 test "one day that's left out is a day, and with no recommendation the board says nothing of it" {
   tab = open_with(fortnight()[..13])
-  expect tab.texts(css(".board .caveat")) == ["Leaves out 1 logged day."]
+  expect tab.texts(css(".board .omission")) == ["Leaves out 1 logged day."]
   tab.type("On at least", "19 days in 20")
-  expect tab.count(css(".board .caveat")) == 0
+  expect tab.count(css(".board .omission")) == 0
 }
 
 type Way = by_bus | by_bike | gave_up
@@ -172,6 +174,6 @@ test "the days that the board counts and leaves out add up to her days in that w
   if not is_any_weather { tab.click(usual.label) }
   expect days_in(tab, "Replayed over") + days_in(tab, "Leaves out")
     == log.count(day => is_any_weather or day.weather == usual)
-  expect tab.texts(css(".board .caveat")).filter(line => line.starts_with("Never"))
+  expect tab.texts(css(".board .omission")).filter(line => line.starts_with("Never"))
     == tab.texts(css(".route:last-child .caveat")).filter(line => line.starts_with("Never"))
 }
