@@ -4,14 +4,6 @@ A commuter's log that replays your real mornings, and tells you the latest that 
 and still usually arrive on time. It's a web page with no server, so your log stays in your browser.
 It's written in Stet, whose pages are experimental.
 
-## Open questions
-
-- **Should putting back a dropped departure correct its old rides?** Say that you rode the 7:42 while it
-  had the wrong arrival, and later dropped it. If you put it back as it was and then correct the arrivals,
-  the correction reaches those rides. If you correct the rest first and then put it back with the right
-  arrival, they keep their delays, so here the order can change the advice. The rule for which departures a
-  correction reaches gives both results, and the page follows it. Putting it back first is the safe order.
-
 ## Using it
 
 It opens on a made-up winter of a bus that meets an hourly train. Look around, then press **Start my
@@ -49,7 +41,7 @@ The rules are in site/src/rules, which has no views. Each screen has a folder be
   they'd give none.
 - Correcting a timetable's arrivals changes no time that you logged.
 - Adding a departure and correcting the arrivals give the same advice in either order, if the timetable
-  ends up the same. The open question gives the one exception.
+  ends up the same. Putting back a dropped departure is the one exception, and is among the limits.
 - Correcting a time keeps the miss and the answers of every ride that had already left.
 - No trip is saved with a time that hasn't come yet.
 - Editing a timetable never invents a cancellation, or forgets one for a departure that's still the
@@ -252,6 +244,8 @@ a time that **makes you late**, and still show 100%.
   train didn't run on them.
 - **A mistyped departure.** Mending it is a new timetable, so trips that you logged against it keep a delay
   that never happened. Delete those and log them again.
+- **Putting back a dropped departure.** If you correct the other arrivals first, your old rides on it keep
+  their delays. The safe order is to put it back as it was, save, and then correct the arrivals.
 - **Blanks.** A time that you left blank is saved as if you had timed it, so it outlasts a correction of
   the timetable that it came from. The vehicle then seems to have got in early or late.
 - **Catching up.** A new trip goes by today's timetable, whatever its date. Log old trips before you enter
