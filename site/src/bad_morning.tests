@@ -1,7 +1,11 @@
 // She can say what became of a departure that she didn't take, or that she gave up.
 import test_tabs { BrowserTab, css, open_tab, role, wait }
 import time { Date }
-import ./pages { choose_file, open_commute, saved_log }
+import ./pages {
+  begin_trip, by_6_10, by_6_40, by_7_10, card, copy_to_phone, correct_trip, edit_leg, edit_trip,
+  missed_column, open_commute, out_of_reach, saved_log, set_deadline, shown_answers, the_7_42,
+  the_bus, the_train,
+}
 import ./rules/days { Day, Fate }
 import ./rules/helpers {
   at, gave_up_day, quick_bus_day, quick_commute_with, second_train_day, timed_bike_day,
@@ -9,32 +13,20 @@ import ./rules/helpers {
 
 with test_tabs
 
-const the_7_42 = "What became of the 7:42 from Station"
 const gave_up = "I gave up here, at Station"
 const gave_up_earlier = "I gave up here, at Stop"
 const no_trains = "Nothing was running"
 
-const by_7_10 = "Leave by 7:10, 100% (20 on time, 0 late)"
-const by_6_40 = "Leave by 6:40, 100% (20 on time, 0 late)"
-const by_6_10 = "Leave by 6:10, 100% (20 on time, 0 late)"
-const out_of_reach = "Not reliable enough, At best 85% (17 on time, 3 late)"
-
 fn open_with_plain_trips(count: Size) -> BrowserTab {
   open_commute(quick_commute_with(List.filled_by(count, n => quick_bus_day(n + 1))))
-}
-
-fn begin(tab: BrowserTab, day: Int, reached: Str) {
-  tab.click("Log a trip")
-  tab.type("Date", "2025-03-{day}")
-  tab.type("Left Home", "7:05")
-  tab.type("Reached Station", reached)
 }
 
 // There are 17 plain trips, and 3 on which she took the 8:42.
 fn open_with_waits(reached: Str) -> BrowserTab {
   tab = open_with_plain_trips(17)
   for day in 18..=20 {
-    begin(tab, day, reached)
+    begin_trip(tab, "2025-03-{day}")
+    tab.type("Reached Station", reached)
     tab.type("Train left Station", "8:42")
     tab.click("Save trip")
   }
@@ -46,7 +38,8 @@ fn open_with_waits(reached: Str) -> BrowserTab {
 fn open_with_giving_up(reached: Str) -> BrowserTab {
   tab = open_with_plain_trips(17)
   for day in 18..=20 {
-    begin(tab, day, reached)
+    begin_trip(tab, "2025-03-{day}")
+    tab.type("Reached Station", reached)
     tab.click(gave_up)
     tab.click("Save trip")
   }
@@ -54,27 +47,8 @@ fn open_with_giving_up(reached: Str) -> BrowserTab {
   tab
 }
 
-fn set_deadline(tab: BrowserTab, time: Str) {
-  tab.type("Arrive by", time)
-  tab.press("enter")
-}
-
-fn edit_trip(tab: BrowserTab, day: Int) {
-  tab.click("Log")
-  tab.click("Edit Mar {day}, 2025")
-}
-
 fn answer_all(tab: BrowserTab, answer: Str) {
-  for day in 18..=20 {
-    edit_trip(tab, day)
-    tab.type(the_7_42, answer)
-    tab.click("Save trip")
-  }
-}
-
-fn card(tab: BrowserTab) -> Text {
-  tab.click("Plan")
-  tab.texts(css(".route:first-child :is(.verdict, .detail)")).join(", ")
+  for day in 18..=20 { correct_trip(tab, day, the_7_42, answer) }
 }
 
 fn what_if(tab: BrowserTab, leave: Str) -> Text {
@@ -86,21 +60,6 @@ fn what_if(tab: BrowserTab, leave: Str) -> Text {
 fn biggest_risk(tab: BrowserTab) -> Text {
   tab.texts(css(".risks li:first-child :is(.cause, b)")).join(": ")
 }
-
-// The Log's newest rows.
-fn column(tab: BrowserTab, number: Int, rows: Size) -> List<Text> {
-  tab.click("Log")
-  tab.texts(css("tbody tr:nth-child(-n+{rows}) td:nth-child({number})"))
-}
-
-fn move_trains(tab: BrowserTab) {
-  tab.click("Routes")
-  tab.click("Edit Train from Station to City")
-  tab.type("Timetable", "5:45 every 60 until 9:45")
-  tab.click("Save leg")
-}
-
-fn shown_answers(tab: BrowserTab) -> List<Text> { tab.texts(css(".fate option:checked")) }
 
 test "a train that she couldn't reach was missed, and not canceled" {
   tab = open_with_waits("7:41")
@@ -116,7 +75,7 @@ test "a train that she let go was there to catch, and its answer goes when she t
   expect card(tab) == by_6_10
   answer_all(tab, "Let it go")
   expect card(tab) == by_7_10
-  expect column(tab, 6, 3) == ["None", "None", "None"]
+  expect missed_column(tab)[..3] == ["None", "None", "None"]
   tab.click("Routes")
   expect tab.texts(css(".leg:nth-child(3) .lesson small")) == ["20 dry trips"]
 
@@ -151,15 +110,16 @@ test "a train that was canceled before she got there stays canceled when it move
   expect card(tab) == by_6_40
   answer_all(tab, "Canceled")
   expect card(tab) == out_of_reach
-  expect column(tab, 6, 4) == List.filled(3, Text("7:42 train (canceled)")) + ["None"]
-  move_trains(tab)
+  expect missed_column(tab)[..4] == List.filled(3, Text("7:42 train (canceled)")) + ["None"]
+  edit_leg(tab, the_train, "Timetable", "5:45 every 60 until 9:45")
   expect card(tab) == by_6_10
 }
 
 test "the form shows what's assumed until she answers, and again if she takes that back" {
   (reached, assumed) = each(("7:41", "Assumed canceled"), ("7:42", "Assumed missed"))
   tab = open_with_plain_trips(0)
-  begin(tab, 20, reached)
+  begin_trip(tab, "2025-03-20")
+  tab.type("Reached Station", reached)
   expect tab.count(css(".fate")) == 0
   tab.type("Train left Station", "8:42")
   expect shown_answers(tab) == [assumed] and tab.is_visible("Didn't get the 7:42")
@@ -172,18 +132,20 @@ test "the form shows what's assumed until she answers, and again if she takes th
 
 test "each departure that fell due while she waited has its own answer" {
   tab = open_with_plain_trips(0)
-  begin(tab, 20, "7:44")
+  begin_trip(tab, "2025-03-20")
+  tab.type("Reached Station", "7:44")
   tab.type("Train left Station", "9:42")
   expect shown_answers(tab) == ["Assumed missed", "Assumed canceled"]
   tab.type("What became of the 8:42 from Station", "Missed")
   tab.type(the_7_42, "Canceled")
   tab.click("Save trip")
-  expect column(tab, 6, 1) == ["7:42 train (canceled), 8:42 train"]
+  expect missed_column(tab) == ["7:42 train (canceled), 8:42 train"]
 }
 
 test "an answer is dropped once she picks that train, but not by a look at another route" {
   tab = open_with_plain_trips(0)
-  begin(tab, 20, "7:41")
+  begin_trip(tab, "2025-03-20")
+  tab.type("Reached Station", "7:41")
   tab.type("Which Train from Station to City", "The 8:42")
   tab.type(the_7_42, "Missed")
   for route in ["By bike", "By bus"] { tab.type("Route", route) }
@@ -195,7 +157,8 @@ test "an answer is dropped once she picks that train, but not by a look at anoth
 test "an answer outlasts an unfinished trip, a second tab, a reload, Undo and a backup" {
   fate = each(Fate.missed, Fate.canceled, Fate.let_go)
   first = open_with_plain_trips(0)
-  begin(first, 20, "7:41")
+  begin_trip(first, "2025-03-20")
+  first.type("Reached Station", "7:41")
   first.type("Train left Station", "8:42")
   second = open_tab("/?screen=log")
   second.click("Finish trip")
@@ -208,30 +171,25 @@ test "an answer outlasts an unfinished trip, a second tab, a reload, Undo and a 
 
   second.click("Delete Mar 20, 2025")
   second.click("Undo")
-  second.click("Download a backup")
-  phone = open_tab("/?screen=log", browser: "phone")
-  choose_file(phone, second.downloads()[0].text())
-  expect saved_log(phone) == [second_train_day(20, "7:41", fate: fate)]
+  expect saved_log(copy_to_phone(second)) == [second_train_day(20, "7:41", fate: fate)]
 }
 
 test "an unfinished trip's answer follows its train into a new timetable" {
   tab = open_with_plain_trips(0)
-  begin(tab, 20, "7:41")
+  begin_trip(tab, "2025-03-20")
+  tab.type("Reached Station", "7:41")
   tab.type("Train left Station", "8:45")
   tab.type(the_7_42, "Canceled")
   tab.click("Finish later")
-  move_trains(tab)
+  edit_leg(tab, the_train, "Timetable", "5:45 every 60 until 9:45")
   tab.click("Finish trip")
   tab.click("Save trip")
-  expect column(tab, 6, 1) == ["7:45 train (canceled)"]
+  expect missed_column(tab) == ["7:45 train (canceled)"]
 }
 
 test "correcting the bus's arrivals changes no answer, which she can still change" {
   tab = open_commute(quick_commute_with([second_train_day(20, "7:44", fate: :canceled)]))
-  tab.click("Routes")
-  tab.click("Edit Bus from Stop to Station")
-  tab.type("Usual minutes", "29")
-  tab.click("Save leg")
+  edit_leg(tab, the_bus, "Usual minutes", "29")
   tab.click("I'm correcting it")
   edit_trip(tab, 20)
   expect shown_answers(tab) == ["Canceled"]
@@ -242,7 +200,9 @@ test "correcting the bus's arrivals changes no answer, which she can still chang
 
 test "days on which she gave up count against the leaving time that led to them" {
   tab = open_with_giving_up("7:44")
-  expect column(tab, 5, 4) == List.filled(3, Text("Gave up at Station")) + ["8:22"]
+  tab.click("Log")
+  expect tab.texts(css("tbody td:nth-child(5)"))[..4]
+    == List.filled(3, Text("Gave up at Station")) + ["8:22"]
   expect card(tab) == by_6_40
   tab.click("Mar 20, 2025, dry, on time")
   expect tab.has_text(css(".assumed"), "the times for the walk to Work are assumed")
@@ -250,7 +210,7 @@ test "days on which she gave up count against the leaving time that led to them"
   set_deadline(tab, "9:30")
   expect what_if(tab, "7:10") == "85% (17 on time, 3 late)"
   set_deadline(tab, "8:30")
-  move_trains(tab)
+  edit_leg(tab, the_train, "Timetable", "5:45 every 60 until 9:45")
   expect card(tab) == by_7_10
 }
 
@@ -271,10 +231,7 @@ test "what she says of that stop outlasts a reload, a backup and Undo" {
   tab.reload()
   expect card(tab) == advice
 
-  tab.click("Log")
-  tab.click("Download a backup")
-  phone = open_tab("/?screen=log", browser: "phone")
-  choose_file(phone, tab.downloads()[0].text())
+  phone = copy_to_phone(tab)
   expect card(phone) == advice
 
   tab.click("Delete Mar 19, 2025")
@@ -321,7 +278,8 @@ test "days with no trains count against the bike too, and teach nothing of the w
 
 test "giving up asks for no later time and saves none, but taking it back loses none" {
   tab = open_with_plain_trips(0)
-  begin(tab, 20, "7:41")
+  begin_trip(tab, "2025-03-20")
+  tab.type("Reached Station", "7:41")
   tab.type("Reached Work", "9:25")
   tab.click(gave_up)
   expect tab.texts(css(".time label"))
@@ -342,9 +300,7 @@ test "taking it back loses no answer, so a week of trains that she let go still 
   })
 
   tab = open_commute(quick_commute_with(october))
-  tab.click("Log a trip")
-  tab.type("Date", "2026-11-02")
-  tab.type("Left Home", "7:05")
+  begin_trip(tab, "2026-11-02")
   tab.type("Train left Station", "8:42")
   tab.type(the_7_42, "Let it go")
   for press in [gave_up, gave_up] { tab.click(press) }
@@ -366,7 +322,7 @@ test "nor does a correction lose what she had said of a later stop" {
   if each(false, true) { tab.click(no_trains) }
   for press in [gave_up_earlier, "Save trip"] { tab.click(press) }
   expect saved_log(tab) == [day]
-  if day.gave_up is none { expect column(tab, 6, 1) == ["None"] }
+  if day.gave_up is none { expect missed_column(tab) == ["None"] }
 }
 
 test "an answer that she gives meanwhile stands, and her others come back even after a reload" {
@@ -377,7 +333,8 @@ test "an answer that she gives meanwhile stands, and her others come back even a
   )
 
   tab = open_with_plain_trips(0)
-  begin(tab, 20, "7:41")
+  begin_trip(tab, "2025-03-20")
+  tab.type("Reached Station", "7:41")
   tab.type("Train left Station", "9:42")
   tab.type(the_7_42, first)
   tab.type("What became of the 8:42 from Station", "Let it go")
@@ -413,7 +370,8 @@ test "whatever the form holds, giving up and taking that back leaves it as it wa
 ) {
   set_time_limit(3m)
   tab = open_commute(quick_commute_with([]), address: "/?screen=log")
-  begin(tab, 20, "8:05")
+  begin_trip(tab, "2025-03-20")
+  tab.type("Reached Station", "8:05")
   tab.type("Which Bus from Stop to Station", "The 7:45")
   tab.type("Train left Station", "9:42")
   for at, fate in fates {
@@ -447,7 +405,8 @@ test "whatever the form holds, giving up and taking that back leaves it as it wa
 
 test "where she gave up, an answer is still dropped with its departure" {
   tab = open_with_plain_trips(0)
-  begin(tab, 20, "7:41")
+  begin_trip(tab, "2025-03-20")
+  tab.type("Reached Station", "7:41")
   tab.click(gave_up)
   tab.type(the_7_42, "Missed")
   for left in ["6:05", "7:05"] {

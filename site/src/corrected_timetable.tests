@@ -1,7 +1,10 @@
 // Other arrivals for the same departures are either a new timetable or a correction.
 import json
 import test_tabs { BrowserTab, css, open_tab }
-import ./pages { choose_file, open_commute, saved_commute, saved_log }
+import ./pages {
+  begin_trip, by_6_40, by_7_10, card, choose_file, copy_to_phone, edit_leg, open_commute,
+  saved_commute, saved_log, set_deadline, the_bus, the_train,
+}
 import ./rules/commute { Commute }
 import ./rules/clock
 import ./rules/days { Day }
@@ -18,40 +21,22 @@ with test_tabs
 const correcting = "I'm correcting it"
 const changed = "The timetable changed"
 
-const by_7_10 = "Leave by 7:10, 100% (20 on time, 0 late)"
-const by_6_40 = "Leave by 6:40, 100% (20 on time, 0 late)"
-
 // Her 20-minute bus always takes 24.
 fn open_with_slow_bus() -> BrowserTab {
   open_commute(quick_commute_with(List.filled_by(20, n => quick_bus_day(n + 1, bus_loses: 4))))
 }
 
-fn edit_bus(tab: BrowserTab, field: Str, typed: Str) {
-  tab.click("Routes")
-  tab.click("Edit Bus from Stop to Station")
-  tab.type(field, typed)
-  tab.click("Save leg")
-}
-
-fn card(tab: BrowserTab) -> Text {
-  tab.click("Plan")
-  tab.texts(css(".route:first-child :is(.verdict, .detail)")).join(", ")
-}
-
 test "a corrected arrival doesn't count a delay twice, even after a reload or a backup" {
   (field, typed) = each(("Usual minutes", "24"), ("Timetable", "6:15 6:39 every 30 until 8:15"))
   tab = open_with_slow_bus()
-  edit_bus(tab, field, typed)
+  edit_leg(tab, the_bus, field, typed)
   tab.click(correcting)
   expect card(tab) == by_7_10
   tab.reload()
   expect card(tab) == by_7_10
   expect tab.is_visible("The 7:15, after a 0 min wait. In at 7:39, on time.")
 
-  tab.click("Log")
-  tab.click("Download a backup")
-  phone = open_tab("/?screen=log", browser: "phone")
-  choose_file(phone, tab.downloads()[0].text())
+  phone = copy_to_phone(tab)
   phone.click("Edit Mar 20, 2025")
   expect phone.value("Reached Station") == "7:39"
   phone.click("Cancel")
@@ -61,14 +46,14 @@ test "a corrected arrival doesn't count a delay twice, even after a reload or a 
 test "nothing is saved until she answers, and a changed timetable keeps the old delays" {
   tab = open_with_slow_bus()
   before = tab.stored(:local, "commute")
-  edit_bus(tab, "Usual minutes", "24")
+  edit_leg(tab, the_bus, "Usual minutes", "24")
   expect tab.is_visible(correcting) and tab.stored(:local, "commute") == before
   if each(true, false) { tab.press("escape") } else { tab.click("Back") }
   expect not tab.is_visible(correcting) and tab.value("Usual minutes") == "24"
   tab.click("Cancel")
   expect tab.stored(:local, "commute") == before
 
-  edit_bus(tab, "Usual minutes", "24")
+  edit_leg(tab, the_bus, "Usual minutes", "24")
   tab.click(changed)
   expect card(tab) == by_6_40
 }
@@ -83,16 +68,16 @@ test "an edit that leaves the arrivals alone, or changes the departures, asks no
 
   tab = open_with_slow_bus()
   (before, log) = (tab.stored(:local, "commute"), saved_log(tab))
-  edit_bus(tab, field, typed)
+  edit_leg(tab, the_bus, field, typed)
   expect tab.count(css("dialog")) == 0
   expect tab.stored(:local, "commute") != before and saved_log(tab) == log
 }
 
 test "other arrivals ask nothing if no trip is logged under the present timetable" {
   tab = open_with_slow_bus()
-  edit_bus(tab, "Usual minutes", "22")
+  edit_leg(tab, the_bus, "Usual minutes", "22")
   tab.click(changed)
-  edit_bus(tab, "Usual minutes", "24")
+  edit_leg(tab, the_bus, "Usual minutes", "24")
   expect tab.count(css("dialog")) == 0 and card(tab) == by_6_40
 }
 
@@ -110,9 +95,9 @@ test "pressing Enter twice picks neither answer" {
 
 test "a correction is refused if another tab changes the departures while she's asked" {
   first = open_with_slow_bus()
-  edit_bus(first, "Usual minutes", "24")
+  edit_leg(first, the_bus, "Usual minutes", "24")
   second = open_tab("/")
-  edit_bus(second, "Timetable", "6:15 every 30 until 8:45")
+  edit_leg(second, the_bus, "Timetable", "6:15 every 30 until 8:45")
   before = second.stored(:local, "commute")
   first.click(correcting)
   expect first.has_text(css("dialog .alert"), "departures have changed")
@@ -126,7 +111,7 @@ test "a deleted trip comes back with the corrections that were made meanwhile" {
   tab.click("Delete Mar 20, 2025")
   for each_tab in [tab, undeleted] {
     for (minutes, answer) in [("22", correcting), ("24", correcting), ("21", changed)] {
-      edit_bus(each_tab, "Usual minutes", minutes)
+      edit_leg(each_tab, the_bus, "Usual minutes", minutes)
       each_tab.click(answer)
     }
   }
@@ -146,21 +131,12 @@ test "a deleted trip doesn't come back under a backup's arrivals, which aren't a
   expect tab.is_visible("The timetable that this trip was logged under has gone.")
 }
 
-fn edit_train(tab: BrowserTab, field: Str, typed: Str) {
-  tab.click("Routes")
-  tab.click("Edit Train from Station to City")
-  tab.type(field, typed)
-  tab.click("Save leg")
-}
-
 // She has entered her 30-minute train as 40, and logs 10 trips.
 fn open_with_mistyped_train(reached_city: Str) -> BrowserTab {
   runs = timetable.parse("5:42 every 60 until 9:42", 40)
   tab = open_commute(commute_with([], lines: [quick_bus, Leg { ..early_train, minutes: 40, runs }]))
   for monday in ["2025-03-03", "2025-03-10"] {
-    tab.click("Log a trip")
-    tab.type("Date", monday)
-    tab.type("Left Home", "7:05")
+    begin_trip(tab, monday)
     tab.type("Reached City", reached_city)
     for press in ["Same all week", "Save trip"] { tab.click(press) }
   }
@@ -174,11 +150,10 @@ const ten_on_time = "100% (10 on time, 0 late)"
 test "a correction reaches the trips from before she added a departure" {
   (answer, leave) = each((correcting, "6:10"), (changed, "7:10"))
   tab = open_with_mistyped_train("8:12")
-  tab.type("Arrive by", "8:15")
-  tab.press("enter")
+  set_deadline(tab, "8:15")
   expect card(tab) == "Leave by 6:10, {ten_on_time}"
-  edit_train(tab, "Timetable", with_10_42)
-  edit_train(tab, "Usual minutes", "30")
+  edit_leg(tab, the_train, "Timetable", with_10_42)
+  edit_leg(tab, the_train, "Usual minutes", "30")
   tab.click(answer)
   expect card(tab) == "Leave by {leave}, {ten_on_time}"
   tab.reload()
@@ -191,17 +166,17 @@ test "it doesn't reach a timetable that had other arrivals, so nothing is asked"
   tab = open_with_mistyped_train("")
   expect saved_log(tab).all(day => day.arrived() == at("8:32"))
   expect card(tab) == "Leave by 6:10, {ten_on_time}"
-  edit_train(tab, "Usual minutes", "35")
+  edit_leg(tab, the_train, "Usual minutes", "35")
   tab.click(changed)
   expect card(tab) == "Leave by 7:10, {ten_on_time}"
-  edit_train(tab, "Usual minutes", "30")
+  edit_leg(tab, the_train, "Usual minutes", "30")
   expect tab.count(css("dialog")) == 0 and card(tab) == "Leave by 7:10, {ten_on_time}"
 }
 
 test "nor is it asked if only a departure that she never took is corrected" {
   tab = open_with_mistyped_train("8:12")
-  edit_train(tab, "Timetable", with_10_42)
-  edit_train(tab, "Timetable", "5:42 6:12\n6:42 every 60 until 10:42")
+  edit_leg(tab, the_train, "Timetable", with_10_42)
+  edit_leg(tab, the_train, "Timetable", "5:42 6:12\n6:42 every 60 until 10:42")
   expect tab.count(css("dialog")) == 0
 }
 
@@ -209,8 +184,8 @@ test "it reaches a deleted trip from before she added a departure" {
   tab = open_with_mistyped_train("8:12")
   tab.click("Log")
   tab.click("Delete Mar 14, 2025")
-  edit_train(tab, "Timetable", with_10_42)
-  edit_train(tab, "Usual minutes", "30")
+  edit_leg(tab, the_train, "Timetable", with_10_42)
+  edit_leg(tab, the_train, "Usual minutes", "30")
   for press in [correcting, "Undo"] { tab.click(press) }
   expect saved_log(tab).map(day => day.steps) == List.filled(10, quick_bus_day(1).steps)
 }
@@ -240,7 +215,7 @@ test "after any corrections, her days replay as if the timetable had always been
   tab = open_commute(logged_under(20, rides))
   var listed = 20
   for minutes in corrections {
-    edit_bus(tab, "Usual minutes", "{minutes}")
+    edit_leg(tab, the_bus, "Usual minutes", "{minutes}")
     if minutes != listed { tab.click(correcting) }
     listed = minutes
     expect outlook.of_routes(saved_commute(tab), none)[0].trials

@@ -1,7 +1,11 @@
 // The log outlasts a change of timetable.
 import json
-import test_tabs { BrowserTab, css, open_blank_tab, open_tab, role }
-import ./pages { choose_file, saved_commute, saved_log }
+import test_tabs { BrowserTab, css, open_tab, role }
+import ./pages {
+  begin_trip, by_6_10, by_6_40, by_7_10, card, choose_file, copy_to_phone, correct_trip, edit_leg,
+  edit_trip, missed_column, open_saved, out_of_reach, saved_commute, saved_log, set_deadline,
+  the_train,
+}
 import ./rules/clock
 import ./rules/commute { Commute }
 import ./rules/days { Day }
@@ -68,30 +72,7 @@ fn saved(trips: Trips) -> Text {
   json.encode(commute)
 }
 
-fn open_saved(text: Str) -> BrowserTab {
-  tab = open_blank_tab()
-  tab.store(:local, "commute", text)
-  tab.visit("/")
-  tab
-}
-
 fn hourly(minute: Int) -> Text { "5:{minute} every 60 until 9:{minute}" }
-
-fn change_trains(tab: BrowserTab, times: Str) {
-  tab.click("Routes")
-  tab.click("Edit Train from Station to City")
-  tab.type("Timetable", times)
-  tab.click("Save leg")
-}
-
-fn card(tab: BrowserTab) -> Text {
-  tab.click("Plan")
-  tab.texts(css(".route .verdict, .route .detail")).join(", ")
-}
-
-const by_7_10 = "Leave by 7:10, 100% (20 on time, 0 late)"
-const by_6_40 = "Leave by 6:40, 100% (20 on time, 0 late)"
-const by_6_10 = "Leave by 6:10, 100% (20 on time, 0 late)"
 
 test "each log's advice under the timetable that it was logged under" {
   (trips, advice) = each((Trips.missed, by_6_40), (Trips.early, by_7_10), (Trips.canceled, by_6_10))
@@ -100,7 +81,7 @@ test "each log's advice under the timetable that it was logged under" {
 
 test "a missed train that moves late enough is caught, even after a reload" {
   tab = open_saved(each(saved(:missed), first_format(20)))
-  change_trains(tab, hourly(45))
+  edit_leg(tab, the_train, "Timetable", hourly(45))
   expect card(tab) == by_7_10
   tab.reload()
   expect card(tab) == by_7_10
@@ -108,46 +89,45 @@ test "a missed train that moves late enough is caught, even after a reload" {
 
 test "a missed train that moves too little is still missed" {
   tab = open_saved(saved(:missed))
-  change_trains(tab, hourly(43))
+  edit_leg(tab, the_train, "Timetable", hourly(43))
   expect card(tab) == by_6_40
 }
 
 test "a train that moves far into her wait wasn't canceled" {
   tab = open_saved(saved(:early))
-  change_trains(tab, hourly(30))
+  edit_leg(tab, the_train, "Timetable", hourly(30))
   expect card(tab) == by_6_40
 }
 
 test "a train that's added during her wait runs" {
   tab = open_saved(saved(:early))
-  tab.type("Arrive by", "8:00")
-  tab.press("enter")
-  change_trains(tab, "{hourly(42)}\n7:12")
+  set_deadline(tab, "8:00")
+  edit_leg(tab, the_train, "Timetable", "{hourly(42)}\n7:12")
   expect card(tab) == by_6_40
 }
 
 test "a canceled train stays canceled when it moves" {
   tab = open_saved(saved(:canceled))
-  change_trains(tab, hourly(33))
-  expect card(tab) == "Not reliable enough, At best 85% (17 on time, 3 late)"
+  edit_leg(tab, the_train, "Timetable", hourly(33))
+  expect card(tab) == out_of_reach
 }
 
 test "a cancellation comes back with its timetable" {
   tab = open_saved(saved(:canceled))
-  for minute in [30, 42] { change_trains(tab, hourly(minute)) }
+  for minute in [30, 42] { edit_leg(tab, the_train, "Timetable", hourly(minute)) }
   expect card(tab) == by_6_10
 }
 
 test "the timetables in between don't matter" {
   tab = open_saved(saved(:missed))
-  for minute in [30, 45] { change_trains(tab, hourly(minute)) }
+  for minute in [30, 45] { edit_leg(tab, the_train, "Timetable", hourly(minute)) }
   expect card(tab) == by_7_10
 }
 
 test "an old backup's trips keep their timetable through corrections and another backup" {
   tab = open_tab("/?screen=log")
   choose_file(tab, first_format(20))
-  change_trains(tab, hourly(45))
+  edit_leg(tab, the_train, "Timetable", hourly(45))
   tab.click("Log")
   for day in 1..=3 {
     tab.click("Edit Mar {day}, 2025")
@@ -155,19 +135,14 @@ test "an old backup's trips keep their timetable through corrections and another
     tab.click("Save trip")
   }
 
-  tab.click("Download a backup")
-  phone = open_tab("/?screen=log", browser: "phone")
-  choose_file(phone, tab.downloads()[0].text())
+  phone = copy_to_phone(tab)
   expect card(phone) == by_7_10
 }
 
 test "a trip keeps its timetable when its date is corrected" {
   tab = open_saved(saved(:missed))
-  change_trains(tab, hourly(45))
-  tab.click("Log")
-  tab.click("Edit Mar 3, 2025")
-  tab.type("Date", "2025-03-21")
-  tab.click("Save trip")
+  edit_leg(tab, the_train, "Timetable", hourly(45))
+  correct_trip(tab, 3, "Date", "2025-03-21")
   expect tab.is_visible("Edit Mar 21, 2025")
   expect card(tab) == by_7_10
 }
@@ -176,7 +151,7 @@ test "a deleted trip comes back with its timetable" {
   tab = open_saved(saved(:missed))
   tab.click("Log")
   tab.click("Delete Mar 3, 2025")
-  change_trains(tab, hourly(45))
+  edit_leg(tab, the_train, "Timetable", hourly(45))
   tab.click("Undo")
   expect card(tab) == by_7_10
 }
@@ -197,10 +172,8 @@ test "a deleted trip doesn't come back under the timetable of a backup that's re
 
 test "a trip that's logged after the change goes by the new timetable" {
   tab = open_saved(saved(:missed))
-  change_trains(tab, hourly(45))
-  tab.click("Log a trip")
-  tab.type("Date", "2025-03-21")
-  tab.type("Left Home", "7:05")
+  edit_leg(tab, the_train, "Timetable", hourly(45))
+  begin_trip(tab, "2025-03-21")
   tab.type("Reached Station", "7:44")
   tab.type("Train left Station", "8:45")
   tab.click("Save trip")
@@ -221,7 +194,7 @@ fn pick_the_7_42_and_finish_later(tab: BrowserTab) {
 test "a train that's picked before the timetable changes is logged under the one that has it" {
   tab = open_saved(saved(:early))
   pick_the_7_42_and_finish_later(tab)
-  for minute in [35, 30] { change_trains(tab, hourly(minute)) }
+  for minute in [35, 30] { edit_leg(tab, the_train, "Timetable", hourly(minute)) }
   tab.click("Finish trip")
   tab.click("Save trip")
 
@@ -232,7 +205,7 @@ test "a train that's picked before the timetable changes is logged under the one
 test "a train that's picked before its arrival changes goes by today's, as a guessed one does" {
   tab = open_saved(saved(:early))
   pick_the_7_42_and_finish_later(tab)
-  change_trains(tab, "5:42 6:22 every 60 until 9:42")
+  edit_leg(tab, the_train, "Timetable", "5:42 6:22 every 60 until 9:42")
   tab.click("The timetable changed")
   tab.click("Finish trip")
   expect tab.attribute("Reached City", "placeholder") == "8:22"
@@ -260,16 +233,13 @@ test "a train that's in none of its leg's timetables has to be picked again" {
 test "an older log's trip can be corrected, though its train is in none of the timetables" {
   (was, now) = (`{"departs":462,"arrives":492},{`, `{"departs":465,"arrives":495},{`)
   tab = open_saved(first_format(4).replace(was, now))
-  tab.click("Log")
-  tab.click("Edit Mar 4, 2025")
-  tab.type("Reached Work", "8:23")
-  tab.click("Save trip")
+  correct_trip(tab, 4, "Reached Work", "8:23")
   expect saved_log(tab).last()?.arrived() == at("8:23")
 }
 
 test "correcting a time doesn't move an old trip onto the new timetable" {
   tab = open_saved(saved(:missed))
-  change_trains(tab, hourly(45))
+  edit_leg(tab, the_train, "Timetable", hourly(45))
   tab.click("Log")
   for day in 1..=3 {
     tab.click("Edit Mar {day}, 2025")
@@ -282,9 +252,8 @@ test "correcting a time doesn't move an old trip onto the new timetable" {
   expect card(tab) == by_7_10
 }
 
-fn correct(tab: BrowserTab, field: Str, minutes: Int) {
-  tab.click("Log")
-  tab.click("Edit Mar 3, 2025")
+fn shift_time(tab: BrowserTab, field: Str, minutes: Int) {
+  edit_trip(tab, 3)
   tab.type(field, clock.show(at(tab.value(field)) + minutes))
   tab.click("Save trip")
 }
@@ -294,23 +263,22 @@ test "a correction logs the same trip, whether it's made before a change of time
   text = saved(each(Trips.missed, Trips.early, Trips.canceled))
   (field, minutes) = each(("Left Home", -1), ("Reached Station", 1), ("Train left Station", 2))
   before = open_saved(text)
-  correct(before, field, minutes)
+  shift_time(before, field, minutes)
   expected = saved_log(before)
   expect expected != json.decode<Commute>(text).log
   before.close()
 
   after = open_saved(text)
-  change_trains(after, each(hourly(30), hourly(45), "{hourly(42)}\n7:12\n8:12"))
-  correct(after, field, minutes)
+  edit_leg(after, the_train, "Timetable", each(hourly(30), hourly(45), "{hourly(42)}\n7:12\n8:12"))
+  shift_time(after, field, minutes)
   expect saved_log(after) == expected
 }
 
 test "a correction can pick a train from that day's timetable, or move the ride onto today's" {
   (departs, missed) = each(("8:42", "7:42 train"), ("8:45", "7:45 train"))
   tab = open_saved(saved(:early))
-  change_trains(tab, hourly(45))
-  tab.click("Log")
-  tab.click("Edit Mar 3, 2025")
+  edit_leg(tab, the_train, "Timetable", hourly(45))
+  edit_trip(tab, 3)
   for field in ["Train left Station", "Reached City", "Reached Work"] { tab.type(field, "") }
   tab.type("Which Train from Station to City", "The {departs}")
   tab.click("Save trip")
@@ -319,10 +287,9 @@ test "a correction can pick a train from that day's timetable, or move the ride 
 
 test "a train that's picked in a correction gets in when that day's timetable said" {
   tab = open_saved(saved(:early))
-  change_trains(tab, "5:42 6:22 every 60 until 9:42")
+  edit_leg(tab, the_train, "Timetable", "5:42 6:22 every 60 until 9:42")
   tab.click("The timetable changed")
-  tab.click("Log")
-  tab.click("Edit Mar 3, 2025")
+  edit_trip(tab, 3)
   for field in ["Train left Station", "Reached City", "Reached Work"] { tab.type(field, "") }
   tab.type("Which Train from Station to City", "The 8:42")
   expect tab.attribute("Reached City", "placeholder") == "9:12"
@@ -336,7 +303,7 @@ test "forms that are open while another tab changes the timetable lose none of i
   second.type("Timetable", hourly(45))
   third.click("Edit Mar 3, 2025")
   third.type("Reached Work", "9:23")
-  change_trains(first, hourly(30))
+  edit_leg(first, the_train, "Timetable", hourly(30))
   second.click("Save leg")
   third.click("Save trip")
   expect saved_log(first).last()?.arrived() == at("9:23")
@@ -348,9 +315,8 @@ test "an older log goes by the timetable that was saved with it, and keeps what 
   tab = open_saved(first_format(20).replace(was, now))
 
   // On the missed days the 7:45 counts as canceled, and the slow bus misses the 6:42.
-  expect card(tab) == "Not reliable enough, At best 85% (17 on time, 3 late)"
-  tab.click("Log")
-  tab.click("Edit Mar 3, 2025")
+  expect card(tab) == out_of_reach
+  edit_trip(tab, 3)
   tab.click(role(:button, "Rain"))
   tab.click("Save trip")
   expect tab.texts(css(".missed")) == ["7:42 train", "7:42 train", "7:42 train"]
@@ -367,12 +333,11 @@ fn restore_moved_trains() -> BrowserTab {
 }
 
 fn correct_without_a_miss(tab: BrowserTab, day: Int, field: Str, typed: Str) {
-  tab.click("Log")
-  tab.click("Edit Mar {day}, 2025")
+  edit_trip(tab, day)
   tab.type(field, typed)
   expect tab.count(css("dialog :is(.badge, .fate)")) == 0
   tab.click("Save trip")
-  expect tab.texts(css("tbody td:nth-child(6)")) == List.filled(10, Text("None"))
+  expect missed_column(tab) == List.filled(10, Text("None"))
 }
 
 const ten_by_7_10 = "Leave by 7:10, 100% (10 on time, 0 late)"
@@ -387,8 +352,8 @@ test "in an older log, no correction cancels the train that she took" {
 
 test "nor does it if she has added that train's old time beside its new one" {
   tab = restore_moved_trains()
-  change_trains(tab, "{hourly(40)}\n7:42")
+  edit_leg(tab, the_train, "Timetable", "{hourly(40)}\n7:42")
   for day in [3, 4] { correct_without_a_miss(tab, day, "Reached Station", "7:36") }
-  change_trains(tab, hourly(40))
+  edit_leg(tab, the_train, "Timetable", hourly(40))
   expect card(tab) == ten_by_7_10
 }

@@ -1,6 +1,6 @@
 // What the page tests share.
 import json
-import test_tabs { BrowserTab, css, open_blank_tab }
+import test_tabs { BrowserTab, css, open_blank_tab, open_tab }
 import ./rules/commute { Commute }
 import ./rules/days { Day }
 import ./rules/helpers { bike_day, bus_day, commute_with }
@@ -11,8 +11,13 @@ pub fn open_with(log: [Day], address: Str = "/", zone: Str = "UTC") -> BrowserTa
 }
 
 pub fn open_commute(commute: Commute, address: Str = "/", zone: Str = "UTC") -> BrowserTab {
+  open_saved(json.encode(commute), address: address, zone: zone)
+}
+
+// Opens the page in a browser that has saved this text as her commute.
+pub fn open_saved(text: Str, address: Str = "/", zone: Str = "UTC") -> BrowserTab {
   tab = open_blank_tab()
-  tab.store(:local, "commute", json.encode(commute))
+  tab.store(:local, "commute", text)
   tab.set_time_zone(zone)
   tab.visit(address)
   tab
@@ -42,3 +47,77 @@ pub fn choose_file(tab: BrowserTab, text: Str) {
   tab.click("Restore a backup")
   tab.type(css("input[type=file]"), "backup.json")
 }
+
+// Downloads a backup, and restores it in another browser.
+pub fn copy_to_phone(tab: BrowserTab) -> BrowserTab {
+  tab.click("Log")
+  tab.click("Download a backup")
+  phone = open_tab("/?screen=log", browser: "phone")
+  choose_file(phone, tab.downloads()[0].text())
+  phone
+}
+
+pub const the_walk = "Walk from Home to Stop"
+pub const the_bus = "Bus from Stop to Station"
+pub const the_train = "Train from Station to City"
+
+// Types over one of a leg's fields, and presses Save.
+pub fn edit_leg(tab: BrowserTab, leg: Str, field: Str, typed: Str) {
+  tab.click("Routes")
+  tab.click("Edit {leg}")
+  tab.type(field, typed)
+  tab.click("Save leg")
+}
+
+pub fn begin_trip(tab: BrowserTab, date: Str, left_home: Str = "7:05") {
+  tab.click("Log a trip")
+  tab.type("Date", date)
+  tab.type("Left Home", left_home)
+}
+
+// Opens the form on the trip of this day in March 2025.
+pub fn edit_trip(tab: BrowserTab, day: Int) {
+  tab.click("Log")
+  tab.click("Edit Mar {day}, 2025")
+}
+
+pub fn correct_trip(tab: BrowserTab, day: Int, field: Str, typed: Str) {
+  edit_trip(tab, day)
+  tab.type(field, typed)
+  tab.click("Save trip")
+}
+
+pub const the_7_15 = "What became of the 7:15 from Stop"
+pub const the_7_42 = "What became of the 7:42 from Station"
+
+// What the trip's form says became of each departure that it lists.
+pub fn shown_answers(tab: BrowserTab) -> List<Text> { tab.texts(css(".fate option:checked")) }
+
+// The Log's Missed column, newest first.
+pub fn missed_column(tab: BrowserTab) -> List<Text> {
+  tab.click("Log")
+  tab.texts(css("tbody td:nth-child(6)"))
+}
+
+pub fn set_deadline(tab: BrowserTab, time: Str) {
+  tab.type("Arrive by", time)
+  tab.press("enter")
+}
+
+// The board's leaving time and counts.
+pub fn board(tab: BrowserTab) -> Text {
+  tab.click("Plan")
+  tab.texts(css(".board :is(h1 strong, .evidence b)")).join(", ")
+}
+
+// What the first route's card advises.
+pub fn card(tab: BrowserTab) -> Text {
+  tab.click("Plan")
+  tab.texts(css(".route:first-child :is(.verdict, .detail)")).join(", ")
+}
+
+// The cards that a log of 20 trips most often gets.
+pub const by_7_10 = "Leave by 7:10, 100% (20 on time, 0 late)"
+pub const by_6_40 = "Leave by 6:40, 100% (20 on time, 0 late)"
+pub const by_6_10 = "Leave by 6:10, 100% (20 on time, 0 late)"
+pub const out_of_reach = "Not reliable enough, At best 85% (17 on time, 3 late)"

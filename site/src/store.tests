@@ -1,12 +1,11 @@
-import test_tabs { css, open_blank_tab, open_tab, role }
-import ./pages { fortnight, open_with }
+import test_tabs { css, open_tab, role }
+import ./pages { fortnight, open_saved, open_with, set_deadline }
 
 with test_tabs
 
 test "a change to the example isn't saved" {
   tab = open_tab("/")
-  tab.type("Arrive by", "9:30")
-  tab.press("enter")
+  set_deadline(tab, "9:30")
   expect tab.texts(css("h1")) != ["Leave home by 7:06"]
   tab.reload()
   expect tab.texts(css("h1")) == ["Leave home by 7:06"]
@@ -31,8 +30,6 @@ test "she's told when a save fails" {
 }
 
 test "she's told when her log can't be read" {
-  tab = open_blank_tab()
-  tab.store(:local, "commute", "not a log")
-  tab.visit("/")
+  tab = open_saved("not a log")
   expect tab.has_text(role(:alert), "can't be read")
 }

@@ -1,6 +1,6 @@
 import json
-import test_tabs { open_tab }
-import ../pages { choose_file, fortnight, open_with, saved_log }
+import test_tabs
+import ../pages { choose_file, copy_to_phone, fortnight, open_with, saved_log }
 import ../rules/helpers { bus_day, commute_with }
 
 with test_tabs
@@ -9,9 +9,7 @@ const address = "/?screen=log"
 
 test "a backup carries the log to another browser" {
   tab = open_with(fortnight(), address: address)
-  tab.click("Download a backup")
-  phone = open_tab(address, browser: "phone")
-  choose_file(phone, tab.downloads()[0].text())
+  phone = copy_to_phone(tab)
   expect saved_log(phone) == fortnight() and phone.is_visible("Restored 14 logged days.")
 }
 

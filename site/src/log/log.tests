@@ -1,5 +1,5 @@
 import test_tabs { css, role }
-import ../pages { open_commute, open_with, saved_log }
+import ../pages { edit_trip, missed_column, open_commute, open_with, saved_log }
 import ../rules/days { Answer, Fate }
 import ../rules/helpers {
   at, bike_day, bus_day, busless_day, gave_up_day, quick_commute_with, second_train_day,
@@ -22,8 +22,7 @@ test "the Missed column and the train's card follow her answers" {
   fates = [none, some(Fate.missed), some(Fate.canceled), some(Fate.let_go)]
   log = List.filled_by(fates.size, n => second_train_day(9 - n, "7:41", fate: fates[n]))
   tab = open_commute(quick_commute_with(log), address: address)
-  expect tab.texts(css("tbody td:nth-child(6)"))
-    == ["7:42 train", "7:42 train", "7:42 train (canceled)", "None"]
+  expect missed_column(tab) == ["7:42 train", "7:42 train", "7:42 train (canceled)", "None"]
   tab.click("Routes")
   expect tab.texts(css(".leg:nth-child(3) .lesson small")) == ["4 dry trips, missed on 2"]
 }
@@ -100,8 +99,7 @@ test "a trip can still be corrected after its route and its train have gone" {
   tab.click("Edit Train from Station to City")
   tab.type("Timetable", "7:50")
   tab.click("Save leg")
-  tab.click("Log")
-  tab.click("Edit Mar 3, 2025")
+  edit_trip(tab, 3)
   tab.click(role(:button, "Rain"))
   tab.click("Save trip")
   expect saved_log(tab) == [bus_day(3, bus_delay: delay, weather: :rain)]

@@ -2,7 +2,7 @@
 import json
 import test_tabs { BrowserTab, css, open_tab, role, wait }
 import time { Date }
-import ../pages { open_commute, saved_log }
+import ../pages { begin_trip, card, open_commute, saved_log, shown_answers, the_7_42 }
 import ../rules/days { Day }
 import ../rules/helpers { bike_day, quick_bus_day, quick_commute_with }
 
@@ -19,14 +19,8 @@ fn plain_trip(date: Str) -> Day {
   Day { ..quick_bus_day(1), date: Date.parse(date) else panic("that isn't a date") }
 }
 
-fn begin(tab: BrowserTab, date: Str) {
-  tab.click("Log a trip")
-  tab.type("Date", date)
-  tab.type("Left Home", "7:05")
-}
-
 fn begin_week(tab: BrowserTab, date: Str) {
-  begin(tab, date)
+  begin_trip(tab, date)
   expect not tab.is_checked(box) and named(tab) == ""
   tab.click(box)
 }
@@ -40,11 +34,6 @@ fn rows(tab: BrowserTab) -> List<Text> {
   tab.click("Log")
   cells = tab.texts(css("tbody td:is(:nth-child(-n+2), :nth-child(4), :nth-child(5))"))
   cells.chunks(4).map(row => row.join(" | "))
-}
-
-fn card(tab: BrowserTab) -> Text {
-  tab.click("Plan")
-  tab.texts(css(".route:first-child :is(.verdict, .detail)")).join(", ")
 }
 
 test "two ticked trips log two weeks, which are enough for a recommendation" {
@@ -65,7 +54,7 @@ test "two ticked trips log two weeks, which are enough for a recommendation" {
 
 test "a logged day is left alone, and one that was filled in is corrected or deleted by itself" {
   tab = open_log()
-  begin(tab, "2026-11-03")
+  begin_trip(tab, "2026-11-03")
   pick_weather(tab, "Snow")
   tab.type("Reached Station", "7:44")
   tab.click("Save trip")
@@ -133,7 +122,6 @@ test "an unfinished trip remembers the box, which has no effect at a weekend" {
 }
 
 test "each day of the week has her answer" {
-  the_7_42 = "What became of the 7:42 from Station"
   tab = open_log()
   begin_week(tab, "2026-11-02")
   tab.type("Reached Station", "7:41")
@@ -143,7 +131,7 @@ test "each day of the week has her answer" {
   tab.click("Save trip")
   for day in 2..=6 {
     tab.click("Edit Nov {day}, 2026")
-    expect tab.texts(css(".fate option:checked")) == ["Missed"]
+    expect shown_answers(tab) == ["Missed"]
     tab.click("Cancel")
   }
 }
@@ -205,7 +193,7 @@ test "the box does nothing once it's unticked, and a trip that's dropped doesn't
 
 test "two tabs share the box, and can't both fill in the week" {
   first = open_log()
-  begin(first, "2026-11-04")
+  begin_trip(first, "2026-11-04")
   second = open_tab("/")
   second.click("Finish trip")
   first.click(box)

@@ -1,7 +1,7 @@
 // Today's trip can't be saved until it's over.
 import test_tabs { BrowserTab, css, role, wait }
 import time { Date }
-import ../pages { open_commute, saved_log }
+import ../pages { correct_trip, edit_trip, open_commute, saved_log }
 import ../rules/clock
 import ../rules/days { Day }
 import ../rules/helpers { at, quick_bus_day, quick_commute_with }
@@ -39,10 +39,7 @@ test "pressing Enter as she leaves home keeps her time, and logs no trip until i
 
 test "a correction can't move a trip to today before it would be over" {
   tab = open_at_7([quick_bus_day(1)])
-  tab.click("Log")
-  tab.click("Edit Mar 1, 2025")
-  tab.type("Date", "2027-03-01")
-  tab.click("Save trip")
+  correct_trip(tab, 1, "Date", "2027-03-01")
   expect saved_log(tab) == [quick_bus_day(1)]
   expect tab.texts(role(:alert)) == [not_until("8:22")] and tab.value("Left Home") == "7:05"
 }
@@ -70,8 +67,7 @@ test "however it's entered, a trip is saved just if its last time has come" (
   tab = open_at_7([quick_bus_day(1)])
   wait(80m + 1s * before_opening)
   if ending == :corrected {
-    tab.click("Log")
-    tab.click("Edit Mar 1, 2025")
+    edit_trip(tab, 1)
   } else {
     tab.click("Log a trip")
     tab.type("Left Home", "7:05")

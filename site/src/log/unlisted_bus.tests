@@ -1,12 +1,13 @@
 // A vehicle that left before any in the timetable was due isn't guessed.
 import test_tabs { BrowserTab, css, role }
-import ../pages { open_commute, saved_log }
+import ../pages { correct_trip, edit_leg, open_commute, saved_log, the_bus }
 import ../rules/days { Ride }
 import ../rules/helpers { at, bus, quick_commute_with, run }
 
 with test_tabs
 
 const which_bus = "Which Bus from Stop to Station"
+const with_5_30 = "5:30\n6:15 every 30 until 8:15"
 const nothing_this_early = "The timetable has nothing this early. Pick the one you took, or add it."
 
 fn type_trip(left_home: Str, bus_left: Str) -> BrowserTab {
@@ -17,13 +18,6 @@ fn type_trip(left_home: Str, bus_left: Str) -> BrowserTab {
   tab.type("Left Home", left_home)
   tab.type("Bus left Stop", bus_left)
   tab
-}
-
-fn add_the_5_30(tab: BrowserTab) {
-  tab.click("Routes")
-  tab.click("Edit Bus from Stop to Station")
-  tab.type("Timetable", "5:30\n6:15 every 30 until 8:15")
-  tab.click("Save leg")
 }
 
 fn bus_rides(tab: BrowserTab) -> List<Ride> {
@@ -37,7 +31,7 @@ test "a 5:30 isn't taken for the 6:15, and is saved once the timetable has it" {
   expect tab.texts(role(:alert)) == [nothing_this_early]
 
   tab.click("Finish later")
-  add_the_5_30(tab)
+  edit_leg(tab, the_bus, "Timetable", with_5_30)
   tab.click("Finish trip")
   tab.click("Save trip")
   expect bus_rides(tab) == [Ride { run: run("5:30", "5:50"), left: at("5:30"), edition: 1 }]
@@ -76,11 +70,8 @@ test "such a trip can be moved onto her own bus, once she has added it" {
   tab = type_trip("5:25", "5:30")
   tab.type(which_bus, "The 6:15")
   tab.click("Save trip")
-  add_the_5_30(tab)
-  tab.click("Log")
-  tab.click("Edit Mar 3, 2025")
-  tab.type(which_bus, "The 5:30")
-  tab.click("Save trip")
+  edit_leg(tab, the_bus, "Timetable", with_5_30)
+  correct_trip(tab, 3, which_bus, "The 5:30")
   expect bus_rides(tab) == [Ride { run: run("5:30", "5:50"), left: at("5:30"), edition: 1 }]
 }
 

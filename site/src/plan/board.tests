@@ -1,5 +1,5 @@
 import test_tabs { BrowserTab, css, open_tab }
-import ../pages { fortnight, open_commute, open_with }
+import ../pages { fortnight, open_commute, open_with, set_deadline }
 import ../rules/days { Day, Weather }
 import ../rules/helpers {
   bike_day, bus_day, gave_up_day, quick_bus_day, quick_commute_with, timed_bike_day,
@@ -37,18 +37,15 @@ test "the biggest risk is the one that loses the most days from the recommended 
   tab.type("On at least", "9 days in 10")
   expect tab.texts(css(".main-risk")) == ["Biggest risk: Running late with no connection to blame"]
 
-  tab.type("Arrive by", "8:31")
-  tab.press("enter")
+  set_deadline(tab, "8:31")
   expect tab.texts(css(".evidence b")) == ["100% (15 on time, 0 late)"]
   expect tab.count(css(".main-risk")) == 0
 }
 
 test "the deadline is saved, and one that isn't a time is turned down" {
   tab = open_with(fortnight())
-  tab.type("Arrive by", "835")
-  tab.press("enter")
-  tab.type("Arrive by", "soon")
-  tab.press("enter")
+  set_deadline(tab, "835")
+  set_deadline(tab, "soon")
   expect tab.value("Arrive by") == "8:35"
   tab.reload()
   expect tab.texts(css("h1")) == ["Leave home by 7:10"]
@@ -58,8 +55,7 @@ test "all that's shown is about the recommended route and her own deadline" {
   by_bike = List.filled_by(10, n => bike_day(n + 12, minutes: if n == 0 { 40 } else { 25 }))
   tab = open_with(List.filled_by(11, n => bus_day(n + 1)) + by_bike)
   tab.click("Also replay days when I went another way")
-  tab.type("Arrive by", "9:30")
-  tab.press("enter")
+  set_deadline(tab, "9:30")
 
   // The 8:42 train will do now, and only her one slow ride misses it.
   counts = "90% (9 on time, 1 late)"
@@ -96,8 +92,7 @@ test "a route with too few trips gets no time" {
 
 test "a deadline that can't be met says how close it comes" {
   tab = open_with(fortnight())
-  tab.type("Arrive by", "8:22")
-  tab.press("enter")
+  set_deadline(tab, "8:22")
   expect tab.has_text(css(".evidence"), "However early you leave")
   expect tab.texts(css(".detail"))[0] == "At best 83% (10 on time, 2 late)"
 }

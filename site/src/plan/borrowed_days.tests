@@ -1,6 +1,6 @@
 // Days that are borrowed from another route can count against a route, but never lift it.
 import test_tabs { BrowserTab, css }
-import ../pages { open_commute }
+import ../pages { open_commute, set_deadline }
 import ../rules/helpers { at, quick_bus_day, quick_commute_with, timed_bike_day }
 
 with test_tabs
@@ -61,8 +61,7 @@ test "a route whose own trips are never reliable enough gets no time" {
     else => quick_bus_day(n + 1)
   })))
 
-  tab.type("Arrive by", "6:30")
-  tab.press("enter")
+  set_deadline(tab, "6:30")
   expect bike_card(tab) == [
     "Not reliable enough",
     "At best 90% (18 on time, 2 late)",

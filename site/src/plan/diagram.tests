@@ -1,5 +1,5 @@
 import test_tabs { css, role, wait }
-import ../pages { fortnight, open_with }
+import ../pages { fortnight, open_with, set_deadline }
 
 with test_tabs
 
@@ -40,8 +40,7 @@ test "resting on a day's tile names it" {
 
 test "a stranded day ends at the stop" {
   tab = open_with(fortnight())
-  tab.type("Arrive by", "9:40")
-  tab.press("enter")
+  set_deadline(tab, "9:40")
   tab.click("A minute later")
   expect tab.is_visible("Stranded at Stop, with nothing left to catch")
   expect tab.attribute(css(".picked"), "points") == "461,0 466,1 600,1"
@@ -49,8 +48,7 @@ test "a stranded day ends at the stop" {
 
 test "a wait lasts until the train really leaves, and the last minute is in time" {
   tab = open_with(fortnight())
-  tab.type("Arrive by", "8:32")
-  tab.press("enter")
+  set_deadline(tab, "8:32")
   tab.click("Mar 4, 2025, snowy, on time")
   expect tab.is_visible("The 7:42, after a 14 min wait. In at 8:22, 10 min late.")
   expect tab.is_visible("Arrive with 0 min to spare")
