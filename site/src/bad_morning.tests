@@ -7,9 +7,7 @@ import ./pages {
   the_bus, the_train,
 }
 import ./rules/days { Day, Fate }
-import ./rules/helpers {
-  at, gave_up_day, quick_bus_day, quick_commute_with, second_train_day, timed_bike_day,
-}
+import ./rules/helpers { at, bike_day, bus_day, fuller_commute_with, gave_up_day, second_train_day }
 
 with test_tabs
 
@@ -18,7 +16,7 @@ const gave_up_earlier = "I gave up here, at Stop"
 const no_trains = "Nothing was running"
 
 fn open_with_plain_trips(count: Size) -> BrowserTab {
-  open_commute(quick_commute_with(List.filled_by(count, n => quick_bus_day(n + 1))))
+  open_commute(fuller_commute_with(List.filled_by(count, n => bus_day(n + 1))))
 }
 
 // There are 17 plain trips, and 3 on which she took the 8:42.
@@ -79,7 +77,7 @@ test "a train that she let go was there to catch, and its answer goes when she t
   tab.click("Routes")
   expect tab.texts(css(".leg:nth-child(3) .lesson small")) == ["20 dry trips"]
 
-  for (left, expected) in [("7:42", quick_bus_day(20)), ("8:42", second_train_day(20, "7:35"))] {
+  for (left, expected) in [("7:42", bus_day(20)), ("8:42", second_train_day(20, "7:35"))] {
     edit_trip(tab, 20)
     for field in ["Reached Work", "Reached City"] { tab.type(field, "") }
     tab.type("Train left Station", left)
@@ -188,7 +186,7 @@ test "an unfinished trip's answer follows its train into a new timetable" {
 }
 
 test "correcting the bus's arrivals changes no answer, which she can still change" {
-  tab = open_commute(quick_commute_with([second_train_day(20, "7:44", fate: :canceled)]))
+  tab = open_commute(fuller_commute_with([second_train_day(20, "7:44", fate: :canceled)]))
   edit_leg(tab, the_bus, "Usual minutes", "29")
   tab.click("I'm correcting it")
   edit_trip(tab, 20)
@@ -241,7 +239,7 @@ test "what she says of that stop outlasts a reload, a backup and Undo" {
 
 test "today's trip is over once she has reached the stop where she gave up" {
   // Tests begin at 9:00 UTC, which is 7:00 in this zone.
-  commute = quick_commute_with(List.filled_by(9, n => quick_bus_day(n + 1)))
+  commute = fuller_commute_with(List.filled_by(9, n => bus_day(n + 1)))
   tab = open_commute(commute, zone: "Atlantic/South_Georgia")
   wait(30m)
   tab.click("Log a trip")
@@ -258,9 +256,9 @@ test "today's trip is over once she has reached the stop where she gave up" {
 }
 
 test "days with no trains count against the bike too, and teach nothing of the walk after" {
-  tab = open_commute(quick_commute_with(List.filled_by(23, n => match n {
-    0..=9 => timed_bike_day(n + 1)
-    10..=19 => quick_bus_day(n + 1)
+  tab = open_commute(fuller_commute_with(List.filled_by(23, n => match n {
+    0..=9 => bike_day(n + 1)
+    10..=19 => bus_day(n + 1)
     else => gave_up_day(n + 1, "7:35", no_trains: true)
   })))
 
@@ -295,11 +293,11 @@ test "giving up asks for no later time and saves none, but taking it back loses 
 
 test "taking it back loses no answer, so a week of trains that she let go still counts" {
   october = List.filled_by(15, n => Day {
-    ..quick_bus_day(1),
+    ..bus_day(1),
     date: Date.of(2026, 10, n + 1) else panic("that's in October"),
   })
 
-  tab = open_commute(quick_commute_with(october))
+  tab = open_commute(fuller_commute_with(october))
   begin_trip(tab, "2026-11-02")
   tab.type("Train left Station", "8:42")
   tab.type(the_7_42, "Let it go")
@@ -316,7 +314,7 @@ test "nor does a correction lose what she had said of a later stop" {
     gave_up_day(20, "7:35", no_trains: true),
   )
 
-  tab = open_commute(quick_commute_with([day]))
+  tab = open_commute(fuller_commute_with([day]))
   edit_trip(tab, 20)
   tab.click(gave_up_earlier)
   if each(false, true) { tab.click(no_trains) }
@@ -369,7 +367,7 @@ test "whatever the form holds, giving up and taking that back leaves it as it wa
   meanwhile: Meanwhile,
 ) {
   set_time_limit(3m)
-  tab = open_commute(quick_commute_with([]), address: "/?screen=log")
+  tab = open_commute(fuller_commute_with([]), address: "/?screen=log")
   begin_trip(tab, "2025-03-20")
   tab.type("Reached Station", "8:05")
   tab.type("Which Bus from Stop to Station", "The 7:45")
@@ -418,12 +416,12 @@ test "where she gave up, an answer is still dropped with its departure" {
 }
 
 test "a correction can give up, move where she did, and take that back" {
-  tab = open_commute(quick_commute_with([quick_bus_day(20)]))
+  tab = open_commute(fuller_commute_with([bus_day(20)]))
   for (press, expected) in [
     (gave_up, gave_up_day(20, "7:35")),
     (no_trains, gave_up_day(20, "7:35", no_trains: true)),
     (gave_up_earlier, helpers.busless_day(20)),
-    (gave_up_earlier, quick_bus_day(20)),
+    (gave_up_earlier, bus_day(20)),
   ] {
     edit_trip(tab, 20)
     tab.click(press)
@@ -447,7 +445,7 @@ test "giving up outlasts an unfinished trip and a second tab, even before she ty
 
 test "correcting the train's arrivals asks why, and changes nothing where she gave up" {
   day = gave_up_day(20, "7:41", fate: :missed)
-  tab = open_commute(quick_commute_with([day]), address: "/?screen=routes")
+  tab = open_commute(fuller_commute_with([day]), address: "/?screen=routes")
   tab.click("Edit Train from Station to City")
   tab.type("Usual minutes", "33")
   tab.click("Save leg")

@@ -10,7 +10,7 @@ import ./rules/clock
 import ./rules/days { Day }
 import ./rules/draft { Draft }
 import ./rules/helpers {
-  at, commute_with, early_train, march, quick_bus, quick_bus_day, quick_commute_with,
+  at, bus_day, commute_with, fuller_bus, fuller_commute_with, fuller_train, march,
 }
 import ./rules/legs { Leg }
 import ./rules/outlook
@@ -23,7 +23,7 @@ const changed = "The timetable changed"
 
 // Her 20-minute bus always takes 24.
 fn open_with_slow_bus() -> BrowserTab {
-  open_commute(quick_commute_with(List.filled_by(20, n => quick_bus_day(n + 1, bus_loses: 4))))
+  open_commute(fuller_commute_with(List.filled_by(20, n => bus_day(n + 1, bus_loses: 4))))
 }
 
 test "a corrected arrival doesn't count a delay twice, even after a reload or a backup" {
@@ -134,7 +134,10 @@ test "a deleted trip doesn't come back under a backup's arrivals, which aren't a
 // She has entered her 30-minute train as 40, and logs 10 trips.
 fn open_with_mistyped_train(reached_city: Str) -> BrowserTab {
   runs = timetable.parse("5:42 every 60 until 9:42", 40)
-  tab = open_commute(commute_with([], lines: [quick_bus, Leg { ..early_train, minutes: 40, runs }]))
+  tab = open_commute(commute_with([], lines: [
+    fuller_bus,
+    Leg { ..fuller_train, minutes: 40, runs },
+  ]))
   for monday in ["2025-03-03", "2025-03-10"] {
     begin_trip(tab, monday)
     tab.type("Reached City", reached_city)
@@ -187,7 +190,7 @@ test "it reaches a deleted trip from before she added a departure" {
   edit_leg(tab, the_train, "Timetable", with_10_42)
   edit_leg(tab, the_train, "Usual minutes", "30")
   for press in [correcting, "Undo"] { tab.click(press) }
-  expect saved_log(tab).map(day => day.steps) == List.filled(10, quick_bus_day(1).steps)
+  expect saved_log(tab).map(day => day.steps) == List.filled(10, bus_day(1).steps)
 }
 
 type BusMinutes = Int where 15 <= it <= 35
@@ -195,7 +198,7 @@ type BusMinutes = Int where 15 <= it <= 35
 // She logs a trip for each of `rides`, under a timetable whose buses take `listed` minutes.
 fn logged_under(listed: BusMinutes, rides: [BusMinutes]) -> Commute {
   runs = timetable.parse("6:15 every 30 until 8:15", listed)
-  var commute = commute_with([], lines: [Leg { ..quick_bus, minutes: listed, runs }, early_train])
+  var commute = commute_with([], lines: [Leg { ..fuller_bus, minutes: listed, runs }, fuller_train])
   for n, minutes in rides {
     var draft = Draft { date: march(n + 1), left_home: "7:05" }
     draft.follow(commute.routes[0].legs)

@@ -28,9 +28,9 @@ pub fn open_saved(text: Str, address: Str = "/", zone: Str = "UTC") -> BrowserTa
 // waits.
 pub fn fortnight() -> List<Day> {
   List.filled_by(14, n => match n + 1 {
-    3 => bus_day(3, bus_delay: 6, weather: :snow)
+    3 => bus_day(3, bus_loses: 9, weather: :snow)
     4 => bus_day(4, train_delay: 10, weather: :snow)
-    5 => bus_day(5, bus_delay: 6, train_delay: 2, weather: :rain)
+    5 => bus_day(5, bus_loses: 9, train_delay: 2, weather: :rain)
     13 | 14 => bike_day(n + 1)
     else => bus_day(n + 1)
   })

@@ -4,12 +4,12 @@ import ../pages {
   begin_trip, board, correct_trip, edit_leg, edit_trip, missed_column, open_commute, shown_answers,
   the_7_15, the_bus, the_walk,
 }
-import ../rules/helpers { quick_bus_day, quick_commute_with, second_train_day }
+import ../rules/helpers { bus_day, fuller_commute_with, second_train_day }
 
 with test_tabs
 
 test "a canceled bus stays canceled when a later time is corrected, though the walk was edited" {
-  tab = open_commute(quick_commute_with(List.filled_by(8, n => quick_bus_day(n + 1))))
+  tab = open_commute(fuller_commute_with(List.filled_by(8, n => bus_day(n + 1))))
   for day in [10, 11] {
     begin_trip(tab, "2025-03-{day}")
     tab.type("Reached Stop", "7:17")
@@ -32,7 +32,7 @@ test "a canceled bus stays canceled when a later time is corrected, though the w
 }
 
 test "correcting a later time invents no miss, and an earlier one works the miss out again" {
-  tab = open_commute(quick_commute_with([]))
+  tab = open_commute(fuller_commute_with([]))
   edit_leg(tab, the_walk, "Usual minutes", "12")
   begin_trip(tab, "2025-03-10")
   tab.click("Save trip")
@@ -51,7 +51,7 @@ test "correcting a later time invents no miss, and an earlier one works the miss
 
 test "a canceled train stays canceled too, though the bus was corrected to get in after it" {
   day = second_train_day(10, "7:44", fate: :canceled)
-  tab = open_commute(quick_commute_with([day]))
+  tab = open_commute(fuller_commute_with([day]))
   edit_leg(tab, the_bus, "Usual minutes", "29")
   tab.click("I'm correcting it")
   (field, typed) = each(("Reached City", "9:13"), ("Reached Work", "9:23"))

@@ -4,7 +4,7 @@ import test_tabs { BrowserTab, css, open_tab, role, wait }
 import time { Date }
 import ../pages { begin_trip, card, open_commute, saved_log, shown_answers, the_7_42 }
 import ../rules/days { Day }
-import ../rules/helpers { bike_day, quick_bus_day, quick_commute_with }
+import ../rules/helpers { bike_day, bus_day, fuller_commute_with }
 
 with test_tabs
 
@@ -12,11 +12,11 @@ const box = "Same all week"
 const the_rest = "The rest are logged already, or still to come."
 
 fn open_log(log: [Day] = []) -> BrowserTab {
-  open_commute(quick_commute_with(log), address: "/?screen=log")
+  open_commute(fuller_commute_with(log), address: "/?screen=log")
 }
 
 fn plain_trip(date: Str) -> Day {
-  Day { ..quick_bus_day(1), date: Date.parse(date) else panic("that isn't a date") }
+  Day { ..bus_day(1), date: Date.parse(date) else panic("that isn't a date") }
 }
 
 fn begin_week(tab: BrowserTab, date: Str) {
@@ -206,10 +206,10 @@ test "two tabs share the box, and can't both fill in the week" {
 test "a day that another tab has only just logged is left alone, and isn't counted" {
   tab = open_log()
   begin_week(tab, "2025-03-03")
-  tab.store(:local, "commute", json.encode(quick_commute_with([bike_day(5)])), is_heard: false)
+  tab.store(:local, "commute", json.encode(fuller_commute_with([bike_day(5)])), is_heard: false)
   tab.click("Save trip")
   expect tab.is_visible("Saved 4 trips.")
-  expect saved_log(tab) == [bike_day(5)] + [3, 4, 6, 7].map(day => quick_bus_day(day))
+  expect saved_log(tab) == [bike_day(5)] + [3, 4, 6, 7].map(day => bus_day(day))
 }
 
 test "a trip that was left unfinished before there was a box opens with it unticked" {

@@ -15,7 +15,7 @@ test "two times log a missed connection" {
   expect tab.is_visible("Didn't get the 7:42")
   expect tab.attribute("Reached Work", "placeholder") == "9:22"
   tab.double_click("Save trip")
-  expect saved_log(tab) == [bus_day(3, bus_delay: 6, weather: :snow)]
+  expect saved_log(tab) == [bus_day(3, bus_loses: 9, weather: :snow)]
   expect tab.is_visible("Log a trip")
 }
 

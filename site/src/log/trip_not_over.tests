@@ -4,13 +4,13 @@ import time { Date }
 import ../pages { correct_trip, edit_trip, open_commute, saved_log }
 import ../rules/clock
 import ../rules/days { Day }
-import ../rules/helpers { at, quick_bus_day, quick_commute_with }
+import ../rules/helpers { at, bus_day, fuller_commute_with }
 
 with test_tabs
 
 // Tests begin at 9:00 UTC on March 1, 2027, which is 7:00 in this zone.
 fn open_at_7(log: [Day]) -> BrowserTab {
-  open_commute(quick_commute_with(log), zone: "Atlantic/South_Georgia")
+  open_commute(fuller_commute_with(log), zone: "Atlantic/South_Georgia")
 }
 
 fn not_until(time: Str) -> Text {
@@ -18,7 +18,7 @@ fn not_until(time: Str) -> Text {
 }
 
 test "pressing Enter as she leaves home keeps her time, and logs no trip until it's over" {
-  tab = open_at_7(List.filled_by(9, n => quick_bus_day(n + 1)))
+  tab = open_at_7(List.filled_by(9, n => bus_day(n + 1)))
   tab.click("Log a trip")
   tab.type("Left Home", "7:00")
   tab.press("enter")
@@ -38,14 +38,14 @@ test "pressing Enter as she leaves home keeps her time, and logs no trip until i
 }
 
 test "a correction can't move a trip to today before it would be over" {
-  tab = open_at_7([quick_bus_day(1)])
+  tab = open_at_7([bus_day(1)])
   correct_trip(tab, 1, "Date", "2027-03-01")
-  expect saved_log(tab) == [quick_bus_day(1)]
+  expect saved_log(tab) == [bus_day(1)]
   expect tab.texts(role(:alert)) == [not_until("8:22")] and tab.value("Left Home") == "7:05"
 }
 
 test "a trip that was saved before it was over stays, and Undo brings it back" {
-  early = Day { ..quick_bus_day(1), date: Date.of(2027, 3, 1) else panic("that's a real date") }
+  early = Day { ..bus_day(1), date: Date.of(2027, 3, 1) else panic("that's a real date") }
   tab = open_at_7([early])
   tab.click("Log")
   tab.click("Delete Mar 1, 2027")
@@ -64,7 +64,7 @@ test "however it's entered, a trip is saved just if its last time has come" (
   while_open: Seconds,
 ) {
   set_time_limit(3m)
-  tab = open_at_7([quick_bus_day(1)])
+  tab = open_at_7([bus_day(1)])
   wait(80m + 1s * before_opening)
   if ending == :corrected {
     edit_trip(tab, 1)

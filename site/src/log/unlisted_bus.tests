@@ -2,7 +2,7 @@
 import test_tabs { BrowserTab, css, role }
 import ../pages { correct_trip, edit_leg, open_commute, saved_log, the_bus }
 import ../rules/days { Ride }
-import ../rules/helpers { at, bus, quick_commute_with, run }
+import ../rules/helpers { at, bus, fuller_commute_with, run }
 
 with test_tabs
 
@@ -11,7 +11,7 @@ const with_5_30 = "5:30\n6:15 every 30 until 8:15"
 const nothing_this_early = "The timetable has nothing this early. Pick the one you took, or add it."
 
 fn type_trip(left_home: Str, bus_left: Str) -> BrowserTab {
-  tab = open_commute(quick_commute_with([]))
+  tab = open_commute(fuller_commute_with([]))
   tab.click("Log a trip")
   tab.type("Route", "By bus")
   tab.type("Date", "2025-03-03")

@@ -1,9 +1,7 @@
 import test_tabs { BrowserTab, css, open_tab }
 import ../pages { fortnight, open_commute, open_with, set_deadline }
 import ../rules/days { Day, Weather }
-import ../rules/helpers {
-  bike_day, bus_day, gave_up_day, quick_bus_day, quick_commute_with, timed_bike_day,
-}
+import ../rules/helpers { bike_day, bus_day, fuller_commute_with, gave_up_day }
 
 with test_tabs
 
@@ -26,7 +24,7 @@ test "the leaving time follows the reliability, and comes with its counts" {
 test "the biggest risk is the one that loses the most days from the recommended time" {
   tab = open_with(List.filled_by(15, n => match n + 1 {
     1 => bus_day(1, train_delay: 9)
-    2 | 3 => bus_day(n + 1, bus_delay: 6)
+    2 | 3 => bus_day(n + 1, bus_loses: 9)
     else => bus_day(n + 1)
   }))
 
@@ -113,9 +111,9 @@ fn answer(tab: BrowserTab) -> List<Text> {
 }
 
 test "the board says how many days it leaves out, and what the route was never tried in" {
-  tab = open_commute(quick_commute_with(List.filled_by(25, n => match n + 1 {
-    1..=10 => timed_bike_day(n + 1)
-    11..=20 => quick_bus_day(n + 1)
+  tab = open_commute(fuller_commute_with(List.filled_by(25, n => match n + 1 {
+    1..=10 => bike_day(n + 1)
+    11..=20 => bus_day(n + 1)
     else => Day { ..gave_up_day(n + 1, "7:35", no_trains: true), weather: :snow }
   })))
 
@@ -152,18 +150,18 @@ test "the days that the board counts and leaves out add up to her days in that w
   may_borrow: Bool,
 ) {
   set_time_limit(3m)
-  var log = List.filled_by(12, n => Day { ..timed_bike_day(n + 1), weather: usual })
+  var log = List.filled_by(12, n => Day { ..bike_day(n + 1), weather: usual })
   for (way, weather) in others.filter_map(it => it) {
     day = match way {
-      :by_bus => quick_bus_day(log.size + 1)
-      :by_bike => timed_bike_day(log.size + 1)
+      :by_bus => bus_day(log.size + 1)
+      :by_bike => bike_day(log.size + 1)
       :gave_up => gave_up_day(log.size + 1, "7:35", no_trains: true)
     }
 
     log.push(Day { ..day, weather })
   }
 
-  var commute = quick_commute_with(log)
+  var commute = fuller_commute_with(log)
   (commute.goal.reliability, commute.goal.may_borrow) = (:relaxed, may_borrow)
   tab = open_commute(commute)
   if not is_any_weather { tab.click(usual.label) }

@@ -1,16 +1,16 @@
 // Days that are borrowed from another route can count against a route, but never lift it.
 import test_tabs { BrowserTab, css }
 import ../pages { open_commute, set_deadline }
-import ../rules/helpers { at, quick_bus_day, quick_commute_with, timed_bike_day }
+import ../rules/helpers { at, bike_day, bus_day, fuller_commute_with }
 
 with test_tabs
 
 // The quick rides are the oldest, so they're the only ones that the bus days borrow.
 fn open_with_three_slow_rides() -> BrowserTab {
-  open_commute(quick_commute_with(List.filled_by(31, n => match n + 1 {
-    1..=14 => timed_bike_day(n + 1)
-    15..=17 => timed_bike_day(n + 1, minutes: 50)
-    else => quick_bus_day(n + 1)
+  open_commute(fuller_commute_with(List.filled_by(31, n => match n + 1 {
+    1..=14 => bike_day(n + 1)
+    15..=17 => bike_day(n + 1, minutes: 50, left_home: "6:50")
+    else => bus_day(n + 1)
   })))
 }
 
@@ -42,10 +42,10 @@ test "trying a later minute shows why it won't do" {
 }
 
 test "borrowed days still count against a route" {
-  tab = open_commute(quick_commute_with(List.filled_by(24, n => match n + 1 {
-    1..=10 => timed_bike_day(n + 1)
-    11..=21 => quick_bus_day(n + 1)
-    else => quick_bus_day(n + 1, train_loses: 10)
+  tab = open_commute(fuller_commute_with(List.filled_by(24, n => match n + 1 {
+    1..=10 => bike_day(n + 1)
+    11..=21 => bus_day(n + 1)
+    else => bus_day(n + 1, train_loses: 10)
   })))
 
   expect bike_card(tab)
@@ -55,10 +55,10 @@ test "borrowed days still count against a route" {
 }
 
 test "a route whose own trips are never reliable enough gets no time" {
-  tab = open_commute(quick_commute_with(List.filled_by(20, n => match n + 1 {
-    1 | 2 => timed_bike_day(n + 1, train_loses: 10)
-    3..=10 => timed_bike_day(n + 1)
-    else => quick_bus_day(n + 1)
+  tab = open_commute(fuller_commute_with(List.filled_by(20, n => match n + 1 {
+    1 | 2 => bike_day(n + 1, train_loses: 10)
+    3..=10 => bike_day(n + 1)
+    else => bus_day(n + 1)
   })))
 
   set_deadline(tab, "6:30")

@@ -1,6 +1,6 @@
 import test_tabs { css }
 import ../pages { open_commute }
-import ../rules/helpers { at, busless_day, quick_bus_day, quick_commute_with, timed_bike_day }
+import ../rules/helpers { at, bike_day, bus_day, busless_day, fuller_commute_with }
 
 with test_tabs
 
@@ -8,7 +8,7 @@ const assumed = "You gave up that day, so the times for the train to City and th
   + "assumed, from today's timetables and usual minutes."
 
 test "a replay says which of its times are assumed, on its own route and on one that borrows it" {
-  tab = open_commute(quick_commute_with([quick_bus_day(1), busless_day(2), timed_bike_day(3)]))
+  tab = open_commute(fuller_commute_with([bus_day(1), busless_day(2), bike_day(3)]))
   (route, leave) = each((1, "6:40"), (2, "7:15"))
   tab.click(css(".route:nth-child({route})"))
   tab.type("Leaving time", "{at(leave)}")

@@ -16,7 +16,7 @@ test "a day's line and its story follow the replay" {
   expect tab.texts(css(".story time")) == ["7:10", "7:15", "8:42", "9:12", "9:22"]
   expect tab.texts(css(".story small")) == [
     "5 min",
-    "The 7:15, after a 0 min wait. In at 7:44, 6 min late.",
+    "The 7:15, after a 0 min wait. In at 7:44, 9 min late.",
     "The 8:42, after a 58 min wait. In at 9:12, on time.",
     "The one that you needed had gone.",
     "10 min",
@@ -50,7 +50,7 @@ test "a wait lasts until the train really leaves, and the last minute is in time
   tab = open_with(fortnight())
   set_deadline(tab, "8:32")
   tab.click("Mar 4, 2025, snowy, on time")
-  expect tab.is_visible("The 7:42, after a 14 min wait. In at 8:22, 10 min late.")
+  expect tab.is_visible("The 7:42, after a 17 min wait. In at 8:22, 10 min late.")
   expect tab.is_visible("Arrive with 0 min to spare")
 }
 
@@ -58,7 +58,7 @@ test "the timetable and the deadline are drawn at their times" {
   tab = open_with(fortnight())
   tab.type("On at least", "4 days in 5")
 
-  // The graph runs from 7:00 to 9:30, so the 7:15 bus goes from 10% to 25% of the way across.
+  // The graph runs from 7:00 to 9:30, so the 7:15 bus goes from 10% to 23% of the way across.
   graph = tab.bounding_box(css(".graph"))
   lines = tab.bounding_boxes(css(".run, .deadline")).map(
     box => (
@@ -67,5 +67,5 @@ test "the timetable and the deadline are drawn at their times" {
     )
   )
 
-  expect lines == [(-10, 5), (10, 25), (30, 45), (-12, 8), (28, 48), (68, 88), (60, 60)]
+  expect lines == [(-10, 3), (10, 23), (30, 43), (-12, 8), (28, 48), (68, 88), (60, 60)]
 }

@@ -10,14 +10,14 @@ test "each leg learns from every route that uses it, by weather" {
     bike_day(2, minutes: 20, train_delay: 9),
     bike_day(3, minutes: 31),
     bike_day(4, minutes: 22, train_delay: 2),
-    bus_day(5, bus_delay: 7, weather: :snow),
+    bus_day(5, bus_loses: 10, weather: :snow),
   ]
 
   tab = open_with(log, address: "/?screen=routes")
   expect tab.texts(css(".leg:nth-child(2) .words > *")) == [
     "Got in on time",
     "1 dry trip",
-    "Got in 7 min late",
+    "Got in 10 min late",
     "1 snowy trip",
   ]
   expect tab.texts(css(".leg:nth-child(3) .words > *")) == [

@@ -4,7 +4,7 @@ import ./trials
 
 // Ten trips, on which the bus misses the train this many times.
 fn ten_trips(misses: Int) -> List<Trial> {
-  log = List.filled_by(10, n => bus_day(n + 1, bus_delay: if n < misses { 9 } else { 0 }))
+  log = List.filled_by(10, n => bus_day(n + 1, bus_loses: if n < misses { 12 } else { 0 }))
   trials.for_route(by_bus, log, true)
 }
 

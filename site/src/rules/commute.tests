@@ -66,7 +66,7 @@ test "a leg keeps each timetable that it has had, and other edits add none" {
 const slower_bus = Leg { ..bus, runs: timetable.parse("6:45 every 30 until 7:45", 29) }
 
 test "a correction keeps a missed train, though the bus is now due in too late for it" {
-  var commute = commute_with([bus_day(1, bus_delay: 6)])
+  var commute = commute_with([bus_day(1, bus_loses: 9)])
   commute.correct_leg(slower_bus)
   steps = commute.log[0].steps
   expect steps[1].ride?.run == run("7:15", "7:44") and steps[1].ended == at("7:44")
@@ -81,7 +81,7 @@ test "a correction leaves alone an older log's bus that isn't in the timetable" 
 }
 
 test "a backup can't answer for the train that she took, or give one train two answers" {
-  text = json.encode(commute_with([bus_day(1, bus_delay: 6)]))
+  text = json.encode(commute_with([bus_day(1, bus_loses: 9)]))
   canceled = `{"departs":462,"fate":"canceled"}`
   (other, is_sound) = each(
     (`{"departs":402,"fate":"missed"}`, true),

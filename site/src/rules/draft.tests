@@ -1,6 +1,6 @@
 import ./helpers {
-  at, bike_day, bus_day, busless_day, by_bike, by_bus, gave_up_day, commute_with, march, quick_bus,
-  quick_commute_with, run, second_train_day, train, early_train,
+  at, bike_day, bus_day, busless_day, by_bike, by_bus, commute_with, fuller_bus,
+  fuller_commute_with, fuller_train, gave_up_day, march, run, second_train_day, train,
 }
 
 const next_day = Now { date: march(2), minute: 0 }
@@ -31,7 +31,7 @@ test "a train that left late is taken for the one that was due" {
   var draft = bus_draft("7:05")
   draft.entries[1].ended = "7:44"
   draft.entries[2].left = "7:47"
-  expect draft.fill(by_bus).steps == bus_day(1, bus_delay: 6, train_delay: 5).steps
+  expect draft.fill(by_bus).steps == bus_day(1, bus_loses: 9, train_delay: 5).steps
 }
 
 test "a train that left on time isn't taken for the express just behind it" {
@@ -61,10 +61,10 @@ test "a missed bus is one missed connection, and not two" {
 
 test "she can't log boarding a vehicle before she reached it" {
   var draft = bus_draft("7:05")
-  draft.entries[2].left = "7:37"
+  draft.entries[2].left = "7:34"
   filled = draft.fill(by_bus)
   expect filled.steps.size == 2
-  expect filled.problem == Problem { field: :left(2), mistake: :before(at("7:38")) }
+  expect filled.problem == Problem { field: :left(2), mistake: :before(at("7:35")) }
 }
 
 test "other mistakes name their field" {
@@ -111,12 +111,12 @@ test "a correction saves whichever time was changed, and nothing while one is wr
 
   draft = correction(bus_day(1))
   draft.entries[1].ended = "7:41"
-  expect draft.day(commute, next_day) == bus_day(1, bus_delay: 3)
+  expect draft.day(commute, next_day) == bus_day(1, bus_loses: 6)
 }
 
 test "an answer changes nothing else, though the bus has since been corrected to miss the train" {
-  var commute = quick_commute_with([second_train_day(1, "7:44", fate: :canceled)])
-  commute.correct_leg(Leg { ..quick_bus, runs: timetable.parse("6:15 every 30 until 8:15", 29) })
+  var commute = fuller_commute_with([second_train_day(1, "7:44", fate: :canceled)])
+  commute.correct_leg(Leg { ..fuller_bus, runs: timetable.parse("6:15 every 30 until 8:15", 29) })
   var draft = correcting(march(1), commute) else panic("it's logged")
   draft.drop_unlisted(commute)
   expect draft.day(commute, next_day) == commute.log[0]
@@ -127,7 +127,7 @@ test "an answer changes nothing else, though the bus has since been corrected to
 }
 
 test "an answer is dropped with its departure, but not while a time is half typed" {
-  commute = quick_commute_with([second_train_day(1, "7:35", fate: :let_go)])
+  commute = fuller_commute_with([second_train_day(1, "7:35", fate: :let_go)])
   var draft = correcting(march(1), commute) else panic("it's logged")
   for (left, answers) in [("8:4", 1), ("8:43", 1), ("7:42", 0), ("8:42", 0)] {
     draft.entries[2].left = left
@@ -137,7 +137,7 @@ test "an answer is dropped with its departure, but not while a time is half type
 }
 
 test "a trip ends at the first stop where she gave up, whatever is typed after it" {
-  commute = quick_commute_with([])
+  commute = fuller_commute_with([])
   var draft = bus_draft("7:05")
   draft.entries[1].ended = "7:44"
   (draft.entries[2].gave_up, draft.entries[2].left, draft.entries[3].ended) = (true, "?", "6:00")
@@ -149,7 +149,7 @@ test "a trip ends at the first stop where she gave up, whatever is typed after i
 test "she can give up at the first stop, or after the last departure" {
   entry = Entry { leg: train.id, gave_up: true }
   draft = Draft { date: march(1), left_home: "23:00", entries: [entry] }
-  day = draft.day(quick_commute_with([]), next_day) else panic("it's sound")
+  day = draft.day(fuller_commute_with([]), next_day) else panic("it's sound")
   expect day.steps.is_empty() and day.left_home() == at("23:00") and day.gave_up?.missed is none
   expect correction(day).day(commute_with([day]), next_day) == day
 }
@@ -161,21 +161,21 @@ test "where she gave up she can't have let a train go, and no answer stays if no
     (:missed, true, none),
   )
 
-  commute = quick_commute_with([second_train_day(1, "7:41", fate: fate)])
+  commute = fuller_commute_with([second_train_day(1, "7:41", fate: fate)])
   var draft = correcting(march(1), commute) else panic("it's logged")
   (draft.entries[2].gave_up, draft.entries[2].was_nothing_running) = (true, no_trains)
   expect draft.day(commute, next_day) == gave_up_day(1, "7:41", fate: kept, no_trains: no_trains)
 }
 
 test "a trip that she gave up keeps its timetables when it's corrected, even past that stop" {
-  var commute = quick_commute_with([busless_day(1)])
-  commute.save_leg(Leg { ..quick_bus, runs: [run("7:17", "7:37")] })
+  var commute = fuller_commute_with([busless_day(1)])
+  commute.save_leg(Leg { ..fuller_bus, runs: [run("7:17", "7:37")] })
   commute.save_leg(Leg { ..train, runs: [run("7:45", "8:15")] })
   var draft = correcting(march(1), commute) else panic("it's logged")
   draft.left_home = "7:04"
   expect draft.day(commute, next_day)?.gave_up == busless_day(1).gave_up
   (draft.left_home, draft.entries[1].gave_up) = ("7:05", false)
-  expect draft.day(commute, next_day) == helpers.quick_bus_day(1)
+  expect draft.day(commute, next_day) == bus_day(1)
 }
 
 test "a correction keeps a vehicle that she had to pick" {
@@ -186,10 +186,10 @@ test "a correction keeps a vehicle that she had to pick" {
     == Ride { run: train.runs[1], left: at("8:43") }
 }
 
-type Delay = Int where 0 <= it <= 40
+type Delay = Int where 0 <= it <= 43
 
 test "a logged day comes back unchanged from its own draft" (minutes: Delay, delay: Delay) {
-  by_road = bus_day(1, bus_delay: minutes, train_delay: delay)
+  by_road = bus_day(1, bus_loses: minutes, train_delay: delay)
   expect correction(by_road).fill(by_bus).steps == by_road.steps
   cycled = bike_day(1, minutes: 20 + minutes, train_delay: delay)
   expect correction(cycled).fill(by_bike).steps == cycled.steps
@@ -208,11 +208,11 @@ fn Draft.type_over(edit self, noted: Noted) {
 fn typed(later: Later?) -> Text { later.map(it => clock.show(at("7:05") + it)) else "" }
 
 test "a correction logs what a new trip with the same times would" (
-  bus_delay: Delay,
+  bus_loses: Delay,
   train_delay: Delay,
   noted: Noted,
 ) {
-  logged = bus_day(1, bus_delay: bus_delay, train_delay: train_delay)
+  logged = bus_day(1, bus_loses: bus_loses, train_delay: train_delay)
   commute = commute_with([logged])
   var corrected = correction(logged), afresh = bus_draft("7:05")
   corrected.type_over(noted)
@@ -228,15 +228,15 @@ data Morning { walk: Pace, bus: Pace, later: [ZeroOrOne; 2], fate: days.Fate?, g
 fn Morning.log(self, edit commute: Commute) {
   var draft = bus_draft("6:35")
   reached = at("6:35") + @walk
-  bus = quick_bus.runs.filter(run => run.departs >= reached)[@later[0]]
-  trains = early_train.runs.filter(run => run.departs >= bus.departs + @bus)
+  bus = fuller_bus.runs.filter(run => run.departs >= reached)[@later[0]]
+  trains = fuller_train.runs.filter(run => run.departs >= bus.departs + @bus)
   (draft.entries[0].ended, draft.entries[1].ended) =
     (clock.show(reached), clock.show(bus.departs + @bus))
   (draft.entries[1].run, draft.entries[2].run) = (bus, trains[@later[1]])
   draft.entries[2].gave_up = @gave_up
   if @fate is some(fate) {
-    draft.entries[1].answers = quick_bus.runs.map(run => Answer { departs: run.departs, fate })
-    draft.entries[2].answers = early_train.runs.map(run => Answer { departs: run.departs, fate })
+    draft.entries[1].answers = fuller_bus.runs.map(run => Answer { departs: run.departs, fate })
+    draft.entries[2].answers = fuller_train.runs.map(run => Answer { departs: run.departs, fate })
   }
 
   commute.save_day(draft.day(commute, next_day) else panic("it's sound"))
@@ -248,8 +248,9 @@ fn RoutesEdit.make(self, edit commute: Commute) {
   buses = "6:15 every 30 until 8:15"
   match self {
     :walk(minutes) => commute.save_leg(Leg { ..by_bus[0], minutes })
-    :corrected_bus(it) => commute.correct_leg(Leg { ..quick_bus, runs: timetable.parse(buses, it) })
-    :changed_bus(it) => commute.save_leg(Leg { ..quick_bus, runs: timetable.parse(buses, it) })
+    :corrected_bus(it) =>
+      commute.correct_leg(Leg { ..fuller_bus, runs: timetable.parse(buses, it) })
+    :changed_bus(it) => commute.save_leg(Leg { ..fuller_bus, runs: timetable.parse(buses, it) })
     :moved_trains(it) => commute.save_leg(Leg {
       ..train,
       runs: timetable.parse("5:{29 + it} every 60 until 9:59", 30),
@@ -290,7 +291,7 @@ test "whatever she has edited under Routes, a correction keeps what had happened
   edits: [RoutesEdit; 2],
   change: Change,
 ) {
-  var commute = quick_commute_with([])
+  var commute = fuller_commute_with([])
   morning.log(edit commute)
   for each_edit in edits { each_edit.make(edit commute) }
   was = commute.log[0]
@@ -316,12 +317,12 @@ fn moved(line: Leg, minutes: Shift, has_both: Bool = false) -> Leg {
 }
 
 test "whichever time she corrects in an older log, her own vehicles are never missed or canceled" (
-  bus_delay: Delay,
+  bus_loses: Delay,
   shifts: [Shift; 2],
   has_both: Bool,
   earlier_by: [ZeroOrOne; 6],
 ) {
-  (was, lines) = (bus_day(1, bus_delay: bus_delay), by_bus[1..3])
+  (was, lines) = (bus_day(1, bus_loses: bus_loses), by_bus[1..3])
   saved = List.filled_by(2, n => moved(lines[n], shifts[n]))
   var commute = commute_with([was], lines: saved)
   for n, line in lines { commute.save_leg(moved(line, shifts[n], has_both: has_both)) }
@@ -351,7 +352,7 @@ test "whichever time she corrects in an older log, her own vehicles are never mi
 test "a train that an older log names as missed isn't taken for her own, however near it was" {
   ride = Ride { run: run("7:50", "8:20"), left: at("7:55"), missed: at("7:42") }
   steps: List<Step> = [Step { leg: train.id, began: at("7:44"), ended: at("8:25"), ride }]
-  was = Day { date: march(1), weather: :dry, steps: bus_day(1, bus_delay: 6).steps[..2] + steps }
+  was = Day { date: march(1), weather: :dry, steps: bus_day(1, bus_loses: 9).steps[..2] + steps }
   var draft = correction(was)
   draft.entries[1].ended = "7:45"
   expect draft.day(commute_with([was]), next_day)?.step_on(train.id)?.ride == ride

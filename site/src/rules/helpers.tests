@@ -1,4 +1,4 @@
-// A small commute that the tests can work out by hand. The bus meets an hourly train, with four
+// A small commute that the tests can work out by hand. The bus meets an hourly train, with seven
 // minutes to spare, and a bike can take the place of the bus.
 import time { Date }
 import ./advice { Counts, Tally }
@@ -26,8 +26,8 @@ pub const bus = Leg {
   mode: :bus,
   from: "Stop",
   to: "Station",
-  minutes: 23,
-  runs: [run("6:45", "7:08"), run("7:15", "7:38"), run("7:45", "8:08")],
+  minutes: 20,
+  runs: [run("6:45", "7:05"), run("7:15", "7:35"), run("7:45", "8:05")],
 }
 
 pub const train = Leg {
@@ -45,25 +45,59 @@ pub const bike = Leg { id: 5, mode: :bike, from: "Home", to: "Station", minutes:
 pub const by_bus: List<Leg> = [to_stop, bus, train, to_work]
 pub const by_bike: List<Leg> = [bike, train, to_work]
 
-// She leaves at 7:05 for the 7:15 bus, which loses `bus_delay` minutes on its way.
-pub fn bus_day(day: Int, bus_delay: Int = 0, train_delay: Int = 0, weather: Weather = :dry) -> Day {
-  ride = Ride { run: bus.runs[1], left: at("7:15") }
-  to_station: List<Step> = [
-    Step { leg: to_stop.id, began: at("7:05"), ended: at("7:10") },
-    Step { leg: bus.id, began: at("7:10"), ended: at("7:38") + bus_delay, ride },
-  ]
-
-  Day { date: march(day), weather, steps: to_station + onward(at("7:38") + bus_delay, train_delay) }
+// With just three buses and three trains, a slow train can't be saved by an earlier one, and it's
+// easy to be stranded.
+pub fn commute_with(log: [Day], lines: [Leg] = [bus, train]) -> Commute {
+  var commute = Commute()
+  for leg in [to_stop] + lines + [to_work, bike] { commute.save_leg(leg) }
+  commute.save_route(Route { id: 1, name: "By bus", legs: by_bus.map(leg => leg.id) })
+  commute.save_route(Route { id: 2, name: "By bike", legs: by_bike.map(leg => leg.id) })
+  for day in log { commute.save_day(day) }
+  commute
 }
 
-// She leaves at 7:00, and cycles for this many minutes.
-pub fn bike_day(day: Int, minutes: Int = 25, train_delay: Int = 0, weather: Weather = :dry) -> Day {
-  ride: List<Step> = [Step { leg: bike.id, began: at("7:00"), ended: at("7:00") + minutes }]
-  Day { date: march(day), weather, steps: ride + onward(at("7:00") + minutes, train_delay) }
+pub const fuller_bus = Leg { ..bus, runs: timetable.parse("6:15 every 30 until 8:15", 20) }
+pub const fuller_train = Leg { ..train, runs: timetable.parse("5:42 every 60 until 9:42", 30) }
+
+// The same commute, with one more departure at each end of both timetables. Each day below can be
+// logged in either.
+pub fn fuller_commute_with(log: [Day]) -> Commute {
+  commute_with(log, lines: [fuller_bus, fuller_train])
+}
+
+// She leaves at 7:05 for the 7:15 bus, which leaves on time and `bus_loses` minutes on its way.
+pub fn bus_day(
+  day: Int,
+  bus_loses: Int = 0,
+  train_delay: Int = 0,
+  train_loses: Int = 0,
+  weather: Weather = :dry,
+) -> Day {
+  (ride, reached) = (Ride { run: bus.runs[1], left: at("7:15") }, at("7:35") + bus_loses)
+  to_station: List<Step> = [
+    Step { leg: to_stop.id, began: at("7:05"), ended: at("7:10") },
+    Step { leg: bus.id, began: at("7:10"), ended: reached, ride },
+  ]
+
+  Day { date: march(day), weather, steps: to_station + onward(reached, train_delay, train_loses) }
+}
+
+// She cycles to the station in this many minutes.
+pub fn bike_day(
+  day: Int,
+  minutes: Int = 25,
+  left_home: Str = "7:00",
+  train_delay: Int = 0,
+  train_loses: Int = 0,
+  weather: Weather = :dry,
+) -> Day {
+  reached = at(left_home) + minutes
+  ride: List<Step> = [Step { leg: bike.id, began: at(left_home), ended: reached }]
+  Day { date: march(day), weather, steps: ride + onward(reached, train_delay, train_loses) }
 }
 
 // The train leaves `delay` minutes late, and `loses` more on its way.
-fn onward(reached: Minute, delay: Int, loses: Int = 0) -> List<Step> {
+fn onward(reached: Minute, delay: Int, loses: Int) -> List<Step> {
   is_caught = reached <= at("7:42") + delay
   taken = train.runs[if is_caught { 1 } else { 2 }]
   ride = Ride {
@@ -77,46 +111,6 @@ fn onward(reached: Minute, delay: Int, loses: Int = 0) -> List<Step> {
     Step { leg: train.id, began: reached, ended: arrived, ride },
     Step { leg: to_work.id, began: arrived, ended: arrived + 10 },
   ]
-}
-
-pub fn commute_with(log: [Day], lines: [Leg] = [bus, train]) -> Commute {
-  var commute = Commute()
-  for leg in [to_stop] + lines + [to_work, bike] { commute.save_leg(leg) }
-  commute.save_route(Route { id: 1, name: "By bus", legs: by_bus.map(leg => leg.id) })
-  commute.save_route(Route { id: 2, name: "By bike", legs: by_bike.map(leg => leg.id) })
-  for day in log { commute.save_day(day) }
-  commute
-}
-
-// The same commute with fuller timetables, and a 20-minute bus that has seven minutes to spare.
-pub const quick_bus = Leg {
-  ..bus,
-  minutes: 20,
-  runs: timetable.parse("6:15 every 30 until 8:15", 20),
-}
-
-pub const early_train = Leg { ..train, runs: timetable.parse("5:42 every 60 until 9:42", 30) }
-
-// She leaves at 7:05 for the quick bus's 7:15. It and the train leave on time, and lose these
-// minutes on the way.
-pub fn quick_bus_day(day: Int, bus_loses: Int = 0, train_loses: Int = 0) -> Day {
-  (ride, reached) = (Ride { run: quick_bus.runs[2], left: at("7:15") }, at("7:35") + bus_loses)
-  to_station: List<Step> = [
-    Step { leg: to_stop.id, began: at("7:05"), ended: at("7:10") },
-    Step { leg: bus.id, began: at("7:10"), ended: reached, ride },
-  ]
-
-  Day {
-    date: march(day),
-    weather: :dry,
-    steps: to_station + onward(reached, 0, loses: train_loses),
-  }
-}
-
-// She cycles for this many minutes, and reaches the station at 7:40.
-pub fn timed_bike_day(day: Int, minutes: Int = 25, train_loses: Int = 0) -> Day {
-  ride: List<Step> = [Step { leg: bike.id, began: at("7:40") - minutes, ended: at("7:40") }]
-  Day { date: march(day), weather: :dry, steps: ride + onward(at("7:40"), 0, loses: train_loses) }
 }
 
 // She reaches the station at this time, and takes the 8:42. `fate` is her answer for the 7:42.
@@ -133,7 +127,7 @@ pub fn second_train_day(day: Int, reached: Str, fate: Fate? = none) -> Day {
     Step { leg: to_work.id, began: at("9:12"), ended: at("9:22") },
   ]
 
-  to_station = quick_bus_day(day, bus_loses: at(reached) - at("7:35")).steps[..2]
+  to_station = bus_day(day, bus_loses: at(reached) - at("7:35")).steps[..2]
   Day { date: march(day), weather: :dry, steps: to_station + to_the_end }
 }
 
@@ -158,9 +152,5 @@ pub fn busless_day(day: Int) -> Day {
   })
 
   gave_up = GaveUp { legs, reached: at("7:10"), missed: at("7:15") }
-  Day { date: march(day), weather: :dry, steps: quick_bus_day(day).steps[..1], gave_up }
-}
-
-pub fn quick_commute_with(log: [Day]) -> Commute {
-  commute_with(log, lines: [quick_bus, early_train])
+  Day { date: march(day), weather: :dry, steps: bus_day(day).steps[..1], gave_up }
 }

@@ -1,10 +1,7 @@
 import ./advice { Reliability }
 import ./days { Step }
 import ./example
-import ./helpers {
-  at, bike, bike_day, bus_day, commute_with, own_counts, quick_bus_day, quick_commute_with,
-  timed_bike_day,
-}
+import ./helpers { at, bike, bike_day, bus_day, commute_with, fuller_commute_with, own_counts }
 
 fn both_routes(bike_minutes: Int) -> Commute {
   commute_with(List.filled_by(20, n => if n < 10 {
@@ -27,14 +24,14 @@ test "a faster route with too few trips isn't recommended" {
 
 test "of two that leave together, the more reliable wins" {
   var commute = both_routes(32)
-  commute.save_day(bus_day(21, bus_delay: 9))
+  commute.save_day(bus_day(21, bus_loses: 12))
   outlooks = of_routes(commute, none)
   expect outlooks.all(outlook => outlook.advice is :leave_by(leave, _) and leave == at("7:10"))
   expect best(outlooks)?.name == "By bike"
 }
 
 test "the more reliable wins a tie even if both round down to the same percentage" {
-  by_bus = List.filled_by(10, n => bus_day(n + 1, bus_delay: if n == 0 { 9 } else { 0 }))
+  by_bus = List.filled_by(10, n => bus_day(n + 1, bus_loses: if n == 0 { 12 } else { 0 }))
   by_bike = List.filled_by(11, n => bike_day(n + 11, minutes: if n == 0 { 40 } else { 32 }))
   var commute = commute_with(by_bus + by_bike)
   commute.goal.may_borrow = false
@@ -82,15 +79,16 @@ test "the example has a route to recommend, and one with too few trips" {
 }
 
 type Delay = Int where 0 <= it <= 10
-data Morning { bus: Delay, train: Delay, is_snowy: Bool }
+type BusDelay = Int where 3 <= it <= 13
+data Morning { bus: BusDelay, train: Delay, is_snowy: Bool }
 
-// The advice for the bus route, worked out by hand and with no replay. The 7:15 bus has 4 minutes
+// The advice for the bus route, worked out by hand and with no replay. The 7:15 bus has 7 minutes
 // to spare at the station, the 6:45 has plenty, and the train has 8 to spare at the end.
 fn advice_by_hand(mornings: [Morning], wanted: Reliability) -> Advice {
   days = mornings.size
   if days < wanted.trips_needed { return :too_few(days) }
 
-  by_later_bus = mornings.count(it => it.train <= 8 and it.bus <= 4 + it.train)
+  by_later_bus = mornings.count(it => it.train <= 8 and it.bus <= 7 + it.train)
   by_earlier_bus = mornings.count(it => it.train <= 8)
   for (leave, on_time) in [(at("7:10"), by_later_bus), (at("6:40"), by_earlier_bus)] {
     if 100 * on_time >= wanted.percent * days {
@@ -110,7 +108,7 @@ test "the advice for any month is what she'd work out by hand" (
       month.size,
       n => bus_day(
         n + 1,
-        bus_delay: month[n].bus,
+        bus_loses: month[n].bus,
         train_delay: month[n].train,
         weather: if month[n].is_snowy { :snow } else { :dry },
       ),
@@ -134,12 +132,12 @@ test "borrowing days never gives a later time, or one where there was none" (
   month: [Outing; 31],
   is_due_early: Bool,
 ) {
-  var commute = quick_commute_with(List.filled_by(month.size, n => {
+  var commute = fuller_commute_with(List.filled_by(month.size, n => {
     train_loses = if month[n].is_train_slow and n % 4 == 0 { 10 } else { 0 }
     if month[n].is_by_bus and n >= 10 {
-      quick_bus_day(n + 1, train_loses: train_loses)
+      bus_day(n + 1, train_loses: train_loses)
     } else {
-      timed_bike_day(n + 1, minutes: 25 + month[n].ride, train_loses: train_loses)
+      bike_day(n + 1, minutes: 25 + month[n].ride, train_loses: train_loses)
     }
   }))
 

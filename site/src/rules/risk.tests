@@ -10,7 +10,7 @@ fn replayed(log: [Day], leave: Int, deadline: Int = at("8:30")) -> List<Journey>
 fn outcome(day: Day, leave: Str) -> Outcome { replayed([day], at(leave))[0].outcome }
 
 test "a late bus is blamed on the change to the train" {
-  expect outcome(bus_day(1, bus_delay: 5), "7:10") == :missed(2)
+  expect outcome(bus_day(1, bus_loses: 8), "7:10") == :missed(2)
 }
 
 test "a missed bus is blamed, and not the train that she misses because of it" {
@@ -52,7 +52,7 @@ test "being stranded is blamed on the vehicle that had gone" {
 }
 
 test "the worst transfer comes first" {
-  log = [bus_day(1, train_delay: 9), bus_day(2, bus_delay: 5), bus_day(3, bus_delay: 6), bus_day(4)]
+  log = [bus_day(1, train_delay: 9), bus_day(2, bus_loses: 8), bus_day(3, bus_loses: 9), bus_day(4)]
   expect ranked(by_bus, replayed(log, at("7:10"))) == [
     Risk { cause: :missed(2), days: 2 },
     Risk { cause: :ran_late, days: 1 },
@@ -60,7 +60,7 @@ test "the worst transfer comes first" {
   ]
 }
 
-type Delay = Int where 0 <= it <= 40
+type Delay = Int where 0 <= it <= 43
 type Morning = Int where 360 <= it <= 600
 
 test "every late day has one cause" (
@@ -68,7 +68,7 @@ test "every late day has one cause" (
   leave: Morning,
   deadline: Morning,
 ) {
-  log = delays.map(((bus, train)) => bus_day(1, bus_delay: bus, train_delay: train))
+  log = delays.map(((bus, train)) => bus_day(1, bus_loses: bus, train_delay: train))
   late = advice.count(trials.for_route(by_bus, log, true), leave, deadline).all.late
   expect ranked(by_bus, replayed(log, leave, deadline: deadline)).sum(risk => risk.days) == late
 }

@@ -3,16 +3,16 @@ import ./helpers {
 }
 import ./replay
 
-type Delay = Int where 0 <= it <= 40
+type Delay = Int where 0 <= it <= 43
 
 test "a day replayed from its own leaving time ends as it really did" (bus: Delay, train: Delay) {
-  day = bus_day(1, bus_delay: bus, train_delay: train)
+  day = bus_day(1, bus_loses: bus, train_delay: train)
   stages = for_route(by_bus, [day], true)[0].stages
   expect replay.arrival(stages, day.left_home()) == day.arrived()
 }
 
 test "a late bus meets the late train of its own day, and not another's" {
-  log = [bus_day(1, bus_delay: 8, train_delay: 5), bus_day(2, bus_delay: 8), bus_day(3)]
+  log = [bus_day(1, bus_loses: 11, train_delay: 5), bus_day(2, bus_loses: 11), bus_day(3)]
   arrivals = for_route(by_bus, log, true).map(trial => replay.arrival(trial.stages, at("7:05")))
   expect arrivals == [some(at("8:27")), some(at("9:22")), some(at("8:22"))]
 }

@@ -1,6 +1,6 @@
 import ./commute { Refusal }
 import ./helpers {
-  at, bike, bike_day, gave_up_day, march, quick_bus_day, quick_commute_with, second_train_day,
+  at, bike, bike_day, bus_day, fuller_commute_with, gave_up_day, march, second_train_day,
 }
 
 // March 3 to 7, 2025 is a Monday to Friday.
@@ -28,54 +28,48 @@ test "the calendar's first and last weeks are whole" {
 
 test "each day gets the same trip, with its answers and where she gave up" {
   day = each(second_train_day(5, "7:41", fate: :missed), gave_up_day(5, "7:35", no_trains: true))
-  var commute = quick_commute_with([])
+  var commute = fuller_commute_with([])
   expect save(edit commute, day, none, whole_month, month_end) == 5
   expect commute.log == [5, 3, 4, 6, 7].map(n => Day { ..day, date: march(n) })
 }
 
 test "a day that's logged already is left alone, even if it was named" {
-  var commute = quick_commute_with([bike_day(4)])
-  expect save(edit commute, quick_bus_day(3), none, whole_month, month_end) == 4
+  var commute = fuller_commute_with([bike_day(4)])
+  expect save(edit commute, bus_day(3), none, whole_month, month_end) == 4
   expect commute.day_on(march(4)) == bike_day(4) and logged_days(commute) == [3, 4, 5, 6, 7]
 }
 
 test "a day that wasn't named isn't filled in" {
-  var commute = quick_commute_with([])
-  expect save(edit commute, quick_bus_day(3), none, [march(6)], month_end) == 2
+  var commute = fuller_commute_with([])
+  expect save(edit commute, bus_day(3), none, [march(6)], month_end) == 2
   expect logged_days(commute) == [3, 6]
 }
 
 test "no day is filled in until the trip would be over" {
   (day, time, last) = each(
-    (quick_bus_day(3), "8:21", 4),
-    (quick_bus_day(3), "8:22", 5),
+    (bus_day(3), "8:21", 4),
+    (bus_day(3), "8:22", 5),
     (gave_up_day(3, "7:35"), "7:34", 4),
     (gave_up_day(3, "7:35"), "7:35", 5),
   )
 
-  var commute = quick_commute_with([])
+  var commute = fuller_commute_with([])
   now = Now { date: march(5), minute: at(time) }
   expect save(edit commute, day, none, whole_month, now) == last - 2
   expect logged_days(commute) == [3, 4, 5][..last - 2]
 }
 
 test "a trip that's refused fills in nothing" {
-  var commute = quick_commute_with([quick_bus_day(4)])
+  var commute = fuller_commute_with([bus_day(4)])
   commute.remove_route(2)
   commute.remove_leg(bike.id)
-  expect save(
-    edit commute,
-    quick_bus_day(4),
-    none,
-    whole_month,
-    month_end,
-  ) fails Refusal.already_logged
+  expect save(edit commute, bus_day(4), none, whole_month, month_end) fails Refusal.already_logged
   expect save(edit commute, bike_day(5), none, whole_month, month_end) fails Refusal.leg_gone
-  expect commute.log == [quick_bus_day(4)]
+  expect commute.log == [bus_day(4)]
 }
 
 test "a correction fills in nothing" {
-  var commute = quick_commute_with([quick_bus_day(4)])
+  var commute = fuller_commute_with([bus_day(4)])
   expect save(edit commute, bike_day(5), march(4), whole_month, month_end) == 1
   expect commute.log == [bike_day(5)]
 }
