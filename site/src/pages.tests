@@ -3,7 +3,7 @@ import json
 import test_tabs { BrowserTab, css, open_blank_tab, open_tab }
 import ./rules/commute { Commute }
 import ./rules/days { Day }
-import ./rules/helpers { bike_day, bus_day, commute_with }
+import ./rules/helpers { at, bike_day, bus_day, commute_with, fuller_commute_with }
 
 // Opens the page on the small commute of rules/helpers.tests, with this log.
 pub fn open_with(log: [Day], address: Str = "/", zone: Str = "UTC") -> BrowserTab {
@@ -21,6 +21,11 @@ pub fn open_saved(text: Str, address: Str = "/", zone: Str = "UTC") -> BrowserTa
   tab.set_time_zone(zone)
   tab.visit(address)
   tab
+}
+
+// Opens it on the fuller commute, with a trip that went to plan on each of March's first days.
+pub fn open_with_plain_trips(count: Size) -> BrowserTab {
+  open_commute(fuller_commute_with(List.filled_by(count, n => bus_day(n + 1))))
 }
 
 // Twelve trips by bus, and two by bike. In the snow, the bus misses the train on the 3rd, and the
@@ -90,6 +95,10 @@ pub fn correct_trip(tab: BrowserTab, day: Int, field: Str, typed: Str) {
 pub const the_7_15 = "What became of the 7:15 from Stop"
 pub const the_7_42 = "What became of the 7:42 from Station"
 
+pub const gave_up_at_stop = "I gave up here, at Stop"
+pub const gave_up_at_station = "I gave up here, at Station"
+pub const nothing_running = "Nothing was running"
+
 // What the trip's form says became of each departure that it lists.
 pub fn shown_answers(tab: BrowserTab) -> List<Text> { tab.texts(css(".fate option:checked")) }
 
@@ -108,6 +117,17 @@ pub fn set_deadline(tab: BrowserTab, time: Str) {
 pub fn board(tab: BrowserTab) -> Text {
   tab.click("Plan")
   tab.texts(css(".board :is(h1 strong, .evidence b)")).join(", ")
+}
+
+// The counts that "What if" gives for leaving at this time.
+pub fn what_if(tab: BrowserTab, leave: Str) -> Text {
+  tab.type("Leaving time", "{at(leave)}")
+  expect tab.is_visible("What if you left at {leave}?")
+  tab.texts(css(".tried b"))[0]
+}
+
+pub fn biggest_risk(tab: BrowserTab) -> Text {
+  tab.texts(css(".risks li:first-child :is(.cause, b)")).join(": ")
 }
 
 // What the first route's card advises.

@@ -1,15 +1,15 @@
 // Correcting one of a trip's times leaves alone what had happened by then.
 import test_tabs { css }
 import ../pages {
-  begin_trip, board, correct_trip, edit_leg, edit_trip, missed_column, open_commute, shown_answers,
-  the_7_15, the_bus, the_walk,
+  begin_trip, board, correct_trip, edit_leg, edit_trip, missed_column, open_commute,
+  open_with_plain_trips, shown_answers, the_7_15, the_bus, the_walk,
 }
-import ../rules/helpers { bus_day, fuller_commute_with, second_train_day }
+import ../rules/helpers { fuller_commute_with, second_train_day }
 
 with test_tabs
 
 test "a canceled bus stays canceled when a later time is corrected, though the walk was edited" {
-  tab = open_commute(fuller_commute_with(List.filled_by(8, n => bus_day(n + 1))))
+  tab = open_with_plain_trips(8)
   for day in [10, 11] {
     begin_trip(tab, "2025-03-{day}")
     tab.type("Reached Stop", "7:17")

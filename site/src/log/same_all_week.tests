@@ -2,7 +2,10 @@
 import json
 import test_tabs { BrowserTab, css, open_tab, role, wait }
 import time { Date }
-import ../pages { begin_trip, card, open_commute, saved_log, shown_answers, the_7_42 }
+import ../pages {
+  begin_trip, card, gave_up_at_station, nothing_running, open_commute, saved_log, shown_answers,
+  the_7_42,
+}
 import ../rules/days { Day }
 import ../rules/helpers { bike_day, bus_day, fuller_commute_with }
 
@@ -95,9 +98,7 @@ test "a week on which she gave up runs into the new year, and counts five times"
   tab = open_log(List.filled_by(15, n => plain_trip("2026-10-{(n + 1).zero_pad(2)}")))
   begin_week(tab, "2026-12-31")
   pick_weather(tab, "Snow")
-  for press in ["I gave up here, at Station", "Nothing was running", "Save trip"] {
-    tab.click(press)
-  }
+  for press in [gave_up_at_station, nothing_running, "Save trip"] { tab.click(press) }
 
   dates = [
     "Fri, Jan 1, 2027", "Thu, Dec 31, 2026", "Wed, Dec 30, 2026", "Tue, Dec 29, 2026",
