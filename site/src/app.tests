@@ -19,7 +19,7 @@ test "every screen fits a small phone" {
   expect not tab.overflows_horizontally(css("dialog"))
 }
 
-test "so does the form for a bad morning" {
+test "the form for a bad morning fits a small phone" {
   tab = open_tab("/")
   tab.resize(340, 700)
   tab.click("Log a trip")

@@ -43,7 +43,7 @@ test "a corrected arrival doesn't count a delay twice, even after a reload or a 
   expect card(phone) == by_7_10
 }
 
-test "nothing is saved until she answers, and a changed timetable keeps the old delays" {
+test "new arrivals aren't saved until she says why, and a changed timetable keeps the old delays" {
   tab = open_with_slow_bus()
   before = tab.stored(:local, "commute")
   edit_leg(tab, the_bus, "Usual minutes", "24")
@@ -81,7 +81,7 @@ test "other arrivals ask nothing if no trip is logged under the present timetabl
   expect tab.count(css("dialog")) == 0 and card(tab) == by_6_40
 }
 
-test "pressing Enter twice picks neither answer" {
+test "pressing Enter twice on new arrivals picks neither reason for them" {
   tab = open_with_slow_bus()
   before = tab.stored(:local, "commute")
   tab.click("Routes")
@@ -165,7 +165,7 @@ test "a correction reaches the trips from before she added a departure" {
   expect tab.texts(css(".arrived")) == List.filled(10, Text("Late 8:22"))
 }
 
-test "it doesn't reach a timetable that had other arrivals, so nothing is asked" {
+test "a correction wouldn't reach a timetable that had other arrivals, so nothing is asked" {
   tab = open_with_mistyped_train("")
   expect saved_log(tab).all(day => day.arrived() == at("8:32"))
   expect card(tab) == "Leave by 6:10, {ten_on_time}"
@@ -176,14 +176,14 @@ test "it doesn't reach a timetable that had other arrivals, so nothing is asked"
   expect tab.count(css("dialog")) == 0 and card(tab) == "Leave by 7:10, {ten_on_time}"
 }
 
-test "nor is it asked if only a departure that she never took is corrected" {
+test "nothing is asked if a correction would reach only a departure that she never took" {
   tab = open_with_mistyped_train("8:12")
   edit_leg(tab, the_train, "Timetable", with_10_42)
   edit_leg(tab, the_train, "Timetable", "5:42 6:12\n6:42 every 60 until 10:42")
   expect tab.count(css("dialog")) == 0
 }
 
-test "it reaches a deleted trip from before she added a departure" {
+test "a correction reaches a deleted trip from before she added a departure" {
   tab = open_with_mistyped_train("8:12")
   tab.click("Log")
   tab.click("Delete Mar 14, 2025")

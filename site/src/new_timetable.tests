@@ -74,7 +74,7 @@ fn saved(trips: Trips) -> Text {
 
 fn hourly(minute: Int) -> Text { "5:{minute} every 60 until 9:{minute}" }
 
-test "each log's advice under the timetable that it was logged under" {
+test "with no change of timetable, a missed, an early and a canceled train each give their advice" {
   (trips, advice) = each((Trips.missed, by_6_40), (Trips.early, by_7_10), (Trips.canceled, by_6_10))
   expect card(open_saved(saved(trips))) == advice
 }
@@ -118,7 +118,7 @@ test "a cancellation comes back with its timetable" {
   expect card(tab) == by_6_10
 }
 
-test "the timetables in between don't matter" {
+test "a trip is replayed by its own timetable and today's, and by none that came between" {
   tab = open_saved(saved(:missed))
   for minute in [30, 45] { edit_leg(tab, the_train, "Timetable", hourly(minute)) }
   expect card(tab) == by_7_10
@@ -350,7 +350,7 @@ test "in an older log, no correction cancels the train that she took" {
   expect card(tab) == ten_by_7_10
 }
 
-test "nor does it if she has added that train's old time beside its new one" {
+test "in an older log, no correction cancels her train if today's timetable has both of its times" {
   tab = restore_moved_trains()
   edit_leg(tab, the_train, "Timetable", "{hourly(40)}\n7:42")
   for day in [3, 4] { correct_without_a_miss(tab, day, "Reached Station", "7:36") }

@@ -65,7 +65,7 @@ test "a train that she let go, and that had to wait for her, gets in that much l
   }
 }
 
-test "if it had to wait a minute longer, those days are late" {
+test "a train that she let go makes her late, if it had to wait too long for her" {
   tab = open_with_waits("7:51")
   answer_all(tab, "Let it go")
   expect card(tab) == out_of_reach

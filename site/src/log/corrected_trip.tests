@@ -49,7 +49,7 @@ test "correcting a later time invents no miss, and an earlier one works the miss
   expect missed_column(tab) == ["None", "None"]
 }
 
-test "a canceled train stays canceled too, though the bus was corrected to get in after it" {
+test "a canceled train stays canceled when a later time is corrected, though the bus was made slower" {
   day = second_train_day(10, "7:44", fate: :canceled)
   tab = open_commute(fuller_commute_with([day]))
   edit_leg(tab, the_bus, "Usual minutes", "29")

@@ -39,7 +39,7 @@ test "days on which she gave up count against the leaving time that led to them"
   expect card(tab) == by_7_10
 }
 
-test "what she says of that stop outlasts a reload, a backup and Undo" {
+test "what she says of the stop where she gave up outlasts a reload, a backup and Undo" {
   set_time_limit(3m)
   (answer, advice) = each(("", by_6_10), ("Missed", by_6_40), (nothing_running, out_of_reach))
   tab = open_with_giving_up("7:41")

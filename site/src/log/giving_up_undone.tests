@@ -27,7 +27,7 @@ test "giving up asks for no later time and saves none, but taking it back loses 
   expect saved_log(tab) == [gave_up_day(20, "7:41")]
 }
 
-test "taking it back loses no answer, so a week of trains that she let go still counts" {
+test "taking back giving up loses no answer, so a week of trains that she let go still counts" {
   october = List.filled_by(15, n => Day {
     ..bus_day(1),
     date: Date.of(2026, 10, n + 1) else panic("that's in October"),
@@ -43,7 +43,7 @@ test "taking it back loses no answer, so a week of trains that she let go still 
   expect card(tab) == by_7_10
 }
 
-test "nor does a correction lose what she had said of a later stop" {
+test "in a correction, giving up and taking that back loses nothing that she said of a later stop" {
   day = each(
     second_train_day(20, "7:35", fate: :let_go),
     gave_up_day(20, "7:41", fate: :missed),
@@ -59,7 +59,7 @@ test "nor does a correction lose what she had said of a later stop" {
   if day.gave_up is none { expect missed_column(tab) == ["None"] }
 }
 
-test "an answer that she gives meanwhile stands, and her others come back even after a reload" {
+test "taking back giving up keeps her newer answer and brings back the others, even after a reload" {
   (first, newer, shown) = each<(Str, [Str], Str)>(
     ("Let it go", ["Canceled"], "Canceled"),
     ("Missed", ["Assumed canceled"], "Assumed canceled"),

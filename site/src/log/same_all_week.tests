@@ -108,7 +108,7 @@ test "a week on which she gave up runs into the new year, and counts five times"
   expect card(tab) == "Not reliable enough, At best 75% (15 on time, 5 late)"
 }
 
-test "an unfinished trip remembers the box, which has no effect at a weekend" {
+test "an unfinished trip remembers Same all week, which has no effect at a weekend" {
   weekend = each("2026-11-14", "2026-11-15")
   tab = open_log()
   begin_week(tab, "2026-11-13")
@@ -181,7 +181,7 @@ test "whyever her own trip is refused, no other day is saved" {
   expect tab.has_text(role(:alert), message) and tab.is_checked(box) and saved_log(tab) == []
 }
 
-test "the box does nothing once it's unticked, and a trip that's dropped doesn't pass it on" {
+test "Same all week does nothing once it's unticked, and a trip that's dropped doesn't pass it on" {
   tab = open_log()
   tab.click("Log a trip")
   for press in [box, "Cancel"] { tab.click(press) }
@@ -192,7 +192,7 @@ test "the box does nothing once it's unticked, and a trip that's dropped doesn't
   expect saved_log(tab) == [plain_trip("2026-11-04")]
 }
 
-test "two tabs share the box, and can't both fill in the week" {
+test "two tabs share Same all week, and can't both fill in the week" {
   first = open_log()
   begin_trip(first, "2026-11-04")
   second = open_tab("/")
@@ -213,7 +213,7 @@ test "a day that another tab has only just logged is left alone, and isn't count
   expect saved_log(tab) == [bike_day(5)] + [3, 4, 6, 7].map(day => bus_day(day))
 }
 
-test "a trip that was left unfinished before there was a box opens with it unticked" {
+test "a trip that was left unfinished before there was Same all week opens with it unticked" {
   tab = open_log()
   older = `{"draft":{"date":"2026-11-04","weather":"dry","left_home":"7:05","entries":[]}}`
   tab.store(:local, "unfinished-trip", older)

@@ -66,7 +66,7 @@ test "a bus that's logged as 45 minutes early stays so, and its trip can be corr
   expect bus_rides(tab) == [Ride { run: run("6:15", "6:35"), left: at("5:30") }]
 }
 
-test "such a trip can be moved onto her own bus, once she has added it" {
+test "a trip on a bus that's logged as 45 minutes early can be moved onto her own, once it's added" {
   tab = type_trip("5:25", "5:30")
   tab.type(which_bus, "The 6:15")
   tab.click("Save trip")
@@ -75,7 +75,7 @@ test "such a trip can be moved onto her own bus, once she has added it" {
   expect bus_rides(tab) == [Ride { run: run("5:30", "5:50"), left: at("5:30"), edition: 1 }]
 }
 
-test "a bus that left before she reached the stop is still called that" {
+test "a bus that left before she reached the stop is refused for that, and not as unlisted" {
   tab = type_trip("7:05", "5:30")
   tab.click("Save trip")
   expect tab.texts(role(:alert)) == ["This can't be before 7:10, the time above it."]

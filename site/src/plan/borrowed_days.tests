@@ -28,7 +28,7 @@ test "a time has to be reliable enough on the route's own trips too" {
   expect tab.count(css(".own")) == 1
 }
 
-test "trying a later minute shows why it won't do" {
+test "trying a later minute shows that the route's own trips aren't reliable enough for it" {
   tab = open_with_three_slow_rides()
   tab.click(css("button b", text: "By bike"))
   tab.type("Leaving time", "{at("7:17")}")

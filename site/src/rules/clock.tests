@@ -7,7 +7,7 @@ test "a time can be typed in several ways" {
   expect parse(each("7:42", "07:42", "7.42", "742", "0742", " 7:42 ", "７：４２")) == 462
 }
 
-test "anything else is refused" {
+test "text that isn't a time of day is refused" {
   expect parse(each("", "7", "42", "7:4", "7:60", "24:00", "-7:42", ":42", "7:42pm", "朝")) is none
 }
 

@@ -67,7 +67,7 @@ test "she can't log boarding a vehicle before she reached it" {
   expect filled.problem == Problem { field: :left(2), mistake: :before(at("7:35")) }
 }
 
-test "other mistakes name their field" {
+test "a blank, unreadable or too late time is reported at its field" {
   expect bus_draft(" ").fill(by_bus).problem == Problem { field: :left_home, mistake: :blank }
   expect bus_draft("7").fill(by_bus).problem == Problem { field: :left_home, mistake: :unreadable }
   expect bus_draft("7:41").fill(by_bus).problem

@@ -22,7 +22,7 @@ test "a faster route with too few trips isn't recommended" {
   expect best(of_routes(commute, none))?.name == "By bus"
 }
 
-test "of two that leave together, the more reliable wins" {
+test "of two routes that leave together, the more reliable wins" {
   var commute = both_routes(32)
   commute.save_day(bus_day(21, bus_loses: 12))
   outlooks = of_routes(commute, none)

@@ -19,7 +19,7 @@ test "the missed departure is listed, and each that fell due while she waited" {
   expect asked("7:20", 3, "7:30", missed: at("7:20")) == ["7:20 missed"]
 }
 
-test "so is one that fell due while she waited for a late one" {
+test "a later departure is listed if it fell due while she waited for a late one" {
   expect asked("7:15", 2, "7:40") == ["7:30 ran"]
 }
 

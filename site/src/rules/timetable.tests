@@ -6,7 +6,7 @@ test "runs are put in order, and take the usual time unless they give their own"
   expect read_back("8:42\n\n7:42 → 8:05\n842") == ["7:42-8:05", "8:42-9:12"]
 }
 
-test "a line can repeat" {
+test "a timetable's line can repeat at an interval" {
   expect read_back("6:55 every 20 until 7:35") == ["6:55-7:25", "7:15-7:45", "7:35-8:05"]
   expect read_back("6:55-7:00 Every 60 until 8:54") == ["6:55-7:00", "7:55-8:00"]
 }

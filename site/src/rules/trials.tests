@@ -97,7 +97,7 @@ test "a day when she gave up is its route's own, and goes to plan after that sto
   expect replay.arrival(trial.stages, at("6:41")) is none
 }
 
-test "another route borrows it, with the line that she gave up on and the legs after" {
+test "another route borrows a day when she gave up, with that line and the legs after" {
   log = [bike_day(1), gave_up_day(2, "7:44"), busless_day(3)]
   found = for_route(by_bike, log, true)
   expect found.map(trial => replay.arrival(trial.stages, at("7:18")))

@@ -128,13 +128,13 @@ test "a train that she let go gets in later by as long as it waited for her" {
   expect let_go("8:20") == "8:20-8:50"
 }
 
-test "its wait is counted from when her own train's delay has it leave" {
+test "the wait of a train that she let go is counted from when her own train's delay has it leave" {
   expect let_go("7:44", late: 3, lost: 4) == "7:45-8:19"
   expect let_go("7:50", late: 3, lost: 4) == "7:50-8:24"
   expect let_go("7:41", late: -2) == "7:41-8:11"
 }
 
-test "it keeps that wait when it moves" {
+test "a train that she let go keeps its wait when it moves" {
   expect let_go("7:50", today: trains(["7:45"])) == "7:53-8:23"
 }
 
@@ -164,13 +164,13 @@ test "where she gave up, what was due had gone, and nothing later ran" {
   expect given_up(gave_up_day(1, "7:41")) == ["6:42-7:12"]
 }
 
-test "her answer overrides that" {
+test "where she gave up, her answer overrides what's assumed" {
   expect given_up(gave_up_day(1, "7:41", fate: :missed)) == ["6:42-7:12", "7:40-8:12"]
   expect given_up(gave_up_day(1, "7:44", fate: :canceled)) == ["6:42-7:12"]
   expect given_up(gave_up_day(1, "7:44", no_trains: true), today: trains(["6:42", "7:00"])) == []
 }
 
-test "a train that moves keeps its fate there, and a new one goes by when she got there" {
+test "where she gave up, a train that moves keeps its fate, and a new one goes by when she got there" {
   today = trains(["7:20", "7:45", "8:00", "8:35"])
   expect given_up(gave_up_day(1, "7:44"), today: today) == ["7:20-7:50", "7:45-8:15"]
   expect given_up(gave_up_day(1, "7:44", fate: :canceled), today: today) == ["7:20-7:50"]

@@ -39,7 +39,7 @@ test "a day that's logged already is left alone, even if it was named" {
   expect commute.day_on(march(4)) == bike_day(4) and logged_days(commute) == [3, 4, 5, 6, 7]
 }
 
-test "a day that wasn't named isn't filled in" {
+test "a day that the form didn't name isn't filled in" {
   var commute = fuller_commute_with([])
   expect save(edit commute, bus_day(3), none, [march(6)], month_end) == 2
   expect logged_days(commute) == [3, 6]
