@@ -193,6 +193,37 @@ test "a correction reaches a deleted trip from before she added a departure" {
   expect saved_log(tab).map(day => day.steps) == List.filled(10, bus_day(1).steps)
 }
 
+test "a departure that she drops and puts back is corrected only if it's put back first" {
+  (is_back_first, leave) = each((true, "6:10"), (false, "7:10"))
+  tab = open_with_mistyped_train("8:12")
+  set_deadline(tab, "8:15")
+  edit_leg(tab, the_train, "Timetable", "5:42\n6:42\n8:42\n9:42")
+  var edits: List<(Text, Text)> = [
+    ("Timetable", "5:42 every 60 until 9:42"),
+    ("Usual minutes", "30"),
+  ]
+  if not is_back_first { edits.reverse() }
+  for (field, typed) in edits { edit_leg(tab, the_train, field, typed) }
+  if is_back_first { tab.click(correcting) }
+  expect tab.count(css("dialog")) == 0 and card(tab) == "Leave by {leave}, {ten_on_time}"
+}
+
+test "two corrections both reach a deleted trip from before she added a departure" {
+  tab = open_with_mistyped_train("8:12")
+  set_deadline(tab, "8:15")
+  tab.click("Log")
+  tab.click("Delete Mar 14, 2025")
+  edit_leg(tab, the_train, "Timetable", with_10_42)
+  for minutes in ["35", "30"] {
+    edit_leg(tab, the_train, "Usual minutes", minutes)
+    tab.click(correcting)
+  }
+
+  tab.click("Undo")
+  expect tab.texts(css(".leg:nth-child(3) .words > *")) == ["Got in on time", "10 dry trips"]
+  expect card(tab) == "Leave by 6:10, {ten_on_time}"
+}
+
 type BusMinutes = Int where 15 <= it <= 35
 
 // She logs a trip for each of `rides`, under a timetable whose buses take `listed` minutes.

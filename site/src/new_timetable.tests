@@ -357,3 +357,13 @@ test "in an older log, no correction cancels her train if today's timetable has 
   edit_leg(tab, the_train, "Timetable", hourly(40))
   expect card(tab) == ten_by_7_10
 }
+
+test "in an older log, an earlier train than her own moved one can be the one that she missed" {
+  (was, now) = (timetable.parse(hourly(42), 30), timetable.parse("7:36\n7:40\n8:40", 30))
+  plain = first_format(1).replace(first_format_missed, first_format_caught)
+  tab = open_tab("/?screen=log")
+  choose_file(tab, plain.replace(json.encode(was), json.encode(now)))
+  expect missed_column(tab) == ["None"]
+  correct_trip(tab, 1, "Reached Station", "7:34")
+  expect missed_column(tab) == ["7:36 train"]
+}

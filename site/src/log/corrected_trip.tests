@@ -1,14 +1,16 @@
 // Correcting one of a trip's times leaves alone what had happened by then.
-import test_tabs { css }
+import test_tabs { BrowserTab, css }
 import ../pages {
-  begin_trip, board, correct_trip, edit_leg, edit_trip, missed_column, open_commute,
-  open_with_plain_trips, shown_answers, the_7_15, the_bus, the_walk,
+  begin_trip, board, correct_trip, edit_leg, edit_trip, gave_up_at_station, missed_column,
+  open_commute, open_with_plain_trips, shown_answers, the_7_15, the_bus, the_walk,
 }
 import ../rules/helpers { fuller_commute_with, second_train_day }
 
 with test_tabs
 
-test "a canceled bus stays canceled when a later time is corrected, though the walk was edited" {
+// There are 8 plain trips, and 2 on which she reached the stop at 7:17 and the 7:15 was canceled.
+// She has since made the walk so slow that she wouldn't have been on course for that bus.
+fn open_with_canceled_buses() -> BrowserTab {
   tab = open_with_plain_trips(8)
   for day in [10, 11] {
     begin_trip(tab, "2025-03-{day}")
@@ -19,6 +21,11 @@ test "a canceled bus stays canceled when a later time is corrected, though the w
 
   expect board(tab) == "6:33, 100% (10 on time, 0 late)"
   edit_leg(tab, the_walk, "Usual minutes", "12")
+  tab
+}
+
+test "a canceled bus stays canceled when a later time is corrected, though the walk was edited" {
+  tab = open_with_canceled_buses()
   edit_trip(tab, 11)
   for typed in ["9:22", "9:2", "", "9:23"] {
     tab.type("Reached Work", typed)
@@ -29,6 +36,21 @@ test "a canceled bus stays canceled when a later time is corrected, though the w
   expect tab.texts(css(".arrived"))[0] == "Late 9:23"
   expect missed_column(tab)[..3] == ["7:15 bus (canceled)", "7:15 bus (canceled)", "None"]
   expect board(tab) == "6:33, 100% (10 on time, 0 late)"
+}
+
+test "a canceled bus stays canceled when she gives up at a later stop, though the walk was edited" {
+  tab = open_with_canceled_buses()
+  edit_trip(tab, 11)
+  for press in [gave_up_at_station, "Save trip"] { tab.click(press) }
+  expect tab.texts(css(".arrived"))[0] == "Gave up at Station"
+  expect missed_column(tab)[0] == "7:15 bus (canceled), 8:42 train"
+}
+
+test "correcting when she left works the miss out again by the edited walk, and drops its answer" {
+  tab = open_with_canceled_buses()
+  correct_trip(tab, 11, "Left Home", "7:04")
+  expect missed_column(tab)[..2] == ["None", "7:15 bus (canceled)"]
+  expect board(tab) == "7:02, 90% (9 on time, 1 late)"
 }
 
 test "correcting a later time invents no miss, and an earlier one works the miss out again" {

@@ -1,10 +1,10 @@
 // She can say that she gave up at a stop.
 import test_tabs { BrowserTab, css, open_tab, role, wait }
 import ../pages {
-  begin_trip, biggest_risk, by_6_10, by_6_40, by_7_10, card, copy_to_phone, correct_trip, edit_leg,
-  edit_trip, gave_up_at_station, gave_up_at_stop, nothing_running, open_commute,
-  open_with_plain_trips, out_of_reach, saved_log, set_deadline, shown_answers, the_7_42, the_train,
-  what_if,
+  begin_trip, biggest_risk, board, by_6_10, by_6_40, by_7_10, card, copy_to_phone, correct_trip,
+  edit_leg, edit_trip, gave_up_at_station, gave_up_at_stop, missed_column, nothing_running,
+  open_commute, open_with_plain_trips, out_of_reach, saved_log, set_deadline, shown_answers,
+  the_7_42, the_train, what_if,
 }
 import ../rules/helpers { at, bike_day, bus_day, busless_day, fuller_commute_with, gave_up_day }
 
@@ -151,4 +151,14 @@ test "correcting the train's arrivals asks why, and changes nothing where she ga
   tab.click("Save leg")
   tab.click("I'm correcting it")
   expect saved_log(tab) == [day]
+}
+
+test "a day when nothing was running is told by the way to travel that the leg has now" {
+  plain = List.filled_by(9, n => bus_day(n + 1))
+  log = plain + [gave_up_day(10, "7:35", no_trains: true)]
+  tab = open_commute(fuller_commute_with(log), address: "/?screen=routes")
+  for press in ["Edit {the_train}", "Ferry", "Save leg"] { tab.click(press) }
+  expect missed_column(tab)[0] == "No ferry was running"
+  expect board(tab) == "7:10, 90% (9 on time, 1 late)"
+  expect tab.texts(css(".main-risk b")) == ["Changing from bus to ferry at Station"]
 }

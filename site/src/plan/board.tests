@@ -128,6 +128,17 @@ test "the board says how many days it leaves out, and what the route was never t
   expect answer(tab) == [leave, "100% (10 on time, 0 late)", "Leaves out 15 logged days.", untried]
 }
 
+test "the board names each kind of weather that the route was never tried in" {
+  cycled = List.filled_by(10, n => bike_day(n + 1, left_home: "7:15"))
+  log = cycled + [bus_day(11, weather: :rain), bus_day(12, weather: :snow)]
+  expect answer(open_commute(fuller_commute_with(log))) == [
+    "Leave home by 7:17",
+    "100% (10 on time, 0 late)",
+    "Leaves out 2 logged days.",
+    "Never tried on a rainy or snowy day.",
+  ]
+}
+
 test "one day that's left out is a day, and with no recommendation the board says nothing of it" {
   tab = open_with(fortnight()[..13])
   expect tab.texts(css(".board .omission")) == ["Leaves out 1 logged day."]
