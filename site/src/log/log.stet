@@ -7,7 +7,8 @@ import unicode
 import extra/data_table
 import ../rules/clock
 import ../rules/commute { Commute }
-import ../rules/days { Answer, Day, GaveUp, Weather }
+import ../rules/days { Day, Weather }
+import ../rules/fates { Wait }
 import ../rules/legs { Leg }
 import ../store
 import ../symbols { WeatherIcon }
@@ -112,35 +113,27 @@ action remove(day: Day) {
 }
 
 fn row_for(day: Day, commute: Commute) -> Row {
-  var missed = List<Text>()
-  for step in day.steps {
-    (some(ride), some(leg)) = (step.ride, commute.leg(step.leg)) else continue
-    missed.append(ride.losses().map(loss => describe(loss, leg)))
-  }
-
-  var gave_up_at: Text? = none
-  if day.gave_up is some(stop) and commute.leg(stop.legs[0].leg) is some(line) {
-    gave_up_at = line.from
-    if missed_at(stop, line) is some(text) { missed.push(text) }
-  }
-
+  missed = fates.waits_of(day).flat_map(wait => describe_losses(wait, commute))
   Row {
     date: day.date,
     weather: day.weather,
     route: commute.route_of(day)?.name else "An earlier route",
     left: day.left_home(),
     arrived: if day.gave_up is none { day.arrived() } else { clock.minutes_in_day },
-    gave_up_at,
+    gave_up_at: day.gave_up.map(stop => line_of(stop.legs[0].leg, commute).from),
     missed: missed.join(", "),
   }
 }
 
-fn missed_at(stop: GaveUp, line: Leg) -> Text? {
-  if stop.was_nothing_running { return "No {unicode.lower(line.mode.label)} was running" }
-  describe(Answer { departs: try stop.missed, fate: stop.answer else :missed }, line)
+fn describe_losses(wait: Wait, commute: Commute) -> List<Text> {
+  vehicle = unicode.lower(line_of(wait.leg, commute).mode.label)
+  if wait.was_nothing_running { return ["No {vehicle} was running"] }
+  wait.losses().map(loss => {
+    departure = "{clock.show(loss.departs)} {vehicle}"
+    if loss.fate == :canceled { "{departure} (canceled)" } else { departure }
+  })
 }
 
-fn describe(loss: Answer, leg: Leg) -> Text {
-  vehicle = "{clock.show(loss.departs)} {unicode.lower(leg.mode.label)}"
-  if loss.fate == :canceled { "{vehicle} (canceled)" } else { vehicle }
+fn line_of(id: Int, commute: Commute) -> Leg {
+  commute.leg(id) else panic("a logged trip's legs are never deleted")
 }

@@ -1,8 +1,9 @@
 // The times of a trip, a row for each. A blank one shows the time that it will be given.
 import icons { Icon }
 import ../rules/clock
-import ../rules/days { Day, Fate, GaveUp, Step, fate_of }
+import ../rules/days { Day, Fate, GaveUp, Step }
 import ../rules/draft { Draft, Entry, Field, Filled, Mistake, Problem, edition_for }
+import ../rules/fates
 import ../rules/legs { Leg }
 import ../rules/questions { Question }
 import ../rules/timetable { Run }
@@ -182,9 +183,9 @@ view RunPicker(leg: Leg, edition: Size, edit picked: Run?, step: Step?) {
     </select>
     if step?.ride is some(ride) {
       <span class="delay">"left {clock.show_delay(ride.left - ride.run.departs)}"</span>
-      if ride.missed is some(missed) and (fate_of(missed, ride.answers) else :missed) == :missed {
-        <span class="badge danger">"Didn't get the {clock.show(missed)}"</span>
-      }
+    }
+    if step is some(taken) and fates.wait_on(taken)?.missed_connection() is some(missed) {
+      <span class="badge danger">"Didn't get the {clock.show(missed)}"</span>
     }
   </div>
 }

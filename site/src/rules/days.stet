@@ -47,25 +47,6 @@ pub fn fate_of(departs: Minute, answers: [Answer]) -> Fate? {
   answers.first_where(answer => answer.departs == departs)?.fate
 }
 
-// The departures that the Log tells of, in order. The one that she was on course for counts as
-// missed until she answers for it.
-pub fn Ride.losses(self) -> List<Answer> {
-  claim every answer in @answers { result.has(answer) == (answer.fate != :let_go) }
-  claim every loss in result {
-    @answers.has(loss)
-      or (loss.departs == @missed
-        and loss.fate == :missed
-        and fate_of(loss.departs, @answers) is none)
-  }
-
-  var losses = @answers.filter(answer => answer.fate != :let_go)
-  if @missed is some(departs) and fate_of(departs, @answers) is none {
-    losses.push(Answer { departs, fate: :missed })
-  }
-
-  losses.sorted_by(loss => loss.departs)
-}
-
 // One leg, as it went that day. For a ride, `began` is when she reached the stop.
 pub data Step { leg: Int, began: Minute, ended: Minute, ride: Ride? = none }
   where began <= (ride?.left else began) <= ended

@@ -57,6 +57,19 @@ pub fn Entry.answer(edit self, asked: [Question], departs: Minute, fate: Fate?) 
   if fate is some(said) { @answers_in_reserve.push(Answer { departs, fate: said }) }
 }
 
+// The step, with those of her answers that its ride asks about.
+fn Entry.applied_to_step(self, step: Step, leg: Leg) -> Step {
+  claim is_reanswered(result, step, @answers)
+
+  ride = step.ride else return step
+  Step { ..step, ride: questions.ride_with(ride, step.began, leg, @answers) }
+}
+
+// The stop where she gave up, with what she has said of it.
+fn Entry.applied_to_stop(self, stop: GaveUp, line: Leg) -> GaveUp {
+  questions.stop_with(stop, line, @answers, @was_nothing_running)
+}
+
 pub data Draft {
   date: Date?,
   weather: Weather = :dry,
@@ -286,8 +299,9 @@ pub fn Draft.filled(self, commute: Commute) -> Filled? {
   }
 
   // She has changed no time, so that's the whole of the logged trip.
-  steps = List.filled_by(day.steps.size, at => answered(day.steps[at], @entries[at], route[at]))
-  gave_up = day.gave_up.map(stop => answered_at(stop, @entries[steps.size], route[steps.size]))
+  steps =
+    List.filled_by(day.steps.size, at => @entries[at].applied_to_step(day.steps[at], route[at]))
+  gave_up = day.gave_up.map(stop => @entries[steps.size].applied_to_stop(stop, route[steps.size]))
   Filled { steps, problem: none, gave_up }
 }
 
@@ -309,7 +323,7 @@ fn Draft.with_past(self, filled: Filled, was: Day, route: [Leg]) -> Filled {
 
   unchanged = count_unchanged(filled.steps, was)
   steps = List.filled_by(filled.steps.size, at => if at < unchanged {
-    answered(Step { ..was.steps[at], ended: filled.steps[at].ended }, @entries[at], route[at])
+    @entries[at].applied_to_step(Step { ..was.steps[at], ended: filled.steps[at].ended }, route[at])
   } else {
     filled.steps[at]
   })
@@ -320,7 +334,7 @@ fn Draft.with_past(self, filled: Filled, was: Day, route: [Leg]) -> Filled {
       and unchanged == steps.size == was.steps.size
       and (stop.legs[0], stop.reached) == (before.legs[0], before.reached) {
     gave_up =
-      answered_at(GaveUp { ..before, legs: stop.legs }, @entries[unchanged], route[unchanged])
+      @entries[unchanged].applied_to_stop(GaveUp { ..before, legs: stop.legs }, route[unchanged])
   }
 
   Filled { steps, problem: filled.problem, gave_up }
@@ -397,7 +411,7 @@ fn fill_steps(draft: Draft, route: [Leg], original: Day?, edit steps: List<Step>
     start = ride?.left else now
     minutes = ride.map(taken => taken.run.arrives - taken.run.departs) else leg.minutes
     ended = read_time(entry.ended, :ended(at), start, start + minutes)
-    steps.push(answered(Step { leg: leg.id, began: now, ended, ride }, entry, leg))
+    steps.push(entry.applied_to_step(Step { leg: leg.id, began: now, ended, ride }, leg))
     now = ended
     planned = ride?.run.arrives else (planned + minutes)
   }
@@ -417,18 +431,7 @@ fn read_stop(entry: Entry, rest: [Leg], original: Day?, reached: Minute, planned
 
   runs = rest[0].runs_in(edition_for(rest[0], original))
   missed = on_course_for(runs, min(planned, reached))?.departs
-  answered_at(GaveUp { legs, reached, missed }, entry, rest[0])
-}
-
-fn answered_at(stop: GaveUp, entry: Entry, line: Leg) -> GaveUp {
-  questions.answered_at(stop, line, entry.answers, entry.was_nothing_running)
-}
-
-fn answered(step: Step, entry: Entry, leg: Leg) -> Step {
-  claim is_reanswered(result, step, entry.answers)
-
-  ride = step.ride else return step
-  Step { ..step, ride: questions.answered(ride, step.began, leg, entry.answers) }
+  entry.applied_to_stop(GaveUp { legs, reached, missed }, rest[0])
 }
 
 // The timetable that a trip goes by on this leg. That's today's, unless the leg is logged already.

@@ -1,3 +1,4 @@
+import ./fates
 import ./helpers {
   at, bike_day, bus_day, busless_day, by_bike, by_bus, commute_with, fuller_bus,
   fuller_commute_with, fuller_train, gave_up_day, march, run, second_train_day, train,
@@ -343,7 +344,7 @@ test "whichever time she corrects in an older log, her own vehicles are never mi
     step = day.steps[n + 1]
     ride = step.ride else panic("it's a ride")
     (own, logged) = (ride.run.departs + shifts[n], commute.legs[n + 1].runs_in(ride.edition))
-    expect ride.losses().all(loss => loss.departs != own)
+    expect fates.waits_of(day)[n].losses().all(loss => loss.departs != own)
     expect vehicles.on_the_day(line.runs, logged, ride, step.began, step.ended)
       .any(vehicle => vehicle.run.departs == own and vehicle.left == ride.left + shifts[n])
   }

@@ -1,6 +1,7 @@
 // The departures that the form asks about, and the answers that they keep as a trip is changed.
 import ./clock { Minute }
 import ./days { Answer, Fate, GaveUp, Ride, fate_of }
+import ./fates
 import ./legs { Leg }
 import ./timetable { Run, lists }
 import ./vehicles
@@ -33,7 +34,7 @@ pub fn under_ride(ride: Ride, reached: Minute, logged: [Run]) -> List<Question> 
   due.sorted().map(departs => Question {
     departs,
     assumed: if departs < taken or departs == missed {
-      vehicles.assumed(departs, reached)
+      fates.assumed(departs, reached)
     } else {
       none
     },
@@ -53,7 +54,7 @@ spec fn is_listed(departs: Minute, ride: Ride, reached: Minute, logged: [Run]) -
 pub fn at_stop(stop: GaveUp) -> List<Question> {
   departs = stop.missed else return []
   if stop.was_nothing_running { return [] }
-  [Question { departs, assumed: vehicles.assumed(departs, stop.reached), answer: stop.answer }]
+  [Question { departs, assumed: fates.assumed(departs, stop.reached), answer: stop.answer }]
 }
 
 // Her answers, once she has given this one or taken it back.
@@ -65,7 +66,7 @@ pub fn answering(asked: [Question], departs: Minute, fate: Fate?) -> List<Answer
 }
 
 // The ride, with those of the `given` answers whose departures it lists.
-pub fn answered(ride: Ride, reached: Minute, leg: Leg, given: [Answer]) -> Ride {
+pub fn ride_with(ride: Ride, reached: Minute, leg: Leg, given: [Answer]) -> Ride {
   require ride.edition <= leg.edition()
   claim result == Ride { ..ride, answers: result.answers }
   claim if given == ride.answers { result == ride }
@@ -95,7 +96,7 @@ pub fn answered(ride: Ride, reached: Minute, leg: Leg, given: [Answer]) -> Ride 
 }
 
 // The same for the stop where she gave up, at which she can't have let a departure go.
-pub fn answered_at(stop: GaveUp, line: Leg, given: [Answer], was_nothing_running: Bool) -> GaveUp {
+pub fn stop_with(stop: GaveUp, line: Leg, given: [Answer], was_nothing_running: Bool) -> GaveUp {
   claim (result.legs, result.reached, result.missed) == (stop.legs, stop.reached, stop.missed)
   claim result.was_nothing_running == was_nothing_running
   claim if given == stop.answers() and was_nothing_running == stop.was_nothing_running {

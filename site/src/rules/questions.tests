@@ -52,6 +52,6 @@ test "an answer goes to the same departure in a new timetable, and to no other" 
   runs = timetable.parse("{moved_to}\n8:42", 30)
   leg = Leg { ..train, runs, past_editions: [train.runs] }
   ride = Ride { run: runs[1], left: at("8:42"), edition: 1 }
-  expect answered(ride, at("7:41"), leg, [Answer { departs: at("7:42"), fate: :missed }]).answers
+  expect ride_with(ride, at("7:41"), leg, [Answer { departs: at("7:42"), fate: :missed }]).answers
     == if is_same { [Answer { departs: at(moved_to), fate: :missed }] } else { [] }
 }

@@ -1,7 +1,8 @@
 // Works out how a whole line ran on a logged day, from the one vehicle that she took, or from her
 // giving up on it.
 import ./clock { Minute, minutes_in_day }
-import ./days { Fate, GaveUp, Ride, fate_of }
+import ./days { GaveUp, Ride, fate_of }
+import ./fates { assumed, delay_given }
 import ./timetable { Run, lists }
 
 // A run, with the times that it kept on one day.
@@ -250,28 +251,14 @@ pub fn where_she_gave_up(runs: [Run], logged: [Run], stop: GaveUp) -> List<Vehic
   }
 
   if stop.was_nothing_running { return [] }
+  answers = stop.answers()
   (listed_now, listed_then) = (by_minute(runs), by_minute(logged))
   runs.filter_map(run => {
     was = former(run.departs, listed_now, listed_then) else run.departs
-    answer = if was == stop.missed { stop.answer } else { none }
-    delay = try delay_given(answer else assumed(was, stop.reached), was, stop.reached, 0)
+    fate = fate_of(was, answers) else assumed(was, stop.reached)
+    delay = try delay_given(fate, was, stop.reached, 0)
     some(Vehicle { run, left: run.departs + delay, arrived: run.arrives })
   })
-}
-
-// What became of a departure that she didn't get, until she says.
-pub fn assumed(departs: Minute, reached: Minute) -> Fate {
-  if departs > reached { :canceled } else { :missed }
-}
-
-// How late a departure left, on a line that was otherwise running with this `delay`. It's none if
-// it didn't run.
-fn delay_given(fate: Fate, departs: Minute, reached: Minute, delay: Int) -> Int? {
-  match fate {
-    :missed => min(delay, reached - 1 - departs)
-    :canceled => none
-    :let_go => max(delay, reached - departs)
-  }
 }
 
 // A departure that has moved leaves as late as it did before the timetable changed. If it takes as

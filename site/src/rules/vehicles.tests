@@ -1,5 +1,5 @@
 import ./clock
-import ./days { Answer, Day }
+import ./days { Answer, Day, Fate }
 import ./helpers { at, gave_up_day, run }
 
 const hourly: List<Run> = [run("6:42", "7:12"), run("7:42", "8:12"), run("8:42", "9:12")]
