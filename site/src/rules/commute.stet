@@ -6,6 +6,7 @@ import ./advice { Reliability }
 import ./clock { Minute }
 import ./days { Day, Filing, Step }
 import ./legs { Leg, Route }
+import ./misprints
 import ./timetable { Run }
 
 pub data Goal {
@@ -40,7 +41,7 @@ pub type Commute {
   }
   // allow(slow-guard): A trip has a handful of steps.
   claim every day in @log {
-    every step in day.steps { @legs.any(leg => fits(step, leg)) }
+    every step in day.steps { @legs.any(leg => is_filed_under(step.filing(), leg)) }
   }
   // allow(slow-guard): A trip has a handful of legs.
   claim every day in @log {
@@ -59,20 +60,14 @@ pub table Refusal  | message: Str {
   other_departures | "This leg's departures have changed meanwhile, so this can't be a correction."
 }
 
-fn fits(step: Step, leg: Leg) -> Bool {
-  leg.id == step.leg
-    and leg.mode.has_timetable == (step.ride is not none)
-    and (step.ride?.edition else 0) <= leg.edition()
-}
-
-fn is_filed_under(untaken: Filing, leg: Leg) -> Bool {
-  leg.id == untaken.leg
-    and leg.mode.has_timetable == (untaken.edition is not none)
-    and (untaken.edition else 0) <= leg.edition()
+fn is_filed_under(filing: Filing, leg: Leg) -> Bool {
+  leg.id == filing.leg
+    and leg.mode.has_timetable == (filing.edition is not none)
+    and (filing.edition else 0) <= leg.edition()
 }
 
 fn has_its_legs(day: Day, legs: [Leg]) -> Bool {
-  day.steps.all(step => legs.any(leg => fits(step, leg)))
+  day.steps.all(step => legs.any(leg => is_filed_under(step.filing(), leg)))
     and day.untaken().all(untaken => legs.any(leg => is_filed_under(untaken, leg)))
 }
 
@@ -131,20 +126,8 @@ pub fn Commute.may_be_correction(self, leg: Leg) -> Bool {
   filing = Filing { leg: present.id, edition: present.edition() }
   timetable.have_same_departures(leg.runs, present.runs)
     and leg.runs.any(run => not present.runs.has(run))
-    and (@log.any(day => day.steps.any(step => step.is_under(present)) or day.untaken().has(filing))
-      or corrected_log(@log, present, leg.runs) != @log)
-}
-
-fn corrected_log(log: [Day], present: Leg, right: [Run]) -> List<Day> {
-  corrections = List.filled_by(present.edition() + 1, it => present.corrections_to(it, right))
-  log.map(day => Day {
-    ..day,
-    steps: day.steps.map(step => if step.leg == present.id and step.ride is some(ride) {
-      step.due_by(corrections[ride.edition])
-    } else {
-      step
-    }),
-  })
+    and (@log.any(day => day.filings().has(filing))
+      or misprints.corrected_log(@log, present, leg.runs) != @log)
 }
 
 // Replaces the leg that has this id, whose present runs had these arrivals all along.
@@ -183,8 +166,8 @@ pub fn Commute.correct_leg(edit self, leg: Leg) {
   if present.mode.has_timetable != leg.mode.has_timetable { fail Refusal.kind_changed }
   if not timetable.have_same_departures(leg.runs, present.runs) { fail Refusal.other_departures }
 
-  @log = corrected_log(@log, present, leg.runs)
-  @legs[at] = present.corrected_to(leg)
+  @log = misprints.corrected_log(@log, present, leg.runs)
+  @legs[at] = misprints.corrected_leg(present, leg)
 }
 
 // The ride is under the `present` timetable, or under an earlier one that gave its departure the

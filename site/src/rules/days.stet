@@ -98,9 +98,6 @@ fn has_an_end(steps: [Step], gave_up: GaveUp?) -> Bool {
 
 pub fn Step.filing(self) -> Filing { Filing { leg: @leg, edition: @ride?.edition } }
 
-// Whether this is a ride that's logged under the leg's present timetable.
-pub fn Step.is_under(self, leg: Leg) -> Bool { @leg == leg.id and @ride?.edition == leg.edition() }
-
 // The same step, with its vehicle due in when these runs say. The timetable that was saved with an
 // older log may not have that vehicle, which then stays as it was.
 pub fn Step.due_by(self, runs: [Run]) -> Step {
@@ -145,6 +142,9 @@ pub fn Day.arrived(self) -> Minute { @gave_up?.reached else @steps[@steps.size -
 pub fn Day.untaken(self) -> [Filing] {
   if @gave_up is some(stop) { stop.legs } else { [] }
 }
+
+// Each leg of her route, finished or not, with the timetable that it was logged under.
+pub fn Day.filings(self) -> List<Filing> { @steps.map(step => step.filing()) + @untaken() }
 
 // Her whole route, whether or not she finished it.
 pub fn Day.legs(self) -> List<Int> {

@@ -63,32 +63,3 @@ pub fn Leg.newest_with(self, departs: Minute) -> Size? {
 
   none
 }
-
-// If today's timetable is corrected to `right`, those of its runs that this edition takes. An
-// earlier one takes them just where it has today's departure and arrival, and only if one differs.
-pub fn Leg.corrections_to(self, edition: Size, right: [Run]) -> List<Run> {
-  require edition <= @edition()
-
-  if edition == @edition() { return right }
-  shared = @past_editions[edition].filter(run => @runs.has(run))
-  if shared.all(run => right.has(run)) { return [] }
-  right.filter(run => timetable.lists(shared, run.departs))
-}
-
-// The leg that `edited` makes of this one, if it had those arrivals all along.
-pub fn Leg.corrected_to(self, edited: Leg) -> Leg {
-  past_editions = @past_editions.map(runs => runs.map(run => if @runs.has(run) {
-    run.due_by(edited.runs)
-  } else {
-    run
-  }))
-
-  var misprints = @misprints + [Misprint { edition: @edition(), runs: @runs }]
-  for edition, runs in @past_editions {
-    if runs == past_editions[edition] { continue }
-    spared = runs.filter(run => not @runs.has(run)).map(run => run.departs)
-    misprints.push(Misprint { edition, runs, spared })
-  }
-
-  Leg { ..edited, past_editions, misprints }
-}

@@ -3,6 +3,7 @@
 import ./commute { Commute, Refusal }
 import ./days { Day, Filing, Step }
 import ./legs { Leg, Route }
+import ./misprints
 import ./timetable { Run }
 
 pub type Piece = day(Day) | leg(Leg) | route(Route)
@@ -40,7 +41,7 @@ pub fn put_back(edit commute: Commute, piece: Piece, before: Commute) {
 
   match piece {
     :day(day) => {
-      if not day.untaken().all(untaken => is_kept(untaken, commute, before)) {
+      if not day.filings().all(filing => is_kept(filing, commute, before)) {
         fail Refusal.timetable_gone
       }
 
@@ -61,30 +62,24 @@ pub fn put_back(edit commute: Commute, piece: Piece, before: Commute) {
 // The step as it would be by now, if it had stayed in the log.
 fn step_now(step: Step, commute: Commute, before: Commute) -> Step {
   runs = timetable_of(step.filing(), commute)
-  if runs == timetable_of(step.filing(), before) { return step }
-  if not is_corrected(step.filing(), commute, before) { fail Refusal.timetable_gone }
-  if is_spared(step, commute) { return step }
+  if runs == timetable_of(step.filing(), before) or is_spared(step, commute) { return step }
   step.due_by(runs else fail Refusal.timetable_gone)
 }
 
+// Whether this leg of a trip has the timetable that it had `before`, or her correction of that.
 fn is_kept(filing: Filing, commute: Commute, before: Commute) -> Bool {
-  timetable_of(filing, commute) == timetable_of(filing, before)
-    or is_corrected(filing, commute, before)
+  was = timetable_of(filing, before)
+  if timetable_of(filing, commute) == was { return true }
+  (some(leg), some(edition), some(runs)) =
+    (commute.leg(filing.leg), filing.edition, was) else return false
+  misprints.was_corrected(leg, edition, runs)
 }
 
-// Whether she has corrected the timetable that this leg of a trip went by `before`.
-fn is_corrected(filing: Filing, commute: Commute, before: Commute) -> Bool {
-  (some(edition), some(leg), some(runs)) =
-    (filing.edition, commute.leg(filing.leg), timetable_of(filing, before)) else return false
-  leg.misprints.any(misprint => misprint.edition == edition and misprint.runs == runs)
-}
-
-// Whether its timetable has been corrected, but never at this ride's departure. That matters in an
-// older log, whose ride may not have its timetable's arrival.
+// A ride that no correction reached keeps its arrival, which in an older log may not be its
+// timetable's.
 fn is_spared(step: Step, commute: Commute) -> Bool {
   (some(ride), some(leg)) = (step.ride, commute.leg(step.leg)) else return false
-  misprints = leg.misprints.filter(misprint => misprint.edition == ride.edition)
-  not misprints.is_empty() and misprints.all(misprint => misprint.spared.has(ride.run.departs))
+  misprints.was_spared(leg, ride.edition, ride.run.departs)
 }
 
 // It's just as it was, except that its delays are counted from any corrected arrivals.

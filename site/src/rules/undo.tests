@@ -26,6 +26,18 @@ test "a correction that doesn't reach an older log's ride leaves it alone, delet
   expect commute.leg(train.id)?.past_editions == [trains(run("7:42", "8:15"), "9:14").runs]
 }
 
+test "an older log's ride keeps its own arrival, if the correction changes none in its timetable" {
+  // She took a 7:42 that was due in at 8:12. The correction is of a train that was added later.
+  saved = trains(run("7:42", "8:15"), "9:12")
+  var before = commute_with([bus_day(1), bus_day(2)], lines: [bus, saved])
+  before.save_leg(Leg { ..saved, runs: saved.runs + [run("9:42", "10:12")] })
+  var commute = copy before
+  commute.remove_day(march(2))
+  commute.correct_leg(Leg { ..saved, runs: saved.runs + [run("9:42", "10:15")] })
+  put_back(edit commute, :day(bus_day(2)), before)
+  expect commute.log == before.log
+}
+
 fn trains(first: Run, second_in: Str) -> Leg {
   Leg { ..train, runs: [first, run("8:42", second_in)] }
 }
