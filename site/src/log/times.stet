@@ -182,7 +182,7 @@ view RunPicker(leg: Leg, edition: Size, edit picked: Run?, step: Step?) {
       }
     </select>
     if step?.ride is some(ride) {
-      <span class="delay">"left {clock.show_delay(ride.left - ride.run.departs)}"</span>
+      <span class="delay">"left {clock.show_delay(ride.delay())}"</span>
     }
     if step is some(taken) and fates.wait_on(taken)?.missed_connection() is some(missed) {
       <span class="badge danger">"Didn't get the {clock.show(missed)}"</span>

@@ -47,6 +47,14 @@ pub fn fate_of(departs: Minute, answers: [Answer]) -> Fate? {
   answers.first_where(answer => answer.departs == departs)?.fate
 }
 
+pub fn Ride.delay(self) -> Int { @left - @run.departs }
+
+// The form only ever names an earlier departure as missed, but a backup could name any.
+pub fn Ride.missed_before(self) -> Minute? {
+  missed = try @missed
+  if missed < @run.departs { missed } else { none }
+}
+
 // One leg, as it went that day. For a ride, `began` is when she reached the stop.
 pub data Step { leg: Int, began: Minute, ended: Minute, ride: Ride? = none }
   where began <= (ride?.left else began) <= ended

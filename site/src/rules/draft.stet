@@ -6,9 +6,9 @@ import ./clock { Minute, Now }
 import ./commute { Commute }
 import ./days { Answer, Day, Fate, Filing, GaveUp, Ride, Step, Weather, fate_of }
 import ./legs { Leg }
+import ./older_logs
 import ./questions { Question }
 import ./timetable { Run }
-import ./vehicles
 import ./week
 
 pub data Entry {
@@ -474,7 +474,7 @@ fn read_ride(
 fn moved_to(departs: Minute, leg: Leg, original: Day?) -> Minute? {
   was = try original?.step_on(leg.id)?.ride
   if was.run.departs != departs { return none }
-  listed = vehicles.retimed(leg.runs_in(was.edition), was)
+  listed = older_logs.own_minute(leg.runs_in(was.edition), was)
   if listed == departs { none } else { listed }
 }
 
@@ -603,7 +603,7 @@ spec fn misses_itself(ride: Ride, leg: Leg, original: Day?) -> Bool {
     or (original?.step_on(leg.id)?.ride is some(was)
       and was.run.departs == ride.run.departs
       and was.edition <= leg.edition()
-      and ride.missed == vehicles.retimed(leg.runs_in(was.edition), was))
+      and ride.missed == older_logs.own_minute(leg.runs_in(was.edition), was))
 }
 
 // The step is on this leg, and has a ride just if the leg has a timetable.
@@ -654,7 +654,7 @@ spec fn is_its_edition(edition: Int, run: Run, leg: Leg, original: Day?) -> Bool
 // This timetable also has the other minute that an older log's own timetable gave her vehicle.
 spec fn is_twice(was: Ride, leg: Leg, edition: Size) -> Bool {
   if was.edition > leg.edition() or edition > leg.edition() { return false }
-  moved = vehicles.retimed(leg.runs_in(was.edition), was)
+  moved = older_logs.own_minute(leg.runs_in(was.edition), was)
   moved != was.run.departs and timetable.lists(leg.runs_in(edition), moved)
 }
 

@@ -3,6 +3,7 @@ import ./helpers {
   at, bike_day, bus_day, busless_day, by_bike, by_bus, commute_with, fuller_bus,
   fuller_commute_with, fuller_train, gave_up_day, march, run, second_train_day, train,
 }
+import ./vehicles
 
 const next_day = Now { date: march(2), minute: 0 }
 

@@ -3,8 +3,9 @@ import ./clock { Minute }
 import ./days { Answer, Fate, GaveUp, Ride, fate_of }
 import ./fates
 import ./legs { Leg }
+import ./moves
+import ./older_logs
 import ./timetable { Run, lists }
-import ./vehicles
 
 // One that was due after hers has no `assumed` fate, since it just ran behind hers.
 pub data Question { departs: Minute, assumed: Fate?, answer: Fate? }
@@ -20,24 +21,19 @@ pub fn under_ride(ride: Ride, reached: Minute, logged: [Run]) -> List<Question> 
 
   claim result.all(question => question.departs != ride.run.departs)
 
-  (taken, missed) = (vehicles.retimed(logged, ride), vehicles.missed_before(ride))
+  (taken, missed) = (older_logs.own_minute(logged, ride), ride.missed_before())
   var due = logged
     .map(run => run.departs)
     .filter(
       departs => reached < departs < max(taken, ride.left)
         and departs != taken
-        and departs != ride.run.departs
         and departs != missed
     )
 
   if missed is some(departs) { due.push(departs) }
   due.sorted().map(departs => Question {
     departs,
-    assumed: if departs < taken or departs == missed {
-      fates.assumed(departs, reached)
-    } else {
-      none
-    },
+    assumed: if departs < taken { fates.assumed(departs, reached) } else { none },
     answer: fate_of(departs, ride.answers),
   })
 }
@@ -123,9 +119,7 @@ fn said_of(departs: Minute, given: [Answer], runs: [Run], leg: Leg) -> Fate? {
   if fate_of(departs, given) is some(fate) { return fate }
   for answer in given {
     edition = leg.newest_with(answer.departs) else continue
-    if vehicles.when_due(departs, runs, leg.runs_in(edition)) == answer.departs {
-      return answer.fate
-    }
+    if moves.when_due(departs, runs, leg.runs_in(edition)) == answer.departs { return answer.fate }
   }
 
   none

@@ -1,4 +1,5 @@
 import ./helpers { at, run, train }
+import ./vehicles
 
 const frequent = Leg { ..train, runs: timetable.parse("7:00 every 10 until 8:00", 30) }
 

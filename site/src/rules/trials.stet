@@ -2,6 +2,8 @@
 import time { Date }
 import ./days { Day, GaveUp, Step, Weather }
 import ./legs { Leg }
+import ./moves
+import ./older_logs
 import ./replay { Hop, Stage }
 import ./timetable { Run }
 import ./vehicles { Vehicle }
@@ -257,7 +259,7 @@ spec fn was_canceled(run: Run, leg: Leg, day: Day) -> Bool {
     logged = logged_under(stop.legs[0].edition, leg)
     is_the_one = stop.missed is some(was)
       and timetable.lists(logged, was)
-      and vehicles.is_about(was, run, leg.runs, logged)
+      and moves.is_about(was, run, leg.runs, logged)
     return stop.legs[0].leg == leg.id
       and (stop.was_nothing_running or (is_the_one and stop.answer == :canceled))
   }
@@ -267,8 +269,8 @@ spec fn was_canceled(run: Run, leg: Leg, day: Day) -> Bool {
   any answer in ride.answers {
     answer.fate == :canceled
       and (answer.departs == run.departs
-        or (vehicles.goes_by(ride, logged)
-          and vehicles.is_about(answer.departs, run, leg.runs, logged)))
+        or (older_logs.lists_hers(logged, ride)
+          and moves.is_about(answer.departs, run, leg.runs, logged)))
   }
 }
 
@@ -288,7 +290,7 @@ pub proof fn nobody_gets_past(
       leg = route[at]
       if leg.id == stop.legs[0].leg and hop.began >= stop.reached {
         hop.run is some(run)
-          and vehicles.has_moved_later(run, leg.runs, logged_under(stop.legs[0].edition, leg))
+          and moves.has_moved_later(run, leg.runs, logged_under(stop.legs[0].edition, leg))
       }
     }
   }

@@ -1,15 +1,14 @@
 // Works out how a whole line ran on a logged day, from the one vehicle that she took, or from her
 // giving up on it.
-import ./clock { Minute, minutes_in_day }
+import ./clock { Minute }
 import ./days { GaveUp, Ride, fate_of }
 import ./fates { assumed, delay_given }
+import ./moves { by_minute, former, has_moved_later, is_about, is_same, was_due }
+import ./older_logs { is_ordinary }
 import ./timetable { Run, lists }
 
 // A run, with the times that it kept on one day.
 pub data Vehicle { run: Run, left: Int, arrived: Int } where left <= arrived
-
-// A new timetable can move a run by this many minutes, and it still counts as the same one.
-const retiming_allowance = 10
 
 // Gives each run the delays of the one that she took, with one exception. She didn't get any
 // earlier run, so however late hers was, those were gone by the time that she `reached` the stop.
@@ -26,12 +25,13 @@ pub fn on_the_day(
   arrived: Minute,
 ) -> List<Vehicle> {
   require ride.left <= arrived
+  spec her_delay = ride.left - ride.run.departs
 
   // Nothing is invented, and nothing makes better time than her own ride did. Only one that she let
   // go can have waited longer.
   claim every vehicle in result {
     runs.has(vehicle.run)
-      and (vehicle.left - vehicle.run.departs <= ride.left - ride.run.departs
+      and (vehicle.left - vehicle.run.departs <= her_delay
         or is_let_go(vehicle.run, ride, runs, logged))
       and vehicle.arrived - vehicle.run.arrives >= arrived - ride.run.arrives
   }
@@ -43,101 +43,18 @@ pub fn on_the_day(
     }
   }
 
-  // A connection that she really missed is never still there when she reaches the stop, unless it
-  // has moved later.
-  claim if lists(logged, ride.run.departs) {
-    every vehicle in result {
-      every was in logged {
-        if was.departs < ride.run.departs
-            and vehicle.run.departs <= was.departs
-            and is_same(vehicle.run.departs, was.departs, runs, logged) {
-          vehicle.left < reached or is_let_go(vehicle.run, ride, runs, logged)
-        }
-      }
-    }
-  }
-
-  // Whatever any timetable says, nor is the one that her log names as missed.
+  // The one that her log names as missed is never still there when she reaches the stop.
   claim every vehicle in result {
     if vehicle.run.departs == ride.missed and vehicle.run.departs < ride.run.departs {
       vehicle.left < reached or fate_of(vehicle.run.departs, ride.answers) == :let_go
     }
   }
 
-  // Whatever any timetable says, one that she said was canceled doesn't run, and one that she said
-  // she missed has gone.
+  // One that she said was canceled doesn't run, and one that she said she missed has gone.
   claim every answer in ride.answers {
     every vehicle in result {
       if vehicle.run.departs == answer.departs {
         answer.fate != :canceled and (vehicle.left < reached) == (answer.fate == :missed)
-      }
-    }
-  }
-
-  // An answer follows its departure, wherever that has moved to.
-  spec her_delay = ride.left - ride.run.departs
-  claim if goes_by(ride, logged) {
-    every answer in ride.answers {
-      every run in runs {
-        if is_same(run.departs, answer.departs, runs, logged) {
-          is_canceled = result.all(vehicle => vehicle.run != run)
-          is_canceled == (answer.fate == :canceled)
-            or (is_canceled and is_unlisted_miss(run, ride, logged))
-        }
-      }
-    }
-  }
-
-  claim if goes_by(ride, logged) {
-    every answer in ride.answers {
-      every vehicle in result {
-        if is_same(vehicle.run.departs, answer.departs, runs, logged)
-            and not is_unlisted_miss(vehicle.run, ride, logged) {
-          left_then = vehicle.left - (vehicle.run.departs - answer.departs)
-          left_then
-            == if answer.fate == :missed {
-              min(answer.departs + her_delay, reached - 1)
-            } else {
-              max(answer.departs + her_delay, reached)
-            }
-        }
-      }
-    }
-  }
-
-  // Where she gave no answer, no edit invents a cancellation, or forgets one.
-  claim if lists(logged, ride.run.departs) {
-    every run in runs {
-      is_answered(run, ride, runs, logged)
-        or result.all(vehicle => vehicle.run != run)
-          == ((is_unlisted_miss(run, ride, logged) and run.departs > reached) or any was in logged {
-            reached < was.departs < ride.run.departs
-              and is_same(run.departs, was.departs, runs, logged)
-          })
-    }
-  }
-
-  // A new departure leaves exactly as late as hers did.
-  claim every vehicle in result {
-    if logged.all(was => not is_same(vehicle.run.departs, was.departs, runs, logged)) {
-      vehicle.left == vehicle.run.departs + her_delay
-        or is_unlisted_miss(vehicle.run, ride, logged)
-        or fate_of(vehicle.run.departs, ride.answers) is not none
-    }
-  }
-
-  // So does any other that has no answer, but an earlier one had left by the minute before she
-  // reached the stop.
-  claim if lists(logged, ride.run.departs) {
-    every vehicle in result {
-      every was in logged {
-        if is_same(vehicle.run.departs, was.departs, runs, logged)
-            and not is_unlisted_miss(vehicle.run, ride, logged)
-            and not is_answered(vehicle.run, ride, runs, logged) {
-          is_too_late = was.departs < ride.run.departs and was.departs + her_delay >= reached
-          vehicle.left - vehicle.run.departs
-            == if is_too_late { reached - 1 - was.departs } else { her_delay }
-        }
       }
     }
   }
@@ -160,7 +77,79 @@ pub fn on_the_day(
       >= (arrived - ride.left) - (ride.run.arrives - ride.run.departs)
   }
 
-  taken = retimed(logged, ride)
+  // The claims above hold whatever any timetable says. Those below compare the two timetables, and
+  // leave to this one what an older log's may lack.
+  claim older_logs.covers_the_rest(result, runs, logged, ride, reached)
+
+  // A connection that she really missed is never still there when she reaches the stop, unless it
+  // has moved later.
+  claim every vehicle in result {
+    every was in logged {
+      if is_ordinary(vehicle.run, ride, logged)
+          and was.departs < ride.run.departs
+          and vehicle.run.departs <= was.departs
+          and is_same(vehicle.run.departs, was.departs, runs, logged) {
+        vehicle.left < reached or is_let_go(vehicle.run, ride, runs, logged)
+      }
+    }
+  }
+
+  // An answer follows its departure, wherever that has moved to.
+  claim every run in runs {
+    every answer in ride.answers {
+      if is_ordinary(run, ride, logged) and is_about(answer.departs, run, runs, logged) {
+        result.all(vehicle => vehicle.run != run) == (answer.fate == :canceled)
+      }
+    }
+  }
+
+  claim every vehicle in result {
+    every answer in ride.answers {
+      if is_ordinary(vehicle.run, ride, logged)
+          and is_about(answer.departs, vehicle.run, runs, logged) {
+        left_then = vehicle.left - (vehicle.run.departs - answer.departs)
+        left_then
+          == if answer.fate == :missed {
+            min(answer.departs + her_delay, reached - 1)
+          } else {
+            max(answer.departs + her_delay, reached)
+          }
+      }
+    }
+  }
+
+  // Where she gave no answer, no edit invents a cancellation, or forgets one.
+  claim every run in runs {
+    if is_ordinary(run, ride, logged) and not is_answered(run, ride, runs, logged) {
+      result.all(vehicle => vehicle.run != run) == any was in logged {
+        reached < was.departs < ride.run.departs and is_same(run.departs, was.departs, runs, logged)
+      }
+    }
+  }
+
+  // A new departure leaves exactly as late as hers did.
+  claim every vehicle in result {
+    if is_ordinary(vehicle.run, ride, logged)
+        and logged.all(was => not is_same(vehicle.run.departs, was.departs, runs, logged)) {
+      vehicle.left == vehicle.run.departs + her_delay
+    }
+  }
+
+  // So does any other that has no answer, but an earlier one had left by the minute before she
+  // reached the stop.
+  claim every vehicle in result {
+    every was in logged {
+      if is_ordinary(vehicle.run, ride, logged)
+          and is_same(vehicle.run.departs, was.departs, runs, logged)
+          and not is_answered(vehicle.run, ride, runs, logged) {
+        is_too_late = was.departs < ride.run.departs and was.departs + her_delay >= reached
+        vehicle.left - vehicle.run.departs
+          == if is_too_late { reached - 1 - was.departs } else { her_delay }
+      }
+    }
+  }
+
+  taken = older_logs.own_minute(logged, ride)
   (listed_now, listed_then) = (by_minute(runs), by_minute(logged))
   prove every run in runs {
     then = former(run.departs, listed_now, listed_then)
@@ -179,7 +168,7 @@ pub fn on_the_day(
     left = run.departs + delay
 
     // Only one that waited for her can have left later than her own delay gives.
-    waited = max(0, delay - (ride.left - ride.run.departs))
+    waited = max(0, delay - ride.delay())
     gets_in = run.arrives + arrived - ride.run.arrives + waited
     some(Vehicle { run, left, arrived: max(left, gets_in) })
   })
@@ -196,23 +185,14 @@ pub fn on_the_day(
 // How late one of today's departures left, or none if it didn't run. `then` is when it was due in
 // the logged timetable, and `taken` is when hers was.
 fn delay_of(departs: Minute, then: Minute?, ride: Ride, taken: Minute, reached: Minute) -> Int? {
-  var delay = ride.left - ride.run.departs
-  if departs == ride.run.departs { return delay }
-  if fate_of(departs, ride.answers) is some(fate) {
-    return delay_given(fate, departs, reached, delay)
+  delay: Int? = match then {
+    some(was) if fate_of(was, ride.answers) is some(fate) =>
+      delay_given(fate, was, reached, ride.delay())
+    some(was) if was < taken => delay_given(assumed(was, reached), was, reached, ride.delay())
+    else => ride.delay()
   }
 
-  if then is some(was) {
-    if fate_of(was, ride.answers) is some(fate) {
-      delay = try delay_given(fate, was, reached, delay)
-    } else if was < taken {
-      delay = try delay_given(assumed(was, reached), was, reached, delay)
-    }
-  }
-
-  // The timetable that was saved with an older log may not have the one that she missed.
-  if departs != missed_before(ride) { return delay }
-  delay_given(assumed(departs, reached), departs, reached, delay)
+  older_logs.named_delay(departs, delay, ride, reached)
 }
 
 // The line that she gave up on. What was due by the time that she got there ran to the timetable
@@ -270,11 +250,11 @@ pub proof fn moved_keeps_its_delays(
   reached: Minute,
   arrived: Minute,
 ) {
-  require ride.left <= arrived and goes_by(ride, logged)
+  require ride.left <= arrived
   claim every now in on_the_day(runs, logged, ride, reached, arrived) {
     every was in on_the_day(logged, logged, ride, reached, arrived) {
       if is_same(now.run.departs, was.run.departs, runs, logged)
-          and not is_unlisted_miss(now.run, ride, logged) {
+          and is_ordinary(now.run, ride, logged) {
         moved = now.run.departs - was.run.departs
         now.left == was.left + moved
           and if now.run.arrives == was.run.arrives + moved { now.arrived == was.arrived + moved }
@@ -289,109 +269,10 @@ pub proof fn moved_keeps_its_delays(
   }
 }
 
-// When this departure of `runs` was due in another timetable, or none if that didn't have it.
-pub fn when_due(departs: Minute, runs: [Run], other: [Run]) -> Minute? {
-  former(departs, by_minute(runs), by_minute(other))
-}
-
-// Whether each minute of the day has a departure.
-type Listed = [Bool; minutes_in_day]
-
-fn by_minute(runs: [Run]) -> Listed {
-  claim every minute: Minute { result[minute] == lists(runs, minute) }
-
-  var listed = [false; minutes_in_day]
-  for run in runs { listed[run.departs] = true }
-  listed
-}
-
-// When one of today's departures was due in the logged timetable, or none if it's new.
-fn former(departs: Minute, listed_now: Listed, listed_then: Listed) -> Minute? {
-  claim if listed_then[departs] { result == departs }
-  claim if not listed_then[departs] and result is some(was) {
-    listed_then[was] and not listed_now[was] and (was - departs).abs() <= retiming_allowance
-  }
-
-  claim every other: Minute {
-    if listed_then[other]
-        and not listed_now[other]
-        and (other - departs).abs() <= retiming_allowance {
-      result is some(was) and not is_nearer(other, was, departs)
-    }
-  }
-
-  if listed_then[departs] { return departs }
-  for moved in 1..=retiming_allowance {
-    for minute in [departs - moved, departs + moved] {
-      was = Minute.of(minute) else continue
-      if listed_then[was] and not listed_now[was] { return was }
-    }
-  }
-
-  none
-}
-
-// A departure at the same minute in both timetables is the same one. Any other of today's is the
-// nearest within 10 minutes that's no longer listed.
-spec fn is_same(now: Minute, was: Minute, runs: [Run], logged: [Run]) -> Bool {
-  if lists(logged, now) { return was == now }
-  (now - was).abs() <= 10 and not lists(runs, was) and every other in logged {
-    lists(runs, other.departs) or not is_nearer(other.departs, was, now)
-  }
-}
-
-// `was` is the same departure as today's run, or is its own time if it's new.
-spec fn was_due(run: Run, was: Minute, runs: [Run], logged: [Run]) -> Bool {
-  if lists(logged, was) { return is_same(run.departs, was, runs, logged) }
-  was == run.departs and logged.all(other => not is_same(was, other.departs, runs, logged))
-}
-
-pub spec fn has_moved_later(run: Run, runs: [Run], logged: [Run]) -> Bool {
-  logged.any(was => was.departs < run.departs and is_same(run.departs, was.departs, runs, logged))
-}
-
-// Her log names this departure as missed, though the timetable that it goes by doesn't have it.
-spec fn is_unlisted_miss(run: Run, ride: Ride, logged: [Run]) -> Bool {
-  run.departs == ride.missed and run.departs < ride.run.departs and not lists(logged, run.departs)
-}
-
-// The timetable has her vehicle, and each that she answered for. Only an older log's may not.
-pub spec fn goes_by(ride: Ride, logged: [Run]) -> Bool {
-  lists(logged, ride.run.departs) and ride.answers.all(answer => lists(logged, answer.departs))
-}
-
 spec fn is_answered(run: Run, ride: Ride, runs: [Run], logged: [Run]) -> Bool {
   ride.answers.any(answer => is_about(answer.departs, run, runs, logged))
 }
 
 spec fn is_let_go(run: Run, ride: Ride, runs: [Run], logged: [Run]) -> Bool {
   ride.answers.any(answer => answer.fate == :let_go and is_about(answer.departs, run, runs, logged))
-}
-
-// Whether today's run is the departure that `was` due at this minute.
-pub spec fn is_about(was: Minute, run: Run, runs: [Run], logged: [Run]) -> Bool {
-  was == run.departs or (lists(logged, was) and is_same(run.departs, was, runs, logged))
-}
-
-// Of two that are equally near, the earlier wins.
-spec fn is_nearer(one: Minute, other: Minute, to: Minute) -> Bool {
-  (gap, other_gap) = ((one - to).abs(), (other - to).abs())
-  gap < other_gap or (gap == other_gap and one < other)
-}
-
-// Finds the departure that she took in the timetable that it was logged under. It may have moved
-// already, if the log is from before editions were kept, but it's after any that she missed.
-pub fn retimed(runs: [Run], ride: Ride) -> Minute {
-  claim if lists(runs, ride.run.departs) { result == ride.run.departs }
-
-  (departs, missed) = (ride.run.departs, missed_before(ride) else -1)
-  candidates = runs.filter(run => run.departs > missed)
-  nearest = candidates.min_by(run => (run.departs - departs).abs()) else return departs
-  if (nearest.departs - departs).abs() <= retiming_allowance { nearest.departs } else { departs }
-}
-
-// The form only ever names an earlier departure as missed, but a backup could name any.
-pub fn missed_before(ride: Ride) -> Minute? {
-  missed = try ride.missed
-  if missed < ride.run.departs { missed } else { none }
 }

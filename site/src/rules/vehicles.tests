@@ -189,8 +189,8 @@ fn before_answers(
   runs.filter_map(run => {
     var delay = ride.left - ride.run.departs
     if run.departs != ride.run.departs
-        and when_due(run.departs, runs, logged) is some(was)
-        and was < retimed(logged, ride) {
+        and moves.when_due(run.departs, runs, logged) is some(was)
+        and was < older_logs.own_minute(logged, ride) {
       if was > reached { return none }
       delay = min(delay, reached - 1 - was)
     }
