@@ -10,7 +10,7 @@ import ./rules/clock
 import ./rules/days { Day }
 import ./rules/draft { Draft }
 import ./rules/helpers {
-  at, bus_day, commute_with, fuller_bus, fuller_commute_with, fuller_train, march,
+  at, bus_day, commute_with, filled_in, fuller_bus, fuller_commute_with, fuller_train, march,
 }
 import ./rules/legs { Leg }
 import ./rules/outlook
@@ -234,7 +234,7 @@ fn logged_under(listed: BusMinutes, rides: [BusMinutes]) -> Commute {
     var draft = Draft { date: march(n + 1), left_home: "7:05" }
     draft.follow(commute.routes[0].legs)
     draft.entries[1].ended = clock.show(at("7:15") + minutes)
-    steps = draft.fill(commute.legs_of(draft.legs())).steps
+    steps = filled_in(draft, route: commute.legs_of(draft.legs())).steps
     commute.save_day(Day { date: march(n + 1), weather: :dry, steps })
   }
 

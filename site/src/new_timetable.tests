@@ -10,7 +10,7 @@ import ./rules/clock
 import ./rules/commute { Commute }
 import ./rules/days { Day }
 import ./rules/draft { Draft }
-import ./rules/helpers { at, march }
+import ./rules/helpers { at, filled_in, march }
 import ./rules/timetable
 
 with test_tabs
@@ -66,7 +66,8 @@ fn saved(trips: Trips) -> Text {
       draft.entries[2].left = trips.train_left
     }
 
-    commute.save_day(Day { date: march(day), weather: :dry, steps: draft.fill(commute.legs).steps })
+    steps = filled_in(draft, route: commute.legs).steps
+    commute.save_day(Day { date: march(day), weather: :dry, steps })
   }
 
   json.encode(commute)

@@ -1,8 +1,9 @@
 // The times of a trip, a row for each. A blank one shows the time that it will be given.
 import icons { Icon }
 import ../rules/clock
-import ../rules/days { Day, Fate, GaveUp, Step }
-import ../rules/draft { Draft, Entry, Field, Filled, Mistake, Problem, edition_for }
+import ../rules/days { Fate, GaveUp, Step }
+import ../rules/draft { Draft, Entry, Field, Filled, Mistake, Problem }
+import ../rules/editions { TripLeg }
 import ../rules/fates
 import ../rules/legs { Leg }
 import ../rules/questions { Question }
@@ -11,15 +12,8 @@ import ../symbols { ModeIcon }
 import ./trip
 
 // `on.change` is called when she has finished a change, and not for each key that she types.
-pub view Times(
-  edit draft: Draft,
-  route: List<Leg>,
-  original: Day?,
-  filled: Filled,
-  is_today: Bool,
-  on.change,
-) {
-  start = route.first()?.from else return
+pub view Times(edit draft: Draft, route: List<TripLeg>, filled: Filled, is_today: Bool, on.change) {
+  start = route.first()?.leg.from else return
   stop = @draft.gives_up_at(route)
 
   <div class="times" on.change={on.change()}>
@@ -34,7 +28,8 @@ pub view Times(
     >
       <Icon name={icons.house}/>
     </Row>
-    for at, leg in route if at <= (stop else at) key at {
+    for at, line in route if at <= (stop else at) key at {
+      leg = line.leg
       step: read Step? = filled.steps.get(at)
       if leg.mode.has_timetable {
         <label class="note choice">
@@ -65,12 +60,7 @@ pub view Times(
         >
           <ModeIcon mode={leg.mode}/>
         </Row>
-        <RunPicker
-          leg={leg}
-          edition={edition_for(leg, original)}
-          picked={edit @draft.entries[at].run}
-          step={step}
-        />
+        <RunPicker line={line} picked={edit @draft.entries[at].run} step={step}/>
         if step is some(taken) and taken.ride is some(ride) {
           <Questions
             leg={leg}
@@ -156,11 +146,11 @@ view Row(
 }
 
 // The run is guessed from the times until she picks one.
-view RunPicker(leg: Leg, edition: Size, edit picked: Run?, step: Step?) {
-  shown = step?.ride?.run else @picked
+view RunPicker(line: TripLeg, edit picked: Run?, step: Step?) {
+  (leg, shown) = (line.leg, step?.ride?.run else @picked)
 
   // An old trip may have been on a run that's no longer in the timetable.
-  dropped = leg.runs_in(edition).filter(run => not timetable.lists(leg.runs, run.departs))
+  dropped = line.runs().filter(run => not timetable.lists(leg.runs, run.departs))
   runs = (leg.runs + dropped).sorted_by(run => run.departs)
   choices = if shown is some(run) and not timetable.lists(runs, run.departs) {
     runs + [run]

@@ -22,8 +22,7 @@ pub view TripForm(start: Draft) {
   var seen = trip.unfinished
 
   live is_new = @draft.replaces is none
-  live route = store.current.legs_of(@draft.legs())
-  live original = store.current.day_on(@draft.replaces)
+  live route = @draft.route(store.current)
 
   // Another tab can delete a leg while the form is open.
   live filled = @draft.filled(store.current)
@@ -100,7 +99,6 @@ pub view TripForm(start: Draft) {
         <Times
           draft={edit @draft}
           route={@route}
-          original={@original}
           filled={found}
           is_today={@draft.date == @now.date}
           on.change={@draft.drop_unlisted(store.current)}

@@ -4,9 +4,10 @@ import json { Json }
 import time { Date }
 import ./clock { Minute, Now }
 import ./commute { Commute }
-import ./days { Answer, Day, Fate, Filing, GaveUp, Ride, Step, Weather, fate_of }
+import ./days { Answer, Day, Fate, GaveUp, Ride, Step, Weather, fate_of }
+import ./editions { TripLeg, is_filed, is_given_up, misses_itself }
+import ./guesses
 import ./legs { Leg }
-import ./older_logs
 import ./questions { Question }
 import ./timetable { Run }
 import ./week
@@ -136,7 +137,7 @@ fn picked_run(step: Step, commute: Commute) -> Run? {
   proved require commute.log.any(day => day.steps.has(step))
 
   (ride, leg) = (try step.ride, try commute.leg(step.leg))
-  guess = likely_run(leg.runs_in(ride.edition), step.began, ride.left)
+  guess = guesses.likely_run(leg.runs_in(ride.edition), step.began, ride.left)
   if guess == ride.run { none } else { ride.run }
 }
 
@@ -150,18 +151,18 @@ pub fn Draft.is_begun(self) -> Bool {
 }
 
 // The position of the first bus, train or ferry at which she says that she gave up.
-pub fn Draft.gives_up_at(self, route: [Leg]) -> Size? {
+pub fn Draft.gives_up_at(self, route: [TripLeg]) -> Size? {
   require route.size == @entries.size
   claim every at in 0..(result else route.size) {
-    not (@entries[at].gave_up and route[at].mode.has_timetable)
+    not (@entries[at].gave_up and route[at].leg.mode.has_timetable)
   }
 
   claim if result is some(at) {
-    at < route.size and @entries[at].gave_up and route[at].mode.has_timetable
+    at < route.size and @entries[at].gave_up and route[at].leg.mode.has_timetable
   }
 
-  for at, leg in route {
-    if @entries[at].gave_up and leg.mode.has_timetable { return at }
+  for at, line in route {
+    if @entries[at].gave_up and line.leg.mode.has_timetable { return at }
   }
 
   none
@@ -191,8 +192,10 @@ pub fn Draft.drop_unlisted(edit self, commute: Commute) {
   // Nothing changes past the stop where she says that she gave up.
   claim @entries.size == old @entries.size
   claim if commute.legs_of(old @legs()) returns route and route.size == @entries.size {
-    every at, was in old @entries {
-      if at > ((old self).gives_up_at(route) else at) { @entries[at] == was }
+    every stop, leg in route {
+      if (old @entries)[stop].gave_up and leg.mode.has_timetable {
+        every at, was in old @entries { at <= stop or @entries[at] == was }
+      }
     }
   }
 
@@ -226,15 +229,6 @@ pub fn Draft.day(self, commute: Commute, now: Now) -> Day? {
     day.is_on(route)
   }
 
-  // A newly logged ride is in the timetable that it's logged under, as is any that she missed.
-  claim if result is some(day) and @replaces is none {
-    every step in day.steps {
-      if step.ride is some(ride) {
-        commute.legs.any(leg => leg.id == step.leg and goes_by_its_edition(ride, leg, none))
-      }
-    }
-  }
-
   // A correction of the date, the weather or an answer changes nothing else. In any other trip,
   // each ride that isn't kept goes by the timetable that `is_its_edition` gives it.
   claim if result is some(day) {
@@ -248,7 +242,7 @@ pub fn Draft.day(self, commute: Commute, now: Now) -> Day? {
     } else {
       every at, step in day.steps {
         (original is some(was) and is_unchanged_until(at + 1, day.steps, was))
-          or commute.legs.any(leg => is_filed(step, leg, original))
+          or commute.legs.any(leg => is_filed(step, editions.in_trip(leg, original)))
       }
     }
   }
@@ -284,13 +278,17 @@ pub fn Draft.days_to_fill(self, commute: Commute, now: Now) -> List<Date> {
   week.free_days(date, @filled(commute)?.ends() else 0, commute.log, now)
 }
 
+// Its legs, without any that has been deleted.
+pub fn Draft.route(self, commute: Commute) -> List<TripLeg> {
+  editions.along(commute.legs_of(@legs()), commute.day_on(@replaces))
+}
+
 // The trip as the form shows it, or none if one of its legs has been deleted.
 pub fn Draft.filled(self, commute: Commute) -> Filled? {
-  route = commute.legs_of(@legs())
+  route = @route(commute)
   if route.size != @entries.size { return none }
-  original = commute.day_on(@replaces)
-  filled = @fill(route, original: original)
-  day = original else return filled
+  filled = @fill(route)
+  day = commute.day_on(@replaces) else return filled
 
   // Today's usual minutes and arrivals may not give the connections that she missed. So what had
   // happened before her first change isn't worked out again.
@@ -300,14 +298,15 @@ pub fn Draft.filled(self, commute: Commute) -> Filled? {
 
   // She has changed no time, so that's the whole of the logged trip.
   steps =
-    List.filled_by(day.steps.size, at => @entries[at].applied_to_step(day.steps[at], route[at]))
-  gave_up = day.gave_up.map(stop => @entries[steps.size].applied_to_stop(stop, route[steps.size]))
+    List.filled_by(day.steps.size, at => @entries[at].applied_to_step(day.steps[at], route[at].leg))
+  gave_up =
+    day.gave_up.map(stop => @entries[steps.size].applied_to_stop(stop, route[steps.size].leg))
   Filled { steps, problem: none, gave_up }
 }
 
 // Each ride that had left before her first change is put back as it `was` logged. So is her miss at
 // the stop where she gave up, if she had got there.
-fn Draft.with_past(self, filled: Filled, was: Day, route: [Leg]) -> Filled {
+fn Draft.with_past(self, filled: Filled, was: Day, route: [TripLeg]) -> Filled {
   proved require filled.steps.size <= route.size == @entries.size
   proved require filled.gave_up is none or filled.steps.size < route.size
   claim keeps_the_past(result.steps, result.gave_up, was, @entries)
@@ -323,7 +322,10 @@ fn Draft.with_past(self, filled: Filled, was: Day, route: [Leg]) -> Filled {
 
   unchanged = count_unchanged(filled.steps, was)
   steps = List.filled_by(filled.steps.size, at => if at < unchanged {
-    @entries[at].applied_to_step(Step { ..was.steps[at], ended: filled.steps[at].ended }, route[at])
+    @entries[at].applied_to_step(
+      Step { ..was.steps[at], ended: filled.steps[at].ended },
+      route[at].leg,
+    )
   } else {
     filled.steps[at]
   })
@@ -333,8 +335,10 @@ fn Draft.with_past(self, filled: Filled, was: Day, route: [Leg]) -> Filled {
       and was.gave_up is some(before)
       and unchanged == steps.size == was.steps.size
       and (stop.legs[0], stop.reached) == (before.legs[0], before.reached) {
-    gave_up =
-      @entries[unchanged].applied_to_stop(GaveUp { ..before, legs: stop.legs }, route[unchanged])
+    gave_up = @entries[unchanged].applied_to_stop(
+      GaveUp { ..before, legs: stop.legs },
+      route[unchanged].leg,
+    )
   }
 
   Filled { steps, problem: filled.problem, gave_up }
@@ -356,9 +360,8 @@ fn count_unchanged(steps: [Step], day: Day) -> Size {
   steps.size
 }
 
-// `route` has the leg for each entry. If this is a correction, `original` is the day as it was
-// logged.
-pub fn Draft.fill(self, route: [Leg], original: Day? = none) -> Filled {
+// `route` has the leg for each entry.
+pub fn Draft.fill(self, route: [TripLeg]) -> Filled {
   require route.size == @entries.size
 
   claim result.steps.size <= route.size
@@ -369,13 +372,13 @@ pub fn Draft.fill(self, route: [Leg], original: Day? = none) -> Filled {
       and (result.gave_up is none) == (result.steps.size == route.size)
   }
 
-  claim if result.gave_up is some(stop) { is_given_up(stop, route[result.steps.size..], original) }
-  claim every at, step in result.steps { is_filed(step, route[at], original) }
+  claim if result.gave_up is some(stop) { is_given_up(stop, route[result.steps.size..]) }
+  claim every at, step in result.steps { is_filed(step, route[at]) }
 
   // Her own vehicle is never the one that she missed, even if an older log's timetable has moved
   // it.
   claim every at, step in result.steps {
-    if step.ride is some(ride) { not misses_itself(ride, route[at], original) }
+    if step.ride is some(ride) { not misses_itself(ride, route[at]) }
   }
 
   // Only a vehicle that she picked can have left more than 2 minutes early.
@@ -384,26 +387,24 @@ pub fn Draft.fill(self, route: [Leg], original: Day? = none) -> Filled {
   }
 
   var steps = List<Step>()
-  gave_up = fill_steps(self, route, original, edit steps) catch problem {
-    return Filled { steps, problem }
-  }
+  gave_up = fill_steps(self, route, edit steps) catch problem { return Filled { steps, problem } }
 
   Filled { steps, problem: none, gave_up }
 }
 
-fn fill_steps(draft: Draft, route: [Leg], original: Day?, edit steps: List<Step>) -> GaveUp? {
+fn fill_steps(draft: Draft, route: [TripLeg], edit steps: List<Step>) -> GaveUp? {
   if draft.left_home.is_blank() { fail Problem { field: :left_home, mistake: :blank } }
   var now = read_time(draft.left_home, :left_home, 0, 0)
 
   // When she'd have got here if the last vehicle had kept time, and she'd kept her usual pace.
   var planned: Int = now
   stop = draft.gives_up_at(route)
-  for at, leg in route {
-    entry = draft.entries[at]
-    if at == stop { return read_stop(entry, route[at..], original, now, planned) }
+  for at, line in route {
+    (entry, leg) = (draft.entries[at], line.leg)
+    if at == stop { return read_stop(entry, route[at..], now, planned) }
 
     ride: Ride? = if leg.mode.has_timetable {
-      read_ride(entry, at, leg, original, now, planned)
+      read_ride(entry, at, line, now, planned)
     } else {
       none
     }
@@ -420,127 +421,34 @@ fn fill_steps(draft: Draft, route: [Leg], original: Day?, edit steps: List<Step>
 }
 
 // `rest` is the line that she gave up on, and the legs after it.
-fn read_stop(entry: Entry, rest: [Leg], original: Day?, reached: Minute, planned: Int) -> GaveUp {
-  require rest.size > 0 and rest[0].mode.has_timetable
-  claim result.reached == reached and is_given_up(result, rest, original)
+fn read_stop(entry: Entry, rest: [TripLeg], reached: Minute, planned: Int) -> GaveUp {
+  require rest.size > 0 and rest[0].leg.mode.has_timetable
+  claim result.reached == reached and is_given_up(result, rest)
 
-  legs = rest.map(leg => Filing {
-    leg: leg.id,
-    edition: if leg.mode.has_timetable { edition_for(leg, original) } else { none },
-  })
-
-  runs = rest[0].runs_in(edition_for(rest[0], original))
-  missed = on_course_for(runs, min(planned, reached))?.departs
-  entry.applied_to_stop(GaveUp { legs, reached, missed }, rest[0])
+  legs = rest.map(untaken => untaken.filing())
+  missed = guesses.on_course_for(rest[0].runs(), min(planned, reached))?.departs
+  entry.applied_to_stop(GaveUp { legs, reached, missed }, rest[0].leg)
 }
 
-// The timetable that a trip goes by on this leg. That's today's, unless the leg is logged already.
-pub fn edition_for(leg: Leg, original: Day?) -> Size {
-  original?.edition_of(leg.id) else leg.edition()
-}
-
-fn read_ride(
-  entry: Entry,
-  at: Size,
-  leg: Leg,
-  original: Day?,
-  reached: Minute,
-  planned: Int,
-) -> Ride {
+fn read_ride(entry: Entry, at: Size, line: TripLeg, reached: Minute, planned: Int) -> Ride {
   claim if succeeds {
-    is_its_edition(result.edition, result.run, leg, original)
-      and goes_by_its_edition(result, leg, original)
+    editions.is_its_ride(result, line) and not misses_itself(result, line)
   }
 
-  claim if succeeds { not misses_itself(result, leg, original) }
   claim if succeeds and entry.run is none { result.run.departs <= result.left + 2 }
 
-  (logged, seen) = (edition_for(leg, original), clock.parse(entry.left))
+  seen = clock.parse(entry.left)
   picked = entry.run
-    else likely_run(leg.runs_in(logged), reached, seen)
+    else guesses.likely_run(line.runs(), reached, seen)
     else fail Problem { field: :left(at), mistake: why_no_guess(reached, seen) }
   left = read_time(entry.left, :left(at), reached, max(reached, picked.departs))
-
-  edition = edition_with(picked, leg, original)
+  line.ride_on(picked, left, min(planned, reached))
     else fail Problem { field: :left(at), mistake: :not_listed(picked.departs) }
-  run = as_listed(picked.departs, leg.runs_in(edition), original?.step_on(leg.id)?.ride?.run)
-  missed = missed_connection(leg.runs_in(edition), run, min(planned, reached))
-  is_her_own = missed == moved_to(picked.departs, leg, original)
-  Ride { run, left, missed: if is_her_own { none } else { missed }, edition }
-}
-
-// If this is the departure that she logged, and the timetable that was saved with an older log has
-// it at another minute, then that minute.
-fn moved_to(departs: Minute, leg: Leg, original: Day?) -> Minute? {
-  was = try original?.step_on(leg.id)?.ride
-  if was.run.departs != departs { return none }
-  listed = older_logs.own_minute(leg.runs_in(was.edition), was)
-  if listed == departs { none } else { listed }
-}
-
-// By picking a departure that only another timetable has, she says that one was in force that day.
-// It may be an old one, if she picked it in an unfinished trip.
-fn edition_with(run: Run, leg: Leg, original: Day?) -> Size? {
-  claim if result is some(edition) {
-    is_its_edition(edition, run, leg, original)
-  } else {
-    is_in_none(run, leg)
-  }
-
-  logged = edition_for(leg, original)
-  if timetable.lists(leg.runs_in(logged), run.departs) { return logged }
-  if leg.newest_with(run.departs) is some(edition) {
-    // One that has her vehicle at both minutes would make it two departures.
-    moved = moved_to(run.departs, leg, original) else return edition
-    return if timetable.lists(leg.runs_in(edition), moved) { logged } else { edition }
-  }
-
-  // The timetable that was saved with an older log may never have had her vehicle.
-  if original?.step_on(leg.id)?.ride?.run == run { logged } else { none }
-}
-
-// She picks just a departure, which another timetable may have given another arrival.
-fn as_listed(departs: Minute, runs: [Run], logged: Run?) -> Run {
-  proved require timetable.lists(runs, departs) or logged?.departs == departs
-
-  if logged is some(run) and run.departs == departs { return run }
-  runs.first_where(run => run.departs == departs) else panic("the timetable has this departure")
-}
-
-// Vehicles are seldom more than a minute or two early, so one that left at 7:47 was the 7:42.
-fn likely_run(runs: [Run], reached: Minute, left: Minute?) -> Run? {
-  claim if result is some(run) { runs.has(run) }
-
-  // It's the nearest of those that could have left by then, so a punctual one is never mistaken.
-  claim if left is some(seen) {
-    every other in runs {
-      if other.departs <= seen + 2 {
-        result is some(run)
-          and run.departs <= seen + 2
-          and (run.departs - seen).abs() <= (other.departs - seen).abs()
-      }
-    }
-  }
-
-  seen = left else return runs.first_where(run => run.departs >= reached)
-  possible = runs.filter(run => run.departs <= seen + 2)
-  possible.min_by(run => (run.departs - seen).abs())
 }
 
 fn why_no_guess(reached: Minute, left: Minute?) -> Mistake {
   seen = left else return :no_more_runs
   if seen < reached { :before(reached) } else { :no_runs_yet }
-}
-
-// The departure that she was on course for, if it would have got her in sooner than the one she
-// took.
-fn missed_connection(runs: [Run], taken: Run, expected: Int) -> Minute? {
-  best = try on_course_for(runs, expected)
-  if best.departs < taken.departs and best.arrives < taken.arrives { best.departs } else { none }
-}
-
-fn on_course_for(runs: [Run], expected: Int) -> Run? {
-  runs.filter(run => run.departs >= expected).min_by(run => run.arrives)
 }
 
 fn read_time(typed: Str, field: Field, earliest: Minute, if_blank: Int) -> Minute {
@@ -594,83 +502,4 @@ spec fn is_unchanged_until(count: Int, steps: [Step], was: Day) -> Bool {
     (step.leg, step.began) == (before.leg, before.began)
       and (step.ride?.run.departs, step.ride?.left) == (before.ride?.run.departs, before.ride?.left)
   }
-}
-
-// She's still on the vehicle that was logged, and her miss is the departure that replays took for
-// it.
-spec fn misses_itself(ride: Ride, leg: Leg, original: Day?) -> Bool {
-  ride.missed == ride.run.departs
-    or (original?.step_on(leg.id)?.ride is some(was)
-      and was.run.departs == ride.run.departs
-      and was.edition <= leg.edition()
-      and ride.missed == older_logs.own_minute(leg.runs_in(was.edition), was))
-}
-
-// The step is on this leg, and has a ride just if the leg has a timetable.
-spec fn is_filed(step: Step, leg: Leg, original: Day?) -> Bool {
-  step.leg == leg.id and match step.ride {
-    some(ride) => leg.mode.has_timetable
-      and is_its_edition(ride.edition, ride.run, leg, original)
-      and goes_by_its_edition(ride, leg, original)
-    none => not leg.mode.has_timetable
-  }
-}
-
-// It has just these legs, each under today's timetable unless it's logged already. The departure
-// that she was on course for is in the first one's.
-spec fn is_given_up(stop: GaveUp, rest: [Leg], original: Day?) -> Bool {
-  stop.legs.size == rest.size
-    and (if stop.missed is some(missed) {
-      timetable.lists(rest[0].runs_in(stop.edition()), missed)
-    })
-    and every at, leg in rest {
-      edition = original?.edition_of(leg.id) else leg.edition()
-      stop.legs[at].leg == leg.id
-        and stop.legs[at].edition == if leg.mode.has_timetable { some(edition) } else { none }
-    }
-}
-
-// A corrected ride keeps its timetable if that has its departure. Any other is logged under the
-// newest that has it, which for a new ride is today's unless it has changed since she picked. Only
-// a ride that's logged already can be in none of them, or stay out of one that has it twice.
-spec fn is_its_edition(edition: Int, run: Run, leg: Leg, original: Day?) -> Bool {
-  before = original?.step_on(leg.id)?.ride
-  if original?.edition_of(leg.id) is some(was) and is_in(run, leg, was) { return edition == was }
-  if is_in_none(run, leg) {
-    return before is some(was) and run == was.run and edition == was.edition
-  }
-
-  any newest in 0..=leg.edition() {
-    is_in(run, leg, newest)
-      and (every newer in newest + 1..=leg.edition() { not is_in(run, leg, newer) })
-      and if before is some(was) and was.run.departs == run.departs and is_twice(was, leg, newest) {
-        edition == was.edition
-      } else {
-        edition == newest
-      }
-  }
-}
-
-// This timetable also has the other minute that an older log's own timetable gave her vehicle.
-spec fn is_twice(was: Ride, leg: Leg, edition: Size) -> Bool {
-  if was.edition > leg.edition() or edition > leg.edition() { return false }
-  moved = older_logs.own_minute(leg.runs_in(was.edition), was)
-  moved != was.run.departs and timetable.lists(leg.runs_in(edition), moved)
-}
-
-spec fn is_in_none(run: Run, leg: Leg) -> Bool {
-  every edition in 0..=leg.edition() { not is_in(run, leg, edition) }
-}
-
-spec fn is_in(run: Run, leg: Leg, edition: Int) -> Bool {
-  0 <= edition <= leg.edition() and timetable.lists(leg.runs_in(edition), run.departs)
-}
-
-// Her vehicle and any that she missed are that timetable's, arrival and all, since delays are
-// counted from it. Only a vehicle that's logged already can be excused.
-spec fn goes_by_its_edition(ride: Ride, leg: Leg, original: Day?) -> Bool {
-  if ride.edition > leg.edition() { return false }
-  runs = leg.runs_in(ride.edition)
-  (runs.has(ride.run) or ride.run == original?.step_on(leg.id)?.ride?.run)
-    and if ride.missed is some(missed) { timetable.lists(runs, missed) }
 }

@@ -1,6 +1,6 @@
 import ./fates
 import ./helpers {
-  at, bike_day, bus_day, busless_day, by_bike, by_bus, commute_with, fuller_bus,
+  at, bike_day, bus_day, busless_day, by_bike, by_bus, commute_with, filled_in, fuller_bus,
   fuller_commute_with, fuller_train, gave_up_day, march, run, second_train_day, train,
 }
 import ./vehicles
@@ -18,13 +18,13 @@ fn correction(day: Day) -> Draft {
 }
 
 test "blanks follow the timetable" {
-  expect bus_draft("7:05").fill(by_bus) == Filled { steps: bus_day(1).steps, problem: none }
+  expect filled_in(bus_draft("7:05")) == Filled { steps: bus_day(1).steps, problem: none }
 }
 
 test "one late arrival is enough to log a missed connection" {
   var draft = bus_draft("7:05")
   draft.entries[1].ended = "7:44"
-  steps = draft.fill(by_bus).steps
+  steps = filled_in(draft).steps
   expect steps[2].ride == Ride { run: train.runs[2], left: at("8:42"), missed: at("7:42") }
   expect steps[3].ended == at("9:22")
 }
@@ -33,13 +33,14 @@ test "a train that left late is taken for the one that was due" {
   var draft = bus_draft("7:05")
   draft.entries[1].ended = "7:44"
   draft.entries[2].left = "7:47"
-  expect draft.fill(by_bus).steps == bus_day(1, bus_loses: 9, train_delay: 5).steps
+  expect filled_in(draft).steps == bus_day(1, bus_loses: 9, train_delay: 5).steps
 }
 
 test "a train that left on time isn't taken for the express just behind it" {
   line = Leg { ..train, runs: [run("7:42", "8:12"), run("7:44", "8:00")] }
   entry = Entry { leg: train.id, left: "7:42" }
-  expect Draft { date: march(1), left_home: "7:38", entries: [entry] }.fill([line]).steps == [
+  draft = Draft { date: march(1), left_home: "7:38", entries: [entry] }
+  expect filled_in(draft, route: [line]).steps == [
     Step {
       leg: train.id,
       began: at("7:38"),
@@ -49,32 +50,25 @@ test "a train that left on time isn't taken for the express just behind it" {
   ]
 }
 
-test "a train is taken to have left early only if that's nearer than its being late" {
-  runs = [run("7:42", "8:12"), run("7:46", "8:16")]
-  guesses = ["7:44", "7:45"].map(left => likely_run(runs, at("7:30"), at(left)))
-  expect guesses == [some(runs[0]), some(runs[1])]
-}
-
 test "a missed bus is one missed connection, and not two" {
   var draft = bus_draft("7:08")
   draft.entries[0].ended = "7:16"
-  expect draft.fill(by_bus).steps.filter_map(step => step.ride?.missed) == [at("7:15")]
+  expect filled_in(draft).steps.filter_map(step => step.ride?.missed) == [at("7:15")]
 }
 
 test "she can't log boarding a vehicle before she reached it" {
   var draft = bus_draft("7:05")
   draft.entries[2].left = "7:34"
-  filled = draft.fill(by_bus)
+  filled = filled_in(draft)
   expect filled.steps.size == 2
   expect filled.problem == Problem { field: :left(2), mistake: :before(at("7:35")) }
 }
 
 test "a blank, unreadable or too late time is reported at its field" {
-  expect bus_draft(" ").fill(by_bus).problem == Problem { field: :left_home, mistake: :blank }
-  expect bus_draft("7").fill(by_bus).problem == Problem { field: :left_home, mistake: :unreadable }
-  expect bus_draft("7:41").fill(by_bus).problem
-    == Problem { field: :left(1), mistake: :no_more_runs }
-  expect bus_draft("23:58").fill(by_bus).problem
+  expect filled_in(bus_draft(" ")).problem == Problem { field: :left_home, mistake: :blank }
+  expect filled_in(bus_draft("7")).problem == Problem { field: :left_home, mistake: :unreadable }
+  expect filled_in(bus_draft("7:41")).problem == Problem { field: :left(1), mistake: :no_more_runs }
+  expect filled_in(bus_draft("23:58")).problem
     == Problem { field: :ended(0), mistake: :past_midnight }
 }
 
@@ -192,9 +186,9 @@ type Delay = Int where 0 <= it <= 43
 
 test "a logged day comes back unchanged from its own draft" (minutes: Delay, delay: Delay) {
   by_road = bus_day(1, bus_loses: minutes, train_delay: delay)
-  expect correction(by_road).fill(by_bus).steps == by_road.steps
+  expect filled_in(correction(by_road)).steps == by_road.steps
   cycled = bike_day(1, minutes: 20 + minutes, train_delay: delay)
-  expect correction(cycled).fill(by_bike).steps == cycled.steps
+  expect filled_in(correction(cycled), route: by_bike).steps == cycled.steps
 }
 
 // The minutes after 7:05 at which each vehicle left and got in, if she noted them.
@@ -370,6 +364,6 @@ test "whatever times are typed, it's a problem or a whole trip" (
     (entry.run, entry.left, entry.ended) = (runs[n], texts[2 * n], texts[2 * n + 1])
   }
 
-  filled = draft.fill(by_bus)
+  filled = filled_in(draft)
   expect (filled.problem is none) == (filled.steps.size == 4)
 }

@@ -5,6 +5,7 @@ import ./clock
 import ./commute { Commute }
 import ./days { Day, Weather }
 import ./draft { Draft, Entry }
+import ./editions
 import ./legs { Leg, Route }
 import ./timetable
 
@@ -71,7 +72,7 @@ fn make_up_day(date: Date, weather: Weather, route: [Leg], leave: Int, edit rng:
     typed.entries.push(entry)
   }
 
-  Day { date, weather, steps: typed.fill(route).steps }
+  Day { date, weather, steps: typed.fill(editions.along(route)).steps }
 }
 
 table worst_trouble(weather: Weather) -> Int {

@@ -5,6 +5,8 @@ import ./advice { Counts, Tally }
 import ./clock { Minute }
 import ./commute { Commute }
 import ./days { Answer, Day, Fate, Filing, GaveUp, Ride, Step, Weather }
+import ./draft { Draft, Filled }
+import ./editions
 import ./legs { Leg, Route }
 import ./timetable { Run }
 
@@ -153,4 +155,9 @@ pub fn busless_day(day: Int) -> Day {
 
   gave_up = GaveUp { legs, reached: at("7:10"), missed: at("7:15") }
   Day { date: march(day), weather: :dry, steps: bus_day(day).steps[..1], gave_up }
+}
+
+// What a new trip on this route is filled in as.
+pub fn filled_in(draft: Draft, route: [Leg] = by_bus) -> Filled {
+  draft.fill(editions.along(route))
 }

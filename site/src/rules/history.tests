@@ -6,7 +6,7 @@ import ./clock
 import ./commute { Commute }
 import ./days { Answer, Day }
 import ./draft { Draft, Entry }
-import ./helpers { march }
+import ./helpers { filled_in, march }
 import ./legs { Leg, Mode, Route }
 import ./outlook
 import ./replay { Stage }
@@ -173,7 +173,7 @@ test "each day's vehicles follow from its own timetable and today's, whatever ca
     for trip in season.trips.filter_map(it => it) {
       did_ride = trip.ending is :rode | :rode_unasked
       mornings.push(if did_ride { trip.morning(runs) } else { trip.given_up(runs) })
-      filled = trip.typed(runs).fill(commute.legs)
+      filled = filled_in(trip.typed(runs), route: commute.legs)
       (steps, gave_up) = (filled.steps, filled.gave_up)
       commute.save_day(Day { date: march(mornings.size), weather: :dry, steps, gave_up })
     }
@@ -212,7 +212,7 @@ fn logged_through(seasons: [Season], older: Season?) -> Commute {
     commute.save_leg(Leg { id: 1, mode: :train, from: "Home", to: "Work", minutes: 20, runs })
     commute.save_route(Route { id: 1, name: "Direct", legs: [1] })
     for trip in season.trips.filter_map(it => it) {
-      filled = trip.typed(runs).fill(commute.legs)
+      filled = filled_in(trip.typed(runs), route: commute.legs)
       (steps, gave_up) = (filled.steps, filled.gave_up)
       commute.save_day(Day { date: march(commute.log.size + 1), weather: :dry, steps, gave_up })
     }

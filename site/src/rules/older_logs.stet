@@ -2,13 +2,15 @@
 // was saved with it, which she may have edited since that day. So a ride's timetable may lack:
 //
 // - her vehicle's minute, if that had moved. `own_minute` finds where it is instead.
-// - her vehicle's arrival. The ride keeps its own, until a correction of the timetable reaches it.
+// - her vehicle's arrival. `ride_again` keeps the ride's own when she corrects the trip.
 // - the departure that she missed, with any answer for it. `named_delay` still goes by those.
 //
 // Any other ride's timetable has all three, and nothing in this file makes a difference to it.
 import ./clock { Minute }
 import ./days { Ride, fate_of }
 import ./fates { assumed, delay_given }
+import ./guesses
+import ./legs { Leg }
 import ./moves { is_same, retiming_allowance }
 import ./timetable { Run, lists }
 import ./vehicles { Vehicle }
@@ -39,8 +41,35 @@ pub fn named_delay(departs: Minute, delay: Int?, ride: Ride, reached: Minute) ->
   delay_given(assumed(departs, reached), departs, reached, try delay)
 }
 
-// Nothing above applies to this one of today's runs. That's so of every run, unless the log is an
-// older one.
+// Whether she has `picked` the vehicle that `was` logged, and its timetable lacks its minute or its
+// arrival.
+pub fn is_lacking(picked: Run, was: Ride, leg: Leg) -> Bool {
+  picked.departs == was.run.departs
+    and leg.runs_in(was.edition).first_where(run => run.departs == picked.departs) != was.run
+}
+
+// Such a ride, worked out again in a correction. It stays on its vehicle as that was logged, and
+// doesn't miss that vehicle at its other minute.
+pub fn ride_again(picked: Run, was: Ride, leg: Leg, left: Minute, expected: Int) -> Ride? {
+  own = own_minute(leg.runs_in(was.edition), was)
+  edition = try edition_again(picked, was, leg, own)
+  missed = guesses.missed_connection(leg.runs_in(edition), was.run, expected)
+  Ride { run: was.run, left, missed: if missed == own { none } else { missed }, edition }
+}
+
+// Like any ride, it moves to the newest timetable that has its minute, if its own doesn't. But it
+// needn't be in any, and it stays out of one that would make it two departures.
+fn edition_again(picked: Run, was: Ride, leg: Leg, own: Minute) -> Size? {
+  if lists(leg.runs_in(was.edition), picked.departs) { return was.edition }
+  newest = leg.newest_with(picked.departs) else {
+    return if picked == was.run { was.edition } else { none }
+  }
+
+  if own != picked.departs and lists(leg.runs_in(newest), own) { was.edition } else { newest }
+}
+
+// The ride's timetable lacks nothing that bears on this one of today's runs. That's so of every
+// run, unless the log is an older one.
 pub spec fn is_ordinary(run: Run, ride: Ride, logged: [Run]) -> Bool {
   lists(logged, ride.run.departs) and (lists(logged, run.departs) or not is_named(run, ride))
 }
@@ -85,4 +114,11 @@ pub spec fn covers_the_rest(
         })
     }
   }
+}
+
+// This timetable also has the other minute that the ride's own timetable gave her vehicle.
+pub spec fn is_twice(was: Ride, leg: Leg, edition: Size) -> Bool {
+  if was.edition > leg.edition() or edition > leg.edition() { return false }
+  moved = own_minute(leg.runs_in(was.edition), was)
+  moved != was.run.departs and lists(leg.runs_in(edition), moved)
 }
