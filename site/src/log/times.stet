@@ -1,8 +1,9 @@
 // The times of a trip, a row for each. A blank one shows the time that it will be given.
 import icons { Icon }
+import ../rules/blanks { Field, Filled, Mistake, Problem }
 import ../rules/clock
 import ../rules/days { Fate, GaveUp, Step }
-import ../rules/draft { Draft, Entry, Field, Filled, Mistake, Problem }
+import ../rules/draft { Draft, Entry }
 import ../rules/editions { TripLeg }
 import ../rules/fates
 import ../rules/legs { Leg }

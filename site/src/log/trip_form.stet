@@ -3,10 +3,11 @@ import locale
 import time { Date }
 import widgets/dialog
 import widgets/toasts
+import ../rules/blanks { Filled }
 import ../rules/clock { Now }
 import ../rules/commute { Refusal }
 import ../rules/days { Weather }
-import ../rules/draft { Draft, Filled }
+import ../rules/draft { Draft }
 import ../rules/week
 import ../store
 import ../symbols { WeatherIcon }

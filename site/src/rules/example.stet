@@ -1,6 +1,7 @@
 // A made-up winter of commuting, which the page shows until someone starts a log of their own.
 import random { Rng }
 import time { Date }
+import ./blanks
 import ./clock
 import ./commute { Commute }
 import ./days { Day, Weather }
@@ -72,7 +73,7 @@ fn make_up_day(date: Date, weather: Weather, route: [Leg], leave: Int, edit rng:
     typed.entries.push(entry)
   }
 
-  Day { date, weather, steps: typed.fill(editions.along(route)).steps }
+  Day { date, weather, steps: blanks.fill_in(typed, editions.along(route)).steps }
 }
 
 table worst_trouble(weather: Weather) -> Int {

@@ -2,10 +2,11 @@
 // minutes to spare, and a bike can take the place of the bus.
 import time { Date }
 import ./advice { Counts, Tally }
+import ./blanks { Filled }
 import ./clock { Minute }
 import ./commute { Commute }
 import ./days { Answer, Day, Fate, Filing, GaveUp, Ride, Step, Weather }
-import ./draft { Draft, Filled }
+import ./draft { Draft }
 import ./editions
 import ./legs { Leg, Route }
 import ./timetable { Run }
@@ -159,5 +160,12 @@ pub fn busless_day(day: Int) -> Day {
 
 // What a new trip on this route is filled in as.
 pub fn filled_in(draft: Draft, route: [Leg] = by_bus) -> Filled {
-  draft.fill(editions.along(route))
+  blanks.fill_in(draft, editions.along(route))
+}
+
+// A new trip by bus on the 1st, with just this time typed.
+pub fn bus_draft(left_home: Str) -> Draft {
+  var draft = Draft { date: march(1), left_home }
+  draft.follow(by_bus.map(leg => leg.id))
+  draft
 }
