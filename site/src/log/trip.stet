@@ -5,6 +5,7 @@ import locale
 import storage
 import time { Date }
 import ../rules/clock { Now }
+import ../rules/correction
 import ../rules/draft { Draft }
 import ../store
 
@@ -28,7 +29,7 @@ pub fn begin() {
   @opened = trip
 }
 
-pub fn correct(date: Date) { @opened = draft.correcting(date, store.current) }
+pub fn correct(date: Date) { @opened = correction.begin(date, store.current) }
 
 pub fn close() { @opened = none }
 

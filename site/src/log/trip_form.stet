@@ -8,6 +8,7 @@ import ../rules/clock { Now }
 import ../rules/commute { Refusal }
 import ../rules/days { Weather }
 import ../rules/draft { Draft }
+import ../rules/form
 import ../rules/week
 import ../store
 import ../symbols { WeatherIcon }
@@ -23,17 +24,17 @@ pub view TripForm(start: Draft) {
   var seen = trip.unfinished
 
   live is_new = @draft.replaces is none
-  live route = @draft.route(store.current)
+  live route = form.route_of(@draft, store.current)
 
   // Another tab can delete a leg while the form is open.
-  live filled = @draft.filled(store.current)
+  live filled = form.preview(@draft, store.current)
 
   live problem = date_problem(@draft, @now.date) else match @filled {
     some(found) => time_problem(found, @draft.date, @now)
     none => Refusal.leg_gone.message
   }
 
-  live days_to_fill = @draft.days_to_fill(store.current, @now)
+  live days_to_fill = form.days_to_fill(@draft, store.current, @now)
 
   // The form may be left open overnight.
   task follow_the_clock {
@@ -71,7 +72,7 @@ pub view TripForm(start: Draft) {
     named = @days_to_fill
     (@has_tried, @now) = (true, trip.now())
     if @problem is not none { return }
-    day = @draft.day(store.current, @now) else return
+    day = form.day_to_save(@draft, store.current, @now) else return
     (replaces, saved_at) = (@draft.replaces, @now)
     count = store.change(it => week.save(edit it, day, replaces, named, saved_at)) catch refusal {
       return toasts.show(refusal.message, kind: :error)
@@ -102,7 +103,7 @@ pub view TripForm(start: Draft) {
           route={@route}
           filled={found}
           is_today={@draft.date == @now.date}
-          on.change={@draft.drop_unlisted(store.current)}
+          on.change={form.drop_unlisted(edit @draft, store.current)}
         />
       }
       if @draft.offers_week() {

@@ -3,8 +3,9 @@
 import time { Date }
 import ./advice { Counts, Tally }
 import ./blanks { Filled }
-import ./clock { Minute }
+import ./clock { Minute, Now }
 import ./commute { Commute }
+import ./correction
 import ./days { Answer, Day, Fate, Filing, GaveUp, Ride, Step, Weather }
 import ./draft { Draft }
 import ./editions
@@ -169,3 +170,13 @@ pub fn bus_draft(left_home: Str) -> Draft {
   draft.follow(by_bus.map(leg => leg.id))
   draft
 }
+
+// The draft that a correction of this day starts from, in the small commute.
+pub fn draft_of(day: Day) -> Draft { correcting(day.date, commute_with([day])) }
+
+pub fn correcting(date: Date, commute: Commute) -> Draft {
+  correction.begin(date, commute) else panic("that day is logged")
+}
+
+// By now, any trip on the 1st is over.
+pub const next_day = Now { date: march(2), minute: 0 }

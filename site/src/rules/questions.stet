@@ -1,6 +1,6 @@
 // The departures that the form asks about, and the answers that they keep as a trip is changed.
 import ./clock { Minute }
-import ./days { Answer, Fate, GaveUp, Ride, fate_of }
+import ./days { Answer, Fate, GaveUp, Ride, Step, fate_of }
 import ./fates
 import ./legs { Leg }
 import ./moves
@@ -123,4 +123,18 @@ fn said_of(departs: Minute, given: [Answer], runs: [Run], leg: Leg) -> Fate? {
   }
 
   none
+}
+
+// Only its answers can differ, and not even those if they're the ones `given`.
+pub spec fn is_reanswered(step: Step, was: Step, given: [Answer]) -> Bool {
+  step.ended == was.ended and is_kept(step, was, given)
+}
+
+// The same, but it may have ended at another time.
+pub spec fn is_kept(step: Step, was: Step, given: [Answer]) -> Bool {
+  if (step.leg, step.began) != (was.leg, was.began) { return false }
+  (some(ride), some(before)) = (step.ride, was.ride) else return step.ride == was.ride
+  (ride.run, ride.left, ride.missed, ride.edition)
+      == (before.run, before.left, before.missed, before.edition)
+    and if given == before.answers { ride.answers == given }
 }
