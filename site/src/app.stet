@@ -9,6 +9,7 @@ import widgets/tooltips
 import ./log/log { LogScreen }
 import ./log/trip
 import ./log/trip_form { TripForm }
+import ./log/unfinished
 import ./notices { Notices }
 import ./plan/plan { PlanScreen }
 import ./routes/routes { RoutesScreen }
@@ -33,7 +34,7 @@ view Page() {
       <div class="row">
         <button class="primary" disabled={store.current.routes.is_empty()} on.click={trip.begin()}>
           <Icon name={icons.plus}/>
-          if trip.unfinished is none { "Log a trip" } else { "Finish trip" }
+          if unfinished.kept is none { "Log a trip" } else { "Finish trip" }
         </button>
       </div>
     </header>

@@ -7,7 +7,7 @@ import widgets/dialog
 import widgets/toasts
 import ../rules/commute { Commute }
 import ../store
-import ./trip
+import ./unfinished
 
 pub view Backup() {
   <section class="panel">
@@ -77,6 +77,6 @@ action erase() {
     is_destructive: true,
   ) {
     store.replace_own(Commute())
-    trip.keep(none)
+    unfinished.keep(none)
   }
 }

@@ -1,6 +1,6 @@
 // The times of a trip, a row for each. A blank one shows the time that it will be given.
 import icons { Icon }
-import ../rules/blanks { Field, Filled, Mistake, Problem }
+import ../rules/blanks { Field, Filled, Problem }
 import ../rules/clock
 import ../rules/days { Fate, GaveUp, Step }
 import ../rules/draft { Draft, Entry }
@@ -10,7 +10,8 @@ import ../rules/legs { Leg }
 import ../rules/questions { Question }
 import ../rules/timetable { Run }
 import ../symbols { ModeIcon }
-import ./trip
+import ./local_time
+import ./problems
 
 // `on.change` is called when she has finished a change, and not for each key that she types.
 pub view Times(edit draft: Draft, route: List<TripLeg>, filled: Filled, is_today: Bool, on.change) {
@@ -133,7 +134,7 @@ view Row(
         class="small"
         aria-label="{label} now"
         on.click={
-          @typed = clock.show(trip.now().minute)
+          @typed = clock.show(local_time.now().minute)
           on.now()
         }
       >
@@ -142,7 +143,7 @@ view Row(
     }
   </div>
   if mistake is some(found) and not note_typing.running {
-    <p class="note danger">{explain(found)}</p>
+    <p class="note danger">{problems.explain(found)}</p>
   }
 }
 
@@ -218,16 +219,4 @@ table assumption(fate: Fate?) -> Str {
   some(:missed)   => "Assumed missed"
   some(:canceled) => "Assumed canceled"
   else            => "Assumed to have run"
-}
-
-pub fn explain(mistake: Mistake) -> Text {
-  match mistake {
-    :blank => "Say when you left."
-    :unreadable => "Write a time such as 7:42, or just 742."
-    :before(earliest) => "This can't be before {clock.show(earliest)}, the time above it."
-    :no_runs_yet => "The timetable has nothing this early. Pick the one you took, or add it."
-    :no_more_runs => "The timetable has nothing this late. Pick the one you took, or add it."
-    :not_listed(departs) => "The timetable has no {clock.show(departs)}. Pick another, or add it."
-    :past_midnight => "A trip has to end by midnight."
-  }
 }

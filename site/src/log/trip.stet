@@ -1,27 +1,20 @@
-// The trip that's being logged. A new one is kept as she types, so that she can note each time on
-// the way, and lose nothing if her phone closes the page in between.
-import json { Json }
-import locale
-import storage
+// Opens the form on a trip, and saves it.
 import time { Date }
+import widgets/toasts
 import ../rules/clock { Now }
 import ../rules/correction
 import ../rules/draft { Draft }
+import ../rules/form
+import ../rules/week
 import ../store
-
-data Kept { draft: Draft? = none }
-Kept is Json
-
-live kept = storage.slot("unfinished-trip", Kept {})
-var kept_in_example: Draft? = none
+import ./local_time
+import ./unfinished
 
 // What the form started from, for as long as it's open.
 pub var opened: Draft? = none
 
-pub live unfinished = if store.is_example { @kept_in_example } else { @kept.value.draft }
-
 pub fn begin() {
-  var trip = @unfinished else Draft { date: now().date }
+  var trip = unfinished.kept else Draft { date: local_time.now().date }
   if trip.entries.is_empty() or trip.legs().any(id => store.current.leg(id) is none) {
     trip.follow(usual_route() else return)
   }
@@ -33,9 +26,18 @@ pub fn correct(date: Date) { @opened = correction.begin(date, store.current) }
 
 pub fn close() { @opened = none }
 
-pub fn keep(trip: Draft?) {
-  if trip == @unfinished { return }
-  if store.is_example { @kept_in_example = trip } else { @kept.set(Kept { draft: trip }) }
+// Saves the trip, with the `named` days of its week, and tells her how that went. Returns false if
+// it's refused.
+pub fn save(draft: Draft, named: [Date], now: Now) -> Bool {
+  day = form.day_to_save(draft, store.current, now) else return false
+  count = store.change(it => week.save(edit it, day, draft.replaces, named, now)) catch refusal {
+    toasts.show(refusal.message, kind: :error)
+    return false
+  }
+
+  message = if count == 1 { "Saved the trip." } else { "Saved {count} trips." }
+  if not store.has_save_failed { toasts.show(message, kind: :success) }
+  true
 }
 
 fn usual_route() -> List<Int>? {
@@ -43,11 +45,4 @@ fn usual_route() -> List<Int>? {
   commute.routes.max_by(
     route => commute.log.count(day => commute.route_of(day)?.id == route.id)
   )?.legs
-}
-
-pub fn now() -> Now {
-  moment = Clock.now()
-  local = moment + (locale.utc_offset(moment) else 0s)
-  of_day = time.time_of_day(local)
-  Now { date: time.date(local), minute: Int(of_day.hour) * 60 + Int(of_day.minute) }
 }

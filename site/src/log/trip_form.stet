@@ -2,89 +2,42 @@
 import locale
 import time { Date }
 import widgets/dialog
-import widgets/toasts
-import ../rules/blanks { Filled }
-import ../rules/clock { Now }
-import ../rules/commute { Refusal }
 import ../rules/days { Weather }
 import ../rules/draft { Draft }
 import ../rules/form
-import ../rules/week
 import ../store
 import ../symbols { WeatherIcon }
+import ./local_time
+import ./problems
 import ./times { Times }
 import ./trip
+import ./unfinished
 
 pub view TripForm(start: Draft) {
   var draft = start
-  var now = trip.now()
   var has_tried = false
 
-  // The unfinished trip as this form last knew it. Any other is another tab's work.
-  var seen = trip.unfinished
+  live clock = local_time.ticking()
+  live sharing = unfinished.shared(@draft, on.follow: @draft = value)
 
+  live now = @clock.time_now
   live is_new = @draft.replaces is none
   live route = form.route_of(@draft, store.current)
-
-  // Another tab can delete a leg while the form is open.
   live filled = form.preview(@draft, store.current)
-
-  live problem = date_problem(@draft, @now.date) else match @filled {
-    some(found) => time_problem(found, @draft.date, @now)
-    none => Refusal.leg_gone.message
-  }
-
   live days_to_fill = form.days_to_fill(@draft, store.current, @now)
-
-  // The form may be left open overnight.
-  task follow_the_clock {
-    loop {
-      await sleep(1m)
-      @now = trip.now()
-    }
-  }
-
-  task keep_as_she_types {
-    run while @is_new
-    restart on @draft
-
-    keep(if @draft.is_begun() { some(@draft) } else { none })
-  }
-
-  task follow_other_tabs {
-    run while @is_new
-    restart on trip.unfinished
-
-    theirs = trip.unfinished else return
-    if theirs != @seen and not is_another_trip(@draft, theirs) {
-      (@draft, @seen) = (theirs, theirs)
-    }
-  }
-
-  fn keep(typed: Draft?) {
-    if typed == @seen { return }
-    if typed is not none or trip.unfinished == @seen { trip.keep(typed) }
-    @seen = typed
-  }
+  live date_problem = problems.with_date(@draft, store.current, @now.date)
+  live problem = @date_problem else problems.with_times(@filled, @draft.date, @now)
 
   fn save() {
     // These are read before the clock moves on, so that no day is filled in that she wasn't shown.
     named = @days_to_fill
-    (@has_tried, @now) = (true, trip.now())
-    if @problem is not none { return }
-    day = form.day_to_save(@draft, store.current, @now) else return
-    (replaces, saved_at) = (@draft.replaces, @now)
-    count = store.change(it => week.save(edit it, day, replaces, named, saved_at)) catch refusal {
-      return toasts.show(refusal.message, kind: :error)
-    }
-
-    message = if count == 1 { "Saved the trip." } else { "Saved {count} trips." }
-    if not store.has_save_failed { toasts.show(message, kind: :success) }
-    finish()
+    @has_tried = true
+    @clock.catch_up()
+    if @problem is none and trip.save(@draft, named, @now) { finish() }
   }
 
   fn finish() {
-    if @is_new { keep(none) }
+    @sharing.withdraw()
     trip.close()
   }
 
@@ -113,13 +66,11 @@ pub view TripForm(start: Draft) {
             "Same all week"
           </label>
           <small class="muted" aria-live="polite">
-            if @draft.is_same_all_week and date_problem(@draft, @now.date) is none {
-              {name_days(@days_to_fill)}
-            }
+            if @draft.is_same_all_week and @date_problem is none { {name_days(@days_to_fill)} }
           </small>
         </div>
       }
-      if (if @has_tried { @problem } else { date_problem(@draft, @now.date) }) is some(message) {
+      if (if @has_tried { @problem } else { @date_problem }) is some(message) {
         <p class="alert danger" role="alert">{message}</p>
       }
       <footer>
@@ -172,23 +123,4 @@ fn name_days(dates: [Date]) -> Text {
 
   named = "Also fills in {locale.list(dates.map(date => locale.date(date, :weekday)))}."
   if dates.size == 4 { named } else { "{named} The rest are logged already, or still to come." }
-}
-
-fn date_problem(draft: Draft, today: Date) -> Text? {
-  date = draft.date else return "Give the trip a date."
-  if date > today { return "That day hasn't come yet." }
-  is_taken = date != draft.replaces and store.current.log.any(day => day.date == date)
-  if is_taken { Refusal.already_logged.message } else { none }
-}
-
-fn time_problem(filled: Filled, date: Date?, now: Now) -> Text? {
-  if filled.problem is some(problem) { return times.explain(problem.mistake) }
-  ends = try filled.ends()
-  if now.has_reached(try date, ends) { return none }
-  "This trip wouldn't end until {clock.show(ends)}, so it can't be saved yet."
-}
-
-// Whether she's partway through a different day from the one that another tab has kept.
-fn is_another_trip(draft: Draft, theirs: Draft) -> Bool {
-  draft.is_begun() and draft.date != theirs.date and store.current.day_on(draft.date) is none
 }
