@@ -16,6 +16,7 @@ pub fn begin(date: Date, commute: Commute) -> Draft? { of_day(try commute.day_on
 
 fn of_day(day: Day, commute: Commute) -> Draft {
   proved require commute.log.has(day)
+  claim result.entries.size == day.steps.size + day.untaken().size
   claim every at, entry in result.entries { not entry.gave_up or at == day.steps.size }
 
   var entries = day.steps.map(step => Entry {
@@ -48,6 +49,7 @@ fn picked_run(step: Step, commute: Commute) -> Run? {
 // Whether she has changed no leg, time or vehicle of the logged trip, or where it ends.
 pub fn has_times_of(draft: Draft, day: Day, commute: Commute) -> Bool {
   proved require commute.log.has(day)
+  claim if result { draft.entries.size == day.steps.size + day.untaken().size }
 
   logged = of_day(day, commute)
   draft.left_home == logged.left_home and draft.entries.map(times) == logged.entries.map(times)
@@ -57,22 +59,9 @@ fn times(entry: Entry) -> (Int, Run?, Text, Text, Bool) {
   (entry.leg, entry.run, entry.left, entry.ended, entry.gave_up)
 }
 
-// The trip that `was` logged, as she has corrected it. `filled` is what her draft would give if it
-// were new.
-pub fn apply(draft: Draft, filled: Filled, was: Day, route: [TripLeg], commute: Commute) -> Filled {
-  // If she has changed no time, then her times are the logged ones, and all of them are past.
-  typed = if filled.problem is none and has_times_of(draft, was, commute) {
-    Filled { steps: was.steps, problem: none, gave_up: was.gave_up }
-  } else {
-    filled
-  }
-
-  with_past(draft, typed, was, route)
-}
-
 // Each ride that had left before her first change is put back as it `was` logged. So is her miss at
 // the stop where she gave up, if she had got there.
-fn with_past(draft: Draft, filled: Filled, was: Day, route: [TripLeg]) -> Filled {
+pub fn with_past(draft: Draft, filled: Filled, was: Day, route: [TripLeg]) -> Filled {
   proved require filled.steps.size <= route.size == draft.entries.size
   proved require filled.gave_up is none or filled.steps.size < route.size
   claim keeps_the_past(result.steps, result.gave_up, was, draft.entries)

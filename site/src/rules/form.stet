@@ -17,11 +17,26 @@ pub fn route_of(draft: Draft, commute: Commute) -> List<TripLeg> {
 
 // The trip as the form shows it, or none if one of its legs has been deleted.
 pub fn preview(draft: Draft, commute: Commute) -> Filled? {
+  // It goes no further than a stop where she says that she gave up.
+  claim if result is some(trip)
+      and trip.problem is none
+      and commute.legs_of(draft.legs()) returns legs {
+    every stop, leg in legs {
+      if draft.entries[stop].gave_up and leg.mode.has_timetable { trip.steps.size <= stop }
+    }
+  }
+
   route = route_of(draft, commute)
   if route.size != draft.entries.size { return none }
-  filled = blanks.fill_in(draft, route)
+  var filled = blanks.fill_in(draft, route)
   was = commute.day_on(draft.replaces) else return filled
-  correction.apply(draft, filled, was, route, commute)
+
+  // If she has changed no time, then her times are the logged ones, and all of them are past.
+  if filled.problem is none and has_times_of(draft, was, commute) {
+    filled = Filled { steps: was.steps, problem: none, gave_up: was.gave_up }
+  }
+
+  correction.with_past(draft, filled, was, route)
 }
 
 // Drops each answer whose departure is no longer listed. While a time is wrong, there's no telling.

@@ -251,6 +251,20 @@ pub proof fn never_boards_canceled(
   claim every at, hop in hops {
     if hop.run is some(run) { not was_canceled(run, route[at], day) }
   }
+
+  prove every at, leg in route { has_none_canceled(found.stages[at], leg, day) } by {
+    leaves_out_canceled(found.stages[at], leg, day, log)
+  }
+}
+
+proof fn leaves_out_canceled(found: Stage, leg: Leg, day: Day, log: [Day]) {
+  require is_of_day(found, leg, day, log)
+  claim has_none_canceled(found, leg, day)
+}
+
+spec fn has_none_canceled(found: Stage, leg: Leg, day: Day) -> Bool {
+  :timetabled(line) = found else return true
+  line.all(vehicle => not was_canceled(vehicle.run, leg, day))
 }
 
 // She said so of this departure, or of the one that it was before it moved, or of its whole line.
