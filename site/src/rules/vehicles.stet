@@ -192,7 +192,7 @@ fn delay_of(departs: Minute, then: Minute?, ride: Ride, taken: Minute, reached: 
     else => ride.delay()
   }
 
-  older_logs.named_delay(departs, delay, ride, reached)
+  if then == departs { delay } else { older_logs.named_delay(departs, delay, ride, reached) }
 }
 
 // The line that she gave up on. What was due by the time that she got there ran to the timetable
