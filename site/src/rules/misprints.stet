@@ -25,11 +25,7 @@ pub fn corrected_leg(present: Leg, edited: Leg) -> Leg {
   reached = reach(present, edited.runs)
   past_editions = List.filled_by(
     present.edition(),
-    at => present.past_editions[at].map(run => if reached[at].has(run) {
-      run.due_by(edited.runs)
-    } else {
-      run
-    }),
+    edition => corrected_runs(present.past_editions[edition], reached[edition], edited.runs),
   )
 
   var misprints = present.misprints + [Misprint { edition: present.edition(), runs: present.runs }]
@@ -40,6 +36,10 @@ pub fn corrected_leg(present: Leg, edited: Leg) -> Leg {
   }
 
   Leg { ..edited, past_editions, misprints }
+}
+
+fn corrected_runs(runs: [Run], reached: [Run], right: [Run]) -> List<Run> {
+  runs.map(run => if reached.has(run) { run.due_by(right) } else { run })
 }
 
 // The log, with each ride that the correction reaches due in when the `right` runs say.
