@@ -234,11 +234,11 @@ These are **proved**.
 - **Your real trips.** Replayed from when you left, a trip gets in no later than you did, while its vehicles
   keep their times in the timetable. If you gave up, that goes for the legs before. A trip that takes one
   leg twice, which only a hand-edited backup can have, isn't covered.
-- **The vehicles.** None is invented, and yours keeps the times that you logged unless it's been retimed.
-  The others run or are canceled just as "Replaying a day" and "Changing a timetable" say, but for the gap
-  in older logs below. None gets in before it has left, or makes up more time on the way than yours did. No
-  replay boards one that you said was canceled. Nobody who reaches the stop where you gave up as late as you
-  did gets past it, unless a departure has moved later.
+- **The vehicles.** None is invented, and yours keeps the times that you logged while it's still due at
+  the same times. The others run or are canceled just as "Replaying a day" and "Changing a timetable" say,
+  but for the gap in older logs below. None gets in before it has left, or makes up more time on the way
+  than yours did. No replay boards one that you said was canceled. Nobody who reaches the stop where you
+  gave up as late as you did gets past it, unless a departure has moved later.
 - **The days.** A route replays exactly the days that the rules allow, once each. What you took that day
   comes from that day, no vehicle is borrowed, and any other leg is borrowed from the same weather.
 - **The advice.** Too few trips, the counts, the leaving time, the recommended route and the blame all follow
